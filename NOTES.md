@@ -1,0 +1,33 @@
+# Notes
+
+## Open questions
+The brief is silent on these. Each has the answer that the app gives today.
+
+- **Who is "everyone" when people come and go?** Everyone who is playing at that moment. A quizmaster can sit a player out, as for a holiday, and the turns then go on without them. A newcomer, or someone who has missed their turn, sets before anyone else sets again.
+- **Is it a secret that someone has chosen?** No, only their side is. The league sees who has chosen, so that it can nudge the rest.
+- **May a quizmaster play?** No, since they word the questions and give the answers.
+- **What if a player doesn't choose?** They neither take nor pay a point.
+
+## Rules that must always hold
+
+### The game
+1. The line can't move once anyone has chosen.
+2. Choices stay hidden until the question closes, even from the setter, a quizmaster or an admin.
+3. Each correct chooser takes a point from the setter, and each wrong one pays the setter a point.
+4. Every question's points add up to zero, and an exact hit moves none.
+5. Nobody sets twice before everyone has set once. The turn goes to whoever has gone longest without setting.
+6. Only its setter can move a line, and the setter never chooses on it.
+7. Nobody chooses for someone else, or after the question has closed.
+8. Nobody is held to a line or a wording that they didn't see. The wording is fixed once there's a line.
+9. A question that has closed with a line never opens again, and no question is ever deleted.
+10. An answer is only given once the question has closed, and never by someone who played that question.
+
+### Who may see and do what
+| Who | Sees | Does |
+|-|-|-|
+| A visitor | The sign-in form | Creates an account |
+| Someone who has an account, but hasn't been let in | Their own account | Waits for a quizmaster |
+| A player | Every question, line, result and standing, and their own choices | Sets the line on their turn, and chooses over or under |
+| A player who is sitting out | The same | Nothing, though their points and choices stand |
+| A quizmaster | What a player sees, and everyone's email address | Posts, closes, answers and calls off questions. Starts seasons. Invites players, lets them in, sits them out and disables them |
+| An admin | What a quizmaster sees | What a quizmaster does, and gives out roles |
