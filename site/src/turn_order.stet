@@ -1,0 +1,21 @@
+// The players, in the order in which they'll set lines.
+import avatar { Avatar }
+import locale
+import ../../src/roster { Roster }
+
+pub view TurnOrder(roster: Roster) {
+  <section class="card turn-order" aria-label="Turn order">
+    <h2>"Turn order"</h2>
+    if roster.playing.is_empty() {
+      <p class="muted">"Nobody is playing yet."</p>
+    }
+    <ol>
+      for player in roster.playing {
+        <li><Avatar name={player.name}/><span class="name">{player.name}</span></li>
+      }
+    </ol>
+    if not roster.away.is_empty() {
+      <p class="muted">"Sitting out: {locale.list(roster.away.map(player => player.name))}"</p>
+    }
+  </section>
+}
