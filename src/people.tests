@@ -14,26 +14,29 @@ pub fn invited(name: Str, role: Role = :player) -> (TestClient, Text) {
   (signed_in(name), id_of(admin, name))
 }
 
-fn id_of(staff: TestClient, name: Str) -> Text {
+pub fn id_of(staff: TestClient, name: Str) -> Text {
   everyone = staff.send(Server.people.list())
   copy (everyone.first_where(it => it.email == "{name}@example.com") else panic("not listed")).id
 }
 
 test "an admin invites a quizmaster, demotes them, and disables them" with scenarios, test_tabs {
   play(() => {
-    (office, since) = (signed_in("admin").open_tab("/account"), checkpoint())
+    (office, since) = (signed_in("admin").open_tab("/"), checkpoint())
     office.click("People")
+    office.click("Invite someone")
     office.type("Their name", "ann")
     office.type("Their email", "ann@example.com")
     office.type("Their role", "quizmaster")
-    office.click("Invite")
+    office.click("Send invitation")
     anonymous().send(Server.reset.set_password(mailed_code("ann", since), "a-password"))
 
     ann = signed_in("ann")
     expect ann.send(Server.people.list()).size == 2
-    office.click("Make ann@example.com player")
+    office.click("More for ann@example.com")
+    office.click("Make player")
     expect ann.send(Server.people.list()) fails e and e.kind is :forbidden
-    office.click("Disable ann@example.com")
+    office.click("More for ann@example.com")
+    office.click("Disable account")
     expect ann.send(Server.people.list()) fails e and e.kind is :signed_out
   })
 }

@@ -1,8 +1,10 @@
 // Who is in the league.
-import server/backend { User }
+import calls
+import server/backend { Staff, Tx, User }
 import ./access
 import ./account
-import ./state { State }
+import ./roles
+import ./state { Seat, State }
 
 pub data Player { key id: Text, name: Text }
 
@@ -17,6 +19,30 @@ export query list(user: User, db: State) -> Roster {
     playing: seats.filter(((_, seat)) => seat.status is :playing).map(((id, _)) => player(db, id)),
     away: seats.filter(((_, seat)) => seat.status is :away).map(((id, _)) => player(db, id)),
   }
+}
+
+// Lets a newcomer in, brings a player back, or sits one out.
+export mutation set_playing(_: Staff, edit db: State, edit tx: Tx, id: Text, is_playing: Bool) {
+  member = tx.members.get(id) else fail calls.not_found("There's no such person.")
+  if member.invited {
+    fail calls.invalid("They'll start playing when they accept the invitation.")
+  }
+
+  if not is_playing { return sit_out(edit db, id) }
+  if roles.with_rank(member.role) is not :player {
+    fail calls.invalid("A quizmaster can't play, since they give the answers.")
+  }
+
+  if member.disabled {
+    fail calls.invalid("Their account is disabled. Enable it first.")
+  }
+
+  seat = db.seats.get(id) else Seat { status: :playing, since: tx.now }
+  db.seats.put(id, Seat { ..seat, status: :playing })
+}
+
+pub fn sit_out(edit db: State, id: Str) {
+  _ = db.seats.update(id, seat => { seat.status = :away })
 }
 
 // An invited player only starts taking turns once they can sign in.

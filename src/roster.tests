@@ -1,8 +1,8 @@
 import test_tabs { css }
-import server/scenarios { anonymous }
+import server/scenarios { TestClient, anonymous, becomes_true }
 import ./account { joined, signed_in }
 import ./main { play }
-import ./people { invited }
+import ./people { id_of, invited }
 
 with scenarios
 
@@ -21,5 +21,55 @@ test "someone who hasn't been let in sees nothing of the league" with test_tabs 
     expect stranger.send(Server.roster.list()) fails e and e.kind is :forbidden
     expect anonymous().send(Server.roster.list()) fails e and e.kind is :signed_out
     expect stranger.open_tab("/").has_text(css("main"), "ask a quizmaster to let you in")
+  })
+}
+
+test "a quizmaster lets a newcomer in, sits them out and brings them back" with test_tabs {
+  play(() => {
+    tab = joined("ann").open_tab("/")
+    office = invited("quinn", :quizmaster).0.open_tab("/people")
+    expect office.texts(css("td .badge")) == ["Waiting", "Admin", "Quizmaster"]
+    office.click("Let in ann@example.com")
+    tab.reload()
+    expect tab.texts(css(".turn-order .name")) == ["ann"]
+    office.click("Sit out ann@example.com")
+    expect becomes_true(5s, () => tab.is_visible("Sitting out: ann"))
+    office.click("Bring back ann@example.com")
+    expect becomes_true(5s, () => tab.texts(css(".turn-order .name")) == ["ann"])
+  })
+}
+
+fn playing(viewer: TestClient) -> List<Text> {
+  viewer.send(Server.roster.list()).playing.map(player => player.name)
+}
+
+test "a player can't decide who plays" {
+  play(() => {
+    ((ann, ann_id), (_, bo_id)) = (invited("ann"), invited("bo"))
+    for id in [ann_id, bo_id] {
+      expect ann.send(Server.roster.set_playing(id, false)) fails e and e.kind is :forbidden
+    }
+  })
+}
+
+test "someone who is promoted or disabled stops playing, and can't be brought back" {
+  play(() => {
+    (admin, (_, ann_id), (_, bo_id)) = (signed_in("admin"), invited("ann"), invited("bo"))
+    admin.send(Server.people.set_role(ann_id, :quizmaster))
+    admin.send(Server.people.set_disabled(bo_id, true))
+    expect playing(admin).is_empty()
+    expect admin.send(Server.roster.set_playing(ann_id, true)) fails e
+      and e.message == "A quizmaster can't play, since they give the answers."
+    expect admin.send(Server.roster.set_playing(bo_id, true)) fails e
+      and e.message == "Their account is disabled. Enable it first."
+  })
+}
+
+test "someone who hasn't accepted their invitation can't be made to play" {
+  play(() => {
+    admin = signed_in("admin")
+    admin.send(Server.people.invite("ann", "ann@example.com", :player))
+    expect admin.send(Server.roster.set_playing(id_of(admin, "ann"), true)) fails e
+      and e.message.contains("when they accept")
   })
 }

@@ -1,0 +1,1 @@
+.actions { flex-wrap: nowrap; justify-content: end; min-height: 2rem }
