@@ -24,3 +24,8 @@ h2 { font-size: 1.25rem }
 .sign-in-again > .row { order: -1 }
 .sign-in-again::backdrop { background: var(--background) }
 fieldset[name=code] { display: contents }
+
+.eyebrow { display: flex; flex-wrap: wrap; align-items: center; gap: 0.25rem 0.625rem; color: var(--muted-foreground); font-size: 0.875rem }
+.with-aside { display: grid; grid-template-columns: minmax(0, 1fr) 19rem; gap: 2rem; align-items: start }
+.with-aside > * { display: grid; grid-template-columns: minmax(0, 1fr); gap: 1.25rem }
+@media (max-width: 56rem) { .with-aside { grid-template-columns: minmax(0, 1fr) } }

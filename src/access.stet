@@ -1,9 +1,9 @@
 // Who may see and do what. Queries and mutations ask these functions, and don't test the user
 // themselves. What only a quizmaster may do takes `Staff`, which the server checks.
 import calls
-import server/backend { User }
+import server/backend { Staff, User }
 import ./roles { Role }
-import ./state { State }
+import ./state { Question, State }
 
 // Someone who may look at the league. Only this module can make one, so a query that needs one
 // can't skip the check, or ask as someone else.
@@ -19,4 +19,15 @@ pub fn viewer(db: State, user: User) -> Viewer {
   }
 
   Viewer { id: user.id, is_quizmaster }
+}
+
+// Everyone in the league may see every question.
+pub fn question(db: State, _viewer: Viewer, number: Int) -> Question { find_question(db, number) }
+
+pub fn question_to_run(db: State, _staff: Staff, number: Int) -> Question {
+  find_question(db, number)
+}
+
+fn find_question(db: State, number: Int) -> Question {
+  db.questions.get(number) else fail calls.not_found("There's no such question.")
 }

@@ -16,10 +16,21 @@ pub type Status = invited | playing | away
 // A place in the league. Someone who has an account but no seat is waiting to be let in.
 pub data Seat { status: Status, since: Moment }
 
+pub type Title = Text
+  where not it.is_blank() and it.char_count() <= 200, "Ask a question of up to 200 characters."
+
+pub type Unit = Text where it.char_count() <= 30, "Keep the unit to 30 characters."
+pub type Notes = Text where it.char_count() <= 1_000, "Keep the notes to 1,000 characters."
+
+pub data Wording { title: Title, unit: Unit = "", notes: Notes = "" }
+
+pub data Question { wording: Wording, closes_at: Moment }
+
 pub type State {
   // By user id. Show these to others, and not email addresses.
   pub names: store.Table<Text, UserName> = store.Table(),
-  pub seats: store.Table<Text, Seat> = store.Table(),  // by user id
+  pub seats: store.Table<Text, Seat> = store.Table(),         // by user id
+  pub questions: store.Table<Int, Question> = store.Table(),  // by number, from 1
 }
 
 pub State is store.Tables
@@ -45,7 +56,7 @@ pub State is saved_state.Stored {
   // This runs after every change, whichever mutation, job or sign-up made it. If a rule is broken,
   // nothing is saved.
   fn rules(before: State, after: State, edit tx: saved_state.Tx) {
-    State { names, seats } = after
+    State { names, seats, questions } = after
     is_quizmaster = tx.role >= Role.quizmaster.rank()
 
     only_own_name = names.all_changes(before.names, (member_id, _, _) => member_id == tx.user_id)
@@ -56,5 +67,15 @@ pub State is saved_state.Stored {
     })
 
     tx.guard_rule("only a quizmaster decides who plays", is_accepting or is_quizmaster)
+
+    none_deleted = questions.all_changes(before.questions, (_, _, question) => question is not none)
+    tx.guard_rule("no question is deleted", none_deleted)
+
+    same_terms = questions.all_new_values(
+      before.questions,
+      question => (question.wording, question.closes_at),
+      _ => is_quizmaster,
+    )
+    tx.guard_rule("only a quizmaster can post or edit a question", same_terms)
   }
 }

@@ -3,14 +3,17 @@
 
 const start = Moment.epoch()
 
+const lunches = Question { wording: Wording { title: "Lunches?" }, closes_at: start + 24h }
+
 fn seat(status: Status) -> Seat { Seat { status, since: start } }
 
-// Ann, Bo and Cy are playing, Di is sitting out, and Ed has been invited.
+// Ann, Bo and Cy are playing, Di is sitting out, and Ed has been invited. Question 1 has no line.
 fn league() -> State {
   var sample = State {}
   for id in ["ann", "bo", "cy"] { sample.seats.put(id, seat(:playing)) }
   sample.seats.put("di", seat(:away))
   sample.seats.put("ed", seat(:invited))
+  sample.questions.put(1, lunches)
   sample
 }
 
@@ -42,4 +45,19 @@ test "only a quizmaster decides who plays" {
   expect broken_rule(league(), "mal", db => db.seats.put("mal", seat(:playing))) == rule
   expect broken_rule(league(), "ann", db => db.seats.put("ann", seat(:away))) == rule
   expect broken_rule(league(), "ann", db => db.seats.remove("bo")) == rule
+}
+
+fn change(edit db: State, make_edit: fn(edit Question)) { _ = db.questions.update(1, make_edit) }
+
+test "no question is deleted" {
+  expect broken_rule(league(), "quinn", db => db.questions.remove(1)) == "no question is deleted"
+}
+
+test "only a quizmaster can post or edit a question" {
+  rule = "only a quizmaster can post or edit a question"
+  expect broken_rule(league(), "quinn", db => db.questions.put(2, lunches)) is none
+  expect broken_rule(league(), "ann", db => db.questions.put(2, lunches)) == rule
+  expect broken_rule(league(), "ann", db => change(edit db, it => { it.closes_at += 1h })) == rule
+  expect broken_rule(league(), "ann", db => change(edit db, it => { it.wording.unit = "kg" }))
+    == rule
 }

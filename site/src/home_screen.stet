@@ -1,11 +1,28 @@
-// The first screen.
-import ./layout { Shell }
-import ./turn_order { TurnOrder }
+// The first screen has the questions that are in play, and the turn order.
+import icons { Icon }
+import ../../src/account
+import ../../src/questions
 import ../../src/roster
+import ./layout { Shell }
+import ./question_card { QuestionCard }
+import ./turn_order { TurnOrder }
 
 view HomeScreen() at "/" in Shell {
+  live me = await Server.account.me()
+  live in_play = await Server.questions.in_play()
   live roster = await Server.roster.list()
 
-  <h1>"Questions"</h1>
-  <TurnOrder roster={@roster}/>
+  <header>
+    <h1>"Questions"</h1>
+    if @me.is_quizmaster {
+      <a class="button primary" href="/post"><Icon name={icons.plus}/>"Post a question"</a>
+    }
+  </header>
+  <div class="with-aside">
+    <div>
+      if @in_play.is_empty() { <p class="empty">"No questions are in play."</p> }
+      for question in @in_play { <QuestionCard question={question}/> }
+    </div>
+    <aside><TurnOrder roster={@roster}/></aside>
+  </div>
 }

@@ -1,0 +1,13 @@
+// A question as it's listed on the first screen.
+import widgets/relative_time { RelativeTime }
+import ../../src/questions { ShownQuestion }
+
+pub view QuestionCard(question: ShownQuestion) {
+  <article class="card" aria-label="Question {question.number}">
+    <p class="eyebrow">
+      <span>"No. {question.number}"</span>
+      <span>"Closes " <RelativeTime at={question.closes_at}/></span>
+    </p>
+    <h3><a href="/questions/{question.number}">{question.wording.title}</a></h3>
+  </article>
+}

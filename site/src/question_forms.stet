@@ -1,0 +1,87 @@
+// The screens on which a quizmaster posts a question or edits one.
+import editing { Draft }
+import router
+import ../../src/account
+import ../../src/questions
+import ../../src/quizmaster { Terms }
+import ./layout { Field, Shell }
+
+view PostScreen() at "/post" in Shell {
+  live me = await Server.account.me()
+  var draft = Draft<Terms>.blank()
+
+  if not @me.is_quizmaster {
+    <OnlyQuizmasters/>
+    return
+  }
+  <title>"Post a question · Set the Line"</title>
+  <hgroup>
+    <h1>"Post a question"</h1>
+    <p>"Ask for a number that nobody can know yet, and that you can check afterward."</p>
+  </hgroup>
+  <form
+    class="card form-card"
+    edits={edit @draft}
+    key={1}
+    on.submit={
+      number = await Server.quizmaster.post(form)
+      router.push("/questions/{number}")
+    }
+  >
+    <TermsFields terms={edit @draft}/>
+    <footer>
+      <button type="button" on.click={router.push("/")}>"Cancel"</button>
+      <button class="primary">"Post"</button>
+    </footer>
+  </form>
+}
+
+view EditScreen(number: Int) at "/questions/{number}/edit" in Shell {
+  live me = await Server.account.me()
+  live question = await Server.questions.one(number)
+  var draft = Draft.of(Terms { wording: @question.wording, closes_at: @question.closes_at })
+
+  if not @me.is_quizmaster {
+    <OnlyQuizmasters/>
+    return
+  }
+  <title>"Edit question {number} · Set the Line"</title>
+  <h1>"Edit question {number}"</h1>
+  <form
+    class="card form-card"
+    edits={edit @draft}
+    key={number}
+    on.submit={
+      await Server.quizmaster.revise(number, form)
+      router.push("/questions/{number}")
+    }
+  >
+    <TermsFields terms={edit @draft}/>
+    <footer>
+      <button type="button" on.click={router.push("/questions/{number}")}>"Cancel"</button>
+      <button class="primary">"Save"</button>
+    </footer>
+  </form>
+}
+
+view TermsFields(edit terms: Draft<Terms>) {
+  <Field
+    label="Question"
+    value={edit @terms.wording.title}
+    placeholder="How many lunches will the cafeteria serve on Friday?"
+    required
+  />
+  <Field label="Unit" value={edit @terms.wording.unit} placeholder="lunches"/>
+  <label>
+    "How it will be settled"
+    <textarea
+      value={edit @terms.wording.notes}
+      placeholder="By the till's count at 2 pm, leaving out coffee."
+    ></textarea>
+  </label>
+  <Field label="Choosing closes" type="datetime-local" value={edit @terms.closes_at} required/>
+}
+
+view OnlyQuizmasters() {
+  <p class="empty">"Only a quizmaster can post or edit a question."</p>
+}
