@@ -4,6 +4,7 @@ import calls
 import server/backend { Staff, User }
 import ./roles { Role }
 import ./state { Question, State }
+import ./turns
 
 // Someone who may look at the league. Only this module can make one, so a query that needs one
 // can't skip the check, or ask as someone else.
@@ -30,4 +31,42 @@ pub fn question_to_run(db: State, _staff: Staff, number: Int) -> Question {
 
 fn find_question(db: State, number: Int) -> Question {
   db.questions.get(number) else fail calls.not_found("There's no such question.")
+}
+
+pub type Move = set_line | move_line
+
+// Returns why the viewer can't make that move on this question, or none if they can. The page is
+// sent the same answers, so it offers only what the server would allow.
+pub fn refusal(db: State, viewer: Viewer, number: Int, question: Question, move: Move) -> Str? {
+  if viewer.is_quizmaster { return "A quizmaster doesn't play." }
+  if db.seats.get(viewer.id)?.status != :playing {
+    return "You're sitting out. Ask a quizmaster to bring you back."
+  }
+
+  match (move, question.line) {
+    (:set_line, some(_)) => "The line has already been set."
+    (:set_line, none) => turn_refusal(db, viewer, number)
+    (_, none) => "The line hasn't been set yet."
+    (:move_line, some(line)) if line.setter != viewer.id => "Only its setter can move a line."
+    (:move_line, some(_)) => none
+  }
+}
+
+fn turn_refusal(db: State, viewer: Viewer, number: Int) -> Str? {
+  if turns.next_setter(db) != viewer.id { return "It isn't your turn to set the line." }
+  if turns.next_question(db) != number { return "An earlier question needs its line first." }
+  none
+}
+
+pub fn question_to_play(
+  db: State,
+  viewer: Viewer,
+  number: Int,
+  move: Move,
+  now: Moment,
+) -> Question {
+  found = find_question(db, number)
+  if now >= found.closes_at { fail calls.invalid("This question has closed.") }
+  if refusal(db, viewer, number, found, move) is some(reason) { fail calls.forbidden(reason) }
+  found
 }

@@ -15,6 +15,7 @@ test "each route keeps users apart" with scenarios {
     :shared("/_calls/reset/*"),
     :shared("/_calls/roster/list"),
     :shared("/_calls/questions/*"),
+    :shared("/_calls/playing/*"),
   ])
 }
 

@@ -1,8 +1,12 @@
 // A small league for the scenes, and short ways to play in it.
+import calls { Seen }
 import server/scenarios { TestClient }
 import ./people { invited }
+import ./playing
+import ./questions { ShownQuestion }
 import ./quizmaster { Terms }
-import ./state { Title, Wording }
+import ./state { Figure, Title, Wording }
+import ./roster
 
 // Quinn is the quizmaster. The players joined, and so take their first turns, in this order.
 pub data Office { quinn: TestClient, ann: TestClient, bo: TestClient, cy: TestClient }
@@ -22,4 +26,16 @@ pub fn terms(title: Title, closes_in: Duration = 24h) -> Terms {
 
 pub fn post(quizmaster: TestClient, title: Title = "Lunches?", closes_in: Duration = 24h) -> Int {
   quizmaster.send(Server.quizmaster.post(terms(title, closes_in)))
+}
+
+pub fn look(viewer: TestClient, number: Int) -> ShownQuestion {
+  viewer.send(Server.questions.one(number))
+}
+
+pub fn set_line(player: TestClient, number: Int, value: Figure) {
+  player.send(Server.playing.set_line(number, Seen.of(look(player, number).wording), value))
+}
+
+pub fn turn_order(viewer: TestClient) -> List<Text> {
+  viewer.send(Server.roster.list()).playing.map(player => player.name)
 }

@@ -24,7 +24,16 @@ export mutation revise(
   question = access.question_to_run(db, staff, number)
   terms = change.over(Terms { wording: question.wording, closes_at: question.closes_at })
   check_is_future(terms.closes_at, tx.now)
-  db.questions.put(number, Question { wording: terms.wording, closes_at: terms.closes_at })
+  if question.line is not none and terms.wording != question.wording {
+    fail calls.invalid("The line has been set, so only the closing time can change now.")
+  }
+
+  db.questions.put(number, Question {
+    ..question,
+    wording: terms.wording,
+    closes_at: terms.closes_at,
+  })
+
   terms
 }
 

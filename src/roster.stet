@@ -5,19 +5,21 @@ import ./access
 import ./account
 import ./roles
 import ./state { Seat, State }
+import ./turns
 
 pub data Player { key id: Text, name: Text }
 
 pub fn player(db: State, id: Str) -> Player { Player { id, name: account.name_of(db, id) } }
 
+// `playing` is in turn order, so the first of them sets the next line.
 pub data Roster { playing: List<Player>, away: List<Player> }
 
 export query list(user: User, db: State) -> Roster {
   _ = access.viewer(db, user)
-  seats = db.seats.all().to_list().sorted_by(((_, seat)) => seat.since)
+  away = db.seats.all().to_list().filter(((_, seat)) => seat.status is :away)
   Roster {
-    playing: seats.filter(((_, seat)) => seat.status is :playing).map(((id, _)) => player(db, id)),
-    away: seats.filter(((_, seat)) => seat.status is :away).map(((id, _)) => player(db, id)),
+    playing: turns.order(db).map(id => player(db, id)),
+    away: away.map(((id, _)) => player(db, id)).sorted_by(it => it.name),
   }
 }
 

@@ -2,6 +2,7 @@ import test_tabs { css }
 import server/scenarios { TestClient, anonymous, becomes_true }
 import ./account { joined, signed_in }
 import ./main { play }
+import ./office { turn_order }
 import ./people { id_of, invited }
 
 with scenarios
@@ -39,10 +40,6 @@ test "a quizmaster lets a newcomer in, sits them out and brings them back" with 
   })
 }
 
-fn playing(viewer: TestClient) -> List<Text> {
-  viewer.send(Server.roster.list()).playing.map(player => player.name)
-}
-
 test "a player can't decide who plays" {
   play(() => {
     ((ann, ann_id), (_, bo_id)) = (invited("ann"), invited("bo"))
@@ -57,7 +54,7 @@ test "someone who is promoted or disabled stops playing, and can't be brought ba
     (admin, (_, ann_id), (_, bo_id)) = (signed_in("admin"), invited("ann"), invited("bo"))
     admin.send(Server.people.set_role(ann_id, :quizmaster))
     admin.send(Server.people.set_disabled(bo_id, true))
-    expect playing(admin).is_empty()
+    expect turn_order(admin).is_empty()
     expect admin.send(Server.roster.set_playing(ann_id, true)) fails e
       and e.message == "A quizmaster can't play, since they give the answers."
     expect admin.send(Server.roster.set_playing(bo_id, true)) fails e

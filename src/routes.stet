@@ -4,6 +4,7 @@ import server/http
 import ./account
 import ./account_mail
 import ./people
+import ./playing
 import ./questions
 import ./quizmaster
 import ./reset
@@ -21,6 +22,7 @@ pub fn config() -> http.Config {
 pub fn add(edit router: backend.Router) {
   account.add_routes(edit router)
   people.add_routes(edit router)
+  playing.add_routes(edit router)
   questions.add_routes(edit router)
   quizmaster.add_routes(edit router)
   reset.add_routes(edit router)

@@ -1,9 +1,10 @@
-// What the server saves, and the rules that it follows. Rows are held in memory, and each change is
+// What the server saves. Rows are held in memory, and each change is
 // synced to a log on disk before the reply is sent.
 import server/members
 import server/saved_state
 import server/store
 import ./roles { Role }
+import ./rules
 
 // A form shows the message that follows each `where`.
 pub type UserName = Text
@@ -24,16 +25,44 @@ pub type Notes = Text where it.char_count() <= 1_000, "Keep the notes to 1,000 c
 
 pub data Wording { title: Title, unit: Unit = "", notes: Notes = "" }
 
-pub data Question { wording: Wording, closes_at: Moment }
+// A line or an answer. It's exact, so that an exact hit is never lost to rounding.
+pub type Figure = Decimal(3)
+  where -1_000_000_000_000 < it < 1_000_000_000_000, "Enter a number that's under a trillion."
+
+pub data Line { setter: Text, value: Figure }
+
+pub data Question { wording: Wording, closes_at: Moment, line: Line? = none }
+
+pub type Phase = needs_line | choosing
+
+pub fn Question.phase(self) -> Phase {
+  if @line is none { :needs_line } else { :choosing }
+}
+
+pub data QuestionIndexes { phase: store.Index<Text>, setter: store.Index<Text> }
+
+pub QuestionIndexes is store.Indexes<Int, Question> {
+  fn add_keys(edit self, _number: Int, question: Question) {
+    @phase.add(question.phase().name)
+    if question.line is some(line) { @setter.add(line.setter) }
+  }
+}
 
 pub type State {
   // By user id. Show these to others, and not email addresses.
   pub names: store.Table<Text, UserName> = store.Table(),
-  pub seats: store.Table<Text, Seat> = store.Table(),         // by user id
-  pub questions: store.Table<Int, Question> = store.Table(),  // by number, from 1
+  pub seats: store.Table<Text, Seat> = store.Table(),  // by user id
+
+  // By number, from 1.
+  pub questions: store.Table<Int, Question, store.InMemory, QuestionIndexes> = store.Table(),
 }
 
 pub State is store.Tables
+
+// The numbers of the questions in that phase, oldest first.
+pub fn State.numbers_in(self, phase: Phase) -> List<Int> {
+  @questions.all_with_key(it => it.phase, phase.name).keys()
+}
 
 pub const database = saved_state.Database<State>.new()
 
@@ -56,26 +85,11 @@ pub State is saved_state.Stored {
   // This runs after every change, whichever mutation, job or sign-up made it. If a rule is broken,
   // nothing is saved.
   fn rules(before: State, after: State, edit tx: saved_state.Tx) {
-    State { names, seats, questions } = after
-    is_quizmaster = tx.role >= Role.quizmaster.rank()
+    // A new table won't compile until it's listed here. Give it a rule in rules.stet.
+    State { names: _, seats: _, questions: _ } = after
 
-    only_own_name = names.all_changes(before.names, (member_id, _, _) => member_id == tx.user_id)
-    tx.guard_rule("only a quizmaster can set someone else's name", only_own_name or is_quizmaster)
-
-    is_accepting = seats.all_changes(before.seats, (id, old_seat, new_seat) => {
-      id == tx.user_id and old_seat?.status == :invited and new_seat?.status == :playing
-    })
-
-    tx.guard_rule("only a quizmaster decides who plays", is_accepting or is_quizmaster)
-
-    none_deleted = questions.all_changes(before.questions, (_, _, question) => question is not none)
-    tx.guard_rule("no question is deleted", none_deleted)
-
-    same_terms = questions.all_new_values(
-      before.questions,
-      question => (question.wording, question.closes_at),
-      _ => is_quizmaster,
-    )
-    tx.guard_rule("only a quizmaster can post or edit a question", same_terms)
+    rules.guard_people(before, after, edit tx)
+    rules.guard_questions(before, after, edit tx)
+    rules.guard_lines(before, after, edit tx)
   }
 }

@@ -56,7 +56,10 @@ view EditScreen(number: Int) at "/questions/{number}/edit" in Shell {
       router.push("/questions/{number}")
     }
   >
-    <TermsFields terms={edit @draft}/>
+    if @question.line is not none {
+      <p class="alert">"The line has been set, so only the closing time can change."</p>
+    }
+    <TermsFields terms={edit @draft} is_wording_fixed={@question.line is not none}/>
     <footer>
       <button type="button" on.click={router.push("/questions/{number}")}>"Cancel"</button>
       <button class="primary">"Save"</button>
@@ -64,18 +67,25 @@ view EditScreen(number: Int) at "/questions/{number}/edit" in Shell {
   </form>
 }
 
-view TermsFields(edit terms: Draft<Terms>) {
+view TermsFields(edit terms: Draft<Terms>, is_wording_fixed: Bool = false) {
   <Field
     label="Question"
     value={edit @terms.wording.title}
+    readonly={is_wording_fixed}
     placeholder="How many lunches will the cafeteria serve on Friday?"
     required
   />
-  <Field label="Unit" value={edit @terms.wording.unit} placeholder="lunches"/>
+  <Field
+    label="Unit"
+    value={edit @terms.wording.unit}
+    readonly={is_wording_fixed}
+    placeholder="lunches"
+  />
   <label>
     "How it will be settled"
     <textarea
       value={edit @terms.wording.notes}
+      readonly={is_wording_fixed}
       placeholder="By the till's count at 2 pm, leaving out coffee."
     ></textarea>
   </label>

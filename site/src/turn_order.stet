@@ -10,8 +10,11 @@ pub view TurnOrder(roster: Roster) {
       <p class="muted">"Nobody is playing yet."</p>
     }
     <ol>
-      for player in roster.playing {
-        <li><Avatar name={player.name}/><span class="name">{player.name}</span></li>
+      for i, player in roster.playing {
+        <li>
+          <Avatar name={player.name}/><span class="name">{player.name}</span>
+          if i == 0 { <span class="badge primary">"Sets next"</span> }
+        </li>
       }
     </ol>
     if not roster.away.is_empty() {

@@ -1,5 +1,7 @@
-// These tests break each rule in `State.rules` on purpose. The mutations never do, so nothing else
+// These tests break each rule in rules.stet on purpose. The mutations never do, so nothing else
 // would notice if a rule were weakened or removed.
+
+import ./state { Line, Seat, Status, Wording }
 
 const start = Moment.epoch()
 
@@ -60,4 +62,47 @@ test "only a quizmaster can post or edit a question" {
   expect broken_rule(league(), "ann", db => change(edit db, it => { it.closes_at += 1h })) == rule
   expect broken_rule(league(), "ann", db => change(edit db, it => { it.wording.unit = "kg" }))
     == rule
+}
+
+fn set_line(edit db: State, setter: Str, number: Int = 1) {
+  db.questions.put(number, Question { ..lunches, line: Line { setter, value: 100 } })
+}
+
+// Ann has set the line on question 1, and questions 2 and 3 have none.
+fn with_line() -> State {
+  var db = league()
+  set_line(edit db, "ann")
+  for number in [2, 3] { db.questions.put(number, lunches) }
+  db
+}
+
+fn move_line(edit db: State, setter: Str = "ann") {
+  change(edit db, it => { it.line = Line { setter, value: 101 } })
+}
+
+test "lines are set in turn, on the oldest question that needs one" {
+  rule = "lines are set in turn, on the oldest question that needs one"
+  expect broken_rule(with_line(), "bo", db => set_line(edit db, "bo", 2)) is none
+  expect broken_rule(with_line(), "bo", db => set_line(edit db, "bo", 3)) == rule
+  out_of_turn = each("cy", "di", "ed", "quinn", "mal")
+  expect broken_rule(with_line(), out_of_turn, db => set_line(edit db, out_of_turn, 2)) == rule
+}
+
+test "nobody sets twice before everyone has set once" {
+  expect broken_rule(with_line(), "ann", db => set_line(edit db, "ann", 2))
+    == "nobody sets twice before everyone has set once"
+}
+
+test "a line is only ever its setter's" {
+  rule = "a line is only ever its setter's"
+  expect broken_rule(with_line(), "ann", db => move_line(edit db)) is none
+  expect broken_rule(with_line(), each("bo", "quinn"), db => move_line(edit db)) == rule
+  expect broken_rule(with_line(), "bo", db => move_line(edit db, "bo")) == rule
+  expect broken_rule(with_line(), "ann", db => db.questions.put(1, lunches)) == rule
+  expect broken_rule(with_line(), "cy", db => set_line(edit db, "bo", 2)) == rule
+}
+
+test "the wording is fixed once there's a line" {
+  expect broken_rule(with_line(), "quinn", db => change(edit db, it => { it.wording.unit = "kg" }))
+    == "the wording is fixed once there's a line"
 }

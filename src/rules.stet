@@ -1,0 +1,75 @@
+// The rules that every change to the saved data has to pass. They're there for the day that a
+// mutation has a bug, so mutations still check first, and explain their refusals.
+//
+// All of them are checked on every write. Those with a `proved require` are also proved for every
+// mutation and job, including any that's added later.
+import server/saved_state { Tx }
+import ./roles { Role }
+import ./state { Question, State }
+import ./turns
+
+fn is_quizmaster(tx: Tx) -> Bool { tx.role >= Role.quizmaster.rank() }
+
+pub fn guard_people(before: State, after: State, edit tx: Tx) {
+  only_own_name = after.names.all_changes(before.names, (id, _, _) => id == tx.user_id)
+  tx.guard_rule("only a quizmaster can set someone else's name", only_own_name or is_quizmaster(tx))
+
+  is_accepting = after.seats.all_changes(before.seats, (id, was, now) => {
+    id == tx.user_id and was?.status == :invited and now?.status == :playing
+  })
+
+  tx.guard_rule("only a quizmaster decides who plays", is_accepting or is_quizmaster(tx))
+}
+
+pub fn guard_questions(before: State, after: State, edit tx: Tx) {
+  none_deleted = after.questions.all_changes(before.questions, (_, _, now) => now is not none)
+  tx.guard_rule("no question is deleted", none_deleted)
+
+  only_quizmasters = after.questions.all_new_values(
+    before.questions,
+    question => (question.wording, question.closes_at),
+    _ => is_quizmaster(tx),
+  )
+  tx.guard_rule("only a quizmaster can post or edit a question", only_quizmasters)
+
+  same_wording = after.questions.all_changes(before.questions, (_, was, now) => {
+    was?.line is none or now?.wording == was?.wording
+  })
+
+  tx.guard_rule("the wording is fixed once there's a line", same_wording)
+}
+
+pub fn guard_lines(before: State, after: State, edit tx: Tx) {
+  only_setter = after.questions.all_changes(before.questions, (_, was, now) => {
+    now?.line == was?.line
+      or (setter_of(now) == tx.user_id and (was?.line is none or setter_of(was) == tx.user_id))
+  })
+
+  tx.guard_rule("a line is only ever its setter's", only_setter)
+
+  // This counts the lines themselves, so it would catch a mistake in turns.stet.
+  nobody_twice = after.questions.all_changes(before.questions, (_, was, now) => {
+    not gains_line(was, now) or lines_by(after, tx.user_id) <= 1 or everyone_has_set(before)
+  })
+
+  tx.guard_rule("nobody sets twice before everyone has set once", nobody_twice)
+
+  in_turn = after.questions.all_changes(before.questions, (number, was, now) => {
+    not gains_line(was, now)
+      or (setter_of(now) == turns.next_setter(before) and turns.next_question(before) == number)
+  })
+
+  tx.guard_rule("lines are set in turn, on the oldest question that needs one", in_turn)
+}
+
+fn setter_of(question: Question?) -> Text? { question?.line?.setter }
+
+fn gains_line(was: Question?, now: Question?) -> Bool {
+  was?.line is none and now?.line is not none
+}
+
+fn lines_by(db: State, id: Str) -> Int { db.questions.count_by(it => it.setter, id) }
+
+fn everyone_has_set(db: State) -> Bool {
+  db.seats.all().to_list().all(((id, seat)) => seat.status != :playing or lines_by(db, id) > 0)
+}
