@@ -6,6 +6,10 @@
 :root {
   --font-heading: "Iowan Old Style", Charter, "Palatino Linotype", Georgia, "Liberation Serif", serif;
   --radius: 0.5rem;
+
+  /* The two sides are blue and orange, since green and red are kept for points. */
+  --over: light-dark(#1d5fa8, #86b9f5);
+  --under: light-dark(#a3500a, #f2ad6b);
 }
 
 h1 { font-size: 2rem }
@@ -25,6 +29,8 @@ h2 { font-size: 1.25rem }
 .sign-in-again::backdrop { background: var(--background) }
 fieldset[name=code] { display: contents }
 
+.over { --side: var(--over) }
+.under { --side: var(--under) }
 .eyebrow { display: flex; flex-wrap: wrap; align-items: center; gap: 0.25rem 0.625rem; color: var(--muted-foreground); font-size: 0.875rem }
 .with-aside { display: grid; grid-template-columns: minmax(0, 1fr) 19rem; gap: 2rem; align-items: start }
 .with-aside > * { display: grid; grid-template-columns: minmax(0, 1fr); gap: 1.25rem }

@@ -2,8 +2,9 @@
 // themselves. What only a quizmaster may do takes `Staff`, which the server checks.
 import calls
 import server/backend { Staff, User }
+import server/private_rows
 import ./roles { Role }
-import ./state { Question, State }
+import ./state { Question, Side, State }
 import ./turns
 
 // Someone who may look at the league. Only this module can make one, so a query that needs one
@@ -33,7 +34,19 @@ fn find_question(db: State, number: Int) -> Question {
   db.questions.get(number) else fail calls.not_found("There's no such question.")
 }
 
-pub type Move = set_line | move_line
+// The ids of those who have chosen. That's no secret, though their sides are.
+pub fn choosers(db: State, _viewer: Viewer, number: Int) -> List<Text> {
+  db.choices.all().under(number).keys().map(((_, chooser)) => chooser)
+}
+
+// Returns the side that `chooser` took, or none if they haven't chosen or it's hidden from the
+// viewer.
+pub fn side(db: State, viewer: Viewer, number: Int, chooser: Str) -> Side? {
+  stored = try db.choices.get((number, chooser))
+  stored.read(private_rows.read_as(viewer.id))
+}
+
+pub type Move = set_line | move_line | choose
 
 // Returns why the viewer can't make that move on this question, or none if they can. The page is
 // sent the same answers, so it offers only what the server would allow.
@@ -48,7 +61,10 @@ pub fn refusal(db: State, viewer: Viewer, number: Int, question: Question, move:
     (:set_line, none) => turn_refusal(db, viewer, number)
     (_, none) => "The line hasn't been set yet."
     (:move_line, some(line)) if line.setter != viewer.id => "Only its setter can move a line."
-    (:move_line, some(_)) => none
+    (:move_line, _) if db.choices.count_under(number) > 0 =>
+      "Someone has chosen, so the line can't move."
+    (:choose, some(line)) if line.setter == viewer.id => "You set this line, so you can't choose."
+    (:move_line, _) | (:choose, _) => none
   }
 }
 

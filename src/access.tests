@@ -1,9 +1,13 @@
+import calls { Edit, Seen }
 import server/access_test { Customer }
 import server/scenarios { anonymous }
 import server/two_worlds
 import ./account { joined, signed_in }
 import ./main { play }
+import ./office { Office, choose, look, office, post, set_line, terms }
 import ./people { id_of, invited }
+import ./quizmaster { Terms }
+import ./playing
 
 // This fails if a user can see or change what's another's, or use what's only for staff. It finds
 // each export by itself, so keep it when you replace the example. If the app is meant to share
@@ -20,8 +24,7 @@ test "each route keeps users apart" with scenarios {
 }
 
 // The test above lets a `:shared` route send anything. This one plays a scene twice, changing only
-// a secret, and fails if any route then sends an outsider something different. Copy it for each
-// thing that your app hides, such as a private title or a bid.
+// a secret, and fails if any route then sends an outsider something different.
 test "only staff can tell what a member's email address is" with scenarios {
   set_time_limit(5m)
   two_worlds.run(play, worlds => {
@@ -32,6 +35,25 @@ test "only staff can tell what a member's email address is" with scenarios {
       () => admin.post_call(Server.people.invite("Ann", "ann@example.com", :player)),
       () => admin.post_call(Server.people.invite("Ann", "amy@example.com", :player)),
     )
+  })
+}
+
+test "nobody else can tell which side a player has chosen, not even an admin" with scenarios {
+  set_time_limit(5m)
+  two_worlds.run(play, worlds => {
+    Office { quinn, ann, bo, cy } = office()
+    set_line(ann, post(quinn), 100)
+    choose(cy, 1, :over)
+    _ = worlds.secretly_either(
+      owner: bo,
+      outsiders: [ann, cy, quinn, signed_in("admin"), anonymous()],
+      () => bo.post_call(Server.playing.choose(1, Seen.of(100), :over)),
+      () => bo.post_call(Server.playing.choose(1, Seen.of(100), :under)),
+    )
+
+    shown = look(quinn, 1)
+    seen = Terms { wording: shown.wording, closes_at: shown.closes_at }
+    _ = quinn.send(Server.quizmaster.revise(1, Edit.of(seen, terms("Lunches?", 48h))))
   })
 }
 

@@ -5,7 +5,7 @@ import ./people { invited }
 import ./playing
 import ./questions { ShownQuestion }
 import ./quizmaster { Terms }
-import ./state { Figure, Title, Wording }
+import ./state { Figure, Side, Title, Wording }
 import ./roster
 
 // Quinn is the quizmaster. The players joined, and so take their first turns, in this order.
@@ -34,6 +34,10 @@ pub fn look(viewer: TestClient, number: Int) -> ShownQuestion {
 
 pub fn set_line(player: TestClient, number: Int, value: Figure) {
   player.send(Server.playing.set_line(number, Seen.of(look(player, number).wording), value))
+}
+
+pub fn choose(player: TestClient, number: Int, side: Side) {
+  player.send(Server.playing.choose(number, Seen.of(look(player, number).line else 0), side))
 }
 
 pub fn turn_order(viewer: TestClient) -> List<Text> {

@@ -1,8 +1,9 @@
 // What a player does to a question.
 import calls { Edit, Seen }
 import server/backend { Tx, User }
+import server/private_rows { Private }
 import ./access
-import ./state { Figure, Line, State, Wording }
+import ./state { Figure, Line, Side, State, Wording }
 
 // `seen` is the wording on the setter's screen, which a quizmaster may have edited since.
 export mutation set_line(
@@ -32,4 +33,20 @@ export mutation move_line(
   question.line = Line { setter: user.id, value }
   db.questions.put(number, question)
   value
+}
+
+// `seen` is the line on the chooser's screen, which its setter may have moved since. Choosing again
+// changes sides.
+export mutation choose(
+  user: User,
+  edit db: State,
+  edit tx: Tx,
+  number: Int,
+  seen: Seen<Figure>,
+  side: Side,
+) {
+  question = access.question_to_play(db, access.viewer(db, user), number, :choose, tx.now)
+  line = question.line else panic("a line that may be chosen on is there")
+  seen.check_unchanged(line.value, message: "The line has moved. Look at it, and choose again.")
+  db.choices.put((number, user.id), Private(user.id, side))
 }

@@ -2,7 +2,7 @@
 import server/backend { User }
 import ./access { Move, Viewer }
 import ./roster { Player }
-import ./state { Figure, Phase, Question, State, Wording }
+import ./state { Figure, Phase, Question, Side, State, Wording }
 import ./turns
 
 pub data ShownQuestion {
@@ -12,6 +12,8 @@ pub data ShownQuestion {
   phase: Phase,
   line: Figure?,
   setter: Player?,  // Until there's a line, this is who is expected to set it.
+  choosers: List<Player>,
+  my_side: Side?,
   my_moves: List<Move>,
 }
 
@@ -34,6 +36,8 @@ fn show(db: State, viewer: Viewer, number: Int) -> ShownQuestion {
     phase: question.phase(),
     line: question.line?.value,
     setter: setter_of(db, number, question).map(id => roster.player(db, id)),
+    choosers: access.choosers(db, viewer, number).map(id => roster.player(db, id)),
+    my_side: access.side(db, viewer, number, viewer.id),
     my_moves: Move.all.filter(move => access.refusal(db, viewer, number, question, move) is none),
   }
 }

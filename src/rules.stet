@@ -47,6 +47,12 @@ pub fn guard_lines(before: State, after: State, edit tx: Tx) {
 
   tx.guard_rule("a line is only ever its setter's", only_setter)
 
+  stays_put = after.questions.all_changes(before.questions, (number, was, now) => {
+    was?.line is none or now?.line == was?.line or after.choices.count_under(number) == 0
+  })
+
+  tx.guard_rule("the line can't move once anyone has chosen", stays_put)
+
   // This counts the lines themselves, so it would catch a mistake in turns.stet.
   nobody_twice = after.questions.all_changes(before.questions, (_, was, now) => {
     not gains_line(was, now) or lines_by(after, tx.user_id) <= 1 or everyone_has_set(before)
@@ -60,6 +66,29 @@ pub fn guard_lines(before: State, after: State, edit tx: Tx) {
   })
 
   tx.guard_rule("lines are set in turn, on the oldest question that needs one", in_turn)
+}
+
+pub fn guard_choices(before: State, after: State, edit tx: Tx) {
+  only_own = after.choices.all_changes(before.choices, ((_, chooser), _, now) => {
+    chooser == tx.user_id and now?.owner == chooser
+  })
+
+  tx.guard_rule("a choice is made by its chooser, and is never removed", only_own)
+
+  while_open = after.choices.all_changes(before.choices, ((number, _), _, _) => {
+    before.questions.get(number) is some(question)
+      and question.phase() is :choosing
+      and tx.now < question.closes_at
+  })
+
+  tx.guard_rule("choices are made after the line is set, and before the close", while_open)
+
+  only_others = after.choices.all_changes(before.choices, ((number, chooser), _, _) => {
+    before.seats.get(chooser)?.status == :playing
+      and setter_of(before.questions.get(number)) != chooser
+  })
+
+  tx.guard_rule("only players choose, and never on their own line", only_others)
 }
 
 fn setter_of(question: Question?) -> Text? { question?.line?.setter }

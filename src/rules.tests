@@ -1,7 +1,8 @@
 // These tests break each rule in rules.stet on purpose. The mutations never do, so nothing else
 // would notice if a rule were weakened or removed.
 
-import ./state { Line, Seat, Status, Wording }
+import server/private_rows { Private }
+import ./state { Line, Seat, Side, Status, Wording }
 
 const start = Moment.epoch()
 
@@ -105,4 +106,42 @@ test "a line is only ever its setter's" {
 test "the wording is fixed once there's a line" {
   expect broken_rule(with_line(), "quinn", db => change(edit db, it => { it.wording.unit = "kg" }))
     == "the wording is fixed once there's a line"
+}
+
+fn choose(edit db: State, chooser: Str, side: Side = :over, number: Int = 1) {
+  db.choices.put((number, chooser), Private(chooser, side))
+}
+
+// Bo has chosen over on Ann's line.
+fn with_choice() -> State {
+  var db = with_line()
+  choose(edit db, "bo")
+  db
+}
+
+test "the line can't move once anyone has chosen" {
+  expect broken_rule(with_choice(), "ann", db => move_line(edit db))
+    == "the line can't move once anyone has chosen"
+}
+
+test "a choice is made by its chooser, and is never removed" {
+  rule = "a choice is made by its chooser, and is never removed"
+  expect broken_rule(with_choice(), "bo", db => choose(edit db, "bo", :under)) is none
+  expect broken_rule(with_choice(), each("ann", "quinn"), db => choose(edit db, "bo", :under))
+    == rule
+  expect broken_rule(with_choice(), "bo", db => db.choices.remove((1, "bo"))) == rule
+  expect broken_rule(with_line(), "bo", db => db.choices.put((1, "bo"), Private("cy", Side.over)))
+    == rule
+}
+
+test "choices are made after the line is set, and before the close" {
+  rule = "choices are made after the line is set, and before the close"
+  expect broken_rule(with_line(), "bo", db => choose(edit db, "bo", number: each(2, 9))) == rule
+  expect broken_rule(with_line(), "bo", db => choose(edit db, "bo"), now: start + 24h) == rule
+}
+
+test "only players choose, and never on their own line" {
+  chooser = each("ann", "di", "ed", "quinn", "mal")
+  expect broken_rule(with_line(), chooser, db => choose(edit db, chooser))
+    == "only players choose, and never on their own line"
 }

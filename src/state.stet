@@ -1,6 +1,7 @@
 // What the server saves. Rows are held in memory, and each change is
 // synced to a log on disk before the reply is sent.
 import server/members
+import server/private_rows { Private }
 import server/saved_state
 import server/store
 import ./roles { Role }
@@ -48,6 +49,8 @@ pub QuestionIndexes is store.Indexes<Int, Question> {
   }
 }
 
+pub type Side = over | under
+
 pub type State {
   // By user id. Show these to others, and not email addresses.
   pub names: store.Table<Text, UserName> = store.Table(),
@@ -55,6 +58,10 @@ pub type State {
 
   // By number, from 1.
   pub questions: store.Table<Int, Question, store.InMemory, QuestionIndexes> = store.Table(),
+
+  // By question and chooser. The key tells that someone has chosen, and only access.stet can find
+  // out which side.
+  pub choices: store.Table<(Int, Text), Private<Side>> = store.Table(),
 }
 
 pub State is store.Tables
@@ -86,10 +93,11 @@ pub State is saved_state.Stored {
   // nothing is saved.
   fn rules(before: State, after: State, edit tx: saved_state.Tx) {
     // A new table won't compile until it's listed here. Give it a rule in rules.stet.
-    State { names: _, seats: _, questions: _ } = after
+    State { names: _, seats: _, questions: _, choices: _ } = after
 
     rules.guard_people(before, after, edit tx)
     rules.guard_questions(before, after, edit tx)
     rules.guard_lines(before, after, edit tx)
+    rules.guard_choices(before, after, edit tx)
   }
 }

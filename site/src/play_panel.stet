@@ -1,6 +1,10 @@
 // A question's line, and whatever the viewer can do about it.
+import calls
+import icons { Icon }
+import locale
+import ../../src/playing
 import ../../src/questions { ShownQuestion }
-import ../../src/state { Figure }
+import ../../src/state { Figure, Side }
 import ./format
 import ./line_forms { MoveLineForm, SetLineForm }
 
@@ -19,14 +23,50 @@ pub view PlayPanel(question: ShownQuestion) {
 view OpenLine(question: ShownQuestion, line: Figure) {
   var is_moving = false
 
-  <div class="line">
-    <small>"{question.setter?.name else ""}'s line"</small>
-    <strong>{format.figure(line)}</strong>
-    <small>{question.wording.unit}</small>
+  <div class="sides">
+    <SideButton question={question} line={line} side={:under}/>
+    <div class="line">
+      <small>"{question.setter?.name else ""}'s line"</small>
+      <strong>{format.figure(line)}</strong>
+      <small>{question.wording.unit}</small>
+    </div>
+    <SideButton question={question} line={line} side={:over}/>
   </div>
   if @is_moving {
     <MoveLineForm number={question.number} line={line} on.close={@is_moving = false}/>
-  } else if question.my_moves.has(:move_line) {
-    <button on.click={@is_moving = true}>"Move the line"</button>
+  }
+  <footer>
+    <p class="choosers">{who_has_chosen(question)}</p>
+    if question.my_moves.has(:move_line) and not @is_moving {
+      <button class="small" on.click={@is_moving = true}>"Move the line"</button>
+    }
+    if question.my_side is some(side) {
+      <p class="secret">
+        <Icon name={icons.eye_off}/>"You chose {side.name}. Only you can see that."
+      </p>
+    }
+  </footer>
+}
+
+view SideButton(question: ShownQuestion, line: Figure, side: Side) {
+  live decision = calls.deciding_on(line)
+
+  <button
+    class="side {side.name}"
+    aria-pressed={question.my_side == side}
+    disabled={not question.my_moves.has(:choose)}
+    on.click={await Server.playing.choose(question.number, @decision.seen, side)}
+  >
+    <Icon name={if side is :over { icons.arrow_up } else { icons.arrow_down }}/>
+    {format.side(side)}
+  </button>
+}
+
+fn who_has_chosen(question: ShownQuestion) -> Text {
+  names = question.choosers.map(player => player.name).sorted()
+  match names.size {
+    0 => "Nobody has chosen yet, so the line can still move."
+    1 => "{names[0]} has chosen."
+    else => "{locale.list(names)} have chosen."
   }
 }

@@ -18,6 +18,6 @@ view QuestionScreen(number: Int) at "/questions/{number}" in Shell {
     <h1>{@question.wording.title}</h1>
     if not @question.wording.notes.is_blank() { <p class="notes">{@question.wording.notes}</p> }
   </hgroup>
-  <div class="card"><PlayPanel question={@question}/></div>
+  <div class="card stack"><PlayPanel question={@question}/></div>
   if @me.is_quizmaster { <a class="button" href="/questions/{number}/edit">"Edit"</a> }
 }

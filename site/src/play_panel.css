@@ -1,0 +1,26 @@
+.sides { display: grid; grid-template-columns: 1fr minmax(30%, auto) 1fr; gap: 0.75rem; align-items: center }
+
+.line { display: grid; justify-items: center; text-align: center; overflow-wrap: anywhere }
+.line strong { font: 600 2.5rem/1.1 var(--font-heading); font-variant-numeric: lining-nums }
+.line small { color: var(--muted-foreground) }
+
+.side {
+  height: 4rem;
+  border: 1px solid color-mix(in oklab, var(--side) 45%, transparent);
+  background: color-mix(in oklab, var(--side) 8%, var(--card));
+  color: var(--side);
+  font-size: 1.125rem;
+  font-weight: 600;
+}
+.side:enabled:hover { border-color: var(--side) }
+.side[aria-pressed=true] { background: var(--side); color: var(--card); opacity: 1 }
+.side:disabled:not([aria-pressed=true]) { border: 1px dashed var(--border); background: none; color: var(--muted-foreground); box-shadow: none }
+
+footer { display: flex; flex-wrap: wrap; align-items: center; justify-content: space-between; gap: 0.25rem 1rem; color: var(--muted-foreground); font-size: 0.875rem }
+.secret { display: flex; align-items: center; gap: 0.375rem }
+
+@media (max-width: 36rem) {
+  .sides { grid-template-columns: 1fr 1fr }
+  .line { grid-area: 1 / 1 / 2 / 3 }
+  .side { height: 3.25rem }
+}
