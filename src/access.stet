@@ -4,7 +4,7 @@ import calls
 import server/backend { Staff, User }
 import server/private_rows
 import ./roles { Role }
-import ./state { Question, Side, State }
+import ./state { Phase, Question, Side, State }
 import ./turns
 
 // Someone who may look at the league. Only this module can make one, so a query that needs one
@@ -23,12 +23,12 @@ pub fn viewer(db: State, user: User) -> Viewer {
   Viewer { id: user.id, is_quizmaster }
 }
 
+const has_closed = "This question has closed."
+
+// ## Seeing
+
 // Everyone in the league may see every question.
 pub fn question(db: State, _viewer: Viewer, number: Int) -> Question { find_question(db, number) }
-
-pub fn question_to_run(db: State, _staff: Staff, number: Int) -> Question {
-  find_question(db, number)
-}
 
 fn find_question(db: State, number: Int) -> Question {
   db.questions.get(number) else fail calls.not_found("There's no such question.")
@@ -42,15 +42,30 @@ pub fn choosers(db: State, _viewer: Viewer, number: Int) -> List<Text> {
 // Returns the side that `chooser` took, or none if they haven't chosen or it's hidden from the
 // viewer.
 pub fn side(db: State, viewer: Viewer, number: Int, chooser: Str) -> Side? {
+  // Until the question has closed, a side is shown to its owner alone.
+  claim if result is not none and db.questions.get(number)?.stage == :open {
+    db.choices.get((number, chooser))?.owner == viewer.id
+  }
+
   stored = try db.choices.get((number, chooser))
-  stored.read(private_rows.read_as(viewer.id))
+  is_hidden = (try db.questions.get(number)).stage is :open
+  stored.read(private_rows.read_as(if is_hidden { viewer.id } else { stored.owner }))
 }
+
+// ## Playing
 
 pub type Move = set_line | move_line | choose
 
 // Returns why the viewer can't make that move on this question, or none if they can. The page is
 // sent the same answers, so it offers only what the server would allow.
-pub fn refusal(db: State, viewer: Viewer, number: Int, question: Question, move: Move) -> Str? {
+pub fn move_refusal(
+  db: State,
+  viewer: Viewer,
+  number: Int,
+  question: Question,
+  move: Move,
+) -> Str? {
+  if question.stage is not :open { return has_closed }
   if viewer.is_quizmaster { return "A quizmaster doesn't play." }
   if db.seats.get(viewer.id)?.status != :playing {
     return "You're sitting out. Ask a quizmaster to bring you back."
@@ -82,7 +97,48 @@ pub fn question_to_play(
   now: Moment,
 ) -> Question {
   found = find_question(db, number)
-  if now >= found.closes_at { fail calls.invalid("This question has closed.") }
-  if refusal(db, viewer, number, found, move) is some(reason) { fail calls.forbidden(reason) }
+  if not found.is_open_at(now) { fail calls.forbidden(has_closed) }
+  if move_refusal(db, viewer, number, found, move) is some(reason) { fail calls.forbidden(reason) }
+  found
+}
+
+// ## Running a question
+
+pub type Ruling = revise | close | call_off
+
+// Returns why the viewer can't make that ruling on this question, or none if they can.
+pub fn ruling_refusal(
+  db: State,
+  viewer: Viewer,
+  number: Int,
+  question: Question,
+  ruling: Ruling,
+) -> Str? {
+  if not viewer.is_quizmaster { return "Only a quizmaster can do that." }
+  if db.has_played(viewer.id, number) {
+    return "You played this question, so another quizmaster has to do that."
+  }
+
+  phase_refusal(ruling, question.phase())
+}
+
+// The first row that matches wins.
+table phase_refusal(ruling: Ruling, phase: Phase) -> Str? {
+  _                 | :called_off => "This question has been called off."
+  _                 | :lapsed     => "This question closed without a line."
+  :call_off         | _           => none
+  :revise or :close | :choosing   => none
+  :revise           | :needs_line => none
+  :close            | :needs_line => "It has no line yet. To drop it, call it off."
+  :revise or :close | _           => has_closed
+}
+
+pub fn question_to_run(db: State, staff: Staff, number: Int, ruling: Ruling) -> Question {
+  found = find_question(db, number)
+  quizmaster = Viewer { id: staff.id, is_quizmaster: true }
+  if ruling_refusal(db, quizmaster, number, found, ruling) is some(reason) {
+    fail calls.forbidden(reason)
+  }
+
   found
 }

@@ -40,7 +40,10 @@ test "only staff can tell what a member's email address is" with scenarios {
 
 test "nobody else can tell which side a player has chosen, not even an admin" with scenarios {
   set_time_limit(5m)
-  two_worlds.run(play, worlds => {
+
+  // These two close the question, which is meant to show the choices.
+  closing: [Str] = ["POST /_calls/quizmaster/close", "POST /_calls/quizmaster/call_off"]
+  two_worlds.run(play, except: closing, worlds => {
     Office { quinn, ann, bo, cy } = office()
     set_line(ann, post(quinn), 100)
     choose(cy, 1, :over)

@@ -43,3 +43,12 @@ pub fn choose(player: TestClient, number: Int, side: Side) {
 pub fn turn_order(viewer: TestClient) -> List<Text> {
   viewer.send(Server.roster.list()).playing.map(player => player.name)
 }
+
+pub fn close(quizmaster: TestClient, number: Int) {
+  quizmaster.send(Server.quizmaster.close(number))
+}
+
+pub fn call_off(quizmaster: TestClient, number: Int) {
+  seen = Seen.of(look(quizmaster, number).phase)
+  quizmaster.send(Server.quizmaster.call_off(number, seen, "The till broke."))
+}

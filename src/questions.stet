@@ -1,9 +1,12 @@
 // The questions, as the league sees them.
 import server/backend { User }
-import ./access { Move, Viewer }
+import ./access { Move, Ruling, Viewer }
 import ./roster { Player }
 import ./state { Figure, Phase, Question, Side, State, Wording }
 import ./turns
+
+// `side` is none while it's hidden from the viewer.
+pub data Chooser { player: Player, side: Side? }
 
 pub data ShownQuestion {
   key number: Int,
@@ -12,14 +15,16 @@ pub data ShownQuestion {
   phase: Phase,
   line: Figure?,
   setter: Player?,  // Until there's a line, this is who is expected to set it.
-  choosers: List<Player>,
+  choosers: List<Chooser>,
   my_side: Side?,
+  why_called_off: Text?,
   my_moves: List<Move>,
+  my_rulings: List<Ruling>,
 }
 
 export query in_play(user: User, db: State) -> List<ShownQuestion> {
   viewer = access.viewer(db, user)
-  numbers = db.numbers_in(:choosing) + db.numbers_in(:needs_line)
+  numbers = db.numbers_in(:choosing) + db.numbers_in(:needs_line) + db.numbers_in(:awaiting_answer)
   numbers.map(number => show(db, viewer, number))
 }
 
@@ -36,10 +41,20 @@ fn show(db: State, viewer: Viewer, number: Int) -> ShownQuestion {
     phase: question.phase(),
     line: question.line?.value,
     setter: setter_of(db, number, question).map(id => roster.player(db, id)),
-    choosers: access.choosers(db, viewer, number).map(id => roster.player(db, id)),
+    choosers: choosers(db, viewer, number),
     my_side: access.side(db, viewer, number, viewer.id),
-    my_moves: Move.all.filter(move => access.refusal(db, viewer, number, question, move) is none),
+    why_called_off: if question.stage is :called_off(reason) { reason } else { none },
+    my_moves: Move.all.filter(it => access.move_refusal(db, viewer, number, question, it) is none),
+    my_rulings: Ruling.all.filter(
+      it => access.ruling_refusal(db, viewer, number, question, it) is none
+    ),
   }
+}
+
+fn choosers(db: State, viewer: Viewer, number: Int) -> List<Chooser> {
+  access.choosers(db, viewer, number)
+    .map(id => Chooser { player: roster.player(db, id), side: access.side(db, viewer, number, id) })
+    .sorted_by(chooser => chooser.player.name)
 }
 
 fn setter_of(db: State, number: Int, question: Question) -> Text? {

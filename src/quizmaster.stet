@@ -1,8 +1,8 @@
 // What a quizmaster does to a question.
-import calls { Edit }
+import calls { Edit, Seen }
 import server/backend { Staff, Tx }
 import ./access
-import ./state { Question, State, Wording }
+import ./state { Phase, Question, Reason, State, Wording }
 
 pub data Terms { wording: Wording, closes_at: Moment }
 
@@ -21,7 +21,8 @@ export mutation revise(
   number: Int,
   change: Edit<Terms>,
 ) -> Terms {
-  question = access.question_to_run(db, staff, number)
+  question = access.question_to_run(db, staff, number, :revise)
+  if not question.is_open_at(tx.now) { fail calls.forbidden("This question has closed.") }
   terms = change.over(Terms { wording: question.wording, closes_at: question.closes_at })
   check_is_future(terms.closes_at, tx.now)
   if question.line is not none and terms.wording != question.wording {
@@ -35,6 +36,25 @@ export mutation revise(
   })
 
   terms
+}
+
+// Closes a question before its time, as when everyone has chosen.
+export mutation close(staff: Staff, edit db: State, edit tx: Tx, number: Int) {
+  question = access.question_to_run(db, staff, number, :close)
+  closes_at = if tx.now < question.closes_at { tx.now } else { question.closes_at }
+  db.questions.put(number, Question { ..question, stage: :closed, closes_at })
+}
+
+export mutation call_off(
+  staff: Staff,
+  edit db: State,
+  number: Int,
+  seen: Seen<Phase>,
+  reason: Reason,
+) {
+  question = access.question_to_run(db, staff, number, :call_off)
+  seen.check_unchanged(question.phase(), message: "The question has moved on. Look at it again.")
+  db.questions.put(number, Question { ..question, stage: :called_off(reason) })
 }
 
 fn check_is_future(closes_at: Moment, now: Moment) {

@@ -1,7 +1,9 @@
 import test_tabs { css }
 import server/scenarios { kill, start }
+import ./account { signed_in }
 import ./main { play }
-import ./office { office, post, terms }
+import ./office { call_off, choose, close, look, office, post, set_line, terms, turn_order }
+import ./people { id_of }
 import ./questions
 
 with scenarios
@@ -16,7 +18,7 @@ test "a quizmaster posts a question and edits it, and the players see it" with t
     tab.type("Choosing closes", "2027-03-05T11:00")
     tab.click("Post")
     expect tab.address() == "/questions/1"
-    expect tab.has_text(css("time"), "Mar 5, 2027, 11:00")
+    expect tab.has_text(css(".closes"), "Mar 5, 2027, 11:00")
 
     tab.click("Edit")
     tab.type("Question", "How many hot lunches?")
@@ -60,5 +62,56 @@ test "a question is posted once, even if it's sent again after the server is kil
     start([])
     expect same_call.send(Server.quizmaster.post(lunches)) == 1
     expect league.ann.send(Server.questions.one(2)) fails e and e.kind is :not_found
+  })
+}
+
+test "a quizmaster closes a question early, which shows the choices" with test_tabs {
+  play(() => {
+    league = office()
+    set_line(league.ann, post(league.quinn), 100)
+    choose(league.bo, 1, :over)
+    tab = league.quinn.open_tab("/questions/1")
+    tab.click("Close now")
+    tab.click("Close it")
+    expect tab.texts(css(".camp.over .name")) == ["bo"]
+    expect not tab.is_visible("Close now") and not tab.is_visible("Edit")
+    expect choose(league.cy, 1, :over) fails e and e.message == "This question has closed."
+  })
+}
+
+test "a quizmaster calls a question off, and the players are told why" with test_tabs {
+  play(() => {
+    league = office()
+    set_line(league.ann, post(league.quinn), 100)
+    tab = league.quinn.open_tab("/questions/1")
+    tab.click("Call off")
+    tab.type("Reason", "The cafeteria is shut.")
+    tab.click("Call it off")
+    expect league.bo.open_tab("/questions/1").has_text(css(".alert"), "The cafeteria is shut.")
+    expect close(league.quinn, 1) fails e and e.message == "This question has been called off."
+    expect turn_order(league.bo) == ["bo", "cy", "ann"]
+  })
+}
+
+test "a player can't rule on a question, nor on one that they played before being promoted" {
+  play(() => {
+    league = office()
+    set_line(league.ann, post(league.quinn), 100)
+    expect close(league.ann, 1) fails e and e.kind is :forbidden
+    expect call_off(league.ann, 1) fails e and e.kind is :forbidden
+
+    admin = signed_in("admin")
+    admin.send(Server.people.set_role(id_of(admin, "ann"), :quizmaster))
+    expect look(league.ann, 1).my_rulings.is_empty()
+    expect call_off(league.ann, 1) fails e and e.message.contains("You played this question")
+  })
+}
+
+test "a question isn't called off from a screen that hasn't seen its line" {
+  play(() => {
+    league = office()
+    set_line(league.ann, post(league.quinn), 100)
+    expect league.quinn.send(Server.quizmaster.call_off(1, Seen.of(:needs_line), "Stale")) fails e
+      and e.message == "The question has moved on. Look at it again."
   })
 }

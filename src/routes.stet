@@ -3,6 +3,7 @@ import server/backend
 import server/http
 import ./account
 import ./account_mail
+import ./deadlines
 import ./people
 import ./playing
 import ./questions
@@ -28,6 +29,7 @@ pub fn add(edit router: backend.Router) {
   reset.add_routes(edit router)
   roster.add_routes(edit router)
   backend.add_sign_out(edit router, database)
+  router.background(() => deadlines.close_when_due())
   router.background(() => account_mail.send_codes(database))
   router.background(() => account_mail.send_links(database))
 }

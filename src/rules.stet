@@ -5,7 +5,7 @@
 // mutation and job, including any that's added later.
 import server/saved_state { Tx }
 import ./roles { Role }
-import ./state { Question, State }
+import ./state { Question, Stage, State }
 import ./turns
 
 fn is_quizmaster(tx: Tx) -> Bool { tx.role >= Role.quizmaster.rank() }
@@ -77,7 +77,8 @@ pub fn guard_choices(before: State, after: State, edit tx: Tx) {
 
   while_open = after.choices.all_changes(before.choices, ((number, _), _, _) => {
     before.questions.get(number) is some(question)
-      and question.phase() is :choosing
+      and question.line is not none
+      and question.stage is :open
       and tx.now < question.closes_at
   })
 
@@ -89,6 +90,40 @@ pub fn guard_choices(before: State, after: State, edit tx: Tx) {
   })
 
   tx.guard_rule("only players choose, and never on their own line", only_others)
+}
+
+pub fn guard_stages(before: State, after: State, edit tx: Tx) {
+  in_order = after.questions.all_changes(before.questions, (_, was, now) => {
+    may_follow(was?.stage, now?.stage)
+  })
+
+  tx.guard_rule("a question starts open, and never opens again", in_order)
+
+  fixed_once_closed = after.questions.all_changes(before.questions, (_, was, now) => {
+    was is none or was?.stage == :open or now?.line == was?.line
+  })
+
+  tx.guard_rule("no line is set or moved after the close", fixed_once_closed)
+
+  impartial = after.questions.all_changes(before.questions, (number, was, now) => {
+    now?.stage == was?.stage
+      or (is_quizmaster(tx) and not before.has_played(tx.user_id, number))
+      or (now?.stage == :closed and was is some(question) and tx.now >= question.closes_at)
+  })
+
+  tx.guard_rule(
+    "only the clock, or a quizmaster who didn't play it, rules on a question",
+    impartial,
+  )
+}
+
+fn may_follow(was: Stage?, now: Stage?) -> Bool {
+  match (was, now) {
+    (none, some(:open)) => true
+    (some(:open), some(:closed)) => true
+    (some(:open) | some(:closed), some(:called_off(_))) => true
+    else => was == now
+  }
 }
 
 fn setter_of(question: Question?) -> Text? { question?.line?.setter }

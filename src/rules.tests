@@ -145,3 +145,41 @@ test "only players choose, and never on their own line" {
   expect broken_rule(with_line(), chooser, db => choose(edit db, chooser))
     == "only players choose, and never on their own line"
 }
+
+fn set_stage(edit db: State, stage: Stage) {
+  change(edit db, it => { it.stage = stage })
+}
+
+fn at_stage(take db: State, stage: Stage) -> State {
+  set_stage(edit db, stage)
+  db
+}
+
+test "nobody chooses on a question that was closed early" {
+  expect broken_rule(at_stage(with_line(), :closed), "bo", db => choose(edit db, "bo"))
+    == "choices are made after the line is set, and before the close"
+}
+
+test "a question starts open, and never opens again" {
+  rule = "a question starts open, and never opens again"
+  ended = at_stage(with_choice(), each(Stage.closed, Stage.called_off("Snow")))
+  expect broken_rule(ended, "quinn", db => set_stage(edit db, :open)) == rule
+  born_closed = Question { ..lunches, stage: :closed }
+  expect broken_rule(league(), "quinn", db => db.questions.put(2, born_closed)) == rule
+}
+
+test "no line is set or moved after the close" {
+  expect broken_rule(at_stage(with_line(), :closed), "ann", db => move_line(edit db))
+    == "no line is set or moved after the close"
+}
+
+test "only the clock, or a quizmaster who didn't play it, rules on a question" {
+  rule = "only the clock, or a quizmaster who didn't play it, rules on a question"
+  expect broken_rule(with_choice(), "quinn", db => set_stage(edit db, :closed)) is none
+  expect broken_rule(with_choice(), "", db => set_stage(edit db, :closed), now: start + 24h) is none
+  expect broken_rule(with_choice(), each("", "cy"), db => set_stage(edit db, :closed)) == rule
+
+  var played = with_line()
+  if each(true, false) { choose(edit played, "quinn") } else { set_line(edit played, "quinn") }
+  expect broken_rule(played, "quinn", db => set_stage(edit db, :called_off("I lost"))) == rule
+}

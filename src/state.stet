@@ -32,20 +32,36 @@ pub type Figure = Decimal(3)
 
 pub data Line { setter: Text, value: Figure }
 
-pub data Question { wording: Wording, closes_at: Moment, line: Line? = none }
+pub type Reason = Text
+  where not it.is_blank() and it.char_count() <= 200, "Give a reason of up to 200 characters."
 
-pub type Phase = needs_line | choosing
+pub type Stage = open | closed | called_off(Reason)
+
+pub data Question { wording: Wording, closes_at: Moment, line: Line? = none, stage: Stage = :open }
+
+// A question has `lapsed` if it closed before anyone set a line.
+pub type Phase = needs_line | choosing | awaiting_answer | lapsed | called_off
 
 pub fn Question.phase(self) -> Phase {
-  if @line is none { :needs_line } else { :choosing }
+  match (@stage, @line) {
+    (:open, none) => :needs_line
+    (:open, some(_)) => :choosing
+    (:closed, none) => :lapsed
+    (:closed, some(_)) => :awaiting_answer
+    (:called_off(_), _) => :called_off
+  }
 }
 
-pub data QuestionIndexes { phase: store.Index<Text>, setter: store.Index<Text> }
+// The job that closes a question may run late, so this looks at the time too.
+pub fn Question.is_open_at(self, now: Moment) -> Bool { @stage is :open and now < @closes_at }
+
+pub data QuestionIndexes { phase: store.Index<Text>, setter: store.Index<Text>, closes: store.Due }
 
 pub QuestionIndexes is store.Indexes<Int, Question> {
   fn add_keys(edit self, _number: Int, question: Question) {
     @phase.add(question.phase().name)
     if question.line is some(line) { @setter.add(line.setter) }
+    if question.stage is :open { @closes.add(question.closes_at) }
   }
 }
 
@@ -69,6 +85,10 @@ pub State is store.Tables
 // The numbers of the questions in that phase, oldest first.
 pub fn State.numbers_in(self, phase: Phase) -> List<Int> {
   @questions.all_with_key(it => it.phase, phase.name).keys()
+}
+
+pub fn State.has_played(self, id: Str, number: Int) -> Bool {
+  @questions.get(number)?.line?.setter == id or @choices.has((number, id))
 }
 
 pub const database = saved_state.Database<State>.new()
@@ -99,5 +119,6 @@ pub State is saved_state.Stored {
     rules.guard_questions(before, after, edit tx)
     rules.guard_lines(before, after, edit tx)
     rules.guard_choices(before, after, edit tx)
+    rules.guard_stages(before, after, edit tx)
   }
 }

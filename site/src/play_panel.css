@@ -1,9 +1,5 @@
 .sides { display: grid; grid-template-columns: 1fr minmax(30%, auto) 1fr; gap: 0.75rem; align-items: center }
 
-.line { display: grid; justify-items: center; text-align: center; overflow-wrap: anywhere }
-.line strong { font: 600 2.5rem/1.1 var(--font-heading); font-variant-numeric: lining-nums }
-.line small { color: var(--muted-foreground) }
-
 .side {
   height: 4rem;
   border: 1px solid color-mix(in oklab, var(--side) 45%, transparent);
@@ -21,6 +17,6 @@ footer { display: flex; flex-wrap: wrap; align-items: center; justify-content: s
 
 @media (max-width: 36rem) {
   .sides { grid-template-columns: 1fr 1fr }
-  .line { grid-area: 1 / 1 / 2 / 3 }
+  .middle { grid-area: 1 / 1 / 2 / 3 }
   .side { height: 3.25rem }
 }

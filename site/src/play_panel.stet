@@ -7,11 +7,19 @@ import ../../src/questions { ShownQuestion }
 import ../../src/state { Figure, Side }
 import ./format
 import ./line_forms { MoveLineForm, SetLineForm }
+import ./outcome { Outcome }
+import ./question_parts { LineFigure }
 
 pub view PlayPanel(question: ShownQuestion) {
-  if question.line is some(line) {
-    <OpenLine question={question} line={line}/>
-  } else if question.my_moves.has(:set_line) {
+  match (question.phase, question.line) {
+    (:needs_line, _) => <AwaitedLine question={question}/>
+    (:choosing, some(line)) => <OpenLine question={question} line={line}/>
+    else => <Outcome question={question}/>
+  }
+}
+
+view AwaitedLine(question: ShownQuestion) {
+  if question.my_moves.has(:set_line) {
     <SetLineForm question={question}/>
   } else if question.setter is some(setter) {
     <p class="muted">"Waiting for {setter.name} to set the line."</p>
@@ -25,11 +33,7 @@ view OpenLine(question: ShownQuestion, line: Figure) {
 
   <div class="sides">
     <SideButton question={question} line={line} side={:under}/>
-    <div class="line">
-      <small>"{question.setter?.name else ""}'s line"</small>
-      <strong>{format.figure(line)}</strong>
-      <small>{question.wording.unit}</small>
-    </div>
+    <div class="middle"><LineFigure question={question} line={line}/></div>
     <SideButton question={question} line={line} side={:over}/>
   </div>
   if @is_moving {
@@ -63,7 +67,7 @@ view SideButton(question: ShownQuestion, line: Figure, side: Side) {
 }
 
 fn who_has_chosen(question: ShownQuestion) -> Text {
-  names = question.choosers.map(player => player.name).sorted()
+  names = question.choosers.map(chooser => chooser.player.name)
   match names.size {
     0 => "Nobody has chosen yet, so the line can still move."
     1 => "{names[0]} has chosen."

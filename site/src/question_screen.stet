@@ -4,6 +4,8 @@ import ../../src/account
 import ../../src/questions
 import ./layout { Shell }
 import ./play_panel { PlayPanel }
+import ./question_parts { Eyebrow }
+import ./quizmaster_desk { QuizmasterDesk }
 
 view QuestionScreen(number: Int) at "/questions/{number}" in Shell {
   live me = await Server.account.me()
@@ -11,13 +13,22 @@ view QuestionScreen(number: Int) at "/questions/{number}" in Shell {
 
   <title>"{@question.wording.title} · Set the Line"</title>
   <hgroup>
-    <p class="eyebrow">
-      <span>"No. {number}"</span>
-      <span>"Closes " <time>{locale.date_time(@question.closes_at)}</time></span>
-    </p>
+    <Eyebrow question={@question}/>
     <h1>{@question.wording.title}</h1>
     if not @question.wording.notes.is_blank() { <p class="notes">{@question.wording.notes}</p> }
   </hgroup>
-  <div class="card stack"><PlayPanel question={@question}/></div>
-  if @me.is_quizmaster { <a class="button" href="/questions/{number}/edit">"Edit"</a> }
+  <div class="with-aside">
+    <div>
+      <div class="card stack"><PlayPanel question={@question}/></div>
+      if @me.is_quizmaster { <QuizmasterDesk question={@question}/> }
+    </div>
+    <aside>
+      if @question.phase is :needs_line | :choosing {
+        <section class="card">
+          <h2>"Choosing closes"</h2>
+          <p class="closes">{locale.date_time(@question.closes_at)}</p>
+        </section>
+      }
+    </aside>
+  </div>
 }

@@ -1,0 +1,39 @@
+// A question that has closed, with who took which side.
+import avatar { Avatar }
+import ../../src/questions { ShownQuestion }
+import ../../src/state { Side }
+import ./format
+import ./question_parts { LineFigure }
+
+pub view Outcome(question: ShownQuestion) {
+  if question.why_called_off is some(reason) {
+    <p class="alert">"Called off, so no points move. {reason}"</p>
+  } else if question.phase is :lapsed {
+    <p class="alert">"Nobody set a line in time, so no points move."</p>
+  }
+
+  line = question.line else return
+
+  <div class="camps">
+    <Camp question={question} side={:under}/>
+    <div class="middle"><LineFigure question={question} line={line}/></div>
+    <Camp question={question} side={:over}/>
+  </div>
+}
+
+view Camp(question: ShownQuestion, side: Side) {
+  live members = question.choosers.filter(chooser => chooser.side == side)
+
+  <div class="camp {side.name}">
+    <p class="heading">{format.side(side)}</p>
+    if @members.is_empty() { <p class="muted">"Nobody"</p> }
+    <ul>
+      for chooser in @members key chooser.player.id {
+        <li>
+          <Avatar name={chooser.player.name}/>
+          <span class="name">{chooser.player.name}</span>
+        </li>
+      }
+    </ul>
+  </div>
+}

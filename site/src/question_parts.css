@@ -1,0 +1,3 @@
+.line { display: grid; justify-items: center; text-align: center; overflow-wrap: anywhere }
+.line strong { font: 600 2.5rem/1.1 var(--font-heading); font-variant-numeric: lining-nums }
+.line small { color: var(--muted-foreground) }
