@@ -10,6 +10,8 @@
   /* The two sides are blue and orange, since green and red are kept for points. */
   --over: light-dark(#1d5fa8, #86b9f5);
   --under: light-dark(#a3500a, #f2ad6b);
+  --gain: light-dark(#17703a, #6fd394);
+  --loss: light-dark(#b3261e, #f59a93);
 }
 
 h1 { font-size: 2rem }

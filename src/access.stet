@@ -104,7 +104,7 @@ pub fn question_to_play(
 
 // ## Running a question
 
-pub type Ruling = revise | close | call_off
+pub type Ruling = revise | close | answer | call_off
 
 // Returns why the viewer can't make that ruling on this question, or none if they can.
 pub fn ruling_refusal(
@@ -124,13 +124,15 @@ pub fn ruling_refusal(
 
 // The first row that matches wins.
 table phase_refusal(ruling: Ruling, phase: Phase) -> Str? {
-  _                 | :called_off => "This question has been called off."
-  _                 | :lapsed     => "This question closed without a line."
-  :call_off         | _           => none
-  :revise or :close | :choosing   => none
-  :revise           | :needs_line => none
-  :close            | :needs_line => "It has no line yet. To drop it, call it off."
-  :revise or :close | _           => has_closed
+  _                 | :called_off              => "This question has been called off."
+  _                 | :lapsed                  => "This question closed without a line."
+  :call_off         | _                        => none
+  :answer           | :needs_line or :choosing => "The question has to close before it's answered."
+  :answer           | _                        => none
+  :revise or :close | :choosing                => none
+  :revise           | :needs_line              => none
+  :close            | :needs_line              => "It has no line yet. To drop it, call it off."
+  :revise or :close | _                        => has_closed
 }
 
 pub fn question_to_run(db: State, staff: Staff, number: Int, ruling: Ruling) -> Question {

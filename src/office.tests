@@ -52,3 +52,25 @@ pub fn call_off(quizmaster: TestClient, number: Int) {
   seen = Seen.of(look(quizmaster, number).phase)
   quizmaster.send(Server.quizmaster.call_off(number, seen, "The till broke."))
 }
+
+pub fn answer(quizmaster: TestClient, number: Int, value: Figure) {
+  quizmaster.send(Server.quizmaster.answer(number, Seen.of(look(quizmaster, number).answer), value))
+}
+
+// Plays a whole question on a line of 100, and returns its number.
+pub fn Office.play_question(
+  self,
+  setter: TestClient,
+  over: [TestClient] = [],
+  under: [TestClient] = [],
+  outcome: Figure = 120,
+  title: Title = "Lunches?",
+) -> Int {
+  number = post(@quinn, title)
+  set_line(setter, number, 100)
+  for player in over { choose(player, number, :over) }
+  for player in under { choose(player, number, :under) }
+  close(@quinn, number)
+  answer(@quinn, number, outcome)
+  number
+}

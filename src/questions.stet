@@ -2,11 +2,13 @@
 import server/backend { User }
 import ./access { Move, Ruling, Viewer }
 import ./roster { Player }
+import ./scoring { Entry }
+import ./settlement
 import ./state { Figure, Phase, Question, Side, State, Wording }
 import ./turns
 
-// `side` is none while it's hidden from the viewer.
-pub data Chooser { player: Player, side: Side? }
+// `side` is none while it's hidden from the viewer, and `points` until there's an answer.
+pub data Chooser { player: Player, side: Side?, points: Int? }
 
 pub data ShownQuestion {
   key number: Int,
@@ -17,6 +19,8 @@ pub data ShownQuestion {
   setter: Player?,  // Until there's a line, this is who is expected to set it.
   choosers: List<Chooser>,
   my_side: Side?,
+  answer: Figure?,
+  setter_points: Int?,
   why_called_off: Text?,
   my_moves: List<Move>,
   my_rulings: List<Ruling>,
@@ -28,12 +32,22 @@ export query in_play(user: User, db: State) -> List<ShownQuestion> {
   numbers.map(number => show(db, viewer, number))
 }
 
+const latest_count = 2
+
+// The settled questions that closed most recently.
+export query latest(user: User, db: State) -> List<ShownQuestion> {
+  viewer = access.viewer(db, user)
+  numbers = db.numbers_in(:settled).sorted_by(it => access.question(db, viewer, it).closes_at)
+  numbers.reversed()[..min(latest_count, numbers.size)].map(number => show(db, viewer, number))
+}
+
 export query one(user: User, db: State, number: Int) -> ShownQuestion {
   show(db, access.viewer(db, user), number)
 }
 
 fn show(db: State, viewer: Viewer, number: Int) -> ShownQuestion {
   question = access.question(db, viewer, number)
+  ledger = settlement.of(db, viewer, number)?.ledger else []
   ShownQuestion {
     number,
     wording: question.wording,
@@ -41,8 +55,10 @@ fn show(db: State, viewer: Viewer, number: Int) -> ShownQuestion {
     phase: question.phase(),
     line: question.line?.value,
     setter: setter_of(db, number, question).map(id => roster.player(db, id)),
-    choosers: choosers(db, viewer, number),
+    choosers: choosers(db, viewer, number, ledger),
     my_side: access.side(db, viewer, number, viewer.id),
+    answer: question.answer(),
+    setter_points: ledger.first_where(entry => entry.part is :setting)?.points,
     why_called_off: if question.stage is :called_off(reason) { reason } else { none },
     my_moves: Move.all.filter(it => access.move_refusal(db, viewer, number, question, it) is none),
     my_rulings: Ruling.all.filter(
@@ -51,9 +67,13 @@ fn show(db: State, viewer: Viewer, number: Int) -> ShownQuestion {
   }
 }
 
-fn choosers(db: State, viewer: Viewer, number: Int) -> List<Chooser> {
+fn choosers(db: State, viewer: Viewer, number: Int, ledger: [Entry]) -> List<Chooser> {
   access.choosers(db, viewer, number)
-    .map(id => Chooser { player: roster.player(db, id), side: access.side(db, viewer, number, id) })
+    .map(id => Chooser {
+      player: roster.player(db, id),
+      side: access.side(db, viewer, number, id),
+      points: ledger.first_where(entry => entry.player == id)?.points,
+    })
     .sorted_by(chooser => chooser.player.name)
 }
 

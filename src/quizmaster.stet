@@ -2,7 +2,7 @@
 import calls { Edit, Seen }
 import server/backend { Staff, Tx }
 import ./access
-import ./state { Phase, Question, Reason, State, Wording }
+import ./state { Figure, Phase, Question, Reason, State, Wording }
 
 pub data Terms { wording: Wording, closes_at: Moment }
 
@@ -43,6 +43,20 @@ export mutation close(staff: Staff, edit db: State, edit tx: Tx, number: Int) {
   question = access.question_to_run(db, staff, number, :close)
   closes_at = if tx.now < question.closes_at { tx.now } else { question.closes_at }
   db.questions.put(number, Question { ..question, stage: :closed, closes_at })
+}
+
+// Gives the answer or corrects it. `seen` is the one on the quizmaster's screen, if there was one.
+// Points are never saved, but are worked out from the answer, so a correction has nothing to undo.
+export mutation answer(
+  staff: Staff,
+  edit db: State,
+  number: Int,
+  seen: Seen<Figure?>,
+  value: Figure,
+) {
+  question = access.question_to_run(db, staff, number, :answer)
+  seen.check_unchanged(question.answer(), message: "Someone else has just given an answer.")
+  db.questions.put(number, Question { ..question, stage: :answered(value) })
 }
 
 export mutation call_off(

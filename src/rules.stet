@@ -97,7 +97,7 @@ pub fn guard_stages(before: State, after: State, edit tx: Tx) {
     may_follow(was?.stage, now?.stage)
   })
 
-  tx.guard_rule("a question starts open, and never opens again", in_order)
+  tx.guard_rule("a question closes before it's answered, and never opens again", in_order)
 
   fixed_once_closed = after.questions.all_changes(before.questions, (_, was, now) => {
     was is none or was?.stage == :open or now?.line == was?.line
@@ -121,7 +121,8 @@ fn may_follow(was: Stage?, now: Stage?) -> Bool {
   match (was, now) {
     (none, some(:open)) => true
     (some(:open), some(:closed)) => true
-    (some(:open) | some(:closed), some(:called_off(_))) => true
+    (some(:closed) | some(:answered(_)), some(:answered(_))) => true
+    (some(:open) | some(:closed) | some(:answered(_)), some(:called_off(_))) => true
     else => was == now
   }
 }

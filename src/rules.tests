@@ -160,10 +160,11 @@ test "nobody chooses on a question that was closed early" {
     == "choices are made after the line is set, and before the close"
 }
 
-test "a question starts open, and never opens again" {
-  rule = "a question starts open, and never opens again"
-  ended = at_stage(with_choice(), each(Stage.closed, Stage.called_off("Snow")))
+test "a question closes before it's answered, and never opens again" {
+  rule = "a question closes before it's answered, and never opens again"
+  ended = at_stage(with_choice(), each(Stage.closed, Stage.answered(90), Stage.called_off("Snow")))
   expect broken_rule(ended, "quinn", db => set_stage(edit db, :open)) == rule
+  expect broken_rule(with_choice(), "quinn", db => set_stage(edit db, :answered(90))) == rule
   born_closed = Question { ..lunches, stage: :closed }
   expect broken_rule(league(), "quinn", db => db.questions.put(2, born_closed)) == rule
 }
@@ -178,6 +179,10 @@ test "only the clock, or a quizmaster who didn't play it, rules on a question" {
   expect broken_rule(with_choice(), "quinn", db => set_stage(edit db, :closed)) is none
   expect broken_rule(with_choice(), "", db => set_stage(edit db, :closed), now: start + 24h) is none
   expect broken_rule(with_choice(), each("", "cy"), db => set_stage(edit db, :closed)) == rule
+
+  closed = at_stage(with_choice(), :closed)
+  expect broken_rule(closed, "cy", db => set_stage(edit db, :answered(90)), now: start + 48h)
+    == rule
 
   var played = with_line()
   if each(true, false) { choose(edit played, "quinn") } else { set_line(edit played, "quinn") }

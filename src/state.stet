@@ -35,12 +35,12 @@ pub data Line { setter: Text, value: Figure }
 pub type Reason = Text
   where not it.is_blank() and it.char_count() <= 200, "Give a reason of up to 200 characters."
 
-pub type Stage = open | closed | called_off(Reason)
+pub type Stage = open | closed | answered(Figure) | called_off(Reason)
 
 pub data Question { wording: Wording, closes_at: Moment, line: Line? = none, stage: Stage = :open }
 
 // A question has `lapsed` if it closed before anyone set a line.
-pub type Phase = needs_line | choosing | awaiting_answer | lapsed | called_off
+pub type Phase = needs_line | choosing | awaiting_answer | settled | lapsed | called_off
 
 pub fn Question.phase(self) -> Phase {
   match (@stage, @line) {
@@ -48,8 +48,13 @@ pub fn Question.phase(self) -> Phase {
     (:open, some(_)) => :choosing
     (:closed, none) => :lapsed
     (:closed, some(_)) => :awaiting_answer
+    (:answered(_), _) => :settled
     (:called_off(_), _) => :called_off
   }
+}
+
+pub fn Question.answer(self) -> Figure? {
+  if @stage is :answered(value) { value } else { none }
 }
 
 // The job that closes a question may run late, so this looks at the time too.

@@ -14,3 +14,10 @@ pub table side(side: Side) -> Str {
   :over  => "Over"
   :under => "Under"
 }
+
+pub fn points(count: Int) -> Text {
+  if count > 0 { return "+{count}" }
+  if count < 0 { "−{count.abs()}" } else { "0" }
+}
+
+pub fn with_unit(value: Figure, unit: Str) -> Text { "{figure(value)} {unit.trim()}".trim() }

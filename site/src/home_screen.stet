@@ -10,6 +10,7 @@ import ./turn_order { TurnOrder }
 view HomeScreen() at "/" in Shell {
   live me = await Server.account.me()
   live in_play = await Server.questions.in_play()
+  live latest = await Server.questions.latest()
   live roster = await Server.roster.list()
 
   <header>
@@ -22,6 +23,8 @@ view HomeScreen() at "/" in Shell {
     <div>
       if @in_play.is_empty() { <p class="empty">"No questions are in play."</p> }
       for question in @in_play { <QuestionCard question={question}/> }
+      if not @latest.is_empty() { <h2>"Latest results"</h2> }
+      for question in @latest { <QuestionCard question={question}/> }
     </div>
     <aside><TurnOrder roster={@roster}/></aside>
   </div>

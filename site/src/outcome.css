@@ -1,3 +1,6 @@
+.verdict { font-size: 1.0625rem }
+.setter { color: var(--muted-foreground) }
+
 .camps { display: grid; grid-template-columns: 1fr minmax(24%, auto) 1fr; gap: 0.75rem }
 .middle { display: grid; align-content: center; justify-items: center; gap: 0.375rem }
 

@@ -1,9 +1,9 @@
 // A question that has closed, with who took which side.
 import avatar { Avatar }
 import ../../src/questions { ShownQuestion }
-import ../../src/state { Side }
+import ../../src/state { Figure, Side }
 import ./format
-import ./question_parts { LineFigure }
+import ./question_parts { LineFigure, Points }
 
 pub view Outcome(question: ShownQuestion) {
   if question.why_called_off is some(reason) {
@@ -14,11 +14,28 @@ pub view Outcome(question: ShownQuestion) {
 
   line = question.line else return
 
+  if question.answer is some(answer) {
+    <p class="verdict">
+      "The answer was "
+      <strong>{format.with_unit(answer, question.wording.unit)}</strong>
+      {verdict(line, answer)}
+    </p>
+  }
   <div class="camps">
     <Camp question={question} side={:under}/>
-    <div class="middle"><LineFigure question={question} line={line}/></div>
+    <div class="middle">
+      <LineFigure question={question} line={line}/>
+      if question.setter_points is some(points) {
+        <p class="setter">"Setter " <Points points={points}/></p>
+      }
+    </div>
     <Camp question={question} side={:over}/>
   </div>
+}
+
+fn verdict(line: Figure, answer: Figure) -> Str {
+  if answer == line { return ", an exact hit, so no points move." }
+  if answer > line { ", so over wins." } else { ", so under wins." }
 }
 
 view Camp(question: ShownQuestion, side: Side) {
@@ -32,6 +49,7 @@ view Camp(question: ShownQuestion, side: Side) {
         <li>
           <Avatar name={chooser.player.name}/>
           <span class="name">{chooser.player.name}</span>
+          if chooser.points is some(points) { <Points points={points}/> }
         </li>
       }
     </ul>

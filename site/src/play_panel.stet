@@ -5,8 +5,8 @@ import locale
 import ../../src/playing
 import ../../src/questions { ShownQuestion }
 import ../../src/state { Figure, Side }
+import ./figure_forms { AnswerForm, MoveLineForm, SetLineForm }
 import ./format
-import ./line_forms { MoveLineForm, SetLineForm }
 import ./outcome { Outcome }
 import ./question_parts { LineFigure }
 
@@ -15,6 +15,9 @@ pub view PlayPanel(question: ShownQuestion) {
     (:needs_line, _) => <AwaitedLine question={question}/>
     (:choosing, some(line)) => <OpenLine question={question} line={line}/>
     else => <Outcome question={question}/>
+  }
+  if question.my_rulings.has(:answer) and question.answer is none {
+    <AnswerForm question={question} on.save={}/>
   }
 }
 

@@ -8,6 +8,7 @@ table phase_badge(phase: Phase) -> (Str, Literal) {
   :needs_line      => ("Needs a line", "warning")
   :choosing        => ("Open", "success")
   :awaiting_answer => ("Awaiting the answer", "primary")
+  :settled         => ("Settled", "")
   :lapsed          => ("Lapsed", "")
   :called_off      => ("Called off", "")
 }
@@ -33,4 +34,10 @@ pub view LineFigure(question: ShownQuestion, line: Figure) {
     <strong>{format.figure(line)}</strong>
     <small>{question.wording.unit}</small>
   </div>
+}
+
+pub view Points(points: Int) {
+  <span class="points" class.gain={points > 0} class.loss={points < 0}>
+    {format.points(points)}
+  </span>
 }

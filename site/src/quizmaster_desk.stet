@@ -3,9 +3,11 @@ import calls
 import widgets/dialog
 import ../../src/questions { ShownQuestion }
 import ../../src/quizmaster
+import ./figure_forms { AnswerForm }
 import ./layout { Field }
 
 pub view QuizmasterDesk(question: ShownQuestion) {
+  var is_correcting = false
   var is_calling_off = false
 
   fn confirm_close() {
@@ -16,6 +18,9 @@ pub view QuizmasterDesk(question: ShownQuestion) {
   }
 
   <div class="row">
+    if question.my_rulings.has(:answer) and question.answer is not none {
+      <button on.click={@is_correcting = true}>"Correct the answer"</button>
+    }
     if question.my_rulings.has(:revise) {
       <a class="button" href="/questions/{question.number}/edit">"Edit"</a>
     }
@@ -26,6 +31,13 @@ pub view QuizmasterDesk(question: ShownQuestion) {
       <button on.click={@is_calling_off = true}>"Call off"</button>
     }
   </div>
+  if @is_correcting {
+    <dialog.Dialog aria-label="Correction" on.close={@is_correcting = false}>
+      <h2>"Correct the answer"</h2>
+      <p class="muted">"The points and the standings will follow the new answer."</p>
+      <AnswerForm question={question} on.save={@is_correcting = false}/>
+    </dialog.Dialog>
+  }
   if @is_calling_off {
     <CallOffDialog question={question} on.close={@is_calling_off = false}/>
   }

@@ -1,8 +1,9 @@
-// The setter's forms.
+// The forms that take a line or an answer.
 import calls
 import editing { Draft }
 import ../../src/playing
 import ../../src/questions { ShownQuestion }
+import ../../src/quizmaster
 import ../../src/state { Figure }
 
 pub view SetLineForm(question: ShownQuestion) {
@@ -18,12 +19,7 @@ pub view SetLineForm(question: ShownQuestion) {
       "Name the number that the answer is as likely to be over as under."
     </p>
     <div class="row">
-      <div>
-        <div class="input">
-          <input name="value" aria-label="Your line" autocomplete="off" required/>
-          <span>{question.wording.unit}</span>
-        </div>
-      </div>
+      <FigureField label="Your line" unit={question.wording.unit}/>
       <button class="primary">"Set the line"</button>
     </div>
   </form>
@@ -45,4 +41,29 @@ pub view MoveLineForm(number: Int, line: Figure, on.close) {
     <button class="primary">"Move it"</button>
     <button type="button" on.click={on.close()}>"Cancel"</button>
   </form>
+}
+
+pub view AnswerForm(question: ShownQuestion, on.save) {
+  live decision = calls.deciding_on(question.answer)
+
+  <form
+    class="row"
+    key={question.number}
+    on.submit={
+      await Server.quizmaster.answer(question.number, @decision.seen, form)
+      await on.save()
+    }
+  >
+    <FigureField label="The answer" unit={question.wording.unit}/>
+    <button class="primary">"Settle"</button>
+  </form>
+}
+
+view FigureField(label: Str, unit: Str) {
+  <fieldset name="value">
+    <div class="input">
+      <input name="value" aria-label={label} placeholder={label} autocomplete="off" required/>
+      <span>{unit}</span>
+    </div>
+  </fieldset>
 }

@@ -1,0 +1,20 @@
+// A settled question, with its points. Every figure on every screen comes from here.
+import ./access { Viewer }
+import ./scoring { Choice, Entry }
+import ./state { Figure, Line, State }
+
+pub data Settlement { number: Int, line: Line, answer: Figure, ledger: List<Entry> }
+
+// Returns none unless the question has been answered.
+pub fn of(db: State, viewer: Viewer, number: Int) -> Settlement? {
+  claim if result is some(found) { found.ledger.sum(entry => entry.points) == 0 }
+
+  question = try db.questions.get(number)
+  (line, answer) = (try question.line, try question.answer())
+  choices = access.choosers(db, viewer, number).map(player => Choice {
+    player,
+    side: access.side(db, viewer, number, player) else panic("a closed question hides no side"),
+  })
+
+  Settlement { number, line, answer, ledger: scoring.ledger(line, answer, choices) }
+}
