@@ -1,7 +1,7 @@
 // Who may see and do what. Queries and mutations ask these functions, and don't test the user
 // themselves. What only a quizmaster may do takes `Staff`, which the server checks.
 import calls
-import server/backend { Staff, User }
+import server/backend { Tx, User }
 import server/private_rows
 import ./roles { Role }
 import ./state { Phase, Question, Side, State }
@@ -135,10 +135,10 @@ table phase_refusal(ruling: Ruling, phase: Phase) -> Str? {
   :revise or :close | _                        => has_closed
 }
 
-pub fn question_to_run(db: State, staff: Staff, number: Int, ruling: Ruling) -> Question {
+pub fn question_to_run(db: State, tx: Tx, number: Int, ruling: Ruling) -> Question {
   found = find_question(db, number)
-  quizmaster = Viewer { id: staff.id, is_quizmaster: true }
-  if ruling_refusal(db, quizmaster, number, found, ruling) is some(reason) {
+  caller = Viewer { id: tx.user_id, is_quizmaster: tx.role >= Role.quizmaster.rank() }
+  if ruling_refusal(db, caller, number, found, ruling) is some(reason) {
     fail calls.forbidden(reason)
   }
 

@@ -15,13 +15,13 @@ export mutation post(_: Staff, edit db: State, edit tx: Tx, terms: Terms) -> Int
 }
 
 export mutation revise(
-  staff: Staff,
+  _: Staff,
   edit db: State,
   edit tx: Tx,
   number: Int,
   change: Edit<Terms>,
 ) -> Terms {
-  question = access.question_to_run(db, staff, number, :revise)
+  question = access.question_to_run(db, tx, number, :revise)
   if not question.is_open_at(tx.now) { fail calls.forbidden("This question has closed.") }
   terms = change.over(Terms { wording: question.wording, closes_at: question.closes_at })
   check_is_future(terms.closes_at, tx.now)
@@ -39,8 +39,8 @@ export mutation revise(
 }
 
 // Closes a question before its time, as when everyone has chosen.
-export mutation close(staff: Staff, edit db: State, edit tx: Tx, number: Int) {
-  question = access.question_to_run(db, staff, number, :close)
+export mutation close(_: Staff, edit db: State, edit tx: Tx, number: Int) {
+  question = access.question_to_run(db, tx, number, :close)
   closes_at = if tx.now < question.closes_at { tx.now } else { question.closes_at }
   db.questions.put(number, Question { ..question, stage: :closed, closes_at })
 }
@@ -48,25 +48,27 @@ export mutation close(staff: Staff, edit db: State, edit tx: Tx, number: Int) {
 // Gives the answer or corrects it. `seen` is the one on the quizmaster's screen, if there was one.
 // Points are never saved, but are worked out from the answer, so a correction has nothing to undo.
 export mutation answer(
-  staff: Staff,
+  _: Staff,
   edit db: State,
+  edit tx: Tx,
   number: Int,
   seen: Seen<Figure?>,
   value: Figure,
 ) {
-  question = access.question_to_run(db, staff, number, :answer)
+  question = access.question_to_run(db, tx, number, :answer)
   seen.check_unchanged(question.answer(), message: "Someone else has just given an answer.")
   db.questions.put(number, Question { ..question, stage: :answered(value) })
 }
 
 export mutation call_off(
-  staff: Staff,
+  _: Staff,
   edit db: State,
+  edit tx: Tx,
   number: Int,
   seen: Seen<Phase>,
   reason: Reason,
 ) {
-  question = access.question_to_run(db, staff, number, :call_off)
+  question = access.question_to_run(db, tx, number, :call_off)
   seen.check_unchanged(question.phase(), message: "The question has moved on. Look at it again.")
   db.questions.put(number, Question { ..question, stage: :called_off(reason) })
 }

@@ -1,8 +1,8 @@
-// The rules that every change to the saved data has to pass. They're there for the day that a
-// mutation has a bug, so mutations still check first, and explain their refusals.
+// The rules that every change to the saved data has to pass. `State.rules` names and applies them.
+// They're there for the day that a mutation has a bug, so mutations still check first, and explain
+// their refusals.
 //
-// All of them are checked on every write. Those with a `proved require` are also proved for every
-// mutation and job, including any that's added later.
+// Each looks at the rows that changed. `was` is none for a new row, and `now` for a removed one.
 import server/saved_state { Tx }
 import ./roles { Role }
 import ./state { Question, Stage, State }
@@ -10,111 +10,41 @@ import ./turns
 
 fn is_quizmaster(tx: Tx) -> Bool { tx.role >= Role.quizmaster.rank() }
 
-pub fn guard_people(before: State, after: State, edit tx: Tx) {
-  only_own_name = after.names.all_changes(before.names, (id, _, _) => id == tx.user_id)
-  tx.guard_rule("only a quizmaster can set someone else's name", only_own_name or is_quizmaster(tx))
+// ## People
 
-  is_accepting = after.seats.all_changes(before.seats, (id, was, now) => {
-    id == tx.user_id and was?.status == :invited and now?.status == :playing
-  })
-
-  tx.guard_rule("only a quizmaster decides who plays", is_accepting or is_quizmaster(tx))
+pub fn names_are_own(before: State, after: State, tx: Tx) -> Bool {
+  is_quizmaster(tx) or after.names.all_changes(before.names, (id, _, _) => id == tx.user_id)
 }
 
-pub fn guard_questions(before: State, after: State, edit tx: Tx) {
-  none_deleted = after.questions.all_changes(before.questions, (_, _, now) => now is not none)
-  tx.guard_rule("no question is deleted", none_deleted)
+// All that a player can do to a seat is accept their own invitation.
+pub fn seats_are_given(before: State, after: State, tx: Tx) -> Bool {
+  is_quizmaster(tx) or after.seats.all_changes(before.seats, (id, was, now) => {
+    id == tx.user_id and was?.status == :invited and now?.status == :playing
+  })
+}
 
-  only_quizmasters = after.questions.all_new_values(
+// ## Questions
+
+pub fn questions_stay(before: State, after: State) -> Bool {
+  after.questions.all_changes(before.questions, (_, _, now) => now is not none)
+}
+
+pub fn terms_are_quizmasters(before: State, after: State, tx: Tx) -> Bool {
+  after.questions.all_new_values(
     before.questions,
     question => (question.wording, question.closes_at),
     _ => is_quizmaster(tx),
   )
-  tx.guard_rule("only a quizmaster can post or edit a question", only_quizmasters)
+}
 
-  same_wording = after.questions.all_changes(before.questions, (_, was, now) => {
+pub fn wording_is_fixed(before: State, after: State) -> Bool {
+  after.questions.all_changes(before.questions, (_, was, now) => {
     was?.line is none or now?.wording == was?.wording
   })
-
-  tx.guard_rule("the wording is fixed once there's a line", same_wording)
 }
 
-pub fn guard_lines(before: State, after: State, edit tx: Tx) {
-  only_setter = after.questions.all_changes(before.questions, (_, was, now) => {
-    now?.line == was?.line
-      or (setter_of(now) == tx.user_id and (was?.line is none or setter_of(was) == tx.user_id))
-  })
-
-  tx.guard_rule("a line is only ever its setter's", only_setter)
-
-  stays_put = after.questions.all_changes(before.questions, (number, was, now) => {
-    was?.line is none or now?.line == was?.line or after.choices.count_under(number) == 0
-  })
-
-  tx.guard_rule("the line can't move once anyone has chosen", stays_put)
-
-  // This counts the lines themselves, so it would catch a mistake in turns.stet.
-  nobody_twice = after.questions.all_changes(before.questions, (_, was, now) => {
-    not gains_line(was, now) or lines_by(after, tx.user_id) <= 1 or everyone_has_set(before)
-  })
-
-  tx.guard_rule("nobody sets twice before everyone has set once", nobody_twice)
-
-  in_turn = after.questions.all_changes(before.questions, (number, was, now) => {
-    not gains_line(was, now)
-      or (setter_of(now) == turns.next_setter(before) and turns.next_question(before) == number)
-  })
-
-  tx.guard_rule("lines are set in turn, on the oldest question that needs one", in_turn)
-}
-
-pub fn guard_choices(before: State, after: State, edit tx: Tx) {
-  only_own = after.choices.all_changes(before.choices, ((_, chooser), _, now) => {
-    chooser == tx.user_id and now?.owner == chooser
-  })
-
-  tx.guard_rule("a choice is made by its chooser, and is never removed", only_own)
-
-  while_open = after.choices.all_changes(before.choices, ((number, _), _, _) => {
-    before.questions.get(number) is some(question)
-      and question.line is not none
-      and question.stage is :open
-      and tx.now < question.closes_at
-  })
-
-  tx.guard_rule("choices are made after the line is set, and before the close", while_open)
-
-  only_others = after.choices.all_changes(before.choices, ((number, chooser), _, _) => {
-    before.seats.get(chooser)?.status == :playing
-      and setter_of(before.questions.get(number)) != chooser
-  })
-
-  tx.guard_rule("only players choose, and never on their own line", only_others)
-}
-
-pub fn guard_stages(before: State, after: State, edit tx: Tx) {
-  in_order = after.questions.all_changes(before.questions, (_, was, now) => {
-    may_follow(was?.stage, now?.stage)
-  })
-
-  tx.guard_rule("a question closes before it's answered, and never opens again", in_order)
-
-  fixed_once_closed = after.questions.all_changes(before.questions, (_, was, now) => {
-    was is none or was?.stage == :open or now?.line == was?.line
-  })
-
-  tx.guard_rule("no line is set or moved after the close", fixed_once_closed)
-
-  impartial = after.questions.all_changes(before.questions, (number, was, now) => {
-    now?.stage == was?.stage
-      or (is_quizmaster(tx) and not before.has_played(tx.user_id, number))
-      or (now?.stage == :closed and was is some(question) and tx.now >= question.closes_at)
-  })
-
-  tx.guard_rule(
-    "only the clock, or a quizmaster who didn't play it, rules on a question",
-    impartial,
-  )
+pub fn stages_are_in_order(before: State, after: State) -> Bool {
+  after.questions.all_changes(before.questions, (_, was, now) => may_follow(was?.stage, now?.stage))
 }
 
 fn may_follow(was: Stage?, now: Stage?) -> Bool {
@@ -127,14 +57,81 @@ fn may_follow(was: Stage?, now: Stage?) -> Bool {
   }
 }
 
-fn setter_of(question: Question?) -> Text? { question?.line?.setter }
+pub fn rulings_are_impartial(before: State, after: State, tx: Tx) -> Bool {
+  after.questions.all_changes(before.questions, (number, was, now) => {
+    question = was else return true
+    now?.stage == question.stage
+      or (is_quizmaster(tx) and not before.has_played(tx.user_id, number))
+      or (now?.stage == :closed and tx.now >= question.closes_at)
+  })
+}
+
+// ## Lines
+
+pub fn lines_are_setters(before: State, after: State, tx: Tx) -> Bool {
+  after.questions.all_changes(before.questions, (_, was, now) => {
+    now?.line == was?.line
+      or (now?.line?.setter == tx.user_id
+        and (was?.line is none or was?.line?.setter == tx.user_id))
+  })
+}
+
+pub fn lines_stay_once_chosen(before: State, after: State) -> Bool {
+  after.questions.all_changes(before.questions, (number, was, now) => {
+    was?.line is none or now?.line == was?.line or after.choices.count_under(number) == 0
+  })
+}
+
+pub fn lines_stay_once_closed(before: State, after: State) -> Bool {
+  after.questions.all_changes(before.questions, (_, was, now) => {
+    was is none or was?.stage == :open or now?.line == was?.line
+  })
+}
+
+pub fn lines_are_in_turn(before: State, after: State) -> Bool {
+  after.questions.all_changes(before.questions, (number, was, now) => {
+    not gains_line(was, now)
+      or (now?.line?.setter == turns.next_setter(before) and turns.next_question(before) == number)
+  })
+}
+
+// This looks at the lines themselves, so it would catch a mistake in turns.stet.
+pub fn nobody_sets_twice(before: State, after: State, tx: Tx) -> Bool {
+  after.questions.all_changes(before.questions, (_, was, now) => {
+    not gains_line(was, now) or not has_set(before, tx.user_id) or everyone_has_set(before)
+  })
+}
 
 fn gains_line(was: Question?, now: Question?) -> Bool {
   was?.line is none and now?.line is not none
 }
 
-fn lines_by(db: State, id: Str) -> Int { db.questions.count_by(it => it.setter, id) }
+fn has_set(db: State, id: Str) -> Bool { db.questions.count_by(it => it.setter, id) > 0 }
 
 fn everyone_has_set(db: State) -> Bool {
-  db.seats.all().to_list().all(((id, seat)) => seat.status != :playing or lines_by(db, id) > 0)
+  db.seats.all().to_list().all(((id, seat)) => seat.status != :playing or has_set(db, id))
+}
+
+// ## Choices
+
+pub fn choices_are_own(before: State, after: State, tx: Tx) -> Bool {
+  after.choices.all_changes(before.choices, ((_, chooser), _, now) => {
+    chooser == tx.user_id and now?.owner == chooser
+  })
+}
+
+pub fn choices_are_in_time(before: State, after: State, tx: Tx) -> Bool {
+  after.choices.all_changes(before.choices, ((number, _), _, _) => {
+    before.questions.get(number) is some(question)
+      and question.line is not none
+      and question.stage is :open
+      and tx.now < question.closes_at
+  })
+}
+
+pub fn choosers_are_other_players(before: State, after: State) -> Bool {
+  after.choices.all_changes(before.choices, ((number, chooser), _, _) => {
+    before.seats.get(chooser)?.status == :playing
+      and before.questions.get(number)?.line?.setter != chooser
+  })
 }

@@ -115,15 +115,93 @@ pub State is saved_state.Stored {
   staff_role = Role.quizmaster.rank()  // The lowest rank for an export that takes `Staff`.
 
   // This runs after every change, whichever mutation, job or sign-up made it. If a rule is broken,
-  // nothing is saved.
+  // nothing is saved. Each `proved require` has `stet prove` show that no change can break its
+  // rule.
   fn rules(before: State, after: State, edit tx: saved_state.Tx) {
     // A new table won't compile until it's listed here. Give it a rule in rules.stet.
     State { names: _, seats: _, questions: _, choices: _ } = after
 
-    rules.guard_people(before, after, edit tx)
-    rules.guard_questions(before, after, edit tx)
-    rules.guard_lines(before, after, edit tx)
-    rules.guard_choices(before, after, edit tx)
-    rules.guard_stages(before, after, edit tx)
+    names_are_own = tx.keeps_rule(
+      "only a quizmaster can set someone else's name",
+      rules.names_are_own(before, after, tx),
+    )
+    proved require names_are_own
+
+    seats_are_given =
+      tx.keeps_rule("only a quizmaster decides who plays", rules.seats_are_given(before, after, tx))
+    proved require seats_are_given
+
+    questions_stay = tx.keeps_rule("no question is deleted", rules.questions_stay(before, after))
+    proved require questions_stay
+
+    terms_are_quizmasters = tx.keeps_rule(
+      "only a quizmaster can post or edit a question",
+      rules.terms_are_quizmasters(before, after, tx),
+    )
+    proved require terms_are_quizmasters
+
+    wording_is_fixed = tx.keeps_rule(
+      "the wording is fixed once there's a line",
+      rules.wording_is_fixed(before, after),
+    )
+    proved require wording_is_fixed
+
+    stages_are_in_order = tx.keeps_rule(
+      "a question closes before it's answered, and never opens again",
+      rules.stages_are_in_order(before, after),
+    )
+    proved require stages_are_in_order
+
+    rulings_are_impartial = tx.keeps_rule(
+      "only the clock, or a quizmaster who didn't play it, rules on a question",
+      rules.rulings_are_impartial(before, after, tx),
+    )
+    proved require rulings_are_impartial
+
+    lines_are_setters =
+      tx.keeps_rule("a line is only ever its setter's", rules.lines_are_setters(before, after, tx))
+    proved require lines_are_setters
+
+    lines_stay_once_chosen = tx.keeps_rule(
+      "the line can't move once anyone has chosen",
+      rules.lines_stay_once_chosen(before, after),
+    )
+    proved require lines_stay_once_chosen
+
+    lines_stay_once_closed = tx.keeps_rule(
+      "no line is set or moved after the close",
+      rules.lines_stay_once_closed(before, after),
+    )
+    proved require lines_stay_once_closed
+
+    nobody_sets_twice = tx.keeps_rule(
+      "nobody sets twice before everyone has set once",
+      rules.nobody_sets_twice(before, after, tx),
+    )
+    proved require nobody_sets_twice
+
+    lines_are_in_turn = tx.keeps_rule(
+      "lines are set in turn, on the oldest question that needs one",
+      rules.lines_are_in_turn(before, after),
+    )
+    proved require lines_are_in_turn
+
+    choices_are_own = tx.keeps_rule(
+      "a choice is made by its chooser, and is never removed",
+      rules.choices_are_own(before, after, tx),
+    )
+    proved require choices_are_own
+
+    choices_are_in_time = tx.keeps_rule(
+      "choices are made after the line is set, and before the close",
+      rules.choices_are_in_time(before, after, tx),
+    )
+    proved require choices_are_in_time
+
+    choosers_are_other_players = tx.keeps_rule(
+      "only players choose, and never on their own line",
+      rules.choosers_are_other_players(before, after),
+    )
+    proved require choosers_are_other_players
   }
 }
