@@ -37,3 +37,7 @@ fieldset[name=code] { display: contents }
 .with-aside { display: grid; grid-template-columns: minmax(0, 1fr) 19rem; gap: 2rem; align-items: start }
 .with-aside > * { display: grid; grid-template-columns: minmax(0, 1fr); gap: 1.25rem }
 @media (max-width: 56rem) { .with-aside { grid-template-columns: minmax(0, 1fr) } }
+
+.person { display: inline-flex; align-items: center; gap: 0.625rem; color: inherit; text-decoration: none }
+tr:has(.is-me) { --row-background: color-mix(in oklab, var(--primary) 7%, var(--background)) }
+.board .rank { width: 3rem; color: var(--muted-foreground) }

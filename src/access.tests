@@ -20,6 +20,7 @@ test "each route keeps users apart" with scenarios {
     :shared("/_calls/roster/list"),
     :shared("/_calls/questions/*"),
     :shared("/_calls/playing/*"),
+    :shared("/_calls/standings/*"),
   ])
 }
 

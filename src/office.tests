@@ -1,5 +1,6 @@
 // A small league for the scenes, and short ways to play in it.
 import calls { Seen }
+import test_tabs { BrowserTab, css }
 import server/scenarios { TestClient }
 import ./people { invited }
 import ./playing
@@ -73,4 +74,30 @@ pub fn Office.play_question(
   close(@quinn, number)
   answer(@quinn, number, outcome)
   number
+}
+
+// Plays five questions, whose points were worked out by hand. Ed joins, and never plays.
+//
+//          setter   over      under     answer     ann  bo  cy  di
+//   1      ann      bo cy di            over       -3   +1  +1  +1
+//   2      bo       ann       cy di     under      -1   -1  +1  +1
+//   3      cy       ann bo              exact hit   0    0   0
+//   4      di       ann cy    bo        under      -1   +1  -1  +1
+//   5      ann      bo                  called off
+pub fn office_with_results() -> Office {
+  (league, (di, _)) = (office(), invited("di"))
+  Office { quinn, ann, bo, cy } = league
+  _ = league.play_question(ann, over: [bo, cy, di], outcome: 120, title: "Soups?")
+  _ = league.play_question(bo, over: [ann], under: [cy, di], outcome: 80, title: "Salads?")
+  _ = league.play_question(cy, over: [ann, bo], outcome: 100, title: "Pies?")
+  _ = league.play_question(di, over: [ann, cy], under: [bo], outcome: 99.5, title: "Teas?")
+  call_off(quinn, league.play_question(ann, over: [bo], title: "Buns?"))
+  _ = invited("ed")
+  league
+}
+
+// A table's rows, with a space between the cells. Avatars' initials are left out.
+pub fn table_rows(tab: BrowserTab, within: Str, width: Int) -> List<Text> {
+  cells = tab.texts(css("{within} td:not(:has(.name)), {within} td .name"))
+  cells.chunks(width).map(row => row.join(" "))
 }

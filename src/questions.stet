@@ -37,7 +37,7 @@ const latest_count = 2
 // The settled questions that closed most recently.
 export query latest(user: User, db: State) -> List<ShownQuestion> {
   viewer = access.viewer(db, user)
-  numbers = db.numbers_in(:settled).sorted_by(it => access.question(db, viewer, it).closes_at)
+  numbers = settlement.numbers(db, viewer)
   numbers.reversed()[..min(latest_count, numbers.size)].map(number => show(db, viewer, number))
 }
 

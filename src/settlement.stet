@@ -18,3 +18,12 @@ pub fn of(db: State, viewer: Viewer, number: Int) -> Settlement? {
 
   Settlement { number, line, answer, ledger: scoring.ledger(line, answer, choices) }
 }
+
+// The numbers of the settled questions, in the order that they closed.
+pub fn numbers(db: State, viewer: Viewer) -> List<Int> {
+  db.numbers_in(:settled).sorted_by(number => access.question(db, viewer, number).closes_at)
+}
+
+pub fn all(db: State, viewer: Viewer) -> List<Settlement> {
+  numbers(db, viewer).filter_map(number => of(db, viewer, number))
+}

@@ -8,6 +8,7 @@ import ./people_screen
 import ./question_forms
 import ./question_screen
 import ./reset_screens
+import ./standings_screen
 import ./sign_in { SignInForm }
 
 const config = site.Config {}

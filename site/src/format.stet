@@ -21,3 +21,12 @@ pub fn points(count: Int) -> Text {
 }
 
 pub fn with_unit(value: Figure, unit: Str) -> Text { "{figure(value)} {unit.trim()}".trim() }
+
+// Someone who hasn't played has no rank.
+pub fn rank(place: Int?) -> Text {
+  if place is some(number) { "{number}" } else { "–" }
+}
+
+pub fn points_in_words(count: Int) -> Text {
+  if count.abs() == 1 { "{points(count)} point" } else { "{points(count)} points" }
+}

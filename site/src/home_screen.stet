@@ -3,14 +3,17 @@ import icons { Icon }
 import ../../src/account
 import ../../src/questions
 import ../../src/roster
+import ../../src/standings
 import ./layout { Shell }
 import ./question_card { QuestionCard }
+import ./top_of_table { TopOfTable }
 import ./turn_order { TurnOrder }
 
 view HomeScreen() at "/" in Shell {
   live me = await Server.account.me()
   live in_play = await Server.questions.in_play()
   live latest = await Server.questions.latest()
+  live standings = await Server.standings.list()
   live roster = await Server.roster.list()
 
   <header>
@@ -26,6 +29,9 @@ view HomeScreen() at "/" in Shell {
       if not @latest.is_empty() { <h2>"Latest results"</h2> }
       for question in @latest { <QuestionCard question={question}/> }
     </div>
-    <aside><TurnOrder roster={@roster}/></aside>
+    <aside>
+      <TurnOrder roster={@roster}/>
+      <TopOfTable standings={@standings} my_id={@me.id}/>
+    </aside>
   </div>
 }

@@ -34,6 +34,9 @@ pub view Shell(children: view()) in Layout {
         <a href="/" aria-current={current("")}>
           <Icon name={icons.circle_question_mark}/>"Questions"
         </a>
+        <a href="/standings" aria-current={current("standings")}>
+          <Icon name={icons.trophy}/>"Standings"
+        </a>
         if @me.is_quizmaster {
           <a href="/people" aria-current={current("people")}><Icon name={icons.users}/>"People"</a>
         }
