@@ -15,7 +15,13 @@
 }
 
 h1 { font-size: 2rem }
-h2 { font-size: 1.25rem }
+h2 { font-size: 1.3125rem }
+h2, h3 { font-family: var(--font-heading) }
+
+/* Cards space what's in them by gaps. */
+.card :is(h2, h3, p) { margin-block: 0 }
+aside .card { display: grid; gap: 0.875rem }
+
 .brand { font-family: var(--font-heading); font-size: 1.25rem; white-space: nowrap }
 .me { display: flex; align-items: center; gap: 0.5rem; color: inherit; text-decoration: none }
 .form-card { max-width: 32rem }
@@ -40,4 +46,4 @@ fieldset[name=code] { display: contents }
 
 .person { display: inline-flex; align-items: center; gap: 0.625rem; color: inherit; text-decoration: none }
 tr:has(.is-me) { --row-background: color-mix(in oklab, var(--primary) 7%, var(--background)) }
-.board .rank { width: 3rem; color: var(--muted-foreground) }
+.board .rank { color: var(--muted-foreground) }

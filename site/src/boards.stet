@@ -63,8 +63,10 @@ fn columns_for(board: Board) -> List<data_table.Column> {
     ]
   }
 
-  [data_table.column("rank", "#", cell_class: "rank"), data_table.column("name", "Player")]
-    + figures.map(((field, label)) => data_table.column(field, label, numeric: true))
+  [
+    data_table.column("rank", "#", width: 56, cell_class: "rank"),
+    data_table.column("name", "Player"),
+  ] + figures.map(((field, label)) => data_table.column(field, label, numeric: true))
 }
 
 pub view BoardTable(board: Board, standings: List<Standing>, my_id: Str) {

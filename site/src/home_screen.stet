@@ -1,8 +1,8 @@
 // The first screen has the questions that are in play, and the turn order.
 import icons { Icon }
-import ../../src/account
-import ../../src/questions
-import ../../src/roster
+import ../../src/account { Me }
+import ../../src/questions { ShownQuestion }
+import ../../src/roster { Roster }
 import ../../src/standings
 import ./layout { Shell }
 import ./question_card { QuestionCard }
@@ -17,7 +17,10 @@ view HomeScreen() at "/" in Shell {
   live roster = await Server.roster.list()
 
   <header>
-    <h1>"Questions"</h1>
+    <hgroup>
+      <h1>"Questions"</h1>
+      <p class="to-do">{to_do(@me, @in_play, @roster)}</p>
+    </hgroup>
     if @me.is_quizmaster {
       <a class="button primary" href="/post"><Icon name={icons.plus}/>"Post a question"</a>
     }
@@ -25,7 +28,9 @@ view HomeScreen() at "/" in Shell {
   <div class="with-aside">
     <div>
       if @in_play.is_empty() { <p class="empty">"No questions are in play."</p> }
-      for question in @in_play { <QuestionCard question={question}/> }
+      for question in @in_play.sorted_by(it => not it.my_moves.has(:set_line)) {
+        <QuestionCard question={question}/>
+      }
       if not @latest.is_empty() { <h2>"Latest results"</h2> }
       for question in @latest { <QuestionCard question={question}/> }
     </div>
@@ -34,4 +39,26 @@ view HomeScreen() at "/" in Shell {
       <TopOfTable standings={@standings} my_id={@me.id}/>
     </aside>
   </div>
+}
+
+// Says what the league is waiting for from this person.
+fn to_do(me: Me, in_play: [ShownQuestion], players: Roster) -> Text {
+  if not me.is_quizmaster and players.away.any(player => player.id == me.id) {
+    return "You're sitting out. Ask a quizmaster when you want to play again."
+  }
+
+  lines = in_play.count(it => it.my_moves.has(:set_line))
+  choices = in_play.count(it => it.my_moves.has(:choose) and it.my_side is none)
+  answers = in_play.count(it => it.my_rulings.has(:answer))
+  var tasks = List<Text>()
+  if lines > 0 { tasks.push("a line to set") }
+  if choices > 0 {
+    tasks.push("{choices.with_noun("choice", "choices")} to make")
+  }
+
+  if answers > 0 {
+    tasks.push("{answers.with_noun("answer", "answers")} to give")
+  }
+
+  if tasks.is_empty() { "Nothing is waiting for you." } else { "You have {tasks.join(" and ")}." }
 }

@@ -7,6 +7,9 @@ pub view QuestionCard(question: ShownQuestion) {
   <article class="card" aria-label="Question {question.number}">
     <Eyebrow question={question}/>
     <h3><a href="/questions/{question.number}">{question.wording.title}</a></h3>
+    if question.phase is :needs_line | :choosing and not question.wording.notes.is_blank() {
+      <p class="notes">{question.wording.notes}</p>
+    }
     <PlayPanel question={question}/>
   </article>
 }
