@@ -19,6 +19,7 @@ test "each route keeps users apart" with scenarios {
     :shared("/_calls/reset/*"),
     :shared("/_calls/roster/list"),
     :shared("/_calls/questions/*"),
+    :shared("/_calls/history/*"),
     :shared("/_calls/playing/*"),
     :shared("/_calls/standings/*"),
   ])

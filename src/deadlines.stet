@@ -2,6 +2,7 @@
 // clock that's put back can't let someone choose after seeing the others.
 import server/jobs
 import server/saved_state { Tx }
+import ./history
 import ./state { database, State }
 
 // This runs until the server stops, and catches up after a restart.
@@ -14,4 +15,5 @@ fn close(edit db: State, edit tx: Tx, number: Int) {
   if question.stage is not :open or tx.now < question.closes_at { return }
   question.stage = :closed
   db.questions.put(number, question)
+  history.record(edit db, tx, number, :closed)
 }

@@ -3,6 +3,7 @@ import calls { Edit, Seen }
 import server/backend { Tx, User }
 import server/private_rows { Private }
 import ./access
+import ./history
 import ./state { Figure, Line, Side, State, Wording }
 
 // `seen` is the wording on the setter's screen, which a quizmaster may have edited since.
@@ -18,6 +19,7 @@ export mutation set_line(
   seen.check_unchanged(question.wording, message: "The question has been reworded. Read it again.")
   question.line = Line { setter: user.id, value }
   db.questions.put(number, question)
+  history.record(edit db, tx, number, :line_set(value))
 }
 
 export mutation move_line(
@@ -32,6 +34,7 @@ export mutation move_line(
   value = change.over(line.value)
   question.line = Line { setter: user.id, value }
   db.questions.put(number, question)
+  if value != line.value { history.record(edit db, tx, number, :line_moved(value)) }
   value
 }
 

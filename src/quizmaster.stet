@@ -2,7 +2,8 @@
 import calls { Edit, Seen }
 import server/backend { Staff, Tx }
 import ./access
-import ./state { Figure, Phase, Question, Reason, State, Wording }
+import ./history
+import ./state { Event, Figure, Phase, Question, Reason, State, Wording }
 
 pub data Terms { wording: Wording, closes_at: Moment }
 
@@ -11,6 +12,7 @@ export mutation post(_: Staff, edit db: State, edit tx: Tx, terms: Terms) -> Int
   check_is_future(terms.closes_at, tx.now)
   number = db.questions.size() + 1
   db.questions.insert(number, Question { wording: terms.wording, closes_at: terms.closes_at })
+  history.record(edit db, tx, number, :posted)
   number
 }
 
@@ -35,6 +37,11 @@ export mutation revise(
     closes_at: terms.closes_at,
   })
 
+  if terms.wording != question.wording { history.record(edit db, tx, number, :reworded) }
+  if terms.closes_at != question.closes_at {
+    history.record(edit db, tx, number, :rescheduled(terms.closes_at))
+  }
+
   terms
 }
 
@@ -43,6 +50,7 @@ export mutation close(_: Staff, edit db: State, edit tx: Tx, number: Int) {
   question = access.question_to_run(db, tx, number, :close)
   closes_at = if tx.now < question.closes_at { tx.now } else { question.closes_at }
   db.questions.put(number, Question { ..question, stage: :closed, closes_at })
+  history.record(edit db, tx, number, :closed)
 }
 
 // Gives the answer or corrects it. `seen` is the one on the quizmaster's screen, if there was one.
@@ -57,7 +65,10 @@ export mutation answer(
 ) {
   question = access.question_to_run(db, tx, number, :answer)
   seen.check_unchanged(question.answer(), message: "Someone else has just given an answer.")
+  if question.answer() == value { return }
   db.questions.put(number, Question { ..question, stage: :answered(value) })
+  event: Event = if question.answer() is none { :answered(value) } else { :corrected(value) }
+  history.record(edit db, tx, number, event)
 }
 
 export mutation call_off(
@@ -71,6 +82,7 @@ export mutation call_off(
   question = access.question_to_run(db, tx, number, :call_off)
   seen.check_unchanged(question.phase(), message: "The question has moved on. Look at it again.")
   db.questions.put(number, Question { ..question, stage: :called_off(reason) })
+  history.record(edit db, tx, number, :called_off)
 }
 
 fn check_is_future(closes_at: Moment, now: Moment) {

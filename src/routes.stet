@@ -4,6 +4,7 @@ import server/http
 import ./account
 import ./account_mail
 import ./deadlines
+import ./history
 import ./people
 import ./playing
 import ./questions
@@ -23,6 +24,7 @@ pub fn config() -> http.Config {
 // A file's add_routes serves its queries and mutations.
 pub fn add(edit router: backend.Router) {
   account.add_routes(edit router)
+  history.add_routes(edit router)
   people.add_routes(edit router)
   playing.add_routes(edit router)
   questions.add_routes(edit router)

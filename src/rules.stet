@@ -135,3 +135,9 @@ pub fn choosers_are_other_players(before: State, after: State) -> Bool {
       and before.questions.get(number)?.line?.setter != chooser
   })
 }
+
+// ## History
+
+pub fn history_only_grows(before: State, after: State) -> Bool {
+  after.history.all_old_rows(before.history, _ => false)
+}

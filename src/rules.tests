@@ -2,7 +2,7 @@
 // would notice if a rule were weakened or removed.
 
 import server/private_rows { Private }
-import ./state { Line, Seat, Side, Status, Wording }
+import ./state { Happening, Line, Seat, Side, Status, Wording }
 
 const start = Moment.epoch()
 
@@ -187,4 +187,10 @@ test "only the clock, or a quizmaster who didn't play it, rules on a question" {
   var played = with_line()
   if each(true, false) { choose(edit played, "quinn") } else { set_line(edit played, "quinn") }
   expect broken_rule(played, "quinn", db => set_stage(edit db, :called_off("I lost"))) == rule
+}
+
+test "history is only added to" {
+  var before = league()
+  before.history.put((1, 0), Happening { at: start, by: "quinn", event: :answered(90) })
+  expect broken_rule(before, "quinn", db => db.history.remove((1, 0))) == "history is only added to"
 }

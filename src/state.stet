@@ -72,6 +72,20 @@ pub QuestionIndexes is store.Indexes<Int, Question> {
 
 pub type Side = over | under
 
+pub type Event =
+  | posted
+  | reworded
+  | rescheduled(Moment)
+  | line_set(Figure)
+  | line_moved(Figure)
+  | closed
+  | answered(Figure)
+  | corrected(Figure)
+  | called_off
+
+// `by` is "" for what the clock did.
+pub data Happening { at: Moment, by: Text, event: Event }
+
 pub type State {
   // By user id. Show these to others, and not email addresses.
   pub names: store.Table<Text, UserName> = store.Table(),
@@ -83,6 +97,7 @@ pub type State {
   // By question and chooser. The key tells that someone has chosen, and only access.stet can find
   // out which side.
   pub choices: store.Table<(Int, Text), Private<Side>> = store.Table(),
+  pub history: store.Table<(Int, Int), Happening> = store.Table(),  // by question, in order
 }
 
 pub State is store.Tables
@@ -119,7 +134,7 @@ pub State is saved_state.Stored {
   // rule.
   fn rules(before: State, after: State, edit tx: saved_state.Tx) {
     // A new table won't compile until it's listed here. Give it a rule in rules.stet.
-    State { names: _, seats: _, questions: _, choices: _ } = after
+    State { names: _, seats: _, questions: _, choices: _, history: _ } = after
 
     names_are_own = tx.keeps_rule(
       "only a quizmaster can set someone else's name",
@@ -203,5 +218,7 @@ pub State is saved_state.Stored {
       rules.choosers_are_other_players(before, after),
     )
     proved require choosers_are_other_players
+
+    tx.guard_rule("history is only added to", rules.history_only_grows(before, after))
   }
 }

@@ -1,15 +1,17 @@
 // One question in full.
-import locale
 import ../../src/account
+import ../../src/history
 import ../../src/questions
 import ./layout { Shell }
 import ./play_panel { PlayPanel }
 import ./question_parts { Eyebrow }
 import ./quizmaster_desk { QuizmasterDesk }
+import ./timeline { Timeline }
 
 view QuestionScreen(number: Int) at "/questions/{number}" in Shell {
   live me = await Server.account.me()
   live question = await Server.questions.one(number)
+  live happenings = await Server.history.of_question(number)
 
   <title>"{@question.wording.title} · Set the Line"</title>
   <hgroup>
@@ -22,13 +24,6 @@ view QuestionScreen(number: Int) at "/questions/{number}" in Shell {
       <div class="card stack"><PlayPanel question={@question}/></div>
       if @me.is_quizmaster { <QuizmasterDesk question={@question}/> }
     </div>
-    <aside>
-      if @question.phase is :needs_line | :choosing {
-        <section class="card">
-          <h2>"Choosing closes"</h2>
-          <p class="closes">{locale.date_time(@question.closes_at)}</p>
-        </section>
-      }
-    </aside>
+    <aside><Timeline question={@question} happenings={@happenings}/></aside>
   </div>
 }

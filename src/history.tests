@@ -1,0 +1,37 @@
+import calls { Edit }
+import test_tabs { css }
+import server/scenarios { wait }
+import ./main { play }
+import ./office { answer, call_off, choose, look, office, post, set_line, terms }
+import ./quizmaster { Terms }
+import ./playing
+
+with scenarios
+
+test "a question's timeline has every change to it, and no choice" with test_tabs {
+  play(() => {
+    league = office()
+    shown = look(league.quinn, post(league.quinn, closes_in: 1h))
+    seen = Terms { wording: shown.wording, closes_at: shown.closes_at }
+    reworded = Terms { ..seen, wording: terms("Dinners?").wording }
+    _ = league.quinn.send(Server.quizmaster.revise(1, Edit.of(seen, reworded)))
+    set_line(league.ann, 1, 100)
+    _ = league.ann.send(Server.playing.move_line(1, Edit.of(100, 110.5)))
+    choose(league.bo, 1, :over)
+    wait(2h)
+    answer(league.quinn, 1, 1200)
+    answer(league.quinn, 1, 1200)
+    answer(league.quinn, 1, 120)
+    call_off(league.quinn, 1)
+    expect league.cy.open_tab("/questions/1").texts(css(".timeline p")) == [
+      "quinn posted it",
+      "quinn reworded it",
+      "ann set the line at 100",
+      "ann moved the line to 110.5",
+      "Time ran out",
+      "quinn gave the answer, 1,200",
+      "quinn corrected the answer to 120",
+      "quinn called it off",
+    ]
+  })
+}
