@@ -21,6 +21,7 @@ test "each route keeps users apart" with scenarios {
     :shared("/_calls/questions/*"),
     :shared("/_calls/history/*"),
     :shared("/_calls/playing/*"),
+    :shared("/_calls/seasons/current"),
     :shared("/_calls/standings/*"),
   ])
 }
@@ -80,7 +81,10 @@ fn set_up_users(name: Str) -> Customer {
   Customer {
     people: [user],
     staff: [copy admin, copy clerk],  // They may see every user's data.
-    staff_only: ["/_calls/people/*", "/_calls/quizmaster/*", "/_calls/roster/set_playing"],
+    staff_only: [
+      "/_calls/people/*", "/_calls/quizmaster/*", "/_calls/roster/set_playing",
+      "/_calls/seasons/start_next",
+    ],
     refused: [(signed_out, "/_calls/account/me"), (clerk, only_for_admins)],
     leavers: [(leaver, admin.new_call(Server.people.set_disabled(leaver_id, true)))],
   }

@@ -11,7 +11,8 @@ pub data Terms { wording: Wording, closes_at: Moment }
 export mutation post(_: Staff, edit db: State, edit tx: Tx, terms: Terms) -> Int {
   check_is_future(terms.closes_at, tx.now)
   number = db.questions.size() + 1
-  db.questions.insert(number, Question { wording: terms.wording, closes_at: terms.closes_at })
+  Terms { wording, closes_at } = terms
+  db.questions.insert(number, Question { season: db.season, wording, closes_at })
   history.record(edit db, tx, number, :posted)
   number
 }

@@ -11,6 +11,7 @@ import ./questions
 import ./quizmaster
 import ./reset
 import ./roster
+import ./seasons
 import ./standings
 import ./state { database }
 
@@ -31,6 +32,7 @@ pub fn add(edit router: backend.Router) {
   quizmaster.add_routes(edit router)
   reset.add_routes(edit router)
   roster.add_routes(edit router)
+  seasons.add_routes(edit router)
   standings.add_routes(edit router)
   backend.add_sign_out(edit router, database)
   router.background(() => deadlines.close_when_due())

@@ -136,7 +136,14 @@ pub fn choosers_are_other_players(before: State, after: State) -> Bool {
   })
 }
 
-// ## History
+// ## Seasons and history
+
+pub fn seasons_are_fixed(before: State, after: State, tx: Tx) -> Bool {
+  (after.season == before.season or is_quizmaster(tx))
+    and after.questions.all_changes(before.questions, (_, was, now) => {
+      now?.season == (was?.season else before.season)
+    })
+}
 
 pub fn history_only_grows(before: State, after: State) -> Bool {
   after.history.all_old_rows(before.history, _ => false)

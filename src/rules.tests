@@ -6,7 +6,11 @@ import ./state { Happening, Line, Seat, Side, Status, Wording }
 
 const start = Moment.epoch()
 
-const lunches = Question { wording: Wording { title: "Lunches?" }, closes_at: start + 24h }
+const lunches = Question {
+  season: 1,
+  wording: Wording { title: "Lunches?" },
+  closes_at: start + 24h,
+}
 
 fn seat(status: Status) -> Seat { Seat { status, since: start } }
 
@@ -193,4 +197,11 @@ test "history is only added to" {
   var before = league()
   before.history.put((1, 0), Happening { at: start, by: "quinn", event: :answered(90) })
   expect broken_rule(before, "quinn", db => db.history.remove((1, 0))) == "history is only added to"
+}
+
+test "only a quizmaster starts a season, and no question changes season" {
+  rule = "only a quizmaster starts a season, and no question changes season"
+  expect broken_rule(league(), "quinn", db => { db.season += 1 }) is none
+  expect broken_rule(league(), "ann", db => { db.season += 1 }) == rule
+  expect broken_rule(league(), "quinn", db => change(edit db, it => { it.season = 2 })) == rule
 }

@@ -1,6 +1,7 @@
 // A settled question, with its points. Every figure on every screen comes from here.
 import ./access { Viewer }
 import ./scoring { Choice, Entry }
+import ./seasons
 import ./state { Figure, Line, State }
 
 pub data Settlement { number: Int, line: Line, answer: Figure, ledger: List<Entry> }
@@ -24,6 +25,8 @@ pub fn numbers(db: State, viewer: Viewer) -> List<Int> {
   db.numbers_in(:settled).sorted_by(number => access.question(db, viewer, number).closes_at)
 }
 
-pub fn all(db: State, viewer: Viewer) -> List<Settlement> {
-  numbers(db, viewer).filter_map(number => of(db, viewer, number))
+pub fn in_season(db: State, viewer: Viewer, season: Int?) -> List<Settlement> {
+  numbers(db, viewer)
+    .filter(number => seasons.includes(db, season, access.question(db, viewer, number)))
+    .filter_map(number => of(db, viewer, number))
 }

@@ -13,8 +13,8 @@ pub data Placing { record: Record, rank: Int? }
 pub data Standing { player: Player, setting: Placing, choosing: Placing, combined: Placing }
 
 // The leader comes first.
-export query list(user: User, db: State) -> List<Standing> {
-  standings_after(db, settlement.all(db, access.viewer(db, user)))
+export query list(user: User, db: State, season: Int?) -> List<Standing> {
+  standings_after(db, settlement.in_season(db, access.viewer(db, user), season))
 }
 
 pub fn standings_after(db: State, settled: [Settlement]) -> List<Standing> {

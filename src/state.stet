@@ -37,7 +37,13 @@ pub type Reason = Text
 
 pub type Stage = open | closed | answered(Figure) | called_off(Reason)
 
-pub data Question { wording: Wording, closes_at: Moment, line: Line? = none, stage: Stage = :open }
+pub data Question {
+  season: Int,
+  wording: Wording,
+  closes_at: Moment,
+  line: Line? = none,
+  stage: Stage = :open,
+}
 
 // A question has `lapsed` if it closed before anyone set a line.
 pub type Phase = needs_line | choosing | awaiting_answer | settled | lapsed | called_off
@@ -98,6 +104,7 @@ pub type State {
   // out which side.
   pub choices: store.Table<(Int, Text), Private<Side>> = store.Table(),
   pub history: store.Table<(Int, Int), Happening> = store.Table(),  // by question, in order
+  pub season: Int = 1,  // New questions count toward this one.
 }
 
 pub State is store.Tables
@@ -134,7 +141,7 @@ pub State is saved_state.Stored {
   // rule.
   fn rules(before: State, after: State, edit tx: saved_state.Tx) {
     // A new table won't compile until it's listed here. Give it a rule in rules.stet.
-    State { names: _, seats: _, questions: _, choices: _, history: _ } = after
+    State { names: _, seats: _, questions: _, choices: _, history: _, season: _ } = after
 
     names_are_own = tx.keeps_rule(
       "only a quizmaster can set someone else's name",
@@ -218,6 +225,12 @@ pub State is saved_state.Stored {
       rules.choosers_are_other_players(before, after),
     )
     proved require choosers_are_other_players
+
+    seasons_are_fixed = tx.keeps_rule(
+      "only a quizmaster starts a season, and no question changes season",
+      rules.seasons_are_fixed(before, after, tx),
+    )
+    proved require seasons_are_fixed
 
     tx.guard_rule("history is only added to", rules.history_only_grows(before, after))
   }

@@ -13,7 +13,7 @@ view HomeScreen() at "/" in Shell {
   live me = await Server.account.me()
   live in_play = await Server.questions.in_play()
   live latest = await Server.questions.latest()
-  live standings = await Server.standings.list()
+  live standings = await Server.standings.list(none)
   live roster = await Server.roster.list()
 
   <header>

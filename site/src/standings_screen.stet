@@ -2,17 +2,29 @@
 import locale
 import widgets/tabs
 import ../../src/account
+import ../../src/seasons
 import ../../src/standings { Standing }
 import ./boards { Board, BoardTable }
 import ./format
 import ./layout { Shell }
+import ./season_controls { NewSeasonButton, SeasonPicker }
 
-view StandingsScreen(edit board: Board = :combined) at "/standings" in Shell {
+view StandingsScreen(
+  edit season: Int? = none,
+  edit board: Board = :combined,
+) at "/standings" in Shell {
   live me = await Server.account.me()
-  live standings = await Server.standings.list()
+  live standings = await Server.standings.list(@season)
+  live current = await Server.seasons.current()
 
   <title>"Standings · Set the Line"</title>
-  <header><h1>"Standings"</h1></header>
+  <header>
+    <h1>"Standings"</h1>
+    <div class="row">
+      <SeasonPicker season={edit @season} current={@current}/>
+      if @me.is_quizmaster { <NewSeasonButton current={@current}/> }
+    </div>
+  </header>
   <dl class="stats">
     <Leaders title="Leading overall" board={:combined} standings={@standings}/>
     <Leaders title="Best setter" board={:setting} standings={@standings}/>
