@@ -6,6 +6,8 @@ import ./state { Figure, Line, State }
 
 pub data Settlement { number: Int, line: Line, answer: Figure, ledger: List<Entry> }
 
+pub fn Settlement.entry_of(self, id: Str) -> Entry? { @ledger.first_where(it => it.player == id) }
+
 // Returns none unless the question has been answered.
 pub fn of(db: State, viewer: Viewer, number: Int) -> Settlement? {
   claim if result is some(found) { found.ledger.sum(entry => entry.points) == 0 }

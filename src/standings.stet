@@ -17,6 +17,27 @@ export query list(user: User, db: State, season: Int?) -> List<Standing> {
   standings_after(db, settlement.in_season(db, access.viewer(db, user), season))
 }
 
+// `totals` has their combined points at the start, and then after each settled question.
+pub data Runner { player: Player, totals: List<Int> }
+
+// The leader comes first.
+export query race(user: User, db: State, season: Int?) -> List<Runner> {
+  settled = settlement.in_season(db, access.viewer(db, user), season)
+  standings_after(db, settled)
+    .filter(standing => standing.combined.rank is not none)
+    .map(it => Runner { player: it.player, totals: running_totals(settled, it.player.id) })
+}
+
+fn running_totals(settled: [Settlement], id: Str) -> List<Int> {
+  var totals: List<Int> = [0], total = 0
+  for question in settled {
+    total += question.entry_of(id)?.points else 0
+    totals.push(total)
+  }
+
+  totals
+}
+
 pub fn standings_after(db: State, settled: [Settlement]) -> List<Standing> {
   entries = settled.flat_map(it => it.ledger)
   (setting, choosing) = (tally.records(entries, :setting), tally.records(entries, :choosing))

@@ -48,5 +48,19 @@ test "before any result, nobody leads" with test_tabs {
     tab = office().ann.open_tab("/standings")
     expect tab.texts(css(".stats dd")) == ["Nobody yet", "Nobody yet", "Nobody yet"]
     expect table_rows(tab, ".board", 5) == ["– ann 0 0 0", "– bo 0 0 0", "– cy 0 0 0"]
+    expect tab.count(css(".race")) == 0
+  })
+}
+
+test "the chart draws each player's running total" with test_tabs {
+  play(() => {
+    tab = office_with_results().ann.open_tab("/standings")
+    expect tab.texts(css(".race .legend .name")) == ["di", "bo", "cy", "ann"]
+    expect tab.texts(css(".race .tick")) == ["+4", "+2", "0", "−2", "−4", "−6"]
+
+    // The drawing's y goes down, so it's the total with its sign changed.
+    expect tab.attribute(css(".race svg"), "viewBox") == "0 -4 4 10"
+    expect tab.attribute(css("polyline.series-1"), "points") == "0,0 1,-1 2,-2 3,-2 4,-3"
+    expect tab.attribute(css("polyline.series-4"), "points") == "0,0 1,3 2,4 3,4 4,5"
   })
 }

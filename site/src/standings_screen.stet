@@ -7,6 +7,7 @@ import ../../src/standings { Standing }
 import ./boards { Board, BoardTable }
 import ./format
 import ./layout { Shell }
+import ./race_chart { RaceChart }
 import ./season_controls { NewSeasonButton, SeasonPicker }
 
 view StandingsScreen(
@@ -15,6 +16,7 @@ view StandingsScreen(
 ) at "/standings" in Shell {
   live me = await Server.account.me()
   live standings = await Server.standings.list(@season)
+  live runners = await Server.standings.race(@season)
   live current = await Server.seasons.current()
 
   <title>"Standings · Set the Line"</title>
@@ -45,6 +47,7 @@ view StandingsScreen(
       <BoardTable key={@board} board={@board} standings={@standings} my_id={@me.id}/>
     </tabs.Panel>
   </div>
+  if not @runners.is_empty() { <RaceChart runners={@runners} my_id={@me.id}/> }
 }
 
 view Leaders(title: Str, board: Board, standings: List<Standing>) {
