@@ -44,6 +44,9 @@ fieldset[name=code] { display: contents }
 .with-aside > * { display: grid; grid-template-columns: minmax(0, 1fr); gap: 1.25rem }
 @media (max-width: 56rem) { .with-aside { grid-template-columns: minmax(0, 1fr) } }
 
+a.name { color: inherit; text-decoration: none }
+a.name:hover, a:hover > .name { text-decoration: underline }
 .person { display: inline-flex; align-items: center; gap: 0.625rem; color: inherit; text-decoration: none }
 tr:has(.is-me) { --row-background: color-mix(in oklab, var(--primary) 7%, var(--background)) }
 .board .rank { color: var(--muted-foreground) }
+td.wraps, td.wraps * { white-space: normal; overflow-wrap: anywhere }

@@ -21,6 +21,7 @@ test "each route keeps users apart" with scenarios {
     :shared("/_calls/questions/*"),
     :shared("/_calls/history/*"),
     :shared("/_calls/playing/*"),
+    :shared("/_calls/profiles/*"),
     :shared("/_calls/seasons/current"),
     :shared("/_calls/standings/*"),
   ])

@@ -7,6 +7,7 @@ import ./deadlines
 import ./history
 import ./people
 import ./playing
+import ./profiles
 import ./questions
 import ./quizmaster
 import ./reset
@@ -28,6 +29,7 @@ pub fn add(edit router: backend.Router) {
   history.add_routes(edit router)
   people.add_routes(edit router)
   playing.add_routes(edit router)
+  profiles.add_routes(edit router)
   questions.add_routes(edit router)
   quizmaster.add_routes(edit router)
   reset.add_routes(edit router)

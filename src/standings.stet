@@ -14,7 +14,8 @@ pub data Standing { player: Player, setting: Placing, choosing: Placing, combine
 
 // The leader comes first.
 export query list(user: User, db: State, season: Int?) -> List<Standing> {
-  standings_after(db, settlement.in_season(db, access.viewer(db, user), season))
+  settled = settlement.in_season(db, access.viewer(db, user), season)
+  standings_after(db, settled, including: turns.order(db))
 }
 
 // `totals` has their combined points at the start, and then after each settled question.
@@ -24,7 +25,6 @@ pub data Runner { player: Player, totals: List<Int> }
 export query race(user: User, db: State, season: Int?) -> List<Runner> {
   settled = settlement.in_season(db, access.viewer(db, user), season)
   standings_after(db, settled)
-    .filter(standing => standing.combined.rank is not none)
     .map(it => Runner { player: it.player, totals: running_totals(settled, it.player.id) })
 }
 
@@ -38,17 +38,15 @@ fn running_totals(settled: [Settlement], id: Str) -> List<Int> {
   totals
 }
 
-pub fn standings_after(db: State, settled: [Settlement]) -> List<Standing> {
+// There's a row for each id in `including`, and for everyone who played any of these questions. So
+// someone who has left keeps theirs, and the totals still add up to zero.
+pub fn standings_after(db: State, settled: [Settlement], including: [Text] = []) -> List<Standing> {
   entries = settled.flat_map(it => it.ledger)
   (setting, choosing) = (tally.records(entries, :setting), tally.records(entries, :choosing))
   combined = combine(setting, choosing)
 
-  // Someone who has left keeps their row, so that the totals still add up to zero.
-  var ids = Set.of(combined.keys())
-  for id in turns.order(db) { ids.add(id) }
-
   var standings = List<Standing>()
-  for id in ids {
+  for id in Set.of(combined.keys() + including) {
     standings.push(Standing {
       player: roster.player(db, id),
       setting: placing(setting, id),

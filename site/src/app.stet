@@ -5,6 +5,7 @@ import ./layout { Lobby, SignOutButton }
 import ./account_screen
 import ./home_screen
 import ./people_screen
+import ./player_screen
 import ./question_forms
 import ./question_screen
 import ./reset_screens

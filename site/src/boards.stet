@@ -69,7 +69,7 @@ fn columns_for(board: Board) -> List<data_table.Column> {
   ] + figures.map(((field, label)) => data_table.column(field, label, numeric: true))
 }
 
-pub view BoardTable(board: Board, standings: List<Standing>, my_id: Str) {
+pub view BoardTable(board: Board, standings: List<Standing>, season: Int, my_id: Str) {
   live rows = standings
     .map(standing => row_for(board, standing))
     .sorted_by(row => (row.rank else Int.max_value(), row.name))
@@ -85,9 +85,13 @@ pub view BoardTable(board: Board, standings: List<Standing>, my_id: Str) {
     view cell(row, field) {
       match field {
         "rank" => "{format.rank(row.rank)}"
-        "name" => <span class="person" class.is-me={row.id == my_id}>
+        "name" => <a
+          class="person"
+          class.is-me={row.id == my_id}
+          href="/players/{row.id}?season={season}"
+        >
           <Avatar name={row.name}/><span class="name">{row.name}</span>
-        </span>
+        </a>
         "points" => <Points points={row.points}/>
         "setting" => "{format.points(row.setting)}"
         "choosing" => "{format.points(row.choosing)}"

@@ -48,7 +48,7 @@ view Camp(question: ShownQuestion, side: Side) {
       for chooser in @members key chooser.player.id {
         <li>
           <Avatar name={chooser.player.name}/>
-          <span class="name">{chooser.player.name}</span>
+          <a class="name" href="/players/{chooser.player.id}">{chooser.player.name}</a>
           if chooser.points is some(points) { <Points points={points}/> }
         </li>
       }

@@ -44,7 +44,13 @@ view StandingsScreen(
     </tabs.Tabs>
     <tabs.Panel id="boards" class="stack">
       <p class="muted">{@board.caption}</p>
-      <BoardTable key={@board} board={@board} standings={@standings} my_id={@me.id}/>
+      <BoardTable
+        key={@board}
+        board={@board}
+        standings={@standings}
+        season={@season else @current}
+        my_id={@me.id}
+      />
     </tabs.Panel>
   </div>
   if not @runners.is_empty() { <RaceChart runners={@runners} my_id={@me.id}/> }

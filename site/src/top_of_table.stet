@@ -17,7 +17,7 @@ pub view TopOfTable(standings: List<Standing>, my_id: Str) {
         if i >= leader_count and not is_me { continue }
         <li class.mine={is_me}>
           <span class="rank">{format.rank(standing.combined.rank)}</span>
-          <span class="name">{standing.player.name}</span>
+          <a class="name" href="/players/{standing.player.id}">{standing.player.name}</a>
           <Points points={standing.combined.record.points}/>
         </li>
       }

@@ -12,7 +12,7 @@ pub view TurnOrder(roster: Roster) {
     <ol>
       for i, player in roster.playing {
         <li>
-          <Avatar name={player.name}/><span class="name">{player.name}</span>
+          <Avatar name={player.name}/><a class="name" href="/players/{player.id}">{player.name}</a>
           if i == 0 { <span class="badge primary">"Sets next"</span> }
         </li>
       }
