@@ -39,6 +39,7 @@ fieldset[name=code] { display: contents }
 
 .over { --side: var(--over) }
 .under { --side: var(--under) }
+.badge:is(.over, .under) { background: color-mix(in oklab, var(--side) 11%, transparent); color: var(--side) }
 .eyebrow { display: flex; flex-wrap: wrap; align-items: center; gap: 0.25rem 0.625rem; color: var(--muted-foreground); font-size: 0.875rem }
 .with-aside { display: grid; grid-template-columns: minmax(0, 1fr) 19rem; gap: 2rem; align-items: start }
 .with-aside > * { display: grid; grid-template-columns: minmax(0, 1fr); gap: 1.25rem }

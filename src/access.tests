@@ -22,6 +22,7 @@ test "each route keeps users apart" with scenarios {
     :shared("/_calls/history/*"),
     :shared("/_calls/playing/*"),
     :shared("/_calls/profiles/*"),
+    :shared("/_calls/results/*"),
     :shared("/_calls/seasons/current"),
     :shared("/_calls/standings/*"),
   ])

@@ -2,8 +2,7 @@
 import server/backend { User }
 import ./access { Move, Ruling, Viewer }
 import ./roster { Player }
-import ./scoring { Entry }
-import ./settlement
+import ./settlement { Settlement }
 import ./state { Figure, Phase, Question, Side, State, Wording }
 import ./turns
 
@@ -47,7 +46,7 @@ export query one(user: User, db: State, number: Int) -> ShownQuestion {
 
 fn show(db: State, viewer: Viewer, number: Int) -> ShownQuestion {
   question = access.question(db, viewer, number)
-  ledger = settlement.of(db, viewer, number)?.ledger else []
+  settled = settlement.of(db, viewer, number)
   ShownQuestion {
     number,
     wording: question.wording,
@@ -55,10 +54,10 @@ fn show(db: State, viewer: Viewer, number: Int) -> ShownQuestion {
     phase: question.phase(),
     line: question.line?.value,
     setter: setter_of(db, number, question).map(id => roster.player(db, id)),
-    choosers: choosers(db, viewer, number, ledger),
+    choosers: choosers(db, viewer, number, settled),
     my_side: access.side(db, viewer, number, viewer.id),
     answer: question.answer(),
-    setter_points: ledger.first_where(entry => entry.part is :setting)?.points,
+    setter_points: settled?.setter_points(),
     why_called_off: if question.stage is :called_off(reason) { reason } else { none },
     my_moves: Move.all.filter(it => access.move_refusal(db, viewer, number, question, it) is none),
     my_rulings: Ruling.all.filter(
@@ -67,12 +66,12 @@ fn show(db: State, viewer: Viewer, number: Int) -> ShownQuestion {
   }
 }
 
-fn choosers(db: State, viewer: Viewer, number: Int, ledger: [Entry]) -> List<Chooser> {
+fn choosers(db: State, viewer: Viewer, number: Int, settled: Settlement?) -> List<Chooser> {
   access.choosers(db, viewer, number)
     .map(id => Chooser {
       player: roster.player(db, id),
       side: access.side(db, viewer, number, id),
-      points: ledger.first_where(entry => entry.player == id)?.points,
+      points: settled?.entry_of(id)?.points,
     })
     .sorted_by(chooser => chooser.player.name)
 }

@@ -11,6 +11,7 @@ import ./profiles
 import ./questions
 import ./quizmaster
 import ./reset
+import ./results
 import ./roster
 import ./seasons
 import ./standings
@@ -33,6 +34,7 @@ pub fn add(edit router: backend.Router) {
   questions.add_routes(edit router)
   quizmaster.add_routes(edit router)
   reset.add_routes(edit router)
+  results.add_routes(edit router)
   roster.add_routes(edit router)
   seasons.add_routes(edit router)
   standings.add_routes(edit router)

@@ -8,6 +8,10 @@ pub data Settlement { number: Int, line: Line, answer: Figure, ledger: List<Entr
 
 pub fn Settlement.entry_of(self, id: Str) -> Entry? { @ledger.first_where(it => it.player == id) }
 
+pub fn Settlement.setter_points(self) -> Int? {
+  @ledger.first_where(it => it.part is :setting)?.points
+}
+
 // Returns none unless the question has been answered.
 pub fn of(db: State, viewer: Viewer, number: Int) -> Settlement? {
   claim if result is some(found) { found.ledger.sum(entry => entry.points) == 0 }

@@ -9,6 +9,7 @@ import ./player_screen
 import ./question_forms
 import ./question_screen
 import ./reset_screens
+import ./results_screen
 import ./standings_screen
 import ./sign_in { SignInForm }
 

@@ -4,6 +4,8 @@ import ../../src/state { Figure, Side }
 
 pub fn figure(value: Figure) -> Text { locale.number(value, decimals: places_in(value)) }
 
+pub fn optional_figure(value: Figure?) -> Text { value.map(it => figure(it)) else "–" }
+
 fn places_in(value: Figure) -> Int {
   if value.units % 1000 == 0 { return 0 }
   if value.units % 100 == 0 { return 1 }

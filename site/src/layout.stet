@@ -37,6 +37,9 @@ pub view Shell(children: view()) in Layout {
         <a href="/standings" aria-current={current("standings")}>
           <Icon name={icons.trophy}/>"Standings"
         </a>
+        <a href="/results" aria-current={current("results")}>
+          <Icon name={icons.scroll_text}/>"Results"
+        </a>
         if @me.is_quizmaster {
           <a href="/people" aria-current={current("people")}><Icon name={icons.users}/>"People"</a>
         }
