@@ -16,6 +16,7 @@ import ./roster
 import ./seasons
 import ./standings
 import ./state { database }
+import ./turn_mail
 
 // To keep one user from filling the server, add `calls_per_tenant` (`stet doc OVERLOAD`).
 pub fn config() -> http.Config {
@@ -40,6 +41,7 @@ pub fn add(edit router: backend.Router) {
   standings.add_routes(edit router)
   backend.add_sign_out(edit router, database)
   router.background(() => deadlines.close_when_due())
+  router.background(() => turn_mail.send_queued())
   router.background(() => account_mail.send_codes(database))
   router.background(() => account_mail.send_links(database))
 }

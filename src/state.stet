@@ -6,6 +6,7 @@ import server/saved_state
 import server/store
 import ./roles { Role }
 import ./rules
+import ./turn_mail
 
 // A form shows the message that follows each `where`.
 pub type UserName = Text
@@ -135,6 +136,10 @@ pub State is saved_state.Stored {
   keeps_members = true
   keeps_jobs = true
   staff_role = Role.quizmaster.rank()  // The lowest rank for an export that takes `Staff`.
+
+  fn add_to_change(before: State, edit after: State, edit tx: saved_state.Tx) {
+    turn_mail.queue_if_turn_passed(before, after, edit tx)
+  }
 
   // This runs after every change, whichever mutation, job or sign-up made it. If a rule is broken,
   // nothing is saved. Each `proved require` has `stet prove` show that no change can break its

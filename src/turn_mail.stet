@@ -1,0 +1,57 @@
+// Mails a player when it's their turn, since everyone else is waiting for their line.
+import error
+import json { Json }
+import smtp
+import server/jobs
+import server/mail
+import server/saved_state { Tx }
+import ./mail_settings { Mailer }
+import ./state { database, State }
+import ./turns
+
+data Turn { setter: Text, number: Int }
+
+Turn is Json { is_saved = true }
+
+data TurnMails {}
+
+TurnMails is jobs.Queue {
+  name = "turn_mails"
+  Value = Turn
+}
+
+fn current_turn(db: State) -> Turn? {
+  number = try turns.next_question(db)
+  Turn { setter: try turns.next_setter(db), number }
+}
+
+// Many kinds of change can pass the turn, such as a new line, a lapse or a player sitting out. So
+// this runs after all of them.
+pub fn queue_if_turn_passed(before: State, after: State, edit tx: Tx) {
+  turn = current_turn(after) else return
+  if current_turn(before) != turn { TurnMails {}.add(edit tx, turn.setter, turn) }
+}
+
+// This runs until the server stops. account_mail.stet logs what's wrong with the settings.
+pub fn send_queued() {
+  (mailer, site_url) = (mail_settings.mailer(), mail_settings.site_url()) catch _ { return }
+  TurnMails {}.run_calls(database, :one_peer, job => send(mailer, site_url, job.value))
+}
+
+fn send(mailer: Mailer, site_url: Href, turn: Turn) {
+  db = database.state()
+  if current_turn(db) != turn { return }  // It passed again while this was waiting.
+
+  question = db.questions.get(turn.number) else panic("no question is deleted")
+  address = smtp.Address.parse_international(database.members().get(turn.setter)?.name else "")
+    else fail jobs.give_up(error.other("the player has no email address"))
+  link: Href = "{site_url}/questions/{turn.number}"
+  message = smtp.Mail {
+    sender: smtp.Mailbox { name: "Set the Line", address: mailer.sender },
+    to: [smtp.Mailbox { name: "", address }],
+    subject: "It's your turn to set the line",
+    text: "{question.wording.title}\n\nThe others can choose once you've set the line:\n{link}\n",
+  }
+
+  with mail.Transport = mailer.relay { jobs.require_sent(mail.try_send("", message)) }
+}
