@@ -115,3 +115,16 @@ test "a question isn't called off from a screen that hasn't seen its line" {
       and e.message == "The question has moved on. Look at it again."
   })
 }
+
+test "a question is asked again with its wording, and a new closing time" with test_tabs {
+  play(() => {
+    league = office()
+    tab = league.quinn.open_tab("/questions/{league.play_question(league.ann, title: "Soups?")}")
+    tab.click("Ask again")
+    expect tab.value("Choosing closes") == ""
+    tab.type("Choosing closes", "2027-03-12T11:00")
+    tab.click("Post")
+    expect look(league.bo, 2).wording == look(league.bo, 1).wording
+    expect look(league.bo, 2).phase is :needs_line
+  })
+}

@@ -4,16 +4,28 @@ import router
 import ../../src/account
 import ../../src/questions
 import ../../src/quizmaster { Terms }
+import ../../src/state { Wording }
 import ./layout { Field, Shell }
 
 view PostScreen() at "/post" in Shell {
   live me = await Server.account.me()
-  var draft = Draft<Terms>.blank()
 
-  if not @me.is_quizmaster {
-    <OnlyQuizmasters/>
-    return
-  }
+  if @me.is_quizmaster { <NewQuestion like={none}/> } else { <OnlyQuizmasters/> }
+}
+
+// Many questions come round every week.
+view AskAgainScreen(number: Int) at "/questions/{number}/again" in Shell {
+  live me = await Server.account.me()
+  live earlier = await Server.questions.one(number)
+
+  if @me.is_quizmaster { <NewQuestion like={@earlier.wording}/> } else { <OnlyQuizmasters/> }
+}
+
+view NewQuestion(like: Wording?) {
+  var draft = Draft<Terms>.blank().preset((edit new) => {
+    if like is some(wording) { new.wording.set(wording) }
+  })
+
   <title>"Post a question · Set the Line"</title>
   <hgroup>
     <h1>"Post a question"</h1>

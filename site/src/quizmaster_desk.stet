@@ -27,6 +27,7 @@ pub view QuizmasterDesk(question: ShownQuestion) {
     if question.my_rulings.has(:close) {
       <button on.click={await confirm_close()}>"Close now"</button>
     }
+    <a class="button" href="/questions/{question.number}/again">"Ask again"</a>
     if question.my_rulings.has(:call_off) {
       <button on.click={@is_calling_off = true}>"Call off"</button>
     }
