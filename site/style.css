@@ -29,6 +29,8 @@ aside .card { display: grid; gap: 0.875rem }
 .lobby { padding-top: 12vh }
 .lobby > .brand { display: flex; align-items: center; gap: 0.5rem; font-weight: 600; text-decoration: none }
 
+.lobby:has(.welcome) { max-width: 60rem }
+
 .sign-in { width: 100%; max-width: 24rem; margin-inline: auto }
 .signed-out { visibility: hidden }
 .sign-in-again { width: 26rem; border: 0; background: none; box-shadow: none }

@@ -28,11 +28,11 @@ test "someone who hasn't been let in sees nothing of the league" with test_tabs 
 test "a quizmaster lets a newcomer in, sits them out and brings them back" with test_tabs {
   play(() => {
     tab = joined("ann").open_tab("/")
-    office = invited("quinn", :quizmaster).0.open_tab("/people")
+    office = invited("quinn", :quizmaster).0.open_tab("/")
+    office.click("1 person is waiting to be let in.")
     expect office.texts(css("td .badge")) == ["Waiting", "Admin", "Quizmaster"]
     office.click("Let in ann@example.com")
-    tab.reload()
-    expect tab.texts(css(".turn-order .name")) == ["ann"]
+    expect becomes_true(15s, () => tab.texts(css(".turn-order .name")) == ["ann"])
     office.click("Sit out ann@example.com")
     expect becomes_true(5s, () => tab.is_visible("Sitting out: ann"))
     office.click("Bring back ann@example.com")

@@ -10,8 +10,9 @@ import ./question_forms
 import ./question_screen
 import ./reset_screens
 import ./results_screen
+import ./rules_screen
 import ./standings_screen
-import ./sign_in { SignInForm }
+import ./welcome { Welcome }
 
 const config = site.Config {}
 
@@ -20,7 +21,7 @@ const config = site.Config {}
 view ErrorPage(error: CallError) at else in Lobby {
   // If a session has just ended, the layout is already offering a sign-in.
   if error.kind is :signed_out and not Server.session_ended {
-    <SignInForm/>
+    <Welcome/>
   } else {
     <h1>{error.message}</h1>
     <div class="row">

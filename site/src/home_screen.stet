@@ -5,6 +5,7 @@ import ../../src/questions { ShownQuestion }
 import ../../src/roster { Roster }
 import ../../src/standings
 import ./layout { Shell }
+import ./people_screen { NewcomerNotice }
 import ./question_card { QuestionCard }
 import ./top_of_table { TopOfTable }
 import ./turn_order { TurnOrder }
@@ -25,6 +26,7 @@ view HomeScreen() at "/" in Shell {
       <a class="button primary" href="/post"><Icon name={icons.plus}/>"Post a question"</a>
     }
   </header>
+  if @me.is_quizmaster { <NewcomerNotice/> }
   <div class="with-aside">
     <div>
       if @in_play.is_empty() { <p class="empty">"No questions are in play."</p> }

@@ -40,6 +40,7 @@ pub view Shell(children: view()) in Layout {
         <a href="/results" aria-current={current("results")}>
           <Icon name={icons.scroll_text}/>"Results"
         </a>
+        <a href="/rules" aria-current={current("rules")}><Icon name={icons.book_open}/>"Rules"</a>
         if @me.is_quizmaster {
           <a href="/people" aria-current={current("people")}><Icon name={icons.users}/>"People"</a>
         }

@@ -83,6 +83,18 @@ view PeopleScreen() at "/people" in Shell {
   }
 }
 
+// Tells a quizmaster, on the first screen, that someone is waiting.
+pub view NewcomerNotice() {
+  live everyone = Server.people.list()
+  live waiting = (@everyone else []).count(person => place_of(person) is :waiting)
+
+  if @waiting > 0 {
+    <p class="alert warning">
+      <a href="/people">"{@waiting.with_noun("person is", "people are")} waiting to be let in."</a>
+    </p>
+  }
+}
+
 view PersonActions(person: Person, is_admin: Bool) {
   <div class="row actions">
     match place_of(person) {

@@ -1,0 +1,40 @@
+// How the game is played.
+import ./layout { Shell }
+
+view RulesScreen() at "/rules" in Shell {
+  <title>"Rules · Set the Line"</title>
+  <h1>"How to play"</h1>
+  <div class="with-aside">
+    <ol class="steps">
+      <Step title="A quizmaster posts a question">
+        "It has a number for an answer, and a time when choosing closes. Quizmasters don't play."
+      </Step>
+      <Step title="One player sets the line">
+        "The turn goes to whoever has gone longest without one, so nobody sets twice before everyone has set once. You can move your line until someone chooses."
+      </Step>
+      <Step title="Everyone else chooses over or under">
+        "Nobody sees your side until the question closes, and you can change it until then. If you don't choose, you neither win nor lose."
+      </Step>
+      <Step title="The answer moves the points">
+        "Each correct chooser takes a point from the setter, and each wrong one pays the setter a point. If the answer is exactly the line, no points move."
+      </Step>
+    </ol>
+    <aside>
+      <section class="card">
+        <h2>"For example"</h2>
+        <p>
+          "Ann sets the line at 210 lunches. Three players choose over and one chooses under, and the cafeteria serves 224."
+        </p>
+        <p>"The three take a point each, the fourth pays one, and Ann ends two points down."</p>
+      </section>
+      <section class="card">
+        <h2>"A tip"</h2>
+        <p>
+          "Set your median, and not your mean. It only matters which side the answer falls on, and not how far."
+        </p>
+      </section>
+    </aside>
+  </div>
+}
+
+view Step(title: Str, children: view()) { <li><h2>{title}</h2><p>children()</p></li> }
