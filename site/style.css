@@ -24,12 +24,12 @@ aside .card { display: grid; gap: 0.875rem }
 
 .brand { font-family: var(--font-heading); font-size: 1.25rem; white-space: nowrap }
 .me { display: flex; align-items: center; gap: 0.5rem; color: inherit; text-decoration: none }
+.alert { max-width: none }
+.stats { margin-bottom: 2rem }
 .form-card { max-width: 32rem }
 
 .lobby { padding-top: 12vh }
-.lobby > .brand { display: flex; align-items: center; gap: 0.5rem; font-weight: 600; text-decoration: none }
-
-.lobby:has(.welcome) { max-width: 60rem }
+:is(.lobby, .welcome) .brand { display: flex; align-items: center; gap: 0.5rem; color: var(--primary-text); font-weight: 600; text-decoration: none }
 
 .sign-in { width: 100%; max-width: 24rem; margin-inline: auto }
 .signed-out { visibility: hidden }
@@ -53,3 +53,13 @@ a.name:hover, a:hover > .name { text-decoration: underline }
 tr:has(.is-me) { --row-background: color-mix(in oklab, var(--primary) 7%, var(--background)) }
 .board .rank { color: var(--muted-foreground) }
 td.wraps, td.wraps * { white-space: normal; overflow-wrap: anywhere }
+
+/* On a phone, the standings stay a table, and have to fit without scrolling sideways. */
+@media (max-width: 40rem) {
+  .stats { grid-template-columns: repeat(3, 1fr); gap: 0.75rem }
+  .stats dt + dd { font-size: 1.25rem }
+  .board table { table-layout: auto; min-width: 0 !important }
+  .board :is(col, th) { width: auto !important }
+  .board :is(th, td) { padding-inline: 0.25rem; white-space: normal }
+  .board .avatar { display: none }
+}

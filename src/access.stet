@@ -18,6 +18,7 @@ pub fn viewer(db: State, user: User) -> Viewer {
   is_quizmaster = user.role >= Role.quizmaster.rank()
   if not is_quizmaster and not db.seats.has(user.id) {
     fail calls.forbidden("Your account is ready. Now ask a quizmaster to let you into the league.")
+      .with_code("waiting")
   }
 
   Viewer { id: user.id, is_quizmaster }

@@ -49,7 +49,7 @@ export mutation revise(
 // Closes a question before its time, as when everyone has chosen.
 export mutation close(_: Staff, edit db: State, edit tx: Tx, number: Int) {
   question = access.question_to_run(db, tx, number, :close)
-  closes_at = if tx.now < question.closes_at { tx.now } else { question.closes_at }
+  closes_at = earlier(tx.now, question.closes_at)
   db.questions.put(number, Question { ..question, stage: :closed, closes_at })
   history.record(edit db, tx, number, :closed)
 }
@@ -82,8 +82,13 @@ export mutation call_off(
 ) {
   question = access.question_to_run(db, tx, number, :call_off)
   seen.check_unchanged(question.phase(), message: "The question has moved on. Look at it again.")
-  db.questions.put(number, Question { ..question, stage: :called_off(reason) })
+  closes_at = earlier(tx.now, question.closes_at)
+  db.questions.put(number, Question { ..question, stage: :called_off(reason), closes_at })
   history.record(edit db, tx, number, :called_off)
+}
+
+fn earlier(a: Moment, b: Moment) -> Moment {
+  if a < b { a } else { b }
 }
 
 fn check_is_future(closes_at: Moment, now: Moment) {

@@ -89,6 +89,7 @@ test "a quizmaster calls a question off, and the players are told why" with test
     tab.click("Call it off")
     expect league.bo.open_tab("/questions/1").has_text(css(".alert"), "The cafeteria is shut.")
     expect close(league.quinn, 1) fails e and e.message == "This question has been called off."
+    expect look(league.bo, 1).closes_at <= Clock.now()
     expect turn_order(league.bo) == ["bo", "cy", "ann"]
   })
 }

@@ -11,6 +11,7 @@ import ./state { Figure, Phase, State }
 pub data PastQuestion {
   number: Int,
   title: Text,
+  closes_at: Moment,
   phase: Phase,
   setter: Text?,
   line: Figure?,
@@ -34,6 +35,7 @@ fn describe(db: State, viewer: Viewer, number: Int) -> PastQuestion {
   PastQuestion {
     number,
     title: question.wording.title,
+    closes_at: question.closes_at,
     phase: question.phase(),
     setter: question.line.map(line => account.name_of(db, line.setter)),
     line: question.line?.value,

@@ -11,11 +11,11 @@ test "the results list every question that's over, and can be searched" with tes
     _ = post(league.quinn, "Still open?")
     tab = league.cy.open_tab("/results")
     expect table_rows(tab, ".results", 7) == [
-      "5 Buns? ann 100 – Called off –",
-      "4 Teas? di 100 99.5 Under +1",
-      "3 Pies? cy 100 100 Exact hit 0",
-      "2 Salads? bo 100 80 Under −1",
-      "1 Soups? ann 100 120 Over −3",
+      "Buns? Mar 1, 2027 ann 100 – Called off –",
+      "Teas? Mar 1, 2027 di 100 99.5 Under +1",
+      "Pies? Mar 1, 2027 cy 100 100 Exact hit 0",
+      "Salads? Mar 1, 2027 bo 100 80 Under −1",
+      "Soups? Mar 1, 2027 ann 100 120 Over −3",
     ]
 
     tab.type("Search the results", "salad")

@@ -15,7 +15,7 @@ test "the player whose turn it is sets the line, moves it, and goes to the back"
     league = office()
     _ = post(league.quinn)
     (ann, bo) = (league.ann.open_tab("/"), league.bo.open_tab("/"))
-    expect bo.is_visible("Waiting for ann to set the line.") and not bo.is_visible("Set the line")
+    expect bo.is_visible("ann is due to set the line.") and not bo.is_visible("Set the line")
     ann.type("Your line", "1250.5")
     ann.click("Set the line")
     expect ann.texts(css(".line > *")) == ["ann's line", "1,250.5", "lunches"]

@@ -1,7 +1,8 @@
 // The page. Each screen is a view with an address, in one of the files that's imported here.
 import calls { CallError }
+import icons { Icon }
 import site
-import ./layout { Lobby, SignOutButton }
+import ./layout { Shell }
 import ./account_screen
 import ./home_screen
 import ./people_screen
@@ -17,16 +18,22 @@ import ./welcome { Welcome }
 const config = site.Config {}
 
 // This takes a screen's place if there's no such address, or if a query that the screen awaits is
-// refused.
-view ErrorPage(error: CallError) at else in Lobby {
+// refused. A visitor is refused the Shell's query too, so they get this without the Shell.
+view ErrorPage(error: CallError) at else in Shell {
   // If a session has just ended, the layout is already offering a sign-in.
   if error.kind is :signed_out and not Server.session_ended {
     <Welcome/>
+  } else if error.code == "waiting" {
+    <div class="notice">
+      <Icon name={icons.hourglass}/>
+      <h1>"Nearly in"</h1>
+      <p>{error.message}</p>
+      <a class="button" href="/rules">"Read the rules meanwhile"</a>
+    </div>
   } else {
-    <h1>{error.message}</h1>
-    <div class="row">
+    <div class="notice">
+      <h1>{error.message}</h1>
       <a class="button" href="/">"Go to the questions"</a>
-      if error.kind is :forbidden { <SignOutButton/> }
     </div>
   }
 }

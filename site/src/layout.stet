@@ -50,7 +50,8 @@ pub view Shell(children: view()) in Layout {
           <Avatar name={@me.name}/>
           <span class="wide-only">{@me.name}</span>
         </a>
-        <SignOutButton/>
+        // This waits for unfinished saves itself, and holds even if the tab is closed meanwhile.
+        <button class="ghost small" on.click={Server.sign_out("/")}>"Sign out"</button>
       </div>
     </header>
     <main class="flow">children()</main>
@@ -61,7 +62,7 @@ fn current(section: Str) -> Literal? {
   if (router.segments().first() else "") == section { "page" } else { none }
 }
 
-// Goes around the small screens for someone who isn't in the league yet.
+// Goes around the screens for choosing a password.
 pub view Lobby(children: view()) in Layout {
   <main class="flow narrow lobby">
     <Brand/>
@@ -71,11 +72,6 @@ pub view Lobby(children: view()) in Layout {
 
 pub view Brand() {
   <a class="brand" href="/"><Icon name={icons.separator_horizontal}/>"Set the Line"</a>
-}
-
-// This waits for unfinished saves itself, and holds even if the tab is closed meanwhile.
-pub view SignOutButton() {
-  <button class="ghost small" on.click={Server.sign_out("/")}>"Sign out"</button>
 }
 
 // An input and its label. If what's typed is refused, Stet puts the reason after the label, inside

@@ -41,7 +41,7 @@ fn verdict(line: Figure, answer: Figure) -> Str {
 view Camp(question: ShownQuestion, side: Side) {
   live members = question.choosers.filter(chooser => chooser.side == side)
 
-  <div class="camp {side.name}">
+  <div class="camp {side.name}" class.won={@members.any(chooser => chooser.points == 1)}>
     <p class="heading">{format.side(side)}</p>
     if @members.is_empty() { <p class="muted">"Nobody"</p> }
     <ul>

@@ -10,9 +10,9 @@
 }
 .side:enabled:hover { border-color: var(--side) }
 .side[aria-pressed=true] { background: var(--side); color: var(--card); opacity: 1 }
-.side:disabled:not([aria-pressed=true]) { border: 1px dashed var(--border); background: none; color: var(--muted-foreground); box-shadow: none }
+.side:disabled:not([aria-pressed=true]) { border: 1px dashed var(--input); background: none; opacity: 0.7; color: var(--muted-foreground); box-shadow: none }
 
-footer { display: flex; flex-wrap: wrap; align-items: center; justify-content: space-between; gap: 0.25rem 1rem; color: var(--muted-foreground); font-size: 0.875rem }
+footer { margin: 0; padding: 0; display: flex; flex-wrap: wrap; align-items: center; justify-content: space-between; gap: 0.25rem 1rem; color: var(--muted-foreground); font-size: 0.875rem }
 .secret { display: flex; align-items: center; gap: 0.375rem }
 
 @media (max-width: 36rem) {

@@ -25,7 +25,7 @@ view AwaitedLine(question: ShownQuestion) {
   if question.my_moves.has(:set_line) {
     <SetLineForm question={question}/>
   } else if question.setter is some(setter) {
-    <p class="muted">"Waiting for {setter.name} to set the line."</p>
+    <p class="muted">"{setter.name} is due to set the line."</p>
   } else {
     <p class="muted">"Nobody is playing, so there's nobody to set the line."</p>
   }

@@ -65,7 +65,7 @@ view Calibration(lines: List<Play>) {
     <p class="counts">
       <span>"{@under} under"</span><span>"{@exact} exact"</span><span>"{@over} over"</span>
     </p>
-    <p class="muted">"A well-judged line is beaten as often from below as from above."</p>
+    <p class="muted">"Against well-judged lines, about half of the answers fall on each side."</p>
   </section>
 }
 

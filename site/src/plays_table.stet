@@ -20,8 +20,8 @@ pub view PlaysTable(plays: List<Play>) {
   live columns = [
     data_table.column("title", "Question", cell_class: "wraps"),
     data_table.column("played", "Played", width: 120),
-    data_table.column("line", "Line", width: 110),
-    data_table.column("answer", "Answer", width: 110),
+    data_table.column("line", "Line", width: 110, cell_class: "wraps"),
+    data_table.column("answer", "Answer", width: 110, cell_class: "wraps"),
     data_table.column("points", "Points", width: 90),
   ]
   live table = data_table.table(plays.map(play => row_for(play)), row => "{row.number}", @columns)

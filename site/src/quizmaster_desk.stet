@@ -37,6 +37,7 @@ pub view QuizmasterDesk(question: ShownQuestion) {
       <h2>"Correct the answer"</h2>
       <p class="muted">"The points and the standings will follow the new answer."</p>
       <AnswerForm question={question} on.save={@is_correcting = false}/>
+      <footer><button on.click={@is_correcting = false}>"Cancel"</button></footer>
     </dialog.Dialog>
   }
   if @is_calling_off {

@@ -13,9 +13,9 @@ polyline.mine { stroke-width: 4 }
 .series-1 { --series: var(--chart-1) }
 .series-2 { --series: var(--chart-2) }
 .series-3 { --series: var(--chart-3) }
-.series-4 { --series: var(--chart-4) }
-.series-5 { --series: var(--chart-5) }
-.series-6 { --series: var(--chart-6) }
+.series-4 { --series: light-dark(#8b4bc9, #c39cf0) }
+.series-5 { --series: light-dark(#8f8400, #d6ca4d) }
+.series-6 { --series: light-dark(#c2337a, #f291c0) }
 
 .legend { display: flex; flex-wrap: wrap; gap: 0.375rem 1.25rem; margin: 0.75rem 0 0; padding: 0; list-style: none }
 .legend li { display: flex; align-items: center; gap: 0.375rem; margin: 0 }

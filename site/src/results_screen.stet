@@ -1,6 +1,7 @@
 // Every question that's over.
 import fields
 import icons { Icon }
+import locale
 import extra/data_table
 import ../../src/results { PastQuestion }
 import ../../src/seasons
@@ -13,6 +14,7 @@ import ./season_controls { SeasonPicker }
 data Row {
   number: Int,
   title: Text,
+  closes_at: Moment,
   setter: Text,
   line: Figure?,
   answer: Figure?,
@@ -23,10 +25,11 @@ data Row {
 Row is fields.Fields
 
 fn row_for(question: PastQuestion) -> Row {
-  PastQuestion { number, title, setter, line, answer, setter_points, .. } = question
+  PastQuestion { number, title, closes_at, setter, line, answer, setter_points, .. } = question
   Row {
     number,
     title,
+    closes_at,
     setter: setter else "",
     line,
     answer,
@@ -56,11 +59,11 @@ view ResultsScreen(edit season: Int? = none) at "/results" in Shell {
   live past = await Server.results.list(@season)
   live current = await Server.seasons.current()
   live columns = [
-    data_table.column("number", "No.", width: 64),
     data_table.column("title", "Question", cell_class: "wraps"),
+    data_table.column("closes_at", "Date", width: 120, searchable: false),
     data_table.column("setter", "Setter", width: 160),
-    data_table.column("line", "Line", width: 110),
-    data_table.column("answer", "Answer", width: 110),
+    data_table.column("line", "Line", width: 110, cell_class: "wraps"),
+    data_table.column("answer", "Answer", width: 110, cell_class: "wraps"),
     data_table.column("outcome", "Outcome", width: 130),
     data_table.column("points", "Setter's points", width: 130),
   ]
@@ -84,6 +87,7 @@ view ResultsScreen(edit season: Int? = none) at "/results" in Shell {
     view cell(row, field) {
       match field {
         "title" => <a class="name" href="/questions/{row.number}">{row.title}</a>
+        "closes_at" => "{locale.moment_date(row.closes_at)}"
         "line" => "{format.optional_figure(row.line)}"
         "answer" => "{format.optional_figure(row.answer)}"
         "outcome" => <span class="badge {row.outcome.tone}">{row.outcome.label}</span>

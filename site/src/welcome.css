@@ -1,4 +1,4 @@
-.welcome { display: grid; grid-template-columns: repeat(auto-fit, minmax(min(20rem, 100%), 1fr)); gap: 2rem 3rem; align-items: center }
+.welcome { display: grid; grid-template-columns: repeat(auto-fit, minmax(min(20rem, 100%), 1fr)); gap: 2rem 3rem; align-content: center; align-items: center; max-width: 60rem; min-height: 92dvh; margin-inline: auto; padding: 2rem 1.25rem }
 .pitch { display: grid; gap: 1rem }
 .pitch p { margin: 0; font-size: 1.0625rem }
 .pitch .headline { font: 600 clamp(1.875rem, 5vw, 2.625rem)/1.1 var(--font-heading); letter-spacing: -0.02em }

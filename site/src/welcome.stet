@@ -1,17 +1,19 @@
 // What a visitor sees: the idea of the game, and the sign-in form.
+import ./layout { Brand }
 import ./sign_in { SignInForm }
 
 pub view Welcome() {
-  <div class="welcome">
+  <main class="welcome">
     <div class="pitch">
-      <p class="headline">"One of you names the number. The rest take sides."</p>
+      <Brand/>
+      <p class="headline">"One names the number." <br/> "The rest take sides."</p>
       <p class="muted">
         "An estimation league for the office. Set a line that splits the room, or spot the one that doesn't."
       </p>
       <Distribution/>
     </div>
     <SignInForm/>
-  </div>
+  </main>
 }
 
 // A skewed distribution, cut at its median.
