@@ -8,6 +8,7 @@ import ./office { Office, choose, look, office, post, set_line, terms }
 import ./people { id_of, invited }
 import ./quizmaster { Terms }
 import ./playing
+import ./seasons
 
 // This fails if a user can see or change what's another's, or use what's only for staff. It finds
 // each export by itself, so keep it when you replace the example. If the app is meant to share
@@ -40,6 +41,8 @@ test "only staff can tell what a member's email address is" with scenarios {
       () => admin.post_call(Server.people.invite("Ann", "ann@example.com", :player)),
       () => admin.post_call(Server.people.invite("Ann", "amy@example.com", :player)),
     )
+
+    expect bo.send(Server.seasons.start_next(2)) fails e and e.kind is :forbidden
   })
 }
 
@@ -62,6 +65,21 @@ test "nobody else can tell which side a player has chosen, not even an admin" wi
     shown = look(quinn, 1)
     seen = Terms { wording: shown.wording, closes_at: shown.closes_at }
     _ = quinn.send(Server.quizmaster.revise(1, Edit.of(seen, terms("Lunches?", 48h))))
+  })
+}
+
+test "someone who hasn't been let in can't tell what goes on in the league" with scenarios {
+  set_time_limit(5m)
+  two_worlds.run(play, worlds => {
+    (quinn, (ann, _)) = (invited("quinn", :quizmaster).0, invited("ann"))
+    stranger = joined("mal")
+    _ = worlds.secretly(owner: quinn, outsiders: [stranger, anonymous()], () => {
+      set_line(ann, post(quinn), 100)
+      quinn.post_call(Server.quizmaster.close(1))
+    })
+
+    expect stranger.send(Server.playing.choose(1, Seen.of(100), :over)) fails e
+      and e.code == "waiting"
   })
 }
 

@@ -3,6 +3,7 @@ import test_tabs { css }
 import server/scenarios { becomes_true, kill, start, wait }
 import ./main { play }
 import ./office { Office, choose, look, office, post, set_line }
+import ./quizmaster
 
 with scenarios
 
@@ -97,5 +98,21 @@ test "a choice survives a bad network and a restart" with test_tabs {
     start([])
     shown = look(league.bo, 1)
     expect shown.my_side == :under and shown.choosers.size == 1
+  })
+}
+
+test "a choice that races the close either counts or is refused" {
+  play(() => {
+    league = office_with_line()
+    simulate(only: [], () => {
+      replies = tasks.map_index(2, i => match i {
+        0 => league.bo.post_call(Server.playing.choose(1, Seen.of(100), :over))
+        else => league.quinn.post_call(Server.quizmaster.close(1))
+      })
+
+      shown = look(league.cy, 1)
+      expect shown.phase is :awaiting_answer
+      expect (replies[0].status() < 300) == (shown.choosers.size == 1)
+    })
   })
 }

@@ -70,3 +70,11 @@ test "someone who hasn't accepted their invitation can't be made to play" {
       and e.message.contains("when they accept")
   })
 }
+
+test "inviting someone who already plays is refused, and leaves them playing" {
+  play(() => {
+    (admin, _) = (signed_in("admin"), invited("ann"))
+    expect admin.send(Server.people.invite("Ann", "ann@example.com", :player)) fails _
+    expect turn_order(admin) == ["ann"]
+  })
+}

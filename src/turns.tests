@@ -1,4 +1,5 @@
 import calls { Edit, Seen }
+import tasks
 import test_tabs { css }
 import server/scenarios { becomes_true }
 import ./main { play }
@@ -7,6 +8,7 @@ import ./people { id_of, invited }
 import ./quizmaster { Terms }
 import ./playing
 import ./roster
+import ./history
 
 with scenarios
 
@@ -91,5 +93,30 @@ test "nobody sets a line on a wording that they haven't seen, and then it's fixe
     expect league.quinn.send(Server.quizmaster.revise(1, Edit.of(dinners, lunches))) fails e
       and e.message.contains("only the closing time can change")
     _ = league.quinn.send(Server.quizmaster.revise(1, Edit.of(dinners, terms("Dinners?", 48h))))
+  })
+}
+
+test "a turn is used once, even if two lines are sent at the same time" {
+  play(() => {
+    league = office()
+    for _ in 1..=2 { _ = post(league.quinn) }
+    seen = Seen.of(look(league.ann, 1).wording)
+    simulate(only: [], () => {
+      replies =
+        tasks.map_index(2, i => league.ann.post_call(Server.playing.set_line(i + 1, seen, 10)))
+      expect replies.map(reply => reply.status() < 300) == [true, false]
+    })
+  })
+}
+
+test "a line is set once, even if the server crashes or its disk fails" {
+  play(() => {
+    league = office()
+    setting = Server.playing.set_line(1, Seen.of(look(league.ann, post(league.quinn)).wording), 10)
+    same_call = league.ann.with_header("idempotency-key", "first-line")
+    _ = simulate(() => same_call.post_call(setting))
+    same_call.send(setting)
+    expect turn_order(league.bo) == ["bo", "cy", "ann"]
+    expect league.bo.send(Server.history.of_question(1)).size == 2
   })
 }
