@@ -22,6 +22,9 @@ test "a player's page has their points, their plays, their luck and their rivals
     expect tab.texts(css(".luck p"))
       == ["2 right and 0 wrong. A coin would do at least as well 25% of the time."]
     expect tab.texts(css(".rivals li > *")) == ["ann", "+2", "di", "0", "cy", "−1"]
+
+    tab.click(css(".rivals .name", text: "cy"))
+    expect tab.texts(css(".counts span")) == ["0 under", "1 exact", "0 over"]
   })
 }
 

@@ -27,6 +27,13 @@ test "a new season starts from zero, and a question counts for the one that it w
     expect totals(tab) == ["bo", "+1", "ann", "−1", "cy", "0"]
     tab.type("Season", "All time")
     expect totals(tab) == ["cy", "+1", "ann", "0", "bo", "−1"]
+
+    tab.click(css(".board .name", text: "bo"))
+    expect tab.texts(css(".plays .points")) == ["−2", "+1"]
+    tab.type("Season", "Season 1")
+    expect tab.texts(css(".plays .points")) == ["+1"]
+    tab.click("Results")
+    expect tab.texts(css(".results .points")) == ["−2"]
   })
 }
 

@@ -72,3 +72,17 @@ test "an answer is refused before the close, from a player, and over one that wa
     expect look(league.bo, 1).answer == 120
   })
 }
+
+test "the latest result is the one that closed last, and not the one that was posted last"
+    with test_tabs {
+  play(() => {
+    league = office()
+    set_line(league.ann, post(league.quinn, "Slow?"), 100)
+    _ = league.play_question(league.bo, title: "Quick?")
+    close(league.quinn, 1)
+    answer(league.quinn, 1, 999_999_999_999.999)
+    tab = league.bo.open_tab("/")
+    expect tab.texts(css("article h3")) == ["Slow?", "Quick?"]
+    expect tab.texts(css(".verdict strong")) == ["999,999,999,999.999 lunches", "120 lunches"]
+  })
+}

@@ -2,7 +2,7 @@ import test_tabs { css }
 import server/scenarios { becomes_true }
 import ./main { play }
 import ./office { answer, office, office_with_results, table_rows }
-import ./people { id_of }
+import ./people { id_of, invited }
 
 with scenarios
 
@@ -62,5 +62,18 @@ test "the chart draws each player's running total" with test_tabs {
     expect tab.attribute(css(".race svg"), "viewBox") == "0 -4 4 10"
     expect tab.attribute(css("polyline.series-1"), "points") == "0,0 1,-1 2,-2 3,-2 4,-3"
     expect tab.attribute(css("polyline.series-4"), "points") == "0,0 1,3 2,4 3,4 4,5"
+  })
+}
+
+test "someone outside the top five still sees their own place and line" with test_tabs {
+  play(() => {
+    league = office()
+    others = ["di", "ed", "flo", "gus"].map(name => invited(name).0)
+    _ = league.play_question(league.ann, over: others + [copy league.bo, copy league.cy])
+    tab = league.ann.open_tab("/")
+    expect tab.texts(css(".top-of-table .rank")) == ["1", "1", "1", "1", "1", "7"]
+    tab.click("All the standings")
+    expect tab.texts(css(".legend .name")) == ["bo", "cy", "di", "ed", "flo", "ann"]
+    expect tab.count(css("polyline")) == 7 and tab.texts(css(".stats dd"))[0] == "6-way tie"
   })
 }
