@@ -26,8 +26,21 @@ The brief is silent on these. Each has the answer that the app gives today.
 | Who | Sees | Does |
 |-|-|-|
 | A visitor | The sign-in form | Creates an account |
-| Someone who has an account, but hasn't been let in | Their own account | Waits for a quizmaster |
+| Someone who has an account, but hasn't been let in | Their own account, and how to play | Waits for a quizmaster |
 | A player | Every question, line, result and standing, and their own choices | Sets the line on their turn, and chooses over or under |
-| A player who is sitting out | The same | Nothing, though their points and choices stand |
+| A player who is sitting out | The same | Nothing in the game, though their points and choices stand |
 | A quizmaster | What a player sees, and everyone's email address | Posts, closes, answers and calls off questions. Starts seasons. Invites players, lets them in, sits them out and disables them |
 | An admin | What a quizmaster sees | What a quizmaster does, and gives out roles |
+
+## Other rules that you'd notice
+- Lines are set on the oldest question that needs one, so a setter can't pick their question. Those who have never set go in the order that they joined or were invited.
+- A turn is used up when the line is set, even if the question is later called off. A question that closes without a line lapses, and the same player is still next.
+- A chooser can change sides until the close, but can't withdraw.
+- Closing early or calling off shows the choices at once. The closing time can be moved until it comes.
+- An answer can be corrected at any time, and the points follow. A settled question can still be called off, which is final. Both show in its timeline.
+- A line or an answer may be negative, has up to three decimal places, and is under a trillion.
+- A question counts toward the season that it was posted in. The turn order carries on across seasons, and a season can't end before it has had a question.
+- Players who are level share a rank. Someone who has no result for setting or for choosing isn't ranked there.
+- A hit rate leaves out exact hits.
+- A player who is disabled or made a quizmaster is sat out, and keeps their place in the standings.
+- Anyone can change the name that the league sees, and names needn't be unique.

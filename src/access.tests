@@ -10,9 +10,8 @@ import ./quizmaster { Terms }
 import ./playing
 import ./seasons
 
-// This fails if a user can see or change what's another's, or use what's only for staff. It finds
-// each export by itself, so keep it when you replace the example. If the app is meant to share
-// something, list that here.
+// This fails if a user can see or change what's another's, or use what's only for quizmasters. It
+// finds each export by itself. The game is meant to be shared, so its routes are listed here.
 test "each route keeps users apart" with scenarios {
   set_time_limit(5m)
   access_test.run(play, set_up_users, [
