@@ -28,6 +28,7 @@ These are proved of the one function that does the job:
 
 Everything else is only tested. That includes:
 - That a fair move is accepted, that later turns go to whoever has waited longest, and that the right choices and questions reach the standings and their combined total. Random leagues are compared with a plain model of the game.
+- Looking up who has set a line, and who played a question. The code and the rules above share those lookups.
 - That no reply gives away a hidden choice, and that someone who hasn't been let in learns nothing. Each scene is played with two different secrets, and the replies are compared.
 - That nobody is held to a line or a wording that they didn't see, and what happens in races, lost replies, crashes and restarts.
 - The mail, and all of the page. Its figures are read back and compared with answers that were worked out by hand.
