@@ -10,6 +10,12 @@ import ./turns
 
 fn is_quizmaster(tx: Tx) -> Bool { tx.role >= Role.quizmaster.rank() }
 
+// A question is over as soon as its closing time comes, even if the job has yet to close it. This
+// doesn't call `is_open_at`, as the mutations do, since it would then share a slip there.
+fn is_running(question: Question?, tx: Tx) -> Bool {
+  question is some(it) and it.stage is :open and tx.now < it.closes_at
+}
+
 // ## People
 
 pub fn names_are_own(before: State, after: State, tx: Tx) -> Bool {
@@ -40,6 +46,18 @@ pub fn terms_are_quizmasters(before: State, after: State, tx: Tx) -> Bool {
 pub fn wording_is_fixed(before: State, after: State) -> Bool {
   after.questions.all_changes(before.questions, (_, was, now) => {
     was?.line is none or now?.wording == was?.wording
+  })
+}
+
+// Closing a question or calling it off may bring its time forward to now. That's all that can
+// happen to the time of one that's over, and only if it has yet to come.
+pub fn closing_times_stay_once_come(before: State, after: State, tx: Tx) -> Bool {
+  after.questions.all_changes(before.questions, (_, was, now) => {
+    question = now else return true
+    earlier = was else return tx.now < question.closes_at
+    question.closes_at == earlier.closes_at
+      or (is_running(was, tx) and is_running(now, tx))
+      or (question.stage is not :open and tx.now == question.closes_at < earlier.closes_at)
   })
 }
 
@@ -82,9 +100,9 @@ pub fn lines_stay_once_chosen(before: State, after: State) -> Bool {
   })
 }
 
-pub fn lines_stay_once_closed(before: State, after: State) -> Bool {
+pub fn lines_stay_once_closed(before: State, after: State, tx: Tx) -> Bool {
   after.questions.all_changes(before.questions, (_, was, now) => {
-    was is none or was?.stage == :open or now?.line == was?.line
+    now?.line == was?.line or (is_running(was, tx) and is_running(now, tx))
   })
 }
 

@@ -178,6 +178,36 @@ test "no line is set or moved after the close" {
     == "no line is set or moved after the close"
 }
 
+test "no line is set or moved once the closing time has come, though the job is late" {
+  rule = "no line is set or moved after the close"
+  (in_time, late) = (start + 24h - 1ms, start + each(24h, 25h))
+  expect broken_rule(with_line(), "ann", db => move_line(edit db), now: in_time) is none
+  expect broken_rule(with_line(), "ann", db => move_line(edit db), now: late) == rule
+  expect broken_rule(with_line(), "bo", db => set_line(edit db, "bo", 2), now: in_time) is none
+  expect broken_rule(with_line(), "bo", db => set_line(edit db, "bo", 2), now: late) == rule
+}
+
+// Quinn gives question 1 a closing time and a stage. Both times count from `start`.
+fn retimed(before: State, to: Duration, at: Duration, stage: Stage = :open) -> Text? {
+  broken_rule(before, "quinn", now: start + at, db => change(edit db, it => {
+    (it.closes_at, it.stage) = (start + to, stage)
+  }))
+}
+
+test "a closing time can't be moved once it has come, or into the past" {
+  rule = "a closing time can't be moved once it has come, or into the past"
+  expect retimed(with_line(), to: 48h, at: 24h - 1ms) is none
+  expect retimed(with_line(), to: 2h, at: 1h) is none
+  expect retimed(with_line(), to: 1h, at: 1h, stage: :closed) is none
+  expect retimed(with_line(), to: 48h, at: 24h) == rule
+  expect retimed(with_line(), to: 25h, at: 25h, stage: :closed) == rule
+  expect retimed(with_line(), to: 1h, at: 2h) == rule
+  expect retimed(with_line(), to: 1h, at: 2h, stage: :closed) == rule
+  expect retimed(at_stage(with_line(), :closed), to: 48h, at: 1h, stage: :closed) == rule
+  expect broken_rule(league(), "quinn", db => db.questions.put(2, lunches), now: start + 24h)
+    == rule
+}
+
 test "only the clock, or a quizmaster who didn't play it, rules on a question" {
   rule = "only the clock, or a quizmaster who didn't play it, rules on a question"
   expect broken_rule(with_choice(), "quinn", db => set_stage(edit db, :closed)) is none

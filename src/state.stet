@@ -173,6 +173,12 @@ pub State is saved_state.Stored {
     )
     proved require wording_is_fixed
 
+    closing_times_stay_once_come = tx.keeps_rule(
+      "a closing time can't be moved once it has come, or into the past",
+      rules.closing_times_stay_once_come(before, after, tx),
+    )
+    proved require closing_times_stay_once_come
+
     stages_are_in_order = tx.keeps_rule(
       "a question closes before it's answered, and never opens again",
       rules.stages_are_in_order(before, after),
@@ -197,7 +203,7 @@ pub State is saved_state.Stored {
 
     lines_stay_once_closed = tx.keeps_rule(
       "no line is set or moved after the close",
-      rules.lines_stay_once_closed(before, after),
+      rules.lines_stay_once_closed(before, after, tx),
     )
     proved require lines_stay_once_closed
 
