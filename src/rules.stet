@@ -75,12 +75,23 @@ fn may_follow(was: Stage?, now: Stage?) -> Bool {
   }
 }
 
+// Moving the closing time is a ruling too, since it can end the choosing just as closing does.
 pub fn rulings_are_impartial(before: State, after: State, tx: Tx) -> Bool {
   after.questions.all_changes(before.questions, (number, was, now) => {
     question = was else return true
-    now?.stage == question.stage
-      or (is_quizmaster(tx) and not before.has_played(tx.user_id, number))
-      or (now?.stage == :closed and tx.now >= question.closes_at)
+    has_played = question.line?.setter == tx.user_id or before.choices.has((number, tx.user_id))
+    is_by_the_clock = question.stage is :open and now?.stage == :closed and not is_running(was, tx)
+    (is_quizmaster(tx) and not has_played)
+      or (now?.closes_at == question.closes_at
+        and (now?.stage == question.stage or is_by_the_clock))
+  })
+}
+
+pub fn answers_have_lines(before: State, after: State) -> Bool {
+  after.questions.all_changes(before.questions, (_, was, now) => {
+    was?.stage is some(:answered(_))
+      or now?.stage is not some(:answered(_))
+      or was?.line is not none
   })
 }
 

@@ -221,6 +221,15 @@ test "only the clock, or a quizmaster who didn't play it, rules on a question" {
   var played = with_line()
   if each(true, false) { choose(edit played, "quinn") } else { set_line(edit played, "quinn") }
   expect broken_rule(played, "quinn", db => set_stage(edit db, :called_off("I lost"))) == rule
+  expect retimed(played, to: 1ms, at: 0s) == rule
+}
+
+test "only a question with a line is answered" {
+  give_answer = Stage.answered(90)
+  expect broken_rule(at_stage(with_line(), :closed), "quinn", db => set_stage(edit db, give_answer))
+    is none
+  expect broken_rule(at_stage(league(), :closed), "quinn", db => set_stage(edit db, give_answer))
+    == "only a question with a line is answered"
 }
 
 test "history is only added to" {

@@ -191,6 +191,10 @@ pub State is saved_state.Stored {
     )
     proved require rulings_are_impartial
 
+    answers_have_lines =
+      tx.keeps_rule("only a question with a line is answered", rules.answers_have_lines(before, after))
+    proved require answers_have_lines
+
     lines_are_setters =
       tx.keeps_rule("a line is only ever its setter's", rules.lines_are_setters(before, after, tx))
     proved require lines_are_setters
@@ -243,6 +247,7 @@ pub State is saved_state.Stored {
     )
     proved require seasons_are_fixed
 
-    tx.guard_rule("history is only added to", rules.history_only_grows(before, after))
+    history_only_grows = tx.keeps_rule("history is only added to", rules.history_only_grows(before, after))
+    proved require history_only_grows
   }
 }
