@@ -117,28 +117,78 @@ pub fn lines_stay_once_closed(before: State, after: State, tx: Tx) -> Bool {
   })
 }
 
-pub fn lines_are_in_turn(before: State, after: State) -> Bool {
-  after.questions.all_changes(before.questions, (number, was, now) => {
-    not gains_line(was, now)
-      or (now?.line?.setter == turns.next_setter(before) and turns.next_question(before) == number)
+// ## Turns
+//
+// These read the rows themselves, and run no function or index that turns.stet does. Their helpers'
+// claims only serve to prove that its choice passes. Questions are numbered in order, and get their
+// lines in that order, so a higher number is a later turn.
+
+pub fn questions_are_numbered_in_order(before: State, after: State) -> Bool {
+  after.questions.all_changes(before.questions, (number, was, _) => {
+    was is not none or number == before.questions.size() + 1
   })
 }
 
-// This looks at the lines themselves, so it would catch a mistake in turns.stet.
+pub fn lines_go_on_oldest(before: State, after: State) -> Bool {
+  after.questions.all_changes(before.questions, (number, was, now) => {
+    not gains_line(was, now) or before.questions.all().to_list().all(((other, question)) => {
+      other >= number or question.line is not none or question.stage is not :open
+    })
+  })
+}
+
+// In every round, each of the other players sets a line between any two of yours.
 pub fn nobody_sets_twice(before: State, after: State, tx: Tx) -> Bool {
   after.questions.all_changes(before.questions, (_, was, now) => {
-    not gains_line(was, now) or not has_set(before, tx.user_id) or everyone_has_set(before)
+    not gains_line(was, now) or others_have_set_since(before, tx.user_id)
+  })
+}
+
+fn others_have_set_since(db: State, id: Str) -> Bool {
+  claim if turns.is_next(db, id) { result }
+
+  own_turn = last_turn(db, id) else return true
+  players(db).all(other => other == id or (last_turn(db, other) is some(turn) and turn > own_turn))
+}
+
+fn players(db: State) -> List<Text> {
+  claim every id: Text { result.has(id) == turns.is_playing(db, id) }
+
+  db.seats.all().to_list().filter(((_, seat)) => seat.status is :playing).map(((id, _)) => id)
+}
+
+// The number of the last question that they set.
+fn last_turn(db: State, id: Str) -> Int? {
+  claim if result is some(last) { turns.set_by(db, last, id) }
+  claim every number: Int {
+    if turns.set_by(db, number, id) { result is some(last) and number <= last }
+  }
+
+  for row in db.questions.all().reversed() {
+    if row.read(question => question.line?.setter == id) { return row.key() }
+  }
+
+  none
+}
+
+pub fn lines_are_in_turn(before: State, after: State, tx: Tx) -> Bool {
+  after.questions.all_changes(before.questions, (_, was, now) => {
+    not gains_line(was, now) or is_first_in_line(before, tx.user_id)
+  })
+}
+
+fn is_first_in_line(db: State, id: Str) -> Bool {
+  claim if turns.is_next(db, id) { result }
+
+  own = db.seats.get(id) else return false
+  own.status == :playing and players(db).all(other => {
+    last_turn(db, other) is not none
+      or (db.seats.get(other) is some(seat) and own.since <= seat.since)
   })
 }
 
 fn gains_line(was: Question?, now: Question?) -> Bool {
   was?.line is none and now?.line is not none
-}
-
-fn has_set(db: State, id: Str) -> Bool { db.questions.count_by(it => it.setter, id) > 0 }
-
-fn everyone_has_set(db: State) -> Bool {
-  db.seats.all().to_list().all(((id, seat)) => seat.status != :playing or has_set(db, id))
 }
 
 // ## Choices

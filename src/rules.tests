@@ -14,10 +14,14 @@ const lunches = Question {
 
 fn seat(status: Status) -> Seat { Seat { status, since: start } }
 
-// Ann, Bo and Cy are playing, Di is sitting out, and Ed has been invited. Question 1 has no line.
+// Ann, Bo and Cy joined in that order, and are playing. Di is sitting out, and Ed has been invited.
+// Question 1 has no line.
 fn league() -> State {
   var sample = State {}
-  for id in ["ann", "bo", "cy"] { sample.seats.put(id, seat(:playing)) }
+  for i, id in ["ann", "bo", "cy"] {
+    sample.seats.put(id, Seat { status: :playing, since: start + 1m * i })
+  }
+
   sample.seats.put("di", seat(:away))
   sample.seats.put("ed", seat(:invited))
   sample.questions.put(1, lunches)
@@ -85,17 +89,47 @@ fn move_line(edit db: State, setter: Str = "ann") {
   change(edit db, it => { it.line = Line { setter, value: 101 } })
 }
 
-test "lines are set in turn, on the oldest question that needs one" {
-  rule = "lines are set in turn, on the oldest question that needs one"
-  expect broken_rule(with_line(), "bo", db => set_line(edit db, "bo", 2)) is none
-  expect broken_rule(with_line(), "bo", db => set_line(edit db, "bo", 3)) == rule
-  out_of_turn = each("cy", "di", "ed", "quinn", "mal")
-  expect broken_rule(with_line(), out_of_turn, db => set_line(edit db, out_of_turn, 2)) == rule
+test "questions are numbered in the order that they're posted" {
+  expect broken_rule(league(), "quinn", db => db.questions.put(each(0, 3), lunches))
+    == "questions are numbered in the order that they're posted"
 }
 
-test "nobody sets twice before everyone has set once" {
-  expect broken_rule(with_line(), "ann", db => set_line(edit db, "ann", 2))
-    == "nobody sets twice before everyone has set once"
+test "a line is set on the oldest question that needs one" {
+  expect broken_rule(with_line(), "bo", db => set_line(edit db, "bo", 2)) is none
+  expect broken_rule(with_line(), "bo", db => set_line(edit db, "bo", 3))
+    == "a line is set on the oldest question that needs one"
+
+  var lapsed = with_line()
+  lapsed.questions.put(2, Question { ..lunches, stage: :closed })
+  expect broken_rule(lapsed, "bo", db => set_line(edit db, "bo", 3)) is none
+}
+
+test "only players set lines, and first turns go in the order that they joined" {
+  out_of_turn = each("cy", "di", "ed", "quinn", "mal")
+  expect broken_rule(with_line(), out_of_turn, db => set_line(edit db, out_of_turn, 2))
+    == "only players set lines, and first turns go in the order that they joined"
+}
+
+// Returns the rule that stops `next` from setting a line, after those in `setters` have in turn.
+fn broken_by_turn(setters: [Str], next: Str) -> Text? {
+  var before = league()
+  for i, setter in setters { set_line(edit before, setter, i + 1) }
+  before.questions.put(setters.size + 1, lunches)
+  broken_rule(before, next, db => set_line(edit db, next, setters.size + 1))
+}
+
+test "nobody sets twice before everyone has set once, in any round" {
+  rule = "nobody sets twice before everyone has set once"
+  expect broken_by_turn(["ann"], "ann") == rule
+  expect broken_by_turn(["ann", "bo"], "ann") == rule
+  expect broken_by_turn(["ann", "bo", "cy"], "ann") is none
+  expect broken_by_turn(["ann", "bo", "cy"], each("bo", "cy")) == rule
+  expect broken_by_turn(["ann", "bo", "cy", "ann", "bo"], each("ann", "bo")) == rule
+  expect broken_by_turn(["ann", "bo", "cy", "ann", "bo"], "cy") is none
+
+  // Di is sitting out, so nobody waits for her, and her line doesn't stand in for Cy's.
+  expect broken_by_turn(["di", "ann", "bo", "cy"], "ann") is none
+  expect broken_by_turn(["cy", "ann", "bo", "di"], "ann") == rule
 }
 
 test "a line is only ever its setter's" {

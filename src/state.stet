@@ -191,8 +191,10 @@ pub State is saved_state.Stored {
     )
     proved require rulings_are_impartial
 
-    answers_have_lines =
-      tx.keeps_rule("only a question with a line is answered", rules.answers_have_lines(before, after))
+    answers_have_lines = tx.keeps_rule(
+      "only a question with a line is answered",
+      rules.answers_have_lines(before, after),
+    )
     proved require answers_have_lines
 
     lines_are_setters =
@@ -218,10 +220,22 @@ pub State is saved_state.Stored {
     proved require nobody_sets_twice
 
     lines_are_in_turn = tx.keeps_rule(
-      "lines are set in turn, on the oldest question that needs one",
-      rules.lines_are_in_turn(before, after),
+      "only players set lines, and first turns go in the order that they joined",
+      rules.lines_are_in_turn(before, after, tx),
     )
     proved require lines_are_in_turn
+
+    lines_go_on_oldest = tx.keeps_rule(
+      "a line is set on the oldest question that needs one",
+      rules.lines_go_on_oldest(before, after),
+    )
+    proved require lines_go_on_oldest
+
+    questions_are_numbered_in_order = tx.keeps_rule(
+      "questions are numbered in the order that they're posted",
+      rules.questions_are_numbered_in_order(before, after),
+    )
+    proved require questions_are_numbered_in_order
 
     choices_are_own = tx.keeps_rule(
       "a choice is made by its chooser, and is never removed",
@@ -247,7 +261,8 @@ pub State is saved_state.Stored {
     )
     proved require seasons_are_fixed
 
-    history_only_grows = tx.keeps_rule("history is only added to", rules.history_only_grows(before, after))
+    history_only_grows =
+      tx.keeps_rule("history is only added to", rules.history_only_grows(before, after))
     proved require history_only_grows
   }
 }

@@ -8,6 +8,9 @@ import ./state { Seat, State }
 data Contender { id: Text, has_set: Bool, last_set: Int, joined: Moment }
 
 fn contender(db: State, id: Str, seat: Seat) -> Contender {
+  claim result.id == id
+  claim if db.seats.row(id) == seat { describes(result, db) }
+
   Contender {
     id,
     has_set: db.questions.count_by(it => it.setter, id) > 0,
@@ -29,17 +32,94 @@ fn ranked(contenders: List<Contender>) -> List<Contender> {
 
 // The ids of those who are playing, starting with the next to set.
 pub fn order(db: State) -> List<Text> {
+  claim every id: Text { result.has(id) == is_playing(db, id) }
+  claim every other: Text {
+    if is_playing(db, other) { may_go_before(db, result[0], other) }
+  }
+
   playing = db.seats.all().to_list().filter(((_, seat)) => seat.status is :playing)
-  ranked(playing.map(((id, seat)) => contender(db, id, seat))).map(it => it.id)
+  contenders = playing.map(((id, seat)) => contender(db, id, seat))
+  prove every it in contenders { describes(it, db) }
+  prove every id: Text { if is_playing(db, id) { any it in contenders { it.id == id } } }
+
+  queue = ranked(contenders)
+  prove every it in queue { describes(it, db) and is_playing(db, it.id) }
+  prove every it in queue { may_go_before(db, queue[0].id, it.id) } by {
+    sorts_fairly(db, queue[0], it)
+  }
+
+  queue.map(it => it.id)
 }
 
-pub fn next_setter(db: State) -> Text? { order(db).first() }
+pub fn next_setter(db: State) -> Text? {
+  claim if result is some(setter) { is_next(db, setter) }
 
-pub fn next_question(db: State) -> Int? { db.numbers_in(:needs_line).first() }
+  // It's always somebody's turn, unless nobody is playing.
+  claim every id: Text {
+    if is_playing(db, id) { result is not none }
+  }
+
+  order(db).first()
+}
+
+pub fn next_question(db: State) -> Int? {
+  claim if result is some(next) { needs_line(db, next) }
+  claim every number: Int {
+    if needs_line(db, number) { result is some(next) and next <= number }
+  }
+
+  db.numbers_in(:needs_line).first()
+}
 
 // Who will set this question's line, unless the players or the earlier questions change first.
 pub fn expected_setter(db: State, number: Int) -> Text? {
   place = try db.numbers_in(:needs_line).find(number)
   players = order(db)
   if players.is_empty() { none } else { players[place % players.size] }
+}
+
+// ## What the claims mean, in terms of the saved rows
+
+pub spec fn is_playing(db: State, id: Str) -> Bool { db.seats.row(id)?.status == :playing }
+
+pub spec fn set_by(db: State, number: Int, id: Str) -> Bool {
+  db.questions.row(number)?.line?.setter == id
+}
+
+spec fn needs_line(db: State, number: Int) -> Bool {
+  db.questions.row(number) is some(question) and question.stage is :open and question.line is none
+}
+
+pub spec fn is_next(db: State, id: Str) -> Bool {
+  is_playing(db, id) and every other: Text {
+    if is_playing(db, other) { may_go_before(db, id, other) }
+  }
+}
+
+spec fn may_go_before(db: State, first: Str, other: Str) -> Bool {
+  has_set_since = every number: Int {
+    if set_by(db, number, first) {
+      any later: Int { later > number and set_by(db, later, other) }
+    }
+  }
+
+  has_set = any number: Int { set_by(db, number, other) }
+  is_no_older =
+    db.seats.row(first) is some(a) and db.seats.row(other) is some(b) and a.since <= b.since
+  first == other or (has_set_since and (has_set or is_no_older))
+}
+
+spec fn describes(it: Contender, db: State) -> Bool {
+  db.seats.row(it.id)?.since == it.joined
+    and (if it.has_set { set_by(db, it.last_set, it.id) } else { it.last_set == 0 })
+    and every number: Int {
+      if set_by(db, number, it.id) { it.has_set and number <= it.last_set }
+    }
+}
+
+proof fn sorts_fairly(db: State, first: Contender, other: Contender) {
+  require describes(first, db) and describes(other, db)
+  require (first.has_set, first.last_set, first.joined)
+    <= (other.has_set, other.last_set, other.joined)
+  claim may_go_before(db, first.id, other.id)
 }
