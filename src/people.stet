@@ -84,6 +84,8 @@ export mutation withdraw(staff: Staff, edit db: State, edit tx: Tx, id: Text) {
 }
 
 export mutation set_role(staff: Staff, edit db: State, edit tx: Tx, id: Text, role: Role) {
+  claim if succeeds and role is not :player { db.seats.row(id)?.status != :playing }
+
   roles.check_at_least(staff.role, :admin)
   members.set_role(edit tx, id, role.rank(), members.as_staff(staff), database)
   if role is not :player { roster.sit_out(edit db, id) }
@@ -97,6 +99,8 @@ export mutation set_disabled(
   id: Text,
   is_disabled: Bool,
 ) {
+  claim if succeeds and is_disabled { db.seats.row(id)?.status != :playing }
+
   if is_disabled {
     members.disable(edit tx, id, members.as_staff(staff), database)
     roster.sit_out(edit db, id)

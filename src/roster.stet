@@ -48,7 +48,9 @@ pub fn sit_out(edit db: State, id: Str) {
 }
 
 // An invited player only starts taking turns once they can sign in.
-pub fn accept_invitation(edit db: State, id: Str) {
+pub fn accept_invitation(edit db: State, tx: Tx, id: Str) {
+  member = tx.members.get(id) else return
+  if member.disabled or roles.with_rank(member.role) is not :player { return }
   _ = db.seats.update(id, seat => {
     if seat.status is :invited { seat.status = :playing }
   })

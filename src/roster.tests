@@ -1,9 +1,11 @@
+import tasks
 import test_tabs { css }
-import server/scenarios { TestClient, anonymous, becomes_true }
-import ./account { joined, signed_in }
+import server/scenarios { TestClient, anonymous, becomes_true, checkpoint }
+import ./account { joined, mailed_code, signed_in }
 import ./main { play }
 import ./office { turn_order }
 import ./people { id_of, invited }
+import ./reset
 
 with scenarios
 
@@ -76,5 +78,33 @@ test "inviting someone who already plays is refused, and leaves them playing" {
     (admin, _) = (signed_in("admin"), invited("ann"))
     expect admin.send(Server.people.invite("Ann", "ann@example.com", :player)) fails _
     expect turn_order(admin) == ["ann"]
+  })
+}
+
+test "an invited player who is promoted before they accept doesn't start playing" {
+  play(() => {
+    (admin, since) = (signed_in("admin"), checkpoint())
+    admin.send(Server.people.invite("ann", "ann@example.com", :player))
+    code = mailed_code("ann", since)
+    admin.send(Server.people.set_role(id_of(admin, "ann"), :quizmaster))
+    anonymous().send(Server.reset.set_password(code, "a-password"))
+    expect turn_order(signed_in("ann")).is_empty()
+  })
+}
+
+test "someone who is brought back just as they're promoted or disabled ends up sitting out" {
+  play(() => {
+    (admin, (_, ann_id), is_promoted) = (signed_in("admin"), invited("ann"), each(true, false))
+    admin.send(Server.roster.set_playing(ann_id, false))
+    simulate(only: [], () => {
+      replies = tasks.map_index(2, i => match (i, is_promoted) {
+        (0, _) => admin.post_call(Server.roster.set_playing(ann_id, true))
+        (_, true) => admin.post_call(Server.people.set_role(ann_id, :quizmaster))
+        (_, false) => admin.post_call(Server.people.set_disabled(ann_id, true))
+      })
+
+      expect replies[0].status() < 500 and replies[1].status() < 300
+      expect turn_order(admin).is_empty()
+    })
   })
 }

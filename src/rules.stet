@@ -29,6 +29,29 @@ pub fn seats_are_given(before: State, after: State, tx: Tx) -> Bool {
   })
 }
 
+// `tx.members` has the accounts as the change leaves them.
+pub fn only_players_are_seated(before: State, after: State, tx: Tx) -> Bool {
+  after.seats.all_changes(
+    before.seats,
+    (id, _, now) => now?.status != :playing or not is_barred(tx, id),
+  )
+}
+
+// A change doesn't list the accounts that it disabled, so this looks at every seat.
+pub fn nobody_barred_is_playing(after: State, tx: Tx) -> Bool {
+  players(after).all(id => not is_barred(tx, id))
+}
+
+pub fn quizmasters_do_not_play(before: State, after: State, tx: Tx) -> Bool {
+  not is_quizmaster(tx)
+    or (after.choices.all_changes(before.choices, (_, _, _) => false)
+      and after.questions.all_changes(before.questions, (_, was, now) => now?.line == was?.line))
+}
+
+fn is_barred(tx: Tx, id: Str) -> Bool {
+  tx.members.get(id) is some(member) and (member.disabled or member.role >= Role.quizmaster.rank())
+}
+
 // ## Questions
 
 pub fn questions_stay(before: State, after: State) -> Bool {

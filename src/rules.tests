@@ -1,8 +1,9 @@
 // These tests break each rule in rules.stet on purpose. The mutations never do, so nothing else
 // would notice if a rule were weakened or removed.
 
+import server/members
 import server/private_rows { Private }
-import ./state { Happening, Line, Seat, Side, Status, Wording }
+import ./state { database, Happening, Line, Seat, Side, Status, Wording }
 
 const start = Moment.epoch()
 
@@ -56,6 +57,38 @@ test "only a quizmaster decides who plays" {
   expect broken_rule(league(), "mal", db => db.seats.put("mal", seat(:playing))) == rule
   expect broken_rule(league(), "ann", db => db.seats.put("ann", seat(:away))) == rule
   expect broken_rule(league(), "ann", db => db.seats.remove("bo")) == rule
+}
+
+type Account = ordinary | promoted | disabled
+
+// Returns the rule that's broken if a change leaves someone with that account, and takes their seat
+// from `was` to `now`.
+fn broken_by_account(account: Account, was: Status, now: Status) -> Text? {
+  var tx = saved_state.fake_tx("quinn", start, Role.quizmaster.rank())
+  id = members.add_account(edit tx, "flo@example.com", members.no_password(), database).id
+  match account {
+    :ordinary => {}
+    :promoted =>
+      members.set_role(edit tx, id, Role.quizmaster.rank(), members.allowed_by_app(), database)
+    :disabled => members.disable(edit tx, id, members.allowed_by_app(), database)
+  }
+
+  var before = league()
+  before.seats.put(id, seat(was))
+  var after = copy before
+  after.seats.put(id, seat(now))
+  saved_state.run_rules(before, after, edit tx)
+  tx.broken_rule.map(rule => "{rule.text()}")
+}
+
+test "no quizmaster or disabled member holds a playing seat" {
+  barred = each(Account.promoted, Account.disabled)
+  expect broken_by_account(:ordinary, was: :away, now: :playing) is none
+  expect broken_by_account(barred, was: :playing, now: :away) is none
+  expect broken_by_account(barred, was: each(Status.away, Status.invited), now: :playing)
+    == "no quizmaster or disabled member is given a playing seat"
+  expect broken_by_account(barred, was: :playing, now: :playing)
+    == "no quizmaster or disabled member is playing"
 }
 
 fn change(edit db: State, make_edit: fn(edit Question)) { _ = db.questions.update(1, make_edit) }
@@ -182,6 +215,16 @@ test "only players choose, and never on their own line" {
   chooser = each("ann", "di", "ed", "quinn", "mal")
   expect broken_rule(with_line(), chooser, db => choose(edit db, chooser))
     == "only players choose, and never on their own line"
+}
+
+test "a quizmaster never sets a line, moves one or chooses, even from a playing seat" {
+  rule = "a quizmaster never sets a line, moves one or chooses"
+  var seated = with_line()
+  seated.seats.put("quinn", seat(:playing))
+  expect broken_rule(seated, "quinn", db => choose(edit db, "quinn")) == rule
+  expect broken_rule(seated, "quinn", db => set_line(edit db, "quinn", 2)) == rule
+  set_line(edit seated, "quinn")
+  expect broken_rule(seated, "quinn", db => move_line(edit db, "quinn")) == rule
 }
 
 fn set_stage(edit db: State, stage: Stage) {

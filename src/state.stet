@@ -158,6 +158,18 @@ pub State is saved_state.Stored {
       tx.keeps_rule("only a quizmaster decides who plays", rules.seats_are_given(before, after, tx))
     proved require seats_are_given
 
+    only_players_are_seated = tx.keeps_rule(
+      "no quizmaster or disabled member is given a playing seat",
+      rules.only_players_are_seated(before, after, tx),
+    )
+    proved require only_players_are_seated
+
+    // This is only checked as it runs, since a proof can't follow the library's edits to accounts.
+    tx.guard_rule(
+      "no quizmaster or disabled member is playing",
+      rules.nobody_barred_is_playing(after, tx),
+    )
+
     questions_stay = tx.keeps_rule("no question is deleted", rules.questions_stay(before, after))
     proved require questions_stay
 
@@ -254,6 +266,12 @@ pub State is saved_state.Stored {
       rules.choosers_are_other_players(before, after),
     )
     proved require choosers_are_other_players
+
+    quizmasters_do_not_play = tx.keeps_rule(
+      "a quizmaster never sets a line, moves one or chooses",
+      rules.quizmasters_do_not_play(before, after, tx),
+    )
+    proved require quizmasters_do_not_play
 
     seasons_are_fixed = tx.keeps_rule(
       "only a quizmaster starts a season, and no question changes season",

@@ -40,7 +40,11 @@ pub fn order(db: State) -> List<Text> {
   playing = db.seats.all().to_list().filter(((_, seat)) => seat.status is :playing)
   contenders = playing.map(((id, seat)) => contender(db, id, seat))
   prove every it in contenders { describes(it, db) }
-  prove every id: Text { if is_playing(db, id) { any it in contenders { it.id == id } } }
+  prove every id: Text {
+    if is_playing(db, id) {
+      any it in contenders { it.id == id }
+    }
+  }
 
   queue = ranked(contenders)
   prove every it in queue { describes(it, db) and is_playing(db, it.id) }
