@@ -37,6 +37,9 @@ fn find_question(db: State, number: Int) -> Question {
 
 // The ids of those who have chosen. That's no secret, though their sides are.
 pub fn choosers(db: State, _viewer: Viewer, number: Int) -> List<Text> {
+  claim every id: Text { result.has(id) == (db.choices.row((number, id)) is not none) }
+  claim result.strictly_sorted((a, b) => a < b)  // So nobody is listed twice.
+
   db.choices.all().under(number).keys().map(((_, chooser)) => chooser)
 }
 
@@ -48,9 +51,25 @@ pub fn side(db: State, viewer: Viewer, number: Int, chooser: Str) -> Side? {
     db.choices.get((number, chooser))?.owner == viewer.id
   }
 
+  // What's shown is the side that was chosen. Its owner always sees it, and after the close so does
+  // everyone.
+  claim if result is not none { result == saved_side(db, number, chooser) }
+  claim if db.questions.row(number) is some(question)
+      and (question.stage is not :open or db.choices.row((number, chooser))?.owner == viewer.id) {
+    result == saved_side(db, number, chooser)
+  }
+
   stored = try db.choices.get((number, chooser))
   is_hidden = (try db.questions.get(number)).stage is :open
   stored.read(private_rows.read_as(if is_hidden { viewer.id } else { stored.owner }))
+}
+
+// The side that's saved, whoever may see it. Only claims can call this.
+pub spec fn saved_side(db: State, number: Int, chooser: Str) -> Side? {
+  claim (result is none) == (db.choices.row((number, chooser)) is none)
+
+  stored = try db.choices.row((number, chooser))
+  stored.read(private_rows.read_as(stored.owner))
 }
 
 // ## Playing

@@ -15,6 +15,13 @@ export mutation set_line(
   seen: Seen<Wording>,
   value: Figure,
 ) {
+  // What's saved is the line that was sent, on the wording that the setter saw.
+  claim if succeeds {
+    db.questions.row(number) is some(saved)
+      and saved.line == Line { setter: user.id, value }
+      and saved.wording == seen.value
+  }
+
   var question = access.question_to_play(db, access.viewer(db, user), number, :set_line, tx.now)
   seen.check_unchanged(question.wording, message: "The question has been reworded. Read it again.")
   question.line = Line { setter: user.id, value }
@@ -29,6 +36,8 @@ export mutation move_line(
   number: Int,
   change: Edit<Figure>,
 ) -> Figure {
+  claim if succeeds { db.questions.row(number)?.line?.value == result }
+
   var question = access.question_to_play(db, access.viewer(db, user), number, :move_line, tx.now)
   line = question.line else panic("a line that may be moved is there")
   value = change.over(line.value)
@@ -48,6 +57,12 @@ export mutation choose(
   seen: Seen<Figure>,
   side: Side,
 ) {
+  // What's saved is the side that was sent, on the line that the chooser saw.
+  claim if succeeds {
+    access.saved_side(db, number, user.id) == side
+      and db.questions.row(number)?.line?.value == seen.value
+  }
+
   question = access.question_to_play(db, access.viewer(db, user), number, :choose, tx.now)
   line = question.line else panic("a line that may be chosen on is there")
   seen.check_unchanged(line.value, message: "The line has moved. Look at it, and choose again.")

@@ -64,6 +64,8 @@ export mutation answer(
   seen: Seen<Figure?>,
   value: Figure,
 ) {
+  claim if succeeds { db.questions.row(number)?.stage == :answered(value) }
+
   question = access.question_to_run(db, tx, number, :answer)
   seen.check_unchanged(question.answer(), message: "Someone else has just given an answer.")
   if question.answer() == value { return }
