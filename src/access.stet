@@ -37,10 +37,21 @@ fn find_question(db: State, number: Int) -> Question {
 
 // The ids of those who have chosen. That's no secret, though their sides are.
 pub fn choosers(db: State, _viewer: Viewer, number: Int) -> List<Text> {
-  claim every id: Text { result.has(id) == (db.choices.row((number, id)) is not none) }
-  claim result.strictly_sorted((a, b) => a < b)  // So nobody is listed twice.
+  claim result == saved_choosers(db, number)
 
-  db.choices.all().under(number).keys().map(((_, chooser)) => chooser)
+  ids = db.choices.all().under(number).keys().map(((_, chooser)) => chooser)
+  prove every id: Text { ids.has(id) == (db.choices.row((number, id)) is not none) }
+  prove ids.strictly_sorted((a, b) => a < b)
+  proof same_members_sorted(ids, saved_choosers(db, number), (a, b) => a < b)
+  ids
+}
+
+// Everyone who has a saved choice on that question, once each.
+pub spec fn saved_choosers(db: State, number: Int) -> [Text] {
+  claim every id: Text { result.has(id) == (db.choices.row((number, id)) is not none) }
+  claim result.strictly_sorted((a, b) => a < b)
+
+  db.choices.entries().filter(row => row.0.0 == number).map(row => row.0.1)
 }
 
 // Returns the side that `chooser` took, or none if they haven't chosen or it's hidden from the

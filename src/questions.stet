@@ -1,6 +1,7 @@
 // The questions, as the league sees them.
 import server/backend { User }
 import ./access { Move, Ruling, Viewer }
+import ./owed
 import ./roster { Player }
 import ./settlement { Settlement }
 import ./state { Figure, Phase, Question, Side, State, Wording }
@@ -26,6 +27,10 @@ pub data ShownQuestion {
 }
 
 export query in_play(user: User, db: State) -> List<ShownQuestion> {
+  claim if succeeds {
+    every shown in result { shows_what_is_owed(shown, db) }
+  }
+
   viewer = access.viewer(db, user)
   numbers = db.numbers_in(:choosing) + db.numbers_in(:needs_line) + db.numbers_in(:awaiting_answer)
   numbers.map(number => show(db, viewer, number))
@@ -35,16 +40,24 @@ const latest_count = 2
 
 // The settled questions that closed most recently.
 export query latest(user: User, db: State) -> List<ShownQuestion> {
+  claim if succeeds {
+    every shown in result { shows_what_is_owed(shown, db) }
+  }
+
   viewer = access.viewer(db, user)
   numbers = settlement.numbers(db, viewer)
   numbers.reversed()[..min(latest_count, numbers.size)].map(number => show(db, viewer, number))
 }
 
 export query one(user: User, db: State, number: Int) -> ShownQuestion {
+  claim if succeeds { result.number == number and shows_what_is_owed(result, db) }
+
   show(db, access.viewer(db, user), number)
 }
 
 fn show(db: State, viewer: Viewer, number: Int) -> ShownQuestion {
+  claim if succeeds { result.number == number and shows_what_is_owed(result, db) }
+
   question = access.question(db, viewer, number)
   settled = settlement.of(db, viewer, number)
   ShownQuestion {
@@ -67,15 +80,52 @@ fn show(db: State, viewer: Viewer, number: Int) -> ShownQuestion {
 }
 
 fn choosers(db: State, viewer: Viewer, number: Int, settled: Settlement?) -> List<Chooser> {
-  access.choosers(db, viewer, number)
-    .map(id => Chooser {
-      player: roster.player(db, id),
-      side: access.side(db, viewer, number, id),
-      points: settled?.entry_of(id)?.points,
-    })
-    .sorted_by(chooser => chooser.player.name)
+  proved require (settled is not none) == owed.is_settled(db, number)
+  proved require if settled is some(it) { it.number == number and settlement.follows_rows(it, db) }
+  claim are_the_choosers(result, db, number)
+
+  listed = access.choosers(db, viewer, number).map(id => Chooser {
+    player: roster.player(db, id),
+    side: access.side(db, viewer, number, id),
+    points: settled?.entry_of(id)?.points,
+  })
+
+  prove listed.map(it => it.player.id) == access.saved_choosers(db, number)
+  spec unsorted = listed
+  by_name = listed.sorted_by(chooser => chooser.player.name)
+  proof permutation_map(by_name, unsorted, it => it.player.id)
+  by_name
 }
 
 fn setter_of(db: State, number: Int, question: Question) -> Text? {
   if question.line is some(line) { line.setter } else { turns.expected_setter(db, number) }
+}
+
+// It has the saved line and answer, and once it's settled, everyone's points.
+spec fn shows_what_is_owed(shown: ShownQuestion, db: State) -> Bool {
+  question = db.questions.row(shown.number) else return false
+  shown.line == question.line?.value
+    and are_the_choosers(shown.choosers, db, shown.number)
+    and match (question.line, question.stage) {
+      (some(line), :answered(answer)) => shown.answer == answer
+        and shown.setter?.id == line.setter
+        and shown.setter_points is some(points)
+        and points == owed.for_setting(db, shown.number, line.setter)
+      else => shown.setter_points is none
+    }
+}
+
+// Everyone who chose is listed once. After the close, so is the side that they took.
+spec fn are_the_choosers(listed: [Chooser], db: State, number: Int) -> Bool {
+  is_permutation(listed.map(it => it.player.id), access.saved_choosers(db, number))
+    and every it in listed {
+      (if db.questions.row(number) is some(question) and question.stage is not :open {
+        it.side == access.saved_side(db, number, it.player.id)
+      })
+        and if owed.is_settled(db, number) {
+          it.points is some(points) and points == owed.for_choosing(db, number, it.player.id)
+        } else {
+          it.points is none
+        }
+    }
 }

@@ -1,8 +1,10 @@
 // A settled question, with its points. Every figure on every screen comes from here.
 import ./access { Viewer }
-import ./scoring { Choice, Entry }
+import ./owed
+import ./scoring { Choice, Entry, Part }
 import ./seasons
 import ./state { Figure, Line, State }
+import ./tally
 
 pub data Settlement { number: Int, line: Line, answer: Figure, ledger: List<Entry> }
 
@@ -14,7 +16,16 @@ pub fn Settlement.setter_points(self) -> Int? {
 
 // Returns none unless the question has been answered.
 pub fn of(db: State, viewer: Viewer, number: Int) -> Settlement? {
+  claim (result is not none) == owed.is_settled(db, number)
   claim if result is some(found) { found.ledger.sum(entry => entry.points) == 0 }
+  claim if result is some(found) { found.number == number and follows_rows(found, db) }
+  claim if result is some(found) {
+    every part: Part {
+      every id: Text {
+        tally.points_of(found.ledger, part, id) == owed.on_question(db, number, part, id)
+      }
+    }
+  }
 
   question = try db.questions.get(number)
   (line, answer) = (try question.line, try question.answer())
@@ -24,6 +35,22 @@ pub fn of(db: State, viewer: Viewer, number: Int) -> Settlement? {
   })
 
   Settlement { number, line, answer, ledger: scoring.ledger(line, answer, choices) }
+}
+
+// It has the saved line and answer, an entry for each saved choice, and then one for the setter.
+pub spec fn follows_rows(it: Settlement, db: State) -> Bool {
+  (number, choosers) = (it.number, access.saved_choosers(db, it.number))
+  db.questions.row(number)?.line == it.line
+    and db.questions.row(number)?.stage == :answered(it.answer)
+    and it.ledger.size == choosers.size + 1
+    and (every i, id in choosers {
+      it.ledger[i].player == id
+        and it.ledger[i].part is :choosing
+        and it.ledger[i].points == owed.for_choosing(db, number, id)
+    })
+    and it.ledger[choosers.size].player == it.line.setter
+    and it.ledger[choosers.size].part is :setting
+    and it.ledger[choosers.size].points == owed.for_setting(db, number, it.line.setter)
 }
 
 // The numbers of the settled questions, in the order that they closed.

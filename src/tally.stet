@@ -24,7 +24,7 @@ pub fn records(entries: [Entry], part: Part) -> Map<Text, Record> {
   found
 }
 
-spec fn points_of(entries: [Entry], part: Part, id: Str) -> Int {
+pub spec fn points_of(entries: [Entry], part: Part, id: Str) -> Int {
   entries.sum(entry => if entry.part == part and entry.player == id { entry.points } else { 0 })
 }
 
