@@ -1,6 +1,7 @@
 // The points that the brief says each player is owed, straight from the saved rows. These functions
 // never run, and are what settlement.stet and standings.stet are proved against. Keep them apart
 // from that code, so that one slip can't change both.
+import ../share/season_choice { all_time }
 import ./access
 import ./scoring { Part }
 import ./state { State }
@@ -29,4 +30,25 @@ pub spec fn for_setting(db: State, number: Int, id: Str) -> Int {
 
 pub spec fn on_question(db: State, number: Int, part: Part, id: Str) -> Int {
   if part is :setting { for_setting(db, number, id) } else { for_choosing(db, number, id) }
+}
+
+// A question counts toward the season that it was posted in, and no season means the current one.
+pub spec fn toward(db: State, number: Int, season: Int?, part: Part, id: Str) -> Int {
+  is_counted = season == all_time or db.questions.row(number)?.season == (season else db.season)
+  if is_counted { on_question(db, number, part, id) } else { 0 }
+}
+
+pub spec fn in_season(db: State, season: Int?, part: Part, id: Str) -> Int {
+  answered(db).sum(number => toward(db, number, season, part, id))
+}
+
+// The number of each question that has an answer, once each.
+pub spec fn answered(db: State) -> [Int] {
+  claim every number: Int {
+    result.has(number) == (db.questions.row(number)?.stage is some(:answered(_)))
+  }
+
+  claim result.strictly_sorted((a, b) => a < b)
+
+  db.questions.entries().filter(row => row.1.stage is :answered(_)).map(row => row.0)
 }

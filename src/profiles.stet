@@ -17,6 +17,10 @@ pub data Rival { player: Player, points: Int }
 pub data Profile { standing: Standing, plays: List<Play>, rivals: List<Rival> }
 
 export query of_player(user: User, db: State, id: Text, season: Int?) -> Profile {
+  claim if succeeds {
+    result.standing.player.id == id and standings.has_what_is_owed(result.standing, db, season)
+  }
+
   viewer = access.viewer(db, user)
   if not db.seats.has(id) { fail calls.not_found("There's no such player.") }
   settled = settlement.in_season(db, viewer, season)

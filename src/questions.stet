@@ -91,10 +91,7 @@ fn choosers(db: State, viewer: Viewer, number: Int, settled: Settlement?) -> Lis
   })
 
   prove listed.map(it => it.player.id) == access.saved_choosers(db, number)
-  spec unsorted = listed
-  by_name = listed.sorted_by(chooser => chooser.player.name)
-  proof permutation_map(by_name, unsorted, it => it.player.id)
-  by_name
+  listed.sorted_by(chooser => chooser.player.name)
 }
 
 fn setter_of(db: State, number: Int, question: Question) -> Text? {

@@ -55,11 +55,45 @@ pub spec fn follows_rows(it: Settlement, db: State) -> Bool {
 
 // The numbers of the settled questions, in the order that they closed.
 pub fn numbers(db: State, viewer: Viewer) -> List<Int> {
-  db.numbers_in(:settled).sorted_by(number => access.question(db, viewer, number).closes_at)
+  claim if succeeds { is_permutation(result, owed.answered(db)) }
+
+  answered = db.numbers_in(:settled)
+  prove every number: Int { answered.has(number) == owed.answered(db).has(number) }
+  prove answered.strictly_sorted((a, b) => a < b)
+  proof same_members_sorted(answered, owed.answered(db), (a, b) => a < b)
+  answered.sorted_by(number => access.question(db, viewer, number).closes_at)
 }
 
 pub fn in_season(db: State, viewer: Viewer, season: Int?) -> List<Settlement> {
-  numbers(db, viewer)
-    .filter(number => seasons.includes(db, season, access.question(db, viewer, number)))
-    .filter_map(number => of(db, viewer, number))
+  claim if succeeds {
+    every it in result { it.ledger.sum(entry => entry.points) == 0 }
+  }
+
+  claim if succeeds {
+    every part: Part {
+      every id: Text {
+        points_in(result, part, id) == owed.in_season(db, season, part, id)
+      }
+    }
+  }
+
+  answered = numbers(db, viewer)
+  var settled = List<Settlement>()
+  for done, number in answered {
+    invariant every part: Part {
+      every id: Text {
+        points_in(settled, part, id)
+          == answered[..done].sum(it => owed.toward(db, it, season, part, id))
+      }
+    }
+
+    if not seasons.includes(db, season, access.question(db, viewer, number)) { continue }
+    if of(db, viewer, number) is some(found) { settled.push(found) }
+  }
+
+  settled
+}
+
+pub spec fn points_in(settled: [Settlement], part: Part, id: Str) -> Int {
+  settled.sum(it => tally.points_of(it.ledger, part, id))
 }

@@ -11,6 +11,8 @@ pub fn records(entries: [Entry], part: Part) -> Map<Text, Record> {
     (result.get(id)?.points else 0) == points_of(entries, part, id)
   }
 
+  claim every entry in entries { entry.part != part or result.has(entry.player) }
+
   var found = Map<Text, Record>()
   for entry in entries {
     if entry.part != part { continue }
@@ -26,6 +28,25 @@ pub fn records(entries: [Entry], part: Part) -> Map<Text, Record> {
 
 pub spec fn points_of(entries: [Entry], part: Part, id: Str) -> Int {
   entries.sum(entry => if entry.part == part and entry.player == id { entry.points } else { 0 })
+}
+
+// Adding up each player's points counts every entry once.
+pub proof fn everyones_points(entries: [Entry], ids: [Text]) {
+  require ids.all_distinct(id => id), every entry in entries { ids.has(entry.player) }
+  claim ids.sum(id => points_of(entries, :setting, id) + points_of(entries, :choosing, id))
+    == entries.sum(entry => entry.points)
+
+  sum_by_rows_or_columns(
+    ids,
+    entries,
+    (id, entry) => share(entry, id),
+    id => points_of(entries, :setting, id) + points_of(entries, :choosing, id),
+    entry => entry.points,
+  )
+}
+
+spec fn share(entry: Entry, id: Str) -> Int {
+  if entry.player == id { entry.points } else { 0 }
 }
 
 // Players who are level share a rank, and the next rank is skipped, as in 1, 1, 3.
