@@ -11,6 +11,10 @@ import ./turns
 // can't skip the check, or ask as someone else.
 pub check Viewer { pub readonly id: Text, pub readonly is_quizmaster: Bool }
 
+pub spec fn may_look(db: State, user: User) -> Bool {
+  user.role >= Role.quizmaster.rank() or db.seats.has(user.id)
+}
+
 pub fn viewer(db: State, user: User) -> Viewer {
   claim succeeds == (user.role >= Role.quizmaster.rank() or db.seats.has(user.id))
   claim if succeeds { result.id == user.id }
@@ -62,17 +66,19 @@ pub fn side(db: State, viewer: Viewer, number: Int, chooser: Str) -> Side? {
     db.choices.get((number, chooser))?.owner == viewer.id
   }
 
-  // What's shown is the side that was chosen. Its owner always sees it, and after the close so does
-  // everyone.
-  claim if result is not none { result == saved_side(db, number, chooser) }
-  claim if db.questions.row(number) is some(question)
-      and (question.stage is not :open or db.choices.row((number, chooser))?.owner == viewer.id) {
-    result == saved_side(db, number, chooser)
-  }
+  claim result == visible_side(db, viewer.id, number, chooser)
 
   stored = try db.choices.get((number, chooser))
   is_hidden = (try db.questions.get(number)).stage is :open
   stored.read(private_rows.read_as(if is_hidden { viewer.id } else { stored.owner }))
+}
+
+// What's shown is the side that was chosen. Its owner always sees it, and after the close so does
+// everyone.
+pub spec fn visible_side(db: State, viewer: Str, number: Int, chooser: Str) -> Side? {
+  has_closed_by_now = (try db.questions.row(number)).stage is not :open
+  is_own = db.choices.row((number, chooser))?.owner == viewer
+  if has_closed_by_now or is_own { saved_side(db, number, chooser) } else { none }
 }
 
 // The side that's saved, whoever may see it. Only claims can call this.
@@ -114,6 +120,10 @@ pub fn move_refusal(
   }
 }
 
+pub fn moves(db: State, viewer: Viewer, number: Int, question: Question) -> List<Move> {
+  Move.all.filter(it => move_refusal(db, viewer, number, question, it) is none)
+}
+
 fn turn_refusal(db: State, viewer: Viewer, number: Int) -> Str? {
   if turns.next_setter(db) != viewer.id { return "It isn't your turn to set the line." }
   if turns.next_question(db) != number { return "An earlier question needs its line first." }
@@ -151,6 +161,10 @@ pub fn ruling_refusal(
   }
 
   phase_refusal(ruling, question.phase())
+}
+
+pub fn rulings(db: State, viewer: Viewer, number: Int, question: Question) -> List<Ruling> {
+  Ruling.all.filter(it => ruling_refusal(db, viewer, number, question, it) is none)
 }
 
 // The first row that matches wins.

@@ -33,9 +33,12 @@ pub spec fn on_question(db: State, number: Int, part: Part, id: Str) -> Int {
 }
 
 // A question counts toward the season that it was posted in, and no season means the current one.
+pub spec fn is_in(db: State, number: Int, season: Int?) -> Bool {
+  season == all_time or db.questions.row(number)?.season == (season else db.season)
+}
+
 pub spec fn toward(db: State, number: Int, season: Int?, part: Part, id: Str) -> Int {
-  is_counted = season == all_time or db.questions.row(number)?.season == (season else db.season)
-  if is_counted { on_question(db, number, part, id) } else { 0 }
+  if is_in(db, number, season) { on_question(db, number, part, id) } else { 0 }
 }
 
 pub spec fn in_season(db: State, season: Int?, part: Part, id: Str) -> Int {

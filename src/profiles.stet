@@ -17,6 +17,7 @@ pub data Rival { player: Player, points: Int }
 pub data Profile { standing: Standing, plays: List<Play>, rivals: List<Rival> }
 
 export query of_player(user: User, db: State, id: Text, season: Int?) -> Profile {
+  claim succeeds == (access.may_look(db, user) and db.seats.has(id))
   claim if succeeds {
     result.standing.player.id == id and standings.has_what_is_owed(result.standing, db, season)
   }
@@ -27,12 +28,19 @@ export query of_player(user: User, db: State, id: Text, season: Int?) -> Profile
   everyone = standings.standings_after(db, settled, including: [id])
   Profile {
     standing: everyone.first_where(it => it.player.id == id) else panic("they were included"),
-    plays: settled.reversed().filter_map(question => play_in(db, viewer, question, id)),
+    plays: plays_in(db, viewer, settled, id),
     rivals: rivals_of(db, settled, id),
   }
 }
 
-fn play_in(db: State, viewer: Viewer, settled: Settlement, id: Str) -> Play? {
+pub fn plays_in(db: State, viewer: Viewer, settled: [Settlement], id: Str) -> List<Play> {
+  settled
+    .map(question => play_in(db, viewer, question, id))
+    .filter_map(play => copy play)
+    .reversed()
+}
+
+pub fn play_in(db: State, viewer: Viewer, settled: Settlement, id: Str) -> Play? {
   entry = try settled.entry_of(id)
   Play {
     number: settled.number,
@@ -45,7 +53,7 @@ fn play_in(db: State, viewer: Viewer, settled: Settlement, id: Str) -> Play? {
 }
 
 // Points only ever pass between a setter and a chooser.
-fn rivals_of(db: State, settled: [Settlement], id: Str) -> List<Rival> {
+pub fn rivals_of(db: State, settled: [Settlement], id: Str) -> List<Rival> {
   var taken = Map<Text, Int>()
   for question in settled {
     setter = question.line.setter

@@ -27,6 +27,7 @@ pub data ShownQuestion {
 }
 
 export query in_play(user: User, db: State) -> List<ShownQuestion> {
+  claim succeeds == access.may_look(db, user)
   claim if succeeds {
     every shown in result { shows_what_is_owed(shown, db) }
   }
@@ -40,6 +41,7 @@ const latest_count = 2
 
 // The settled questions that closed most recently.
 export query latest(user: User, db: State) -> List<ShownQuestion> {
+  claim succeeds == access.may_look(db, user)
   claim if succeeds {
     every shown in result { shows_what_is_owed(shown, db) }
   }
@@ -55,7 +57,8 @@ export query one(user: User, db: State, number: Int) -> ShownQuestion {
   show(db, access.viewer(db, user), number)
 }
 
-fn show(db: State, viewer: Viewer, number: Int) -> ShownQuestion {
+pub fn show(db: State, viewer: Viewer, number: Int) -> ShownQuestion {
+  claim succeeds == (db.questions.row(number) is not none)
   claim if succeeds { result.number == number and shows_what_is_owed(result, db) }
 
   question = access.question(db, viewer, number)
@@ -72,14 +75,12 @@ fn show(db: State, viewer: Viewer, number: Int) -> ShownQuestion {
     answer: question.answer(),
     setter_points: settled?.setter_points(),
     why_called_off: if question.stage is :called_off(reason) { reason } else { none },
-    my_moves: Move.all.filter(it => access.move_refusal(db, viewer, number, question, it) is none),
-    my_rulings: Ruling.all.filter(
-      it => access.ruling_refusal(db, viewer, number, question, it) is none
-    ),
+    my_moves: access.moves(db, viewer, number, question),
+    my_rulings: access.rulings(db, viewer, number, question),
   }
 }
 
-fn choosers(db: State, viewer: Viewer, number: Int, settled: Settlement?) -> List<Chooser> {
+pub fn choosers(db: State, viewer: Viewer, number: Int, settled: Settlement?) -> List<Chooser> {
   proved require (settled is not none) == owed.is_settled(db, number)
   proved require if settled is some(it) { it.number == number and settlement.follows_rows(it, db) }
   claim are_the_choosers(result, db, number)

@@ -4,8 +4,9 @@ import time
 import server/backend { User }
 import ./access { Viewer }
 import ./account
+import ./owed
 import ./seasons
-import ./settlement
+import ./settlement { Settlement }
 import ./state { Figure, Phase, State }
 
 pub data PastQuestion {
@@ -21,16 +22,33 @@ pub data PastQuestion {
 
 // The newest comes first.
 export query list(user: User, db: State, season: Int?) -> List<PastQuestion> {
+  claim succeeds == access.may_look(db, user)
+
   viewer = access.viewer(db, user)
+  past_numbers(db, viewer, season).map(number => describe(db, viewer, number))
+}
+
+pub fn past_numbers(db: State, viewer: Viewer, season: Int?) -> List<Int> {
+  claim succeeds and every number in result { db.questions.row(number) is not none }
+
   numbers = db.numbers_in(:settled) + db.numbers_in(:called_off) + db.numbers_in(:lapsed)
   numbers
     .filter(number => seasons.includes(db, season, access.question(db, viewer, number)))
     .sorted()
     .reversed()
-    .map(number => describe(db, viewer, number))
 }
 
-fn describe(db: State, viewer: Viewer, number: Int) -> PastQuestion {
+pub fn describe(db: State, viewer: Viewer, number: Int) -> PastQuestion {
+  claim succeeds == (db.questions.row(number) is not none)
+  claim if succeeds {
+    result.number == number and (result.setter_points is not none) == owed.is_settled(db, number)
+  }
+
+  claim if succeeds and result.setter_points is some(points) {
+    db.questions.row(number)?.line is some(line)
+      and points == owed.for_setting(db, number, line.setter)
+  }
+
   question = access.question(db, viewer, number)
   PastQuestion {
     number,
@@ -51,25 +69,32 @@ const headings: List<Text> = [
 // A CSV file with a row for each player on each settled question, for anyone who wants to check the
 // standings or go further.
 export query spreadsheet(user: User, db: State, season: Int?) -> Text {
+  claim succeeds == access.may_look(db, user)
+
   viewer = access.viewer(db, user)
+  as_csv(settlement.in_season(db, viewer, season).map(settled => rows_of(db, viewer, settled)))
+}
+
+pub fn rows_of(db: State, viewer: Viewer, settled: Settlement) -> List<List<Text>> {
+  question = access.question(db, viewer, settled.number)
+  settled.ledger.map(entry => [
+    "{question.season}",
+    "{settled.number}",
+    "{time.date(question.closes_at)}",
+    question.wording.title,
+    "{settled.line.value}",
+    "{settled.answer}",
+    account.name_of(db, entry.player),
+    access.side(db, viewer, settled.number, entry.player)?.name else "set",
+    "{entry.points}",
+  ])
+}
+
+fn as_csv(questions: List<List<List<Text>>>) -> Text {
   var sheet = csv.Writer.for_people(',')
   sheet.write_row(headings)
-  for settled in settlement.in_season(db, viewer, season) {
-    question = access.question(db, viewer, settled.number)
-    for entry in settled.ledger {
-      row: List<Text> = [
-        "{question.season}",
-        "{settled.number}",
-        "{time.date(question.closes_at)}",
-        question.wording.title,
-        "{settled.line.value}",
-        "{settled.answer}",
-        account.name_of(db, entry.player),
-        access.side(db, viewer, settled.number, entry.player)?.name else "set",
-        "{entry.points}",
-      ]
-      sheet.write_row(row)
-    }
+  for rows in questions {
+    for row in rows { sheet.write_row(row) }
   }
 
   // Without the byte-order mark, Excel garbles accented names.

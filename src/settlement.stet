@@ -34,7 +34,12 @@ pub fn of(db: State, viewer: Viewer, number: Int) -> Settlement? {
     side: access.side(db, viewer, number, player) else panic("a closed question hides no side"),
   })
 
-  Settlement { number, line, answer, ledger: scoring.ledger(line, answer, choices) }
+  ledger = scoring.ledger(line, answer, choices)
+  prove every i, id in access.saved_choosers(db, number) {
+    ledger[i].points == owed.for_choosing(db, number, id)
+  }
+
+  Settlement { number, line, answer, ledger }
 }
 
 // It has the saved line and answer, an entry for each saved choice, and then one for the setter.
@@ -55,7 +60,7 @@ pub spec fn follows_rows(it: Settlement, db: State) -> Bool {
 
 // The numbers of the settled questions, in the order that they closed.
 pub fn numbers(db: State, viewer: Viewer) -> List<Int> {
-  claim if succeeds { is_permutation(result, owed.answered(db)) }
+  claim succeeds and is_permutation(result, owed.answered(db))
 
   answered = db.numbers_in(:settled)
   prove every number: Int { answered.has(number) == owed.answered(db).has(number) }
@@ -65,6 +70,10 @@ pub fn numbers(db: State, viewer: Viewer) -> List<Int> {
 }
 
 pub fn in_season(db: State, viewer: Viewer, season: Int?) -> List<Settlement> {
+  claim succeeds
+    and result.map(it => it.number) == numbers(db, viewer)
+      .filter(number => owed.is_settled(db, number) and owed.is_in(db, number, season))
+  claim succeeds and every it in result { follows_rows(it, db) }
   claim if succeeds {
     every it in result { it.ledger.sum(entry => entry.points) == 0 }
   }
@@ -80,6 +89,8 @@ pub fn in_season(db: State, viewer: Viewer, season: Int?) -> List<Settlement> {
   answered = numbers(db, viewer)
   var settled = List<Settlement>()
   for done, number in answered {
+    invariant settled.map(it => it.number)
+      == answered[..done].filter(it => owed.is_settled(db, it) and owed.is_in(db, it, season))
     invariant every part: Part {
       every id: Text {
         points_in(settled, part, id)

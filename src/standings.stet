@@ -16,6 +16,7 @@ pub data Standing { player: Player, setting: Placing, choosing: Placing, combine
 
 // The leader comes first.
 export query list(user: User, db: State, season: Int?) -> List<Standing> {
+  claim succeeds == access.may_look(db, user)
   claim if succeeds {
     every row in result { has_what_is_owed(row, db, season) }
   }

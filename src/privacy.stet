@@ -1,0 +1,262 @@
+// Proves that no query's reply, or refusal, depends on a side that's hidden from whoever asks. Each
+// function runs one query before and after that side is changed. Nothing calls this code.
+//
+// Add a function for each new query that takes the State.
+import server/backend { User }
+import server/private_rows { Private }
+import ./access
+import ./account
+import ./history
+import ./privacy_lemmas as lemmas
+import ./profiles
+import ./questions
+import ./results
+import ./roster
+import ./seasons
+import ./settlement { Settlement }
+import ./standings
+import ./state { Side, State }
+import ./turns
+
+pub data Secret { number: Int, chooser: Text, other_side: Side }
+
+// Changes the side of a saved choice, if it's someone else's and its question is open. Returns the
+// data as it was.
+fn swap_side(edit db: State, viewer: Str, secret: Secret) -> State {
+  claim identical(result, old db) and lemmas.look_alike(result, db, viewer)
+
+  was = copy db
+  key = (secret.number, copy secret.chooser)
+  stored = db.choices.get(key) else return was
+  if stored.owner == viewer or db.questions.get(secret.number)?.stage != :open { return was }
+  db.choices.put(key, Private(stored.owner, secret.other_side))
+  prove every number: Int {
+    access.saved_choosers(was, number) == access.saved_choosers(db, number)
+  } by {
+    same_members_sorted(
+      access.saved_choosers(was, number),
+      access.saved_choosers(db, number),
+      (a, b) => a < b,
+    )
+  }
+
+  was
+}
+
+type Outcome<T, E> = replied(T) | refused(E)
+
+fn outcome<T, E>(call: fn() -> T fails E) -> Outcome<T, E> {
+  :replied(call() catch failure { return :refused(failure) })
+}
+
+pub fn hidden_from_account(edit db: State, user: User, secret: Secret) -> ProofOnly<Bool>
+    fails nothing {
+  claim result
+
+  was = swap_side(edit db, user.id, secret)
+  before = outcome(() => account.me(user, was))
+  after = outcome(() => account.me(user, db))
+  proof_only(identical(before, after))
+}
+
+pub fn hidden_from_seasons(edit db: State, user: User, secret: Secret) -> ProofOnly<Bool>
+    fails nothing {
+  claim result
+
+  was = swap_side(edit db, user.id, secret)
+  before = outcome(() => seasons.current(user, was))
+  after = outcome(() => seasons.current(user, db))
+  proof_only(identical(before, after))
+}
+
+pub fn hidden_from_history(
+  edit db: State,
+  user: User,
+  secret: Secret,
+  number: Int,
+) -> ProofOnly<Bool> fails nothing {
+  claim result
+
+  was = swap_side(edit db, user.id, secret)
+  before = outcome(() => history.of_question(user, was, number))
+  after = outcome(() => history.of_question(user, db, number))
+  proof_only(identical(before, after))
+}
+
+pub fn hidden_from_roster(edit db: State, user: User, secret: Secret) -> ProofOnly<Bool>
+    fails nothing {
+  claim result
+
+  was = swap_side(edit db, user.id, secret)
+  before = outcome(() => roster.list(user, was))
+  after = outcome(() => roster.list(user, db))
+  proof_only(identical(before, after))
+}
+
+pub fn hidden_from_question(
+  edit db: State,
+  user: User,
+  secret: Secret,
+  number: Int,
+) -> ProofOnly<Bool> fails nothing {
+  claim result
+
+  was = swap_side(edit db, user.id, secret)
+  before = outcome(() => questions.one(user, was, number))
+  after = outcome(() => questions.one(user, db, number))
+  if outcome(() => access.viewer(was, user)) is :replied(viewer) {
+    proof lemmas.cards_agree(was, db, viewer, number)
+  }
+
+  proof_only(identical(before, after))
+}
+
+pub fn hidden_from_questions_in_play(edit db: State, user: User, secret: Secret) -> ProofOnly<Bool>
+    fails nothing {
+  claim result
+
+  was = swap_side(edit db, user.id, secret)
+  before = outcome(() => questions.in_play(user, was))
+  after = outcome(() => questions.in_play(user, db))
+  if outcome(() => access.viewer(was, user)) is :replied(viewer) {
+    prove every n: Int {
+      if questions.show(was, viewer, n) returns x and questions.show(db, viewer, n) returns y {
+        identical(x, y)
+      }
+    } by {
+      lemmas.cards_agree(was, db, viewer, n)
+    }
+  }
+
+  proof_only(identical(before, after))
+}
+
+pub fn hidden_from_latest_questions(edit db: State, user: User, secret: Secret) -> ProofOnly<Bool>
+    fails nothing {
+  claim result
+
+  was = swap_side(edit db, user.id, secret)
+  before = outcome(() => questions.latest(user, was))
+  after = outcome(() => questions.latest(user, db))
+  if outcome(() => access.viewer(was, user)) is :replied(viewer) {
+    proof lemmas.numbers_agree(was, db, viewer)
+    prove every n: Int {
+      if questions.show(was, viewer, n) returns x and questions.show(db, viewer, n) returns y {
+        identical(x, y)
+      }
+    } by {
+      lemmas.cards_agree(was, db, viewer, n)
+    }
+  }
+
+  proof_only(identical(before, after))
+}
+
+pub fn hidden_from_results(
+  edit db: State,
+  user: User,
+  secret: Secret,
+  season: Int?,
+) -> ProofOnly<Bool> fails nothing {
+  claim result
+
+  was = swap_side(edit db, user.id, secret)
+  before = outcome(() => results.list(user, was, season))
+  after = outcome(() => results.list(user, db, season))
+  if outcome(() => access.viewer(was, user)) is :replied(viewer) {
+    proof lemmas.past_numbers_agree(was, db, viewer, season)
+    prove every n: Int {
+      if results.describe(was, viewer, n) returns x and results.describe(db, viewer, n) returns y {
+        identical(x, y)
+      }
+    } by {
+      lemmas.results_agree(was, db, viewer, n)
+    }
+  }
+
+  proof_only(identical(before, after))
+}
+
+pub fn hidden_from_spreadsheet(
+  edit db: State,
+  user: User,
+  secret: Secret,
+  season: Int?,
+) -> ProofOnly<Bool> fails nothing {
+  claim result
+
+  was = swap_side(edit db, user.id, secret)
+  before = outcome(() => results.spreadsheet(user, was, season))
+  after = outcome(() => results.spreadsheet(user, db, season))
+  if outcome(() => access.viewer(was, user)) is :replied(viewer) {
+    proof lemmas.seasons_agree(was, db, viewer, season)
+    prove every it: Settlement {
+      if results.rows_of(was, viewer, it) returns x and results.rows_of(db, viewer, it) returns y {
+        identical(x, y)
+      }
+    } by {
+      lemmas.sheet_rows_agree(was, db, viewer, it)
+    }
+  }
+
+  proof_only(identical(before, after))
+}
+
+pub fn hidden_from_standings(
+  edit db: State,
+  user: User,
+  secret: Secret,
+  season: Int?,
+) -> ProofOnly<Bool> fails nothing {
+  claim result
+
+  was = swap_side(edit db, user.id, secret)
+  before = outcome(() => standings.list(user, was, season))
+  after = outcome(() => standings.list(user, db, season))
+  if outcome(() => access.viewer(was, user)) is :replied(viewer) {
+    proof lemmas.seasons_agree(was, db, viewer, season)
+    spec settled = settlement.in_season(was, viewer, season)
+    proof lemmas.standings_agree(was, db, viewer, settled, turns.order(was))
+  }
+
+  proof_only(identical(before, after))
+}
+
+pub fn hidden_from_race(edit db: State, user: User, secret: Secret, season: Int?) -> ProofOnly<Bool>
+    fails nothing {
+  claim result
+
+  was = swap_side(edit db, user.id, secret)
+  before = outcome(() => standings.race(user, was, season))
+  after = outcome(() => standings.race(user, db, season))
+  if outcome(() => access.viewer(was, user)) is :replied(viewer) {
+    proof lemmas.seasons_agree(was, db, viewer, season)
+    spec settled = settlement.in_season(was, viewer, season)
+    proof lemmas.standings_agree(was, db, viewer, settled, [])
+  }
+
+  proof_only(identical(before, after))
+}
+
+pub fn hidden_from_profile(
+  edit db: State,
+  user: User,
+  secret: Secret,
+  id: Text,
+  season: Int?,
+) -> ProofOnly<Bool> fails nothing {
+  claim result
+
+  was = swap_side(edit db, user.id, secret)
+  before = outcome(() => profiles.of_player(user, was, id, season))
+  after = outcome(() => profiles.of_player(user, db, id, season))
+  if outcome(() => access.viewer(was, user)) is :replied(viewer) {
+    proof lemmas.seasons_agree(was, db, viewer, season)
+    spec settled = settlement.in_season(was, viewer, season)
+    proof lemmas.standings_agree(was, db, viewer, settled, [id])
+    proof lemmas.plays_agree(was, db, viewer, settled, id)
+    proof lemmas.rivals_agree(was, db, viewer, settled, id)
+  }
+
+  proof_only(identical(before, after))
+}

@@ -1,0 +1,190 @@
+// The lemmas behind privacy.stet. Each says that one helper of the queries gives the same answer on
+// two states that differ only in sides that the viewer may not see.
+import ./access { Move, Viewer }
+import ./owed
+import ./profiles
+import ./questions
+import ./results
+import ./settlement { Settlement }
+import ./standings
+import ./state { Question, State }
+
+pub spec fn look_alike(a: State, b: State, viewer: Str) -> Bool {
+  identical(a.names, b.names)
+    and identical(a.seats, b.seats)
+    and identical(a.questions, b.questions)
+    and identical(a.history, b.history)
+    and a.season == b.season
+    and (every number: Int {
+      access.saved_choosers(a, number) == access.saved_choosers(b, number)
+    })
+    and (every number: Int {
+      a.choices.count_in(:under(number)) == b.choices.count_in(:under(number))
+    })
+    and (every number: Int {
+      every id: Text {
+        a.choices.row((number, id))?.owner == b.choices.row((number, id))?.owner
+      }
+    })
+    and (every number: Int {
+      every id: Text {
+        access.visible_side(a, viewer, number, id) == access.visible_side(b, viewer, number, id)
+      }
+    })
+}
+
+proof fn settlements_agree(a: State, b: State, viewer: Viewer, number: Int) {
+  require look_alike(a, b, viewer.id)
+  claim identical(settlement.of(a, viewer, number), settlement.of(b, viewer, number))
+}
+
+pub proof fn seasons_agree(a: State, b: State, viewer: Viewer, season: Int?) {
+  require look_alike(a, b, viewer.id)
+  claim identical(settlement.in_season(a, viewer, season), settlement.in_season(b, viewer, season))
+
+  (x, y) = (settlement.in_season(a, viewer, season), settlement.in_season(b, viewer, season))
+  numbers_agree(a, b, viewer)
+  prove x.map(it => it.number) == y.map(it => it.number)
+  prove x.size == y.size
+  prove every i in 0..x.size { identical(x[i], y[i]) } by {
+    ledgers_agree(a, b, viewer, x[i], y[i])
+  }
+}
+
+proof fn ledgers_agree(a: State, b: State, viewer: Viewer, x: Settlement, y: Settlement) {
+  require look_alike(a, b, viewer.id), x.number == y.number
+  require settlement.follows_rows(x, a), settlement.follows_rows(y, b)
+  claim identical(x, y)
+
+  prove every id: Text {
+    owed.for_choosing(a, x.number, id) == owed.for_choosing(b, x.number, id)
+  }
+}
+
+pub proof fn numbers_agree(a: State, b: State, viewer: Viewer) {
+  require look_alike(a, b, viewer.id)
+  claim identical(settlement.numbers(a, viewer), settlement.numbers(b, viewer))
+}
+
+pub proof fn standings_agree(
+  a: State,
+  b: State,
+  viewer: Viewer,
+  settled: [Settlement],
+  including: [Text],
+) {
+  require look_alike(a, b, viewer.id)
+  claim identical(
+    standings.standings_after(a, settled, including),
+    standings.standings_after(b, settled, including),
+  )
+}
+
+proof fn refusals_agree(
+  a: State,
+  b: State,
+  viewer: Viewer,
+  number: Int,
+  question: Question,
+  move: Move,
+) {
+  require look_alike(a, b, viewer.id)
+  claim identical(
+    access.move_refusal(a, viewer, number, question, move),
+    access.move_refusal(b, viewer, number, question, move),
+  )
+}
+
+proof fn moves_agree(a: State, b: State, viewer: Viewer, number: Int, question: Question) {
+  require look_alike(a, b, viewer.id)
+  claim identical(
+    access.moves(a, viewer, number, question),
+    access.moves(b, viewer, number, question),
+  )
+  claim identical(
+    access.rulings(a, viewer, number, question),
+    access.rulings(b, viewer, number, question),
+  )
+
+  refusals_agree(a, b, viewer, number, question, :set_line)
+  refusals_agree(a, b, viewer, number, question, :move_line)
+  refusals_agree(a, b, viewer, number, question, :choose)
+}
+
+proof fn choosers_agree(a: State, b: State, viewer: Viewer, number: Int) {
+  require look_alike(a, b, viewer.id)
+  claim identical(
+    questions.choosers(a, viewer, number, settlement.of(a, viewer, number)),
+    questions.choosers(b, viewer, number, settlement.of(b, viewer, number)),
+  )
+
+  settlements_agree(a, b, viewer, number)
+  unfold questions.choosers
+}
+
+pub proof fn cards_agree(a: State, b: State, viewer: Viewer, number: Int) {
+  require look_alike(a, b, viewer.id)
+  claim if questions.show(a, viewer, number) returns x
+      and questions.show(b, viewer, number) returns y {
+    identical(x, y)
+  }
+
+  settlements_agree(a, b, viewer, number)
+  choosers_agree(a, b, viewer, number)
+  if a.questions.row(number) is some(question) { moves_agree(a, b, viewer, number, question) }
+}
+
+pub proof fn results_agree(a: State, b: State, viewer: Viewer, number: Int) {
+  require look_alike(a, b, viewer.id)
+  claim if results.describe(a, viewer, number) returns x
+      and results.describe(b, viewer, number) returns y {
+    identical(x, y)
+  }
+
+  settlements_agree(a, b, viewer, number)
+}
+
+pub proof fn rivals_agree(a: State, b: State, viewer: Viewer, settled: [Settlement], id: Str) {
+  require look_alike(a, b, viewer.id)
+  claim identical(profiles.rivals_of(a, settled, id), profiles.rivals_of(b, settled, id))
+}
+
+pub proof fn past_numbers_agree(a: State, b: State, viewer: Viewer, season: Int?) {
+  require look_alike(a, b, viewer.id)
+  claim identical(results.past_numbers(a, viewer, season), results.past_numbers(b, viewer, season))
+
+  unfold results.past_numbers
+}
+
+pub proof fn sheet_rows_agree(a: State, b: State, viewer: Viewer, settled: Settlement) {
+  require look_alike(a, b, viewer.id)
+  claim if results.rows_of(a, viewer, settled) returns x
+      and results.rows_of(b, viewer, settled) returns y {
+    identical(x, y)
+  }
+}
+
+proof fn play_agrees(a: State, b: State, viewer: Viewer, settled: Settlement, id: Str) {
+  require look_alike(a, b, viewer.id)
+  claim if profiles.play_in(a, viewer, settled, id) returns x
+      and profiles.play_in(b, viewer, settled, id) returns y {
+    identical(x, y)
+  }
+}
+
+pub proof fn plays_agree(a: State, b: State, viewer: Viewer, settled: [Settlement], id: Str) {
+  require look_alike(a, b, viewer.id)
+  claim if profiles.plays_in(a, viewer, settled, id) returns x
+      and profiles.plays_in(b, viewer, settled, id) returns y {
+    identical(x, y)
+  }
+
+  prove every it in settled {
+    if profiles.play_in(a, viewer, it, id) returns x
+        and profiles.play_in(b, viewer, it, id) returns y {
+      identical(x, y)
+    }
+  } by {
+    play_agrees(a, b, viewer, it, id)
+  }
+}
