@@ -11,6 +11,10 @@ pub fn close_when_due() {
 }
 
 fn close(edit db: State, edit tx: Tx, number: Int) {
+  claim if (old db).questions.row(number) is some(due) and due.closes_at <= old tx.now {
+    db.questions.row(number)?.stage != :open
+  }
+
   var question = db.questions.get(number) else panic("a question that's due is there")
   if question.stage is not :open or tx.now < question.closes_at { return }
   question.stage = :closed

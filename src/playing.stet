@@ -4,7 +4,9 @@ import server/backend { Tx, User }
 import server/private_rows { Private }
 import ./access
 import ./history
+import ./roles { Role }
 import ./state { Figure, Line, Side, State, Wording }
+import ./turns
 
 // `seen` is the wording on the setter's screen, which a quizmaster may have edited since.
 export mutation set_line(
@@ -15,6 +17,14 @@ export mutation set_line(
   seen: Seen<Wording>,
   value: Figure,
 ) {
+  // A fair line is never refused.
+  claim if may_play(old db, user, number, old tx.now)
+      and turns.next_setter(old db) == user.id
+      and turns.next_question(old db) == number
+      and (old db).questions.row(number)?.wording == seen.value {
+    succeeds
+  }
+
   // What's saved is the line that was sent, on the wording that the setter saw.
   claim if succeeds {
     db.questions.row(number) is some(saved)
@@ -57,6 +67,13 @@ export mutation choose(
   seen: Seen<Figure>,
   side: Side,
 ) {
+  // A choice is accepted from any player but the setter, on the line as it stands.
+  claim succeeds
+    == (may_play(old db, user, number, old tx.now)
+      and (old db).questions.row(number)?.line is some(line)
+      and line.setter != user.id
+      and line.value == seen.value)
+
   // What's saved is the side that was sent, on the line that the chooser saw.
   claim if succeeds {
     access.saved_side(db, number, user.id) == side
@@ -67,4 +84,13 @@ export mutation choose(
   line = question.line else panic("a line that may be chosen on is there")
   seen.check_unchanged(line.value, message: "The line has moved. Look at it, and choose again.")
   db.choices.put((number, user.id), Private(user.id, side))
+}
+
+// They're playing, and the question is still running.
+spec fn may_play(db: State, user: User, number: Int, now: Moment) -> Bool {
+  user.role < Role.quizmaster.rank()
+    and turns.is_playing(db, user.id)
+    and db.questions.row(number) is some(question)
+    and question.stage is :open
+    and now < question.closes_at
 }

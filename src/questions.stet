@@ -52,6 +52,7 @@ export query latest(user: User, db: State) -> List<ShownQuestion> {
 }
 
 export query one(user: User, db: State, number: Int) -> ShownQuestion {
+  claim succeeds == (access.may_look(db, user) and db.questions.row(number) is not none)
   claim if succeeds { result.number == number and shows_what_is_owed(result, db) }
 
   show(db, access.viewer(db, user), number)

@@ -3,12 +3,15 @@ import calls { Edit, Seen }
 import server/backend { Staff, Tx }
 import ./access
 import ./history
+import ./roles { Role }
 import ./state { Event, Figure, Phase, Question, Reason, State, Wording }
 
 pub data Terms { wording: Wording, closes_at: Moment }
 
 // Returns the question's number.
 export mutation post(_: Staff, edit db: State, edit tx: Tx, terms: Terms) -> Int {
+  claim succeeds == (old tx.now < terms.closes_at)
+
   check_is_future(terms.closes_at, tx.now)
   number = db.questions.size() + 1
   Terms { wording, closes_at } = terms
@@ -48,6 +51,15 @@ export mutation revise(
 
 // Closes a question before its time, as when everyone has chosen.
 export mutation close(_: Staff, edit db: State, edit tx: Tx, number: Int) {
+  claim if may_rule(old db, old tx, number)
+      and (old db).questions.row(number) is some(question)
+      and question.line is not none
+      and question.stage is :open {
+    succeeds
+  }
+
+  claim if succeeds { db.questions.row(number)?.stage == :closed }
+
   question = access.question_to_run(db, tx, number, :close)
   closes_at = earlier(tx.now, question.closes_at)
   db.questions.put(number, Question { ..question, stage: :closed, closes_at })
@@ -64,6 +76,14 @@ export mutation answer(
   seen: Seen<Figure?>,
   value: Figure,
 ) {
+  claim if may_rule(old db, old tx, number)
+      and (old db).questions.row(number) is some(question)
+      and question.line is not none
+      and question.stage is :closed | :answered(_)
+      and question.answer() == seen.value {
+    succeeds
+  }
+
   claim if succeeds { db.questions.row(number)?.stage == :answered(value) }
 
   question = access.question_to_run(db, tx, number, :answer)
@@ -97,4 +117,11 @@ fn check_is_future(closes_at: Moment, now: Moment) {
   if closes_at <= now {
     fail calls.invalid("That time has already passed.", field: "closes_at")
   }
+}
+
+// They're a quizmaster, and didn't play that question.
+spec fn may_rule(db: State, tx: Tx, number: Int) -> Bool {
+  tx.role >= Role.quizmaster.rank()
+    and db.questions.row(number)?.line?.setter != tx.user_id
+    and db.choices.row((number, tx.user_id)) is none
 }
