@@ -1,21 +1,24 @@
-// Proves that no query's reply, or refusal, depends on a side that's hidden from whoever asks. Each
-// function runs one query before and after that side is changed. Nothing calls this code.
+// Proves that no reply or refusal depends on a side that's hidden from whoever asks. Each function
+// runs one export before and after that side is changed. Nothing calls this code.
 //
-// Add a function for each new query that takes the State.
-import server/backend { User }
+// Add a function for each new query that takes the State, and each mutation of a question.
+import calls { Edit, Seen }
+import server/backend { Staff, Tx, User }
 import server/private_rows { Private }
 import ./access
 import ./account
 import ./history
 import ./privacy_lemmas as lemmas
+import ./playing
 import ./profiles
 import ./questions
+import ./quizmaster { Terms }
 import ./results
 import ./roster
 import ./seasons
 import ./settlement { Settlement }
 import ./standings
-import ./state { Side, State }
+import ./state { Figure, Phase, Reason, Side, State, Wording }
 import ./turns
 
 pub data Secret { number: Int, chooser: Text, other_side: Side }
@@ -48,6 +51,8 @@ type Outcome<T, E> = replied(T) | refused(E)
 fn outcome<T, E>(call: fn() -> T fails E) -> Outcome<T, E> {
   :replied(call() catch failure { return :refused(failure) })
 }
+
+// ## Queries
 
 pub fn hidden_from_account(edit db: State, user: User, secret: Secret) -> ProofOnly<Bool>
     fails nothing {
@@ -259,4 +264,173 @@ pub fn hidden_from_profile(
   }
 
   proof_only(identical(before, after))
+}
+
+// ## Mutations
+
+// Runs a mutation with and without the changed side. It has to give the same reply or refusal, and
+// save the same in every table but the choices.
+fn ends_alike<T, E>(
+  db: State,
+  tx: Tx,
+  user: User,
+  secret: Secret,
+  mutate: fn(edit State, edit Tx) -> T fails E,
+) -> ProofOnly<Bool> {
+  var swapped = copy db
+  var was = swap_side(edit swapped, user.id, secret), first_tx = copy tx, second_tx = copy tx
+
+  // allow(lost-edit): Both runs are only there to be compared.
+  (before, after) = (
+    outcome(() => mutate(edit was, edit first_tx)),
+    outcome(() => mutate(edit swapped, edit second_tx)),
+  )
+  proof_only(identical(before, after) and lemmas.differ_only_in_choices(was, swapped))
+}
+
+pub fn hidden_from_set_line(
+  db: State,
+  tx: Tx,
+  user: User,
+  secret: Secret,
+  number: Int,
+  seen: Seen<Wording>,
+  value: Figure,
+) -> ProofOnly<Bool> fails nothing {
+  claim result
+
+  ends_alike(
+    db,
+    tx,
+    user,
+    secret,
+    (edit saved, edit run) => playing.set_line(user, edit saved, edit run, number, seen, value),
+  )
+}
+
+pub fn hidden_from_move_line(
+  db: State,
+  tx: Tx,
+  user: User,
+  secret: Secret,
+  number: Int,
+  change: Edit<Figure>,
+) -> ProofOnly<Bool> fails nothing {
+  claim result
+
+  ends_alike(
+    db,
+    tx,
+    user,
+    secret,
+    (edit saved, edit run) => playing.move_line(user, edit saved, edit run, number, change),
+  )
+}
+
+pub fn hidden_from_choose(
+  db: State,
+  tx: Tx,
+  user: User,
+  secret: Secret,
+  number: Int,
+  seen: Seen<Figure>,
+  side: Side,
+) -> ProofOnly<Bool> fails nothing {
+  claim result
+
+  ends_alike(
+    db,
+    tx,
+    user,
+    secret,
+    (edit saved, edit run) => playing.choose(user, edit saved, edit run, number, seen, side),
+  )
+}
+
+pub fn hidden_from_revise(
+  db: State,
+  tx: Tx,
+  user: User,
+  secret: Secret,
+  number: Int,
+  staff: Staff,
+  change: Edit<Terms>,
+) -> ProofOnly<Bool> fails nothing {
+  claim result
+
+  ends_alike(
+    db,
+    tx,
+    user,
+    secret,
+    (edit saved, edit run) => quizmaster.revise(staff, edit saved, edit run, number, change),
+  )
+}
+
+pub fn hidden_from_close(
+  db: State,
+  tx: Tx,
+  user: User,
+  secret: Secret,
+  number: Int,
+  staff: Staff,
+) -> ProofOnly<Bool> fails nothing {
+  claim result
+
+  ends_alike(
+    db,
+    tx,
+    user,
+    secret,
+    (edit saved, edit run) => quizmaster.close(staff, edit saved, edit run, number),
+  )
+}
+
+pub fn hidden_from_answer(
+  db: State,
+  tx: Tx,
+  user: User,
+  secret: Secret,
+  number: Int,
+  staff: Staff,
+  seen: Seen<Figure?>,
+  value: Figure,
+) -> ProofOnly<Bool> fails nothing {
+  claim result
+
+  ends_alike(
+    db,
+    tx,
+    user,
+    secret,
+    (edit saved, edit run) => quizmaster.answer(staff, edit saved, edit run, number, seen, value),
+  )
+}
+
+pub fn hidden_from_call_off(
+  db: State,
+  tx: Tx,
+  user: User,
+  secret: Secret,
+  number: Int,
+  staff: Staff,
+  seen: Seen<Phase>,
+  reason: Reason,
+) -> ProofOnly<Bool> fails nothing {
+  claim result
+
+  ends_alike(
+    db,
+    tx,
+    user,
+    secret,
+    (edit saved, edit run) => quizmaster.call_off(
+      staff,
+      edit saved,
+      edit run,
+      number,
+      seen,
+      reason,
+    ),
+  )
 }

@@ -9,12 +9,16 @@ import ./settlement { Settlement }
 import ./standings
 import ./state { Question, State }
 
-pub spec fn look_alike(a: State, b: State, viewer: Str) -> Bool {
+pub spec fn differ_only_in_choices(a: State, b: State) -> Bool {
   identical(a.names, b.names)
     and identical(a.seats, b.seats)
     and identical(a.questions, b.questions)
     and identical(a.history, b.history)
     and a.season == b.season
+}
+
+pub spec fn look_alike(a: State, b: State, viewer: Str) -> Bool {
+  differ_only_in_choices(a, b)
     and (every number: Int {
       access.saved_choosers(a, number) == access.saved_choosers(b, number)
     })
