@@ -1,27 +1,63 @@
-// Plays random leagues on the server and on a plain model of the brief. They have to accept the
-// same moves, and end with the same turn order and standings.
+// Plays random leagues on the server and on a plain model of the brief. After each step they have
+// to agree on whether it was allowed, on the turn order and on what a question shows. At the end,
+// they have to agree on each season's standings.
 import calls { Edit }
 import random
-import server/scenarios { TestClient }
+import server/scenarios { TestClient, kill, start, wait }
+import ../share/season_choice { all_time }
+import ./account { signed_in }
 import ./main { play }
 import ./office { answer, call_off, choose, close, look, post, set_line, turn_order }
 import ./people { invited }
 import ./playing
+import ./questions { ShownQuestion }
+import ./quizmaster { Terms }
 import ./roster
-import ./standings
-import ./state { Figure, Side }
+import ./seasons
+import ./standings { Placing }
+import ./state { Figure, Phase, Side }
 
-const names: List<Text> = ["ann", "bo", "cy", "di"]
+// The first four start the league, and the others join it later.
+const names: List<Text> = ["ann", "bo", "cy", "di", "ed", "flo"]
 
-type Step = post | set | move | choose(Side) | close | answer | call_off | toggle_playing
+type Step =
+  | post
+  | set
+  | move
+  | choose(Side)
+  | reschedule
+  | close
+  | answer
+  | call_off
+  | toggle_playing
+  | toggle_role
+  | toggle_disabled
+  | newcomer
+  | next_season
+  | tick
+  | outage
 
-// Some steps are listed twice, so that most questions get as far as an answer.
-const steps: List<Step> = [
-  :post, :set, :set, :set, :move, :choose(:over), :choose(:over), :choose(:under), :choose(:under),
-  :choose(:over), :choose(:under), :close, :answer, :answer, :call_off, :toggle_playing,
-]
+// Some steps are listed several times, so that many questions get as far as an answer.
+const steps: List<Step> = List.filled(6, Step.set)
+  + List.filled(6, Step.choose(:over))
+  + List.filled(6, Step.choose(:under))
+  + List.filled(5, Step.answer)
+  + [
+    :post, :post, :post, :move, :move, :move, :reschedule, :close, :close, :call_off,
+    :toggle_playing, :toggle_playing, :toggle_role, :toggle_disabled, :newcomer,
+    :next_season, :tick, :tick, :outage,
+  ]
+
+// One step, with all that was drawn for it. Players are their places in `names`, and `at` is a
+// place in `Model.games`. `value` is a line, an answer or a number of ticks. A ruling is tried by
+// `player` if `is_by_player`, and otherwise by Quinn, the quizmaster.
+data Action { step: Step, player: Int, at: Int, value: Int, is_by_player: Bool }
+
+// ## The model
 
 data Game {
+  season: Int = 1,
+  ticks_left: Int,
   setter: Int? = none,
   line: Int = 0,
   sides: Map<Int, Side> = Map(),
@@ -30,114 +66,268 @@ data Game {
   is_off: Bool = false,
 }
 
-// Players are their places in `names`. Whoever sets a line goes to the back of the queue.
-data Model {
-  queue: List<Int> = [0, 1, 2, 3],
-  away: Set<Int> = Set(),
-  games: List<Game> = [Game {}],
+fn Game.phase(self) -> Phase {
+  if @is_off { return :called_off }
+  if @setter is none {
+    return if @is_closed { :lapsed } else { :needs_line }
+  }
+
+  if @answer is not none { return :settled }
+  if @is_closed { :awaiting_answer } else { :choosing }
 }
 
-fn Model.order(self) -> List<Int> { @queue.filter(player => not @away.has(player)) }
+data Person { is_away: Bool = false, is_quizmaster: Bool = false, is_disabled: Bool = false }
 
-fn Model.allows(self, step: Step, player: Int, at: Int) -> Bool {
-  game = @games[at]
-  is_live = not game.is_closed and game.setter is not none
+// Those who have never set a line go first. Whoever sets one goes to the back of the queue.
+data Model {
+  people: List<Person> = List.filled(4, Person {}),
+  yet_to_set: List<Int> = [0, 1, 2, 3],
+  queue: List<Int> = [],
+  games: List<Game> = [Game { ticks_left: 2 }],
+  season: Int = 1,
+}
+
+fn Model.order(self) -> List<Int> {
+  (@yet_to_set + @queue).filter(player => not @people[player].is_away)
+}
+
+fn Model.allows(self, action: Action) -> Bool {
+  Action { step, player, at, value: _, is_by_player } = action
+  (game, person) = (@games[at], @people[player])
+  phase = game.phase()
+  may_play = phase is :choosing and not person.is_away
+  has_played = game.setter == player or game.sides.has(player)
+  may_rule =
+    not is_by_player or (person.is_quizmaster and not person.is_disabled and not has_played)
   match step {
-    :post | :toggle_playing => true
-    :set => @order().first() == player
-      and @games.find_where(it => it.setter is none and not it.is_closed) == at
-    :move => is_live and not @away.has(player) and game.setter == player and game.sides.size == 0
-    :choose(_) => is_live and not @away.has(player) and game.setter != player
-    :close => is_live
-    :answer => game.is_closed and not game.is_off
-    :call_off => not game.is_off
+    :post | :toggle_role | :toggle_disabled | :newcomer | :tick | :outage => true
+    :set => @order().first() == player and @games.find_where(it => it.phase() is :needs_line) == at
+    :move => may_play and game.setter == player and game.sides.size == 0
+    :choose(_) => may_play and game.setter != player
+    :reschedule => may_rule and not game.is_closed
+    :close => may_rule and phase is :choosing
+    :answer => may_rule and phase is :awaiting_answer | :settled
+    :call_off => may_rule and phase is not (:called_off | :lapsed)
+    :toggle_playing => not person.is_quizmaster and not person.is_disabled
+    :next_season => @games.any(it => it.season == @season)
   }
 }
 
-fn Model.apply(edit self, step: Step, player: Int, at: Int, value: Int) {
+fn Model.apply(edit self, action: Action) {
+  Action { step, player, at, value, is_by_player: _ } = action
   match step {
-    :post => @games.push(Game {})
+    :post => @games.push(Game { season: @season, ticks_left: value })
     :set => {
       (@games[at].setter, @games[at].line) = (some(player), value)
+      @yet_to_set.retain(other => other != player)
       @queue = @queue.filter(other => other != player) + [player]
     }
     :move => @games[at].line = value
     :choose(side) => @games[at].sides[player] = side
+    :reschedule => @games[at].ticks_left = value
     :close => @games[at].is_closed = true
     :answer => @games[at].answer = value
     :call_off => (@games[at].is_closed, @games[at].is_off) = (true, true)
-    :toggle_playing => if @away.has(player) {
-      _ = @away.swap_remove(player)
-    } else {
-      _ = @away.add(player)
+    :toggle_playing => @people[player].is_away = not @people[player].is_away
+    :toggle_role => {
+      @people[player].is_quizmaster = not @people[player].is_quizmaster
+      @people[player].is_away = true
+    }
+    :toggle_disabled => {
+      @people[player].is_disabled = not @people[player].is_disabled
+      @people[player].is_away = true
+    }
+    :newcomer => if @people.size < names.size {
+      @yet_to_set.push(@people.size)
+      @people.push(Person {})
+    }
+    :next_season => @season += 1
+    :tick | :outage => for edit game in @games {
+      if game.ticks_left == 0 { game.is_closed = true } else { game.ticks_left -= 1 }
     }
   }
 }
 
-// A player's points for setting and for choosing.
-fn Model.points(self, player: Int) -> (Int, Int) {
-  var setting = 0, choosing = 0
+// A player's points for setting and for choosing. Each is none if they have no result for it.
+fn Model.points(self, player: Int, season: Int) -> (Int?, Int?) {
+  var setting: Int? = none, choosing: Int? = none
   for game in @games {
     actual = game.answer else continue
-    if game.is_off or actual == game.line { continue }
+    if game.is_off or (season != all_time and game.season != season) { continue }
+    if game.setter == player { setting = setting else 0 }
     for chooser, side in game.sides {
-      taken = if (side is :over) == (actual > game.line) { 1 } else { -1 }
-      if chooser == player { choosing += taken }
-      if game.setter == player { setting -= taken }
+      is_right = (side is :over) == (actual > game.line)
+      taken = if actual == game.line { 0 } else if is_right { 1 } else { -1 }
+      if chooser == player { choosing = (choosing else 0) + taken }
+      if game.setter == player { setting = (setting else 0) - taken }
     }
   }
 
   (setting, choosing)
 }
 
-fn send(quinn: TestClient, player: (TestClient, Text), step: Step, number: Int, value: Figure) {
-  (client, id) = player
+// ## The server
+
+const tick = 10m
+
+// Questions close halfway through a tick, so the time that the calls take never decides anything.
+fn time_left(ticks: Int) -> Duration { tick * ticks + 5m }
+
+data League { admin: TestClient, quinn: TestClient, players: List<(TestClient, Text)> }
+
+// `model` is as it was before the action.
+fn League.send(edit self, action: Action, model: Model) {
+  Action { step, player, at, value, is_by_player } = action
+  (client, id) = copy @players[player]
+  ruler = if is_by_player { copy client } else { copy @quinn }
+  (number, figure, person) = (at + 1, Figure.units(value), model.people[player])
   match step {
-    :post => _ = post(quinn)
-    :set => set_line(client, number, value)
+    :post => _ = post(@quinn, closes_in: time_left(value))
+    :set => set_line(client, number, figure)
     :move => {
-      change = Edit.of(look(client, number).line else 0, value)
+      change = Edit.of(look(client, number).line else 0, figure)
       _ = client.send(Server.playing.move_line(number, change))
     }
     :choose(side) => choose(client, number, side)
-    :close => close(quinn, number)
-    :answer => answer(quinn, number, value)
-    :call_off => call_off(quinn, number)
-    :toggle_playing => {
-      is_away = quinn.send(Server.roster.list()).away.any(it => it.id == id)
-      quinn.send(Server.roster.set_playing(id, is_away))
+    :reschedule => {
+      shown = look(ruler, number)
+      seen = Terms { wording: shown.wording, closes_at: shown.closes_at }
+      change = Edit.of(seen, Terms { ..seen, closes_at: Clock.now() + time_left(value) })
+      _ = ruler.send(Server.quizmaster.revise(number, change))
+    }
+    :close => close(ruler, number)
+    :answer => answer(ruler, number, figure)
+    :call_off => call_off(ruler, number)
+    :toggle_playing => @quinn.send(Server.roster.set_playing(id, person.is_away))
+    :toggle_role => @admin.send(
+      Server.people.set_role(id, if person.is_quizmaster { :player } else { :quizmaster })
+    )
+    :toggle_disabled => {
+      @admin.send(Server.people.set_disabled(id, not person.is_disabled))
+      if person.is_disabled { @players[player].0 = signed_in(names[player]) }
+    }
+    :newcomer => if names.get(@players.size) is some(name) { @players.push(invited(name)) }
+    :next_season => @quinn.send(Server.seasons.start_next(model.season + 1))
+    :tick => wait(tick)
+    :outage => {
+      kill()
+      wait(tick)
+      start([])
+      wait(1s)
     }
   }
 }
 
+// ## Comparing them
+
+// `viewer` is none for Quinn.
+fn expect_shown(shown: ShownQuestion, game: Game, viewer: Int?) {
+  expect shown.phase == game.phase()
+  expect shown.line == game.setter.map(_ => Figure.units(game.line))
+  sides = game.sides.map(
+    (chooser, side) => (
+      names[chooser],
+      if game.is_closed or viewer == chooser { some(side) } else { none },
+    )
+  )
+  expect shown.choosers.map(it => (it.player.name, it.side)) == sides.sorted_by(it => it.0)
+}
+
+fn expect_standings(viewer: TestClient, model: Model, asked: Int?) {
+  table = viewer.send(Server.standings.list(asked))
+  race = viewer.send(Server.standings.race(asked))
+  expect table.sum(row => row.combined.record.points) == 0
+
+  everyones = List.filled_by(model.people.size, i => model.points(i, asked else model.season))
+  totals = everyones.map(((setting, choosing)) => if setting is none and choosing is none {
+    none
+  } else {
+    some((setting else 0) + (choosing else 0))
+  })
+
+  for i, person in model.people {
+    row = table.first_where(it => it.player.name == names[i])
+    expect (row is none) == (person.is_away and totals[i] is none)
+    expect_placing(row?.setting, everyones.map(it => it.0), i)
+    expect_placing(row?.choosing, everyones.map(it => it.1), i)
+    expect_placing(row?.combined, totals, i)
+    expect race.first_where(it => it.player.name == names[i])?.totals.last() == totals[i]
+  }
+}
+
+fn expect_placing(placing: Placing?, everyones: [Int?], player: Int) {
+  expect (placing?.record.points else 0) == (everyones[player] else 0)
+  best_first = everyones.filter_map(points => points).sorted().reversed()
+  expect placing?.rank
+    == everyones[player].map(points => 1 + (best_first.find(points) else panic("it's listed")))
+}
+
+// Most steps go to the oldest question that's unfinished, and most lines come from the right
+// player.
+fn draw(edit rng: random.Rng, model: Model) -> Action {
+  step = steps[rng.below(steps.size)]
+  unfinished =
+    model.games.find_where(it => it.phase() is :needs_line | :choosing | :awaiting_answer)
+  is_anywhere = step is :call_off or rng.below(5) == 0
+  at = if is_anywhere { rng.below(model.games.size) } else { unfinished else 0 }
+  likely = match step {
+    :set => model.order().first()
+    :move => model.games[at].setter
+    :toggle_playing =>
+      model.people.find_where(it => it.is_away and not it.is_quizmaster and not it.is_disabled)
+    :toggle_role => model.people.find_where(it => it.is_quizmaster)
+    :toggle_disabled => model.people.find_where(it => it.is_disabled)
+    :reschedule | :close | :answer | :call_off => model.people.find_where(it => it.is_quizmaster)
+    else => none
+  }
+
+  anyone = rng.below(model.people.size)
+  player = if rng.below(4) == 0 { anyone } else { likely else anyone }
+  Action { step, player, at, value: rng.below(4), is_by_player: rng.below(4) == 0 }
+}
+
 test "the server agrees with a plain model of the game" with scenarios {
-  set_time_limit(2m)
+  set_time_limit(4m)
   play(() => {
-    var rng = random.new(each(1..=6)), model = Model {}
-    (quinn, players) = (invited("quinn", :quizmaster).0, names.map(name => invited(name)))
-    _ = post(quinn)
-    for _ in 0..400 {
-      step = steps[rng.below(steps.size)]
-      (player, value) = (rng.below(names.size), rng.below(4))
-      unfinished = model.games.find_where(it => it.answer is none and not it.is_off)
-      is_anywhere = step is :call_off or rng.below(5) == 0
-      at = if is_anywhere { rng.below(model.games.size) } else { unfinished else 0 }
-
-      refused = send(quinn, players[player], step, at + 1, Figure.units(value)) fails _
-      expect refused != model.allows(step, player, at)
-      if not refused { model.apply(step, player, at, value) }
-      expect turn_order(quinn) == model.order().map(it => names[it])
+    var rng = random.new(each(1..=6)), model = Model {}, accepted = Set<Step>()
+    var league = League {
+      admin: signed_in("admin"),
+      quinn: invited("quinn", :quizmaster).0,
+      players: names[..4].map(name => invited(name)),
     }
 
-    table = quinn.send(Server.standings.list(none))
-    expect table.any(row => row.combined.record.entries > 0)
-    expect table.sum(row => row.combined.record.points) == 0
-    for i, name in names {
-      row = table.first_where(it => it.player.name == name)
-      (setting, choosing) = model.points(i)
-      expect (row?.setting.record.points else 0) == setting
-      expect (row?.choosing.record.points else 0) == choosing
-      expect (row?.combined.record.points else 0) == setting + choosing
+    _ = post(league.quinn, closes_in: time_left(2))
+    for _ in 0..500 {
+      action = draw(edit rng, model)
+      is_allowed = model.allows(action)
+      if is_allowed {
+        league.send(action, model)
+        model.apply(action)
+        accepted.add(action.step)
+      } else {
+        // A refusal that came from a broken rule or a panic would have another kind.
+        expect league.send(action, model) fails calls.CallError {
+          kind: :forbidden | :invalid | :signed_out,
+          ..,
+        }
+      }
+
+      expect turn_order(league.quinn) == model.order().map(it => names[it])
+      viewer = rng.below(model.people.size)
+      if model.people[viewer].is_disabled {
+        expect_shown(look(league.quinn, action.at + 1), model.games[action.at], none)
+      } else {
+        expect_shown(look(league.players[viewer].0, action.at + 1), model.games[action.at], viewer)
+      }
     }
+
+    for at, game in model.games { expect_shown(look(league.quinn, at + 1), game, none) }
+    expect_standings(league.quinn, model, none)
+    for season in all_time..=model.season { expect_standings(league.quinn, model, season) }
+
+    // The league got far enough for all of that to mean something.
+    expect steps.all(step => accepted.has(step))
+    expect model.games.any(it => it.phase() is :lapsed)
+    expect model.games.any(it => it.phase() is :settled and it.season > 1 and it.sides.size > 0)
   })
 }
