@@ -4,7 +4,7 @@ import server/scenarios { anonymous }
 import server/two_worlds
 import ./account { joined, signed_in }
 import ./main { play }
-import ./office { Office, choose, look, office, post, set_line, terms }
+import ./office { Office, answer, choose, close, look, office, post, set_line, terms }
 import ./people { id_of, invited }
 import ./quizmaster { Terms }
 import ./playing
@@ -45,11 +45,11 @@ test "only staff can tell what a member's email address is" with scenarios {
   })
 }
 
+// These two close the question, which is meant to show the choices.
+const closing: [Str] = ["POST /_calls/quizmaster/close", "POST /_calls/quizmaster/call_off"]
+
 test "nobody else can tell which side a player has chosen, not even an admin" with scenarios {
   set_time_limit(5m)
-
-  // These two close the question, which is meant to show the choices.
-  closing: [Str] = ["POST /_calls/quizmaster/close", "POST /_calls/quizmaster/call_off"]
   two_worlds.run(play, except: closing, worlds => {
     Office { quinn, ann, bo, cy } = office()
     set_line(ann, post(quinn), 100)
@@ -64,6 +64,35 @@ test "nobody else can tell which side a player has chosen, not even an admin" wi
     shown = look(quinn, 1)
     seen = Terms { wording: shown.wording, closes_at: shown.closes_at }
     _ = quinn.send(Server.quizmaster.revise(1, Edit.of(seen, terms("Lunches?", 48h))))
+  })
+}
+
+// Here the results, standings and profiles have something in them, and the secret is a change of
+// sides.
+test "a side stays hidden in a league that has results, seasons and other open questions"
+    with scenarios {
+  set_time_limit(5m)
+  two_worlds.run(play, except: closing, worlds => {
+    league = office()
+    Office { quinn, ann, bo, cy } = league
+    _ = league.play_question(ann, over: [bo], under: [cy])
+    set_line(bo, post(quinn), 100)
+    quinn.send(Server.seasons.start_next(2))
+    set_line(cy, post(quinn), 100)
+    for number in [2, 3] { choose(ann, number, :over) }
+    choose(bo, 3, :over)
+    _ = worlds.secretly_either(
+      owner: ann,
+      outsiders: [bo, cy, quinn],
+      () => ann.post_call(Server.playing.choose(3, Seen.of(100), :over)),
+      () => ann.post_call(Server.playing.choose(3, Seen.of(100), :under)),
+    )
+
+    close(quinn, 2)
+    answer(quinn, 2, 80)
+    shown = look(quinn, 3)
+    seen = Terms { wording: shown.wording, closes_at: shown.closes_at }
+    _ = quinn.send(Server.quizmaster.revise(3, Edit.of(seen, terms("Lunches?", 48h))))
   })
 }
 
