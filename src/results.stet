@@ -72,12 +72,19 @@ export query spreadsheet(user: User, db: State, season: Int?) -> Text {
   claim succeeds == access.may_look(db, user)
 
   viewer = access.viewer(db, user)
-  as_csv(settlement.in_season(db, viewer, season).map(settled => rows_of(db, viewer, settled)))
+  with_headings(settlement.in_season(db, viewer, season).map(it => rows_of(db, viewer, it)))
 }
 
-pub fn rows_of(db: State, viewer: Viewer, settled: Settlement) -> List<List<Text>> {
+fn with_headings(questions: [Text]) -> Text {
+  // Without the byte-order mark, Excel garbles accented names.
+  "\u{feff}{as_csv([headings])}{questions.join("")}"
+}
+
+pub fn rows_of(db: State, viewer: Viewer, settled: Settlement) -> Text {
+  claim succeeds == (db.questions.row(settled.number) is not none)
+
   question = access.question(db, viewer, settled.number)
-  settled.ledger.map(entry => [
+  as_csv(settled.ledger.map(entry => [
     "{question.season}",
     "{settled.number}",
     "{time.date(question.closes_at)}",
@@ -87,16 +94,11 @@ pub fn rows_of(db: State, viewer: Viewer, settled: Settlement) -> List<List<Text
     account.name_of(db, entry.player),
     access.side(db, viewer, settled.number, entry.player)?.name else "set",
     "{entry.points}",
-  ])
+  ]))
 }
 
-fn as_csv(questions: List<List<List<Text>>>) -> Text {
+fn as_csv(rows: [List<Text>]) -> Text {
   var sheet = csv.Writer.for_people(',')
-  sheet.write_row(headings)
-  for rows in questions {
-    for row in rows { sheet.write_row(row) }
-  }
-
-  // Without the byte-order mark, Excel garbles accented names.
-  "\u{feff}{sheet.take_text()}"
+  for row in rows { sheet.write_row(row) }
+  sheet.take_text()
 }
