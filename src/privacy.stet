@@ -19,7 +19,6 @@ import ./seasons
 import ./settlement { Settlement }
 import ./standings
 import ./state { Figure, Phase, Reason, Side, State, Wording }
-import ./turns
 
 pub data Secret { number: Int, chooser: Text, other_side: Side }
 
@@ -174,8 +173,6 @@ pub fn hidden_from_results(
       if results.describe(was, viewer, n) returns x and results.describe(db, viewer, n) returns y {
         identical(x, y)
       }
-    } by {
-      lemmas.results_agree(was, db, viewer, n)
     }
   }
 
@@ -199,8 +196,6 @@ pub fn hidden_from_spreadsheet(
       if results.rows_of(was, viewer, it) returns x and results.rows_of(db, viewer, it) returns y {
         identical(x, y)
       }
-    } by {
-      lemmas.sheet_rows_agree(was, db, viewer, it)
     }
   }
 
@@ -220,8 +215,6 @@ pub fn hidden_from_standings(
   after = outcome(() => standings.list(user, db, season))
   if outcome(() => access.viewer(was, user)) is :replied(viewer) {
     proof lemmas.seasons_agree(was, db, viewer, season)
-    spec settled = settlement.in_season(was, viewer, season)
-    proof lemmas.standings_agree(was, db, viewer, settled, turns.order(was))
   }
 
   proof_only(identical(before, after))
@@ -236,8 +229,6 @@ pub fn hidden_from_race(edit db: State, user: User, secret: Secret, season: Int?
   after = outcome(() => standings.race(user, db, season))
   if outcome(() => access.viewer(was, user)) is :replied(viewer) {
     proof lemmas.seasons_agree(was, db, viewer, season)
-    spec settled = settlement.in_season(was, viewer, season)
-    proof lemmas.standings_agree(was, db, viewer, settled, [])
   }
 
   proof_only(identical(before, after))
@@ -258,9 +249,7 @@ pub fn hidden_from_profile(
   if outcome(() => access.viewer(was, user)) is :replied(viewer) {
     proof lemmas.seasons_agree(was, db, viewer, season)
     spec settled = settlement.in_season(was, viewer, season)
-    proof lemmas.standings_agree(was, db, viewer, settled, [id])
     proof lemmas.plays_agree(was, db, viewer, settled, id)
-    proof lemmas.rivals_agree(was, db, viewer, settled, id)
   }
 
   proof_only(identical(before, after))

@@ -47,9 +47,6 @@ pub proof fn seasons_agree(a: State, b: State, viewer: Viewer, season: Int?) {
   claim identical(settlement.in_season(a, viewer, season), settlement.in_season(b, viewer, season))
 
   (x, y) = (settlement.in_season(a, viewer, season), settlement.in_season(b, viewer, season))
-  numbers_agree(a, b, viewer)
-  prove x.map(it => it.number) == y.map(it => it.number)
-  prove x.size == y.size
   prove every i in 0..x.size { identical(x[i], y[i]) } by {
     ledgers_agree(a, b, viewer, x[i], y[i])
   }
@@ -68,20 +65,6 @@ proof fn ledgers_agree(a: State, b: State, viewer: Viewer, x: Settlement, y: Set
 pub proof fn numbers_agree(a: State, b: State, viewer: Viewer) {
   require look_alike(a, b, viewer.id)
   claim identical(settlement.numbers(a, viewer), settlement.numbers(b, viewer))
-}
-
-pub proof fn standings_agree(
-  a: State,
-  b: State,
-  viewer: Viewer,
-  settled: [Settlement],
-  including: [Text],
-) {
-  require look_alike(a, b, viewer.id)
-  claim identical(
-    standings.standings_after(a, settled, including),
-    standings.standings_after(b, settled, including),
-  )
 }
 
 proof fn refusals_agree(
@@ -138,21 +121,6 @@ pub proof fn cards_agree(a: State, b: State, viewer: Viewer, number: Int) {
   if a.questions.row(number) is some(question) { moves_agree(a, b, viewer, number, question) }
 }
 
-pub proof fn results_agree(a: State, b: State, viewer: Viewer, number: Int) {
-  require look_alike(a, b, viewer.id)
-  claim if results.describe(a, viewer, number) returns x
-      and results.describe(b, viewer, number) returns y {
-    identical(x, y)
-  }
-
-  settlements_agree(a, b, viewer, number)
-}
-
-pub proof fn rivals_agree(a: State, b: State, viewer: Viewer, settled: [Settlement], id: Str) {
-  require look_alike(a, b, viewer.id)
-  claim identical(profiles.rivals_of(a, settled, id), profiles.rivals_of(b, settled, id))
-}
-
 pub proof fn past_numbers_agree(a: State, b: State, viewer: Viewer, season: Int?) {
   require look_alike(a, b, viewer.id)
   claim identical(results.past_numbers(a, viewer, season), results.past_numbers(b, viewer, season))
@@ -160,35 +128,10 @@ pub proof fn past_numbers_agree(a: State, b: State, viewer: Viewer, season: Int?
   unfold results.past_numbers
 }
 
-pub proof fn sheet_rows_agree(a: State, b: State, viewer: Viewer, settled: Settlement) {
-  require look_alike(a, b, viewer.id)
-  claim if results.rows_of(a, viewer, settled) returns x
-      and results.rows_of(b, viewer, settled) returns y {
-    identical(x, y)
-  }
-}
-
-proof fn play_agrees(a: State, b: State, viewer: Viewer, settled: Settlement, id: Str) {
-  require look_alike(a, b, viewer.id)
-  claim if profiles.play_in(a, viewer, settled, id) returns x
-      and profiles.play_in(b, viewer, settled, id) returns y {
-    identical(x, y)
-  }
-}
-
 pub proof fn plays_agree(a: State, b: State, viewer: Viewer, settled: [Settlement], id: Str) {
   require look_alike(a, b, viewer.id)
   claim if profiles.plays_in(a, viewer, settled, id) returns x
       and profiles.plays_in(b, viewer, settled, id) returns y {
     identical(x, y)
-  }
-
-  prove every it in settled {
-    if profiles.play_in(a, viewer, it, id) returns x
-        and profiles.play_in(b, viewer, it, id) returns y {
-      identical(x, y)
-    }
-  } by {
-    play_agrees(a, b, viewer, it, id)
   }
 }

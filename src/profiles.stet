@@ -40,7 +40,7 @@ pub fn plays_in(db: State, viewer: Viewer, settled: [Settlement], id: Str) -> Li
     .reversed()
 }
 
-pub fn play_in(db: State, viewer: Viewer, settled: Settlement, id: Str) -> Play? {
+fn play_in(db: State, viewer: Viewer, settled: Settlement, id: Str) -> Play? {
   entry = try settled.entry_of(id)
   Play {
     number: settled.number,
@@ -53,7 +53,7 @@ pub fn play_in(db: State, viewer: Viewer, settled: Settlement, id: Str) -> Play?
 }
 
 // Points only ever pass between a setter and a chooser.
-pub fn rivals_of(db: State, settled: [Settlement], id: Str) -> List<Rival> {
+fn rivals_of(db: State, settled: [Settlement], id: Str) -> List<Rival> {
   var taken = Map<Text, Int>()
   for question in settled {
     setter = question.line.setter
