@@ -30,12 +30,24 @@ export query list(user: User, db: State, season: Int?) -> List<PastQuestion> {
 
 pub fn past_numbers(db: State, viewer: Viewer, season: Int?) -> List<Int> {
   claim succeeds and every number in result { db.questions.row(number) is not none }
+  claim succeeds and every number: Int {
+    if owed.is_settled(db, number) { result.has(number) == owed.is_in(db, number, season) }
+  }
 
   numbers = db.numbers_in(:settled) + db.numbers_in(:called_off) + db.numbers_in(:lapsed)
-  numbers
-    .filter(number => seasons.includes(db, season, access.question(db, viewer, number)))
-    .sorted()
-    .reversed()
+  counted =
+    numbers.filter(number => seasons.includes(db, season, access.question(db, viewer, number)))
+  prove counted == numbers.filter(number => owed.is_in(db, number, season))
+  prove every number: Int {
+    if owed.is_settled(db, number) { numbers.has(number) }
+  }
+
+  oldest_first = counted.sorted()
+  prove every number: Int {
+    oldest_first.has(number) == (numbers.has(number) and owed.is_in(db, number, season))
+  }
+
+  oldest_first.reversed()
 }
 
 pub fn describe(db: State, viewer: Viewer, number: Int) -> PastQuestion {
