@@ -15,12 +15,13 @@ The brief is silent on these. Each has the answer that the app gives today.
 2. Choices stay hidden until the question closes, even from the setter, a quizmaster or an admin.
 3. Each correct chooser takes a point from the setter, and each wrong one pays the setter a point.
 4. Every question's points add up to zero, and an exact hit moves none.
-5. Nobody sets twice before everyone has set once. The turn goes to whoever has gone longest without setting.
-6. Only its setter can move a line, and the setter never chooses on it.
+5. Nobody sets twice before everyone has set once, in any round. The turn goes to whoever has gone longest without setting.
+6. Only its setter can move a line, and the setter never chooses on it. No line is set or moved once the closing time has come.
 7. Nobody chooses for someone else, or after the question has closed.
 8. Nobody is held to a line or a wording that they didn't see. The wording is fixed once there's a line.
-9. A question that has closed with a line never opens again, and no question is ever deleted.
-10. An answer is only given once the question has closed, and never by someone who played that question.
+9. A question that has closed with a line never opens again, and no question is ever deleted. A closing time can't be moved once it has come, or into the past.
+10. An answer is only given once the question has closed, and never by someone who played that question. Nor do they close it, move its closing time or call it off.
+11. A quizmaster or a disabled member never holds a playing seat.
 
 ### Who may see and do what
 | Who | Sees | Does |

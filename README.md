@@ -14,30 +14,42 @@ It's written in Stet, and needs Node 22.15 or later for these.
 Open http://127.0.0.1:8081 and sign in as that admin, who is also a quizmaster. Invite two or more players on the People screen, and post a question. `stet run` prints the mail that it would send, with each invitation's link. People can also create their own accounts, and then wait for a quizmaster to let them in. Admins give out roles, and can demote or disable each other.
 
 ## What's proved, and what's only tested
-These are proved for every mutation and job, and are checked again on each write (`State.rules`):
-- The line can't move once anyone has chosen, or after the close. Only its setter can move it, and the wording is fixed once it's set.
-- Nobody sets a second line while someone who is playing has yet to set one.
-- A choice is made only by its chooser, who is playing and isn't the setter, between the line and the close.
-- A question closes before it's answered, never opens again, and is never deleted. Only a quizmaster who didn't play it can close it early, answer it or call it off.
+### Proved for every mutation and job
+These are checked again on each write (`State.rules`). They're about changes, so rows that another release saved aren't checked afresh. "The close" is the closing time by the server's clock, or a quizmaster's earlier close, even if the job that closes questions is late.
+- The line can't move once anyone has chosen, and isn't set or moved after the close. Only its setter can move it, and the wording is fixed once it's set.
+- In every round, you can only set a line once everyone else who is playing has set one since your last. First turns go in the order of joining, and a line goes on the oldest question that needs one. These rules share no code with what picks the next setter.
+- A choice is made only by its chooser, who is playing and isn't the setter, between the line and the close. It's never removed.
+- A question closes before it's answered, is only answered if it has a line, never opens again, and is never deleted. Its closing time can't be moved once it has come, or into the past. Its timeline is only added to.
+- Only a quizmaster who didn't play a question can move its closing time, close it early, answer it or call it off.
 - Only a quizmaster can post or edit a question, or start a season. Only a quizmaster decides who plays, though an invited player starts by accepting.
+- A quizmaster never sets a line, moves one or chooses. No quizmaster or disabled member is given a playing seat.
 
-These are proved of the one function that does the job:
-- Given a line, an answer and the choices, each correct chooser takes a point and each wrong one pays a point. With the setter's, the points add up to zero, and an exact hit moves none (`scoring.ledger`).
-- A player's points for setting, or for choosing, are the sum of their entries in the ledgers that are passed in (`tally.records`).
-- While a question is open, a saved choice is shown only to its owner (`access.side`). The compiler checks that no other code can look inside one.
+### Proved of today's queries and mutations
+- **Points.** A question's screen has the saved line and answer, everyone who chose, and after the close, the side that each took. Once it's settled, each correct chooser has a point, each wrong one has lost a point, and the setter has the balance. So they add up to zero, and an exact hit moves none. src/owed.stet has that rule.
+- **Standings.** A player's points for setting and for choosing, in the standings and on their page, are what the saved choices earned them in that season. Their total is the sum of the two. Nobody who has points is left out or listed twice, and the totals add up to zero.
+- **Hidden choices.** While a question is open, changing someone else's side makes no difference to any query's reply or refusal, except that the People list is only tested. The same goes for setting, moving, choosing, editing, closing, answering and calling off, and for what those save outside the table of choices (src/privacy.stet). That covers a new export only once it's added there, and says nothing of mail or timing.
+- **What you saw.** A line or a choice is saved as it was sent, and only on the wording or the line that came with it. That the page sends the one that it showed is only tested.
+- **Fair requests.** It's always somebody's turn, unless nobody is playing. A fair post, line, choice, early close or answer is never refused, and nor is a league member who asks for a question, the standings or the results.
+- Making a player a quizmaster, or disabling them, sits them out.
 
-Everything else is only tested. That includes:
-- That a fair move is accepted, that later turns go to whoever has waited longest, and that the right choices and questions reach the standings and their combined total. Random leagues are compared with a plain model of the game.
-- Looking up who has set a line, and who played a question. The code and the rules above share those lookups.
-- That no reply gives away a hidden choice, and that someone who hasn't been let in learns nothing. Each scene is played with two different secrets, and the replies are compared.
-- That nobody is held to a line or a wording that they didn't see, and what happens in races, lost replies, crashes and restarts.
-- The mail, and all of the page. Its figures are read back and compared with answers that were worked out by hand.
+Each proof stops at the server's function. It takes the library's word for who is signed in and what's stored, and says nothing of a call that panics.
+
+### Checked, but not proved
+- Each write is refused if it would leave a quizmaster or a disabled member in a playing seat. The prover can't follow the library's edits to accounts.
+- The compiler checks that only `access.side` opens a saved choice. Other code could still learn a side by comparing the row with `==`, which the proof above and the tests below are there to catch.
+
+### Only tested
+- That moving a line, editing, calling off, and the changes to people and seasons are accepted when they should be. So are the ranks, the turn order after the next setter, and where the chart's lines end. Random leagues are compared with a plain model of the game, and have deadlines, lapses, outages, newcomers, changes of role, disabled accounts and several seasons.
+- That no other route gives away a hidden choice, that someone who hasn't been let in learns nothing, and that players don't learn email addresses. Each scene is played with two different secrets, and every route's replies are compared.
+- What happens in races, lost replies, crashes and restarts.
+- The other figures, such as wins, hit rates, rivals and the spreadsheet, and the mail and all of the page. They're read back and compared with answers that were worked out by hand.
 
 Whoever can read the server's files can read the hidden choices. Standings are worked out afresh for each request, which took about 40 ms for 20 players and 1,000 questions.
 
 ## Finding your way
-- src/ is the server. Start with state.stet (the data), rules.stet, access.stet (who may see and do what), turns.stet and scoring.stet. The tests are beside the code, and share office.tests.
+- src/ is the server. Start with state.stet (the data), rules.stet, access.stet (who may see and do what), turns.stet and scoring.stet. owed.stet and privacy.stet, with its lemmas, are only there for proofs. The tests are beside the code, and share office.tests.
 - site/ is the page, which starts in site/src/app.stet. It uses Stet's look, data tables, dialogs, menus, tabs and toasts. The chart is plain SVG, since there's no part for charts. The season and the role are plain selects, since their few options need neither markup nor a combobox's search.
+- proofs/ has the proofs that took a long search, as `stet prove` saved them.
 - saved/ records the layout of the saved data. Run `stet accept` after changing it.
 
 ## Putting it online
