@@ -28,8 +28,8 @@ These are checked again on each write (`State.rules`). They're about changes, so
 - **Points.** A question's screen has the saved line and answer, everyone who chose, and after the close, the side that each took. Once it's settled, each correct chooser has a point, each wrong one has lost a point, and the setter has the balance. So they add up to zero, and an exact hit moves none. src/owed.stet has that rule.
 - **Standings.** A player's points for setting and for choosing, in the standings and on their page, are what the saved choices earned them in that season. Their total is the sum of the two. Nobody who has points is left out or listed twice, and the totals add up to zero.
 - **Hidden choices.** While a question is open, changing someone else's side makes no difference to any query's reply or refusal, except that the People list is only tested. The same goes for setting, moving, choosing, editing, closing, answering and calling off, and for what those save outside the table of choices (src/privacy.stet). That covers a new export only once it's added there, and says nothing of mail or timing.
-- **What you saw.** A line or a choice is saved as it was sent, and only on the wording or the line that came with it. That the page sends the one that it showed is only tested.
-- **Fair requests.** It's always somebody's turn, unless nobody is playing. A fair post, line, choice, early close or answer is never refused, and nor is a league member who asks for a question, the standings or the results.
+- **What you saw.** A new line or a choice is saved as it was sent, and only on the wording or the line that came with it. That the page sends the one that it showed is only tested.
+- **Fair requests.** It's always somebody's turn, unless nobody is playing. A fair post, new line, choice, early close or answer is never refused, and nor is a league member who asks for a question, the standings or the results.
 - Making a player a quizmaster, or disabling them, sits them out.
 
 Each proof stops at the server's function. It takes the library's word for who is signed in and what's stored, and says nothing of a call that panics.
