@@ -92,6 +92,25 @@ test "an invited player who is promoted before they accept doesn't start playing
   })
 }
 
+test "someone who is invited as a quizmaster, and then made a player, plays once they accept" {
+  play(() => {
+    (admin, since) = (signed_in("admin"), checkpoint())
+    admin.send(Server.people.invite("ann", "ann@example.com", :quizmaster))
+    admin.send(Server.people.set_role(id_of(admin, "ann"), :player))
+    anonymous().send(Server.reset.set_password(mailed_code("ann", since), "a-password"))
+    expect turn_order(admin) == ["ann"]
+  })
+}
+
+test "someone who is disabled before they accept isn't shown to the league" {
+  play(() => {
+    admin = signed_in("admin")
+    admin.send(Server.people.invite("ann", "ann@example.com", :player))
+    admin.send(Server.people.set_disabled(id_of(admin, "ann"), true))
+    expect admin.send(Server.roster.list()).away.is_empty()
+  })
+}
+
 test "someone who is brought back just as they're promoted or disabled ends up sitting out" {
   play(() => {
     (admin, (_, ann_id), is_promoted) = (signed_in("admin"), invited("ann"), each(true, false))
