@@ -6,6 +6,7 @@ import ./main { play }
 import ./office { turn_order }
 import ./people { id_of, invited }
 import ./reset
+import ./roles { Role }
 
 with scenarios
 
@@ -109,6 +110,54 @@ test "someone who is disabled before they accept isn't shown to the league" {
     admin.send(Server.people.set_disabled(id_of(admin, "ann"), true))
     expect admin.send(Server.roster.list()).away.is_empty()
   })
+}
+
+// Disabling someone ends their link, so `suspend` enables them and invites them again.
+type InviteeChange = invite_again(Role) | set_role(Role) | suspend
+
+const invitee_changes: List<InviteeChange> = [
+  :invite_again(:player), :invite_again(:quizmaster), :set_role(:player), :set_role(:quizmaster),
+  :suspend,
+]
+
+test "whatever happens to an invitation, a player is in the league from when they accept" {
+  play(() => {
+    admin = signed_in("admin")
+    var role = each(Role.player, Role.quizmaster), code = invite_ann(admin, role)
+    id = id_of(admin, "ann")
+    for _ in 0..2 {
+      match invitee_changes[each(0..invitee_changes.size)] {
+        :invite_again(new_role) => (role, code) = (new_role, invite_ann(admin, new_role))
+        :set_role(new_role) => {
+          admin.send(Server.people.set_role(id, new_role))
+          role = new_role
+        }
+        :suspend => {
+          admin.send(Server.people.set_disabled(id, true))
+          expect_roster(admin, playing: 0)
+          admin.send(Server.people.set_disabled(id, false))
+          code = invite_ann(admin, role)
+        }
+      }
+
+      expect_roster(admin, playing: 0)
+    }
+
+    anonymous().send(Server.reset.set_password(code, "a-password"))
+    expect_roster(admin, playing: if role is :player { 1 } else { 0 })
+  })
+}
+
+// Returns the code in her link.
+fn invite_ann(admin: TestClient, role: Role) -> Text {
+  since = checkpoint()
+  admin.send(Server.people.invite("ann", "ann@example.com", role))
+  mailed_code("ann", since)
+}
+
+fn expect_roster(viewer: TestClient, playing: Int) {
+  shown = viewer.send(Server.roster.list())
+  expect shown.playing.size == playing and shown.away.is_empty()
 }
 
 test "someone who is brought back just as they're promoted or disabled ends up sitting out" {
