@@ -44,4 +44,5 @@ The brief is silent on these. Each has the answer that the app gives today.
 - Players who are level share a rank. Someone who has no result for setting or for choosing isn't ranked there.
 - A hit rate leaves out exact hits.
 - A player who is disabled or made a quizmaster is sat out, and keeps their place in the standings.
+- An invitee isn't shown to the league until they accept. They start playing then if their role is player, whatever they were first invited as.
 - Anyone can change the name that the league sees, and names needn't be unique.

@@ -13,7 +13,7 @@ import ./account_mail
 import ./roles
 import ./roles { Role }
 import ./roster
-import ./state { database, Seat, State, Status }
+import ./state { database, State, Status }
 
 // If the role went to whoever joined first, a stranger could take over a new server. If no admin
 // can sign in, a new ADMIN_EMAIL adds another, who can then disable the old ones.
@@ -68,11 +68,7 @@ Invitation is backend.Change {
     member = password_reset.invite(edit tx, @email, members.as_staff(staff), database)
     members.set_role(edit tx, member.id, @role.rank(), members.as_staff(staff), database)
     db.names.put(member.id, @name)
-    if @role is :player {
-      db.seats.put(member.id, Seat { status: :invited, since: tx.now })
-    } else {
-      db.seats.remove(member.id)  // They may have been invited as a player before.
-    }
+    roster.seat_invitee(edit db, tx, member.id, @role)
   }
 }
 
@@ -88,7 +84,11 @@ export mutation set_role(staff: Staff, edit db: State, edit tx: Tx, id: Text, ro
 
   roles.check_at_least(staff.role, :admin)
   members.set_role(edit tx, id, role.rank(), members.as_staff(staff), database)
-  if role is not :player { roster.sit_out(edit db, id) }
+  if tx.members.get(id)?.invited == true {
+    roster.seat_invitee(edit db, tx, id, role)
+  } else if role is not :player {
+    roster.sit_out(edit db, id)
+  }
 }
 
 // For someone who has left. They're signed out and can't sign in, and their points stay.

@@ -4,6 +4,7 @@ import server/backend { Staff, Tx, User }
 import ./access
 import ./account
 import ./roles
+import ./roles { Role }
 import ./state { Seat, State }
 import ./turns
 
@@ -44,7 +45,18 @@ export mutation set_playing(_: Staff, edit db: State, edit tx: Tx, id: Text, is_
 }
 
 pub fn sit_out(edit db: State, id: Str) {
-  _ = db.seats.update(id, seat => { seat.status = :away })
+  _ = db.seats.update(id, seat => {
+    if seat.status is :playing { seat.status = :away }
+  })
+}
+
+// Until someone accepts their invitation, a seat is kept for them if their role is player.
+pub fn seat_invitee(edit db: State, tx: Tx, id: Str, role: Role) {
+  if role is :player {
+    db.seats.put(id, Seat { status: :invited, since: tx.now })
+  } else {
+    db.seats.remove(id)
+  }
 }
 
 // An invited player only starts taking turns once they can sign in.
