@@ -148,6 +148,16 @@ test "whatever happens to an invitation, a player is in the league from when the
   })
 }
 
+test "someone whose invitation is sent again keeps their place for a first turn" {
+  play(() => {
+    admin = signed_in("admin")
+    _ = invite_ann(admin, :player)
+    _ = invited("bo")
+    anonymous().send(Server.reset.set_password(invite_ann(admin, :player), "a-password"))
+    expect turn_order(admin) == ["ann", "bo"]
+  })
+}
+
 // Returns the code in her link.
 fn invite_ann(admin: TestClient, role: Role) -> Text {
   since = checkpoint()
