@@ -29,6 +29,13 @@ pub fn seats_are_given(before: State, after: State, tx: Tx) -> Bool {
   })
 }
 
+// First turns go by this time, so changing it would move someone up or down the queue.
+pub fn joining_times_stay(before: State, after: State) -> Bool {
+  after.seats.all_changes(before.seats, (_, was, now) => {
+    was is none or now is none or now?.since == was?.since
+  })
+}
+
 // `tx.members` has the accounts as the change leaves them.
 pub fn only_players_are_seated(before: State, after: State, tx: Tx) -> Bool {
   after.seats.all_changes(

@@ -59,6 +59,14 @@ test "only a quizmaster decides who plays" {
   expect broken_rule(league(), "ann", db => db.seats.remove("bo")) == rule
 }
 
+test "a seat keeps its place in the order of joining" {
+  rule = "a seat keeps its place in the order of joining"
+  later = Seat { status: :playing, since: start + 1h }
+  expect broken_rule(league(), "quinn", db => db.seats.put("flo", later)) is none
+  expect broken_rule(league(), "quinn", db => db.seats.put(each("ann", "di"), later)) == rule
+  expect broken_rule(league(), "ed", db => db.seats.put("ed", later)) == rule
+}
+
 type Account = ordinary | promoted | disabled
 
 // Returns the rule that's broken if a change leaves someone with that account, and takes their seat

@@ -158,6 +158,12 @@ pub State is saved_state.Stored {
       tx.keeps_rule("only a quizmaster decides who plays", rules.seats_are_given(before, after, tx))
     proved require seats_are_given
 
+    joining_times_stay = tx.keeps_rule(
+      "a seat keeps its place in the order of joining",
+      rules.joining_times_stay(before, after),
+    )
+    proved require joining_times_stay
+
     only_players_are_seated = tx.keeps_rule(
       "no quizmaster or disabled member is given a playing seat",
       rules.only_players_are_seated(before, after, tx),
