@@ -34,7 +34,7 @@ The brief is silent on these. Each has the answer that the app gives today.
 | An admin | What a quizmaster sees | What a quizmaster does, and gives out roles |
 
 ## Other rules that you'd notice
-- Lines are set on the oldest question that needs one, so a setter can't pick their question. Those who have never set go in the order that they joined or were invited.
+- Lines are set on the oldest question that needs one, so a setter can't pick their question. Those who have never set go in the order that they joined or were first invited to play.
 - A turn is used up when the line is set, even if the question is later called off. A question that closes without a line lapses, and the same player is still next.
 - A chooser can change sides until the close, but can't withdraw.
 - Closing early or calling off shows the choices at once. The closing time can be moved until it comes.

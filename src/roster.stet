@@ -53,7 +53,7 @@ pub fn sit_out(edit db: State, id: Str) {
 // Until someone accepts their invitation, a seat is kept for them if their role is player.
 pub fn seat_invitee(edit db: State, tx: Tx, id: Str, role: Role) {
   if role is :player {
-    db.seats.put(id, Seat { status: :invited, since: tx.now })
+    db.seats.put(id, Seat { status: :invited, since: db.seats.get(id)?.since else tx.now })
   } else {
     db.seats.remove(id)
   }
