@@ -2,9 +2,10 @@ import calls { Edit }
 import test_tabs { css }
 import server/scenarios { wait }
 import ./main { play }
-import ./office { answer, call_off, choose, look, office, post, set_line, terms }
+import ./office { answer, call_off, choose, close, look, office, post, set_line, terms }
 import ./quizmaster { Terms }
 import ./playing
+import ./state { Figure }
 
 with scenarios
 
@@ -33,5 +34,27 @@ test "a question's timeline has every change to it, and no choice" with test_tab
       "quinn corrected the answer to 120",
       "quinn called it off",
     ]
+  })
+}
+
+test "a setter can move a line many times, but can't flood its timeline" {
+  play(() => {
+    league = office()
+    set_line(league.ann, post(league.quinn), 0)
+    for line in 0..198 {
+      change = Edit.of(Figure.units(line * 1_000), Figure.units((line + 1) * 1_000))
+      _ = league.ann.send(Server.playing.move_line(1, change))
+    }
+
+    expect league.bo.send(Server.history.of_question(1)).size == 200
+    expect league.ann.send(Server.playing.move_line(1, Edit.of(198, 199))) fails e
+      and e.message == "This question has been changed so often that its line can't move again."
+    expect look(league.ann, 1).my_moves.is_empty()
+
+    // The question is still played out.
+    choose(league.bo, 1, :over)
+    close(league.quinn, 1)
+    answer(league.quinn, 1, 250)
+    expect look(league.bo, 1).setter_points == -1
   })
 }
