@@ -5,7 +5,7 @@
 // Each looks at the rows that changed. `was` is none for a new row, and `now` for a removed one.
 import server/saved_state { Tx }
 import ./roles { Role }
-import ./state { Question, Stage, State }
+import ./state { full_timeline, Question, Stage, State }
 import ./turns
 
 fn is_quizmaster(tx: Tx) -> Bool { tx.role >= Role.quizmaster.rank() }
@@ -256,4 +256,13 @@ pub fn seasons_are_fixed(before: State, after: State, tx: Tx) -> Bool {
 
 pub fn history_only_grows(before: State, after: State) -> Bool {
   after.history.all_old_rows(before.history, _ => false)
+}
+
+// A question gets its line once, and closes once, so there's always room for those.
+pub fn timelines_are_not_flooded(before: State, after: State, tx: Tx) -> Bool {
+  is_quizmaster(tx) or after.history.all_changes(before.history, ((number, place), _, _) => {
+    (was, now) = (before.questions.get(number), after.questions.get(number))
+    was is not none
+      and (0 <= place < full_timeline or gains_line(was, now) or now?.stage != was?.stage)
+  })
 }

@@ -323,6 +323,22 @@ test "history is only added to" {
   expect broken_rule(before, "quinn", db => db.history.remove((1, 0))) == "history is only added to"
 }
 
+fn record(edit db: State, place: Int, number: Int = 1) {
+  db.history.put((number, place), Happening { at: start, by: "ann", event: :line_moved(90) })
+}
+
+test "a player can't keep adding to a full timeline" {
+  rule = "a player can't keep adding to a full timeline"
+  expect broken_rule(with_line(), "ann", db => record(edit db, 199)) is none
+  expect broken_rule(with_line(), "ann", db => record(edit db, each(200, -1))) == rule
+  expect broken_rule(with_line(), "ann", db => record(edit db, 0, number: 9)) == rule
+  expect broken_rule(with_line(), "quinn", db => record(edit db, 200)) is none
+  expect broken_rule(league(), "ann", db => {
+    set_line(edit db, "ann")
+    record(edit db, 200)
+  }) is none
+}
+
 test "only a quizmaster starts a season, and no question changes season" {
   rule = "only a quizmaster starts a season, and no question changes season"
   expect broken_rule(league(), "quinn", db => { db.season += 1 }) is none

@@ -93,6 +93,10 @@ pub type Event =
 // `by` is "" for what the clock did.
 pub data Happening { at: Moment, by: Text, event: Event }
 
+// Once a question's timeline is this long, its line can't move. History is never removed, so a
+// setter could otherwise fill the store.
+pub const full_timeline = 200
+
 pub type State {
   // By user id. Show these to others, and not email addresses.
   pub names: store.Table<Text, UserName> = store.Table(),
@@ -288,5 +292,11 @@ pub State is saved_state.Stored {
     history_only_grows =
       tx.keeps_rule("history is only added to", rules.history_only_grows(before, after))
     proved require history_only_grows
+
+    timelines_are_not_flooded = tx.keeps_rule(
+      "a player can't keep adding to a full timeline",
+      rules.timelines_are_not_flooded(before, after, tx),
+    )
+    proved require timelines_are_not_flooded
   }
 }
