@@ -36,6 +36,7 @@ The brief is silent on these. Each has the answer that the app gives today.
 ## Other rules that you'd notice
 - Lines are set on the oldest question that needs one, so a setter can't pick their question. Those who have never set go in the order that they joined or were first invited to play.
 - A turn is used up when the line is set, even if the question is later called off. A question that closes without a line lapses, and the same player is still next.
+- A line can't be moved once its question's timeline has 200 entries, so that one player can't fill the server.
 - A chooser can change sides until the close, but can't withdraw.
 - Closing early or calling off shows the choices at once. The closing time can be moved until it comes.
 - An answer can be corrected at any time, and the points follow. A settled question can still be called off, which is final. Both show in its timeline.

@@ -19,7 +19,7 @@ These are checked again on each write (`State.rules`). They're about changes, so
 - The line can't move once anyone has chosen, and isn't set or moved after the close. Only its setter can move it, and the wording is fixed once it's set.
 - In every round, you can only set a line once everyone else who is playing has set one since your last. First turns go in the order of joining, in which a seat keeps its place, and a line goes on the oldest question that needs one. These rules share no code with what picks the next setter.
 - A choice is made only by its chooser, who is playing and isn't the setter, between the line and the close. It's never removed.
-- A question closes before it's answered, is only answered if it has a line, never opens again, and is never deleted. Its closing time can't be moved once it has come, or into the past. Its timeline is only added to.
+- A question closes before it's answered, is only answered if it has a line, never opens again, and is never deleted. Its closing time can't be moved once it has come, or into the past. Its timeline is only added to, and a player can't keep adding to it past 200 entries.
 - Only a quizmaster who didn't play a question can move its closing time, close it early, answer it or call it off.
 - Only a quizmaster can post or edit a question, or start a season. Only a quizmaster decides who plays, though an invited player starts by accepting.
 - A quizmaster never sets a line, moves one or chooses. No quizmaster or disabled member is given a playing seat.

@@ -4,7 +4,7 @@ import calls
 import server/backend { Tx, User }
 import server/private_rows
 import ./roles { Role }
-import ./state { Phase, Question, Side, State }
+import ./state { full_timeline, Phase, Question, Side, State }
 import ./turns
 
 // Someone who may look at the league. Only this module can make one, so a query that needs one
@@ -115,6 +115,8 @@ pub fn move_refusal(
     (:move_line, some(line)) if line.setter != viewer.id => "Only its setter can move a line."
     (:move_line, _) if db.choices.count_under(number) > 0 =>
       "Someone has chosen, so the line can't move."
+    (:move_line, _) if db.history.count_under(number) >= full_timeline =>
+      "This question has been changed so often that its line can't move again."
     (:choose, some(line)) if line.setter == viewer.id => "You set this line, so you can't choose."
     (:move_line, _) | (:choose, _) => none
   }
