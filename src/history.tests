@@ -1,6 +1,6 @@
 import calls { Edit }
 import test_tabs { css }
-import server/scenarios { wait }
+import server/scenarios { kill, start, wait }
 import ./main { play }
 import ./office { answer, call_off, choose, close, look, office, post, set_line, terms }
 import ./quizmaster { Terms }
@@ -34,6 +34,20 @@ test "a question's timeline has every change to it, and no choice" with test_tab
       "quinn corrected the answer to 120",
       "quinn called it off",
     ]
+  })
+}
+
+test "time runs out at the closing time, even if the server was down then" with test_tabs {
+  play(() => {
+    league = office()
+    set_line(league.ann, post(league.quinn, closes_in: 1h), 100)
+    kill()
+    wait(48h)
+    start([])
+    wait(5s)
+    tab = league.bo.open_tab("/questions/1")
+    expect tab.texts(css(".timeline p")).last() == "Time ran out"
+    expect tab.has_text(css(".timeline li:last-child time"), "Mar 1, 2027, 10:00")
   })
 }
 
