@@ -6,6 +6,7 @@ import random
 import server/scenarios { TestClient, kill, start, wait }
 import ../share/season_choice { all_time }
 import ./account { signed_in }
+import ./history
 import ./main { play }
 import ./office { answer, call_off, choose, close, look, post, set_line, turn_order }
 import ./people { invited }
@@ -233,6 +234,21 @@ fn expect_shown(shown: ShownQuestion, game: Game, viewer: Int?) {
   expect shown.choosers.map(it => (it.player.name, it.side)) == sides.sorted_by(it => it.0)
 }
 
+// A timeline is in order, and agrees with its question on when play stopped.
+fn expect_timeline(viewer: TestClient, number: Int) {
+  closes_at = look(viewer, number).closes_at
+  timeline = viewer.send(Server.history.of_question(number))
+  expect timeline == timeline.sorted_by(it => it.at)
+  for happening in timeline {
+    match happening.event {
+      :posted | :reworded | :rescheduled(_) | :line_set(_) | :line_moved(_) =>
+        expect happening.at <= closes_at
+      :closed => expect happening.at == closes_at
+      :answered(_) | :corrected(_) | :called_off => expect happening.at >= closes_at
+    }
+  }
+}
+
 fn expect_standings(viewer: TestClient, model: Model, asked: Int?) {
   table = viewer.send(Server.standings.list(asked))
   race = viewer.send(Server.standings.race(asked))
@@ -321,7 +337,11 @@ test "the server agrees with a plain model of the game" with scenarios {
       }
     }
 
-    for at, game in model.games { expect_shown(look(league.quinn, at + 1), game, none) }
+    for at, game in model.games {
+      expect_shown(look(league.quinn, at + 1), game, none)
+      expect_timeline(league.quinn, at + 1)
+    }
+
     expect_standings(league.quinn, model, none)
     for season in all_time..=model.season { expect_standings(league.quinn, model, season) }
 
