@@ -14,9 +14,10 @@ pub fn record(edit db: State, tx: Tx, number: Int, event: Event) {
 pub data ShownHappening { at: Moment, name: Text?, event: Event }
 
 export query of_question(user: User, db: State, number: Int) -> List<ShownHappening> {
-  _ = access.question(db, access.viewer(db, user), number)
+  question = access.question(db, access.viewer(db, user), number)
   db.history.all().under(number).values().map(happening => ShownHappening {
-    at: happening.at,
+    // A close can be saved late, as after an outage, but play stopped at the closing time.
+    at: if happening.event is :closed { question.closes_at } else { happening.at },
     name: if happening.by.is_empty() { none } else { account.name_of(db, happening.by) },
     event: happening.event,
   })
