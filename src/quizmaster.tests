@@ -1,5 +1,5 @@
 import test_tabs { css }
-import server/scenarios { kill, start }
+import server/scenarios { becomes_true, kill, start }
 import ./account { signed_in }
 import ./main { play }
 import ./office { call_off, choose, close, look, office, post, set_line, terms, turn_order }
@@ -24,6 +24,26 @@ test "a quizmaster posts a question and edits it, and the players see it" with t
     tab.type("Question", "How many hot lunches?")
     tab.click("Save")
     expect league.ann.open_tab("/").texts(css("article h3")) == ["How many hot lunches?"]
+  })
+}
+
+test "if the line is set while a question is being reworded, its closing time can still be saved"
+    with test_tabs {
+  play(() => {
+    league = office()
+    wording = look(league.quinn, post(league.quinn)).wording
+    tab = league.quinn.open_tab("/questions/1/edit")
+    field = each("Question", "Unit", "How it will be settled")
+    saved = tab.value(field)
+    tab.type(field, "Dinners")
+    tab.type("Choosing closes", "2027-03-05T11:00")
+    set_line(league.ann, 1, 100)
+    expect becomes_true(5s, () => tab.has_text(css("form"), "only the closing time can change"))
+    expect tab.value(field) == saved
+
+    tab.click("Save")
+    expect tab.has_text(css(".closes"), "Mar 5, 2027, 11:00")
+    expect look(league.bo, 1).wording == wording
   })
 }
 
