@@ -53,6 +53,13 @@ view EditScreen(number: Int) at "/questions/{number}/edit" in Shell {
   live question = await Server.questions.one(number)
   var draft = Draft.of(Terms { wording: @question.wording, closes_at: @question.closes_at })
 
+  // A line locks the wording's fields, and whatever was typed in them would then stop every save.
+  task put_back_wording {
+    run while @question.line is not none
+
+    @draft.wording.set(@question.wording)
+  }
+
   if not @me.is_quizmaster {
     <OnlyQuizmasters/>
     return
