@@ -36,7 +36,7 @@ Each proof stops at the server's function. It takes the library's word for who i
 
 ### Checked, but not proved
 - Each write is refused if it would leave a quizmaster or a disabled member in a playing seat. The prover can't follow the library's edits to accounts.
-- The compiler checks that only `access.side` opens a saved choice. Other code could still learn a side by comparing the row with `==`, which the proof above and the tests below are there to catch.
+- The compiler checks that only `access.side` opens a saved choice, and that only `playing.choose` makes one, so no other code can compare one with a guess. It could still compare two of one player's choices with `==`. The proof above would catch that in the exports that it covers, but the tests might miss it in a new one.
 
 ### Only tested
 - That moving a line, editing, calling off, and the changes to people and seasons are accepted when they should be. So are the ranks, the turn order after the next setter, and where the chart's lines end. Random leagues are compared with a plain model of the game, and have deadlines, lapses, outages, newcomers, changes of role, disabled accounts and several seasons.

@@ -14,12 +14,16 @@ import server/private_rows
 import server/saved_state
 import ./access
 import ./people
+import ./playing
 import ./privacy
 import ./routes
 import ./state { database }
 
 // Only access.side can look inside a saved choice.
 claim never uses private_rows.read_as except [access.side]
+
+// A row that's made up could be compared with a saved one, which would tell its side.
+claim never uses private_rows.Private.new except [playing.choose]
 
 fn main() {
   system.private_file_modes()  // so that this machine's other users can't read what it saves
