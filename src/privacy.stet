@@ -27,6 +27,13 @@ pub data Secret { number: Int, chooser: Text, other_side: Side }
 fn swap_side(edit db: State, viewer: Str, secret: Secret) -> State {
   claim identical(result, old db) and lemmas.look_alike(result, db, viewer)
 
+  // If this changed nothing, every proof below would pass, whatever the exports gave away.
+  claim if (old db).choices.row((secret.number, secret.chooser)) is some(row)
+      and row.owner != viewer
+      and (old db).questions.row(secret.number)?.stage == :open {
+    access.saved_side(db, secret.number, secret.chooser) == secret.other_side
+  }
+
   was = copy db
   key = (secret.number, copy secret.chooser)
   stored = db.choices.get(key) else return was
