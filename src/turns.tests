@@ -96,6 +96,22 @@ test "nobody sets a line on a wording that they haven't seen, and then it's fixe
   })
 }
 
+test "a line is stopped once if the question was reworded while it was typed" with test_tabs {
+  play(() => {
+    league = office()
+    seen = look(league.ann, post(league.quinn))
+    tab = league.ann.open_tab("/")
+    tab.type("Your line", "10")
+    lunches = Terms { wording: seen.wording, closes_at: seen.closes_at }
+    _ = league.quinn.send(Server.quizmaster.revise(1, Edit.of(lunches, terms("Dinners?"))))
+    expect becomes_true(5s, () => tab.is_visible("Dinners?"))
+    tab.click("Set the line")
+    expect tab.has_text(css("form"), "this has changed") and look(league.ann, 1).line is none
+    tab.click("Set the line")
+    expect look(league.ann, 1).line == 10
+  })
+}
+
 test "a turn is used once, even if two lines are sent at the same time" {
   play(() => {
     league = office()
