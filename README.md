@@ -30,7 +30,7 @@ These are checked again on each write (`State.rules`). They're about changes, so
 - **Hidden choices.** While a question is open, changing someone else's side makes no difference to any query's reply or refusal, except that the People list is only tested. The same goes for setting, moving, choosing, editing, closing, answering and calling off, and for what those save outside the table of choices (src/privacy.stet). That covers a new export only once it's added there, and says nothing of mail or timing.
 - **What you saw.** A new line or a choice is saved as it was sent, and only on the wording or the line that came with it. That the page sends the one that it showed is only tested.
 - **Fair requests.** It's always somebody's turn, unless nobody is playing. A fair post, new line, choice, early close or answer is never refused, and nor is a league member who asks for a question, the standings or the results.
-- Making a player a quizmaster, or disabling them, sits them out.
+- Making a player a quizmaster, or disabling them, leaves them without a playing seat. That they're then shown as sitting out is only tested.
 
 Each proof stops at the server's function. It takes the library's word for who is signed in and what's stored, and says nothing of a call that panics.
 
@@ -41,6 +41,7 @@ Each proof stops at the server's function. It takes the library's word for who i
 ### Only tested
 - That moving a line, editing, calling off, and the changes to people and seasons are accepted when they should be. So are the ranks, the turn order after the next setter, and where the chart's lines end. Random leagues are compared with a plain model of the game, and have deadlines, lapses, outages, newcomers, changes of role, disabled accounts and several seasons.
 - That no other route gives away a hidden choice, that someone who hasn't been let in learns nothing, and that players don't learn email addresses. Each scene is played with two different secrets, and every route's replies are compared.
+- That the first screen lists every question in play, that an open question shows you your own side, that an invited player is playing once they accept, and what a timeline shows.
 - What happens in races, lost replies, crashes and restarts.
 - The other figures, such as wins, hit rates, rivals and the spreadsheet, and the mail and all of the page. They're read back and compared with answers that were worked out by hand.
 

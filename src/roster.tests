@@ -58,6 +58,7 @@ test "someone who is promoted or disabled stops playing, and can't be brought ba
     admin.send(Server.people.set_role(ann_id, :quizmaster))
     admin.send(Server.people.set_disabled(bo_id, true))
     expect turn_order(admin).is_empty()
+    expect admin.send(Server.roster.list()).away.map(it => it.name) == ["ann", "bo"]
     expect admin.send(Server.roster.set_playing(ann_id, true)) fails e
       and e.message == "A quizmaster can't play, since they give the answers."
     expect admin.send(Server.roster.set_playing(bo_id, true)) fails e
