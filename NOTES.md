@@ -3,9 +3,12 @@
 ## Open questions
 The brief is silent on these. Each has the answer that the app gives today.
 
-- **Who is "everyone" when people come and go?** Everyone who is playing at that moment. A quizmaster can sit a player out, as for a holiday, and the turns then go on without them. A newcomer, or someone who has missed their turn, sets before anyone else sets again.
+- **Who is "everyone" when people come and go?** Everyone who is playing at that moment. A quizmaster can sit a player out, as for a holiday, and the turns then go on without them. A newcomer, or someone who has missed their turn, sets before anyone else sets again. So if Ann sets three lines while the others are sitting out or have yet to accept, they can still choose on all three before any of them has set. The alternative is to make the turns wait for them.
+- **May a setter leave no time to choose?** Yes. A line that's set a second before the close uses up the turn, and risks no points. A setter who waits also holds up every later question, which may lapse. The alternative is a least time for choosing, or a deadline for the line.
 - **Is it a secret that someone has chosen?** No, only their side is. The league sees who has chosen, so that it can nudge the rest.
-- **May a quizmaster play?** No, since they word the questions and give the answers.
+- **May a quizmaster play?** No, since they word the questions and give the answers. But once they're demoted and let in, they can play an open question that they posted or worded. The alternative is to bar them from those, as a promoted player is barred from ruling on theirs.
+- **Is a result ever final?** No. One quizmaster can correct or call off a settled question, even in a past season, and the standings follow. The alternative is to freeze a season once it's over.
+- **May two people go by one name?** Yes, so a player can pass as another in the standings, the timelines and the spreadsheet. The alternative is to refuse a name that's taken.
 - **What if a player doesn't choose?** They neither take nor pay a point.
 
 ## Rules that must always hold
@@ -46,4 +49,4 @@ The brief is silent on these. Each has the answer that the app gives today.
 - A hit rate leaves out exact hits.
 - A player who is disabled or made a quizmaster is sat out, and keeps their place in the standings.
 - An invitee isn't shown to the league until they accept. They start playing then if their role is player, whatever they were first invited as.
-- Anyone can change the name that the league sees, and names needn't be unique.
+- Anyone can change the name that the league sees.
