@@ -3,13 +3,7 @@
 ## Open questions
 The brief is silent on these. Each has the answer that the app gives today.
 
-- **Who is "everyone" when people come and go?** Everyone who is playing at that moment. A quizmaster can sit a player out, as for a holiday, and the turns then go on without them. A newcomer, or someone who has missed their turn, sets before anyone else sets again. So if Ann sets three lines while the others are sitting out or have yet to accept, they can still choose on all three before any of them has set. The alternative is to make the turns wait for them.
 - **May a setter leave no time to choose?** Yes. A line that's set a second before the close uses up the turn, and risks no points. A setter who waits also holds up every later question, which may lapse. The alternative is a least time for choosing, or a deadline for the line.
-- **Is it a secret that someone has chosen?** No, only their side is. The league sees who has chosen, so that it can nudge the rest.
-- **May a quizmaster play?** No, since they word the questions and give the answers. But once they're demoted and let in, they can play an open question that they posted or worded. The alternative is to bar them from those, as a promoted player is barred from ruling on theirs.
-- **Is a result ever final?** No. One quizmaster can correct or call off a settled question, even in a past season, and the standings follow. The alternative is to freeze a season once it's over.
-- **May two people go by one name?** Yes, so a player can pass as another in the standings, the timelines and the spreadsheet. The alternative is to refuse a name that's taken.
-- **What if a player doesn't choose?** They neither take nor pay a point.
 
 ## Rules that must always hold
 
@@ -37,16 +31,19 @@ The brief is silent on these. Each has the answer that the app gives today.
 | An admin | What a quizmaster sees | What a quizmaster does, and gives out roles |
 
 ## Other rules that you'd notice
+- "Everyone" means those who are playing at that moment. The turns go on without anyone who is sitting out or has yet to accept. A newcomer, or someone who has missed their turn, sets before anyone else sets again, and can still choose on the lines that were set meanwhile.
+- Who has chosen is no secret, and only their side is. Not choosing moves no point.
+- A quizmaster doesn't play. Once they're demoted and let in, they can play any open question, even one that they posted or worded.
 - Lines are set on the oldest question that needs one, so a setter can't pick their question. Those who have never set go in the order that they joined or were first invited to play.
 - A turn is used up when the line is set, even if the question is later called off. A question that closes without a line lapses, and the same player is still next.
 - A line can't be moved once its question's timeline has 200 entries, so that one player can't fill the server.
 - A chooser can change sides until the close, but can't withdraw.
 - Closing early or calling off shows the choices at once. The closing time can be moved until it comes.
-- An answer can be corrected at any time, and the points follow. A settled question can still be called off, which is final. Both show in its timeline.
+- A result can be corrected or called off in any season, and the points follow. Calling off is final. Both show in its timeline.
 - A line or an answer may be negative, has up to three decimal places, and is under a trillion.
 - A question counts toward the season that it was posted in. The turn order carries on across seasons, and a season can't end before it has had a question.
 - Players who are level share a rank. Someone who has no result for setting or for choosing isn't ranked there.
 - A hit rate leaves out exact hits.
 - A player who is disabled or made a quizmaster is sat out, and keeps their place in the standings.
 - An invitee isn't shown to the league until they accept. They start playing then if their role is player, whatever they were first invited as.
-- Anyone can change the name that the league sees.
+- Anyone can change the name that the league sees, and two people may go by one name.
