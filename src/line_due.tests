@@ -1,0 +1,87 @@
+// When a line is due, and what happens then. Question 1 is posted on Monday, just after 09:00.
+import calls { Edit }
+import time
+import server/scenarios { TestClient, kill, start, wait }
+import ./history
+import ./main { play }
+import ./office { Office, answer, choose, look, office, set_line, terms, turn_order }
+import ./playing
+import ./quizmaster { Terms }
+import ./standings
+
+with scenarios
+
+type Day = monday | tuesday | wednesday | thursday | friday
+
+fn on(day: Day, clock: Str) -> Moment {
+  monday = time.parse("2027-03-01T{clock}:00Z") else panic("a time is written as 09:00")
+  monday + 24h * Int(day)
+}
+
+// A scene takes most of a second to set up, so a due time can be that far past its minute.
+fn wait_until(day: Day, clock: Str) { wait(on(day, clock) + 1s - Clock.now()) }
+
+fn minute_of(at: Moment) -> Moment { at.round_down(1m) }
+
+fn post_closing(quizmaster: TestClient, closes_at: Moment) -> Int {
+  quizmaster.send(Server.quizmaster.post(Terms { ..terms("Lunches?"), closes_at }))
+}
+
+fn move_close(quizmaster: TestClient, number: Int, closes_at: Moment) {
+  shown = look(quizmaster, number)
+  seen = Terms { wording: shown.wording, closes_at: shown.closes_at }
+  _ = quizmaster.send(Server.quizmaster.revise(number, Edit.of(seen, Terms { ..seen, closes_at })))
+}
+
+fn points(viewer: TestClient) -> List<(Text, Int)> {
+  viewer.send(Server.standings.list(none))
+    .map(row => (row.player.name, row.combined.record.points))
+    .sorted()
+}
+
+const too_late = "It's past the time when the line was due, so it can't be set or moved."
+
+test "a line can't move once it's due, and choosing goes on until the close" {
+  play(() => {
+    Office { quinn, ann, bo, cy } = office()
+    _ = post_closing(quinn, on(:monday, "17:00"))
+    wait_until(:monday, "12:59")
+    set_line(ann, 1, 500)
+    wait_until(:monday, "13:00")
+    expect ann.send(Server.playing.move_line(1, Edit.of(500, 510))) fails e
+      and e.message == too_late
+    expect look(ann, 1).my_moves.is_empty()
+
+    wait_until(:monday, "16:59")
+    for player in [bo, cy] { choose(player, 1, :over) }
+    wait_until(:monday, "17:00")
+    answer(quinn, 1, 520)
+    expect points(quinn) == [("ann", -2), ("bo", 1), ("cy", 1)]
+  })
+}
+
+test "a question with no line lapses when that's due, even if the server is down then" {
+  play(() => {
+    Office { quinn, ann, .. } = office()
+    _ = post_closing(quinn, on(:monday, "17:00"))
+    if each(false, true) {
+      wait_until(:monday, "12:00")
+      kill()
+      wait_until(:monday, "15:00")
+      start([])
+    } else {
+      wait_until(:monday, "13:00")
+    }
+
+    expect set_line(ann, 1, 1) fails e and e.message == too_late
+    expect move_close(quinn, 1, on(:friday, "12:00")) fails e
+      and e.message == "This question closed without a line."
+    shown = look(ann, 1)
+    expect shown.phase is :lapsed and minute_of(shown.closes_at) == on(:monday, "13:00")
+    timeline = ann.send(Server.history.of_question(1))
+    expect timeline.map(it => (it.event, minute_of(it.at)))
+      == [(:posted, on(:monday, "09:00")), (:closed, on(:monday, "13:00"))]
+    expect turn_order(ann) == ["ann", "bo", "cy"]
+    expect points(ann) == [("ann", 0), ("bo", 0), ("cy", 0)]
+  })
+}
