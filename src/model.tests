@@ -59,6 +59,8 @@ data Action { step: Step, player: Int, at: Int, value: Int, is_by_player: Bool }
 data Game {
   season: Int = 1,
   ticks_left: Int,
+  ticks_for_line: Int,
+  is_line_due: Bool = false,
   setter: Int? = none,
   line: Int = 0,
   sides: Map<Int, Side> = Map(),
@@ -84,7 +86,7 @@ data Model {
   people: List<Person> = List.filled(4, Person {}),
   yet_to_set: List<Int> = [0, 1, 2, 3],
   queue: List<Int> = [],
-  games: List<Game> = [Game { ticks_left: 2 }],
+  games: List<Game> = [Game { ticks_left: 2, ticks_for_line: 1 }],
   season: Int = 1,
 }
 
@@ -103,7 +105,7 @@ fn Model.allows(self, action: Action) -> Bool {
   match step {
     :post | :toggle_role | :toggle_disabled | :newcomer | :tick | :outage => true
     :set => @order().first() == player and @games.find_where(it => it.phase() is :needs_line) == at
-    :move => may_play and game.setter == player and game.sides.size == 0
+    :move => may_play and game.setter == player and game.sides.size == 0 and not game.is_line_due
     :choose(_) => may_play and game.setter != player
     :reschedule => may_rule and not game.is_closed
     :close => may_rule and phase is :choosing
@@ -117,7 +119,7 @@ fn Model.allows(self, action: Action) -> Bool {
 fn Model.apply(edit self, action: Action) {
   Action { step, player, at, value, is_by_player: _ } = action
   match step {
-    :post => @games.push(Game { season: @season, ticks_left: value })
+    :post => @games.push(Game { season: @season, ticks_left: value, ticks_for_line: value / 2 })
     :set => {
       (@games[at].setter, @games[at].line) = (some(player), value)
       @yet_to_set.retain(other => other != player)
@@ -125,7 +127,10 @@ fn Model.apply(edit self, action: Action) {
     }
     :move => @games[at].line = value
     :choose(side) => @games[at].sides[player] = side
-    :reschedule => @games[at].ticks_left = value
+    :reschedule => {
+      edit game = @games[at]
+      (game.ticks_left, game.ticks_for_line, game.is_line_due) = (value, value / 2, false)
+    }
     :close => @games[at].is_closed = true
     :answer => @games[at].answer = value
     :call_off => (@games[at].is_closed, @games[at].is_off) = (true, true)
@@ -145,6 +150,8 @@ fn Model.apply(edit self, action: Action) {
     :next_season => @season += 1
     :tick | :outage => for edit game in @games {
       if game.ticks_left == 0 { game.is_closed = true } else { game.ticks_left -= 1 }
+      if game.ticks_for_line == 0 { game.is_line_due = true } else { game.ticks_for_line -= 1 }
+      if game.is_line_due and game.setter is none { game.is_closed = true }
     }
   }
 }
@@ -171,7 +178,8 @@ fn Model.points(self, player: Int, season: Int) -> (Int?, Int?) {
 
 const tick = 10m
 
-// Questions close halfway through a tick, so the time that the calls take never decides anything.
+// Questions close halfway through a tick, and their lines are due a quarter or three quarters of
+// the way through one. So the time that the calls take never decides anything.
 fn time_left(ticks: Int) -> Duration { tick * ticks + 5m }
 
 data League { admin: TestClient, quinn: TestClient, players: List<(TestClient, Text)> }

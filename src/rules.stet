@@ -10,10 +10,17 @@ import ./turns
 
 fn is_quizmaster(tx: Tx) -> Bool { tx.role >= Role.quizmaster.rank() }
 
-// A question is over as soon as its closing time comes, even if the job has yet to close it. This
-// doesn't call `is_open_at`, as the mutations do, since it would then share a slip there.
+// A question is over as soon as its closing time comes or it lapses, even if the job has yet to
+// close it. These don't call Question's methods, as the mutations do, since they would then share a
+// slip there.
 fn is_running(question: Question?, tx: Tx) -> Bool {
-  question is some(it) and it.stage is :open and tx.now < it.closes_at
+  question is some(it) and it.stage is :open and tx.now < it.closes_at and not is_overdue(it, tx)
+}
+
+fn is_overdue(question: Question, tx: Tx) -> Bool { question.line is none and is_due(question, tx) }
+
+fn is_due(question: Question, tx: Tx) -> Bool {
+  tx.now >= (question.line_due else question.closes_at)
 }
 
 // ## People
@@ -147,6 +154,37 @@ pub fn lines_stay_once_closed(before: State, after: State, tx: Tx) -> Bool {
   })
 }
 
+pub fn lines_stay_once_due(before: State, after: State, tx: Tx) -> Bool {
+  after.questions.all_changes(before.questions, (_, was, now) => {
+    now?.line == was?.line or (was is some(question) and not is_due(question, tx))
+  })
+}
+
+// Posting a question, or moving its closing time, splits the time that's left between the setter
+// and the choosers. Nothing else changes when a line is due.
+pub fn due_times_leave_time_to_choose(before: State, after: State, tx: Tx) -> Bool {
+  after.questions.all_changes(before.questions, (_, was, now) => {
+    question = now else return true
+    if question.stage is not :open or question.closes_at == was?.closes_at {
+      return question.line_due == was?.line_due
+    }
+
+    due = question.line_due else return false
+    (for_setting, for_choosing) = (due - tx.now, question.closes_at - due)
+    if for_setting >= 24h { for_choosing == 24h } else { 0s <= for_choosing - for_setting <= 1us }
+  })
+}
+
+// It never gets a setter or an answer, so it uses up nobody's turn and moves no points.
+pub fn lapses_are_final(before: State, after: State, tx: Tx) -> Bool {
+  after.questions.all_changes(before.questions, (_, was, now) => {
+    question = was else return true
+    has_lapsed = (question.stage is :open and is_overdue(question, tx))
+      or (question.stage is :closed and question.line is none)
+    not has_lapsed or now == was or now == Question { ..question, stage: :closed }
+  })
+}
+
 // ## Turns
 //
 // These read the rows themselves, and run no function or index that turns.stet does. Their helpers'
@@ -159,10 +197,10 @@ pub fn questions_are_numbered_in_order(before: State, after: State) -> Bool {
   })
 }
 
-pub fn lines_go_on_oldest(before: State, after: State) -> Bool {
+pub fn lines_go_on_oldest(before: State, after: State, tx: Tx) -> Bool {
   after.questions.all_changes(before.questions, (number, was, now) => {
     not gains_line(was, now) or before.questions.all().to_list().all(((other, question)) => {
-      other >= number or question.line is not none or question.stage is not :open
+      other >= number or question.line is not none or not is_running(question, tx)
     })
   })
 }

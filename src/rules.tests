@@ -7,11 +7,14 @@ import ./state { database, Happening, Line, Seat, Side, Status, Wording }
 
 const start = Moment.epoch()
 
+// As an earlier release saved it, so its line is due at its closing time.
 const lunches = Question {
   season: 1,
   wording: Wording { title: "Lunches?" },
   closes_at: start + 24h,
 }
+
+const due_at_12h = Question { ..lunches, line_due: start + 12h }
 
 fn seat(status: Status) -> Seat { Seat { status, since: start } }
 
@@ -107,8 +110,8 @@ test "no question is deleted" {
 
 test "only a quizmaster can post or edit a question" {
   rule = "only a quizmaster can post or edit a question"
-  expect broken_rule(league(), "quinn", db => db.questions.put(2, lunches)) is none
-  expect broken_rule(league(), "ann", db => db.questions.put(2, lunches)) == rule
+  expect broken_rule(league(), "quinn", db => db.questions.put(2, due_at_12h)) is none
+  expect broken_rule(league(), "ann", db => db.questions.put(2, due_at_12h)) == rule
   expect broken_rule(league(), "ann", db => change(edit db, it => { it.closes_at += 1h })) == rule
   expect broken_rule(league(), "ann", db => change(edit db, it => { it.wording.unit = "kg" }))
     == rule
@@ -131,7 +134,7 @@ fn move_line(edit db: State, setter: Str = "ann") {
 }
 
 test "questions are numbered in the order that they're posted" {
-  expect broken_rule(league(), "quinn", db => db.questions.put(each(0, 3), lunches))
+  expect broken_rule(league(), "quinn", db => db.questions.put(each(0, 3), due_at_12h))
     == "questions are numbered in the order that they're posted"
 }
 
@@ -143,6 +146,12 @@ test "a line is set on the oldest question that needs one" {
   var lapsed = with_line()
   lapsed.questions.put(2, Question { ..lunches, stage: :closed })
   expect broken_rule(lapsed, "bo", db => set_line(edit db, "bo", 3)) is none
+
+  // The job has yet to close it.
+  lapsed.questions.put(2, due_at_12h)
+  expect broken_rule(lapsed, "bo", db => set_line(edit db, "bo", 3), now: start + 12h) is none
+  expect broken_rule(lapsed, "bo", db => set_line(edit db, "bo", 3), now: start + 12h - 1ms)
+    == "a line is set on the oldest question that needs one"
 }
 
 test "only players set lines, and first turns go in the order that they joined" {
@@ -276,6 +285,7 @@ test "no line is set or moved once the closing time has come, though the job is 
 fn retimed(before: State, to: Duration, at: Duration, stage: Stage = :open) -> Text? {
   broken_rule(before, "quinn", now: start + at, db => change(edit db, it => {
     (it.closes_at, it.stage) = (start + to, stage)
+    if stage is :open { it.line_due = start + to - min((to - at) / 2, 24h) }
   }))
 }
 
@@ -291,6 +301,61 @@ test "a closing time can't be moved once it has come, or into the past" {
   expect retimed(at_stage(with_line(), :closed), to: 48h, at: 1h, stage: :closed) == rule
   expect broken_rule(league(), "quinn", db => db.questions.put(2, lunches), now: start + 24h)
     == rule
+}
+
+// Question 1's line is due halfway to its close.
+fn with_due_time(take db: State) -> State {
+  change(edit db, it => { it.line_due = start + 12h })
+  db
+}
+
+test "no line is set or moved once it's due, though the job is late" {
+  (unset, set) = (with_due_time(league()), with_due_time(with_line()))
+  (in_time, late) = (start + 12h - 1ms, start + each(12h, 23h))
+  expect broken_rule(each(unset, set), "ann", db => move_line(edit db), now: in_time) is none
+  expect broken_rule(set, "ann", db => move_line(edit db), now: late)
+    == "no line is set or moved once it's due"
+  expect broken_rule(unset, "ann", db => move_line(edit db), now: late)
+    == "no line is set or moved after the close"
+  expect broken_rule(set, "bo", db => choose(edit db, "bo"), now: late) is none
+}
+
+// Quinn posts question 2 or revises question 1, with these times, which count from `start`.
+fn scheduled(number: Int, closes: Duration, due: Duration?) -> Text? {
+  question = Question { ..lunches, closes_at: start + closes, line_due: due.map(it => start + it) }
+  broken_rule(with_due_time(league()), "quinn", db => db.questions.put(number, question))
+}
+
+test "a line is due in time to leave the choosers half of what's left, or a day" {
+  rule = "a line is due in time to leave the choosers half of what's left, or a day"
+  number = each(1, 2)
+  expect scheduled(number, closes: 8h, due: 4h) is none
+  expect scheduled(number, closes: 48h, due: 24h) is none
+  expect scheduled(number, closes: 99h, due: 75h) is none
+  expect scheduled(number, closes: 8h, due: 4h + each(-1ms, 1ms)) == rule
+  expect scheduled(number, closes: 99h, due: each(75h - 1ms, 75h + 1ms, 99h / 2)) == rule
+  expect scheduled(number, closes: 8h, due: none) == rule
+
+  // The closing time stays as it is here.
+  expect broken_rule(league(), "quinn", db => db.questions.put(1, due_at_12h)) == rule
+}
+
+test "a question that lapses is only ever closed" {
+  rule = "a question that lapses is only ever closed"
+  (unset, due) = (with_due_time(league()), start + 12h)
+  expect broken_rule(unset, "", db => set_stage(edit db, :closed), now: due) is none
+  expect broken_rule(unset, "", db => set_stage(edit db, :closed), now: due - 1ms)
+    == "only the clock, or a quizmaster who didn't play it, rules on a question"
+  expect retimed(unset, to: 48h, at: 12h - 1ms) is none
+  expect retimed(unset, to: 48h, at: 12h)
+    == "a closing time can't be moved once it has come, or into the past"
+
+  lapsed = at_stage(unset, each(Stage.open, Stage.closed))
+  expect broken_rule(lapsed, "quinn", db => set_stage(edit db, :called_off("Snow")), now: due)
+    == rule
+  expect broken_rule(lapsed, "quinn", now: due, db => change(edit db, it => {
+    it.wording.unit = "kg"
+  })) == rule
 }
 
 test "only the clock, or a quizmaster who didn't play it, rules on a question" {

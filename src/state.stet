@@ -42,6 +42,7 @@ pub data Question {
   season: Int,
   wording: Wording,
   closes_at: Moment,
+  line_due: Moment? = none,  // An earlier release saved none, which stands for the closing time.
   line: Line? = none,
   stage: Stage = :open,
 }
@@ -235,6 +236,24 @@ pub State is saved_state.Stored {
     )
     proved require lines_stay_once_closed
 
+    lines_stay_once_due = tx.keeps_rule(
+      "no line is set or moved once it's due",
+      rules.lines_stay_once_due(before, after, tx),
+    )
+    proved require lines_stay_once_due
+
+    due_times_leave_time_to_choose = tx.keeps_rule(
+      "a line is due in time to leave the choosers half of what's left, or a day",
+      rules.due_times_leave_time_to_choose(before, after, tx),
+    )
+    proved require due_times_leave_time_to_choose
+
+    lapses_are_final = tx.keeps_rule(
+      "a question that lapses is only ever closed",
+      rules.lapses_are_final(before, after, tx),
+    )
+    proved require lapses_are_final
+
     nobody_sets_twice = tx.keeps_rule(
       "nobody sets twice before everyone has set once",
       rules.nobody_sets_twice(before, after, tx),
@@ -249,7 +268,7 @@ pub State is saved_state.Stored {
 
     lines_go_on_oldest = tx.keeps_rule(
       "a line is set on the oldest question that needs one",
-      rules.lines_go_on_oldest(before, after),
+      rules.lines_go_on_oldest(before, after, tx),
     )
     proved require lines_go_on_oldest
 
