@@ -29,6 +29,7 @@ pub fn viewer(db: State, user: User) -> Viewer {
 }
 
 const has_closed = "This question has closed."
+const is_past_due = "It's past the time when the line was due, so it can't be set or moved."
 
 // ## Seeing
 
@@ -94,13 +95,15 @@ pub spec fn saved_side(db: State, number: Int, chooser: Str) -> Side? {
 pub type Move = set_line | move_line | choose
 
 // Returns why the viewer can't make that move on this question, or none if they can. The page is
-// sent the same answers, so it offers only what the server would allow.
+// sent the same answers, so it offers only what the server would allow. Those have no `now`, and go
+// by what the job has saved.
 pub fn move_refusal(
   db: State,
   viewer: Viewer,
   number: Int,
   question: Question,
   move: Move,
+  now: Moment? = none,
 ) -> Str? {
   if question.stage is not :open { return has_closed }
   if viewer.is_quizmaster { return "A quizmaster doesn't play." }
@@ -110,9 +113,10 @@ pub fn move_refusal(
 
   match (move, question.line) {
     (:set_line, some(_)) => "The line has already been set."
-    (:set_line, none) => turn_refusal(db, viewer, number)
+    (:set_line, none) => turn_refusal(db, viewer, number, now)
     (_, none) => "The line hasn't been set yet."
     (:move_line, some(line)) if line.setter != viewer.id => "Only its setter can move a line."
+    (:move_line, _) if question.is_line_fixed => is_past_due
     (:move_line, _) if db.choices.count_under(number) > 0 =>
       "Someone has chosen, so the line can't move."
     (:move_line, _) if db.history.count_under(number) >= full_timeline =>
@@ -126,9 +130,9 @@ pub fn moves(db: State, viewer: Viewer, number: Int, question: Question) -> List
   Move.all.filter(it => move_refusal(db, viewer, number, question, it) is none)
 }
 
-fn turn_refusal(db: State, viewer: Viewer, number: Int) -> Str? {
+fn turn_refusal(db: State, viewer: Viewer, number: Int, now: Moment?) -> Str? {
   if turns.next_setter(db) != viewer.id { return "It isn't your turn to set the line." }
-  if turns.next_question(db) != number { return "An earlier question needs its line first." }
+  if turns.next_question(db, now) != number { return "An earlier question needs its line first." }
   none
 }
 
@@ -140,8 +144,15 @@ pub fn question_to_play(
   now: Moment,
 ) -> Question {
   found = find_question(db, number)
+  if move is not :choose and found.line_due_at() <= now < found.closes_at {
+    fail calls.forbidden(is_past_due)
+  }
+
   if not found.is_open_at(now) { fail calls.forbidden(has_closed) }
-  if move_refusal(db, viewer, number, found, move) is some(reason) { fail calls.forbidden(reason) }
+  if move_refusal(db, viewer, number, found, move, now) is some(reason) {
+    fail calls.forbidden(reason)
+  }
+
   found
 }
 
@@ -183,7 +194,10 @@ table phase_refusal(ruling: Ruling, phase: Phase) -> Str? {
 }
 
 pub fn question_to_run(db: State, tx: Tx, number: Int, ruling: Ruling) -> Question {
-  found = find_question(db, number)
+  var found = find_question(db, number)
+
+  // It may have lapsed without the job's having saved that yet.
+  if found.phase() is :needs_line and not found.is_open_at(tx.now) { found.stage = :closed }
   caller = Viewer { id: tx.user_id, is_quizmaster: tx.role >= Role.quizmaster.rank() }
   if ruling_refusal(db, caller, number, found, ruling) is some(reason) {
     fail calls.forbidden(reason)

@@ -1,23 +1,41 @@
-// Closes each question at its closing time. Choices are only shown once that has been saved, so a
+// When a question's line is due, this fixes the line, or lets the question lapse if it has none. It
+// closes the rest at their closing times. Choices are only shown once that has been saved, so a
 // clock that's put back can't let someone choose after seeing the others.
 import server/jobs
 import server/saved_state { Tx }
 import ./history
-import ./state { database, State }
+import ./state { database, Question, State }
 
 // This runs until the server stops, and catches up after a restart.
-pub fn close_when_due() {
-  jobs.when_due(database, db => db.questions.times(it => it.closes), close)
+pub fn enforce_when_due() {
+  jobs.when_due(database, db => db.questions.times(it => it.deadline), enforce)
 }
 
-fn close(edit db: State, edit tx: Tx, number: Int) {
+fn enforce(edit db: State, edit tx: Tx, number: Int) {
   claim if (old db).questions.row(number) is some(due) and due.closes_at <= old tx.now {
     db.questions.row(number)?.stage != :open
   }
 
+  // Once its line is due, a question has either lapsed or had its line fixed.
+  claim if (old db).questions.row(number) is some(was)
+      and was.stage is :open
+      and (was.line_due else was.closes_at) <= old tx.now < was.closes_at {
+    db.questions.row(number)
+      == if was.line is none {
+        Question { ..was, stage: :closed }
+      } else {
+        Question { ..was, is_line_fixed: true }
+      }
+  }
+
   var question = db.questions.get(number) else panic("a question that's due is there")
-  if question.stage is not :open or tx.now < question.closes_at { return }
-  question.stage = :closed
+  if question.stage is not :open { return }
+  if not question.is_open_at(tx.now) {
+    question.stage = :closed
+    history.record(edit db, tx, number, :closed)
+  } else if question.line_due_at() <= tx.now {
+    question.is_line_fixed = true
+  }
+
   db.questions.put(number, question)
-  history.record(edit db, tx, number, :closed)
 }

@@ -16,8 +16,8 @@ pub data ShownHappening { at: Moment, name: Text?, event: Event }
 export query of_question(user: User, db: State, number: Int) -> List<ShownHappening> {
   question = access.question(db, access.viewer(db, user), number)
   db.history.all().under(number).values().map(happening => ShownHappening {
-    // A close can be saved late, as after an outage, but play stopped at the closing time.
-    at: if happening.event is :closed { question.closes_at } else { happening.at },
+    // A close can be saved late, as after an outage, but play stopped on time.
+    at: if happening.event is :closed { question.shown_close() } else { happening.at },
     name: if happening.by.is_empty() { none } else { account.name_of(db, happening.by) },
     event: happening.event,
   })

@@ -1,13 +1,18 @@
 // When a line is due, and what happens then. Question 1 is posted on Monday, just after 09:00.
-import calls { Edit }
+import calls { Edit, Seen }
+import tasks
 import time
-import server/scenarios { TestClient, kill, start, wait }
+import server/scenarios { TestClient, kill, move_clock, start, wait }
 import ./history
 import ./main { play }
-import ./office { Office, answer, choose, look, office, set_line, terms, turn_order }
+import ./office {
+  Office, answer, call_off, choose, close, look, office, set_line, terms, turn_order,
+}
 import ./playing
 import ./quizmaster { Terms }
+import ./results
 import ./standings
+import ./state { line_due_for }
 
 with scenarios
 
@@ -81,7 +86,82 @@ test "a question with no line lapses when that's due, even if the server is down
     timeline = ann.send(Server.history.of_question(1))
     expect timeline.map(it => (it.event, minute_of(it.at)))
       == [(:posted, on(:monday, "09:00")), (:closed, on(:monday, "13:00"))]
+    expect ann.send(Server.results.list(none)).map(it => it.closes_at) == [shown.closes_at]
     expect turn_order(ann) == ["ann", "bo", "cy"]
     expect points(ann) == [("ann", 0), ("bo", 0), ("cy", 0)]
+  })
+}
+
+expect line_due_for(on(:monday, "17:00"), now: on(:monday, "09:00")) == on(:monday, "13:00")
+expect line_due_for(on(:friday, "12:00"), now: on(:monday, "09:00")) == on(:thursday, "12:00")
+expect line_due_for(on(:monday, "10:20"), now: on(:monday, "10:00")) == on(:monday, "10:10")
+expect line_due_for(on(:wednesday, "09:00"), now: on(:monday, "09:00")) == on(:tuesday, "09:00")
+expect line_due_for(on(:monday, "09:00") + 1us, now: on(:monday, "09:00")) > on(:monday, "09:00")
+
+test "a lapse counts at once, before the job has saved it" {
+  play(() => {
+    Office { quinn, ann, .. } = office()
+    for day in [Day.monday, Day.friday] { _ = post_closing(quinn, on(day, "17:00")) }
+    wait(5s)
+    move_clock(4h)
+    expect look(ann, 1).phase is :needs_line  // The job really is late.
+
+    // Any write wakes the job, so each of these gets a run of its own.
+    has_lapsed = "This question closed without a line."
+    match each(0..4) {
+      0 => expect set_line(ann, 1, 1) fails e and e.message == too_late
+      1 => expect move_close(quinn, 1, on(:friday, "12:00")) fails e and e.message == has_lapsed
+      2 => expect call_off(quinn, 1) fails e and e.message == has_lapsed
+      else => set_line(ann, 2, 500)
+    }
+
+    wait(5s)
+    expect look(ann, 1).phase is :lapsed
+  })
+}
+
+test "a line can't move once it's due, before the job has saved that" {
+  play(() => {
+    Office { quinn, ann, .. } = office()
+    set_line(ann, post_closing(quinn, on(:monday, "17:00")), 500)
+    wait(5s)
+    move_clock(4h)
+    expect look(ann, 1).my_moves == [:move_line]  // The job really is late.
+    expect ann.send(Server.playing.move_line(1, Edit.of(500, 510))) fails e
+      and e.message == too_late
+  })
+}
+
+test "moving the closing time gives a new due time, even to a line that was due" {
+  play(() => {
+    Office { quinn, ann, .. } = office()
+    set_line(ann, post_closing(quinn, on(:monday, "17:00")), 500)
+    wait_until(:monday, "14:00")
+    move_close(quinn, 1, on(:monday, "18:00"))
+    wait_until(:monday, "15:59")
+    _ = ann.send(Server.playing.move_line(1, Edit.of(500, 510)))
+    wait_until(:monday, "16:00")
+    expect ann.send(Server.playing.move_line(1, Edit.of(510, 520))) fails e
+      and e.message == too_late
+
+    close(quinn, 1)
+    expect minute_of(look(ann, 1).closes_at) == on(:monday, "16:00")
+  })
+}
+
+test "a line that races its due time is either set in time, or refused and uses no turn" {
+  play(() => {
+    Office { quinn, ann, .. } = office()
+    seen = Seen.of(look(ann, post_closing(quinn, Clock.now() + 2s)).wording)
+    due = line_due_for(look(ann, 1).closes_at, ann.send(Server.history.of_question(1))[0].at)
+    wait(due - Clock.now() + 1ms * each(-20, -3, -2, -1, 0, 1))
+    replies = tasks.map_index(2, _ => ann.post_call(Server.playing.set_line(1, seen, 500)))
+    wait(100ms)
+    last = ann.send(Server.history.of_question(1))[1]
+    match replies.count(reply => reply.status() < 300) {
+      0 => expect look(ann, 1).phase is :lapsed and last.at == due and turn_order(ann)[0] == "ann"
+      1 => expect look(ann, 1).phase is :choosing and last.at < due and turn_order(ann)[0] == "bo"
+      else => panic("a line was set twice")
+    }
   })
 }

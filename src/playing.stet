@@ -20,7 +20,7 @@ export mutation set_line(
   // A fair line is never refused.
   claim if may_play(old db, user, number, old tx.now)
       and turns.next_setter(old db) == user.id
-      and turns.next_question(old db) == number
+      and turns.next_question(old db, old tx.now) == number
       and (old db).questions.row(number)?.wording == seen.value {
     succeeds
   }

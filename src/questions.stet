@@ -67,7 +67,7 @@ pub fn show(db: State, viewer: Viewer, number: Int) -> ShownQuestion {
   ShownQuestion {
     number,
     wording: question.wording,
-    closes_at: question.closes_at,
+    closes_at: question.shown_close(),
     phase: question.phase(),
     line: question.line?.value,
     setter: setter_of(db, number, question).map(id => roster.player(db, id)),

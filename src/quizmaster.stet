@@ -4,7 +4,7 @@ import server/backend { Staff, Tx }
 import ./access
 import ./history
 import ./roles { Role }
-import ./state { Event, Figure, Phase, Question, Reason, State, Wording }
+import ./state { Event, Figure, line_due_for, Phase, Question, Reason, State, Wording }
 
 pub data Terms { wording: Wording, closes_at: Moment }
 
@@ -15,7 +15,8 @@ export mutation post(_: Staff, edit db: State, edit tx: Tx, terms: Terms) -> Int
   check_is_future(terms.closes_at, tx.now)
   number = db.questions.size() + 1
   Terms { wording, closes_at } = terms
-  db.questions.insert(number, Question { season: db.season, wording, closes_at })
+  line_due = line_due_for(closes_at, tx.now)
+  db.questions.insert(number, Question { season: db.season, wording, closes_at, line_due })
   history.record(edit db, tx, number, :posted)
   number
 }
@@ -27,7 +28,7 @@ export mutation revise(
   number: Int,
   change: Edit<Terms>,
 ) -> Terms {
-  question = access.question_to_run(db, tx, number, :revise)
+  var question = access.question_to_run(db, tx, number, :revise)
   if not question.is_open_at(tx.now) { fail calls.forbidden("This question has closed.") }
   terms = change.over(Terms { wording: question.wording, closes_at: question.closes_at })
   check_is_future(terms.closes_at, tx.now)
@@ -35,17 +36,19 @@ export mutation revise(
     fail calls.invalid("The line has been set, so only the closing time can change now.")
   }
 
-  db.questions.put(number, Question {
-    ..question,
-    wording: terms.wording,
-    closes_at: terms.closes_at,
-  })
+  if terms.wording != question.wording {
+    question.wording = terms.wording
+    history.record(edit db, tx, number, :reworded)
+  }
 
-  if terms.wording != question.wording { history.record(edit db, tx, number, :reworded) }
   if terms.closes_at != question.closes_at {
+    question.closes_at = terms.closes_at
+    question.line_due = line_due_for(terms.closes_at, tx.now)
+    question.is_line_fixed = false
     history.record(edit db, tx, number, :rescheduled(terms.closes_at))
   }
 
+  db.questions.put(number, question)
   terms
 }
 

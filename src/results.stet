@@ -65,7 +65,7 @@ pub fn describe(db: State, viewer: Viewer, number: Int) -> PastQuestion {
   PastQuestion {
     number,
     title: question.wording.title,
-    closes_at: question.closes_at,
+    closes_at: question.shown_close(),
     phase: question.phase(),
     setter: question.line.map(line => account.name_of(db, line.setter)),
     line: question.line?.value,

@@ -40,7 +40,7 @@ pub fn add(edit router: backend.Router) {
   seasons.add_routes(edit router)
   standings.add_routes(edit router)
   backend.add_sign_out(edit router, database)
-  router.background(() => deadlines.close_when_due())
+  router.background(() => deadlines.enforce_when_due())
   router.background(() => turn_mail.send_queued())
   router.background(() => account_mail.send_codes(database))
   router.background(() => account_mail.send_links(database))

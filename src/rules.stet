@@ -171,7 +171,8 @@ pub fn due_times_leave_time_to_choose(before: State, after: State, tx: Tx) -> Bo
 
     due = question.line_due else return false
     (for_setting, for_choosing) = (due - tx.now, question.closes_at - due)
-    if for_setting >= 24h { for_choosing == 24h } else { 0s <= for_choosing - for_setting <= 1us }
+    is_halved = 0s <= for_setting - for_choosing <= 1us
+    (is_halved and for_choosing <= 24h) or (for_choosing == 24h and for_setting >= 24h)
   })
 }
 
@@ -199,10 +200,18 @@ pub fn questions_are_numbered_in_order(before: State, after: State) -> Bool {
 
 pub fn lines_go_on_oldest(before: State, after: State, tx: Tx) -> Bool {
   after.questions.all_changes(before.questions, (number, was, now) => {
-    not gains_line(was, now) or before.questions.all().to_list().all(((other, question)) => {
-      other >= number or question.line is not none or not is_running(question, tx)
-    })
+    not gains_line(was, now) or is_oldest_waiting(before, number, tx)
   })
+}
+
+fn is_oldest_waiting(db: State, number: Int, tx: Tx) -> Bool {
+  claim if turns.is_oldest(db, number, tx.now) { result }
+
+  for row in db.questions.all().before(number) {
+    if row.read(question => question.line is none and is_running(question, tx)) { return false }
+  }
+
+  true
 }
 
 // In every round, each of the other players sets a line between any two of yours.

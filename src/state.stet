@@ -44,10 +44,26 @@ pub data Question {
   closes_at: Moment,
   line_due: Moment? = none,  // An earlier release saved none, which stands for the closing time.
   line: Line? = none,
+  is_line_fixed: Bool = false,  // The job sets this when a line comes due, so that screens follow.
   stage: Stage = :open,
 }
 
-// A question has `lapsed` if it closed before anyone set a line.
+// When the line is due, for a closing time that's given at `now`.
+pub fn line_due_for(closes_at: Moment, now: Moment) -> Moment {
+  // However late the line comes, the choosers get longer than its setter took, or over a day.
+  claim every at: Moment {
+    if now <= at < result { closes_at - at > min(at - now, 24h) }
+  }
+
+  claim if now < closes_at { now < result <= closes_at }
+
+  halfway = closes_at - (closes_at - now) / 2
+  max(halfway, closes_at - 24h)
+}
+
+pub fn Question.line_due_at(self) -> Moment { @line_due else @closes_at }
+
+// A question has `lapsed` if nobody set its line before that was due.
 pub type Phase = needs_line | choosing | awaiting_answer | settled | lapsed | called_off
 
 pub fn Question.phase(self) -> Phase {
@@ -66,15 +82,30 @@ pub fn Question.answer(self) -> Figure? {
 }
 
 // The job that closes a question may run late, so this looks at the time too.
-pub fn Question.is_open_at(self, now: Moment) -> Bool { @stage is :open and now < @closes_at }
+pub fn Question.is_open_at(self, now: Moment) -> Bool {
+  @stage is :open and now < @closes_at and (@line is not none or now < @line_due_at())
+}
 
-pub data QuestionIndexes { phase: store.Index<Text>, setter: store.Index<Text>, closes: store.Due }
+// The closing time that the league is shown. A question that lapsed closed when its line was due.
+pub fn Question.shown_close(self) -> Moment {
+  if @phase() is :lapsed { @line_due_at() } else { @closes_at }
+}
+
+pub data QuestionIndexes {
+  phase: store.Index<Text>,
+  setter: store.Index<Text>,
+  deadline: store.Due,
+}
 
 pub QuestionIndexes is store.Indexes<Int, Question> {
   fn add_keys(edit self, _number: Int, question: Question) {
     @phase.add(question.phase().name)
     if question.line is some(line) { @setter.add(line.setter) }
-    if question.stage is :open { @closes.add(question.closes_at) }
+    if question.stage is :open {
+      @deadline.add(
+        if question.is_line_fixed { question.closes_at } else { question.line_due_at() }
+      )
+    }
   }
 }
 

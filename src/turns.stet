@@ -66,13 +66,18 @@ pub fn next_setter(db: State) -> Text? {
   order(db).first()
 }
 
-pub fn next_question(db: State) -> Int? {
-  claim if result is some(next) { needs_line(db, next) }
+// Given the time, this passes over a question that has lapsed, even if the job has yet to close it.
+pub fn next_question(db: State, now: Moment? = none) -> Int? {
+  claim if result is some(next) { needs_line(db, next, now) }
   claim every number: Int {
-    if needs_line(db, number) { result is some(next) and next <= number }
+    if needs_line(db, number, now) { result is some(next) and next <= number }
   }
 
-  db.numbers_in(:needs_line).first()
+  waiting = db.numbers_in(:needs_line)
+  prove every number: Int { waiting.has(number) == needs_line(db, number, none) }
+  prove waiting.strictly_sorted((a, b) => a < b)
+  time = now else return waiting.first()
+  waiting.first_where(number => db.questions.get(number)?.is_open_at(time) == true)
 }
 
 // Who will set this question's line, unless the players or the earlier questions change first.
@@ -90,8 +95,19 @@ pub spec fn set_by(db: State, number: Int, id: Str) -> Bool {
   db.questions.row(number)?.line?.setter == id
 }
 
-spec fn needs_line(db: State, number: Int) -> Bool {
-  db.questions.row(number) is some(question) and question.stage is :open and question.line is none
+spec fn needs_line(db: State, number: Int, now: Moment?) -> Bool {
+  db.questions.row(number) is some(question)
+    and question.stage is :open
+    and question.line is none
+    and if now is some(time) {
+      time < question.closes_at and time < (question.line_due else question.closes_at)
+    }
+}
+
+pub spec fn is_oldest(db: State, number: Int, now: Moment?) -> Bool {
+  every other: Int {
+    if needs_line(db, other, now) { number <= other }
+  }
 }
 
 pub spec fn is_next(db: State, id: Str) -> Bool {
