@@ -2,9 +2,10 @@
 import calls { Edit, Seen }
 import tasks
 import time
-import server/scenarios { TestClient, kill, move_clock, start, wait }
+import server/scenarios { TestClient, kill, move_clock, start, wait, write_file }
+import ./account { signed_in }
 import ./history
-import ./main { play }
+import ./main { play, play_before_start }
 import ./office {
   Office, answer, call_off, choose, close, look, office, set_line, terms, turn_order,
 }
@@ -163,5 +164,42 @@ test "a line that races its due time is either set in time, or refused and uses 
       1 => expect look(ann, 1).phase is :choosing and last.at < due and turn_order(ann)[0] == "bo"
       else => panic("a line was set twice")
     }
+  })
+}
+
+// The data folder of an `office()`, as the last release without due times saved it in a scene. Its
+// two questions were posted on Monday at 09:00 to close at 17:00, and have no line.
+const before_due_times = embed "golden/before_due_times/"
+
+// Starts this release on that data at 14:00, and returns Quinn and Ann.
+fn upgrade() -> (TestClient, TestClient) {
+  for (name, bytes) in before_due_times { write_file("data/{name}", bytes) }
+  wait_until(:monday, "14:00")
+  start([])
+  (signed_in("quinn"), signed_in("ann"))
+}
+
+test "a question that an earlier release saved has until its close for a line" {
+  play_before_start(() => {
+    (_, ann) = upgrade()
+    wait_until(:monday, "16:00")
+    expect look(ann, 1).phase is :needs_line
+    set_line(ann, 1, 500)
+    wait_until(:monday, "16:59")
+    _ = ann.send(Server.playing.move_line(1, Edit.of(500, 510)))
+    expect look(ann, 2).phase is :needs_line
+    wait_until(:monday, "17:00")
+    expect [1, 2].map(it => (look(ann, it).phase, look(ann, it).closes_at))
+      == [(:awaiting_answer, on(:monday, "17:00")), (:lapsed, on(:monday, "17:00"))]
+  })
+}
+
+test "such a question gets a due time when its closing time is moved" {
+  play_before_start(() => {
+    (quinn, ann) = upgrade()
+    move_close(quinn, 1, on(:monday, "18:00"))
+    wait_until(:monday, "16:00")
+    expect look(ann, 1).phase is :lapsed
+    expect minute_of(look(ann, 1).closes_at) == on(:monday, "16:00")
   })
 }
