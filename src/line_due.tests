@@ -2,7 +2,7 @@
 import calls { Edit, Seen }
 import tasks
 import time
-import server/scenarios { TestClient, kill, move_clock, start, wait, write_file }
+import server/scenarios { TestClient, checkpoint, kill, move_clock, start, wait, write_file }
 import ./account { signed_in }
 import ./history
 import ./main { play, play_before_start }
@@ -164,6 +164,37 @@ test "a line that races its due time is either set in time, or refused and uses 
       1 => expect look(ann, 1).phase is :choosing and last.at < due and turn_order(ann)[0] == "bo"
       else => panic("a line was set twice")
     }
+  })
+}
+
+test "when a question lapses, the same player is mailed when the next one's line is due" {
+  play(() => {
+    Office { quinn, ann, .. } = office()
+    _ = post_closing(quinn, on(:monday, "17:00"))
+    _ = post_closing(quinn, on(:friday, "12:00"))
+    wait_until(:monday, "12:59")
+    since = checkpoint()
+    wait_until(:monday, "13:01")
+    mails = since.outgoing_calls("MAIL ann@example.com")
+    expect mails.size == 1 and mails[0].contains("https://app.example/questions/2")
+    expect mails[0].contains("Your line is due by Thursday, March 4, 2027 at 12:00 UTC.")
+    set_line(ann, 2, 500)
+  })
+}
+
+test "nobody is asked for a line on a question that lapsed during an outage" {
+  play(() => {
+    Office { quinn, .. } = office()
+    for _ in 1..=30 { _ = post_closing(quinn, on(:monday, "17:00")) }
+    _ = post_closing(quinn, on(:friday, "12:00"))
+    wait_until(:monday, "12:00")
+    kill()
+    wait_until(:monday, "15:00")
+    since = checkpoint()
+    start([])
+    wait(1m)
+    expect since.outgoing_calls("MAIL ann@example.com").map(it => it.contains("/questions/31"))
+      == [true]
   })
 }
 

@@ -2,6 +2,7 @@
 import error
 import json { Json }
 import smtp
+import zone
 import server/jobs
 import server/mail
 import server/saved_state { Tx }
@@ -43,14 +44,18 @@ fn send(mailer: Mailer, site_url: Href, turn: Turn) {
   if current_turn(db) != turn { return }  // It passed again while this was waiting.
 
   question = db.questions.get(turn.number) else panic("no question is deleted")
+  if not question.is_open_at(Clock.now()) { return }  // It has lapsed, as after an outage.
+
   address = smtp.Address.parse_international(database.members().get(turn.setter)?.name else "")
     else fail jobs.give_up(error.other("the player has no email address"))
   link: Href = "{site_url}/questions/{turn.number}"
+  due = zone.format("%A, %B %-d, %Y at %H:%M UTC", question.line_due_at())
   message = smtp.Mail {
     sender: smtp.Mailbox { name: "Set the Line", address: mailer.sender },
     to: [smtp.Mailbox { name: "", address }],
     subject: "It's your turn to set the line",
-    text: "{question.wording.title}\n\nThe others can choose once you've set the line:\n{link}\n",
+    text: "{question.wording.title}\n\nYour line is due by {due}.\n"
+      + "The others can choose once you've set the line:\n{link}\n",
   }
 
   with mail.Transport = mailer.relay { jobs.require_sent(mail.try_send("", message)) }
