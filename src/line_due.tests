@@ -1,8 +1,11 @@
 // When a line is due, and what happens then. Question 1 is posted on Monday, just after 09:00.
 import calls { Edit, Seen }
 import tasks
+import test_tabs { css }
 import time
-import server/scenarios { TestClient, checkpoint, kill, move_clock, start, wait, write_file }
+import server/scenarios {
+  TestClient, becomes_true, checkpoint, kill, move_clock, start, wait, write_file,
+}
 import ./account { signed_in }
 import ./history
 import ./main { play, play_before_start }
@@ -164,6 +167,67 @@ test "a line that races its due time is either set in time, or refused and uses 
       1 => expect look(ann, 1).phase is :choosing and last.at < due and turn_order(ann)[0] == "bo"
       else => panic("a line was set twice")
     }
+  })
+}
+
+test "the card and the screen show when the line is due, which a new closing time moves"
+    with test_tabs {
+  play(() => {
+    Office { quinn, ann, bo, .. } = office()
+    _ = post_closing(quinn, on(:friday, "12:00"))
+    for viewer in [ann, bo] {
+      for address in ["/", "/questions/1"] {
+        tab = viewer.open_tab(address)
+        expect tab.has_text(css(".due"), "The line is due by Mar 4, 2027, 12:00")
+        tab.close()
+      }
+    }
+
+    wait_until(:wednesday, "10:00")
+    tab = quinn.open_tab("/questions/1/edit")
+    expect tab.has_text(css("form"), "If you move the close, the line is due halfway from now")
+    tab.type("Choosing closes", "2027-03-03T17:00")
+    tab.click("Save")
+    expect tab.has_text(css(".due"), "Mar 3, 2027, 1:30")
+
+    wait_until(:wednesday, "11:00")
+    tab.click("Edit")
+    tab.type("Question", "Dinners?")
+    tab.click("Save")
+    expect tab.texts(css("h1")) == ["Dinners?"] and tab.has_text(css(".due"), "Mar 3, 2027, 1:30")
+  })
+}
+
+test "an open screen follows a lapse, and gives the due time as when it closed" with test_tabs {
+  play(() => {
+    Office { quinn, ann, .. } = office()
+    tab = ann.open_tab("/questions/{post_closing(quinn, on(:monday, "09:04"))}")
+    expect tab.is_visible("Set the line")
+    wait_until(:monday, "09:02")
+    expect becomes_true(2s, () => tab.is_visible("Nobody set a line in time, so no points move."))
+    expect not tab.is_visible("Set the line") and tab.count(css(".due")) == 0
+    expect tab.attribute(css(".eyebrow time"), "title")?.contains("9:02") == true
+    expect tab.texts(css(".timeline p")).last() == "Time ran out"
+    expect tab.has_text(css(".timeline li:last-child time"), "Mar 1, 2027, 9:02")
+  })
+}
+
+test "an open screen stops saying that a line can move once it's due" with test_tabs {
+  play(() => {
+    Office { quinn, ann, .. } = office()
+    set_line(ann, post_closing(quinn, on(:monday, "09:04")), 500)
+    tab = ann.open_tab("/")
+    expect tab.is_visible("Move the line") and tab.count(css(".due")) == 0
+    wait_until(:monday, "09:02")
+    expect becomes_true(2s, () => tab.texts(css(".choosers")) == ["Nobody has chosen yet."])
+    expect not tab.is_visible("Move the line")
+  })
+}
+
+test "the form for posting and the rules explain when a line is due" with test_tabs {
+  play(() => {
+    tab = office().quinn.open_tab(each("/post", "/rules"))
+    expect tab.has_text(css("main"), "to the close, or 24 hours before the close if that's later.")
   })
 }
 

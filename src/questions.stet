@@ -14,8 +14,10 @@ pub data ShownQuestion {
   key number: Int,
   wording: Wording,
   closes_at: Moment,
+  line_due_at: Moment,
   phase: Phase,
   line: Figure?,
+  is_line_fixed: Bool,
   setter: Player?,  // Until there's a line, this is who is expected to set it.
   choosers: List<Chooser>,
   my_side: Side?,
@@ -68,8 +70,10 @@ pub fn show(db: State, viewer: Viewer, number: Int) -> ShownQuestion {
     number,
     wording: question.wording,
     closes_at: question.shown_close(),
+    line_due_at: question.line_due_at(),
     phase: question.phase(),
     line: question.line?.value,
+    is_line_fixed: question.is_line_fixed,
     setter: setter_of(db, number, question).map(id => roster.player(db, id)),
     choosers: choosers(db, viewer, number, settled),
     my_side: access.side(db, viewer, number, viewer.id),

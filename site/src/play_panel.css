@@ -13,6 +13,7 @@
 .side:disabled:not([aria-pressed=true]) { border: 1px dashed var(--input); background: none; opacity: 0.7; color: var(--muted-foreground); box-shadow: none }
 
 footer { margin: 0; padding: 0; display: flex; flex-wrap: wrap; align-items: center; justify-content: space-between; gap: 0.25rem 1rem; color: var(--muted-foreground); font-size: 0.875rem }
+.due time { font-weight: 600 }
 .secret { display: flex; align-items: center; gap: 0.375rem }
 
 @media (max-width: 36rem) {

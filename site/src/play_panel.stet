@@ -29,6 +29,7 @@ view AwaitedLine(question: ShownQuestion) {
   } else {
     <p class="muted">"Nobody is playing, so there's nobody to set the line."</p>
   }
+  <p class="due">"The line is due by " <time>{locale.date_time(question.line_due_at)}</time> "."</p>
 }
 
 view OpenLine(question: ShownQuestion, line: Figure) {
@@ -72,6 +73,7 @@ view SideButton(question: ShownQuestion, line: Figure, side: Side) {
 fn who_has_chosen(question: ShownQuestion) -> Text {
   names = question.choosers.map(chooser => chooser.player.name)
   match names.size {
+    0 if question.is_line_fixed => "Nobody has chosen yet."
     0 => "Nobody has chosen yet, so the line can still move."
     1 => "{names[0]} has chosen."
     else => "{locale.list(names)} have chosen."

@@ -7,6 +7,8 @@ import ../../src/quizmaster { Terms }
 import ../../src/state { Wording }
 import ./layout { Field, Shell }
 
+const when_due = "halfway from now to the close, or 24 hours before the close if that's later"
+
 view PostScreen() at "/post" in Shell {
   live me = await Server.account.me()
 
@@ -41,6 +43,7 @@ view NewQuestion(like: Wording?) {
     }
   >
     <TermsFields terms={edit @draft}/>
+    <p class="muted">"The line is due {when_due}."</p>
     <footer>
       <button type="button" on.click={router.push("/")}>"Cancel"</button>
       <button class="primary">"Post"</button>
@@ -79,6 +82,7 @@ view EditScreen(number: Int) at "/questions/{number}/edit" in Shell {
       <p class="alert">"The line has been set, so only the closing time can change."</p>
     }
     <TermsFields terms={edit @draft} is_wording_fixed={@question.line is not none}/>
+    <p class="muted">"If you move the close, the line is due {when_due}."</p>
     <footer>
       <button type="button" on.click={router.push("/questions/{number}")}>"Cancel"</button>
       <button class="primary">"Save"</button>

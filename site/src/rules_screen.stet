@@ -10,7 +10,10 @@ view RulesScreen() at "/rules" in Shell {
         "It has a number for an answer, and a time when choosing closes. Quizmasters don't play."
       </Step>
       <Step title="One player sets the line">
-        "The turn goes to whoever has gone longest without one, so nobody sets twice before everyone has set once. You can move your line until someone chooses."
+        "The turn goes to whoever has gone longest without one, so nobody sets twice before everyone has set once. You can move your line until it's due or someone chooses."
+      </Step>
+      <Step title="The line leaves time to choose">
+        "It's due halfway from the posting to the close, or 24 hours before the close if that's later. A question that has no line by then lapses, and the same player is still next."
       </Step>
       <Step title="Everyone else chooses over or under">
         "Nobody sees your side until the question closes, and you can change it until then. If you don't choose, you neither win nor lose."
