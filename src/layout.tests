@@ -1,10 +1,12 @@
 // These measure the page, so they run in Chromium.
 import calls { Edit }
-import test_tabs { BrowserTab }
+import test_tabs { BrowserTab, css }
 import server/scenarios { TestClient }
 import ./account { UserName }
 import ./main { play }
-import ./office { Office, office }
+import ./office { Office, choose, office, post, set_line }
+import ./people { id_of }
+import ./roster
 
 with scenarios
 
@@ -27,5 +29,47 @@ test "a long name leaves all of Sign out in the window" with test_tabs {
       tab.resize(width, 800)
       expect is_in_window(tab, "Sign out", width)
     }
+  })
+}
+
+// The widest letter with nowhere to break, many short words, and a script that runs the other way.
+const longest_names: List<Text> = ["W".repeat(100), "Wm W ".repeat(20), "ש".repeat(100)]
+
+// These include both sides of the width at which the links move to the bottom.
+const widths = [320, 390, 640, 700, 768, 769, 800, 900, 1_024, 1_280]
+
+test "every screen fits the window, with the longest names that are allowed" with test_tabs {
+  set_time_limit(4m)
+  play(() => {
+    league = office()
+    Office { quinn, ann, bo, cy } = league
+    _ = league.play_question(ann, over: [bo], under: [cy])
+    set_line(bo, post(quinn), 100)
+    choose(ann, 2, :over)
+    _ = post(quinn)
+    quinn.send(Server.roster.set_playing(id_of(quinn, "ann"), false))
+    name = longest_names[each(0..longest_names.size)]
+    for person in [quinn, ann, bo, cy] { rename(person, name) }
+
+    // A quizmaster's header has the most in it.
+    tab = quinn.open_tab("/")
+    addresses: List<Text> = [
+      "/", "/questions/1", "/questions/2", "/questions/3", "/questions/3/edit", "/post",
+      "/standings", "/results", "/players/{id_of(quinn, "bo")}", "/people", "/rules", "/account",
+    ]
+
+    var misfits = List<Text>()
+    for address in addresses {
+      tab.visit(address)
+      for width in widths {
+        tab.resize(width, 800)
+        if tab.overflows_horizontally(css("html, .shell > header, .shell > header nav"))
+            or not is_in_window(tab, "Sign out", width) {
+          misfits.push("{address} at {width}")
+        }
+      }
+    }
+
+    expect misfits.join(", ") == ""
   })
 }
