@@ -23,7 +23,19 @@ h2, h3 { font-family: var(--font-heading) }
 aside .card { display: grid; gap: 0.875rem }
 
 .brand { font-family: var(--font-heading); font-size: 1.25rem; white-space: nowrap }
-.me { display: flex; align-items: center; gap: 0.5rem; color: inherit; text-decoration: none }
+
+/* The name is all that shrinks in the header, so that "Sign out" stays in the window. */
+.shell > header > .row { flex: 1 1 0; flex-wrap: nowrap; justify-content: end; min-width: 0 }
+.shell > header > .row > button, .me > .avatar { flex: none }
+.me { display: flex; align-items: center; gap: 0.5rem; min-width: 0; color: inherit; text-decoration: none }
+.me > .wide-only { overflow: hidden; text-overflow: ellipsis; white-space: nowrap }
+
+/* Here the links are still in the header, and a quizmaster's don't fit with their icons. */
+@media (48rem < width < 56rem) { .shell > header > nav svg { display: none } }
+
+/* These may have a name in them that's longer than a line. */
+main :is(p, dd) { overflow-wrap: anywhere }
+
 .alert { max-width: none }
 .stats { margin-bottom: 2rem }
 .form-card { max-width: 32rem }
@@ -62,4 +74,5 @@ td.wraps, td.wraps * { white-space: normal; overflow-wrap: anywhere }
   .board :is(col, th) { width: auto !important }
   .board :is(th, td) { padding-inline: 0.25rem; white-space: normal }
   .board .avatar { display: none }
+  .board .name { overflow-wrap: anywhere }
 }

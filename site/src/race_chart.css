@@ -18,5 +18,5 @@ polyline.mine { stroke-width: 4 }
 .series-6 { --series: light-dark(#c2337a, #f291c0) }
 
 .legend { display: flex; flex-wrap: wrap; gap: 0.375rem 1.25rem; margin: 0.75rem 0 0; padding: 0; list-style: none }
-.legend li { display: flex; align-items: center; gap: 0.375rem; margin: 0 }
-.legend li::before { content: ""; width: 1rem; height: 4px; border-radius: 2px; background: var(--series) }
+.legend li { display: flex; align-items: center; gap: 0.375rem; margin: 0; overflow-wrap: anywhere }
+.legend li::before { content: ""; flex: none; width: 1rem; height: 4px; border-radius: 2px; background: var(--series) }
