@@ -96,6 +96,28 @@ test "a side stays hidden in a league that has results, seasons and other open q
   })
 }
 
+// Everyone knows Cy's side on question 1, so a reply that compared his two would give this one
+// away.
+test "a side stays hidden from those who know the same player's last one" with scenarios {
+  set_time_limit(5m)
+  two_worlds.run(play, except: closing, worlds => {
+    league = office()
+    Office { quinn, ann, bo, cy } = league
+    _ = league.play_question(ann, over: [cy])
+    set_line(bo, post(quinn), 100)
+    _ = worlds.secretly_either(
+      owner: cy,
+      outsiders: [ann, bo, quinn],
+      () => cy.post_call(Server.playing.choose(2, Seen.of(100), :over)),
+      () => cy.post_call(Server.playing.choose(2, Seen.of(100), :under)),
+    )
+
+    shown = look(quinn, 2)
+    seen = Terms { wording: shown.wording, closes_at: shown.closes_at }
+    _ = quinn.send(Server.quizmaster.revise(2, Edit.of(seen, terms("Lunches?", 48h))))
+  })
+}
+
 test "someone who hasn't been let in can't tell what goes on in the league" with scenarios {
   set_time_limit(5m)
   two_worlds.run(play, worlds => {
