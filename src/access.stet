@@ -44,8 +44,11 @@ fn find_question(db: State, number: Int) -> Question {
 pub fn choosers(db: State, _viewer: Viewer, number: Int) -> List<Text> {
   claim result == saved_choosers(db, number)
 
-  ids = db.choices.all().under(number).keys().map(((_, chooser)) => chooser)
-  prove every id: Text { ids.has(id) == (db.choices.row((number, id)) is not none) }
+  ids = db.choice_keys(number).map(((_, chooser)) => chooser)
+  prove every id: Text {
+    ids.has(id) == (db.saved_choices().row((number, id)) is not none)
+  }
+
   prove ids.strictly_sorted((a, b) => a < b)
   proof same_members_sorted(ids, saved_choosers(db, number), (a, b) => a < b)
   ids
@@ -53,10 +56,13 @@ pub fn choosers(db: State, _viewer: Viewer, number: Int) -> List<Text> {
 
 // Everyone who has a saved choice on that question, once each.
 pub spec fn saved_choosers(db: State, number: Int) -> [Text] {
-  claim every id: Text { result.has(id) == (db.choices.row((number, id)) is not none) }
+  claim every id: Text {
+    result.has(id) == (db.saved_choices().row((number, id)) is not none)
+  }
+
   claim result.strictly_sorted((a, b) => a < b)
 
-  db.choices.entries().filter(row => row.0.0 == number).map(row => row.0.1)
+  db.saved_choices().entries().filter(row => row.0.0 == number).map(row => row.0.1)
 }
 
 // Returns the side that `chooser` took, or none if they haven't chosen or it's hidden from the
@@ -64,29 +70,29 @@ pub spec fn saved_choosers(db: State, number: Int) -> [Text] {
 pub fn side(db: State, viewer: Viewer, number: Int, chooser: Str) -> Side? {
   // Until the question has closed, a side is shown to its owner alone.
   claim if result is not none and db.questions.get(number)?.stage == :open {
-    db.choices.get((number, chooser))?.owner == viewer.id
+    db.saved_choices().row((number, chooser))?.owner == viewer.id
   }
 
   claim result == visible_side(db, viewer.id, number, chooser)
 
-  stored = try db.choices.get((number, chooser))
+  owner = try db.choice_owner(number, chooser)
   is_hidden = (try db.questions.get(number)).stage is :open
-  stored.read(private_rows.read_as(if is_hidden { viewer.id } else { stored.owner }))
+  db.read_choice(number, chooser, private_rows.read_as(if is_hidden { viewer.id } else { owner }))
 }
 
 // What's shown is the side that was chosen. Its owner always sees it, and after the close so does
 // everyone.
 pub spec fn visible_side(db: State, viewer: Str, number: Int, chooser: Str) -> Side? {
   has_closed_by_now = (try db.questions.row(number)).stage is not :open
-  is_own = db.choices.row((number, chooser))?.owner == viewer
+  is_own = db.saved_choices().row((number, chooser))?.owner == viewer
   if has_closed_by_now or is_own { saved_side(db, number, chooser) } else { none }
 }
 
 // The side that's saved, whoever may see it. Only claims can call this.
 pub spec fn saved_side(db: State, number: Int, chooser: Str) -> Side? {
-  claim (result is none) == (db.choices.row((number, chooser)) is none)
+  claim (result is none) == (db.saved_choices().row((number, chooser)) is none)
 
-  stored = try db.choices.row((number, chooser))
+  stored = try db.saved_choices().row((number, chooser))
   stored.read(private_rows.read_as(stored.owner))
 }
 
@@ -117,8 +123,7 @@ pub fn move_refusal(
     (_, none) => "The line hasn't been set yet."
     (:move_line, some(line)) if line.setter != viewer.id => "Only its setter can move a line."
     (:move_line, _) if question.is_line_fixed => is_past_due
-    (:move_line, _) if db.choices.count_under(number) > 0 =>
-      "Someone has chosen, so the line can't move."
+    (:move_line, _) if db.choice_count(number) > 0 => "Someone has chosen, so the line can't move."
     (:move_line, _) if db.history.count_under(number) >= full_timeline =>
       "This question has been changed so often that its line can't move again."
     (:choose, some(line)) if line.setter == viewer.id => "You set this line, so you can't choose."

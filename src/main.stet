@@ -25,6 +25,9 @@ claim never uses private_rows.read_as except [access.side]
 // A row that's made up could be compared with a saved one, which would tell its side.
 claim never uses private_rows.Private.new except [playing.choose]
 
+// This tells whether a side differs between two copies of the data.
+claim never uses state.State.all_choice_changes except [state.State.rules]
+
 fn main() {
   system.private_file_modes()  // so that this machine's other users can't read what it saves
   host = settings.host("HOST") else "127.0.0.1"

@@ -83,7 +83,7 @@ export mutation choose(
   question = access.question_to_play(db, access.viewer(db, user), number, :choose, tx.now)
   line = question.line else panic("a line that may be chosen on is there")
   seen.check_unchanged(line.value, message: "The line has moved. Look at it, and choose again.")
-  db.choices.put((number, user.id), Private(user.id, side))
+  db.put_choice(number, user.id, Private(user.id, side))
 }
 
 // They're playing, and the question is still running.

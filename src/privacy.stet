@@ -28,17 +28,16 @@ fn swap_side(edit db: State, viewer: Str, secret: Secret) -> State {
   claim identical(result, old db) and lemmas.look_alike(result, db, viewer)
 
   // If this changed nothing, every proof below would pass, whatever the exports gave away.
-  claim if (old db).choices.row((secret.number, secret.chooser)) is some(row)
+  claim if (old db).saved_choices().row((secret.number, secret.chooser)) is some(row)
       and row.owner != viewer
       and (old db).questions.row(secret.number)?.stage == :open {
     access.saved_side(db, secret.number, secret.chooser) == secret.other_side
   }
 
   was = copy db
-  key = (secret.number, copy secret.chooser)
-  stored = db.choices.get(key) else return was
-  if stored.owner == viewer or db.questions.get(secret.number)?.stage != :open { return was }
-  db.choices.put(key, Private(stored.owner, secret.other_side))
+  owner = db.choice_owner(secret.number, secret.chooser) else return was
+  if owner == viewer or db.questions.get(secret.number)?.stage != :open { return was }
+  db.put_choice(secret.number, secret.chooser, Private(owner, secret.other_side))
   prove every number: Int {
     access.saved_choosers(was, number) == access.saved_choosers(db, number)
   } by {

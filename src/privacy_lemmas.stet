@@ -23,11 +23,11 @@ pub spec fn look_alike(a: State, b: State, viewer: Str) -> Bool {
       access.saved_choosers(a, number) == access.saved_choosers(b, number)
     })
     and (every number: Int {
-      a.choices.count_in(:under(number)) == b.choices.count_in(:under(number))
+      a.saved_choices().count_in(:under(number)) == b.saved_choices().count_in(:under(number))
     })
     and (every number: Int {
       every id: Text {
-        a.choices.row((number, id))?.owner == b.choices.row((number, id))?.owner
+        a.saved_choices().row((number, id))?.owner == b.saved_choices().row((number, id))?.owner
       }
     })
     and (every number: Int {

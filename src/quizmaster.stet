@@ -126,5 +126,5 @@ fn check_is_future(closes_at: Moment, now: Moment) {
 spec fn may_rule(db: State, tx: Tx, number: Int) -> Bool {
   tx.role >= Role.quizmaster.rank()
     and db.questions.row(number)?.line?.setter != tx.user_id
-    and db.choices.row((number, tx.user_id)) is none
+    and db.saved_choices().row((number, tx.user_id)) is none
 }

@@ -58,7 +58,7 @@ pub fn nobody_barred_is_playing(after: State, tx: Tx) -> Bool {
 
 pub fn quizmasters_do_not_play(before: State, after: State, tx: Tx) -> Bool {
   not is_quizmaster(tx)
-    or (after.choices.all_changes(before.choices, (_, _, _) => false)
+    or (after.all_choice_changes(before, (_, _, _) => false)
       and after.questions.all_changes(before.questions, (_, was, now) => now?.line == was?.line))
 }
 
@@ -116,7 +116,7 @@ fn may_follow(was: Stage?, now: Stage?) -> Bool {
 pub fn rulings_are_impartial(before: State, after: State, tx: Tx) -> Bool {
   after.questions.all_changes(before.questions, (number, was, now) => {
     question = was else return true
-    has_played = question.line?.setter == tx.user_id or before.choices.has((number, tx.user_id))
+    has_played = question.line?.setter == tx.user_id or before.has_chosen(number, tx.user_id)
     is_by_the_clock = question.stage is :open and now?.stage == :closed and not is_running(was, tx)
     (is_quizmaster(tx) and not has_played)
       or (now?.closes_at == question.closes_at
@@ -144,7 +144,7 @@ pub fn lines_are_setters(before: State, after: State, tx: Tx) -> Bool {
 
 pub fn lines_stay_once_chosen(before: State, after: State) -> Bool {
   after.questions.all_changes(before.questions, (number, was, now) => {
-    was?.line is none or now?.line == was?.line or after.choices.count_under(number) == 0
+    was?.line is none or now?.line == was?.line or after.choice_count(number) == 0
   })
 }
 
@@ -271,13 +271,13 @@ fn gains_line(was: Question?, now: Question?) -> Bool {
 // ## Choices
 
 pub fn choices_are_own(before: State, after: State, tx: Tx) -> Bool {
-  after.choices.all_changes(before.choices, ((_, chooser), _, now) => {
-    chooser == tx.user_id and now?.owner == chooser
+  after.all_choice_changes(before, (_, chooser, owner) => {
+    chooser == tx.user_id and owner == chooser
   })
 }
 
 pub fn choices_are_in_time(before: State, after: State, tx: Tx) -> Bool {
-  after.choices.all_changes(before.choices, ((number, _), _, _) => {
+  after.all_choice_changes(before, (number, _, _) => {
     before.questions.get(number) is some(question)
       and question.line is not none
       and question.stage is :open
@@ -286,7 +286,7 @@ pub fn choices_are_in_time(before: State, after: State, tx: Tx) -> Bool {
 }
 
 pub fn choosers_are_other_players(before: State, after: State) -> Bool {
-  after.choices.all_changes(before.choices, ((number, chooser), _, _) => {
+  after.all_choice_changes(before, (number, chooser, _) => {
     before.seats.get(chooser)?.status == :playing
       and before.questions.get(number)?.line?.setter != chooser
   })

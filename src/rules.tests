@@ -21,7 +21,7 @@ fn seat(status: Status) -> Seat { Seat { status, since: start } }
 // Ann, Bo and Cy joined in that order, and are playing. Di is sitting out, and Ed has been invited.
 // Question 1 has no line.
 fn league() -> State {
-  var sample = State {}
+  var sample = state.empty()
   for i, id in ["ann", "bo", "cy"] {
     sample.seats.put(id, Seat { status: :playing, since: start + 1m * i })
   }
@@ -197,7 +197,7 @@ test "the wording is fixed once there's a line" {
 }
 
 fn choose(edit db: State, chooser: Str, side: Side = :over, number: Int = 1) {
-  db.choices.put((number, chooser), Private(chooser, side))
+  db.put_choice(number, chooser, Private(chooser, side))
 }
 
 // Bo has chosen over on Ann's line.
@@ -217,8 +217,8 @@ test "a choice is made by its chooser, and is never removed" {
   expect broken_rule(with_choice(), "bo", db => choose(edit db, "bo", :under)) is none
   expect broken_rule(with_choice(), each("ann", "quinn"), db => choose(edit db, "bo", :under))
     == rule
-  expect broken_rule(with_choice(), "bo", db => db.choices.remove((1, "bo"))) == rule
-  expect broken_rule(with_line(), "bo", db => db.choices.put((1, "bo"), Private("cy", Side.over)))
+  expect broken_rule(with_choice(), "bo", db => state.remove_choice(edit db, 1, "bo")) == rule
+  expect broken_rule(with_line(), "bo", db => db.put_choice(1, "bo", Private("cy", Side.over)))
     == rule
 }
 

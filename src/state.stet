@@ -1,7 +1,7 @@
 // What the server saves. Rows are held in memory, and each change is
 // synced to a log on disk before the reply is sent.
 import server/members
-import server/private_rows { Private }
+import server/private_rows { Private, Reader }
 import server/saved_state
 import server/store
 import ./roles { Role }
@@ -137,9 +137,9 @@ pub type State {
   // By number, from 1.
   pub questions: store.Table<Int, Question, store.InMemory, QuestionIndexes> = store.Table(),
 
-  // By question and chooser. The key tells that someone has chosen, and only access.stet can find
-  // out which side.
-  pub choices: store.Table<(Int, Text), Private<Side>> = store.Table(),
+  // By question and chooser. Any code that has two of these rows can compare them with `==`, which
+  // tells one side from the other. So keep this field private, and return no row from this file.
+  choices: store.Table<(Int, Text), Private<Side>> = store.Table(),
   pub history: store.Table<(Int, Int), Happening> = store.Table(),  // by question, in order
   pub season: Int = 1,  // New questions count toward this one.
 }
@@ -152,8 +152,50 @@ pub fn State.numbers_in(self, phase: Phase) -> List<Int> {
 }
 
 pub fn State.has_played(self, id: Str, number: Int) -> Bool {
-  @questions.get(number)?.line?.setter == id or @choices.has((number, id))
+  @questions.get(number)?.line?.setter == id or @has_chosen(number, id)
 }
+
+// ## Choices
+
+// The rules and the mutations both rely on these two, so they have claims of their own.
+pub fn State.has_chosen(self, number: Int, id: Str) -> Bool {
+  claim result == (@choices.row((number, id)) is not none)
+
+  @choices.has((number, id))
+}
+
+pub fn State.choice_count(self, number: Int) -> Int {
+  claim result == @choices.count_in(:under(number))
+
+  @choices.count_under(number)
+}
+
+pub fn State.choice_keys(self, number: Int) -> List<(Int, Text)> {
+  @choices.all().under(number).keys()
+}
+
+pub fn State.choice_owner(self, number: Int, id: Str) -> Text? { @choices.get((number, id))?.owner }
+
+// Returns none unless the Reader is for the choice's owner. Only access.side can make one.
+pub fn State.read_choice(self, number: Int, id: Str, reader: Reader) -> Side? {
+  stored = try @choices.get((number, id))
+  stored.read(reader)
+}
+
+pub fn State.put_choice(edit self, number: Int, id: Str, take choice: Private<Side>) {
+  @choices.put((number, id), choice)
+}
+
+// Tests each choice that has changed, by its question, its chooser and its owner, who is none if it
+// was removed.
+pub fn State.all_choice_changes(self, before: State, rule: fn(Int, Str, Text?) -> Bool) -> Bool {
+  @choices.all_changes(before.choices, ((number, id), _, now) => rule(number, id, now?.owner))
+}
+
+// Only claims can call this.
+pub spec fn State.saved_choices(self) -> store.Table<(Int, Text), Private<Side>> { @choices }
+
+// ## The store
 
 pub const database = saved_state.Database<State>.new()
 
