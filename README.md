@@ -1,6 +1,6 @@
 # Set the Line
 
-An estimation league for an office of actuaries. A quizmaster posts a question with a number for an answer. One player, by turn, sets the line, and the rest secretly choose over or under. Each correct chooser takes a point from the setter, and each wrong one pays a point.
+An estimation league for an office of actuaries. A quizmaster posts a question with a number for an answer. One player, by turn, sets the line before it's due, and the rest secretly choose over or under. Each correct chooser takes a point from the setter, and each wrong one pays a point.
 
 It has standings for setting, for choosing and for both, by season, with a chart of the race. Each player has a page with their calibration and their rivals, and is mailed when it's their turn. Each question has a timeline, and the results download as a spreadsheet. [NOTES.md](NOTES.md) has the rules in full.
 
@@ -15,9 +15,11 @@ Open http://127.0.0.1:8081 and sign in as that admin, who is also a quizmaster. 
 
 ## What's proved, and what's only tested
 ### Proved for every mutation and job
-These are checked again on each write (`State.rules`). They're about changes, so rows that another release saved aren't checked afresh. "The close" is the closing time by the server's clock, or a quizmaster's earlier close, even if the job that closes questions is late.
-- The line can't move once anyone has chosen, and isn't set or moved after the close. Only its setter can move it, and the wording is fixed once it's set.
-- In every round, you can only set a line once everyone else who is playing has set one since your last. First turns go in the order of joining, in which a seat keeps its place, and a line goes on the oldest question that needs one. These rules share no code with what picks the next setter.
+These are checked again on each write (`State.rules`). They're about changes, so rows that another release saved aren't checked afresh. "The close" is the closing time by the server's clock, or a quizmaster's earlier close. It counts from that instant, as does a line's due time, even if the job that closes questions is late.
+- The line can't move once anyone has chosen, and isn't set or moved once it's due or after the close. Only its setter can move it, and the wording is fixed once it's set.
+- Posting a question, or moving its closing time, makes its line due halfway to the close, or 24 hours before the close if that's later. Nothing else changes a due time.
+- A question that has no line when that's due is only ever closed. It never gets a setter, an answer or another closing time, so it uses up no turn and moves no points.
+- In every round, you can only set a line once everyone else who is playing has set one since your last. First turns go in the order of joining, in which a seat keeps its place, and a line goes on the oldest question that needs one and hasn't lapsed. These rules share no code with what picks the next setter.
 - A choice is made only by its chooser, who is playing and isn't the setter, between the line and the close. It's never removed.
 - A question closes before it's answered, is only answered if it has a line, never opens again, and is never deleted. Its closing time can't be moved once it has come, or into the past. Its timeline is only added to, and a player can't keep adding to it past 200 entries.
 - Only a quizmaster who didn't play a question can move its closing time, close it early, answer it or call it off.
@@ -29,19 +31,24 @@ These are checked again on each write (`State.rules`). They're about changes, so
 - **Standings.** A player's points for setting and for choosing, in the standings and on their page, are what the saved choices earned them in that season. Their total is the sum of the two. Nobody who has points is left out or listed twice, and the totals add up to zero.
 - **Hidden choices.** While a question is open, changing someone else's side makes no difference to any query's reply or refusal, except that the People list is only tested. The same goes for setting, moving, choosing, editing, closing, answering and calling off, and for what those save outside the table of choices (src/privacy.stet). That covers a new export only once it's added there, and says nothing of mail or timing.
 - **What you saw.** A new line or a choice is saved as it was sent, and only on the wording or the line that came with it. That the page sends the one that it showed is only tested.
-- **Fair requests.** It's always somebody's turn, unless nobody is playing. A fair post, new line, choice, early close or answer is never refused, and nor is a league member who asks for a question, the standings or the results.
+- **Fair requests.** It's always somebody's turn, unless nobody is playing. A fair post, new line, choice, early close or answer is never refused, and nor is a league member who asks for a question, the standings or the results. So a choice is taken after the line is due, and a question that has lapsed holds up no later line.
 - Making a player a quizmaster, or disabling them, leaves them without a playing seat. That they're then shown as sitting out is only tested.
 
 Each proof stops at the server's function. It takes the library's word for who is signed in and what's stored, and says nothing of a call that panics.
 
 ### Checked, but not proved
 - Each write is refused if it would leave a quizmaster or a disabled member in a playing seat. The prover can't follow the library's edits to accounts.
-- The compiler checks that only `access.side` opens a saved choice, and that only `playing.choose` makes one, so no other code can compare one with a guess. It could still compare two of one player's choices with `==`. The proof above would catch that in the exports that it covers, but the tests might miss it in a new one.
+- The compiler checks that only `access.side` opens a saved choice, that only `playing.choose` makes one, and that no code outside src/state.stet can get hold of one. So an export can't compare a choice with a guess or with another choice, whether or not it's in src/privacy.stet.
+
+Two kinds of edit could still give a side away and compile. One is to src/state.stet itself, to compare two rows there, return one or make the table `pub`. The other closes a question in a copy of the data, and asks `access.side` about that copy. The proof above catches both in the exports that it covers. In a new export that isn't added there, the tests catch them only if a reply differs in a scene of src/access.tests. One of those has a player's settled choice and then their open one, in the same season. A leak that needs more, such as a longer run of choices, or that goes out by mail, would get through.
 
 ### Only tested
-- That moving a line, editing, calling off, and the changes to people and seasons are accepted when they should be. So are the ranks, the turn order after the next setter, and where the chart's lines end. Random leagues are compared with a plain model of the game, and have deadlines, lapses, outages, newcomers, changes of role, disabled accounts and several seasons.
+- That moving a line, editing, calling off, and the changes to people and seasons are accepted when they should be. So are the ranks, the turn order after the next setter, and where the chart's lines end. Random leagues are compared with a plain model of the game, and have due times, closing times, lapses, outages, newcomers, changes of role, disabled accounts and several seasons.
 - That no other route gives away a hidden choice, that someone who hasn't been let in learns nothing, and that players don't learn email addresses. Each scene is played with two different secrets, and every route's replies are compared.
 - That the first screen lists every question in play, that an open question shows you your own side, that an invited player is playing once they accept, and what a timeline shows.
+- That screens show a lapse, as of its due time, and stop offering to move a line that's due. They follow the job, so they can be a moment behind.
+- That a question which was saved before there were due times has until its close for a line. The test starts on that release's data, in src/golden/.
+- That the screens fit windows from 320 to 1,280 pixels wide with the longest names, as measured in Chromium.
 - What happens in races, lost replies, crashes and restarts.
 - The other figures, such as wins, hit rates, rivals and the spreadsheet, and the mail and all of the page. They're read back and compared with answers that were worked out by hand.
 
@@ -51,7 +58,7 @@ Whoever can read the server's files can read the hidden choices. Standings are w
 - src/ is the server. Start with state.stet (the data), rules.stet, access.stet (who may see and do what), turns.stet and scoring.stet. owed.stet and privacy.stet, with its lemmas, are only there for proofs. The tests are beside the code, and share office.tests.
 - site/ is the page, which starts in site/src/app.stet. It uses Stet's look, data tables, dialogs, menus, tabs and toasts. The chart is plain SVG, since there's no part for charts. The season and the role are plain selects, since their few options need neither markup nor a combobox's search.
 - proofs/ has the proofs that took a long search, as `stet prove` saved them.
-- saved/ records the layout of the saved data. Run `stet accept` after changing it.
+- saved/ records the layout of the saved data. Run `stet accept` after changing it. A release from before due times won't start on data that has one, so back up before you upgrade.
 
 ## Putting it online
 Stet's pages are experimental.
