@@ -40,12 +40,6 @@ fn swap_side(edit db: State, viewer: Str, secret: Secret) -> State {
   db.put_choice(secret.number, secret.chooser, Private(owner, secret.other_side))
   prove every number: Int {
     access.saved_choosers(was, number) == access.saved_choosers(db, number)
-  } by {
-    same_members_sorted(
-      access.saved_choosers(was, number),
-      access.saved_choosers(db, number),
-      (a, b) => a < b,
-    )
   }
 
   was
