@@ -3,9 +3,10 @@
 ## Open questions
 The brief and the tickets are silent on these. Each has the answer that the app gives today.
 
-- **Can a line that was due move again, if a quizmaster then moves the closing time?** Yes, until its new due time, so long as nobody has chosen. The due time is worked out afresh for any open question. The alternative is to keep a line fixed once it has been due.
-- **Is a setter mailed again when their due time moves?** No, only when their turn comes. So a quizmaster who brings a close forward should tell them. The alternative is to mail each new time.
-- **Which time zone does the mail use?** UTC, which it names, since the server knows nobody's zone. Screens use the device's. The alternative is a setting for the office's zone.
+- **How exact is the hour before a missed turn?** It counts from the minute in which the turn began, as screens show times. So a question that's posted at 09:00:20 to close at 11:00 marks its setter, who had ten seconds short of an hour. The alternative is to count exactly, and then it wouldn't.
+- **Is someone marked away if the server was down for part of that hour, but up when the question lapsed?** Yes, since the turn was theirs throughout. The alternative is to start the hour again after every restart.
+- **What if someone who is away on a booking moves its start to later?** They're playing until then, since it's their one booking. The alternative is to refuse that until they've come back.
+- **Is a setter mailed if the due time moves after they've set the line?** No, only while it's their turn. The alternative is to tell them that their line can move for longer, or less long.
 
 ## Rules that must always hold
 
@@ -23,26 +24,45 @@ The brief and the tickets are silent on these. Each has the answer that the app 
 11. A quizmaster or a disabled member never holds a playing seat.
 12. A question that lapses uses up nobody's turn, and moves no points.
 
+### Time away
+13. Someone who is away can't set, move or choose, even if the server was busy or down when that began.
+14. Nobody chooses on a line that was set in their place, however they came back. That's a line whose setter they would have been ahead of in the turn order, had they not been away.
+15. No player changes another's time away, and no booking or return lets in someone whom a quizmaster has sat out or not let in.
+16. Being away uses up no turn, and moves no points.
+17. Nobody else sees a booking before it starts, not even a quizmaster or an admin.
+18. A player is only marked away when a question lapses while the server is up, after the turn on it has been theirs for the whole last hour, with the same due time.
+
 ### Who may see and do what
 | Who | Sees | Does |
 |-|-|-|
 | A visitor | The sign-in form | Creates an account |
 | Someone who has an account, but hasn't been let in | Their own account, and how to play | Waits for a quizmaster |
-| A player | Every question, line, result and standing, and their own choices | Sets the line on their turn, and chooses over or under |
+| A player | Every question, line, result and standing, and their own choices | Sets the line on their turn, chooses over or under, and books their own time away |
+| A player who is away | The same | Comes back, or changes their booking. Their lines, choices and points stand |
 | A player who is sitting out | The same | Nothing in the game, though their points and choices stand |
-| A quizmaster | What a player sees, and everyone's email address | Posts, closes, answers and calls off questions. Starts seasons. Invites players, lets them in, sits them out and disables them |
+| A quizmaster | What a player sees, and everyone's email address | Posts, closes, answers and calls off questions. Starts seasons. Invites players, lets them in, sits them out, brings them back and disables them |
 | An admin | What a quizmaster sees | What a quizmaster does, and gives out roles |
 
 ## Other rules that you'd notice
-- "Everyone" means those who are playing at that moment. The turns go on without anyone who is sitting out or has yet to accept. A newcomer, or someone who has missed their turn, sets before anyone else sets again, and can still choose on the lines that were set meanwhile.
+- "Everyone" means those who are playing at that moment. The turns go on without anyone who is away, is sitting out or has yet to accept. A newcomer, or someone whom the turns have passed, sets before anyone else sets again, and makes up no turns. They can still choose on the lines that were set before they joined, or while they were sitting out.
 - Who has chosen is no secret, and only their side is. Not choosing moves no point.
 - A quizmaster doesn't play. Once they're demoted and let in, they can play any open question, even one that they posted or worded.
 - Lines are set on the oldest question that needs one, so a setter can't pick their question. Those who have never set go in the order that they joined or were first invited to play.
 - A line is due halfway from the posting to the closing time, or 24 hours before the closing time if that's later. Choosing goes on until the close.
-- Moving the closing time works the due time out afresh, with that moment in place of the posting. Rewording doesn't move it.
+- Moving the closing time works the due time out afresh, with that moment in place of the posting. Rewording doesn't move it. A line that was due can then move again, so long as nobody has chosen.
 - A question that was saved before there were due times has its line due at its closing time, unless that's moved.
-- A question that has no line when that's due lapses at once, and stops holding up later ones. It's shown as having closed at its due time, and the same player is still next.
-- While a question needs its line, its card, its screen and the mail to its setter say when that's due.
+- A question that has no line when that's due lapses at once, and stops holding up later ones. It's shown as having closed at its due time. The same player is still next, unless they're marked away for it.
+- While a question needs its line, its card, its screen and the mail to its setter say when that's due. Whoever has the turn is mailed again if that moves.
+- Mail gives times in UTC, and screens in the device's zone.
+- A player has one booking at most. It starts now or later, and a start within the last minute counts as now. Its return time is optional, and has to be in the future and after the start.
+- "I'm back", or a quizmaster's "Bring back", ends the time away that has begun, and keeps a booking that hasn't. Cancelling a booking that has begun is the same as coming back.
+- A start or a return that falls while the server is down takes effect once it's up.
+- The turn order lists who is away and until when, apart from those who are sitting out. Someone who is away stays in the standings.
+- Sitting someone out, disabling them or making them a quizmaster cancels their booking and their time away. They then need letting in.
+- A player who is marked away for a missed turn has no return time, is mailed why and how to come back, and is named in the question's timeline. A later booking is kept, and they're playing again at its return time. Cancelling it before it starts leaves them away.
+- In data that an earlier release saved, nobody starts away, and a turn's hour counts from the upgrade.
+- While a line that was set in your place is open, its card and its screen say why you can't choose.
+- When a line is first set, each player who may choose on it then is mailed the question, the line as it stands, the closing time and a link. That isn't sent once the question has closed, or to a disabled account. Each player can turn it off, which doesn't stop mail about their own turn.
 - A turn is used up when the line is set, even if the question is later called off.
 - A line can't be moved once its question's timeline has 200 entries, so that one player can't fill the server.
 - A chooser can change sides until the close, but can't withdraw.
