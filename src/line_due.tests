@@ -2,7 +2,6 @@
 import calls { Edit, Seen }
 import tasks
 import test_tabs { css }
-import time
 import server/scenarios {
   TestClient, becomes_true, checkpoint, kill, move_clock, start, wait, write_file,
 }
@@ -10,43 +9,14 @@ import ./account { signed_in }
 import ./history
 import ./main { play, play_before_start }
 import ./office {
-  Office, answer, call_off, choose, close, look, office, set_line, terms, turn_order,
+  Day, Office, answer, call_off, choose, close, look, minute_of, move_close, office, on, points,
+  post_closing, set_line, turn_order, wait_until,
 }
 import ./playing
-import ./quizmaster { Terms }
 import ./results
-import ./standings
 import ./state { line_due_for }
 
 with scenarios
-
-type Day = monday | tuesday | wednesday | thursday | friday
-
-fn on(day: Day, clock: Str) -> Moment {
-  monday = time.parse("2027-03-01T{clock}:00Z") else panic("a time is written as 09:00")
-  monday + 24h * Int(day)
-}
-
-// A scene takes most of a second to set up, so a due time can be that far past its minute.
-fn wait_until(day: Day, clock: Str) { wait(on(day, clock) + 1s - Clock.now()) }
-
-fn minute_of(at: Moment) -> Moment { at.round_down(1m) }
-
-fn post_closing(quizmaster: TestClient, closes_at: Moment) -> Int {
-  quizmaster.send(Server.quizmaster.post(Terms { ..terms("Lunches?"), closes_at }))
-}
-
-fn move_close(quizmaster: TestClient, number: Int, closes_at: Moment) {
-  shown = look(quizmaster, number)
-  seen = Terms { wording: shown.wording, closes_at: shown.closes_at }
-  _ = quizmaster.send(Server.quizmaster.revise(number, Edit.of(seen, Terms { ..seen, closes_at })))
-}
-
-fn points(viewer: TestClient) -> List<(Text, Int)> {
-  viewer.send(Server.standings.list(none))
-    .map(row => (row.player.name, row.combined.record.points))
-    .sorted()
-}
 
 const too_late = "It's past the time when the line was due, so it can't be set or moved."
 

@@ -79,7 +79,7 @@ fn Game.phase(self) -> Phase {
   if @is_closed { :awaiting_answer } else { :choosing }
 }
 
-data Person { is_away: Bool = false, is_quizmaster: Bool = false, is_disabled: Bool = false }
+data Person { is_sitting_out: Bool = false, is_quizmaster: Bool = false, is_disabled: Bool = false }
 
 // Those who have never set a line go first. Whoever sets one goes to the back of the queue.
 data Model {
@@ -91,14 +91,14 @@ data Model {
 }
 
 fn Model.order(self) -> List<Int> {
-  (@yet_to_set + @queue).filter(player => not @people[player].is_away)
+  (@yet_to_set + @queue).filter(player => not @people[player].is_sitting_out)
 }
 
 fn Model.allows(self, action: Action) -> Bool {
   Action { step, player, at, value: _, is_by_player } = action
   (game, person) = (@games[at], @people[player])
   phase = game.phase()
-  may_play = phase is :choosing and not person.is_away
+  may_play = phase is :choosing and not person.is_sitting_out
   has_played = game.setter == player or game.sides.has(player)
   may_rule =
     not is_by_player or (person.is_quizmaster and not person.is_disabled and not has_played)
@@ -134,14 +134,14 @@ fn Model.apply(edit self, action: Action) {
     :close => @games[at].is_closed = true
     :answer => @games[at].answer = value
     :call_off => (@games[at].is_closed, @games[at].is_off) = (true, true)
-    :toggle_playing => @people[player].is_away = not @people[player].is_away
+    :toggle_playing => @people[player].is_sitting_out = not @people[player].is_sitting_out
     :toggle_role => {
       @people[player].is_quizmaster = not @people[player].is_quizmaster
-      @people[player].is_away = true
+      @people[player].is_sitting_out = true
     }
     :toggle_disabled => {
       @people[player].is_disabled = not @people[player].is_disabled
-      @people[player].is_away = true
+      @people[player].is_sitting_out = true
     }
     :newcomer => if @people.size < names.size {
       @yet_to_set.push(@people.size)
@@ -207,7 +207,7 @@ fn League.send(edit self, action: Action, model: Model) {
     :close => close(ruler, number)
     :answer => answer(ruler, number, figure)
     :call_off => call_off(ruler, number)
-    :toggle_playing => @quinn.send(Server.roster.set_playing(id, person.is_away))
+    :toggle_playing => @quinn.send(Server.roster.set_playing(id, person.is_sitting_out))
     :toggle_role => @admin.send(
       Server.people.set_role(id, if person.is_quizmaster { :player } else { :quizmaster })
     )
@@ -271,7 +271,7 @@ fn expect_standings(viewer: TestClient, model: Model, asked: Int?) {
 
   for i, person in model.people {
     row = table.first_where(it => it.player.name == names[i])
-    expect (row is none) == (person.is_away and totals[i] is none)
+    expect (row is none) == (person.is_sitting_out and totals[i] is none)
     expect_placing(row?.setting, everyones.map(it => it.0), i)
     expect_placing(row?.choosing, everyones.map(it => it.1), i)
     expect_placing(row?.combined, totals, i)
@@ -297,8 +297,9 @@ fn draw(edit rng: random.Rng, model: Model) -> Action {
   likely = match step {
     :set => model.order().first()
     :move => model.games[at].setter
-    :toggle_playing =>
-      model.people.find_where(it => it.is_away and not it.is_quizmaster and not it.is_disabled)
+    :toggle_playing => model.people.find_where(
+      it => it.is_sitting_out and not it.is_quizmaster and not it.is_disabled
+    )
     :toggle_role => model.people.find_where(it => it.is_quizmaster)
     :toggle_disabled => model.people.find_where(it => it.is_disabled)
     :reschedule | :close | :answer | :call_off => model.people.find_where(it => it.is_quizmaster)

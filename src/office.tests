@@ -1,13 +1,15 @@
 // A small league for the scenes, and short ways to play in it.
-import calls { Seen }
+import calls { Edit, Seen }
 import test_tabs { BrowserTab, css }
-import server/scenarios { TestClient }
+import time
+import server/scenarios { TestClient, wait }
 import ./people { invited }
 import ./playing
 import ./questions { ShownQuestion }
 import ./quizmaster { Terms }
 import ./state { Figure, Side, Title, Wording }
 import ./roster
+import ./standings
 
 // Quinn is the quizmaster. The players joined, and so take their first turns, in this order.
 pub data Office { quinn: TestClient, ann: TestClient, bo: TestClient, cy: TestClient }
@@ -56,6 +58,35 @@ pub fn call_off(quizmaster: TestClient, number: Int) {
 
 pub fn answer(quizmaster: TestClient, number: Int, value: Figure) {
   quizmaster.send(Server.quizmaster.answer(number, Seen.of(look(quizmaster, number).answer), value))
+}
+
+// A scene starts on Monday, just after 09:00.
+pub type Day = monday | tuesday | wednesday | thursday | friday
+
+pub fn on(day: Day, clock: Str) -> Moment {
+  monday = time.parse("2027-03-01T{clock}:00Z") else panic("a time is written as 09:00")
+  monday + 24h * Int(day)
+}
+
+// A scene takes most of a second to set up, so a due time can be that far past its minute.
+pub fn wait_until(day: Day, clock: Str) { wait(on(day, clock) + 1s - Clock.now()) }
+
+pub fn minute_of(at: Moment) -> Moment { at.round_down(1m) }
+
+pub fn post_closing(quizmaster: TestClient, closes_at: Moment) -> Int {
+  quizmaster.send(Server.quizmaster.post(Terms { ..terms("Lunches?"), closes_at }))
+}
+
+pub fn move_close(quizmaster: TestClient, number: Int, closes_at: Moment) {
+  shown = look(quizmaster, number)
+  seen = Terms { wording: shown.wording, closes_at: shown.closes_at }
+  _ = quizmaster.send(Server.quizmaster.revise(number, Edit.of(seen, Terms { ..seen, closes_at })))
+}
+
+pub fn points(viewer: TestClient) -> List<(Text, Int)> {
+  viewer.send(Server.standings.list(none))
+    .map(row => (row.player.name, row.combined.record.points))
+    .sorted()
 }
 
 // Plays a whole question on a line of 100, and returns its number.

@@ -13,14 +13,14 @@ pub data Player { key id: Text, name: Text }
 pub fn player(db: State, id: Str) -> Player { Player { id, name: account.name_of(db, id) } }
 
 // `playing` is in turn order, so the first of them sets the next line.
-pub data Roster { playing: List<Player>, away: List<Player> }
+pub data Roster { playing: List<Player>, sitting_out: List<Player> }
 
 export query list(user: User, db: State) -> Roster {
   _ = access.viewer(db, user)
-  away = db.seats.all().to_list().filter(((_, seat)) => seat.status is :away)
+  sitting_out = db.seats.all().to_list().filter(((_, seat)) => seat.status is :sitting_out)
   Roster {
     playing: turns.order(db).map(id => player(db, id)),
-    away: away.map(((id, _)) => player(db, id)).sorted_by(it => it.name),
+    sitting_out: sitting_out.map(((id, _)) => player(db, id)).sorted_by(it => it.name),
   }
 }
 
@@ -46,7 +46,7 @@ export mutation set_playing(_: Staff, edit db: State, edit tx: Tx, id: Text, is_
 
 pub fn sit_out(edit db: State, id: Str) {
   _ = db.seats.update(id, seat => {
-    if seat.status is :playing { seat.status = :away }
+    if seat.status is :playing { seat.status = :sitting_out }
   })
 }
 

@@ -58,7 +58,7 @@ test "someone who is promoted or disabled stops playing, and can't be brought ba
     admin.send(Server.people.set_role(ann_id, :quizmaster))
     admin.send(Server.people.set_disabled(bo_id, true))
     expect turn_order(admin).is_empty()
-    expect admin.send(Server.roster.list()).away.map(it => it.name) == ["ann", "bo"]
+    expect admin.send(Server.roster.list()).sitting_out.map(it => it.name) == ["ann", "bo"]
     expect admin.send(Server.roster.set_playing(ann_id, true)) fails e
       and e.message == "A quizmaster can't play, since they give the answers."
     expect admin.send(Server.roster.set_playing(bo_id, true)) fails e
@@ -109,7 +109,7 @@ test "someone who is disabled before they accept isn't shown to the league" {
     admin = signed_in("admin")
     admin.send(Server.people.invite("ann", "ann@example.com", :player))
     admin.send(Server.people.set_disabled(id_of(admin, "ann"), true))
-    expect admin.send(Server.roster.list()).away.is_empty()
+    expect admin.send(Server.roster.list()).sitting_out.is_empty()
   })
 }
 
@@ -168,7 +168,7 @@ fn invite_ann(admin: TestClient, role: Role) -> Text {
 
 fn expect_roster(viewer: TestClient, playing: Int) {
   shown = viewer.send(Server.roster.list())
-  expect shown.playing.size == playing and shown.away.is_empty()
+  expect shown.playing.size == playing and shown.sitting_out.is_empty()
 }
 
 test "someone who is brought back just as they're promoted or disabled ends up sitting out" {

@@ -26,7 +26,7 @@ fn league() -> State {
     sample.seats.put(id, Seat { status: :playing, since: start + 1m * i })
   }
 
-  sample.seats.put("di", seat(:away))
+  sample.seats.put("di", seat(:sitting_out))
   sample.seats.put("ed", seat(:invited))
   sample.questions.put(1, lunches)
   sample
@@ -58,7 +58,7 @@ test "only a quizmaster decides who plays" {
   expect broken_rule(league(), "ed", db => db.seats.put("ed", seat(:playing))) is none
   expect broken_rule(league(), "di", db => db.seats.put("di", seat(:playing))) == rule
   expect broken_rule(league(), "mal", db => db.seats.put("mal", seat(:playing))) == rule
-  expect broken_rule(league(), "ann", db => db.seats.put("ann", seat(:away))) == rule
+  expect broken_rule(league(), "ann", db => db.seats.put("ann", seat(:sitting_out))) == rule
   expect broken_rule(league(), "ann", db => db.seats.remove("bo")) == rule
 }
 
@@ -94,9 +94,9 @@ fn broken_by_account(account: Account, was: Status, now: Status) -> Text? {
 
 test "no quizmaster or disabled member holds a playing seat" {
   barred = each(Account.promoted, Account.disabled)
-  expect broken_by_account(:ordinary, was: :away, now: :playing) is none
-  expect broken_by_account(barred, was: :playing, now: :away) is none
-  expect broken_by_account(barred, was: each(Status.away, Status.invited), now: :playing)
+  expect broken_by_account(:ordinary, was: :sitting_out, now: :playing) is none
+  expect broken_by_account(barred, was: :playing, now: :sitting_out) is none
+  expect broken_by_account(barred, was: each(Status.sitting_out, Status.invited), now: :playing)
     == "no quizmaster or disabled member is given a playing seat"
   expect broken_by_account(barred, was: :playing, now: :playing)
     == "no quizmaster or disabled member is playing"

@@ -12,9 +12,10 @@ import ./turn_mail
 pub type UserName = Text
   where not it.is_blank() and it.char_count() <= 100, "Enter a name of up to 100 characters."
 
-// Someone who is `invited` starts playing when they accept, and someone who is `away` is sitting
-// out.
-pub type Status = invited | playing | away
+// Someone who is `invited` starts playing when they accept.
+pub type Status = invited | playing | sitting_out
+
+pub Status is store.Row { sitting_out as "away" }
 
 // A place in the league. Someone who has an account but no seat is waiting to be let in.
 pub data Seat { status: Status, since: Moment }

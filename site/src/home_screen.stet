@@ -45,7 +45,7 @@ view HomeScreen() at "/" in Shell {
 
 // Says what the league is waiting for from this person.
 fn to_do(me: Me, in_play: [ShownQuestion], players: Roster) -> Text {
-  if not me.is_quizmaster and players.away.any(player => player.id == me.id) {
+  if not me.is_quizmaster and players.sitting_out.any(player => player.id == me.id) {
     return "You're sitting out. Ask a quizmaster when you want to play again."
   }
 

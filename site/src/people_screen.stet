@@ -12,14 +12,14 @@ import ./invite_dialog { InviteDialog }
 import ./layout { Shell }
 
 // Those who need a quizmaster's attention come first.
-table Place  | label: Str    | tone: Literal {
-  waiting    | "Waiting"     | "warning"
-  playing    | "Playing"     | "success"
-  away       | "Sitting out" | ""
-  invited    | "Invited"     | ""
-  admin      | "Admin"       | "primary"
-  quizmaster | "Quizmaster"  | "primary"
-  disabled   | "Disabled"    | "danger"
+table Place   | label: Str    | tone: Literal {
+  waiting     | "Waiting"     | "warning"
+  playing     | "Playing"     | "success"
+  sitting_out | "Sitting out" | ""
+  invited     | "Invited"     | ""
+  admin       | "Admin"       | "primary"
+  quizmaster  | "Quizmaster"  | "primary"
+  disabled    | "Disabled"    | "danger"
 }
 
 fn place_of(person: Person) -> Place {
@@ -30,7 +30,7 @@ fn place_of(person: Person) -> Place {
     (:quizmaster, _) => :quizmaster
     (:player, none) => :waiting
     (:player, some(:playing)) => :playing
-    (:player, some(_)) => :away
+    (:player, some(_)) => :sitting_out
   }
 }
 
@@ -99,7 +99,7 @@ view PersonActions(person: Person, is_admin: Bool) {
   <div class="row actions">
     match place_of(person) {
       :waiting => <SeatButton person={person} verb="Let in" is_playing={true}/>
-      :away => <SeatButton person={person} verb="Bring back" is_playing={true}/>
+      :sitting_out => <SeatButton person={person} verb="Bring back" is_playing={true}/>
       :playing => <SeatButton person={person} verb="Sit out" is_playing={false}/>
       else => {}
     }

@@ -17,8 +17,10 @@ pub view TurnOrder(roster: Roster) {
         </li>
       }
     </ol>
-    if not roster.away.is_empty() {
-      <p class="muted">"Sitting out: {locale.list(roster.away.map(player => player.name))}"</p>
+    if not roster.sitting_out.is_empty() {
+      <p class="muted">
+        "Sitting out: {locale.list(roster.sitting_out.map(player => player.name))}"
+      </p>
     }
   </section>
 }
