@@ -2,7 +2,7 @@
 import calls { Edit, Seen }
 import test_tabs { BrowserTab, css }
 import time
-import server/scenarios { TestClient, wait }
+import server/scenarios { Checkpoint, OutgoingCall, TestClient, wait }
 import ./people { invited }
 import ./playing
 import ./questions { ShownQuestion }
@@ -87,6 +87,10 @@ pub fn points(viewer: TestClient) -> List<(Text, Int)> {
   viewer.send(Server.standings.list(none))
     .map(row => (row.player.name, row.combined.record.points))
     .sorted()
+}
+
+pub fn mails_to(name: Str, since: Checkpoint) -> List<OutgoingCall> {
+  since.outgoing_calls("MAIL {name}@example.com")
 }
 
 // Plays a whole question on a line of 100, and returns its number.

@@ -10,7 +10,8 @@ import ./mail_settings { Mailer }
 import ./state { database, State }
 import ./turns
 
-data Turn { setter: Text, number: Int }
+// `due` is none in a job that an earlier release queued.
+data Turn { setter: Text, number: Int, due: Moment? = none }
 
 Turn is Json { is_saved = true }
 
@@ -23,11 +24,11 @@ TurnMails is jobs.Queue {
 
 fn current_turn(db: State) -> Turn? {
   number = try turns.next_question(db)
-  Turn { setter: try turns.next_setter(db), number }
+  Turn { setter: try turns.next_setter(db), number, due: db.questions.get(number)?.line_due_at() }
 }
 
 // Many kinds of change can pass the turn, such as a new line, a lapse or a player sitting out. So
-// this runs after all of them.
+// this runs after all of them. A new due time counts as a new turn.
 pub fn queue_if_turn_passed(before: State, after: State, edit tx: Tx) {
   turn = current_turn(after) else return
   if current_turn(before) != turn { TurnMails {}.add(edit tx, turn.setter, turn) }
@@ -41,7 +42,10 @@ pub fn send_queued() {
 
 fn send(mailer: Mailer, site_url: Href, turn: Turn) {
   db = database.state()
-  if current_turn(db) != turn { return }  // It passed again while this was waiting.
+  current = current_turn(db) else return
+
+  // It may have passed again while this was waiting.
+  if current != Turn { ..turn, due: turn.due else current.due } { return }
 
   question = db.questions.get(turn.number) else panic("no question is deleted")
   if not question.is_open_at(Clock.now()) { return }  // It has lapsed, as after an outage.

@@ -1,6 +1,9 @@
-import server/scenarios { Checkpoint, checkpoint, last_as_reply, wait }
+import server/scenarios { Checkpoint, checkpoint, last_as_reply, set_peer, wait }
 import ./main { play }
-import ./office { choose, office, post, set_line }
+import ./office {
+  Office, choose, look, mails_to, move_close, office, on, post, post_closing, set_line, turn_order,
+  wait_until,
+}
 import ./people { id_of }
 import ./roster
 
@@ -24,5 +27,35 @@ test "a player is mailed once when their turn comes, however it comes" {
 
     text = last_as_reply(since.outgoing_calls("MAIL cy@example.com")).body
     expect text.contains("Salads?") and text.contains("https://app.example/questions/2")
+  })
+}
+
+test "a setter is mailed again when their due time moves" {
+  play(() => {
+    Office { quinn, ann, .. } = office()
+    for _ in 1..=2 { _ = post_closing(quinn, on(:friday, "12:00")) }
+    wait_until(:wednesday, "10:00")
+    since = checkpoint()
+    move_close(quinn, 1, on(:wednesday, "11:00"))
+    move_close(quinn, 2, on(:friday, "17:00"))  // Nobody has the turn on this one yet.
+    expect mail_counts(since) == [1, 0, 0]
+    expect mails_to("ann", since)[0].contains("due by Wednesday, March 3, 2027 at 10:30 UTC.")
+
+    wait_until(:wednesday, "10:30")
+    expect look(ann, 1).phase is :lapsed and turn_order(ann) == ["ann", "bo", "cy"]
+  })
+}
+
+test "a due time that moves again before its mail has gone is only mailed once" {
+  play(() => {
+    Office { quinn, .. } = office()
+    set_peer("smtp", :down)
+    _ = post_closing(quinn, on(:friday, "12:00"))
+    move_close(quinn, 1, on(:friday, "17:00"))
+    wait(5s)
+    since = checkpoint()
+    set_peer("smtp", :ok)
+    wait(10m)
+    expect mails_to("ann", since).map(it => it.contains("March 4, 2027 at 17:00 UTC")) == [true]
   })
 }
