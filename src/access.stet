@@ -4,7 +4,7 @@ import calls
 import server/backend { Tx, User }
 import server/private_rows
 import ./roles { Role }
-import ./state { full_timeline, Phase, Question, Side, State }
+import ./state { full_timeline, Phase, Question, Side, State, TimeAway }
 import ./turns
 
 // Someone who may look at the league. Only this module can make one, so a query that needs one
@@ -28,6 +28,8 @@ pub fn viewer(db: State, user: User) -> Viewer {
   Viewer { id: user.id, is_quizmaster }
 }
 
+const does_not_play = "A quizmaster doesn't play."
+const is_sitting_out = "You're sitting out. Ask a quizmaster to bring you back."
 const has_closed = "This question has closed."
 const is_past_due = "It's past the time when the line was due, so it can't be set or moved."
 
@@ -112,10 +114,9 @@ pub fn move_refusal(
   now: Moment? = none,
 ) -> Str? {
   if question.stage is not :open { return has_closed }
-  if viewer.is_quizmaster { return "A quizmaster doesn't play." }
-  if db.seats.get(viewer.id)?.status != :playing {
-    return "You're sitting out. Ask a quizmaster to bring you back."
-  }
+  if viewer.is_quizmaster { return does_not_play }
+  if db.seats.get(viewer.id)?.status != :playing { return is_sitting_out }
+  if db.is_away(viewer.id, now) { return "You're away. To play again, press \"I'm back\"." }
 
   match (move, question.line) {
     (:set_line, some(_)) => "The line has already been set."
@@ -136,7 +137,7 @@ pub fn moves(db: State, viewer: Viewer, number: Int, question: Question) -> List
 }
 
 fn turn_refusal(db: State, viewer: Viewer, number: Int, now: Moment?) -> Str? {
-  if turns.next_setter(db) != viewer.id { return "It isn't your turn to set the line." }
+  if turns.next_setter(db, now) != viewer.id { return "It isn't your turn to set the line." }
   if turns.next_question(db, now) != number { return "An earlier question needs its line first." }
   none
 }
@@ -159,6 +160,21 @@ pub fn question_to_play(
   }
 
   found
+}
+
+// ## Time away
+
+// Returns why they can't book time away or come back from it, or none if they can.
+pub fn booking_refusal(db: State, user: User) -> Str? {
+  if user.role >= Role.quizmaster.rank() { return does_not_play }
+  if db.seats.get(user.id)?.status != :playing { is_sitting_out } else { none }
+}
+
+// Returns their time away as it is at `now`, for them to change.
+pub fn own_time_away(db: State, user: User, now: Moment) -> TimeAway? {
+  _ = viewer(db, user)
+  if booking_refusal(db, user) is some(reason) { fail calls.forbidden(reason) }
+  db.time_away_at(user.id, now)
 }
 
 // ## Running a question

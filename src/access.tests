@@ -4,11 +4,12 @@ import server/scenarios { anonymous }
 import server/two_worlds
 import ./account { joined, signed_in }
 import ./main { play }
-import ./office { Office, answer, choose, close, look, office, post, set_line, terms }
+import ./office { Office, answer, choose, close, look, office, on, post, set_line, terms }
 import ./people { id_of, invited }
 import ./quizmaster { Terms }
 import ./playing
 import ./seasons
+import ./time_away { Times }
 
 // This fails if a user can see or change what's another's, or use what's only for quizmasters. It
 // finds each export by itself. The game is meant to be shared, so its routes are listed here.
@@ -42,6 +43,20 @@ test "only staff can tell what a member's email address is" with scenarios {
     )
 
     expect bo.send(Server.seasons.start_next(2)) fails e and e.kind is :forbidden
+  })
+}
+
+test "nobody else can tell that a player has booked time away, until it starts" with scenarios {
+  set_time_limit(5m)
+  two_worlds.run(play, worlds => {
+    Office { quinn, ann, bo, .. } = office()
+    _ = post(quinn, closes_in: 100h)
+    times = Times { starts_at: on(:tuesday, "09:00"), returns_at: on(:thursday, "09:00") }
+    _ = worlds.secretly(
+      owner: ann,
+      outsiders: [bo, quinn, signed_in("admin"), anonymous()],
+      () => ann.post_call(Server.time_away.book(Edit.of(Times {}, times))),
+    )
   })
 }
 

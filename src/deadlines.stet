@@ -1,6 +1,8 @@
 // When a question's line is due, this fixes the line, or lets the question lapse if it has none. It
 // closes the rest at their closing times. Choices are only shown once that has been saved, so a
 // clock that's put back can't let someone choose after seeing the others.
+//
+// It also starts and ends the time away that players have booked.
 import server/jobs
 import server/saved_state { Tx }
 import ./history
@@ -9,6 +11,15 @@ import ./state { database, Question, State }
 // This runs until the server stops, and catches up after a restart.
 pub fn enforce_when_due() {
   jobs.when_due(database, db => db.questions.times(it => it.deadline), enforce)
+}
+
+// This also runs until the server stops, and catches up after a restart.
+pub fn follow_bookings() {
+  jobs.when_due(database, db => db.time_away.times(it => it.next_change), follow_booking)
+}
+
+fn follow_booking(edit db: State, edit tx: Tx, id: Str) {
+  db.set_time_away(id, db.time_away_at(id, tx.now))
 }
 
 fn enforce(edit db: State, edit tx: Tx, number: Int) {

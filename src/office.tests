@@ -10,6 +10,7 @@ import ./quizmaster { Terms }
 import ./state { Figure, Side, Title, Wording }
 import ./roster
 import ./standings
+import ./time_away { Times }
 
 // Quinn is the quizmaster. The players joined, and so take their first turns, in this order.
 pub data Office { quinn: TestClient, ann: TestClient, bo: TestClient, cy: TestClient }
@@ -87,6 +88,23 @@ pub fn points(viewer: TestClient) -> List<(Text, Int)> {
   viewer.send(Server.standings.list(none))
     .map(row => (row.player.name, row.combined.record.points))
     .sorted()
+}
+
+// With no times, they go away now, until they say that they're back.
+pub fn book(player: TestClient, from: Moment? = none, until: Moment? = none) {
+  seen = player.send(Server.time_away.mine()).times
+  _ = player.send(Server.time_away.book(Edit.of(seen, Times { starts_at: from, returns_at: until })))
+}
+
+pub fn cancel_booking(player: TestClient) {
+  player.send(Server.time_away.cancel(Seen.of(player.send(Server.time_away.mine()).times)))
+}
+
+pub fn come_back(player: TestClient) { player.send(Server.time_away.come_back()) }
+
+// Their names and return times.
+pub fn who_is_away(viewer: TestClient) -> List<(Text, Moment?)> {
+  viewer.send(Server.roster.list()).away.map(it => (it.player.name, it.returns_at))
 }
 
 pub fn mails_to(name: Str, since: Checkpoint) -> List<OutgoingCall> {

@@ -19,7 +19,7 @@ export mutation set_line(
 ) {
   // A fair line is never refused.
   claim if may_play(old db, user, number, old tx.now)
-      and turns.next_setter(old db) == user.id
+      and turns.next_setter(old db, old tx.now) == user.id
       and turns.next_question(old db, old tx.now) == number
       and (old db).questions.row(number)?.wording == seen.value {
     succeeds
@@ -89,7 +89,7 @@ export mutation choose(
 // They're playing, and the question is still running.
 spec fn may_play(db: State, user: User, number: Int, now: Moment) -> Bool {
   user.role < Role.quizmaster.rank()
-    and turns.is_playing(db, user.id)
+    and turns.is_playing(db, user.id, now)
     and db.questions.row(number) is some(question)
     and question.stage is :open
     and now < question.closes_at

@@ -18,6 +18,7 @@ import ./roster
 import ./seasons
 import ./settlement { Settlement }
 import ./standings
+import ./time_away
 import ./state { Figure, Phase, Reason, Side, State, Wording }
 
 pub data Secret { number: Int, chooser: Text, other_side: Side }
@@ -60,6 +61,16 @@ pub fn hidden_from_account(edit db: State, user: User, secret: Secret) -> ProofO
   was = swap_side(edit db, user.id, secret)
   before = outcome(() => account.me(user, was))
   after = outcome(() => account.me(user, db))
+  proof_only(identical(before, after))
+}
+
+pub fn hidden_from_time_away(edit db: State, user: User, secret: Secret) -> ProofOnly<Bool>
+    fails nothing {
+  claim result
+
+  was = swap_side(edit db, user.id, secret)
+  before = outcome(() => time_away.mine(user, was))
+  after = outcome(() => time_away.mine(user, db))
   proof_only(identical(before, after))
 }
 

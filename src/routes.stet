@@ -16,6 +16,7 @@ import ./roster
 import ./seasons
 import ./standings
 import ./state { database }
+import ./time_away
 import ./turn_mail
 
 // To keep one user from filling the server, add `calls_per_tenant` (`stet doc OVERLOAD`).
@@ -39,8 +40,10 @@ pub fn add(edit router: backend.Router) {
   roster.add_routes(edit router)
   seasons.add_routes(edit router)
   standings.add_routes(edit router)
+  time_away.add_routes(edit router)
   backend.add_sign_out(edit router, database)
   router.background(() => deadlines.enforce_when_due())
+  router.background(() => deadlines.follow_bookings())
   router.background(() => turn_mail.send_queued())
   router.background(() => account_mail.send_codes(database))
   router.background(() => account_mail.send_links(database))

@@ -5,7 +5,7 @@
 // Each looks at the rows that changed. `was` is none for a new row, and `now` for a removed one.
 import server/saved_state { Tx }
 import ./roles { Role }
-import ./state { full_timeline, Question, Stage, State }
+import ./state { Booking, full_timeline, Question, Stage, State, TimeAway }
 import ./turns
 
 fn is_quizmaster(tx: Tx) -> Bool { tx.role >= Role.quizmaster.rank() }
@@ -53,7 +53,7 @@ pub fn only_players_are_seated(before: State, after: State, tx: Tx) -> Bool {
 
 // A change doesn't list the accounts that it disabled, so this looks at every seat.
 pub fn nobody_barred_is_playing(after: State, tx: Tx) -> Bool {
-  players(after).all(id => not is_barred(tx, id))
+  seated(after).all(id => not is_barred(tx, id))
 }
 
 pub fn quizmasters_do_not_play(before: State, after: State, tx: Tx) -> Bool {
@@ -64,6 +64,74 @@ pub fn quizmasters_do_not_play(before: State, after: State, tx: Tx) -> Bool {
 
 fn is_barred(tx: Tx, id: Str) -> Bool {
   tx.members.get(id) is some(member) and (member.disabled or member.role >= Role.quizmaster.rank())
+}
+
+// Those who have a playing seat, whether or not they're away.
+fn seated(db: State) -> List<Text> {
+  claim every id: Text { result.has(id) == (db.seats.row(id)?.status == :playing) }
+
+  db.seats.all().to_list().filter(((_, seat)) => seat.status is :playing).map(((id, _)) => id)
+}
+
+// ## Time away
+
+// A start or a return counts from that instant, even if the job has yet to save it.
+fn is_away(time_away: TimeAway?, tx: Tx) -> Bool {
+  match time_away {
+    none => false
+    some(:booked(booking)) => booking.starts_at <= tx.now and not has_come(booking.returns_at, tx)
+    some(:started(booking)) => not has_come(booking.returns_at, tx)
+  }
+}
+
+fn has_come(time: Moment?, tx: Tx) -> Bool { time is some(it) and it <= tx.now }
+
+fn booking_in(time_away: TimeAway?) -> Booking? {
+  match time_away {
+    none => none
+    some(:booked(booking) | :started(booking)) => booking
+  }
+}
+
+// Apart from its player, only the clock and a quizmaster change it. The clock follows the booking.
+// A quizmaster ends time away that has begun, or cancels all of it by sitting them out.
+pub fn time_away_is_own(before: State, after: State, tx: Tx) -> Bool {
+  after.time_away.all_changes(before.time_away, (id, was, now) => {
+    is_ended = now is none and (is_away(was, tx) or after.seats.get(id)?.status != :playing)
+    id == tx.user_id
+      or (is_quizmaster(tx) and is_ended)
+      or ((is_quizmaster(tx) or tx.user_id.is_empty()) and follows_booking(was, now, tx))
+  })
+}
+
+fn follows_booking(was: TimeAway?, now: TimeAway?, tx: Tx) -> Bool {
+  booking = booking_in(was) else return false
+  if has_come(booking.returns_at, tx) { return now is none }
+  booking.starts_at <= tx.now and now == TimeAway.started(booking)
+}
+
+pub fn time_away_is_for_players(before: State, after: State) -> Bool {
+  after.time_away.all_changes(
+    before.time_away,
+    (id, was, now) => now is none or was is not none or after.seats.get(id)?.status == :playing,
+  )
+    and after.seats.all_changes(before.seats, (id, was, now) => {
+      was?.status != :playing or now?.status != :sitting_out or not after.time_away.has(id)
+    })
+}
+
+// Turns and points are worked out from the lines, the choices and the answers.
+pub fn time_away_costs_nothing(before: State, after: State) -> Bool {
+  after.time_away.all_changes(before.time_away, (_, _, _) => false)
+    or (after.all_choice_changes(before, (_, _, _) => false)
+      and after.questions.all_changes(before.questions, (_, was, now) => {
+        now?.line == was?.line and (now?.stage == was?.stage or was?.line is none)
+      }))
+}
+
+pub fn nobody_away_moves_a_line(before: State, after: State, tx: Tx) -> Bool {
+  not is_away(before.time_away.get(tx.user_id), tx)
+    or after.questions.all_changes(before.questions, (_, was, now) => now?.line == was?.line)
 }
 
 // ## Questions
@@ -217,21 +285,22 @@ fn is_oldest_waiting(db: State, number: Int, tx: Tx) -> Bool {
 // In every round, each of the other players sets a line between any two of yours.
 pub fn nobody_sets_twice(before: State, after: State, tx: Tx) -> Bool {
   after.questions.all_changes(before.questions, (_, was, now) => {
-    not gains_line(was, now) or others_have_set_since(before, tx.user_id)
+    not gains_line(was, now) or others_have_set_since(before, tx.user_id, tx)
   })
 }
 
-fn others_have_set_since(db: State, id: Str) -> Bool {
-  claim if turns.is_next(db, id) { result }
+fn others_have_set_since(db: State, id: Str, tx: Tx) -> Bool {
+  claim if turns.is_next(db, id, tx.now) { result }
 
   own_turn = last_turn(db, id) else return true
-  players(db).all(other => other == id or (last_turn(db, other) is some(turn) and turn > own_turn))
+  players(db, tx)
+    .all(other => other == id or (last_turn(db, other) is some(turn) and turn > own_turn))
 }
 
-fn players(db: State) -> List<Text> {
-  claim every id: Text { result.has(id) == turns.is_playing(db, id) }
+fn players(db: State, tx: Tx) -> List<Text> {
+  claim every id: Text { result.has(id) == turns.is_playing(db, id, tx.now) }
 
-  db.seats.all().to_list().filter(((_, seat)) => seat.status is :playing).map(((id, _)) => id)
+  seated(db).filter(id => not is_away(db.time_away.get(id), tx))
 }
 
 // The number of the last question that they set.
@@ -250,15 +319,15 @@ fn last_turn(db: State, id: Str) -> Int? {
 
 pub fn lines_are_in_turn(before: State, after: State, tx: Tx) -> Bool {
   after.questions.all_changes(before.questions, (_, was, now) => {
-    not gains_line(was, now) or is_first_in_line(before, tx.user_id)
+    not gains_line(was, now) or is_first_in_line(before, tx.user_id, tx)
   })
 }
 
-fn is_first_in_line(db: State, id: Str) -> Bool {
-  claim if turns.is_next(db, id) { result }
+fn is_first_in_line(db: State, id: Str, tx: Tx) -> Bool {
+  claim if turns.is_next(db, id, tx.now) { result }
 
   own = db.seats.get(id) else return false
-  own.status == :playing and players(db).all(other => {
+  own.status == :playing and players(db, tx).all(other => {
     last_turn(db, other) is not none
       or (db.seats.get(other) is some(seat) and own.since <= seat.since)
   })
@@ -285,9 +354,10 @@ pub fn choices_are_in_time(before: State, after: State, tx: Tx) -> Bool {
   })
 }
 
-pub fn choosers_are_other_players(before: State, after: State) -> Bool {
+pub fn choosers_are_other_players(before: State, after: State, tx: Tx) -> Bool {
   after.all_choice_changes(before, (number, chooser, _) => {
     before.seats.get(chooser)?.status == :playing
+      and not is_away(before.time_away.get(chooser), tx)
       and before.questions.get(number)?.line?.setter != chooser
   })
 }

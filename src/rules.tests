@@ -104,6 +104,69 @@ test "no quizmaster or disabled member holds a playing seat" {
 
 fn change(edit db: State, make_edit: fn(edit Question)) { _ = db.questions.update(1, make_edit) }
 
+const an_hour_off = Booking { starts_at: start + 1h, returns_at: start + 2h }
+const booked = TimeAway.booked(an_hour_off)
+const started = TimeAway.started(an_hour_off)
+
+// Returns the rule that stops `user_id` from taking Ann's time away from `was` to `now`.
+fn broken_by_absence(user_id: Str, was: TimeAway?, now: TimeAway?, at: Duration = 0s) -> Text? {
+  var before = league()
+  before.set_time_away("ann", was)
+  broken_rule(before, user_id, db => db.set_time_away("ann", now), now: start + at)
+}
+
+test "no player changes another's time away" {
+  rule = "no player changes another's time away"
+  expect broken_by_absence("ann", was: none, now: booked) is none
+  expect broken_by_absence("ann", was: started, now: none, at: 90m) is none
+  expect broken_by_absence(each("", "quinn"), was: booked, now: started, at: 1h) is none
+  expect broken_by_absence("", was: each(booked, started), now: none, at: 2h) is none
+  expect broken_by_absence("quinn", was: started, now: none, at: 90m) is none
+
+  other = each("bo", "quinn", "")
+  expect broken_by_absence(other, was: none, now: started) == rule
+  expect broken_by_absence(other, was: booked, now: none) == rule
+  expect broken_by_absence(other, was: booked, now: started, at: 1h - 1ms) == rule
+  expect broken_by_absence(each("bo", ""), was: started, now: none, at: 2h - 1ms) == rule
+}
+
+test "only someone who has been let in has time away, and sitting out cancels it" {
+  rule = "only someone who has been let in has time away, and sitting out cancels it"
+  outsider = each("di", "ed", "quinn", "mal")
+  expect broken_rule(league(), outsider, db => db.time_away.put(outsider, booked)) == rule
+
+  var before = league()
+  before.time_away.put("ann", booked)
+  expect broken_rule(before, "quinn", db => db.seats.put("ann", seat(:sitting_out))) == rule
+  expect broken_rule(before, "quinn", db => {
+    db.seats.put("ann", seat(:sitting_out))
+    db.time_away.remove("ann")
+  }) is none
+}
+
+test "going away or coming back uses up no turn, and moves no points" {
+  expect broken_rule(with_line(), "bo", db => {
+    db.time_away.put("bo", booked)
+    if each(true, false) { set_line(edit db, "bo", 2) } else { choose(edit db, "bo") }
+  }) == "going away or coming back uses up no turn, and moves no points"
+}
+
+test "someone who is away doesn't play and isn't waited for, though the job is late" {
+  var before = with_line()
+  for id in ["ann", "bo"] { before.time_away.put(id, each(booked, started)) }
+  (away, back) = (start + each(1h, 2h - 1ms), start + 2h)
+  expect broken_rule(before, "ann", db => move_line(edit db), now: away)
+    == "nobody who is away sets or moves a line"
+  expect broken_rule(before, "bo", db => set_line(edit db, "bo", 2), now: away)
+    == "nobody who is away sets or moves a line"
+  expect broken_rule(before, "bo", db => choose(edit db, "bo"), now: away)
+    == "only players choose, and never on their own line"
+  expect broken_rule(before, "bo", db => choose(edit db, "bo"), now: back) is none
+  expect broken_rule(before, "cy", db => set_line(edit db, "cy", 2), now: away) is none
+  expect broken_rule(before, "cy", db => set_line(edit db, "cy", 2), now: back)
+    == "only players set lines, and first turns go in the order that they joined"
+}
+
 test "no question is deleted" {
   expect broken_rule(league(), "quinn", db => db.questions.remove(1)) == "no question is deleted"
 }

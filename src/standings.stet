@@ -37,7 +37,7 @@ export query list(user: User, db: State, season: Int?) -> List<Standing> {
   claim if succeeds { result.sum(row => row.combined.record.points) == 0 }
 
   settled = settlement.in_season(db, access.viewer(db, user), season)
-  standings_after(db, settled, including: turns.order(db))
+  standings_after(db, settled, including: turns.order(db) + roster.away(db))
 }
 
 pub spec fn has_what_is_owed(row: Standing, db: State, season: Int?) -> Bool {

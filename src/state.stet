@@ -20,6 +20,39 @@ pub Status is store.Row { sitting_out as "away" }
 // A place in the league. Someone who has an account but no seat is waiting to be let in.
 pub data Seat { status: Status, since: Moment }
 
+pub data Booking { starts_at: Moment, returns_at: Moment? }
+
+// This is kept apart from a player's seat, which stays `playing` while they're away. So nothing
+// that happens to it can let anyone in. A booking is `booked` until it has `started`.
+pub type TimeAway = booked(Booking) | started(Booking)
+
+pub fn TimeAway.booking(self) -> Booking? {
+  match self {
+    :booked(booking) | :started(booking) => booking
+  }
+}
+
+// What it has become by `now`, which is none once the return time has come.
+pub fn TimeAway.at(self, now: Moment) -> TimeAway? {
+  booking = @booking() else return self
+  if booking.returns_at is some(time) and time <= now { return none }
+  if booking.starts_at <= now { TimeAway.started(booking) } else { self }
+}
+
+// Coming back leaves only a booking that has yet to start.
+pub fn TimeAway.once_back(self) -> TimeAway? {
+  if self is :started(_) { none } else { TimeAway.booked(try @booking()) }
+}
+
+pub data TimeAwayIndexes { next_change: store.Due }
+
+pub TimeAwayIndexes is store.Indexes<Text, TimeAway> {
+  fn add_keys(edit self, _id: Text, time_away: TimeAway) {
+    booking = time_away.booking() else return
+    @next_change.add(if time_away is :started(_) { booking.returns_at } else { booking.starts_at })
+  }
+}
+
 pub type Title = Text
   where not it.is_blank() and it.char_count() <= 200, "Ask a question of up to 200 characters."
 
@@ -135,6 +168,9 @@ pub type State {
   pub names: store.Table<Text, UserName> = store.Table(),
   pub seats: store.Table<Text, Seat> = store.Table(),  // by user id
 
+  // By user id. Only its player may be shown a booking that has yet to start.
+  pub time_away: store.Table<Text, TimeAway, store.InMemory, TimeAwayIndexes> = store.Table(),
+
   // By number, from 1.
   pub questions: store.Table<Int, Question, store.InMemory, QuestionIndexes> = store.Table(),
 
@@ -154,6 +190,22 @@ pub fn State.numbers_in(self, phase: Phase) -> List<Int> {
 
 pub fn State.has_played(self, id: Str, number: Int) -> Bool {
   @questions.get(number)?.line?.setter == id or @has_chosen(number, id)
+}
+
+// ## Time away
+
+// Given the time, this counts a start or a return that the job has yet to save.
+pub fn State.time_away_at(self, id: Str, now: Moment?) -> TimeAway? {
+  saved = try @time_away.get(id)
+  if now is some(time) { saved.at(time) } else { saved }
+}
+
+pub fn State.is_away(self, id: Str, now: Moment? = none) -> Bool {
+  @time_away_at(id, now) is some(time_away) and time_away is not :booked(_)
+}
+
+pub fn State.set_time_away(edit self, id: Str, time_away: TimeAway?) {
+  if time_away is some(it) { @time_away.put(id, it) } else { @time_away.remove(id) }
 }
 
 // ## Choices
@@ -225,7 +277,7 @@ pub State is saved_state.Stored {
   // rule.
   fn rules(before: State, after: State, edit tx: saved_state.Tx) {
     // A new table won't compile until it's listed here. Give it a rule in rules.stet.
-    State { names: _, seats: _, questions: _, choices: _, history: _, season: _ } = after
+    State { names: _, seats: _, time_away: _, questions: _, choices: _, history: _, season: _ } = after
 
     names_are_own = tx.keeps_rule(
       "only a quizmaster can set someone else's name",
@@ -254,6 +306,24 @@ pub State is saved_state.Stored {
       "no quizmaster or disabled member is playing",
       rules.nobody_barred_is_playing(after, tx),
     )
+
+    time_away_is_own = tx.keeps_rule(
+      "no player changes another's time away",
+      rules.time_away_is_own(before, after, tx),
+    )
+    proved require time_away_is_own
+
+    time_away_is_for_players = tx.keeps_rule(
+      "only someone who has been let in has time away, and sitting out cancels it",
+      rules.time_away_is_for_players(before, after),
+    )
+    proved require time_away_is_for_players
+
+    time_away_costs_nothing = tx.keeps_rule(
+      "going away or coming back uses up no turn, and moves no points",
+      rules.time_away_costs_nothing(before, after),
+    )
+    proved require time_away_costs_nothing
 
     questions_stay = tx.keeps_rule("no question is deleted", rules.questions_stay(before, after))
     proved require questions_stay
@@ -366,9 +436,15 @@ pub State is saved_state.Stored {
 
     choosers_are_other_players = tx.keeps_rule(
       "only players choose, and never on their own line",
-      rules.choosers_are_other_players(before, after),
+      rules.choosers_are_other_players(before, after, tx),
     )
     proved require choosers_are_other_players
+
+    nobody_away_moves_a_line = tx.keeps_rule(
+      "nobody who is away sets or moves a line",
+      rules.nobody_away_moves_a_line(before, after, tx),
+    )
+    proved require nobody_away_moves_a_line
 
     quizmasters_do_not_play = tx.keeps_rule(
       "a quizmaster never sets a line, moves one or chooses",

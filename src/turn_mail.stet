@@ -48,7 +48,10 @@ fn send(mailer: Mailer, site_url: Href, turn: Turn) {
   if current != Turn { ..turn, due: turn.due else current.due } { return }
 
   question = db.questions.get(turn.number) else panic("no question is deleted")
-  if not question.is_open_at(Clock.now()) { return }  // It has lapsed, as after an outage.
+
+  // After an outage, the jobs may have yet to save that it has lapsed, or that they're away.
+  now = Clock.now()
+  if not question.is_open_at(now) or db.is_away(turn.setter, now) { return }
 
   address = smtp.Address.parse_international(database.members().get(turn.setter)?.name else "")
     else fail jobs.give_up(error.other("the player has no email address"))

@@ -30,24 +30,25 @@ fn ranked(contenders: List<Contender>) -> List<Contender> {
   contenders.sorted_by(it => (it.has_set, it.last_set, it.joined))
 }
 
-// The ids of those who are playing, starting with the next to set.
-pub fn order(db: State) -> List<Text> {
-  claim every id: Text { result.has(id) == is_playing(db, id) }
+// The ids of those who are playing, starting with the next to set. Given the time, this goes by
+// who is away then, even if the job has yet to save that.
+pub fn order(db: State, now: Moment? = none) -> List<Text> {
+  claim every id: Text { result.has(id) == is_playing(db, id, now) }
   claim every other: Text {
-    if is_playing(db, other) { may_go_before(db, result[0], other) }
+    if is_playing(db, other, now) { may_go_before(db, result[0], other) }
   }
 
-  playing = db.seats.all().to_list().filter(((_, seat)) => seat.status is :playing)
+  playing = db.seats.all().to_list().filter(((id, seat)) => seat.status is :playing and not db.is_away(id, now))
   contenders = playing.map(((id, seat)) => contender(db, id, seat))
   prove every it in contenders { describes(it, db) }
   prove every id: Text {
-    if is_playing(db, id) {
+    if is_playing(db, id, now) {
       any it in contenders { it.id == id }
     }
   }
 
   queue = ranked(contenders)
-  prove every it in queue { describes(it, db) and is_playing(db, it.id) }
+  prove every it in queue { describes(it, db) and is_playing(db, it.id, now) }
   prove every it in queue { may_go_before(db, queue[0].id, it.id) } by {
     sorts_fairly(db, queue[0], it)
   }
@@ -55,15 +56,15 @@ pub fn order(db: State) -> List<Text> {
   queue.map(it => it.id)
 }
 
-pub fn next_setter(db: State) -> Text? {
-  claim if result is some(setter) { is_next(db, setter) }
+pub fn next_setter(db: State, now: Moment? = none) -> Text? {
+  claim if result is some(setter) { is_next(db, setter, now) }
 
   // It's always somebody's turn, unless nobody is playing.
   claim every id: Text {
-    if is_playing(db, id) { result is not none }
+    if is_playing(db, id, now) { result is not none }
   }
 
-  order(db).first()
+  order(db, now).first()
 }
 
 // Given the time, this passes over a question that has lapsed, even if the job has yet to close it.
@@ -89,7 +90,9 @@ pub fn expected_setter(db: State, number: Int) -> Text? {
 
 // ## What the claims mean, in terms of the saved rows
 
-pub spec fn is_playing(db: State, id: Str) -> Bool { db.seats.row(id)?.status == :playing }
+pub spec fn is_playing(db: State, id: Str, now: Moment?) -> Bool {
+  db.seats.row(id)?.status == :playing and not db.is_away(id, now)
+}
 
 pub spec fn set_by(db: State, number: Int, id: Str) -> Bool {
   db.questions.row(number)?.line?.setter == id
@@ -110,9 +113,9 @@ pub spec fn is_oldest(db: State, number: Int, now: Moment?) -> Bool {
   }
 }
 
-pub spec fn is_next(db: State, id: Str) -> Bool {
-  is_playing(db, id) and every other: Text {
-    if is_playing(db, other) { may_go_before(db, id, other) }
+pub spec fn is_next(db: State, id: Str, now: Moment?) -> Bool {
+  is_playing(db, id, now) and every other: Text {
+    if is_playing(db, other, now) { may_go_before(db, id, other) }
   }
 }
 

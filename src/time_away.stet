@@ -1,0 +1,63 @@
+// What a player does about their own time away. deadlines.stet starts and ends it on time.
+import calls { Edit, Seen }
+import server/backend { Tx, User }
+import ./access
+import ./state { Booking, State, TimeAway }
+
+// A booking, as its form has it. No start means now, and neither is filled in if there's none.
+pub data Times { starts_at: Moment? = none, returns_at: Moment? = none }
+
+fn times_of(time_away: TimeAway?) -> Times {
+  booking = time_away?.booking() else return Times {}
+  Times { starts_at: booking.starts_at, returns_at: booking.returns_at }
+}
+
+pub data MyTimeAway { may_book: Bool, is_away: Bool, times: Times }
+
+// The account screen asks this, so it answers someone who hasn't been let in too.
+export query mine(user: User, db: State) -> MyTimeAway {
+  MyTimeAway {
+    may_book: access.booking_refusal(db, user) is none,
+    is_away: db.is_away(user.id),
+    times: times_of(db.time_away.get(user.id)),
+  }
+}
+
+// Makes their one booking, or changes it.
+export mutation book(user: User, edit db: State, edit tx: Tx, change: Edit<Times>) -> Times {
+  current = access.own_time_away(db, user, tx.now)
+  saved = times_of(current)
+  Times { starts_at: start, returns_at } = change.over(saved)
+  starts_at = start else tx.now
+
+  // The form's times are whole minutes, so the present one has already begun.
+  if start != saved.starts_at and starts_at < tx.now - 1m {
+    fail calls.invalid("That time has passed. To start now, leave it blank.", field: "starts_at")
+  }
+
+  if returns_at is some(time) {
+    if time <= tx.now {
+      fail calls.invalid("That time has already passed.", field: "returns_at")
+    }
+
+    if time <= starts_at {
+      fail calls.invalid("The return has to be after the start.", field: "returns_at")
+    }
+  }
+
+  booked = TimeAway.booked(Booking { starts_at, returns_at }).at(tx.now)
+  db.set_time_away(user.id, booked)
+  times_of(booked)
+}
+
+// `seen` is the booking on their screen, which they may have changed on another since.
+export mutation cancel(user: User, edit db: State, edit tx: Tx, seen: Seen<Times>) {
+  current = access.own_time_away(db, user, tx.now)
+  seen.check_unchanged(times_of(current), message: "Your booking has changed. Look at it again.")
+  db.set_time_away(user.id, none)
+}
+
+export mutation come_back(user: User, edit db: State, edit tx: Tx) {
+  current = access.own_time_away(db, user, tx.now)
+  db.set_time_away(user.id, current?.once_back())
+}
