@@ -35,6 +35,7 @@ pub data Person {
   is_invited: Bool,
   is_disabled: Bool,
   seat: Status?,
+  is_away: Bool,
   may_change: Bool,
 }
 
@@ -47,6 +48,7 @@ export query list(staff: Staff) -> List<Person> {
     is_invited: member.invited,
     is_disabled: member.disabled,
     seat: database.state().seats.get(member.id)?.status,
+    is_away: database.state().is_away(member.id),
     may_change: member.role < staff.role
       or (member.role == staff.role and staff.role >= Role.admin.rank() and member.id != staff.id),
   })

@@ -1,5 +1,6 @@
 import tasks
-import server/scenarios { checkpoint, kill, move_clock, start, wait }
+import test_tabs { css }
+import server/scenarios { becomes_true, checkpoint, kill, move_clock, start, wait }
 import ./account { joined, signed_in }
 import ./main { play }
 import ./office {
@@ -193,5 +194,74 @@ test "someone who comes back or books just as they're sat out ends up sitting ou
       expect replies[0].status() < 300 and replies[1].status() < 500
       expect turn_order(quinn) == ["bo", "cy"] and who_is_away(quinn).is_empty()
     })
+  })
+}
+
+// Browsers put a narrow space before AM and PM.
+fn plain(texts: [Text]) -> List<Text> { texts.map(text => text.replace("\u{202f}", " ")) }
+
+test "a player books, changes and cancels time away on their account screen" with test_tabs {
+  play(() => {
+    Office { ann, bo, .. } = office()
+    (tab, others) = (ann.open_tab("/account"), bo.open_tab("/"))
+    tab.type("Away from", "2027-03-01T09:02")
+    tab.type("Back at", "2027-03-01T09:02")
+    tab.click("Book time away")
+    expect tab.texts(css(".field-error")) == ["The return has to be after the start."]
+    tab.type("Back at", "2027-03-04T09:00")
+    tab.click("Book time away")
+    expect plain(tab.texts(css(".booking")))
+      == ["From Mar 1, 2027, 9:02 AM, you'll be away until Mar 4, 2027, 9:00 AM."]
+    expect others.count(css(".turn-order .away")) == 0
+
+    wait_until(:monday, "09:05")
+    expect others.texts(css(".turn-order .name")) == ["bo", "cy"]
+    expect plain(others.texts(css(".turn-order .away")))
+      == ["ann is away until Mar 4, 2027, 9:00 AM."]
+    tab.type("Back at", "")
+    tab.click("Change booking")
+    expect tab.texts(css(".booking")) == ["You're away, with no return time."]
+    tab.click("Cancel booking")
+    expect turn_order(bo) == ["ann", "bo", "cy"] and tab.value("Away from") == ""
+  })
+}
+
+test "a player goes away now, adds a return time, and says that they're back" with test_tabs {
+  play(() => {
+    Office { quinn, cy, .. } = office()
+    wait(20s)
+    tab = cy.open_tab("/account")
+    tab.click("Book time away")
+    expect who_is_away(quinn) == [("cy", none)]
+    wait(3m)
+    tab.type("Back at", "2027-03-01T18:00")
+    tab.click("Change booking")
+    tab.visit("/")
+    expect plain(tab.texts(css(".to-do")))
+      == ["You're away until Mar 1, 2027, 6:00 PM. The turns go on without you."]
+    tab.click("I'm back")
+    expect tab.texts(css(".turn-order .name")) == ["ann", "bo", "cy"]
+    expect not tab.is_visible("I'm back")
+  })
+}
+
+test "someone who can't book has an account screen without the form" with test_tabs {
+  play(() => {
+    tab = each(office().quinn, joined("mal")).open_tab("/account")
+    expect tab.is_visible("Change name") and not tab.is_visible("Book time away")
+  })
+}
+
+test "a quizmaster brings back one player who is away, and sits out another" with test_tabs {
+  play(() => {
+    Office { quinn, ann, bo, cy } = office()
+    for player in [ann, bo] { book(player) }
+    book(cy, from: on(:friday, "09:00"))
+    tab = quinn.open_tab("/people")
+    expect tab.texts(css("td .badge")) == ["Playing", "Away", "Away", "Admin", "Quizmaster"]
+    tab.click("Bring back ann@example.com")
+    tab.click("Sit out bo@example.com")
+    expect becomes_true(5s, () => who_is_away(quinn).is_empty())
+    expect turn_order(quinn) == ["ann", "cy"]
   })
 }

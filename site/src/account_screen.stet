@@ -2,15 +2,19 @@
 import editing { Draft }
 import widgets/toasts
 import ../../src/account { UserName }
+import ../../src/time_away
 import ./layout { Field, Shell }
+import ./time_away_form { TimeAwayForm }
 
 view AccountScreen() at "/account" in Shell {
   live me = await Server.account.me()
+  live time_away = await Server.time_away.mine()
   var is_changed = false
 
   <title>"Your account"</title>
   <h1>"Your account"</h1>
   <NameForm name={@me.name}/>
+  if @time_away.may_book { <TimeAwayForm mine={@time_away}/> }
   <form
     class="card form-card"
     on.submit={

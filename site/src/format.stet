@@ -32,3 +32,8 @@ pub fn rank(place: Int?) -> Text {
 pub fn points_in_words(count: Int) -> Text {
   if count.abs() == 1 { "{points(count)} point" } else { "{points(count)} points" }
 }
+
+pub fn away(returns_at: Moment?) -> Text {
+  time = returns_at else return "away, with no return time"
+  "away until {locale.date_time(time)}"
+}

@@ -2,8 +2,10 @@
 import icons { Icon }
 import ../../src/account { Me }
 import ../../src/questions { ShownQuestion }
-import ../../src/roster { Roster }
+import ../../src/roster { Absentee, Roster }
 import ../../src/standings
+import ../../src/time_away
+import ./format
 import ./layout { Shell }
 import ./people_screen { NewcomerNotice }
 import ./question_card { QuestionCard }
@@ -22,6 +24,9 @@ view HomeScreen() at "/" in Shell {
       <h1>"Questions"</h1>
       <p class="to-do">{to_do(@me, @in_play, @roster)}</p>
     </hgroup>
+    if own_absence(@me, @roster) is not none {
+      <button class="primary" on.click={await Server.time_away.come_back()}>"I'm back"</button>
+    }
     if @me.is_quizmaster {
       <a class="button primary" href="/post"><Icon name={icons.plus}/>"Post a question"</a>
     }
@@ -43,10 +48,18 @@ view HomeScreen() at "/" in Shell {
   </div>
 }
 
+fn own_absence(me: Me, players: Roster) -> Absentee? {
+  players.away.first_where(it => it.player.id == me.id)
+}
+
 // Says what the league is waiting for from this person.
 fn to_do(me: Me, in_play: [ShownQuestion], players: Roster) -> Text {
   if not me.is_quizmaster and players.sitting_out.any(player => player.id == me.id) {
     return "You're sitting out. Ask a quizmaster when you want to play again."
+  }
+
+  if own_absence(me, players) is some(absence) {
+    return "You're {format.away(absence.returns_at)}. The turns go on without you."
   }
 
   lines = in_play.count(it => it.my_moves.has(:set_line))

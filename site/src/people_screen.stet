@@ -15,6 +15,7 @@ import ./layout { Shell }
 table Place   | label: Str    | tone: Literal {
   waiting     | "Waiting"     | "warning"
   playing     | "Playing"     | "success"
+  away | "Away" | "" 
   sitting_out | "Sitting out" | ""
   invited     | "Invited"     | ""
   admin       | "Admin"       | "primary"
@@ -29,7 +30,7 @@ fn place_of(person: Person) -> Place {
     (:admin, _) => :admin
     (:quizmaster, _) => :quizmaster
     (:player, none) => :waiting
-    (:player, some(:playing)) => :playing
+    (:player, some(:playing)) => if person.is_away { :away } else { :playing }
     (:player, some(_)) => :sitting_out
   }
 }
@@ -53,7 +54,7 @@ view PeopleScreen() at "/people" in Shell {
     data_table.column("name", "Name"),
     data_table.column("email", "Email"),
     data_table.column("status", "Status"),
-    data_table.actions_column("Actions", width: 180),
+    data_table.actions_column("Actions", width: 250),
   ]
   live table = data_table.table(@rows, row => row.email, @columns, is_paged: false)
   var is_inviting = false
@@ -62,7 +63,7 @@ view PeopleScreen() at "/people" in Shell {
   <header>
     <hgroup>
       <h1>"People"</h1>
-      <p>"Sit out anyone who's away, so that the turns don't wait for them."</p>
+      <p>"Players book their own time away. Anyone whom you sit out has to be let back in."</p>
     </hgroup>
     <button class="primary" on.click={@is_inviting = true}>
       <Icon name={icons.user_plus}/>"Invite someone"
@@ -100,6 +101,10 @@ view PersonActions(person: Person, is_admin: Bool) {
     match place_of(person) {
       :waiting => <SeatButton person={person} verb="Let in" is_playing={true}/>
       :sitting_out => <SeatButton person={person} verb="Bring back" is_playing={true}/>
+      :away => {
+        <SeatButton person={person} verb="Bring back" is_playing={true}/>
+        <SeatButton person={person} verb="Sit out" is_playing={false}/>
+      }
       :playing => <SeatButton person={person} verb="Sit out" is_playing={false}/>
       else => {}
     }

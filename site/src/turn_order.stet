@@ -2,12 +2,13 @@
 import avatar { Avatar }
 import locale
 import ../../src/roster { Roster }
+import ./format
 
 pub view TurnOrder(roster: Roster) {
   <section class="card turn-order" aria-label="Turn order">
     <h2>"Turn order"</h2>
     if roster.playing.is_empty() {
-      <p class="muted">"Nobody is playing yet."</p>
+      <p class="muted">"Nobody is playing {if roster.away.is_empty() { "yet" } else { "now" }}."</p>
     }
     <ol>
       for i, player in roster.playing {
@@ -17,6 +18,9 @@ pub view TurnOrder(roster: Roster) {
         </li>
       }
     </ol>
+    for absentee in roster.away key absentee.player.id {
+      <p class="muted away">"{absentee.player.name} is {format.away(absentee.returns_at)}."</p>
+    }
     if not roster.sitting_out.is_empty() {
       <p class="muted">
         "Sitting out: {locale.list(roster.sitting_out.map(player => player.name))}"
