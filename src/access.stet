@@ -128,6 +128,8 @@ pub fn move_refusal(
     (:move_line, _) if db.history.count_under(number) >= full_timeline =>
       "This question has been changed so often that its line can't move again."
     (:choose, some(line)) if line.setter == viewer.id => "You set this line, so you can't choose."
+    (:choose, _) if question.set_in_place_of.has(viewer.id) =>
+      "This line was set in your place while you were away, so you can't choose on it."
     (:move_line, _) | (:choose, _) => none
   }
 }

@@ -35,6 +35,7 @@ export mutation set_line(
   var question = access.question_to_play(db, access.viewer(db, user), number, :set_line, tx.now)
   seen.check_unchanged(question.wording, message: "The question has been reworded. Read it again.")
   question.line = Line { setter: user.id, value }
+  question.set_in_place_of = turns.passed_over(db, user.id, tx.now)
   db.questions.put(number, question)
   history.record(edit db, tx, number, :line_set(value))
 }
@@ -67,11 +68,13 @@ export mutation choose(
   seen: Seen<Figure>,
   side: Side,
 ) {
-  // A choice is accepted from any player but the setter, on the line as it stands.
+  // A choice is accepted on the line as it stands, from any player but its setter and those in
+  // whose place it was set.
   claim succeeds
     == (may_play(old db, user, number, old tx.now)
       and (old db).questions.row(number)?.line is some(line)
       and line.setter != user.id
+      and (old db).questions.row(number)?.set_in_place_of.has(user.id) == false
       and line.value == seen.value)
 
   // What's saved is the side that was sent, on the line that the chooser saw.

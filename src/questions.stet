@@ -18,6 +18,7 @@ pub data ShownQuestion {
   phase: Phase,
   line: Figure?,
   is_line_fixed: Bool,
+  is_set_in_my_place: Bool,
   setter: Player?,  // Until there's a line, this is who is expected to set it.
   choosers: List<Chooser>,
   my_side: Side?,
@@ -74,6 +75,7 @@ pub fn show(db: State, viewer: Viewer, number: Int) -> ShownQuestion {
     phase: question.phase(),
     line: question.line?.value,
     is_line_fixed: question.is_line_fixed,
+    is_set_in_my_place: question.set_in_place_of.has(viewer.id),
     setter: setter_of(db, number, question).map(id => roster.player(db, id)),
     choosers: choosers(db, viewer, number, settled),
     my_side: access.side(db, viewer, number, viewer.id),

@@ -333,6 +333,42 @@ fn is_first_in_line(db: State, id: Str, tx: Tx) -> Bool {
   })
 }
 
+// That's settled when the line is first set, and nothing changes it afterward.
+pub fn lines_name_those_passed_over(before: State, after: State, tx: Tx) -> Bool {
+  after.questions.all_changes(before.questions, (_, was, now) => {
+    question = now else return true
+    if gains_line(was, now) { return are_passed_over(before, question.set_in_place_of, tx) }
+    earlier = was else return question.set_in_place_of.is_empty()
+    question.set_in_place_of == earlier.set_in_place_of
+  })
+}
+
+fn are_passed_over(db: State, named: [Text], tx: Tx) -> Bool {
+  claim if every id: Text {
+    named.has(id) == turns.is_passed_over(db, id, tx.user_id, tx.now)
+  } {
+    result
+  }
+
+  ids = seated(db)
+  named.all(id => ids.has(id)) and ids.all(id => {
+    named.has(id) == (is_away(db.time_away.get(id), tx) and is_ahead(db, id, tx.user_id))
+  })
+}
+
+fn is_ahead(db: State, id: Str, setter: Str) -> Bool {
+  claim result == turns.is_ahead(db, id, setter)
+
+  own = db.seats.get(id) else return false
+  setters = db.seats.get(setter) else return false
+  match (last_turn(db, id), last_turn(db, setter)) {
+    (none, none) => own.since < setters.since or (own.since == setters.since and id < setter)
+    (none, some(_)) => true
+    (some(_), none) => false
+    (some(own_turn), some(setters_turn)) => own_turn < setters_turn
+  }
+}
+
 fn gains_line(was: Question?, now: Question?) -> Bool {
   was?.line is none and now?.line is not none
 }
@@ -359,6 +395,12 @@ pub fn choosers_are_other_players(before: State, after: State, tx: Tx) -> Bool {
     before.seats.get(chooser)?.status == :playing
       and not is_away(before.time_away.get(chooser), tx)
       and before.questions.get(number)?.line?.setter != chooser
+  })
+}
+
+pub fn nobody_dodges(before: State, after: State) -> Bool {
+  after.all_choice_changes(before, (number, chooser, _) => {
+    before.questions.get(number)?.set_in_place_of.has(chooser) != true
   })
 }
 

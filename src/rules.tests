@@ -162,9 +162,35 @@ test "someone who is away doesn't play and isn't waited for, though the job is l
   expect broken_rule(before, "bo", db => choose(edit db, "bo"), now: away)
     == "only players choose, and never on their own line"
   expect broken_rule(before, "bo", db => choose(edit db, "bo"), now: back) is none
-  expect broken_rule(before, "cy", db => set_line(edit db, "cy", 2), now: away) is none
+  expect broken_rule(before, "cy", db => stand_in(edit db, "cy", ["bo"]), now: away) is none
   expect broken_rule(before, "cy", db => set_line(edit db, "cy", 2), now: back)
     == "only players set lines, and first turns go in the order that they joined"
+}
+
+fn stand_in(edit db: State, setter: Str, set_in_place_of: List<Text>) {
+  db.questions.put(2, Question { ..lunches, line: Line { setter, value: 100 }, set_in_place_of })
+}
+
+test "a line is set in the place of those who are away, and would have been ahead of its setter" {
+  rule = "a line is set in the place of those who are away, and would have been ahead of its setter"
+  var before = with_line()
+  for id in ["ann", "bo"] { before.time_away.put(id, started) }
+  wrong_lists: List<List<Text>> = [[], ["ann"], ["ann", "bo"], ["bo", "cy"], ["bo", "di"]]
+  expect broken_rule(before, "cy", db => stand_in(edit db, "cy", ["bo"])) is none
+  for wrong in wrong_lists {
+    expect broken_rule(before, "cy", db => stand_in(edit db, "cy", wrong)) == rule
+  }
+
+  stand_in(edit before, "cy", ["bo"])
+  expect broken_rule(before, each("bo", "cy", "quinn"), db => stand_in(edit db, "cy", [])) == rule
+}
+
+test "nobody chooses on a line that was set in their place" {
+  var before = with_line()
+  stand_in(edit before, "cy", ["bo"])
+  expect broken_rule(before, "ann", db => choose(edit db, "ann", number: 2)) is none
+  expect broken_rule(before, "bo", db => choose(edit db, "bo", number: 2))
+    == "nobody chooses on a line that was set in their place"
 }
 
 test "no question is deleted" {

@@ -78,6 +78,7 @@ pub data Question {
   closes_at: Moment,
   line_due: Moment? = none,  // An earlier release saved none, which stands for the closing time.
   line: Line? = none,
+  set_in_place_of: List<Text> = [],  // They were away, and can never choose on this line.
   is_line_fixed: Bool = false,  // The job sets this when a line comes due, so that screens follow.
   stage: Stage = :open,
 }
@@ -445,6 +446,18 @@ pub State is saved_state.Stored {
       rules.nobody_away_moves_a_line(before, after, tx),
     )
     proved require nobody_away_moves_a_line
+
+    lines_name_those_passed_over = tx.keeps_rule(
+      "a line is set in the place of those who are away, and would have been ahead of its setter",
+      rules.lines_name_those_passed_over(before, after, tx),
+    )
+    proved require lines_name_those_passed_over
+
+    nobody_dodges = tx.keeps_rule(
+      "nobody chooses on a line that was set in their place",
+      rules.nobody_dodges(before, after),
+    )
+    proved require nobody_dodges
 
     quizmasters_do_not_play = tx.keeps_rule(
       "a quizmaster never sets a line, moves one or chooses",

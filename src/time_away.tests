@@ -7,15 +7,18 @@ import ./office {
   Office, answer, book, cancel_booking, choose, close, come_back, look, mails_to, office, on,
   points, post, post_closing, set_line, turn_order, wait_until, who_is_away,
 }
-import ./people { id_of }
+import ./people { id_of, invited }
 import ./playing
 import ./roster
 
 with scenarios
 
+const in_your_place =
+  "This line was set in your place while you were away, so you can't choose on it."
+
 const you_are_away = "You're away. To play again, press \"I'm back\"."
 
-test "the turns go on without a player from their start to their return" {
+test "the turns go on without a player from their start to their return, in their place" {
   play(() => {
     (Office { quinn, ann, bo, cy }, since) = (office(), checkpoint())
     book(ann, from: on(:tuesday, "09:00"), until: on(:thursday, "09:00"))
@@ -31,8 +34,13 @@ test "the turns go on without a player from their start to their return" {
     wait_until(:thursday, "09:00")
     expect mails_to("ann", since).is_empty()
     expect turn_order(bo) == ["ann", "cy", "bo"] and who_is_away(bo).is_empty()
+    for number in 1..=3 {
+      expect choose(ann, number, :over) fails e and e.message == in_your_place
+    }
+
     set_line(ann, post(quinn), 500)
     expect turn_order(bo) == ["cy", "bo", "ann"]
+    expect choose(ann, 3, :over) fails e and e.message == in_your_place
   })
 }
 
@@ -109,6 +117,37 @@ test "a booking can be changed or cancelled, before or after it starts" {
     wait_until(:monday, "14:00")
     expect turn_order(quinn) == ["ann", "bo", "cy"]
     expect ann.send(Server.time_away.mine()).times == Times {}
+  })
+}
+
+test "a line is only in the place of those ahead of its setter, however they come back"
+    with test_tabs {
+  play(() => {
+    Office { quinn, ann, bo, cy } = office()
+    set_line(ann, post(quinn), 500)
+    for player in [ann, bo] { book(player) }
+    set_line(cy, post(quinn), 500)  // Bo was ahead of Cy, and Ann wasn't.
+    _ = cy.send(Server.playing.move_line(2, Edit.of(500, 510)))
+    come_back(ann)
+    bo_id = id_of(quinn, "bo")
+    match each(0..4) {
+      0 => come_back(bo)
+      1 => cancel_booking(bo)
+      2 => quinn.send(Server.roster.set_playing(bo_id, true))
+      else => for is_playing in [false, true] {
+        quinn.send(Server.roster.set_playing(bo_id, is_playing))
+      }
+    }
+
+    for address in ["/", "/questions/2"] {
+      expect bo.open_tab(address).texts(css("main .alert")) == [in_your_place]
+      expect ann.open_tab(address).count(css("main .alert")) == 0
+    }
+
+    expect choose(bo, 2, :over) fails e and e.message == in_your_place
+    expect look(bo, 2).my_moves.is_empty()
+    choose(bo, 1, :over)
+    for player in [ann, invited("di").0] { choose(player, 2, :over) }
   })
 }
 

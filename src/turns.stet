@@ -7,6 +7,9 @@ import ./state { Seat, State }
 // questions' numbers, so a lower one is longer ago.
 data Contender { id: Text, has_set: Bool, last_set: Int, joined: Moment }
 
+// The lowest goes first.
+fn Contender.place(self) -> (Bool, Int, Moment, Text) { (@has_set, @last_set, @joined, @id) }
+
 fn contender(db: State, id: Str, seat: Seat) -> Contender {
   claim result.id == id
   claim if db.seats.row(id) == seat { describes(result, db) }
@@ -27,7 +30,7 @@ fn ranked(contenders: List<Contender>) -> List<Contender> {
     if result[0].has_set { other.has_set and result[0].last_set <= other.last_set }
   }
 
-  contenders.sorted_by(it => (it.has_set, it.last_set, it.joined))
+  contenders.sorted_by(it => it.place())
 }
 
 // The ids of those who are playing, starting with the next to set. Given the time, this goes by
@@ -65,6 +68,22 @@ pub fn next_setter(db: State, now: Moment? = none) -> Text? {
   }
 
   order(db, now).first()
+}
+
+// Those who are away, and would be ahead of `setter` if they were playing.
+pub fn passed_over(db: State, setter: Str, now: Moment) -> List<Text> {
+  claim every id: Text { result.has(id) == is_passed_over(db, id, setter, now) }
+
+  db.seats.all().to_list()
+    .filter(((id, seat)) => seat.status is :playing and db.is_away(id, now) and goes_first(db, id, setter))
+    .map(((id, _)) => id)
+}
+
+fn goes_first(db: State, id: Str, other: Str) -> Bool {
+  claim result == is_ahead(db, id, other)
+
+  (some(seat), some(others_seat)) = (db.seats.get(id), db.seats.get(other)) else return false
+  contender(db, id, seat).place() < contender(db, other, others_seat).place()
 }
 
 // Given the time, this passes over a question that has lapsed, even if the job has yet to close it.
@@ -117,6 +136,25 @@ pub spec fn is_next(db: State, id: Str, now: Moment?) -> Bool {
   is_playing(db, id, now) and every other: Text {
     if is_playing(db, other, now) { may_go_before(db, id, other) }
   }
+}
+
+pub spec fn is_passed_over(db: State, id: Str, setter: Str, now: Moment) -> Bool {
+  db.seats.row(id)?.status == :playing and db.is_away(id, now) and is_ahead(db, id, setter)
+}
+
+// The other has set a line since any of theirs. Or neither has ever set one, and they joined first.
+pub spec fn is_ahead(db: State, id: Str, other: Str) -> Bool {
+  seat = db.seats.row(id) else return false
+  others_seat = db.seats.row(other) else return false
+  has_waited_longer = any later: Int {
+    set_by(db, later, other) and every number: Int {
+      if set_by(db, number, id) { number < later }
+    }
+  }
+
+  neither_has_set = every number: Int { not set_by(db, number, id) and not set_by(db, number, other) }
+  joined_first = seat.since < others_seat.since or (seat.since == others_seat.since and id < other)
+  has_waited_longer or (neither_has_set and joined_first)
 }
 
 spec fn may_go_before(db: State, first: Str, other: Str) -> Bool {

@@ -40,6 +40,11 @@ view OpenLine(question: ShownQuestion, line: Figure) {
     <div class="middle"><LineFigure question={question} line={line}/></div>
     <SideButton question={question} line={line} side={:over}/>
   </div>
+  if question.is_set_in_my_place {
+    <p class="alert">
+      "This line was set in your place while you were away, so you can't choose on it."
+    </p>
+  }
   if @is_moving {
     <MoveLineForm number={question.number} line={line} on.close={@is_moving = false}/>
   }
