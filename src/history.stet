@@ -10,15 +10,20 @@ pub fn record(edit db: State, tx: Tx, number: Int, event: Event) {
   db.history.insert((number, place), Happening { at: tx.now, by: tx.user_id, event })
 }
 
-// `name` is none for what the clock did.
+// `name` is none for what the clock did, except that a missed turn names its player.
 pub data ShownHappening { at: Moment, name: Text?, event: Event }
 
 export query of_question(user: User, db: State, number: Int) -> List<ShownHappening> {
   question = access.question(db, access.viewer(db, user), number)
   db.history.all().under(number).values().map(happening => ShownHappening {
     // A close can be saved late, as after an outage, but play stopped on time.
-    at: if happening.event is :closed { question.shown_close() } else { happening.at },
-    name: if happening.by.is_empty() { none } else { account.name_of(db, happening.by) },
+    at: if happening.event is :closed | :missed_by(_) { question.shown_close() } else { happening.at },
+    name: name_in(db, happening),
     event: happening.event,
   })
+}
+
+fn name_in(db: State, happening: Happening) -> Text? {
+  if happening.event is :missed_by(id) { return account.name_of(db, id) }
+  if happening.by.is_empty() { none } else { account.name_of(db, happening.by) }
 }

@@ -9,12 +9,13 @@ import ./account { signed_in }
 import ./history
 import ./main { play, play_before_start }
 import ./office {
-  Day, Office, answer, call_off, choose, close, look, minute_of, move_close, office, on, points,
-  post_closing, set_line, turn_order, wait_until,
+  Day, Office, answer, call_off, choose, close, come_back, look, minute_of, move_close, office, on,
+  points, post_closing, set_line, turn_order, wait_until,
 }
+import ./people { id_of }
 import ./playing
 import ./results
-import ./state { line_due_for }
+import ./state { Event, line_due_for }
 
 with scenarios
 
@@ -43,7 +44,8 @@ test "a question with no line lapses when that's due, even if the server is down
   play(() => {
     Office { quinn, ann, .. } = office()
     _ = post_closing(quinn, on(:monday, "17:00"))
-    if each(false, true) {
+    is_down = each(false, true)
+    if is_down {
       wait_until(:monday, "12:00")
       kill()
       wait_until(:monday, "15:00")
@@ -58,9 +60,16 @@ test "a question with no line lapses when that's due, even if the server is down
     shown = look(ann, 1)
     expect shown.phase is :lapsed and minute_of(shown.closes_at) == on(:monday, "13:00")
     timeline = ann.send(Server.history.of_question(1))
-    expect timeline.map(it => (it.event, minute_of(it.at)))
-      == [(:posted, on(:monday, "09:00")), (:closed, on(:monday, "13:00"))]
+    var events: List<(Event, Moment)> = [
+      (:posted, on(:monday, "09:00")), (:closed, on(:monday, "13:00")),
+    ]
+    if not is_down {
+      events.push((:missed_by(id_of(quinn, "ann")), on(:monday, "13:00")))
+    }
+
+    expect timeline.map(it => (it.event, minute_of(it.at))) == events
     expect ann.send(Server.results.list(none)).map(it => it.closes_at) == [shown.closes_at]
+    if not is_down { come_back(ann) }
     expect turn_order(ann) == ["ann", "bo", "cy"]
     expect points(ann) == [("ann", 0), ("bo", 0), ("cy", 0)]
   })
@@ -201,14 +210,14 @@ test "the form for posting and the rules explain when a line is due" with test_t
   })
 }
 
-test "when a question lapses, the same player is mailed when the next one's line is due" {
+test "when a question lapses within the hour, the same player is mailed for the next one" {
   play(() => {
     Office { quinn, ann, .. } = office()
-    _ = post_closing(quinn, on(:monday, "17:00"))
+    _ = post_closing(quinn, on(:monday, "10:00"))
     _ = post_closing(quinn, on(:friday, "12:00"))
-    wait_until(:monday, "12:59")
+    wait_until(:monday, "09:29")
     since = checkpoint()
-    wait_until(:monday, "13:01")
+    wait_until(:monday, "09:31")
     mails = since.outgoing_calls("MAIL ann@example.com")
     expect mails.size == 1 and mails[0].contains("https://app.example/questions/2")
     expect mails[0].contains("Your line is due by Thursday, March 4, 2027 at 12:00 UTC.")

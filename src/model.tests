@@ -251,7 +251,7 @@ fn expect_timeline(viewer: TestClient, number: Int) {
     match happening.event {
       :posted | :reworded | :rescheduled(_) | :line_set(_) | :line_moved(_) =>
         expect happening.at <= closes_at
-      :closed => expect happening.at == closes_at
+      :closed | :missed_by(_) => expect happening.at == closes_at
       :answered(_) | :corrected(_) | :called_off => expect happening.at >= closes_at
     }
   }

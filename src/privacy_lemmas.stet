@@ -16,6 +16,7 @@ pub spec fn differ_only_in_choices(a: State, b: State) -> Bool {
     and identical(a.questions, b.questions)
     and identical(a.history, b.history)
     and a.season == b.season
+    and a.held_turn == b.held_turn
 }
 
 pub spec fn look_alike(a: State, b: State, viewer: Str) -> Bool {

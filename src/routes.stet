@@ -5,6 +5,7 @@ import ./account
 import ./account_mail
 import ./deadlines
 import ./history
+import ./missed_turns
 import ./people
 import ./playing
 import ./profiles
@@ -42,8 +43,11 @@ pub fn add(edit router: backend.Router) {
   standings.add_routes(edit router)
   time_away.add_routes(edit router)
   backend.add_sign_out(edit router, database)
-  router.background(() => deadlines.enforce_when_due())
-  router.background(() => deadlines.follow_bookings())
+  up_since = Clock.now()
+  router.background(() => deadlines.enforce_when_due(up_since))
+  router.background(() => deadlines.follow_bookings(up_since))
+  router.background(() => missed_turns.start_timing())
+  router.background(() => missed_turns.send_queued())
   router.background(() => turn_mail.send_queued())
   router.background(() => account_mail.send_codes(database))
   router.background(() => account_mail.send_links(database))

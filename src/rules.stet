@@ -81,6 +81,7 @@ fn is_away(time_away: TimeAway?, tx: Tx) -> Bool {
     none => false
     some(:booked(booking)) => booking.starts_at <= tx.now and not has_come(booking.returns_at, tx)
     some(:started(booking)) => not has_come(booking.returns_at, tx)
+    some(:missed_turn(later)) => not has_come(later?.returns_at, tx)
   }
 }
 
@@ -90,18 +91,47 @@ fn booking_in(time_away: TimeAway?) -> Booking? {
   match time_away {
     none => none
     some(:booked(booking) | :started(booking)) => booking
+    some(:missed_turn(later)) => later
   }
 }
 
-// Apart from its player, only the clock and a quizmaster change it. The clock follows the booking.
-// A quizmaster ends time away that has begun, or cancels all of it by sitting them out.
+// Apart from its player, only the clock and a quizmaster change it. The clock follows the booking,
+// or marks a missed turn. A quizmaster ends time away that has begun, or cancels all of it by
+// sitting them out.
 pub fn time_away_is_own(before: State, after: State, tx: Tx) -> Bool {
   after.time_away.all_changes(before.time_away, (id, was, now) => {
-    is_ended = now is none and (is_away(was, tx) or after.seats.get(id)?.status != :playing)
+    is_marked = now == TimeAway.missed_turn(booking_in(was)) and has_missed(before, after, id, tx)
+    is_sat_out = now is none and after.seats.get(id)?.status != :playing
     id == tx.user_id
-      or (is_quizmaster(tx) and is_ended)
+      or (is_quizmaster(tx) and (is_sat_out or is_brought_back(was, now, tx)))
+      or (tx.user_id.is_empty() and is_marked)
       or ((is_quizmaster(tx) or tx.user_id.is_empty()) and follows_booking(was, now, tx))
   })
+}
+
+// A booking that has yet to start is kept.
+fn is_brought_back(was: TimeAway?, now: TimeAway?, tx: Tx) -> Bool {
+  if was is some(:missed_turn(some(later))) and tx.now < later.starts_at {
+    return now == TimeAway.booked(later)
+  }
+
+  is_away(was, tx) and now is none
+}
+
+// A question lapses in this change, and the turn on it had been theirs for its last hour.
+fn has_missed(before: State, after: State, id: Str, tx: Tx) -> Bool {
+  turn = before.held_turn else return false
+  question = before.questions.get(turn.number) else return false
+  turn.setter == id
+    and turn.due == (question.line_due else question.closes_at)
+    and turn.due - turn.since.round_down(1m) >= 1h
+    and question.stage is :open
+    and is_overdue(question, tx)
+    and after.questions.get(turn.number)?.stage == :closed
+}
+
+pub fn turns_are_not_backdated(before: State, after: State, tx: Tx) -> Bool {
+  after.held_turn is none or after.held_turn == before.held_turn or after.held_turn?.since == tx.now
 }
 
 fn follows_booking(was: TimeAway?, now: TimeAway?, tx: Tx) -> Bool {

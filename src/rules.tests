@@ -3,7 +3,7 @@
 
 import server/members
 import server/private_rows { Private }
-import ./state { database, Happening, Line, Seat, Side, Status, Wording }
+import ./state { database, Happening, HeldTurn, Line, Seat, Side, Status, Wording }
 
 const start = Moment.epoch()
 
@@ -165,6 +165,43 @@ test "someone who is away doesn't play and isn't waited for, though the job is l
   expect broken_rule(before, "cy", db => stand_in(edit db, "cy", ["bo"]), now: away) is none
   expect broken_rule(before, "cy", db => set_line(edit db, "cy", 2), now: back)
     == "only players set lines, and first turns go in the order that they joined"
+}
+
+const anns_turn = HeldTurn { setter: "ann", number: 1, due: start + 12h, since: start + 11h }
+
+// Returns the rule that stops `user_id` from letting question 1 lapse and marking Ann away.
+fn broken_by_marking(turn: HeldTurn?, user_id: Str = "", later: Booking? = none) -> Text? {
+  var before = with_due_time(league())
+  before.held_turn = turn
+  broken_rule(before, user_id, now: start + 12h, db => {
+    set_stage(edit db, :closed)
+    db.time_away.put("ann", :missed_turn(later))
+  })
+}
+
+test "only the clock marks a player away, as a question lapses after an hour of their turn" {
+  rule = "no player changes another's time away"
+  expect broken_by_marking(anns_turn) is none
+  expect broken_by_marking(anns_turn, each("bo", "quinn")) == rule
+  expect broken_by_marking(anns_turn, later: an_hour_off) == rule
+  expect broken_by_marking(none) == rule
+  expect broken_by_marking(HeldTurn { ..anns_turn, since: start + 11h + 1m }) == rule
+  expect broken_by_marking(HeldTurn { ..anns_turn, setter: "bo" }) == rule
+  expect broken_by_marking(HeldTurn { ..anns_turn, number: 2 }) == rule
+  expect broken_by_marking(HeldTurn { ..anns_turn, due: start + 13h }) == rule
+
+  marked = TimeAway.missed_turn(an_hour_off)
+  expect broken_by_absence("quinn", was: marked, now: booked) is none
+  expect broken_by_absence("quinn", was: marked, now: none) == rule
+}
+
+// `add_to_change` overwrites the turn before the rules see it, so this calls the rule itself.
+test "a turn is timed from when it passes, or its due time moves" {
+  var after = league()
+  after.held_turn = anns_turn
+  now = start + each(11h, 12h)
+  expect turns_are_not_backdated(league(), after, saved_state.fake_tx("", now, 0))
+    == (now == anns_turn.since)
 }
 
 fn stand_in(edit db: State, setter: Str, set_in_place_of: List<Text>) {

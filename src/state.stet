@@ -4,6 +4,7 @@ import server/members
 import server/private_rows { Private, Reader }
 import server/saved_state
 import server/store
+import ./missed_turns
 import ./roles { Role }
 import ./rules
 import ./turn_mail
@@ -23,12 +24,14 @@ pub data Seat { status: Status, since: Moment }
 pub data Booking { starts_at: Moment, returns_at: Moment? }
 
 // This is kept apart from a player's seat, which stays `playing` while they're away. So nothing
-// that happens to it can let anyone in. A booking is `booked` until it has `started`.
-pub type TimeAway = booked(Booking) | started(Booking)
+// that happens to it can let anyone in. A booking is `booked` until it has `started`. Someone
+// who has missed a turn is away already, and keeps any booking that has yet to start.
+pub type TimeAway = booked(Booking) | started(Booking) | missed_turn(Booking?)
 
 pub fn TimeAway.booking(self) -> Booking? {
   match self {
     :booked(booking) | :started(booking) => booking
+    :missed_turn(later) => later
   }
 }
 
@@ -156,6 +159,7 @@ pub type Event =
   | answered(Figure)
   | corrected(Figure)
   | called_off
+  | missed_by(Text)
 
 // `by` is "" for what the clock did.
 pub data Happening { at: Moment, by: Text, event: Event }
@@ -163,6 +167,9 @@ pub data Happening { at: Moment, by: Text, event: Event }
 // Once a question's timeline is this long, its line can't move. History is never removed, so a
 // setter could otherwise fill the store.
 pub const full_timeline = 200
+
+// `setter` has had the turn on question `number`, with that due time, from `since`.
+pub data HeldTurn { setter: Text, number: Int, due: Moment, since: Moment }
 
 pub type State {
   // By user id. Show these to others, and not email addresses.
@@ -180,6 +187,7 @@ pub type State {
   choices: store.Table<(Int, Text), Private<Side>> = store.Table(),
   pub history: store.Table<(Int, Int), Happening> = store.Table(),  // by question, in order
   pub season: Int = 1,  // New questions count toward this one.
+  pub held_turn: HeldTurn? = none,
 }
 
 pub State is store.Tables
@@ -270,6 +278,7 @@ pub State is saved_state.Stored {
   staff_role = Role.quizmaster.rank()  // The lowest rank for an export that takes `Staff`.
 
   fn add_to_change(before: State, edit after: State, edit tx: saved_state.Tx) {
+    after.held_turn = missed_turns.held_turn(before, after, tx.now)
     turn_mail.queue_if_turn_passed(before, after, edit tx)
   }
 
@@ -278,7 +287,7 @@ pub State is saved_state.Stored {
   // rule.
   fn rules(before: State, after: State, edit tx: saved_state.Tx) {
     // A new table won't compile until it's listed here. Give it a rule in rules.stet.
-    State { names: _, seats: _, time_away: _, questions: _, choices: _, history: _, season: _ } = after
+    State { names: _, seats: _, time_away: _, questions: _, choices: _, history: _, season: _, held_turn: _ } = after
 
     names_are_own = tx.keeps_rule(
       "only a quizmaster can set someone else's name",
@@ -325,6 +334,12 @@ pub State is saved_state.Stored {
       rules.time_away_costs_nothing(before, after),
     )
     proved require time_away_costs_nothing
+
+    turns_are_not_backdated = tx.keeps_rule(
+      "a turn is timed from when it passes, or its due time moves",
+      rules.turns_are_not_backdated(before, after, tx),
+    )
+    proved require turns_are_not_backdated
 
     questions_stay = tx.keeps_rule("no question is deleted", rules.questions_stay(before, after))
     proved require questions_stay

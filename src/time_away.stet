@@ -12,13 +12,23 @@ fn times_of(time_away: TimeAway?) -> Times {
   Times { starts_at: booking.starts_at, returns_at: booking.returns_at }
 }
 
-pub data MyTimeAway { may_book: Bool, is_away: Bool, times: Times }
+// Someone who missed a turn stays away, whatever they do to a later booking.
+fn with_booking(current: TimeAway?, booking: Booking?) -> TimeAway? {
+  if current is some(:missed_turn(_)) {
+    TimeAway.missed_turn(booking)
+  } else {
+    TimeAway.booked(try booking)
+  }
+}
+
+pub data MyTimeAway { may_book: Bool, is_away: Bool, has_missed_turn: Bool, times: Times }
 
 // The account screen asks this, so it answers someone who hasn't been let in too.
 export query mine(user: User, db: State) -> MyTimeAway {
   MyTimeAway {
     may_book: access.booking_refusal(db, user) is none,
     is_away: db.is_away(user.id),
+    has_missed_turn: db.time_away.get(user.id) is some(:missed_turn(_)),
     times: times_of(db.time_away.get(user.id)),
   }
 }
@@ -45,7 +55,7 @@ export mutation book(user: User, edit db: State, edit tx: Tx, change: Edit<Times
     }
   }
 
-  booked = TimeAway.booked(Booking { starts_at, returns_at }).at(tx.now)
+  booked = with_booking(current, Booking { starts_at, returns_at })?.at(tx.now)
   db.set_time_away(user.id, booked)
   times_of(booked)
 }
@@ -54,7 +64,7 @@ export mutation book(user: User, edit db: State, edit tx: Tx, change: Edit<Times
 export mutation cancel(user: User, edit db: State, edit tx: Tx, seen: Seen<Times>) {
   current = access.own_time_away(db, user, tx.now)
   seen.check_unchanged(times_of(current), message: "Your booking has changed. Look at it again.")
-  db.set_time_away(user.id, none)
+  db.set_time_away(user.id, with_booking(current, none))
 }
 
 export mutation come_back(user: User, edit db: State, edit tx: Tx) {

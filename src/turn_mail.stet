@@ -1,12 +1,9 @@
 // Mails a player when it's their turn, since everyone else is waiting for their line.
-import error
 import json { Json }
-import smtp
-import zone
 import server/jobs
-import server/mail
 import server/saved_state { Tx }
 import ./mail_settings { Mailer }
+import ./player_mail
 import ./state { database, State }
 import ./turns
 
@@ -30,6 +27,7 @@ fn current_turn(db: State) -> Turn? {
 // Many kinds of change can pass the turn, such as a new line, a lapse or a player sitting out. So
 // this runs after all of them. A new due time counts as a new turn.
 pub fn queue_if_turn_passed(before: State, after: State, edit tx: Tx) {
+  if after.held_turn == before.held_turn { return }
   turn = current_turn(after) else return
   if current_turn(before) != turn { TurnMails {}.add(edit tx, turn.setter, turn) }
 }
@@ -53,17 +51,9 @@ fn send(mailer: Mailer, site_url: Href, turn: Turn) {
   now = Clock.now()
   if not question.is_open_at(now) or db.is_away(turn.setter, now) { return }
 
-  address = smtp.Address.parse_international(database.members().get(turn.setter)?.name else "")
-    else fail jobs.give_up(error.other("the player has no email address"))
   link: Href = "{site_url}/questions/{turn.number}"
-  due = zone.format("%A, %B %-d, %Y at %H:%M UTC", question.line_due_at())
-  message = smtp.Mail {
-    sender: smtp.Mailbox { name: "Set the Line", address: mailer.sender },
-    to: [smtp.Mailbox { name: "", address }],
-    subject: "It's your turn to set the line",
-    text: "{question.wording.title}\n\nYour line is due by {due}.\n"
-      + "The others can choose once you've set the line:\n{link}\n",
-  }
-
-  with mail.Transport = mailer.relay { jobs.require_sent(mail.try_send("", message)) }
+  text = "{question.wording.title}\n\n"
+    + "Your line is due by {player_mail.in_utc(question.line_due_at())}.\n"
+    + "The others can choose once you've set the line:\n{link}\n"
+  player_mail.send(mailer, turn.setter, "It's your turn to set the line", text)
 }

@@ -23,6 +23,11 @@ pub view TimeAwayForm(mine: MyTimeAway) {
     }
   >
     <h2>"Time away"</h2>
+    if mine.has_missed_turn {
+      <p class="alert warning">
+        <span>"You missed a turn, so you're marked away. To play again, press “I'm back” on " <a href="/">"your first screen"</a> "."</span>
+      </p>
+    }
     <p class="booking">{describe(mine)}</p>
     <Field label="Away from" type="datetime-local" value={edit @draft.starts_at}/>
     <Field label="Back at" type="datetime-local" value={edit @draft.returns_at}/>
@@ -50,5 +55,6 @@ fn describe(mine: MyTimeAway) -> Text {
   start = mine.times.starts_at
     else return "While you're away, the turns go on without you, and you keep your place."
   away = format.away(mine.times.returns_at)
-  if mine.is_away { "You're {away}." } else { "From {locale.date_time(start)}, you'll be {away}." }
+  has_started = mine.is_away and not mine.has_missed_turn
+  if has_started { "You're {away}." } else { "From {locale.date_time(start)}, you'll be {away}." }
 }

@@ -33,5 +33,6 @@ fn describe(happening: ShownHappening) -> Text {
     :answered(value) => "{name} gave the answer, {format.figure(value)}"
     :corrected(value) => "{name} corrected the answer to {format.figure(value)}"
     :called_off => "{name} called it off"
+    :missed_by(_) => "{name} missed their turn, and was marked away"
   }
 }

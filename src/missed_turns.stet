@@ -1,0 +1,108 @@
+// A player who lets a question lapse is marked away, so that the next one doesn't wait for them
+// too.
+import json { Json }
+import server/jobs
+import server/rules
+import server/saved_state { Tx }
+import ./history
+import ./mail_settings { Mailer }
+import ./player_mail
+import ./state { database, HeldTurn, State, TimeAway }
+import ./turns
+
+// ## Timing the turn
+
+// Many kinds of change can pass the turn or move its due time, so this runs after all of them.
+pub fn held_turn(before: State, after: State, now: Moment) -> HeldTurn? {
+  claim if result is some(turn) {
+    turns.is_next(after, turn.setter, none)
+      and turns.is_oldest(after, turn.number, none)
+      and after.questions.row(turn.number)?.line_due_at() == turn.due
+      and (turn.since == now or turn == before.held_turn)
+  }
+
+  number = try turns.next_question(after)
+  setter = try turns.next_setter(after)
+  fresh = HeldTurn {
+    setter,
+    number,
+    due: (try after.questions.get(number)).line_due_at(),
+    since: now,
+  }
+
+  earlier = before.held_turn else return fresh
+
+  // After an outage, one change can take someone away and bring them back.
+  has_been_away = after.time_away.get(setter) != before.time_away.get(setter)
+    and has_booked_before(before, setter, now)
+  is_unbroken = HeldTurn { ..earlier, since: now } == fresh and not has_been_away
+  if is_unbroken { earlier } else { fresh }
+}
+
+fn has_booked_before(db: State, id: Str, time: Moment) -> Bool {
+  db.time_away.get(id)?.booking() is some(booking) and booking.starts_at < time
+}
+
+// An earlier release didn't time the turn. Any change starts that, so this makes an empty one.
+pub fn start_timing() {
+  if database.state().held_turn is none {
+    database.change(rules.no_caller(), (_, _) => {})
+  }
+}
+
+// ## Marking
+
+// Who is to blame if this question lapses, on a server that has been running from `up_since`.
+pub fn missed_by(db: State, number: Int, up_since: Moment) -> Text? {
+  claim if result is some(id) {
+    db.held_turn is some(turn) and turn.setter == id and up_since <= turn.due
+  }
+
+  turn = try db.held_turn
+  question = try db.questions.get(number)
+  is_on_it = turn.number == number and question.line is none and question.line_due_at() == turn.due
+
+  // Screens show whole minutes, so a turn that began during 09:00 has had its hour at 10:00.
+  had_an_hour = turn.since.round_down(1m) + 1h <= turn.due
+  if not is_on_it or not had_an_hour or turn.due < up_since { return none }
+
+  // A start or a return may have passed the turn, and the job have yet to save that.
+  was_still_theirs = turns.next_setter(db, turn.due - 1us) == turn.setter
+    and not has_booked_before(db, turn.setter, turn.due)
+  if was_still_theirs { turn.setter } else { none }
+}
+
+pub fn mark_away(edit db: State, edit tx: Tx, id: Str, number: Int) {
+  db.time_away.put(id, TimeAway.missed_turn(db.time_away.get(id)?.booking()))
+  history.record(edit db, tx, number, :missed_by(id))
+  MissedTurnMails {}.add(edit tx, id, MissedTurn { player: id, number })
+}
+
+// ## The mail
+
+data MissedTurn { player: Text, number: Int }
+
+MissedTurn is Json { is_saved = true }
+
+data MissedTurnMails {}
+
+MissedTurnMails is jobs.Queue {
+  name = "missed_turn_mails"
+  Value = MissedTurn
+}
+
+// This runs until the server stops. account_mail.stet logs what's wrong with the settings.
+pub fn send_queued() {
+  (mailer, site_url) = (mail_settings.mailer(), mail_settings.site_url()) catch _ { return }
+  MissedTurnMails {}.run_calls(database, :one_peer, job => send(mailer, site_url, job.value))
+}
+
+fn send(mailer: Mailer, site_url: Href, missed: MissedTurn) {
+  question = database.state().questions.get(missed.number) else panic("no question is deleted")
+  link: Href = "{site_url}/"
+  text = "{question.wording.title}\n\n"
+    + "It was your turn to set that line by {player_mail.in_utc(question.line_due_at())}. "
+    + "The question lapsed, so you've been marked away, and the turns go on without you.\n\n"
+    + "You keep your place. To play again, press \"I'm back\":\n{link}\n"
+  player_mail.send(mailer, missed.player, "You missed your turn, and are marked away", text)
+}
