@@ -3,6 +3,7 @@ import calls { Edit }
 import server/backend { Password, Session, User }
 import ../share/joining { anyone_may_join }
 import ./account_mail
+import ./line_mail
 import ./roles { Role }
 import ./state { database, State }
 
@@ -10,7 +11,7 @@ pub type UserName = state.UserName
 
 pub fn name_of(db: State, user_id: Str) -> UserName { db.names.get(user_id) else "Someone" }
 
-pub data Me { id: Text, name: UserName, is_quizmaster: Bool, is_admin: Bool }
+pub data Me { id: Text, name: UserName, is_quizmaster: Bool, is_admin: Bool, wants_line_mail: Bool }
 
 export query me(user: User, db: State) -> Me {
   Me {
@@ -18,6 +19,7 @@ export query me(user: User, db: State) -> Me {
     name: name_of(db, user.id),
     is_quizmaster: user.role >= Role.quizmaster.rank(),
     is_admin: user.role >= Role.admin.rank(),
+    wants_line_mail: line_mail.is_wanted_by(db, user.id),
   }
 }
 

@@ -12,6 +12,7 @@ import ./state { Question, State }
 pub spec fn differ_only_in_choices(a: State, b: State) -> Bool {
   identical(a.names, b.names)
     and identical(a.seats, b.seats)
+    and identical(a.wants_line_mail, b.wants_line_mail)
     and identical(a.time_away, b.time_away)
     and identical(a.questions, b.questions)
     and identical(a.history, b.history)

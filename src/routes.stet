@@ -5,6 +5,7 @@ import ./account
 import ./account_mail
 import ./deadlines
 import ./history
+import ./line_mail
 import ./missed_turns
 import ./people
 import ./playing
@@ -31,6 +32,7 @@ pub fn config() -> http.Config {
 pub fn add(edit router: backend.Router) {
   account.add_routes(edit router)
   history.add_routes(edit router)
+  line_mail.add_routes(edit router)
   people.add_routes(edit router)
   playing.add_routes(edit router)
   profiles.add_routes(edit router)
@@ -48,6 +50,7 @@ pub fn add(edit router: backend.Router) {
   router.background(() => deadlines.follow_bookings(up_since))
   router.background(() => missed_turns.start_timing())
   router.background(() => missed_turns.send_queued())
+  router.background(() => line_mail.send_queued())
   router.background(() => turn_mail.send_queued())
   router.background(() => account_mail.send_codes(database))
   router.background(() => account_mail.send_links(database))

@@ -29,6 +29,10 @@ pub fn names_are_own(before: State, after: State, tx: Tx) -> Bool {
   is_quizmaster(tx) or after.names.all_changes(before.names, (id, _, _) => id == tx.user_id)
 }
 
+pub fn mail_settings_are_own(before: State, after: State, tx: Tx) -> Bool {
+  after.wants_line_mail.all_changes(before.wants_line_mail, (id, _, _) => id == tx.user_id)
+}
+
 // All that a player can do to a seat is accept their own invitation.
 pub fn seats_are_given(before: State, after: State, tx: Tx) -> Bool {
   is_quizmaster(tx) or after.seats.all_changes(before.seats, (id, was, now) => {

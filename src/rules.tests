@@ -52,6 +52,12 @@ test "only a quizmaster can set someone else's name" {
     == "only a quizmaster can set someone else's name"
 }
 
+test "nobody turns someone else's mail on or off" {
+  expect broken_rule(league(), "ann", db => db.wants_line_mail.put("ann", false)) is none
+  expect broken_rule(league(), each("bo", "quinn"), db => db.wants_line_mail.put("ann", false))
+    == "nobody turns someone else's mail on or off"
+}
+
 test "only a quizmaster decides who plays" {
   rule = "only a quizmaster decides who plays"
   expect broken_rule(league(), "quinn", db => db.seats.put("di", seat(:playing))) is none

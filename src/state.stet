@@ -176,6 +176,8 @@ pub type State {
   pub names: store.Table<Text, UserName> = store.Table(),
   pub seats: store.Table<Text, Seat> = store.Table(),  // by user id
 
+  pub wants_line_mail: store.Table<Text, Bool> = store.Table(),  // by user id, once they've said
+
   // By user id. Only its player may be shown a booking that has yet to start.
   pub time_away: store.Table<Text, TimeAway, store.InMemory, TimeAwayIndexes> = store.Table(),
 
@@ -287,13 +289,19 @@ pub State is saved_state.Stored {
   // rule.
   fn rules(before: State, after: State, edit tx: saved_state.Tx) {
     // A new table won't compile until it's listed here. Give it a rule in rules.stet.
-    State { names: _, seats: _, time_away: _, questions: _, choices: _, history: _, season: _, held_turn: _ } = after
+    State { names: _, seats: _, wants_line_mail: _, time_away: _, questions: _, choices: _, history: _, season: _, held_turn: _ } = after
 
     names_are_own = tx.keeps_rule(
       "only a quizmaster can set someone else's name",
       rules.names_are_own(before, after, tx),
     )
     proved require names_are_own
+
+    mail_settings_are_own = tx.keeps_rule(
+      "nobody turns someone else's mail on or off",
+      rules.mail_settings_are_own(before, after, tx),
+    )
+    proved require mail_settings_are_own
 
     seats_are_given =
       tx.keeps_rule("only a quizmaster decides who plays", rules.seats_are_given(before, after, tx))

@@ -9,9 +9,10 @@ import ./roster
 
 with scenarios
 
+// line_mail.tests has the mail to the choosers.
 fn mail_counts(since: Checkpoint) -> List<Int> {
   wait(30s)
-  ["ann", "bo", "cy"].map(name => since.outgoing_calls("MAIL {name}@example.com").size)
+  ["ann", "bo", "cy"].map(name => mails_to(name, since).count(it => not it.contains("The line is")))
 }
 
 test "a player is mailed once when their turn comes, however it comes" {

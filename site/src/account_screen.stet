@@ -2,6 +2,7 @@
 import editing { Draft }
 import widgets/toasts
 import ../../src/account { UserName }
+import ../../src/line_mail
 import ../../src/time_away
 import ./layout { Field, Shell }
 import ./time_away_form { TimeAwayForm }
@@ -15,6 +16,7 @@ view AccountScreen() at "/account" in Shell {
   <h1>"Your account"</h1>
   <NameForm name={@me.name}/>
   if @time_away.may_book { <TimeAwayForm mine={@time_away}/> }
+  if not @me.is_quizmaster { <MailSwitch is_saved_on={@me.wants_line_mail}/> }
   <form
     class="card form-card"
     on.submit={
@@ -60,4 +62,22 @@ view NameForm(name: UserName) {
     <Field label="Your name in the league" value={edit @draft} required autocomplete="name"/>
     <button>"Change name"</button>
   </form>
+}
+
+view MailSwitch(is_saved_on: Bool) {
+  live is_on = Server.line_mail.set_wanted.pending.last()?.args.is_wanted else is_saved_on
+
+  <div class="card stack form-card">
+    <h2>"Mail"</h2>
+    <label>
+      <input
+        type="checkbox"
+        role="switch"
+        checked={@is_on}
+        on.change={Server.line_mail.set_wanted(checked)}
+      />
+      "Mail me when there's a line to choose on"
+    </label>
+    <p class="muted">"You're always mailed about your own turn."</p>
+  </div>
 }
