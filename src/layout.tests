@@ -4,7 +4,7 @@ import test_tabs { BrowserTab, css }
 import server/scenarios { TestClient }
 import ./account { UserName }
 import ./main { play }
-import ./office { Office, choose, office, post, set_line }
+import ./office { Office, book, choose, office, on, post, set_line }
 import ./people { id_of }
 import ./roster
 
@@ -48,6 +48,7 @@ test "every screen fits the window, with the longest names that are allowed" wit
     choose(ann, 2, :over)
     _ = post(quinn)
     quinn.send(Server.roster.set_playing(id_of(quinn, "ann"), false))
+    book(bo, until: on(:friday, "09:00"))
     name = longest_names[each(0..longest_names.size)]
     for person in [quinn, ann, bo, cy] { rename(person, name) }
 
@@ -67,6 +68,16 @@ test "every screen fits the window, with the longest names that are allowed" wit
             or not is_in_window(tab, "Sign out", width) {
           misfits.push("{address} at {width}")
         }
+      }
+    }
+
+    // Only a player has these forms, and the button for coming back.
+    own_tab = bo.open_tab("/")
+    for address in ["/", "/account"] {
+      own_tab.visit(address)
+      for width in widths {
+        own_tab.resize(width, 800)
+        if own_tab.overflows_horizontally(css("html")) { misfits.push("bo's {address} at {width}") }
       }
     }
 

@@ -304,3 +304,10 @@ test "a quizmaster brings back one player who is away, and sits out another" wit
     expect turn_order(quinn) == ["ann", "cy"]
   })
 }
+
+test "the rules explain time away, missed turns and dodging" with test_tabs {
+  play(() => {
+    expect joined("mal").open_tab("/rules").texts(css(".steps h2"))[5..]
+      == ["The turns go on while you're away", "A missed turn marks you away", "No dodging"]
+  })
+}
