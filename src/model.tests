@@ -8,7 +8,10 @@ import ../share/season_choice { all_time }
 import ./account { signed_in }
 import ./history
 import ./main { play }
-import ./office { answer, call_off, choose, close, look, post, set_line, turn_order }
+import ./office {
+  answer, book, call_off, cancel_booking, choose, close, come_back, look, post, set_line,
+  turn_order, who_is_away,
+}
 import ./people { invited }
 import ./playing
 import ./questions { ShownQuestion }
@@ -35,18 +38,26 @@ type Step =
   | toggle_disabled
   | newcomer
   | next_season
+  | book(starts_now: Bool, returns: Bool)
+  | cancel_booking
+  | come_back
+  | bring_back
   | tick
   | outage
 
 // Some steps are listed several times, so that many questions get as far as an answer.
-const steps: List<Step> = List.filled(6, Step.set)
-  + List.filled(6, Step.choose(:over))
-  + List.filled(6, Step.choose(:under))
+const steps: List<Step> = List.filled(8, Step.set)
+  + List.filled(8, Step.choose(:over))
+  + List.filled(8, Step.choose(:under))
   + List.filled(5, Step.answer)
+  + List.filled(3, Step.come_back)
+  + List.filled(3, Step.bring_back)
+  + List.filled(5, Step.move)
   + [
-    :post, :post, :post, :move, :move, :move, :reschedule, :close, :close, :call_off,
+    :post, :post, :post, :reschedule, :close, :close, :call_off,
     :toggle_playing, :toggle_playing, :toggle_role, :toggle_disabled, :newcomer,
-    :next_season, :tick, :tick, :outage,
+    :next_season, :tick, :tick, :tick, :outage, :book(true, true), :book(true, false),
+    :book(false, true), :book(false, false), :cancel_booking,
   ]
 
 // One step, with all that was drawn for it. Players are their places in `names`, and `at` is a
@@ -56,12 +67,13 @@ data Action { step: Step, player: Int, at: Int, value: Int, is_by_player: Bool }
 
 // ## The model
 
+// Its times are in quarters of a tick.
 data Game {
   season: Int = 1,
-  ticks_left: Int,
-  ticks_for_line: Int,
-  is_line_due: Bool = false,
+  closes: Int,
+  due: Int,
   setter: Int? = none,
+  in_place_of: List<Int> = [],
   line: Int = 0,
   sides: Map<Int, Side> = Map(),
   answer: Int? = none,
@@ -79,58 +91,117 @@ fn Game.phase(self) -> Phase {
   if @is_closed { :awaiting_answer } else { :choosing }
 }
 
-data Person { is_sitting_out: Bool = false, is_quizmaster: Bool = false, is_disabled: Bool = false }
+data Person {
+  is_sitting_out: Bool = false,
+  is_quizmaster: Bool = false,
+  is_disabled: Bool = false,
+  is_marked: Bool = false,
+  leaves: Int? = none,
+  returns: Int? = none,
+}
 
 // Those who have never set a line go first. Whoever sets one goes to the back of the queue.
 data Model {
   people: List<Person> = List.filled(4, Person {}),
   yet_to_set: List<Int> = [0, 1, 2, 3],
   queue: List<Int> = [],
-  games: List<Game> = [Game { ticks_left: 2, ticks_for_line: 1 }],
+  games: List<Game> = [Game { closes: 10, due: 5 }],
   season: Int = 1,
+  now: Int = 0,
+  turn_since: Int = 0,
+  marks: Int = 0,
 }
 
-fn Model.order(self) -> List<Int> {
-  (@yet_to_set + @queue).filter(player => not @people[player].is_sitting_out)
+fn Model.order(self) -> List<Int> { (@yet_to_set + @queue).filter(player => @is_playing(player)) }
+
+fn Model.is_playing(self, player: Int) -> Bool {
+  not @people[player].is_sitting_out and not @is_away(player)
+}
+
+fn Model.is_away(self, player: Int) -> Bool { @people[player].is_marked or @has_left(player) }
+
+fn Model.has_left(self, player: Int) -> Bool {
+  @people[player].leaves is some(time) and time <= @now
+}
+
+// Who has the turn, on which game, and when its line is due.
+fn Model.turn(self) -> (Int, Int, Int)? {
+  at = try @games.find_where(it => it.phase() is :needs_line)
+  (try @order().first(), at, @games[at].due)
+}
+
+fn Model.end_booking(edit self, player: Int) {
+  (@people[player].leaves, @people[player].returns) = (none, none)
+}
+
+fn Model.come_back(edit self, player: Int) {
+  if @has_left(player) { @end_booking(player) }
+  @people[player].is_marked = false
+}
+
+// What passes the turn during an outage only takes effect at `up_at`, when that ends.
+fn Model.pass_quarter(edit self, up_at: Int?) {
+  turn = @turn()
+  @now += 1
+  if turn is some((player, _, due)) and due == @now and up_at is none {
+    if quarter * (@now - @turn_since) >= 1h {
+      @people[player].is_marked = true
+      @marks += 1
+    }
+  }
+
+  now = @now
+  for edit game in @games {
+    if game.closes <= now or (game.due <= now and game.setter is none) { game.is_closed = true }
+  }
+
+  for player in 0..@people.size {
+    if @has_left(player) { @people[player].is_marked = false }
+    if @people[player].returns == now { @end_booking(player) }
+  }
+
+  if @turn() != turn { @turn_since = up_at else now }
 }
 
 fn Model.allows(self, action: Action) -> Bool {
   Action { step, player, at, value: _, is_by_player } = action
   (game, person) = (@games[at], @people[player])
   phase = game.phase()
-  may_play = phase is :choosing and not person.is_sitting_out
+  may_play = phase is :choosing and @is_playing(player)
   has_played = game.setter == player or game.sides.has(player)
   may_rule =
     not is_by_player or (person.is_quizmaster and not person.is_disabled and not has_played)
   match step {
     :post | :toggle_role | :toggle_disabled | :newcomer | :tick | :outage => true
     :set => @order().first() == player and @games.find_where(it => it.phase() is :needs_line) == at
-    :move => may_play and game.setter == player and game.sides.size == 0 and not game.is_line_due
-    :choose(_) => may_play and game.setter != player
+    :move => may_play and game.setter == player and game.sides.size == 0 and @now < game.due
+    :choose(_) => may_play and game.setter != player and not game.in_place_of.has(player)
+    :book(_, _) | :cancel_booking | :come_back => not person.is_sitting_out
     :reschedule => may_rule and not game.is_closed
     :close => may_rule and phase is :choosing
     :answer => may_rule and phase is :awaiting_answer | :settled
     :call_off => may_rule and phase is not (:called_off | :lapsed)
-    :toggle_playing => not person.is_quizmaster and not person.is_disabled
+    :toggle_playing | :bring_back => not person.is_quizmaster and not person.is_disabled
     :next_season => @games.any(it => it.season == @season)
   }
 }
 
 fn Model.apply(edit self, action: Action) {
   Action { step, player, at, value, is_by_player: _ } = action
+  (turn, closes, due) = (@turn(), @now + 4 * value + 2, @now + 2 * value + 1)
   match step {
-    :post => @games.push(Game { season: @season, ticks_left: value, ticks_for_line: value / 2 })
+    :post => @games.push(Game { season: @season, closes, due })
     :set => {
+      everyone = @yet_to_set + @queue
+      ahead = everyone[..everyone.find(player) else panic("they're playing")]
+      @games[at].in_place_of = ahead.filter(other => @is_away(other))
       (@games[at].setter, @games[at].line) = (some(player), value)
       @yet_to_set.retain(other => other != player)
       @queue = @queue.filter(other => other != player) + [player]
     }
     :move => @games[at].line = value
     :choose(side) => @games[at].sides[player] = side
-    :reschedule => {
-      edit game = @games[at]
-      (game.ticks_left, game.ticks_for_line, game.is_line_due) = (value, value / 2, false)
-    }
+    :reschedule => (@games[at].closes, @games[at].due) = (closes, due)
     :close => @games[at].is_closed = true
     :answer => @games[at].answer = value
     :call_off => (@games[at].is_closed, @games[at].is_off) = (true, true)
@@ -148,12 +219,30 @@ fn Model.apply(edit self, action: Action) {
       @people.push(Person {})
     }
     :next_season => @season += 1
-    :tick | :outage => for edit game in @games {
-      if game.ticks_left == 0 { game.is_closed = true } else { game.ticks_left -= 1 }
-      if game.ticks_for_line == 0 { game.is_line_due = true } else { game.ticks_for_line -= 1 }
-      if game.is_line_due and game.setter is none { game.is_closed = true }
+    :book(starts_now, returns) => {
+      @people[player].leaves = if starts_now { @now } else { @now + 2 }
+      @people[player].returns = if returns { closes + 4 } else { none }
+      if starts_now { @people[player].is_marked = false }
+    }
+    :cancel_booking => @end_booking(player)
+    :come_back => @come_back(player)
+    :bring_back => {
+      @come_back(player)
+      @people[player].is_sitting_out = false
+    }
+    :tick | :outage => {
+      up_at = if step is :outage { some(@now + 4) } else { none }
+      for _ in 0..4 { @pass_quarter(up_at) }
+      return
     }
   }
+
+  if @people[player].is_sitting_out {
+    @end_booking(player)
+    @people[player].is_marked = false
+  }
+
+  if @turn() != turn { @turn_since = @now }
 }
 
 // A player's points for setting and for choosing. Each is none if they have no result for it.
@@ -176,11 +265,12 @@ fn Model.points(self, player: Int, season: Int) -> (Int?, Int?) {
 
 // ## The server
 
-const tick = 10m
+const quarter = 32m
+const tick = quarter * 4
 
-// Questions close halfway through a tick, and their lines are due a quarter or three quarters of
-// the way through one. So the time that the calls take never decides anything.
-fn time_left(ticks: Int) -> Duration { tick * ticks + 5m }
+// Questions close, and bookings start and end, halfway through a tick. The lines are due a quarter
+// or three quarters of the way through one. So the time that the calls take never decides anything.
+fn time_left(ticks: Int) -> Duration { tick * ticks + tick / 2 }
 
 data League { admin: TestClient, quinn: TestClient, players: List<(TestClient, Text)> }
 
@@ -217,6 +307,14 @@ fn League.send(edit self, action: Action, model: Model) {
     }
     :newcomer => if names.get(@players.size) is some(name) { @players.push(invited(name)) }
     :next_season => @quinn.send(Server.seasons.start_next(model.season + 1))
+    :book(starts_now, returns) => book(
+      client,
+      from: if starts_now { none } else { Clock.now() + time_left(0) },
+      until: if returns { Clock.now() + time_left(value + 1) } else { none },
+    )
+    :cancel_booking => cancel_booking(client)
+    :come_back => come_back(client)
+    :bring_back => @quinn.send(Server.roster.set_playing(id, true))
     :tick => wait(tick)
     :outage => {
       kill()
@@ -233,6 +331,7 @@ fn League.send(edit self, action: Action, model: Model) {
 fn expect_shown(shown: ShownQuestion, game: Game, viewer: Int?) {
   expect shown.phase == game.phase()
   expect shown.line == game.setter.map(_ => Figure.units(game.line))
+  expect shown.is_set_in_my_place == game.in_place_of.any(player => viewer == player)
   sides = game.sides.map(
     (chooser, side) => (
       names[chooser],
@@ -295,11 +394,12 @@ fn draw(edit rng: random.Rng, model: Model) -> Action {
   is_anywhere = step is :call_off or rng.below(5) == 0
   at = if is_anywhere { rng.below(model.games.size) } else { unfinished else 0 }
   likely = match step {
-    :set => model.order().first()
+    :set | :book(_, _) => model.order().first()
     :move => model.games[at].setter
-    :toggle_playing => model.people.find_where(
-      it => it.is_sitting_out and not it.is_quizmaster and not it.is_disabled
+    :toggle_playing | :bring_back => model.people.find_where(
+      it => (it.is_sitting_out or it.is_marked) and not it.is_quizmaster and not it.is_disabled
     )
+    :come_back => model.people.find_where(it => it.is_marked or it.leaves is not none)
     :toggle_role => model.people.find_where(it => it.is_quizmaster)
     :toggle_disabled => model.people.find_where(it => it.is_disabled)
     :reschedule | :close | :answer | :call_off => model.people.find_where(it => it.is_quizmaster)
@@ -322,7 +422,7 @@ test "the server agrees with a plain model of the game" with scenarios {
     }
 
     _ = post(league.quinn, closes_in: time_left(2))
-    for _ in 0..500 {
+    for _ in 0..900 {
       action = draw(edit rng, model)
       is_allowed = model.allows(action)
       if is_allowed {
@@ -338,6 +438,8 @@ test "the server agrees with a plain model of the game" with scenarios {
       }
 
       expect turn_order(league.quinn) == model.order().map(it => names[it])
+      away = List.filled_by(model.people.size, i => i).filter(it => model.is_away(it))
+      expect who_is_away(league.quinn).map(it => it.0) == away.map(it => names[it])
       viewer = rng.below(model.people.size)
       if model.people[viewer].is_disabled {
         expect_shown(look(league.quinn, action.at + 1), model.games[action.at], none)
@@ -357,6 +459,7 @@ test "the server agrees with a plain model of the game" with scenarios {
     // The league got far enough for all of that to mean something.
     expect steps.all(step => accepted.has(step))
     expect model.games.any(it => it.phase() is :lapsed)
+    expect model.marks > 0 and model.games.any(it => not it.in_place_of.is_empty())
     expect model.games.any(it => it.phase() is :settled and it.season > 1 and it.sides.size > 0)
   })
 }
