@@ -66,7 +66,7 @@ fn enforce(edit db: State, edit tx: Tx, number: Int, up_since: Moment) {
   if not question.is_open_at(tx.now) {
     question.stage = :closed
     history.record(edit db, tx, number, :closed)
-    if missed_turns.missed_by(db, number, up_since) is some(id) {
+    if missed_turns.missed_by(db, number, up_since, tx.now) is some(id) {
       missed_turns.mark_away(edit db, edit tx, id, number)
     }
   } else if question.line_due_at() <= tx.now {

@@ -17,7 +17,11 @@ export query of_question(user: User, db: State, number: Int) -> List<ShownHappen
   question = access.question(db, access.viewer(db, user), number)
   db.history.all().under(number).values().map(happening => ShownHappening {
     // A close can be saved late, as after an outage, but play stopped on time.
-    at: if happening.event is :closed | :missed_by(_) { question.shown_close() } else { happening.at },
+    at: if happening.event is :closed | :missed_by(_) {
+      question.shown_close()
+    } else {
+      happening.at
+    },
     name: name_in(db, happening),
     event: happening.event,
   })

@@ -52,10 +52,10 @@ pub fn start_timing() {
 
 // ## Marking
 
-// Who is to blame if this question lapses, on a server that has been running from `up_since`.
-pub fn missed_by(db: State, number: Int, up_since: Moment) -> Text? {
+// Who let this question lapse, if anyone did, on a server that has been running from `up_since`.
+pub fn missed_by(db: State, number: Int, up_since: Moment, now: Moment) -> Text? {
   claim if result is some(id) {
-    db.held_turn is some(turn) and turn.setter == id and up_since <= turn.due
+    db.held_turn is some(turn) and turn.setter == id and up_since <= turn.due <= now
   }
 
   turn = try db.held_turn
@@ -64,7 +64,7 @@ pub fn missed_by(db: State, number: Int, up_since: Moment) -> Text? {
 
   // Screens show whole minutes, so a turn that began during 09:00 has had its hour at 10:00.
   had_an_hour = turn.since.round_down(1m) + 1h <= turn.due
-  if not is_on_it or not had_an_hour or turn.due < up_since { return none }
+  if not is_on_it or not had_an_hour or not (up_since <= turn.due <= now) { return none }
 
   // A start or a return may have passed the turn, and the job have yet to save that.
   was_still_theirs = turns.next_setter(db, turn.due - 1us) == turn.setter

@@ -93,7 +93,10 @@ pub fn points(viewer: TestClient) -> List<(Text, Int)> {
 // With no times, they go away now, until they say that they're back.
 pub fn book(player: TestClient, from: Moment? = none, until: Moment? = none) {
   seen = player.send(Server.time_away.mine()).times
-  _ = player.send(Server.time_away.book(Edit.of(seen, Times { starts_at: from, returns_at: until })))
+  _ = player.send(Server.time_away.book(Edit.of(seen, Times {
+    starts_at: from,
+    returns_at: until,
+  })))
 }
 
 pub fn cancel_booking(player: TestClient) {

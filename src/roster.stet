@@ -29,7 +29,11 @@ export query list(user: User, db: State) -> Roster {
   }
 }
 
-pub fn away(db: State) -> List<Text> { db.time_away.all().keys().filter(id => db.is_away(id)) }
+pub fn playing_or_away(db: State) -> List<Text> {
+  db.seats.all().to_list().filter(((_, seat)) => seat.status is :playing).map(((id, _)) => id)
+}
+
+fn away(db: State) -> List<Text> { db.time_away.all().keys().filter(id => db.is_away(id)) }
 
 fn return_time(db: State, id: Str) -> Moment? {
   if db.time_away.get(id) is some(:started(booking)) { booking.returns_at } else { none }

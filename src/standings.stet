@@ -7,7 +7,6 @@ import ./scoring { Entry, Part }
 import ./settlement { Settlement }
 import ./state { State }
 import ./tally { Record }
-import ./turns
 
 // `rank` is none for someone who hasn't yet played that part, whose 0 wasn't earned.
 pub data Placing { record: Record, rank: Int? }
@@ -37,7 +36,7 @@ export query list(user: User, db: State, season: Int?) -> List<Standing> {
   claim if succeeds { result.sum(row => row.combined.record.points) == 0 }
 
   settled = settlement.in_season(db, access.viewer(db, user), season)
-  standings_after(db, settled, including: turns.order(db) + roster.away(db))
+  standings_after(db, settled, including: roster.playing_or_away(db))
 }
 
 pub spec fn has_what_is_owed(row: Standing, db: State, season: Int?) -> Bool {

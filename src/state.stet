@@ -4,6 +4,7 @@ import server/members
 import server/private_rows { Private, Reader }
 import server/saved_state
 import server/store
+import ./line_mail
 import ./missed_turns
 import ./roles { Role }
 import ./rules
@@ -282,6 +283,7 @@ pub State is saved_state.Stored {
   fn add_to_change(before: State, edit after: State, edit tx: saved_state.Tx) {
     after.held_turn = missed_turns.held_turn(before, after, tx.now)
     turn_mail.queue_if_turn_passed(before, after, edit tx)
+    line_mail.queue_if_line_set(before, after, edit tx)
   }
 
   // This runs after every change, whichever mutation, job or sign-up made it. If a rule is broken,
@@ -289,7 +291,17 @@ pub State is saved_state.Stored {
   // rule.
   fn rules(before: State, after: State, edit tx: saved_state.Tx) {
     // A new table won't compile until it's listed here. Give it a rule in rules.stet.
-    State { names: _, seats: _, wants_line_mail: _, time_away: _, questions: _, choices: _, history: _, season: _, held_turn: _ } = after
+    State {
+      names: _,
+      seats: _,
+      wants_line_mail: _,
+      time_away: _,
+      questions: _,
+      choices: _,
+      history: _,
+      season: _,
+      held_turn: _,
+    } = after
 
     names_are_own = tx.keeps_rule(
       "only a quizmaster can set someone else's name",

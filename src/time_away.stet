@@ -2,7 +2,9 @@
 import calls { Edit, Seen }
 import server/backend { Tx, User }
 import ./access
+import ./roles { Role }
 import ./state { Booking, State, TimeAway }
+import ./turns
 
 // A booking, as its form has it. No start means now, and neither is filled in if there's none.
 pub data Times { starts_at: Moment? = none, returns_at: Moment? = none }
@@ -68,6 +70,11 @@ export mutation cancel(user: User, edit db: State, edit tx: Tx, seen: Seen<Times
 }
 
 export mutation come_back(user: User, edit db: State, edit tx: Tx) {
+  // Nobody is ever stuck away, and nobody else gets in this way.
+  claim succeeds
+    == (user.role < Role.quizmaster.rank() and (old db).seats.row(user.id)?.status == :playing)
+  claim if succeeds { turns.is_playing(db, user.id, old tx.now) }
+
   current = access.own_time_away(db, user, tx.now)
   db.set_time_away(user.id, current?.once_back())
 }

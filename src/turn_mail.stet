@@ -47,9 +47,9 @@ fn send(mailer: Mailer, site_url: Href, turn: Turn) {
 
   question = db.questions.get(turn.number) else panic("no question is deleted")
 
-  // After an outage, the jobs may have yet to save that it has lapsed, or that they're away.
+  // After an outage, the jobs may have yet to save that it has lapsed, or who is away.
   now = Clock.now()
-  if not question.is_open_at(now) or db.is_away(turn.setter, now) { return }
+  if not question.is_open_at(now) or turns.next_setter(db, now) != turn.setter { return }
 
   link: Href = "{site_url}/questions/{turn.number}"
   text = "{question.wording.title}\n\n"

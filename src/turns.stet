@@ -41,7 +41,9 @@ pub fn order(db: State, now: Moment? = none) -> List<Text> {
     if is_playing(db, other, now) { may_go_before(db, result[0], other) }
   }
 
-  playing = db.seats.all().to_list().filter(((id, seat)) => seat.status is :playing and not db.is_away(id, now))
+  playing = db.seats.all()
+    .to_list()
+    .filter(((id, seat)) => seat.status is :playing and not db.is_away(id, now))
   contenders = playing.map(((id, seat)) => contender(db, id, seat))
   prove every it in contenders { describes(it, db) }
   prove every id: Text {
@@ -74,8 +76,11 @@ pub fn next_setter(db: State, now: Moment? = none) -> Text? {
 pub fn passed_over(db: State, setter: Str, now: Moment) -> List<Text> {
   claim every id: Text { result.has(id) == is_passed_over(db, id, setter, now) }
 
-  db.seats.all().to_list()
-    .filter(((id, seat)) => seat.status is :playing and db.is_away(id, now) and goes_first(db, id, setter))
+  db.seats.all()
+    .to_list()
+    .filter(
+      ((id, seat)) => seat.status is :playing and db.is_away(id, now) and goes_first(db, id, setter)
+    )
     .map(((id, _)) => id)
 }
 
@@ -152,7 +157,10 @@ pub spec fn is_ahead(db: State, id: Str, other: Str) -> Bool {
     }
   }
 
-  neither_has_set = every number: Int { not set_by(db, number, id) and not set_by(db, number, other) }
+  neither_has_set = every number: Int {
+    not set_by(db, number, id) and not set_by(db, number, other)
+  }
+
   joined_first = seat.since < others_seat.since or (seat.since == others_seat.since and id < other)
   has_waited_longer or (neither_has_set and joined_first)
 }

@@ -15,7 +15,7 @@ import ./layout { Shell }
 table Place   | label: Str    | tone: Literal {
   waiting     | "Waiting"     | "warning"
   playing     | "Playing"     | "success"
-  away | "Away" | "" 
+  away        | "Away"        | ""
   sitting_out | "Sitting out" | ""
   invited     | "Invited"     | ""
   admin       | "Admin"       | "primary"

@@ -25,7 +25,10 @@ pub view TimeAwayForm(mine: MyTimeAway) {
     <h2>"Time away"</h2>
     if mine.has_missed_turn {
       <p class="alert warning">
-        <span>"You missed a turn, so you're marked away. To play again, press “I'm back” on " <a href="/">"your first screen"</a> "."</span>
+        <span>
+          "You missed a turn, so you're marked away. To play again, press “I'm back” on "
+          <a href="/">"your first screen"</a> "."
+        </span>
       </p>
     }
     <p class="booking">{describe(mine)}</p>
@@ -46,7 +49,9 @@ pub view TimeAwayForm(mine: MyTimeAway) {
           "Cancel booking"
         </button>
       }
-      <button>{if @has_booking { "Change booking" } else { "Book time away" }}</button>
+      <button>
+        {if @has_booking { "Change booking" } else { "Book time away" }}
+      </button>
     </footer>
   </form>
 }
