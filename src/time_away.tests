@@ -311,3 +311,12 @@ test "the rules explain time away, missed turns and dodging" with test_tabs {
       == ["The turns go on while you're away", "A missed turn marks you away", "No dodging"]
   })
 }
+
+test "the furthest return time that can be sent doesn't break anyone's screen" with test_tabs {
+  play(() => {
+    Office { ann, bo, .. } = office()
+    book(ann, until: Clock.now() + 24h * 365 * each(7_900, 1_000_000))
+    expect bo.open_tab("/").has_text(css(".turn-order .away"), "ann is away until")
+    expect ann.open_tab("/account").is_visible("Cancel booking")
+  })
+}
