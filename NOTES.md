@@ -6,6 +6,7 @@ The brief and the tickets are silent on these. Each has the answer that the app 
 - **How exact is the hour before a missed turn?** It counts from the minute in which the turn began, as screens show times. So a question that's posted at 09:00:20 to close at 11:00 marks its setter, who had ten seconds short of an hour. The alternative is to count exactly, and then it wouldn't.
 - **Is someone marked away if the server was down for part of that hour, but up when the question lapsed?** Yes, since the turn was theirs throughout. The alternative is to start the hour again after every restart.
 - **What if someone who is away on a booking moves its start to later?** They're playing until then, since it's their one booking. The alternative is to refuse that until they've come back.
+- **May a player go away and come back as often as they like?** Yes, since the ticket gives no limit. Each time that passes the turn, it mails the next setter and starts the hour again. So someone who does it in the last hour isn't marked, though they're still next. The alternative is a least length for time away.
 - **Is a setter mailed if the due time moves after they've set the line?** No, only while it's their turn. The alternative is to tell them that their line can move for longer, or less long.
 
 ## Rules that must always hold
@@ -30,7 +31,7 @@ The brief and the tickets are silent on these. Each has the answer that the app 
 15. No player changes another's time away, and no booking or return lets in someone whom a quizmaster has sat out or not let in.
 16. Being away uses up no turn, and moves no points.
 17. Nobody else sees a booking before it starts, not even a quizmaster or an admin.
-18. A player is only marked away when a question lapses while the server is up, after the turn on it has been theirs for the whole last hour, with the same due time.
+18. A player is only marked away when a question lapses while the server is up, after the turn on it has been theirs for the whole last hour, with the same due time. The hour counts from the minute in which the turn began.
 
 ### Who may see and do what
 | Who | Sees | Does |

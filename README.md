@@ -2,7 +2,7 @@
 
 An estimation league for an office of actuaries. A quizmaster posts a question with a number for an answer. One player, by turn, sets the line before it's due, and the rest secretly choose over or under. Each correct chooser takes a point from the setter, and each wrong one pays a point.
 
-It has standings for setting, for choosing and for both, by season, with a chart of the race. Each player has a page with their calibration and their rivals, and is mailed when it's their turn. Each question has a timeline, and the results download as a spreadsheet. [NOTES.md](NOTES.md) has the rules in full.
+It has standings for setting, for choosing and for both, by season, with a chart of the race. Each player has a page with their calibration and their rivals, and is mailed when it's their turn or there's a line to choose on. Players book their own time away, and one who lets a question lapse is marked away, so the turns go on without them. Each question has a timeline, and the results download as a spreadsheet. [NOTES.md](NOTES.md) has the rules in full.
 
 ## Starting it
 It's written in Stet, and needs Node 22.15 or later for these.
@@ -15,7 +15,7 @@ Open http://127.0.0.1:8081 and sign in as that admin, who is also a quizmaster. 
 
 ## What's proved, and what's only tested
 ### Proved for every mutation and job
-These are checked again on each write (`State.rules`). They're about changes, so rows that another release saved aren't checked afresh. "The close" is the closing time by the server's clock, or a quizmaster's earlier close. It counts from that instant, as does a line's due time, even if the job that closes questions is late.
+These are checked again on each write (`State.rules`). They're about changes, so rows that another release saved aren't checked afresh. "The close" is the closing time by the server's clock, or a quizmaster's earlier close. It counts from that instant, as do a line's due time and a booking's start and return, even if the job that saves them is late. Someone who is away doesn't count as playing.
 - The line can't move once anyone has chosen, and isn't set or moved once it's due or after the close. Only its setter can move it, and the wording is fixed once it's set.
 - Posting a question, or moving its closing time, makes its line due halfway to the close, or 24 hours before the close if that's later. Nothing else changes a due time.
 - A question that has no line when that's due is only ever closed. It never gets a setter, an answer or another closing time, so it uses up no turn and moves no points.
@@ -25,6 +25,12 @@ These are checked again on each write (`State.rules`). They're about changes, so
 - Only a quizmaster who didn't play a question can move its closing time, close it early, answer it or call it off.
 - Only a quizmaster can post or edit a question, or start a season. Only a quizmaster decides who plays, though an invited player starts by accepting.
 - A quizmaster never sets a line, moves one or chooses. No quizmaster or disabled member is given a playing seat.
+- Someone who is away never sets a line, moves one or chooses.
+- A line is set in the place of just those who are away then, and would have been ahead of its setter. That never changes, and none of them ever chooses on it.
+- No player changes another's time away or their mail setting. The clock only follows a booking or marks a missed turn. A quizmaster only ends time away that has begun, or cancels all of it by sitting the player out, which always does that.
+- Only someone who has been let in, and isn't sitting out, gets time away. No booking or return changes who has been let in.
+- A change to anyone's time away touches no line, choice or answer, so it uses up no turn and moves no points.
+- The clock only marks a player away as a question lapses, and only if the saved turn on it has been theirs for an hour, with the same due time. That hour counts from the minute in which the turn began, and is never backdated.
 
 ### Proved of today's queries and mutations
 - **Points.** A question's screen has the saved line and answer, everyone who chose, and after the close, the side that each took. Once it's settled, each correct chooser has a point, each wrong one has lost a point, and the setter has the balance. So they add up to zero, and an exact hit moves none. src/owed.stet has that rule.
@@ -32,6 +38,8 @@ These are checked again on each write (`State.rules`). They're about changes, so
 - **Hidden choices.** While a question is open, changing someone else's side makes no difference to any query's reply or refusal, except that the People list is only tested. The same goes for setting, moving, choosing, editing, closing, answering and calling off, and for what those save outside the table of choices (src/privacy.stet). That covers a new export only once it's added there, and says nothing of mail or timing.
 - **What you saw.** A new line or a choice is saved as it was sent, and only on the wording or the line that came with it. That the page sends the one that it showed is only tested.
 - **Fair requests.** It's always somebody's turn, unless nobody is playing. A fair post, new line, choice, early close or answer is never refused, and nor is a league member who asks for a question, the standings or the results. So a choice is taken after the line is due, and a question that has lapsed holds up no later line.
+- **Missed turns.** The saved turn names the next setter and their question's due time, and is timed afresh when either changes. Nobody is marked for a line that was due before the start time that the job is given. That this is the server's start is only tested.
+- **Coming back.** "I'm back" is accepted from every player who has been let in and isn't sitting out, and from nobody else. It leaves them playing.
 - Making a player a quizmaster, or disabling them, leaves them without a playing seat. That they're then shown as sitting out is only tested.
 
 Each proof stops at the server's function. It takes the library's word for who is signed in and what's stored, and says nothing of a call that panics.
@@ -43,22 +51,23 @@ Each proof stops at the server's function. It takes the library's word for who i
 Two kinds of edit could still give a side away and compile. One is to src/state.stet itself, to compare two rows there, return one or make the table `pub`. The other closes a question in a copy of the data, and asks `access.side` about that copy. The proof above catches both in the exports that it covers. In a new export that isn't added there, the tests catch them only if a reply differs in a scene of src/access.tests. One of those has a player's settled choice and then their open one, in the same season. A leak that needs more, such as a longer run of choices, or that goes out by mail, would get through.
 
 ### Only tested
-- That moving a line, editing, calling off, and the changes to people and seasons are accepted when they should be. So are the ranks, the turn order after the next setter, and where the chart's lines end. Random leagues are compared with a plain model of the game, and have due times, closing times, lapses, outages, newcomers, changes of role, disabled accounts and several seasons.
-- That no other route gives away a hidden choice, that someone who hasn't been let in learns nothing, and that players don't learn email addresses. Each scene is played with two different secrets, and every route's replies are compared.
+- That moving a line, editing, calling off, booking, cancelling, and the changes to people and seasons are accepted when they should be. So are the ranks, the turn order after the next setter, and where the chart's lines end. Random leagues are compared with a plain model of the game, and have due times, closing times, lapses, missed turns, time away, outages, newcomers, changes of role, disabled accounts and several seasons.
+- That a player is marked away whenever they should be, and which bookings are refused. Marking is done by the job, so a change that passes the turn in the moment before it runs spares the player.
+- That no other route gives away a hidden choice, that nobody else sees a booking before it starts, that someone who hasn't been let in learns nothing, and that players don't learn email addresses. Each scene is played with two different secrets, and every route's replies are compared.
 - That the first screen lists every question in play, that an open question shows you your own side, that an invited player is playing once they accept, and what a timeline shows.
-- That screens show a lapse, as of its due time, and stop offering to move a line that's due. They follow the job, so they can be a moment behind.
-- That a question which was saved before there were due times has until its close for a line. The test starts on that release's data, in src/golden/.
+- That screens show who is away, show a lapse as of its due time, and stop offering to move a line that's due. They follow the job, so they can be a moment behind.
+- That a question which was saved before there were due times has until its close for a line. That nobody is away in data from before time away, and that a turn's hour counts from the upgrade. These tests start on those releases' data, in src/golden/.
 - That the screens fit windows from 320 to 1,280 pixels wide with the longest names, as measured in Chromium.
 - What happens in races, lost replies, crashes and restarts.
 - The other figures, such as wins, hit rates, rivals and the spreadsheet, and the mail and all of the page. They're read back and compared with answers that were worked out by hand.
 
-Whoever can read the server's files can read the hidden choices. Standings are worked out afresh for each request, which took about 40 ms for 20 players and 1,000 questions.
+Whoever can read the server's files can read the hidden choices and bookings. Standings are worked out afresh for each request, which took about 40 ms for 20 players and 1,000 questions.
 
 ## Finding your way
-- src/ is the server. Start with state.stet (the data), rules.stet, access.stet (who may see and do what), turns.stet and scoring.stet. owed.stet and privacy.stet, with its lemmas, are only there for proofs. The tests are beside the code, and share office.tests.
+- src/ is the server. Start with state.stet (the data), rules.stet, access.stet (who may see and do what), turns.stet and scoring.stet. time_away.stet and missed_turns.stet have the two ways of going away, and deadlines.stet has what the clock does. owed.stet and privacy.stet, with its lemmas, are only there for proofs. The tests are beside the code, and share office.tests.
 - site/ is the page, which starts in site/src/app.stet. It uses Stet's look, data tables, dialogs, menus, tabs and toasts. The chart is plain SVG, since there's no part for charts. The season and the role are plain selects, since their few options need neither markup nor a combobox's search.
 - proofs/ has the proofs that took a long search, as `stet prove` saved them.
-- saved/ records the layout of the saved data. Run `stet accept` after changing it. A release from before due times won't start on data that has one, so back up before you upgrade.
+- saved/ records the layout of the saved data. Run `stet accept` after changing it. An earlier release won't start on data that has due times, time away or a timed turn, so back up before you upgrade.
 
 ## Putting it online
 Stet's pages are experimental.
