@@ -3,11 +3,7 @@
 ## Open questions
 The brief and the tickets are silent on these. Each has the answer that the app gives today.
 
-- **How exact is the hour before a missed turn?** It counts from the minute in which the turn began, as screens show times. So a question that's posted at 09:00:20 to close at 11:00 marks its setter, who had ten seconds short of an hour. The alternative is to count exactly, and then it wouldn't.
-- **Is someone marked away if the server was down for part of that hour, but up when the question lapsed?** Yes, since the turn was theirs throughout. The alternative is to start the hour again after every restart.
-- **What if someone who is away on a booking moves its start to later?** They're playing until then, since it's their one booking. The alternative is to refuse that until they've come back.
-- **May a player go away and come back as often as they like?** Yes, since the ticket gives no limit. Each time that passes the turn, it mails the next setter and starts the hour again. So someone who does it in the last hour isn't marked, though they're still next. The alternative is a least length for time away.
-- **Is a setter mailed if the due time moves after they've set the line?** No, only while it's their turn. The alternative is to tell them that their line can move for longer, or less long.
+- **Are two lines due "at the same time" if the screens show the same minute?** Only if they're due at the same instant. Halfway from a posting can fall within a minute, so of two that both show 13:00, the newer may be due seconds sooner, and then goes first. The alternative is to compare whole minutes, but a question could then lapse behind one that's due seconds later.
 
 ## Rules that must always hold
 
@@ -16,7 +12,7 @@ The brief and the tickets are silent on these. Each has the answer that the app 
 2. Nobody can see or work out another player's side before the question closes, not even the setter, a quizmaster or an admin.
 3. Each correct chooser takes a point from the setter, and each wrong one pays the setter a point.
 4. Every question's points add up to zero, and an exact hit moves none.
-5. Nobody sets twice before everyone has set once, in any round. The turn goes to whoever has gone longest without setting.
+5. Nobody sets twice before everyone has set once, in any round. The turn goes to whoever has gone longest without setting, whatever the numbers of their questions.
 6. Only its setter can move a line, and the setter never chooses on it. No line is set or moved once it's due or the question has closed, even if the server was busy or down at that time.
 7. Nobody chooses for someone else, or after the question has closed.
 8. Nobody is held to a line or a wording that they didn't see. The wording is fixed once there's a line.
@@ -24,14 +20,16 @@ The brief and the tickets are silent on these. Each has the answer that the app 
 10. An answer is only given once the question has closed, and never by someone who played that question. Nor do they close it, move its closing time or call it off.
 11. A quizmaster or a disabled member never holds a playing seat.
 12. A question that lapses uses up nobody's turn, and moves no points.
+13. A line only goes on the waiting question that's due soonest, so a setter can't pick their question. Of two that are due at the same time, the older goes first.
+14. A question never lapses while it's waiting behind one that's due later.
 
 ### Time away
-13. Someone who is away can't set, move or choose, even if the server was busy or down when that began.
-14. Nobody chooses on a line that was set in their place, however they came back. That's a line whose setter they would have been ahead of in the turn order, had they not been away.
-15. No player changes another's time away, and no booking or return lets in someone whom a quizmaster has sat out or not let in.
-16. Being away uses up no turn, and moves no points.
-17. Nobody else sees a booking before it starts, not even a quizmaster or an admin.
-18. A player is only marked away when a question lapses while the server is up, after the turn on it has been theirs for the whole last hour, with the same due time. The hour counts from the minute in which the turn began.
+15. Someone who is away can't set, move or choose, even if the server was busy or down when that began.
+16. Nobody chooses on a line that was set in their place, however they came back. That's a line whose setter they would have been ahead of in the turn order, had they not been away.
+17. No player changes another's time away, and no booking or return lets in someone whom a quizmaster has sat out or not let in.
+18. Being away uses up no turn, and moves no points.
+19. Nobody else sees a booking before it starts, not even a quizmaster or an admin.
+20. A player is only marked away when a question lapses while the server is up, after the turn on it has been theirs for the whole last hour, with the same due time. The hour counts from the minute in which the turn began.
 
 ### Who may see and do what
 | Who | Sees | Does |
@@ -48,18 +46,26 @@ The brief and the tickets are silent on these. Each has the answer that the app 
 - "Everyone" means those who are playing at that moment. The turns go on without anyone who is away, is sitting out or has yet to accept. A newcomer, or someone whom the turns have passed, sets before anyone else sets again, and makes up no turns. They can still choose on the lines that were set before they joined, or while they were sitting out.
 - Who has chosen is no secret, and only their side is. Not choosing moves no point.
 - A quizmaster doesn't play. Once they're demoted and let in, they can play any open question, even one that they posted or worded.
-- Lines are set on the oldest question that needs one, so a setter can't pick their question. Those who have never set go in the order that they joined or were first invited to play.
+- Those who have never set go in the order that they joined or were first invited to play.
+- Posting a question or moving a closing time can change which question goes first. The same player is still next, and is mailed about the question that's now theirs. Their hour before a missed turn starts again whenever their question changes.
+- The next setter's line on any other waiting question is refused, even from a screen that was opened earlier. The refusal gives the number of the question that goes first.
+- The first screen lists the waiting questions in the order that they'll get their lines. Each card names the player who is expected to set it in that order.
+- Questions that an earlier release left waiting follow that order from the upgrade. If that changes the setter's question, they're mailed, and their hour starts then.
 - A line is due halfway from the posting to the closing time, or 24 hours before the closing time if that's later. Choosing goes on until the close.
 - Moving the closing time works the due time out afresh, with that moment in place of the posting. Rewording doesn't move it. A line that was due can then move again, so long as nobody has chosen.
 - A question that was saved before there were due times has its line due at its closing time, unless that's moved.
 - A question that has no line when that's due lapses at once, and stops holding up later ones. It's shown as having closed at its due time. The same player is still next, unless they're marked away for it.
-- While a question needs its line, its card, its screen and the mail to its setter say when that's due. Whoever has the turn is mailed again if that moves.
+- While a question needs its line, its card, its screen and the mail to its setter say when that's due. Whoever has the turn is mailed again if that moves, but a setter who has already set the line isn't.
 - Mail gives times in UTC, and screens in the device's zone.
 - A player has one booking at most. It starts now or later, and a start within the last minute counts as now. Its return time is optional, and has to be in the future and after the start.
+- Someone who is away on a booking and moves its start to later is playing until then.
+- A player may go away and come back as often as they like. Each time that passes the turn, it mails the next setter and starts the hour again. So someone who does it in the last hour isn't marked, though they're still next.
 - "I'm back", or a quizmaster's "Bring back", ends the time away that has begun, and keeps a booking that hasn't. Cancelling a booking that has begun is the same as coming back.
 - A start or a return that falls while the server is down takes effect once it's up.
 - The turn order lists who is away and until when, apart from those who are sitting out. Someone who is away stays in the standings.
 - Sitting someone out, disabling them or making them a quizmaster cancels their booking and their time away. They then need letting in.
+- The hour before a missed turn counts in the minutes that screens show. So a question that's posted at 09:00:20 to close at 11:00 marks its setter, who had ten seconds short of an hour.
+- A setter is marked away even if the server was down for part of their hour, so long as it was up when the question lapsed.
 - A player who is marked away for a missed turn has no return time, is mailed why and how to come back, and is named in the question's timeline. A later booking is kept, and they're playing again at its return time. Cancelling it before it starts leaves them away.
 - In data that an earlier release saved, nobody starts away, and a turn's hour counts from the upgrade.
 - While a line that was set in your place is open, its card and its screen say why you can't choose.
