@@ -291,8 +291,7 @@ pub fn lapses_are_final(before: State, after: State, tx: Tx) -> Bool {
 // ## Turns
 //
 // These read the rows themselves, and run no function or index that turns.stet does. Their helpers'
-// claims only serve to prove that its choice passes. Questions are numbered in order, and get their
-// lines in that order, so a higher number is a later turn.
+// claims only serve to prove that its choice passes.
 
 pub fn questions_are_numbered_in_order(before: State, after: State) -> Bool {
   after.questions.all_changes(before.questions, (number, was, _) => {
@@ -311,6 +310,25 @@ fn is_oldest_waiting(db: State, number: Int, tx: Tx) -> Bool {
 
   for row in db.questions.all().before(number) {
     if row.read(question => question.line is none and is_running(question, tx)) { return false }
+  }
+
+  true
+}
+
+// The rules below go by these turns, to tell who set a line last.
+pub fn lines_take_the_latest_turn(before: State, after: State) -> Bool {
+  after.questions.all_changes(before.questions, (_, was, now) => {
+    question = now else return true
+    if gains_line(was, now) { return is_latest_turn(before, question.turn) }
+    question.turn == (was?.turn else 0)
+  })
+}
+
+fn is_latest_turn(db: State, turn: Int) -> Bool {
+  claim result == turns.is_latest_turn(db, turn)
+
+  for row in db.questions.all() {
+    if row.read(question => question.turn >= turn) { return false }
   }
 
   true
@@ -337,18 +355,19 @@ fn players(db: State, tx: Tx) -> List<Text> {
   seated(db).filter(id => not is_away(db.time_away.get(id), tx))
 }
 
-// The number of the last question that they set.
-fn last_turn(db: State, id: Str) -> Int? {
-  claim if result is some(last) { turns.set_by(db, last, id) }
-  claim every number: Int {
-    if turns.set_by(db, number, id) { result is some(last) and number <= last }
+// The turn and the number of the last question that they set.
+fn last_turn(db: State, id: Str) -> (Int, Int)? {
+  claim turns.is_last_turn(db, id, result)
+
+  var last: (Int, Int)? = none
+  for row in db.questions.all() {
+    if not row.read(question => question.line?.setter == id) { continue }
+    turn = (row.read(question => question.turn), row.key())
+    if last is some(later) and later > turn { continue }
+    last = turn
   }
 
-  for row in db.questions.all().reversed() {
-    if row.read(question => question.line?.setter == id) { return row.key() }
-  }
-
-  none
+  last
 }
 
 pub fn lines_are_in_turn(before: State, after: State, tx: Tx) -> Bool {

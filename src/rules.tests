@@ -211,7 +211,12 @@ test "a turn is timed from when it passes, or its due time moves" {
 }
 
 fn stand_in(edit db: State, setter: Str, set_in_place_of: List<Text>) {
-  db.questions.put(2, Question { ..lunches, line: Line { setter, value: 100 }, set_in_place_of })
+  db.questions.put(2, Question {
+    ..lunches,
+    line: Line { setter, value: 100 },
+    turn: 2,
+    set_in_place_of,
+  })
 }
 
 test "a line is set in the place of those who are away, and would have been ahead of its setter" {
@@ -250,7 +255,8 @@ test "only a quizmaster can post or edit a question" {
 }
 
 fn set_line(edit db: State, setter: Str, number: Int = 1) {
-  db.questions.put(number, Question { ..lunches, line: Line { setter, value: 100 } })
+  turn = db.questions.all().values().count(it => it.line is not none) + 1
+  db.questions.put(number, Question { ..lunches, line: Line { setter, value: 100 }, turn })
 }
 
 // Ann has set the line on question 1, and questions 2 and 3 have none.
@@ -262,7 +268,10 @@ fn with_line() -> State {
 }
 
 fn move_line(edit db: State, setter: Str = "ann") {
-  change(edit db, it => { it.line = Line { setter, value: 101 } })
+  change(edit db, it => {
+    if it.line is none { it.turn = 1 }
+    it.line = Line { setter, value: 101 }
+  })
 }
 
 test "questions are numbered in the order that they're posted" {
@@ -312,6 +321,46 @@ test "nobody sets twice before everyone has set once, in any round" {
   // Di is sitting out, so nobody waits for her, and her line doesn't stand in for Cy's.
   expect broken_by_turn(["di", "ann", "bo", "cy"], "ann") is none
   expect broken_by_turn(["cy", "ann", "bo", "di"], "ann") == rule
+}
+
+test "who has waited longest goes by when lines were set, and not by their questions' numbers" {
+  var before = league()
+  for (setter, number) in [("ann", 3), ("bo", 1), ("cy", 2)] {
+    set_line(edit before, setter, number)
+  }
+
+  before.questions.put(4, lunches)
+  expect turns.order(before) == ["ann", "bo", "cy"]
+  expect broken_rule(before, "ann", db => set_line(edit db, "ann", 4)) is none
+  expect broken_rule(before, "bo", db => set_line(edit db, "bo", 4))
+    == "nobody sets twice before everyone has set once"
+}
+
+test "lines that an earlier release saved go by their numbers, and before any that are set now" {
+  var before = league()
+  for (setter, number) in [("cy", 2), ("bo", 3)] {
+    before.questions.put(number, Question { ..lunches, line: Line { setter, value: 100 } })
+  }
+
+  set_line(edit before, "ann", 1)
+  before.questions.put(4, lunches)
+  expect turns.order(before) == ["cy", "bo", "ann"]
+  expect broken_rule(before, "cy", db => set_line(edit db, "cy", 4)) is none
+  early = each("ann", "bo")
+  expect broken_rule(before, early, db => set_line(edit db, early, 4))
+    == "nobody sets twice before everyone has set once"
+}
+
+test "a new line counts as set after all the others, and keeps that place" {
+  rule = "a new line counts as set after all the others, and keeps that place"
+  expect broken_rule(with_line(), "bo", db => {
+    set_line(edit db, "bo", 2)
+    _ = db.questions.update(2, it => { it.turn = each(0, 1) })
+  }) == rule
+
+  expect broken_rule(with_line(), each("ann", "quinn"), db => change(edit db, it => {
+    it.turn = each(0, 2)
+  })) == rule
 }
 
 test "a line is only ever its setter's" {

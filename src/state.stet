@@ -82,6 +82,10 @@ pub data Question {
   closes_at: Moment,
   line_due: Moment? = none,  // An earlier release saved none, which stands for the closing time.
   line: Line? = none,
+
+  // Lines are counted from 1 in the order that they're set. An earlier release saved none of that,
+  // and set its lines in the order of their questions. So lines go by `(turn, number)`.
+  turn: Int = 0,
   set_in_place_of: List<Text> = [],  // They were away, and can never choose on this line.
   is_line_fixed: Bool = false,  // The job sets this when a line comes due, so that screens follow.
   stage: Stage = :open,
@@ -132,14 +136,14 @@ pub fn Question.shown_close(self) -> Moment {
 
 pub data QuestionIndexes {
   phase: store.Index<Text>,
-  setter: store.Index<Text>,
+  setter_and_turn: store.Index<(Text, Int)>,
   deadline: store.Due,
 }
 
 pub QuestionIndexes is store.Indexes<Int, Question> {
   fn add_keys(edit self, _number: Int, question: Question) {
     @phase.add(question.phase().name)
-    if question.line is some(line) { @setter.add(line.setter) }
+    if question.line is some(line) { @setter_and_turn.add((line.setter, question.turn)) }
     if question.stage is :open {
       @deadline.add(
         if question.is_line_fixed { question.closes_at } else { question.line_due_at() }
@@ -433,6 +437,12 @@ pub State is saved_state.Stored {
       rules.lapses_are_final(before, after, tx),
     )
     proved require lapses_are_final
+
+    lines_take_the_latest_turn = tx.keeps_rule(
+      "a new line counts as set after all the others, and keeps that place",
+      rules.lines_take_the_latest_turn(before, after),
+    )
+    proved require lines_take_the_latest_turn
 
     nobody_sets_twice = tx.keeps_rule(
       "nobody sets twice before everyone has set once",

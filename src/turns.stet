@@ -3,23 +3,37 @@
 // never gets one doesn't skip anybody.
 import ./state { Seat, State }
 
-// `last_set` is the number of the last question that they set. Lines are set in the order of the
-// questions' numbers, so a lower one is longer ago.
-data Contender { id: Text, has_set: Bool, last_set: Int, joined: Moment }
+// `last_set` is the turn and the number of the last question that they set. Lower is longer ago.
+data Contender { id: Text, has_set: Bool, last_set: (Int, Int), joined: Moment }
 
 // The lowest goes first.
-fn Contender.place(self) -> (Bool, Int, Moment, Text) { (@has_set, @last_set, @joined, @id) }
+fn Contender.place(self) -> (Bool, (Int, Int), Moment, Text) { (@has_set, @last_set, @joined, @id) }
 
 fn contender(db: State, id: Str, seat: Seat) -> Contender {
   claim result.id == id
   claim if db.seats.row(id) == seat { describes(result, db) }
 
+  last_set = last_turn(db, id)
   Contender {
     id,
-    has_set: db.questions.count_by(it => it.setter, id) > 0,
-    last_set: db.questions.all_with_key(it => it.setter, id).keys().last() else 0,
+    has_set: last_set is not none,
+    last_set: last_set else (0, 0),
     joined: seat.since,
   }
+}
+
+fn last_turn(db: State, id: Str) -> (Int, Int)? {
+  claim is_last_turn(db, id, result)
+
+  number = try db.questions.all_by(it => it.setter_and_turn).under(id).keys().last()
+  (db.questions.read(number, it => it.turn) else panic("an indexed question is there"), number)
+}
+
+// The turn that a line takes if it's set now.
+pub fn next_turn(db: State) -> Int {
+  claim is_latest_turn(db, result)
+
+  (db.questions.all().map(row => row.read(it => it.turn)).max() else 0) + 1
 }
 
 fn ranked(contenders: List<Contender>) -> List<Contender> {
@@ -122,6 +136,24 @@ pub spec fn set_by(db: State, number: Int, id: Str) -> Bool {
   db.questions.row(number)?.line?.setter == id
 }
 
+// When that question's line was set, compared with the others. Higher is later.
+spec fn turn_of(db: State, number: Int) -> (Int, Int) {
+  (db.questions.row(number)?.turn else 0, number)
+}
+
+pub spec fn is_last_turn(db: State, id: Str, turn: (Int, Int)?) -> Bool {
+  (if turn is some(last) { set_by(db, last.1, id) and turn_of(db, last.1) == last })
+    and every number: Int {
+      if set_by(db, number, id) { turn is some(last) and turn_of(db, number) <= last }
+    }
+}
+
+pub spec fn is_latest_turn(db: State, turn: Int) -> Bool {
+  every number: Int {
+    if db.questions.row(number) is some(question) { question.turn < turn }
+  }
+}
+
 spec fn needs_line(db: State, number: Int, now: Moment?) -> Bool {
   db.questions.row(number) is some(question)
     and question.stage is :open
@@ -153,7 +185,7 @@ pub spec fn is_ahead(db: State, id: Str, other: Str) -> Bool {
   others_seat = db.seats.row(other) else return false
   has_waited_longer = any later: Int {
     set_by(db, later, other) and every number: Int {
-      if set_by(db, number, id) { number < later }
+      if set_by(db, number, id) { turn_of(db, number) < turn_of(db, later) }
     }
   }
 
@@ -168,7 +200,9 @@ pub spec fn is_ahead(db: State, id: Str, other: Str) -> Bool {
 spec fn may_go_before(db: State, first: Str, other: Str) -> Bool {
   has_set_since = every number: Int {
     if set_by(db, number, first) {
-      any later: Int { later > number and set_by(db, later, other) }
+      any later: Int {
+        turn_of(db, later) > turn_of(db, number) and set_by(db, later, other)
+      }
     }
   }
 
@@ -180,10 +214,8 @@ spec fn may_go_before(db: State, first: Str, other: Str) -> Bool {
 
 spec fn describes(it: Contender, db: State) -> Bool {
   db.seats.row(it.id)?.since == it.joined
-    and (if it.has_set { set_by(db, it.last_set, it.id) } else { it.last_set == 0 })
-    and every number: Int {
-      if set_by(db, number, it.id) { it.has_set and number <= it.last_set }
-    }
+    and is_last_turn(db, it.id, if it.has_set { some(it.last_set) } else { none })
+    and (it.has_set or it.last_set == (0, 0))
 }
 
 proof fn sorts_fairly(db: State, first: Contender, other: Contender) {
