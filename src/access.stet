@@ -112,7 +112,7 @@ pub fn move_refusal(
   question: Question,
   move: Move,
   now: Moment? = none,
-) -> Str? {
+) -> Text? {
   if question.stage is not :open { return has_closed }
   if viewer.is_quizmaster { return does_not_play }
   if db.seats.get(viewer.id)?.status != :playing { return is_sitting_out }
@@ -138,9 +138,10 @@ pub fn moves(db: State, viewer: Viewer, number: Int, question: Question) -> List
   Move.all.filter(it => move_refusal(db, viewer, number, question, it) is none)
 }
 
-fn turn_refusal(db: State, viewer: Viewer, number: Int, now: Moment?) -> Str? {
+fn turn_refusal(db: State, viewer: Viewer, number: Int, now: Moment?) -> Text? {
   if turns.next_setter(db, now) != viewer.id { return "It isn't your turn to set the line." }
-  if turns.next_question(db, now) != number { return "An earlier question needs its line first." }
+  first = turns.next_question(db, now) else panic("the question that's asked about is waiting")
+  if first != number { return "Question {first} needs its line first." }
   none
 }
 

@@ -16,7 +16,7 @@ import ./turns
 pub fn held_turn(before: State, after: State, now: Moment) -> HeldTurn? {
   claim if result is some(turn) {
     turns.is_next(after, turn.setter, none)
-      and turns.is_oldest(after, turn.number, none)
+      and turns.is_most_pressing(after, turn.number, none)
       and after.questions.row(turn.number)?.line_due_at() == turn.due
       and (turn.since == now or turn == before.held_turn)
   }

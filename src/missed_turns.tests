@@ -71,12 +71,13 @@ test "nobody is marked for a lapse while the server is down, though a restart al
   })
 }
 
-test "nobody is marked for a question that was waiting behind another" {
+test "nobody is marked for a question that was waiting behind another" with test_tabs {
   play(() => {
     Office { quinn, .. } = office()
-    for day in [Day.friday, Day.monday] { _ = post_closing(quinn, on(day, "17:00")) }
-    wait_until(:monday, "13:00")
-    expect look(quinn, 2).phase is :lapsed and turn_order(quinn) == ["ann", "bo", "cy"]
+    for _ in 1..=2 { _ = post_closing(quinn, on(:friday, "12:00")) }
+    wait_until(:thursday, "12:00")
+    expect look(quinn, 2).phase is :lapsed and turn_order(quinn) == ["bo", "cy"]
+    expect quinn.open_tab("/questions/2").texts(css(".timeline p")).last() == "Time ran out"
   })
 }
 

@@ -45,8 +45,10 @@ type Step =
   | tick
   | outage
 
-// Some steps are listed several times, so that many questions get as far as an answer.
+// Some steps are listed several times, so that many questions get as far as an answer, and
+// several often wait at once.
 const steps: List<Step> = List.filled(8, Step.set)
+  + List.filled(7, Step.post)
   + List.filled(8, Step.choose(:over))
   + List.filled(8, Step.choose(:under))
   + List.filled(5, Step.answer)
@@ -54,7 +56,7 @@ const steps: List<Step> = List.filled(8, Step.set)
   + List.filled(3, Step.bring_back)
   + List.filled(5, Step.move)
   + [
-    :post, :post, :post, :reschedule, :close, :close, :call_off,
+    :reschedule, :reschedule, :close, :close, :call_off,
     :toggle_playing, :toggle_playing, :toggle_role, :toggle_disabled, :newcomer,
     :next_season, :tick, :tick, :tick, :outage, :book(true, true), :book(true, false),
     :book(false, true), :book(false, false), :cancel_booking,
@@ -72,6 +74,7 @@ data Game {
   season: Int = 1,
   closes: Int,
   due: Int,
+  due_order: Int = 0,  // Calls take time, so a due time that's given later falls a moment later.
   setter: Int? = none,
   in_place_of: List<Int> = [],
   line: Int = 0,
@@ -108,8 +111,10 @@ data Model {
   games: List<Game> = [Game { closes: 10, due: 5 }],
   season: Int = 1,
   now: Int = 0,
+  due_times_given: Int = 0,
   turn_since: Int = 0,
   marks: Int = 0,
+  has_overtaken: Bool = false,  // A question has had its line while an older one waited.
 }
 
 fn Model.order(self) -> List<Int> { (@yet_to_set + @queue).filter(player => @is_playing(player)) }
@@ -124,10 +129,18 @@ fn Model.has_left(self, player: Int) -> Bool {
   @people[player].leaves is some(time) and time <= @now
 }
 
+// The games that need a line, starting with the one that's due soonest.
+fn Model.waiting(self) -> List<Int> {
+  List
+    .filled_by(@games.size, at => at)
+    .filter(at => @games[at].phase() is :needs_line)
+    .sorted_by(at => (@games[at].due, @games[at].due_order))
+}
+
 // Who has the turn, on which game, and when its line is due.
-fn Model.turn(self) -> (Int, Int, Int)? {
-  at = try @games.find_where(it => it.phase() is :needs_line)
-  (try @order().first(), at, @games[at].due)
+fn Model.turn(self) -> (Int, Int, Int, Int)? {
+  at = try @waiting().first()
+  (try @order().first(), at, @games[at].due, @games[at].due_order)
 }
 
 fn Model.end_booking(edit self, player: Int) {
@@ -143,7 +156,7 @@ fn Model.come_back(edit self, player: Int) {
 fn Model.pass_quarter(edit self, up_at: Int?) {
   turn = @turn()
   @now += 1
-  if turn is some((player, _, due)) and due == @now and up_at is none {
+  if turn is some((player, _, due, _)) and due == @now and up_at is none {
     if quarter * (@now - @turn_since) >= 1h {
       @people[player].is_marked = true
       @marks += 1
@@ -173,7 +186,7 @@ fn Model.allows(self, action: Action) -> Bool {
     not is_by_player or (person.is_quizmaster and not person.is_disabled and not has_played)
   match step {
     :post | :toggle_role | :toggle_disabled | :newcomer | :tick | :outage => true
-    :set => @order().first() == player and @games.find_where(it => it.phase() is :needs_line) == at
+    :set => @order().first() == player and @waiting().first() == at
     :move => may_play and game.setter == player and game.sides.size == 0 and @now < game.due
     :choose(_) => may_play and game.setter != player and not game.in_place_of.has(player)
     :book(_, _) | :cancel_booking | :come_back => not person.is_sitting_out
@@ -189,9 +202,11 @@ fn Model.allows(self, action: Action) -> Bool {
 fn Model.apply(edit self, action: Action) {
   Action { step, player, at, value, is_by_player: _ } = action
   (turn, closes, due) = (@turn(), @now + 4 * value + 2, @now + 2 * value + 1)
+  if step is :post | :reschedule { @due_times_given += 1 }
   match step {
-    :post => @games.push(Game { season: @season, closes, due })
+    :post => @games.push(Game { season: @season, closes, due, due_order: @due_times_given })
     :set => {
+      if @waiting().any(other => other < at) { @has_overtaken = true }
       everyone = @yet_to_set + @queue
       ahead = everyone[..everyone.find(player) else panic("they're playing")]
       @games[at].in_place_of = ahead.filter(other => @is_away(other))
@@ -201,7 +216,10 @@ fn Model.apply(edit self, action: Action) {
     }
     :move => @games[at].line = value
     :choose(side) => @games[at].sides[player] = side
-    :reschedule => (@games[at].closes, @games[at].due) = (closes, due)
+    :reschedule => {
+      (@games[at].closes, @games[at].due) = (closes, due)
+      @games[at].due_order = @due_times_given
+    }
     :close => @games[at].is_closed = true
     :answer => @games[at].answer = value
     :call_off => (@games[at].is_closed, @games[at].is_off) = (true, true)
@@ -341,6 +359,17 @@ fn expect_shown(shown: ShownQuestion, game: Game, viewer: Int?) {
   expect shown.choosers.map(it => (it.player.name, it.side)) == sides.sorted_by(it => it.0)
 }
 
+// The first screen has the waiting questions in order, and the players take them in turn.
+fn expect_waiting(viewer: TestClient, model: Model) {
+  cards = viewer.send(Server.questions.in_play()).filter(it => it.phase is :needs_line)
+  expect cards.map(it => it.number - 1) == model.waiting()
+  var setters = model.order()
+  for card in cards {
+    expect card.setter?.name == setters.first().map(it => names[it])
+    if not setters.is_empty() { setters.push(setters.remove(0)) }
+  }
+}
+
 // A timeline is in order, and agrees with its question on when play stopped.
 fn expect_timeline(viewer: TestClient, number: Int) {
   closes_at = look(viewer, number).closes_at
@@ -386,11 +415,16 @@ fn expect_placing(placing: Placing?, everyones: [Int?], player: Int) {
 }
 
 // Most steps go to the oldest question that's unfinished, and most lines come from the right
-// player.
+// player. Half of the lines go to the question that's due soonest instead, and half of the moves to
+// a line that nobody has chosen on.
 fn draw(edit rng: random.Rng, model: Model) -> Action {
   step = steps[rng.below(steps.size)]
-  unfinished =
-    model.games.find_where(it => it.phase() is :needs_line | :choosing | :awaiting_answer)
+  unfinished = match (step, rng.below(2)) {
+    (:set, 0) => model.waiting().first()
+    (:move, 0) => model.games.find_last_where(it => it.phase() is :choosing and it.sides.size == 0)
+    else => model.games.find_where(it => it.phase() is :needs_line | :choosing | :awaiting_answer)
+  }
+
   is_anywhere = step is :call_off or rng.below(5) == 0
   at = if is_anywhere { rng.below(model.games.size) } else { unfinished else 0 }
   likely = match step {
@@ -438,6 +472,7 @@ test "the server agrees with a plain model of the game" with scenarios {
       }
 
       expect turn_order(league.quinn) == model.order().map(it => names[it])
+      expect_waiting(league.quinn, model)
       away = List.filled_by(model.people.size, i => i).filter(it => model.is_away(it))
       expect who_is_away(league.quinn).map(it => it.0) == away.map(it => names[it])
       viewer = rng.below(model.people.size)
@@ -458,7 +493,7 @@ test "the server agrees with a plain model of the game" with scenarios {
 
     // The league got far enough for all of that to mean something.
     expect steps.all(step => accepted.has(step))
-    expect model.games.any(it => it.phase() is :lapsed)
+    expect model.games.any(it => it.phase() is :lapsed) and model.has_overtaken
     expect model.marks > 0 and model.games.any(it => not it.in_place_of.is_empty())
     expect model.games.any(it => it.phase() is :settled and it.season > 1 and it.sides.size > 0)
   })

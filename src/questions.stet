@@ -36,7 +36,7 @@ export query in_play(user: User, db: State) -> List<ShownQuestion> {
   }
 
   viewer = access.viewer(db, user)
-  numbers = db.numbers_in(:choosing) + db.numbers_in(:needs_line) + db.numbers_in(:awaiting_answer)
+  numbers = db.numbers_in(:choosing) + turns.waiting(db) + db.numbers_in(:awaiting_answer)
   numbers.map(number => show(db, viewer, number))
 }
 

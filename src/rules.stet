@@ -19,9 +19,9 @@ fn is_running(question: Question?, tx: Tx) -> Bool {
 
 fn is_overdue(question: Question, tx: Tx) -> Bool { question.line is none and is_due(question, tx) }
 
-fn is_due(question: Question, tx: Tx) -> Bool {
-  tx.now >= (question.line_due else question.closes_at)
-}
+fn is_due(question: Question, tx: Tx) -> Bool { tx.now >= due_time(question) }
+
+fn due_time(question: Question) -> Moment { question.line_due else question.closes_at }
 
 // ## People
 
@@ -127,7 +127,7 @@ fn has_missed(before: State, after: State, id: Str, tx: Tx) -> Bool {
   turn = before.held_turn else return false
   question = before.questions.get(turn.number) else return false
   turn.setter == id
-    and turn.due == (question.line_due else question.closes_at)
+    and turn.due == due_time(question)
     and turn.due - turn.since.round_down(1m) >= 1h
     and question.stage is :open
     and is_overdue(question, tx)
@@ -299,17 +299,20 @@ pub fn questions_are_numbered_in_order(before: State, after: State) -> Bool {
   })
 }
 
-pub fn lines_go_on_oldest(before: State, after: State, tx: Tx) -> Bool {
+pub fn lines_go_on_most_pressing(before: State, after: State, tx: Tx) -> Bool {
   after.questions.all_changes(before.questions, (number, was, now) => {
-    not gains_line(was, now) or is_oldest_waiting(before, number, tx)
+    not gains_line(was, now) or is_most_pressing(before, number, tx)
   })
 }
 
-fn is_oldest_waiting(db: State, number: Int, tx: Tx) -> Bool {
-  claim if turns.is_oldest(db, number, tx.now) { result }
+// Of two that are due at the same time, the older goes first.
+fn is_most_pressing(db: State, number: Int, tx: Tx) -> Bool {
+  claim if turns.is_most_pressing(db, number, tx.now) { result }
 
-  for row in db.questions.all().before(number) {
-    if row.read(question => question.line is none and is_running(question, tx)) { return false }
+  due = due_time(db.questions.get(number) else return false)
+  for row in db.questions.all() {
+    if not row.read(question => question.line is none and is_running(question, tx)) { continue }
+    if (row.read(due_time), row.key()) < (due, number) { return false }
   }
 
   true

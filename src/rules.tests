@@ -279,10 +279,10 @@ test "questions are numbered in the order that they're posted" {
     == "questions are numbered in the order that they're posted"
 }
 
-test "a line is set on the oldest question that needs one" {
+test "a line is set on the waiting question that's due soonest" {
   expect broken_rule(with_line(), "bo", db => set_line(edit db, "bo", 2)) is none
   expect broken_rule(with_line(), "bo", db => set_line(edit db, "bo", 3))
-    == "a line is set on the oldest question that needs one"
+    == "a line is set on the waiting question that's due soonest"
 
   var lapsed = with_line()
   lapsed.questions.put(2, Question { ..lunches, stage: :closed })
@@ -292,7 +292,20 @@ test "a line is set on the oldest question that needs one" {
   lapsed.questions.put(2, due_at_12h)
   expect broken_rule(lapsed, "bo", db => set_line(edit db, "bo", 3), now: start + 12h) is none
   expect broken_rule(lapsed, "bo", db => set_line(edit db, "bo", 3), now: start + 12h - 1ms)
-    == "a line is set on the oldest question that needs one"
+    == "a line is set on the waiting question that's due soonest"
+}
+
+test "a newer question that's due sooner goes first, even if it closes later" {
+  var before = with_line()
+  pressing = Question { ..lunches, closes_at: start + 48h, line_due: start + 24h - 1us }
+  before.questions.put(3, pressing)
+  expect broken_rule(before, "bo", db => set_line(edit db, "bo", 2))
+    == "a line is set on the waiting question that's due soonest"
+  expect broken_rule(before, "bo", db => db.questions.put(3, Question {
+    ..pressing,
+    line: Line { setter: "bo", value: 100 },
+    turn: 2,
+  })) is none
 }
 
 test "only players set lines, and first turns go in the order that they joined" {

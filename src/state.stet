@@ -137,6 +137,7 @@ pub fn Question.shown_close(self) -> Moment {
 pub data QuestionIndexes {
   phase: store.Index<Text>,
   setter_and_turn: store.Index<(Text, Int)>,
+  awaited_line: store.Index<Moment>,
   deadline: store.Due,
 }
 
@@ -144,6 +145,7 @@ pub QuestionIndexes is store.Indexes<Int, Question> {
   fn add_keys(edit self, _number: Int, question: Question) {
     @phase.add(question.phase().name)
     if question.line is some(line) { @setter_and_turn.add((line.setter, question.turn)) }
+    if question.phase() is :needs_line { @awaited_line.add(question.line_due_at()) }
     if question.stage is :open {
       @deadline.add(
         if question.is_line_fixed { question.closes_at } else { question.line_due_at() }
@@ -456,11 +458,11 @@ pub State is saved_state.Stored {
     )
     proved require lines_are_in_turn
 
-    lines_go_on_oldest = tx.keeps_rule(
-      "a line is set on the oldest question that needs one",
-      rules.lines_go_on_oldest(before, after, tx),
+    lines_go_on_most_pressing = tx.keeps_rule(
+      "a line is set on the waiting question that's due soonest",
+      rules.lines_go_on_most_pressing(before, after, tx),
     )
-    proved require lines_go_on_oldest
+    proved require lines_go_on_most_pressing
 
     questions_are_numbered_in_order = tx.keeps_rule(
       "questions are numbered in the order that they're posted",

@@ -1,6 +1,6 @@
 // Whose turn it is. The next line is set by whoever has gone longest without setting one, on the
-// oldest question that needs one. A turn is only used up when the line is set, so a question that
-// never gets one doesn't skip anybody.
+// waiting question whose line is due soonest. A turn is only used up when the line is set, so a
+// question that never gets one doesn't skip anybody.
 import ./state { Seat, State }
 
 // `last_set` is the turn and the number of the last question that they set. Lower is longer ago.
@@ -105,23 +105,29 @@ fn goes_first(db: State, id: Str, other: Str) -> Bool {
   contender(db, id, seat).place() < contender(db, other, others_seat).place()
 }
 
-// Given the time, this passes over a question that has lapsed, even if the job has yet to close it.
-pub fn next_question(db: State, now: Moment? = none) -> Int? {
-  claim if result is some(next) { needs_line(db, next, now) }
-  claim every number: Int {
-    if needs_line(db, number, now) { result is some(next) and next <= number }
-  }
+// The numbers of the questions that need a line, in the order that they'll get one.
+pub fn waiting(db: State) -> List<Int> {
+  claim every number: Int { result.has(number) == needs_line(db, number, none) }
+  claim result.strictly_sorted((a, b) => is_due_before(db, a, b))
 
-  waiting = db.numbers_in(:needs_line)
-  prove every number: Int { waiting.has(number) == needs_line(db, number, none) }
-  prove waiting.strictly_sorted((a, b) => a < b)
-  time = now else return waiting.first()
-  waiting.first_where(number => db.questions.get(number)?.is_open_at(time) == true)
+  db.questions.all_by(it => it.awaited_line).keys()
 }
 
-// Who will set this question's line, unless the players or the earlier questions change first.
+// Given the time, this passes over a question that has lapsed, even if the job has yet to close it.
+pub fn next_question(db: State, now: Moment? = none) -> Int? {
+  claim if result is some(next) { is_most_pressing(db, next, now) }
+  claim every number: Int {
+    if needs_line(db, number, now) { result is not none }
+  }
+
+  numbers = waiting(db)
+  time = now else return numbers.first()
+  numbers.first_where(number => db.questions.get(number)?.is_open_at(time) == true)
+}
+
+// Who will set this question's line, unless the players or the waiting questions change first.
 pub fn expected_setter(db: State, number: Int) -> Text? {
-  place = try db.numbers_in(:needs_line).find(number)
+  place = try waiting(db).find(number)
   players = order(db)
   if players.is_empty() { none } else { players[place % players.size] }
 }
@@ -163,10 +169,18 @@ spec fn needs_line(db: State, number: Int, now: Moment?) -> Bool {
     }
 }
 
-pub spec fn is_oldest(db: State, number: Int, now: Moment?) -> Bool {
-  every other: Int {
-    if needs_line(db, other, now) { number <= other }
+pub spec fn is_most_pressing(db: State, number: Int, now: Moment?) -> Bool {
+  needs_line(db, number, now) and every other: Int {
+    if needs_line(db, other, now) { other == number or is_due_before(db, number, other) }
   }
+}
+
+// Its line is due sooner than the other's. Or they're due at the same time, and it's the older.
+spec fn is_due_before(db: State, number: Int, other: Int) -> Bool {
+  first = db.questions.row(number) else return false
+  second = db.questions.row(other) else return false
+  (due, others_due) = (first.line_due else first.closes_at, second.line_due else second.closes_at)
+  due < others_due or (due == others_due and number < other)
 }
 
 pub spec fn is_next(db: State, id: Str, now: Moment?) -> Bool {

@@ -51,8 +51,7 @@ test "with several questions waiting, nobody can jump the queue or pick their qu
     expect [1, 2, 3, 4].map(number => look(league.bo, number).setter?.name else "")
       == ["ann", "bo", "cy", "ann"]
     expect set_line(league.bo, 2, 10) fails e and e.message == "It isn't your turn to set the line."
-    expect set_line(league.ann, 2, 10) fails e
-      and e.message == "An earlier question needs its line first."
+    expect set_line(league.ann, 2, 10) fails e and e.message == "Question 1 needs its line first."
     expect set_line(league.quinn, 1, 10) fails e and e.message == "A quizmaster doesn't play."
 
     set_line(league.ann, 1, 10)
