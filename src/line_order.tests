@@ -2,24 +2,16 @@
 import calls { Seen }
 import tasks
 import test_tabs { css }
-import server/scenarios { Checkpoint, becomes_true, checkpoint, move_clock, wait }
+import server/scenarios { becomes_true, checkpoint, move_clock, wait }
 import ./main { play }
 import ./office {
-  Office, book, call_off, choose, come_back, look, mails_to, minute_of, move_close, office, on,
-  post_closing, set_line, terms, turn_order, wait_until, who_is_away,
+  Office, asked_for, book, call_off, choose, come_back, look, mails_to, minute_of, move_close,
+  office, on, post_closing, set_line, terms, turn_order, wait_until, who_is_away,
 }
 import ./playing
 import ./quizmaster { Terms }
 
 with scenarios
-
-// The questions whose lines they've been asked for, in order.
-fn asked_for(name: Str, since: Checkpoint) -> List<Int> {
-  wait(5s)
-  mails_to(name, since).filter(mail => mail.contains("Your line is due by")).map(mail => {
-    mail.body.lines().filter_map(line => line.cut_text("/questions/").1?.to_int())[0]
-  })
-}
 
 test "a quick question gets its line before a long one that was posted earlier" {
   play(() => {

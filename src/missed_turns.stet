@@ -16,12 +16,12 @@ import ./turns
 pub fn held_turn(before: State, after: State, now: Moment) -> HeldTurn? {
   claim if result is some(turn) {
     turns.is_next(after, turn.setter, none)
-      and turns.is_most_pressing(after, turn.number, none)
+      and turns.is_most_pressing(after, turn.number, time_to_go_by(before, now))
       and after.questions.row(turn.number)?.line_due_at() == turn.due
       and (turn.since == now or turn == before.held_turn)
   }
 
-  number = try turns.next_question(after)
+  number = try turns.next_question(after, time_to_go_by(before, now))
   setter = try turns.next_setter(after)
   fresh = HeldTurn {
     setter,
@@ -39,13 +39,21 @@ pub fn held_turn(before: State, after: State, now: Moment) -> HeldTurn? {
   if is_unbroken { earlier } else { fresh }
 }
 
+// A turn that has run out waits for the job to save its lapse, so that it can be marked. No other
+// passes to a question that has lapsed, such as one that was behind it until an upgrade.
+fn time_to_go_by(db: State, now: Moment) -> Moment? {
+  if db.held_turn is some(turn) and turn.due <= now { none } else { now }
+}
+
 fn has_booked_before(db: State, id: Str, time: Moment) -> Bool {
   db.time_away.get(id)?.booking() is some(booking) and booking.starts_at < time
 }
 
-// An earlier release didn't time the turn. Any change starts that, so this makes an empty one.
+// An earlier release didn't time the turn, or gave it on the oldest question. Any change puts that
+// right, so this makes an empty one.
 pub fn start_timing() {
-  if database.state().held_turn is none {
+  db = database.state()
+  if held_turn(db, db, Clock.now()) != db.held_turn {
     database.change(rules.no_caller(), (_, _) => {})
   }
 }

@@ -114,6 +114,14 @@ pub fn mails_to(name: Str, since: Checkpoint) -> List<OutgoingCall> {
   since.outgoing_calls("MAIL {name}@example.com")
 }
 
+// The questions whose lines they've been asked for, in order.
+pub fn asked_for(name: Str, since: Checkpoint) -> List<Int> {
+  wait(5s)
+  mails_to(name, since).filter(mail => mail.contains("Your line is due by")).map(mail => {
+    mail.body.lines().filter_map(line => line.cut_text("/questions/").1?.to_int())[0]
+  })
+}
+
 // Plays a whole question on a line of 100, and returns its number.
 pub fn Office.play_question(
   self,

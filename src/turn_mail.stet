@@ -19,17 +19,23 @@ TurnMails is jobs.Queue {
   Value = Turn
 }
 
-fn current_turn(db: State) -> Turn? {
-  number = try turns.next_question(db)
-  Turn { setter: try turns.next_setter(db), number, due: db.questions.get(number)?.line_due_at() }
+fn turn_on(db: State, number: Int?) -> Turn? {
+  due = db.questions.get(try number)?.line_due_at()
+  Turn { setter: try turns.next_setter(db), number: try number, due }
+}
+
+// The turn that its setter is told about. A release that saved none gave it on the oldest question.
+fn announced_turn(db: State) -> Turn? {
+  held = db.held_turn else return turn_on(db, db.numbers_in(:needs_line).first())
+  Turn { setter: held.setter, number: held.number, due: held.due }
 }
 
 // Many kinds of change can pass the turn, such as a new line, a lapse or a player sitting out. So
-// this runs after all of them. A new due time counts as a new turn.
+// this runs after all of them. A new question or due time counts as a new turn.
 pub fn queue_if_turn_passed(before: State, after: State, edit tx: Tx) {
-  if after.held_turn == before.held_turn { return }
-  turn = current_turn(after) else return
-  if current_turn(before) != turn { TurnMails {}.add(edit tx, turn.setter, turn) }
+  if after.held_turn is none or after.held_turn == before.held_turn { return }
+  turn = announced_turn(after) else return
+  if announced_turn(before) != turn { TurnMails {}.add(edit tx, turn.setter, turn) }
 }
 
 // This runs until the server stops. account_mail.stet logs what's wrong with the settings.
@@ -39,18 +45,15 @@ pub fn send_queued() {
 }
 
 fn send(mailer: Mailer, site_url: Href, turn: Turn) {
-  db = database.state()
-  current = current_turn(db) else return
+  // After an outage, the jobs may have yet to save what has lapsed, or who is away.
+  (db, now) = (database.state(), Clock.now())
+  current = turn_on(db, turns.next_question(db, now)) else return
+  if turns.next_setter(db, now) != turn.setter { return }
 
   // It may have passed again while this was waiting.
   if current != Turn { ..turn, due: turn.due else current.due } { return }
 
   question = db.questions.get(turn.number) else panic("no question is deleted")
-
-  // After an outage, the jobs may have yet to save that it has lapsed, or who is away.
-  now = Clock.now()
-  if not question.is_open_at(now) or turns.next_setter(db, now) != turn.setter { return }
-
   link: Href = "{site_url}/questions/{turn.number}"
   text = "{question.wording.title}\n\n"
     + "Your line is due by {player_mail.in_utc(question.line_due_at())}.\n"

@@ -1,27 +1,32 @@
-// Starts this release on the data folder that the last one without time away saved in a scene.
-//
-// It's an `office()` in which Di is sitting out. On Monday at 09:00, Ann set question 1 at 500, and
-// Cy chose over. Question 2's line is due at 13:00, and the mail that asks Bo for it is still
-// queued.
-import server/scenarios { checkpoint, start, wait, write_file }
+// Starts this release on data folders that earlier ones saved in scenes.
+import server/scenarios { checkpoint, kill, start, wait, write_file }
 import ./account { signed_in }
 import ./main { play_before_start }
-import ./office { mails_to, look, turn_order, wait_until, who_is_away }
+import ./office { asked_for, mails_to, look, set_line, turn_order, wait_until, who_is_away }
 import ./roster
 
 with scenarios
 
+// An `office()` in which Di is sitting out. On Monday at 09:00, Ann set question 1 at 500, and Cy
+// chose over. Question 2's line is due at 13:00, and the mail that asks Bo for it is still queued.
 const before_time_away = embed "golden/before_time_away/"
 
-fn upgrade(monday_at: Str) {
-  for (name, bytes) in before_time_away { write_file("data/{name}", bytes) }
+// An `office()` in which Ann has been mailed for question 1, whose line is due on Thursday.
+// Question 2's is due on Monday at 13:00. Both were posted at 09:00.
+const before_line_order = embed "golden/before_line_order/"
+
+// The same, but her mail is still queued, and question 3's line is due at 13:15.
+const with_mail_queued = embed "golden/before_line_order_mail_queued/"
+
+fn upgrade(folder: [(Str, [u8])], monday_at: Str) {
+  for (name, bytes) in folder { write_file("data/{name}", bytes) }
   wait_until(:monday, monday_at)
   start([])
 }
 
 test "whoever was sitting out before the upgrade still is, and nobody is away" {
   play_before_start(() => {
-    upgrade("10:00")
+    upgrade(before_time_away, "10:00")
     quinn = signed_in("quinn")
     expect turn_order(quinn) == ["bo", "cy", "ann"]
     expect quinn.send(Server.roster.list()).sitting_out.map(it => it.name) == ["di"]
@@ -32,7 +37,7 @@ test "whoever was sitting out before the upgrade still is, and nobody is away" {
 test "a mail that was queued before the upgrade is sent, once" {
   play_before_start(() => {
     since = checkpoint()
-    upgrade("10:00")
+    upgrade(before_time_away, "10:00")
     wait(10m)
     expect mails_to("bo", since).map(it => it.contains("/questions/2")) == [true]
   })
@@ -41,10 +46,50 @@ test "a mail that was queued before the upgrade is sent, once" {
 test "a turn's hour counts from the upgrade, though nobody uses the app" {
   play_before_start(() => {
     upgraded_at = each("12:00", "12:01")
-    upgrade(upgraded_at)
+    upgrade(before_time_away, upgraded_at)
     wait_until(:monday, "13:00")
     quinn = signed_in("quinn")
     expect look(quinn, 2).phase is :lapsed
     expect turn_order(quinn)[0] == if upgraded_at == "12:00" { "cy" } else { "bo" }
+  })
+}
+
+test "if the upgrade changes the setter's question, they're mailed, and their hour starts then" {
+  play_before_start(() => {
+    (since, upgraded_at) = (checkpoint(), each("11:00", "12:30"))
+    upgrade(each(before_line_order, with_mail_queued), upgraded_at)
+    expect asked_for("ann", since) == [2]
+
+    // Another start changes nothing.
+    wait_until(:monday, "12:45")
+    kill()
+    start([])
+    expect asked_for("ann", since) == [2]
+
+    wait_until(:monday, "13:00")
+    quinn = signed_in("quinn")
+    expect look(quinn, 2).phase is :lapsed
+    expect who_is_away(quinn).map(it => it.0) == if upgraded_at == "11:00" { ["ann"] } else { [] }
+  })
+}
+
+test "questions that were already waiting get their lines in the new order" {
+  play_before_start(() => {
+    upgrade(before_line_order, "12:30")
+    (ann, bo) = (signed_in("ann"), signed_in("bo"))
+    expect set_line(ann, 1, 500) fails e and e.message == "Question 2 needs its line first."
+    set_line(ann, 2, 500)
+    set_line(bo, 1, 500)
+    expect turn_order(ann) == ["cy", "ann", "bo"]
+  })
+}
+
+test "questions that lapsed during the upgrade don't change the setter's, or lose her mail" {
+  play_before_start(() => {
+    (since, is_mail_queued) = (checkpoint(), each(false, true))
+    upgrade(if is_mail_queued { with_mail_queued } else { before_line_order }, "14:00")
+    expect asked_for("ann", since) == if is_mail_queued { [1] } else { [] }
+    quinn = signed_in("quinn")
+    expect look(quinn, 2).phase is :lapsed and who_is_away(quinn).is_empty()
   })
 }
