@@ -123,6 +123,14 @@ test "the hour starts again each time that the setter's question changes" {
   })
 }
 
+test "the rules say which question goes first" with test_tabs {
+  play(() => {
+    tab = office().ann.open_tab("/rules")
+    expect tab.has_text(css(".steps"), "on the waiting question whose line is due soonest")
+    expect tab.has_text(css(".steps"), "due at the same time, the older goes first.")
+  })
+}
+
 // Ann, Bo and Cy set questions 3, 2 and 1, in that order.
 fn after_a_round_in_reverse() -> Office {
   league = office()

@@ -307,7 +307,7 @@ test "a quizmaster brings back one player who is away, and sits out another" wit
 
 test "the rules explain time away, missed turns and dodging" with test_tabs {
   play(() => {
-    expect joined("mal").open_tab("/rules").texts(css(".steps h2"))[5..]
+    expect joined("mal").open_tab("/rules").texts(css(".steps h2"))[6..]
       == ["The turns go on while you're away", "A missed turn marks you away", "No dodging"]
   })
 }

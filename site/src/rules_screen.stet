@@ -15,6 +15,9 @@ view RulesScreen() at "/rules" in Shell {
       <Step title="The line leaves time to choose">
         "It's due halfway from the posting to the close, or 24 hours before the close if that's later. A question that has no line by then lapses, and uses up nobody's turn."
       </Step>
+      <Step title="The most pressing question goes first">
+        "The next line goes on the waiting question whose line is due soonest, so you can't pick your question. Of two that are due at the same time, the older goes first. If a new question or a new closing time changes yours, you're mailed, and you're still next."
+      </Step>
       <Step title="Everyone else chooses over or under">
         "Nobody sees your side until the question closes, and you can change it until then. If you don't choose, you neither win nor lose."
       </Step>
