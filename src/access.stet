@@ -140,7 +140,7 @@ pub fn moves(db: State, viewer: Viewer, number: Int, question: Question) -> List
 
 fn turn_refusal(db: State, viewer: Viewer, number: Int, now: Moment?) -> Text? {
   if turns.next_setter(db, now) != viewer.id { return "It isn't your turn to set the line." }
-  first = turns.next_question(db, now) else panic("the question that's asked about is waiting")
+  first = turns.next_question(db, now) else return has_closed
   if first != number { return "Question {first} needs its line first." }
   none
 }

@@ -21,6 +21,19 @@ pub fn held_turn(before: State, after: State, now: Moment) -> HeldTurn? {
       and (turn.since == now or turn == before.held_turn)
   }
 
+  // No question is left to lapse behind one that's due later. While anyone is playing, there's a
+  // turn that ends no later than any line that can still be set.
+  claim every number: Int {
+    every id: Text {
+      if after.questions.row(number) is some(question)
+          and question.line is none
+          and question.is_open_at(now)
+          and turns.is_playing(after, id, none) {
+        result is some(turn) and turn.due <= question.line_due_at()
+      }
+    }
+  }
+
   number = try turns.next_question(after, time_to_go_by(before, now))
   setter = try turns.next_setter(after)
   fresh = HeldTurn {

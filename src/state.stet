@@ -136,16 +136,18 @@ pub fn Question.shown_close(self) -> Moment {
 
 pub data QuestionIndexes {
   phase: store.Index<Text>,
-  setter_and_turn: store.Index<(Text, Int)>,
-  awaited_line: store.Index<Moment>,
+
+  // These end with the question's number, since a proof doesn't know how an index orders its ties.
+  setter_and_turn: store.Index<(Text, Int, Int)>,
+  awaited_line: store.Index<(Moment, Int)>,
   deadline: store.Due,
 }
 
 pub QuestionIndexes is store.Indexes<Int, Question> {
-  fn add_keys(edit self, _number: Int, question: Question) {
+  fn add_keys(edit self, number: Int, question: Question) {
     @phase.add(question.phase().name)
-    if question.line is some(line) { @setter_and_turn.add((line.setter, question.turn)) }
-    if question.phase() is :needs_line { @awaited_line.add(question.line_due_at()) }
+    if question.line is some(line) { @setter_and_turn.add((line.setter, question.turn, number)) }
+    if question.phase() is :needs_line { @awaited_line.add((question.line_due_at(), number)) }
     if question.stage is :open {
       @deadline.add(
         if question.is_line_fixed { question.closes_at } else { question.line_due_at() }

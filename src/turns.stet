@@ -33,7 +33,9 @@ fn last_turn(db: State, id: Str) -> (Int, Int)? {
 pub fn next_turn(db: State) -> Int {
   claim is_latest_turn(db, result)
 
-  (db.questions.all().map(row => row.read(it => it.turn)).max() else 0) + 1
+  var latest = 0
+  for row in db.questions.all() { latest = max(latest, row.read(it => it.turn)) }
+  latest + 1
 }
 
 fn ranked(contenders: List<Contender>) -> List<Contender> {
@@ -108,7 +110,9 @@ fn goes_first(db: State, id: Str, other: Str) -> Bool {
 // The numbers of the questions that need a line, in the order that they'll get one.
 pub fn waiting(db: State) -> List<Int> {
   claim every number: Int { result.has(number) == needs_line(db, number, none) }
-  claim result.strictly_sorted((a, b) => is_due_before(db, a, b))
+  claim every j in 0..result.size {
+    every i in 0..j { not is_due_before(db, result[j], result[i]) }
+  }
 
   db.questions.all_by(it => it.awaited_line).keys()
 }
