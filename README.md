@@ -1,6 +1,6 @@
 # Set the Line
 
-An estimation league for an office of actuaries. A quizmaster posts a question with a number for an answer. One player, by turn, sets the line before it's due, and the rest secretly choose over or under. Each correct chooser takes a point from the setter, and each wrong one pays a point.
+An estimation league for an office of actuaries. A quizmaster posts a question with a number for an answer. One player, by turn, sets the line before it's due, and the rest secretly choose over or under. If several questions are waiting, the one that's due soonest goes first. Each correct chooser takes a point from the setter, and each wrong one pays a point.
 
 It has standings for setting, for choosing and for both, by season, with a chart of the race. Each player has a page with their calibration and their rivals, and is mailed when it's their turn or there's a line to choose on. Players book their own time away, and one who lets a question lapse is marked away, so the turns go on without them. Each question has a timeline, and the results download as a spreadsheet. [NOTES.md](NOTES.md) has the rules in full.
 
@@ -19,7 +19,8 @@ These are checked again on each write (`State.rules`). They're about changes, so
 - The line can't move once anyone has chosen, and isn't set or moved once it's due or after the close. Only its setter can move it, and the wording is fixed once it's set.
 - Posting a question, or moving its closing time, makes its line due halfway to the close, or 24 hours before the close if that's later. Nothing else changes a due time.
 - A question that has no line when that's due is only ever closed. It never gets a setter, an answer or another closing time, so it uses up no turn and moves no points.
-- In every round, you can only set a line once everyone else who is playing has set one since your last. First turns go in the order of joining, in which a seat keeps its place, and a line goes on the oldest question that needs one and hasn't lapsed. These rules share no code with what picks the next setter.
+- In every round, you can only set a line once everyone else who is playing has set one since your last. That goes by the order in which lines were set, which is saved with each and never changes. Lines from before that was saved go by their questions' numbers. First turns go in the order of joining, in which a seat keeps its place.
+- A line only goes on the waiting question that's due soonest and hasn't lapsed, or the older of two that are due at once. Neither this rule nor those about turns share any code with what picks the next setter and question.
 - A choice is made only by its chooser, who is playing and isn't the setter, between the line and the close. It's never removed.
 - A question closes before it's answered, is only answered if it has a line, never opens again, and is never deleted. Its closing time can't be moved once it has come, or into the past. Its timeline is only added to, and a player can't keep adding to it past 200 entries.
 - Only a quizmaster who didn't play a question can move its closing time, close it early, answer it or call it off.
@@ -38,7 +39,8 @@ These are checked again on each write (`State.rules`). They're about changes, so
 - **Hidden choices.** While a question is open, changing someone else's side makes no difference to any query's reply or refusal, except that the People list is only tested. The same goes for setting, moving, choosing, editing, closing, answering and calling off, and for what those save outside the table of choices (src/privacy.stet). That covers a new export only once it's added there, and says nothing of mail or timing.
 - **What you saw.** A new line or a choice is saved as it was sent, and only on the wording or the line that came with it. That the page sends the one that it showed is only tested.
 - **Fair requests.** It's always somebody's turn, unless nobody is playing. A fair post, new line, choice, early close or answer is never refused, and nor is a league member who asks for a question, the standings or the results. So a choice is taken after the line is due, and a question that has lapsed holds up no later line.
-- **Missed turns.** The saved turn names the next setter and their question's due time, and is timed afresh when either changes. Nobody is marked for a line that was due before the start time that the job is given. That this is the server's start is only tested.
+- **No question lapses behind a later one.** While anyone is playing, the turn that's worked out after each change is due no later than any waiting question that has yet to lapse. That it's worked out again as an upgrade starts is only tested.
+- **Missed turns.** The saved turn names the next setter, their question and its due time, and is timed afresh when any of those changes. Nobody is marked for a line that was due before the start time that the job is given. That this is the server's start is only tested.
 - **Coming back.** "I'm back" is accepted from every player who has been let in and isn't sitting out, and from nobody else. It leaves them playing.
 - Making a player a quizmaster, or disabling them, leaves them without a playing seat. That they're then shown as sitting out is only tested.
 
@@ -54,9 +56,10 @@ Two kinds of edit could still give a side away and compile. One is to src/state.
 - That moving a line, editing, calling off, booking, cancelling, and the changes to people and seasons are accepted when they should be. So are the ranks, the turn order after the next setter, and where the chart's lines end. Random leagues are compared with a plain model of the game, and have due times, closing times, lapses, missed turns, time away, outages, newcomers, changes of role, disabled accounts and several seasons.
 - That a player is marked away whenever they should be, and which bookings are refused. Marking is done by the job, so a change that passes the turn in the moment before it runs spares the player.
 - That no other route gives away a hidden choice, that nobody else sees a booking before it starts, that someone who hasn't been let in learns nothing, and that players don't learn email addresses. Each scene is played with two different secrets, and every route's replies are compared.
-- That the first screen lists every question in play, that an open question shows you your own side, that an invited player is playing once they accept, and what a timeline shows.
+- That the first screen lists every question in play, with the waiting ones in order and their expected setters, and that a refused line names the question that goes first.
+- That an open question shows you your own side, that an invited player is playing once they accept, and what a timeline shows.
 - That screens show who is away, show a lapse as of its due time, and stop offering to move a line that's due. They follow the job, so they can be a moment behind.
-- That a question which was saved before there were due times has until its close for a line. That nobody is away in data from before time away, and that a turn's hour counts from the upgrade. These tests start on those releases' data, in src/golden/.
+- That a question which was saved before there were due times has until its close for a line. That nobody is away in data from before time away, and that a turn's hour counts from the upgrade. That questions which were already waiting go by their due times, with one mail and a new hour if the setter's changes. These tests start on those releases' data, in src/golden/.
 - That the screens fit windows from 320 to 1,280 pixels wide with the longest names, as measured in Chromium.
 - What happens in races, lost replies, crashes and restarts.
 - The other figures, such as wins, hit rates, rivals and the spreadsheet, and the mail and all of the page. They're read back and compared with answers that were worked out by hand.
@@ -67,7 +70,7 @@ Whoever can read the server's files can read the hidden choices and bookings. St
 - src/ is the server. Start with state.stet (the data), rules.stet, access.stet (who may see and do what), turns.stet and scoring.stet. time_away.stet and missed_turns.stet have the two ways of going away, and deadlines.stet has what the clock does. owed.stet and privacy.stet, with its lemmas, are only there for proofs. The tests are beside the code, and share office.tests.
 - site/ is the page, which starts in site/src/app.stet. It uses Stet's look, data tables, dialogs, menus, tabs and toasts. The chart is plain SVG, since there's no part for charts. The season and the role are plain selects, since their few options need neither markup nor a combobox's search.
 - proofs/ has the proofs that took a long search, as `stet prove` saved them.
-- saved/ records the layout of the saved data. Run `stet accept` after changing it. An earlier release won't start on data that has due times, time away or a timed turn, so back up before you upgrade.
+- saved/ records the layout of the saved data. Run `stet accept` after changing it. An earlier release won't start on data that has due times, time away, a timed turn or the order of lines, so back up before you upgrade.
 
 ## Putting it online
 Stet's pages are experimental.
