@@ -14,45 +14,61 @@ It's written in Stet, and needs Node 22.15 or later for these.
 Open http://127.0.0.1:8081 and sign in as that admin, who is also a quizmaster. Invite two or more players on the People screen, and post a question. `stet run` prints the mail that it would send, with each invitation's link. People can also create their own accounts, and then wait for a quizmaster to let them in. Admins give out roles, and can demote or disable each other.
 
 ## What's proved, and what's only tested
-### Proved for every mutation and job
-These are checked again on each write (`State.rules`). They're about changes, so rows that another release saved aren't checked afresh. "The close" is the closing time by the server's clock, or a quizmaster's earlier close. It counts from that instant, as do a line's due time and a booking's start and return, even if the job that saves them is late. Someone who is away doesn't count as playing.
-- The line can't move once anyone has chosen, and isn't set or moved once it's due or after the close. Only its setter can move it, and the wording is fixed once it's set.
+The proofs are about what the server saves and replies, and not about the page or the mail. They take the library's word for who is signed in and what's stored, and say nothing of a call that panics.
+
+A question closes at its closing time by the server's clock, unless a quizmaster closes it earlier. Someone is "playing" if they've been let in, and are neither away nor sitting out.
+
+### Proved of every change
+No request or background job can break these, and they're checked again on each write (`State.rules`). Data that an earlier release saved isn't checked afresh. A close, a due time and a booking's start and return all count from their instant, even if the server is late in saving them.
+
+**Lines**
+- A line can't move once anyone has chosen. It isn't set or moved once it's due, or after the close. Only its setter can move it, and the wording is fixed once it's set.
 - Posting a question, or moving its closing time, makes its line due halfway to the close, or 24 hours before the close if that's later. Nothing else changes a due time.
-- A question that has no line when that's due is only ever closed. It never gets a setter, an answer or another closing time, so it uses up no turn and moves no points.
-- In every round, you can only set a line once everyone else who is playing has set one since your last. That goes by the order in which lines were set, which is saved with each and never changes. Lines from before that was saved go by their questions' numbers. First turns go in the order of joining, in which a seat keeps its place.
-- A line only goes on the waiting question that's due soonest and hasn't lapsed, or the older of two that are due at once. Neither this rule nor those about turns share any code with what picks the next setter and question.
-- A choice is made only by its chooser, who is playing and isn't the setter, between the line and the close. It's never removed.
-- A question closes before it's answered, is only answered if it has a line, never opens again, and is never deleted. Its closing time can't be moved once it has come, or into the past. Its timeline is only added to, and a player can't keep adding to it past 200 entries.
-- Only a quizmaster who didn't play a question can move its closing time, close it early, answer it or call it off.
-- Only a quizmaster can post or edit a question, or start a season. Only a quizmaster decides who plays, though an invited player starts by accepting.
-- A quizmaster never sets a line, moves one or chooses. No quizmaster or disabled member is given a playing seat.
+- A question that has no line when that's due lapses for good. It uses up no turn, and moves no points.
+
+**Turns**
+- You can only set a line once everyone else who is playing has set one since your last. The order in which lines were set never changes. Lines from before that order was saved go by their questions' numbers.
+- First turns go by each player's saved joining time. That the right time is saved is only tested.
+- A line only goes on the waiting question that's due soonest, or the older of two that are due at once.
+
+**Choices**
+- You only choose for yourself, while you're playing, on someone else's line, and before the close. A choice is never removed.
+
+**Questions and quizmasters**
+- A question is only answered if it has a line and has closed. It never opens again, and is never deleted. Its closing time can't be moved once it has come, or into the past.
+- A timeline is only added to, and a player can't keep adding to it past 200 entries.
+- Only a quizmaster can post or edit a question, or start a season. Only one who didn't play a question can move its closing time, close it early, answer it or call it off.
+- Only a quizmaster decides who plays, though an invited player starts by accepting.
+- A quizmaster never sets a line, moves one or chooses. No quizmaster or disabled member is let in to play.
+
+**Time away**
 - Someone who is away never sets a line, moves one or chooses.
-- A line is set in the place of just those who are away then, and would have been ahead of its setter. That never changes, and none of them ever chooses on it.
-- No player changes another's time away or their mail setting. The clock only follows a booking or marks a missed turn. A quizmaster only ends time away that has begun, or cancels all of it by sitting the player out, which always does that.
-- Only someone who has been let in, and isn't sitting out, gets time away. No booking or return changes who has been let in.
-- A change to anyone's time away touches no line, choice or answer, so it uses up no turn and moves no points.
-- The clock only marks a player away as a question lapses, and only if the saved turn on it has been theirs for an hour, with the same due time. That hour counts from the minute in which the turn began, and is never backdated.
+- If you're away, and would have been ahead of a line's setter, the line is set in your place and you can never choose on it. It's set in nobody else's place.
+- No player changes another's time away or their mail setting. A quizmaster can only end time away that has begun, or sit the player out, which cancels all of it. By itself, the server only follows a booking or marks a missed turn.
+- Only someone who has been let in, and isn't sitting out, gets time away. No booking or return lets anyone in.
+- Going away or coming back touches no line, choice or answer, so it uses up no turn and moves no points.
+- You're only marked away as a question lapses, and only if the server's record says that you had the turn on it for the last hour, with the same due time. The hour counts from the minute in which the turn began, and is never backdated.
 
-### Proved of today's queries and mutations
-- **Points.** A question's screen has the saved line and answer, everyone who chose, and after the close, the side that each took. Once it's settled, each correct chooser has a point, each wrong one has lost a point, and the setter has the balance. So they add up to zero, and an exact hit moves none. src/owed.stet has that rule.
+### Proved of the requests and jobs that there are today
+- **Points.** A question is sent with its saved line and answer, and everyone who chose. Once the close is saved, it has their sides too. When it's settled, each correct chooser has a point, each wrong one has lost a point, and the setter has the balance. So they add up to zero, and an exact hit moves none (src/owed.stet).
 - **Standings.** A player's points for setting and for choosing, in the standings and on their page, are what the saved choices earned them in that season. Their total is the sum of the two. Nobody who has points is left out or listed twice, and the totals add up to zero.
-- **Hidden choices.** While a question is open, changing someone else's side makes no difference to any query's reply or refusal, except that the People list is only tested. The same goes for setting, moving, choosing, editing, closing, answering and calling off, and for what those save outside the table of choices (src/privacy.stet). That covers a new export only once it's added there, and says nothing of mail or timing.
+- **Hidden choices.** While a question is open, no reply or refusal depends on which side someone else took. That covers everything that you can look at but the People list, which is only tested. It also covers setting, moving, choosing, editing, closing, answering and calling off, and what those save beside the choices. It says nothing of timing, or of a new request until that's added to src/privacy.stet.
 - **What you saw.** A new line or a choice is saved as it was sent, and only on the wording or the line that came with it. That the page sends the one that it showed is only tested.
-- **Fair requests.** It's always somebody's turn, unless nobody is playing. A fair post, new line, choice, early close or answer is never refused, and nor is a league member who asks for a question, the standings or the results. So a choice is taken after the line is due, and a question that has lapsed holds up no later line.
-- **No question lapses behind a later one.** While anyone is playing, the turn that's worked out after each change is due no later than any waiting question that has yet to lapse. That it's worked out again as an upgrade starts is only tested.
-- **Missed turns.** The saved turn names the next setter, their question and its due time, and is timed afresh when any of those changes. Nobody is marked for a line that was due before the start time that the job is given. That this is the server's start is only tested.
+- **What's allowed is accepted.** That holds for a post, a new line, a choice, an early close, and an answer once the close is saved. So you can still choose after the line was due, and a question that has lapsed holds up no later line. No league member is refused a question, the standings or the results.
+- **No question lapses behind a later one.** While anyone is playing, it's somebody's turn, and they can set the line of the waiting question that's due soonest.
+- **Missed turns.** The record of the turn, as it's worked out, names the next setter, their question and its due time. Its hour starts again when any of those changes. Nobody is marked for a line that was due before the server started. That the record is saved after each change, and that the server's start is timed correctly, are only tested.
 - **Coming back.** "I'm back" is accepted from every player who has been let in and isn't sitting out, and from nobody else. It leaves them playing.
-- Making a player a quizmaster, or disabling them, leaves them without a playing seat. That they're then shown as sitting out is only tested.
-
-Each proof stops at the server's function. It takes the library's word for who is signed in and what's stored, and says nothing of a call that panics.
+- **Leaving.** A player who is made a quizmaster or disabled stops playing. That they're then shown as sitting out is only tested.
 
 ### Checked, but not proved
-- Each write is refused if it would leave a quizmaster or a disabled member in a playing seat. The prover can't follow the library's edits to accounts.
+- Each write is refused if it would leave a quizmaster or a disabled member among the players. The prover can't follow the library's edits to accounts.
 - The compiler checks that only `access.side` opens a saved choice, that only `playing.choose` makes one, and that no code outside src/state.stet can get hold of one. So an export can't compare a choice with a guess or with another choice, whether or not it's in src/privacy.stet.
 
 Two kinds of edit could still give a side away and compile. One is to src/state.stet itself, to compare two rows there, return one or make the table `pub`. The other closes a question in a copy of the data, and asks `access.side` about that copy. The proof above catches both in the exports that it covers. In a new export that isn't added there, the tests catch them only if a reply differs in a scene of src/access.tests. One of those has a player's settled choice and then their open one, in the same season. A leak that needs more, such as a longer run of choices, or that goes out by mail, would get through.
 
 ### Only tested
+- That the server saves each close, lapse, start and return when its time comes. Play on a question stops on time regardless, but its sides aren't shown, and it can't be answered, until its close is saved.
+- That a question's wording and closing time, a moved line and a booking are saved as they were sent.
 - That moving a line, editing, calling off, booking, cancelling, and the changes to people and seasons are accepted when they should be. So are the ranks, the turn order after the next setter, and where the chart's lines end. Random leagues are compared with a plain model of the game, and have due times, closing times, lapses, missed turns, time away, outages, newcomers, changes of role, disabled accounts and several seasons.
 - That a player is marked away whenever they should be, and which bookings are refused. Marking is done by the job, so a change that passes the turn in the moment before it runs spares the player.
 - That no other route gives away a hidden choice, that nobody else sees a booking before it starts, that someone who hasn't been let in learns nothing, and that players don't learn email addresses. Each scene is played with two different secrets, and every route's replies are compared.
