@@ -1,8 +1,10 @@
 // Starts this release on data folders that earlier ones saved in scenes.
 import server/scenarios { checkpoint, kill, start, wait, write_file }
 import ./account { signed_in }
+import ./invitations { accepts, pending }
 import ./main { play_before_start }
 import ./office { asked_for, mails_to, look, set_line, turn_order, wait_until, who_is_away }
+import ./people { id_of }
 import ./roster
 
 with scenarios
@@ -17,6 +19,11 @@ const before_line_order = embed "golden/before_line_order/"
 
 // The same, but her mail is still queued, and question 3's line is due at 13:15.
 const with_mail_queued = embed "golden/before_line_order_mail_queued/"
+
+// An `office()` with Ada and Mo as admins. Question 1 closed first, and was answered after 2 and 3.
+// Mo then invited Max as an admin, who was mailed this code.
+const before_withdrawals = embed "golden/before_withdrawals/"
+const maxs_code = "21d54a7ccc5e792f1979c26126800adn"
 
 fn upgrade(folder: [(Str, [u8])], monday_at: Str) {
   for (name, bytes) in folder { write_file("data/{name}", bytes) }
@@ -91,5 +98,18 @@ test "questions that lapsed during the upgrade don't change the setter's, or los
     expect asked_for("ann", since) == if is_mail_queued { [1] } else { [] }
     quinn = signed_in("quinn")
     expect look(quinn, 2).phase is :lapsed and who_is_away(quinn).is_empty()
+  })
+}
+
+test "an admin's invitation outlasts the upgrade, until an admin is disabled" {
+  play_before_start(() => {
+    upgrade(before_withdrawals, "10:00")
+    (ada, is_mo_disabled) = (signed_in("ada"), each(false, true))
+    expect pending(ada) == [("max", :admin)]
+    if is_mo_disabled {
+      _ = ada.post_call(Server.people.set_disabled(id_of(ada, "mo"), true))
+    }
+
+    expect accepts(maxs_code) == not is_mo_disabled
   })
 }
