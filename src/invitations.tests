@@ -1,4 +1,6 @@
 // What happens to pending invitations when an admin is disabled or demoted.
+import random
+import tasks
 import test_tabs { css }
 import server/scenarios { TestClient, anonymous, checkpoint, wait }
 import ./account { mailed_code, signed_in }
@@ -105,5 +107,111 @@ test "People shows the role that each invitation is for" with test_tabs {
       "Admin",
       "Disabled Invited to be an admin",
     ]
+  })
+}
+
+test "an invitation that races its sender's removal is refused or withdrawn" {
+  play(() => {
+    (admin, (mo, mo_id), is_disabled) =
+      (signed_in("admin"), invited("mo", :admin), each(true, false))
+    simulate(only: [], () => {
+      replies = tasks.map_index(2, i => match (i, is_disabled) {
+        (0, _) => mo.post_call(Server.people.invite("max", "max@example.com", :admin))
+        (_, true) => admin.post_call(Server.people.set_disabled(mo_id, true))
+        (_, false) => admin.post_call(Server.people.set_role(mo_id, :quizmaster))
+      })
+
+      expect replies[0].status() < 500 and replies[1].status() < 300
+      expect pending(admin).is_empty()
+    })
+  })
+}
+
+// ## Random histories
+
+// What the admins have given someone. `link` is the one that should work, if any.
+data Grant { role: Role, link: Text? = none, is_accepted: Bool = false, is_disabled: Bool = false }
+
+// `grants` is by name. `links` has every one that was ever mailed.
+data Model { grants: Map<Text, Grant> = Map(), links: List<Text> = [] }
+
+fn Model.invite(edit self, sender: TestClient, name: Str, role: Role) {
+  link = invite(sender, name, role)
+  @links.push(link)
+  @grants[name] = Grant { role, link }
+}
+
+fn Model.accept(edit self, name: Str) {
+  expect accepts(@grants[name].link else return)
+  @grants[name] = Grant { ..@grants[name], link: none, is_accepted: true }
+}
+
+// Makes one change to one person, on the server and here.
+fn Model.take_step(edit self, edit rng: random.Rng, admin: TestClient) {
+  (name, role) = (copy guests[rng.below(guests.size)], Role.all[rng.below(3)])
+  is_zoe_in = @grants.get("zoe") == Grant { role: :admin, is_accepted: true }
+  sender = if is_zoe_in and rng.below(2) == 0 { signed_in("zoe") } else { copy admin }
+  was = copy @grants.get(name) else return @invite(sender, name, role)
+  match rng.below(5) {
+    0 => if not was.is_accepted and not was.is_disabled { @invite(sender, name, role) }
+    1 => @accept(name)
+    2 => {
+      _ = admin.post_call(Server.people.set_disabled(id_of(admin, name), not was.is_disabled))
+      @grants[name] = Grant { ..was, link: none, is_disabled: not was.is_disabled }
+    }
+    else => {
+      _ = admin.post_call(Server.people.set_role(id_of(admin, name), role))
+      @grants[name].role = role
+    }
+  }
+
+  now = copy @grants[name]
+  has_lost_powers = now.role != was.role or (now.is_disabled and not was.is_disabled)
+  if was.is_accepted and was.role is :admin and has_lost_powers {
+    @grants.retain((_, grant) => grant.is_accepted or grant.role is :player)
+  }
+}
+
+const guests: List<Text> = ["di", "ed", "max", "mo", "zoe"]
+
+// Returns the role that they get in with, if they do, once they've asked to reset their password.
+fn powers_of(name: Str) -> Role? {
+  since = checkpoint()
+  anonymous().send(Server.reset.send_link("{name}@example.com"))
+  wait(1m)
+  if not mails_to(name, since).is_empty() { expect accepts(mailed_code(name, since)) }
+  signing_in = Server.account.sign_in("{name}@example.com", "a-password")
+  if anonymous().post_call(signing_in).status() >= 300 { return none }
+  me = signed_in(name).send(Server.account.me())
+  if me.is_admin { :admin } else if me.is_quizmaster { :quizmaster } else { :player }
+}
+
+test "no invitation gives powers once an admin has gone, and all the others stand" {
+  set_time_limit(2m)
+  play(() => {
+    var rng = random.new(each(1..=30)), model = Model {}
+    admin = signed_in("admin")
+    for name in ["mo", "zoe"] {
+      model.invite(admin, name, :admin)
+      model.accept(name)
+    }
+
+    for _ in 0..20 {
+      model.take_step(edit rng, admin)
+      waiting = model.grants.keys().sorted().filter(name => not model.grants[name].is_accepted)
+      expect pending(admin) == waiting.map(name => (name, model.grants[name].role))
+    }
+
+    // Everyone is enabled again, and tries every way in that they have.
+    for person in admin.send(Server.people.list()).filter(it => it.is_disabled) {
+      _ = admin.post_call(Server.people.set_disabled(person.id, false))
+    }
+
+    for link in model.links {
+      expect accepts(link) == model.grants.any((_, grant) => grant.link == link)
+    }
+
+    wait(11m)
+    for name in guests { expect powers_of(name) == model.grants.get(name)?.role }
   })
 }
