@@ -31,6 +31,9 @@ The brief and the tickets are silent on these. Each has the answer that the app 
 19. Nobody else sees a booking before it starts, not even a quizmaster or an admin.
 20. A player is only marked away when a question lapses while the server is up, after the turn on it has been theirs for the whole last hour, with the same due time. The hour counts from the minute in which the turn began.
 
+### Invitations
+21. No invitation that was pending when an admin was disabled or demoted ever gives a quizmaster's or an admin's powers, unless an admin gives that role afterwards.
+
 ### Who may see and do what
 | Who | Sees | Does |
 |-|-|-|
@@ -81,5 +84,8 @@ The brief and the tickets are silent on these. Each has the answer that the app 
 - A hit rate leaves out exact hits.
 - A player who is disabled or made a quizmaster is sat out, and keeps their place in the standings.
 - An invitee isn't shown to the league until they accept. They start playing then if their role is player, whatever they were first invited as.
+- Disabling or demoting an admin withdraws every pending invitation to be an admin or a quizmaster, whoever sent it, even one that has expired or is disabled. Whoever did it is told which went, until they dismiss that, and can invite them again. Enabling or promoting the admin brings none back.
+- That goes for an admin who is already disabled too. Disabling or demoting an invitee or a quizmaster withdraws nothing, and nor does an upgrade.
+- People shows the role that each invitation is for, even while its invitee is disabled.
 - Anyone can change the name that the league sees, and two people may go by one name.
 - No name makes a screen scroll sideways. The header cuts one short where it must.

@@ -13,6 +13,8 @@ It's written in Stet, and needs Node 22.15 or later for these.
 
 Open http://127.0.0.1:8081 and sign in as that admin, who is also a quizmaster. Invite two or more players on the People screen, and post a question. `stet run` prints the mail that it would send, with each invitation's link. People can also create their own accounts, and then wait for a quizmaster to let them in. Admins give out roles, and can demote or disable each other.
 
+Demoting or disabling an admin withdraws every pending invitation to be an admin or a quizmaster. Invitations to play stand, and so do accounts that have already accepted. So after removing an admin, look through People for any that they gave to themselves. If an earlier release removed one, look at the pending invitations too, since an upgrade withdraws none.
+
 ## What's proved, and what's only tested
 The proofs are about what the server saves and replies, and not about the page or the mail. They take the library's word for who is signed in and what's stored, and say nothing of a call that panics.
 
@@ -63,6 +65,7 @@ No request or background job can break these, and they're checked again on each 
 ### Checked, but not proved
 - Each write is refused if it would leave a quizmaster or a disabled member among the players. The prover can't follow the library's edits to accounts.
 - The compiler checks that only `access.side` opens a saved choice, that only `playing.choose` makes one, and that no code outside src/state.stet can get hold of one. So an export can't compare a choice with a guess or with another choice, whether or not it's in src/privacy.stet.
+- The compiler checks that accounts are only disabled or given roles in src/people.stet, by the requests that do so today.
 
 Two kinds of edit could still give a side away and compile. One is to src/state.stet itself, to compare two rows there, return one or make the table `pub`. The other closes a question in a copy of the data, and asks `access.side` about that copy. The proof above catches both in the exports that it covers. In a new export that isn't added there, the tests catch them only if a reply differs in a scene of src/access.tests. One of those has a player's settled choice and then their open one, in the same season. A leak that needs more, such as a longer run of choices, or that goes out by mail, would get through.
 
@@ -72,6 +75,7 @@ Two kinds of edit could still give a side away and compile. One is to src/state.
 - That moving a line, editing, calling off, booking, cancelling, and the changes to people and seasons are accepted when they should be. So are the ranks, the turn order after the next setter, and where the chart's lines end. Random leagues are compared with a plain model of the game, and have due times, closing times, lapses, missed turns, time away, outages, newcomers, changes of role, disabled accounts and several seasons.
 - That a player is marked away whenever they should be, and which bookings are refused. Marking is done by the job, so a change that passes the turn in the moment before it runs spares the player.
 - That no other route gives away a hidden choice, that nobody else sees a booking before it starts, that someone who hasn't been let in learns nothing, and that players don't learn email addresses. Each scene is played with two different secrets, and every route's replies are compared.
+- That disabling or demoting an admin withdraws the right invitations and says which, and that neither an old link nor a password reset then gets anyone in. Random histories of invitations and roles are compared with a plain model.
 - That the first screen lists every question in play, with the waiting ones in order and their expected setters, and that a refused line names the question that goes first.
 - That an open question shows you your own side, that an invited player is playing once they accept, and what a timeline shows.
 - That screens show who is away, show a lapse as of its due time, and stop offering to move a line that's due. They follow the job, so they can be a moment behind.

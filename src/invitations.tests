@@ -6,7 +6,7 @@ import server/scenarios { TestClient, anonymous, checkpoint, wait }
 import ./account { mailed_code, signed_in }
 import ./main { play }
 import ./office { mails_to, office, turn_order }
-import ./people { id_of, invited }
+import ./people { Withdrawn, id_of, invited }
 import ./reset
 import ./roles { Role }
 
@@ -41,11 +41,22 @@ test "disabling an admin withdraws the invitations to be an admin or a quizmaste
     (_, (ada, _), (mo, _)) = (office(), invited("ada", :admin), invited("mo", :admin))
     (max_code, di_code) = (invite(mo, "max", :admin), invite(mo, "di", :player))
     ed_code = invite(mo, "ed", :player)
-    _ = mo.post_call(Server.people.set_role(id_of(mo, "ed"), :quizmaster))
+    _ = mo.send(Server.people.set_role(id_of(mo, "ed"), :quizmaster))
     tab = ada.open_tab("/people")
     tab.click("More for mo@example.com")
     tab.click("Disable account")
     expect not accepts(max_code) and not accepts(ed_code)
+
+    expect tab.texts(css(".toast[data-kind=warning]")) == [
+      "2 invitations were withdrawn: ed (ed@example.com) to be a quizmaster and max (max@example.com) to be an admin. You can invite them again. ×",
+    ]
+
+    expect accepts(di_code) and turn_order(ada) == ["ann", "bo", "cy", "di"]
+    tab.click("More for mo@example.com")
+    tab.click("Enable account")
+    expect signed_in("mo").send(Server.account.me()).is_admin
+    expect not accepts(max_code) and not accepts(ed_code)
+    tab.close()
 
     // They're mailed no more than once in ten minutes, so this waits for longer.
     wait(11m)
@@ -56,15 +67,6 @@ test "disabling an admin withdraws the invitations to be an admin or a quizmaste
 
     wait(1m)
     expect mails_to("max", since).is_empty() and mails_to("ed", since).is_empty()
-    expect tab.texts(css(".toast[data-kind=warning]")) == [
-      "2 invitations were withdrawn: ed (ed@example.com) to be a quizmaster and max (max@example.com) to be an admin. You can send them again.",
-    ]
-
-    expect accepts(di_code) and turn_order(ada) == ["ann", "bo", "cy", "di"]
-    tab.click("More for mo@example.com")
-    tab.click("Enable account")
-    expect signed_in("mo").send(Server.account.me()).is_admin
-    expect not accepts(max_code) and not accepts(ed_code)
   })
 }
 
@@ -98,8 +100,8 @@ test "People shows the role that each invitation is for" with test_tabs {
     admin = signed_in("admin")
     _ = (invite(admin, "di", :player), invite(admin, "ed", :player), invite(admin, "max", :admin))
     _ = invite(admin, "zoe", :admin)
-    _ = admin.post_call(Server.people.set_role(id_of(admin, "ed"), :quizmaster))
-    _ = admin.post_call(Server.people.set_disabled(id_of(admin, "zoe"), true))
+    _ = admin.send(Server.people.set_role(id_of(admin, "ed"), :quizmaster))
+    _ = admin.send(Server.people.set_disabled(id_of(admin, "zoe"), true))
     expect admin.open_tab("/people").texts(css("td:has(.badge)")) == [
       "Invited to be a player",
       "Invited to be a quizmaster",
@@ -152,24 +154,29 @@ fn Model.take_step(edit self, edit rng: random.Rng, admin: TestClient) {
   is_zoe_in = @grants.get("zoe") == Grant { role: :admin, is_accepted: true }
   sender = if is_zoe_in and rng.below(2) == 0 { signed_in("zoe") } else { copy admin }
   was = copy @grants.get(name) else return @invite(sender, name, role)
+  var told = List<Withdrawn>()
   match rng.below(5) {
     0 => if not was.is_accepted and not was.is_disabled { @invite(sender, name, role) }
     1 => @accept(name)
     2 => {
-      _ = admin.post_call(Server.people.set_disabled(id_of(admin, name), not was.is_disabled))
+      told = admin.send(Server.people.set_disabled(id_of(admin, name), not was.is_disabled))
       @grants[name] = Grant { ..was, link: none, is_disabled: not was.is_disabled }
     }
     else => {
-      _ = admin.post_call(Server.people.set_role(id_of(admin, name), role))
+      told = admin.send(Server.people.set_role(id_of(admin, name), role))
       @grants[name].role = role
     }
   }
 
-  now = copy @grants[name]
+  (now, earlier) = (copy @grants[name], copy @grants)
   has_lost_powers = now.role != was.role or (now.is_disabled and not was.is_disabled)
   if was.is_accepted and was.role is :admin and has_lost_powers {
     @grants.retain((_, grant) => grant.is_accepted or grant.role is :player)
   }
+
+  gone = earlier.keys().sorted().filter(it => not @grants.has(it))
+  expect told.map(it => (it.email, it.role))
+    == gone.map(it => ("{it}@example.com", earlier[it].role))
 }
 
 const guests: List<Text> = ["di", "ed", "max", "mo", "zoe"]
@@ -204,13 +211,15 @@ test "no invitation gives powers once an admin has gone, and all the others stan
 
     // Everyone is enabled again, and tries every way in that they have.
     for person in admin.send(Server.people.list()).filter(it => it.is_disabled) {
-      _ = admin.post_call(Server.people.set_disabled(person.id, false))
+      _ = admin.send(Server.people.set_disabled(person.id, false))
     }
 
     for link in model.links {
       expect accepts(link) == model.grants.any((_, grant) => grant.link == link)
     }
 
+    // An invitee whose link ended when they were disabled has to be invited again.
+    model.grants.retain((_, grant) => grant.is_accepted or grant.link is not none)
     wait(11m)
     for name in guests { expect powers_of(name) == model.grants.get(name)?.role }
   })

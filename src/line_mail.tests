@@ -96,7 +96,7 @@ test "a mail that was held up has the line as it stands, and goes only to those 
     set_line(ann, post(quinn), 500)
     _ = ann.send(Server.playing.move_line(1, Edit.of(500, 510)))
     bo.send(Server.line_mail.set_wanted(false))
-    quinn.send(Server.people.set_disabled(di_id, true))
+    _ = quinn.send(Server.people.set_disabled(di_id, true))
     kill()
     since = checkpoint()
     set_peer("smtp", :ok)

@@ -10,6 +10,7 @@ import server/compression
 import server/config
 import server/earlier_pages
 import server/http
+import server/members
 import server/private_rows
 import server/saved_state
 import ./access
@@ -27,6 +28,10 @@ claim never uses private_rows.Private.new except [playing.choose]
 
 // This tells whether a side differs between two copies of the data.
 claim never uses state.State.all_choice_changes except [state.State.rules]
+
+// Removing an admin has to withdraw invitations, as people.set_disabled and people.set_role do.
+claim never uses members.disable except [people.set_disabled]
+claim never uses members.set_role except [people.set_role, people.Invitation.save]
 
 fn main() {
   system.private_file_modes()  // so that this machine's other users can't read what it saves

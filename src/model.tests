@@ -316,11 +316,11 @@ fn League.send(edit self, action: Action, model: Model) {
     :answer => answer(ruler, number, figure)
     :call_off => call_off(ruler, number)
     :toggle_playing => @quinn.send(Server.roster.set_playing(id, person.is_sitting_out))
-    :toggle_role => @admin.send(
+    :toggle_role => _ = @admin.send(
       Server.people.set_role(id, if person.is_quizmaster { :player } else { :quizmaster })
     )
     :toggle_disabled => {
-      @admin.send(Server.people.set_disabled(id, not person.is_disabled))
+      _ = @admin.send(Server.people.set_disabled(id, not person.is_disabled))
       if person.is_disabled { @players[player].0 = signed_in(names[player]) }
     }
     :newcomer => if names.get(@players.size) is some(name) { @players.push(invited(name)) }

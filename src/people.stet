@@ -81,32 +81,70 @@ export mutation withdraw(staff: Staff, edit db: State, edit tx: Tx, id: Text) {
   db.seats.remove(id)
 }
 
-export mutation set_role(staff: Staff, edit db: State, edit tx: Tx, id: Text, role: Role) {
+// Returns the invitations that this withdrew.
+export mutation set_role(
+  staff: Staff,
+  edit db: State,
+  edit tx: Tx,
+  id: Text,
+  role: Role,
+) -> List<Withdrawn> {
   claim if succeeds and role is not :player { db.seats.row(id)?.status != :playing }
 
   roles.check_at_least(staff.role, :admin)
+  demotes_admin = is_admin(tx, id) and role is not :admin
   members.set_role(edit tx, id, role.rank(), members.as_staff(staff), database)
   if tx.members.get(id)?.invited == true {
     roster.seat_invitee(edit db, tx, id, role)
   } else if role is not :player {
     roster.sit_out(edit db, id)
   }
+
+  if demotes_admin { withdraw_staff_invitations(staff, edit db, edit tx) } else { [] }
 }
 
-// For someone who has left. They're signed out and can't sign in, and their points stay.
+// For someone who has left. They're signed out and can't sign in, and their points stay. Returns
+// the invitations that this withdrew.
 export mutation set_disabled(
   staff: Staff,
   edit db: State,
   edit tx: Tx,
   id: Text,
   is_disabled: Bool,
-) {
+) -> List<Withdrawn> {
   claim if succeeds and is_disabled { db.seats.row(id)?.status != :playing }
 
-  if is_disabled {
-    members.disable(edit tx, id, members.as_staff(staff), database)
-    roster.sit_out(edit db, id)
-  } else {
+  if not is_disabled {
     members.enable(edit tx, id, members.as_staff(staff), database)
+    return []
   }
+
+  members.disable(edit tx, id, members.as_staff(staff), database)
+  roster.sit_out(edit db, id)
+  if is_admin(tx, id) { withdraw_staff_invitations(staff, edit db, edit tx) } else { [] }
+}
+
+// An invitee doesn't count, since they've had no powers to use.
+fn is_admin(tx: Tx, id: Str) -> Bool {
+  tx.members.get(id) is some(member) and member.role >= Role.admin.rank() and not member.invited
+}
+
+pub data Withdrawn { name: Text, email: Text, role: Role }
+
+// An admin who is removed could have sent any of these to themselves, or raised its role. One that
+// has expired or is disabled goes too, since it still holds its role.
+fn withdraw_staff_invitations(staff: Staff, edit db: State, edit tx: Tx) -> List<Withdrawn> {
+  claim every id: Text {
+    db.seats.row(id) is none or db.seats.row(id) == (old db).seats.row(id)
+  }
+
+  invitees = tx.members.list().items.filter(it => it.invited and it.role >= Role.quizmaster.rank())
+  withdrawn = invitees.map(member => Withdrawn {
+    name: account.name_of(db, member.id),
+    email: member.name,
+    role: roles.with_rank(member.role),
+  })
+
+  for member in invitees { withdraw(staff, edit db, edit tx, member.id) }
+  withdrawn.sorted_by(it => it.name)
 }

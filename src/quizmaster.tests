@@ -122,7 +122,7 @@ test "a player can't rule on a question, nor on one that they played before bein
     expect call_off(league.ann, 1) fails e and e.kind is :forbidden
 
     admin = signed_in("admin")
-    admin.send(Server.people.set_role(id_of(admin, "ann"), :quizmaster))
+    _ = admin.send(Server.people.set_role(id_of(admin, "ann"), :quizmaster))
     expect look(league.ann, 1).my_rulings.is_empty()
     expect call_off(league.ann, 1) fails e and e.message.contains("You played this question")
   })

@@ -55,8 +55,8 @@ test "a player can't decide who plays" {
 test "someone who is promoted or disabled stops playing, and can't be brought back" {
   play(() => {
     (admin, (_, ann_id), (_, bo_id)) = (signed_in("admin"), invited("ann"), invited("bo"))
-    admin.send(Server.people.set_role(ann_id, :quizmaster))
-    admin.send(Server.people.set_disabled(bo_id, true))
+    _ = admin.send(Server.people.set_role(ann_id, :quizmaster))
+    _ = admin.send(Server.people.set_disabled(bo_id, true))
     expect turn_order(admin).is_empty()
     expect admin.send(Server.roster.list()).sitting_out.map(it => it.name) == ["ann", "bo"]
     expect admin.send(Server.roster.set_playing(ann_id, true)) fails e
@@ -88,7 +88,7 @@ test "an invited player who is promoted before they accept doesn't start playing
     (admin, since) = (signed_in("admin"), checkpoint())
     admin.send(Server.people.invite("ann", "ann@example.com", :player))
     code = mailed_code("ann", since)
-    admin.send(Server.people.set_role(id_of(admin, "ann"), :quizmaster))
+    _ = admin.send(Server.people.set_role(id_of(admin, "ann"), :quizmaster))
     anonymous().send(Server.reset.set_password(code, "a-password"))
     expect turn_order(signed_in("ann")).is_empty()
   })
@@ -98,7 +98,7 @@ test "someone who is invited as a quizmaster, and then made a player, plays once
   play(() => {
     (admin, since) = (signed_in("admin"), checkpoint())
     admin.send(Server.people.invite("ann", "ann@example.com", :quizmaster))
-    admin.send(Server.people.set_role(id_of(admin, "ann"), :player))
+    _ = admin.send(Server.people.set_role(id_of(admin, "ann"), :player))
     anonymous().send(Server.reset.set_password(mailed_code("ann", since), "a-password"))
     expect turn_order(admin) == ["ann"]
   })
@@ -108,7 +108,7 @@ test "someone who is disabled before they accept isn't shown to the league" {
   play(() => {
     admin = signed_in("admin")
     admin.send(Server.people.invite("ann", "ann@example.com", :player))
-    admin.send(Server.people.set_disabled(id_of(admin, "ann"), true))
+    _ = admin.send(Server.people.set_disabled(id_of(admin, "ann"), true))
     expect admin.send(Server.roster.list()).sitting_out.is_empty()
   })
 }
@@ -130,13 +130,13 @@ test "whatever happens to an invitation, a player is in the league from when the
       match invitee_changes[each(0..invitee_changes.size)] {
         :invite_again(new_role) => (role, code) = (new_role, invite_ann(admin, new_role))
         :set_role(new_role) => {
-          admin.send(Server.people.set_role(id, new_role))
+          _ = admin.send(Server.people.set_role(id, new_role))
           role = new_role
         }
         :suspend => {
-          admin.send(Server.people.set_disabled(id, true))
+          _ = admin.send(Server.people.set_disabled(id, true))
           expect_roster(admin, playing: 0)
-          admin.send(Server.people.set_disabled(id, false))
+          _ = admin.send(Server.people.set_disabled(id, false))
           code = invite_ann(admin, role)
         }
       }

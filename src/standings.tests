@@ -32,7 +32,7 @@ test "the first screen's table follows a correction, and keeps someone who has l
     league = office_with_results()
     tab = league.ann.open_tab("/")
     expect tab.texts(css(".top-of-table .points")) == ["+3", "+1", "+1", "−5"]
-    league.quinn.send(Server.people.set_disabled(id_of(league.quinn, "di"), true))
+    _ = league.quinn.send(Server.people.set_disabled(id_of(league.quinn, "di"), true))
     answer(league.quinn, 1, 20)
     expect becomes_true(
       5s,

@@ -163,8 +163,8 @@ test "sitting out cancels time away, so no return lets anyone in" {
     for is_excluded in [true, false] {
       match how {
         :sat_out => quinn.send(Server.roster.set_playing(ann_id, false))
-        :disabled => quinn.send(Server.people.set_disabled(ann_id, is_excluded))
-        :promoted => admin.send(
+        :disabled => _ = quinn.send(Server.people.set_disabled(ann_id, is_excluded))
+        :promoted => _ = admin.send(
           Server.people.set_role(ann_id, if is_excluded { :quizmaster } else { :player })
         )
       }

@@ -107,7 +107,7 @@ test "an admin's invitation outlasts the upgrade, until an admin is disabled" {
     (ada, is_mo_disabled) = (signed_in("ada"), each(false, true))
     expect pending(ada) == [("max", :admin)]
     if is_mo_disabled {
-      _ = ada.post_call(Server.people.set_disabled(id_of(ada, "mo"), true))
+      _ = ada.send(Server.people.set_disabled(id_of(ada, "mo"), true))
     }
 
     expect accepts(maxs_code) == not is_mo_disabled

@@ -2,10 +2,12 @@
 // page.
 import fields
 import icons { Icon }
+import locale
 import extra/data_table
 import widgets/menus
+import widgets/toasts
 import ../../src/account
-import ../../src/people { Person }
+import ../../src/people { Person, Withdrawn }
 import ../../src/roles { Role }
 import ../../src/roster
 import ./invite_dialog { InviteDialog }
@@ -35,6 +37,17 @@ fn place_of(person: Person) -> Place {
   }
 }
 
+table to_be(role: Role) -> Str {
+  :player     => "to be a player"
+  :quizmaster => "to be a quizmaster"
+  :admin      => "to be an admin"
+}
+
+fn status_of(person: Person) -> Text {
+  label = place_of(person).label
+  if place_of(person) is :invited { "{label} {to_be(person.role)}" } else { label }
+}
+
 data PersonRow { name: Text, email: Text, status: Text }
 
 PersonRow is fields.Fields
@@ -44,11 +57,7 @@ view PeopleScreen() at "/people" in Shell {
   live me = await Server.account.me()
   live rows = @everyone
     .sorted_by(person => (Int(place_of(person)), person.name))
-    .map(person => PersonRow {
-      name: person.name,
-      email: person.email,
-      status: place_of(person).label,
-    })
+    .map(person => PersonRow { name: person.name, email: person.email, status: status_of(person) })
 
   live columns = [
     data_table.column("name", "Name"),
@@ -74,7 +83,7 @@ view PeopleScreen() at "/people" in Shell {
       person = @everyone.first_where(it => it.email == row.email) else return
       match field {
         "name" | "email" => "{@table.cell_text(row, field)}"
-        "status" => <span class="badge {place_of(person).tone}">{row.status}</span>
+        "status" => <StatusBadges person={person}/>
         else => <PersonActions person={person} is_admin={@me.is_admin}/>
       }
     }
@@ -94,6 +103,15 @@ pub view NewcomerNotice() {
       <a href="/people">"{@waiting.with_noun("person is", "people are")} waiting to be let in."</a>
     </p>
   }
+}
+
+view StatusBadges(person: Person) {
+  <div class="badges">
+    <span class="badge {place_of(person).tone}">{status_of(person)}</span>
+    if person.is_disabled and person.is_invited {
+      <span class="badge">"Invited {to_be(person.role)}"</span>
+    }
+  </div>
 }
 
 view PersonActions(person: Person, is_admin: Bool) {
@@ -126,11 +144,9 @@ view AccountMenu(person: Person, is_admin: Bool) {
   <menus.Menu class="ghost icon small" aria-label="More for {person.email}">
     view label() { <Icon name={icons.ellipsis}/> }
     for role in Role.all.filter(it => is_admin and it != person.role) key role {
-      <menus.MenuItem on.click={Server.people.set_role(person.id, role)}>
-        "Make {role.name}"
-      </menus.MenuItem>
+      <menus.MenuItem on.click={set_role(person.id, role)}>"Make {role.name}"</menus.MenuItem>
     }
-    <menus.MenuItem on.click={Server.people.set_disabled(person.id, not person.is_disabled)}>
+    <menus.MenuItem on.click={set_disabled(person.id, not person.is_disabled)}>
       if person.is_disabled { "Enable account" } else { "Disable account" }
     </menus.MenuItem>
     if person.is_invited {
@@ -139,4 +155,29 @@ view AccountMenu(person: Person, is_admin: Bool) {
       </menus.MenuItem>
     }
   </menus.Menu>
+}
+
+// These are outside any view, so that they still say what was withdrawn once the menu has closed.
+action set_role(id: Text, role: Role) {
+  overlap if running
+
+  announce(await Server.people.set_role(id, role))
+}
+
+action set_disabled(id: Text, is_disabled: Bool) {
+  overlap if running
+
+  announce(await Server.people.set_disabled(id, is_disabled))
+}
+
+// It stays until it's dismissed, since those addresses are no longer on the screen.
+fn announce(withdrawn: [Withdrawn]) {
+  if withdrawn.is_empty() { return }
+  count = withdrawn.size.with_noun("invitation was", "invitations were")
+  whose = locale.list(withdrawn.map(it => "{it.name} ({it.email}) {to_be(it.role)}"))
+  toasts.show(
+    "{count} withdrawn: {whose}. You can invite them again.",
+    kind: :warning,
+    duration: 0s,
+  )
 }
