@@ -1,8 +1,11 @@
 // The side that's saved is the last one that was pressed, or the screen says that it wasn't saved.
+import random
+import test_server { NetworkMode }
 import test_tabs { BrowserTab, css }
 import server/scenarios { wait }
 import ./main { play }
 import ./office { Office, answer, choose, close, look, office, points, post, set_line }
+import ./state { Side }
 
 with scenarios, test_tabs
 
@@ -45,5 +48,102 @@ test "a press that arrives after the close is refused, and the screen says so" {
     wait(1m)
     expect tab.has_text(css("body"), "This question has closed.")
     expect look(bo, 1).my_side == :under and tab.texts(css(".camp.under .name")) == ["bo"]
+  })
+}
+
+test "a press that never arrives is said not to be saved, though the page can't cancel it" {
+  play(() => {
+    Office { quinn, ann, bo, .. } = office()
+    set_line(ann, post(quinn), 100)
+    choose(bo, 1, :under)
+    tab = bo.open_tab("/")
+    tab.set_network(:lost_request(test_server.every_time))
+    tab.click("Over")
+    wait(2m)
+    expect says_chose(tab, "under") and tab.has_text(css("body"), "wasn't saved")
+  })
+}
+
+// ## Random presses
+
+fn button(number: Int, side: Side) -> Text {
+  css("[aria-label='Question {number}'] .side.{side.name}")
+}
+
+fn press(tab: BrowserTab, edit rng: random.Rng, target: Str) {
+  match rng.below(3) {
+    0 => tab.click(target)
+    1 => tab.double_click(target)
+    else => tab.press_in(target, "enter")
+  }
+}
+
+// The page gets over each of these by itself, so long as it's offline for under 30 seconds.
+const hiccups: List<NetworkMode> = [
+  :ok, :offline, :late_request(2s), :late_request(9s), :late_reply(3s), :lost_request(1),
+  :lost_reply(1), :repeat(4s),
+]
+
+const short_pauses = [0ms, 0ms, 200ms, 1s, 2_500ms]
+
+test "on each question the last press is saved, however the requests are delayed or sent again" {
+  set_time_limit(2m)
+  play(() => {
+    Office { quinn, ann, bo, cy } = office()
+    for setter in [ann, bo] { set_line(setter, post(quinn), 100) }
+    var rng = random.new(each(1..=30)), last_pressed = Map<Int, Side>()
+    tab = cy.open_tab("/")
+    for _ in 0..8 {
+      (number, side) = (1 + rng.below(2), Side.all[rng.below(2)])
+      tab.set_network(hiccups[rng.below(hiccups.size)], optional: true)
+      press(tab, edit rng, button(number, side))
+      last_pressed[number] = side
+      wait(short_pauses[rng.below(short_pauses.size)])
+    }
+
+    tab.set_network(:ok)
+    wait(1m)
+    for number, side in last_pressed {
+      expect look(cy, number).my_side == side
+      expect tab.has_text(css("[aria-label='Question {number}']"), "You chose {side.name}.")
+    }
+
+    expect tab.texts(css("#notices")).join("") == ""
+  })
+}
+
+// The page gives up on the last three, if they go on.
+const faults: List<NetworkMode> = [
+  :ok, :late_request(45s), :late_reply(45s), :repeat(45s), :offline,
+  :lost_request(test_server.every_time), :lost_reply(test_server.every_time),
+]
+
+const long_pauses = [0s, 1s, 20s, 70s]
+
+test "through outages and a close, the last press is saved or the screen says that it wasn't" {
+  set_time_limit(2m)
+  play(() => {
+    Office { quinn, ann, bo, .. } = office()
+    set_line(ann, post(quinn), 100)
+    var rng = random.new(each(1..=60)), side = Side.over
+    tab = bo.open_tab("/")
+    for _ in 0..5 {
+      wait(long_pauses[rng.below(long_pauses.size)])
+      tab.set_network(faults[rng.below(faults.size)], optional: true)
+
+      // So that a notice about an earlier press can't pass for one about the last.
+      while tab.count(css("#notices button")) > 0 {
+        tab.click(css("#notices > :first-child button"))
+      }
+
+      side = Side.all[rng.below(2)]
+      press(tab, edit rng, button(1, side))
+    }
+
+    wait(long_pauses[rng.below(long_pauses.size)])
+    if rng.below(3) == 0 { close(quinn, 1) }
+    tab.set_network(:ok)
+    wait(2m)
+    expect look(bo, 1).my_side == side or tab.has_text(css("body"), "wasn't saved")
   })
 }
