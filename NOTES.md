@@ -34,6 +34,9 @@ The brief and the tickets are silent on these. Each has the answer that the app 
 ### Invitations
 21. No invitation that was pending when an admin was disabled or demoted ever gives a quizmaster's or an admin's powers, unless an admin gives that role afterwards.
 
+### Pressing a side
+22. The side that's saved is the last one that the player pressed on that screen, or the screen tells them that it wasn't saved.
+
 ### Who may see and do what
 | Who | Sees | Does |
 |-|-|-|
@@ -76,6 +79,7 @@ The brief and the tickets are silent on these. Each has the answer that the app 
 - A turn is used up when the line is set, even if the question is later called off.
 - A line can't be moved once its question's timeline has 200 entries, so that one player can't fill the server.
 - A chooser can change sides until the close, but can't withdraw.
+- A side shows as pressed at once, and the card says that it's saving until the server answers. A press isn't saved if it arrives after the close or after the line has moved, or if the server is out of reach for 30 seconds. The card then names it, and a notice says why.
 - Closing early or calling off shows the choices at once. The closing time can be moved until it comes.
 - A result can be corrected or called off in any season, and the points follow. Calling off is final. Both show in its timeline.
 - A line or an answer may be negative, has up to three decimal places, and is under a trillion.

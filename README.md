@@ -78,6 +78,7 @@ Two kinds of edit could still give a side away and compile. One is to src/state.
 - That disabling or demoting an admin withdraws the right invitations and says which, and that neither an old link nor a password reset then gets anyone in. Random histories of invitations and roles are compared with a plain model.
 - That the first screen lists every question in play, with the waiting ones in order and their expected setters, and that a refused line names the question that goes first.
 - That an open question shows you your own side, that an invited player is playing once they accept, and what a timeline shows.
+- That the last side pressed is the one that's saved, or the screen says that it wasn't. Random presses are tried with late, lost and repeated requests, outages and a close.
 - That screens show who is away, show a lapse as of its due time, and stop offering to move a line that's due. They follow the job, so they can be a moment behind.
 - That a question which was saved before there were due times has until its close for a line. That nobody is away in data from before time away, and that a turn's hour counts from the upgrade. That questions which were already waiting go by their due times, with one mail and a new hour if the setter's changes. These tests start on those releases' data, in src/golden/.
 - That the screens fit windows from 320 to 1,280 pixels wide with the longest names, as measured in Chromium.

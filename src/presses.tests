@@ -1,10 +1,12 @@
 // The side that's saved is the last one that was pressed, or the screen says that it wasn't saved.
+import calls { Edit }
 import random
 import test_server { NetworkMode }
 import test_tabs { BrowserTab, css }
 import server/scenarios { wait }
 import ./main { play }
 import ./office { Office, answer, choose, close, look, office, points, post, set_line }
+import ./playing
 import ./state { Side }
 
 with scenarios, test_tabs
@@ -25,6 +27,8 @@ test "a change of mind is saved on a slow connection, and after being offline" {
 
     cys_tab.set_network(:offline)
     for side in ["Under", "Over", "Under"] { cys_tab.click(side) }
+    expect cys_tab.texts(css("[aria-pressed=true]")) == ["Under"]
+    expect cys_tab.is_visible("Saving your choice of under…") and not says_chose(cys_tab, "under")
     cys_tab.set_network(:ok)
     wait(1m)
     expect says_chose(bos_tab, "over") and says_chose(cys_tab, "under")
@@ -61,6 +65,63 @@ test "a press that never arrives is said not to be saved, though the page can't 
     tab.click("Over")
     wait(2m)
     expect says_chose(tab, "under") and tab.has_text(css("body"), "wasn't saved")
+  })
+}
+
+test "presses that arrive after the line has moved are refused, and the next one is saved" {
+  play(() => {
+    Office { quinn, ann, bo, .. } = office()
+    set_line(ann, post(quinn), 100)
+    tab = bo.open_tab("/")
+    tab.set_network(:offline)
+    for side in ["Over", "Under", "Over"] { tab.click(side) }
+    _ = ann.send(Server.playing.move_line(1, Edit.of(100, 900)))
+    tab.set_network(:ok)
+    wait(1m)
+    expect tab.has_text(css("body"), "The line has moved.") and look(bo, 1).my_side is none
+    expect tab.is_visible("Your last press, Over, wasn't saved.")
+    expect tab.count(css("[aria-pressed=true]")) == 0
+
+    tab.click("Over")
+    expect says_chose(tab, "over") and not tab.has_text(css("body"), "wasn't saved")
+  })
+}
+
+test "once a player has chosen on a line that moved, their change of mind isn't stopped" {
+  play(() => {
+    Office { quinn, ann, bo, .. } = office()
+    set_line(ann, post(quinn), 100)
+    tab = bo.open_tab("/")
+    _ = ann.send(Server.playing.move_line(1, Edit.of(100, 900)))
+    wait(5s)
+    for side in ["Over", "Over", "Under"] { tab.click(side) }
+    expect says_chose(tab, "under")
+  })
+}
+
+test "a press from before a reload doesn't overtake one from after it" {
+  play(() => {
+    Office { quinn, ann, bo, .. } = office()
+    set_line(ann, post(quinn), 100)
+    tab = bo.open_tab("/")
+    tab.set_network(:late_request(each(1s, 25s)))
+    tab.click("Over")
+    tab.reload()
+    tab.click("Under")
+    wait(1m)
+    expect says_chose(tab, "under")
+  })
+}
+
+test "changing sides on another device isn't taken for a press that wasn't saved" {
+  play(() => {
+    Office { quinn, ann, bo, .. } = office()
+    set_line(ann, post(quinn), 100)
+    tab = bo.open_tab("/")
+    tab.click("Over")
+    choose(bo, 1, :under)
+    wait(5s)
+    expect says_chose(tab, "under") and not tab.has_text(css("body"), "wasn't saved")
   })
 }
 
@@ -108,7 +169,7 @@ test "on each question the last press is saved, however the requests are delayed
       expect tab.has_text(css("[aria-label='Question {number}']"), "You chose {side.name}.")
     }
 
-    expect tab.texts(css("#notices")).join("") == ""
+    expect tab.texts(css("#notices, .alert")).join("") == ""
   })
 }
 
@@ -130,12 +191,6 @@ test "through outages and a close, the last press is saved or the screen says th
     for _ in 0..5 {
       wait(long_pauses[rng.below(long_pauses.size)])
       tab.set_network(faults[rng.below(faults.size)], optional: true)
-
-      // So that a notice about an earlier press can't pass for one about the last.
-      while tab.count(css("#notices button")) > 0 {
-        tab.click(css("#notices > :first-child button"))
-      }
-
       side = Side.all[rng.below(2)]
       press(tab, edit rng, button(1, side))
     }
@@ -144,6 +199,6 @@ test "through outages and a close, the last press is saved or the screen says th
     if rng.below(3) == 0 { close(quinn, 1) }
     tab.set_network(:ok)
     wait(2m)
-    expect look(bo, 1).my_side == side or tab.has_text(css("body"), "wasn't saved")
+    expect tab.has_text(css("main"), "wasn't saved") == (look(bo, 1).my_side != side)
   })
 }

@@ -11,14 +11,33 @@ import ./outcome { Outcome }
 import ./question_parts { LineFigure }
 
 pub view PlayPanel(question: ShownQuestion) {
+  // The last side that was pressed here, until it's known to be saved.
+  var pressed: Side? = none
+  live has_reply = side_on_its_way(question) is none
+
+  task forget_once_saved {
+    run while @has_reply and @pressed is not none and @pressed == question.my_side
+
+    @pressed = none
+  }
+
   match (question.phase, question.line) {
     (:needs_line, _) => <AwaitedLine question={question}/>
-    (:choosing, some(line)) => <OpenLine question={question} line={line}/>
+    (:choosing, some(line)) => <OpenLine question={question} line={line} pressed={edit @pressed}/>
     else => <Outcome question={question}/>
+  }
+  // The page's own notice gives the reason, but can't always tell whether it was saved.
+  if @has_reply and @pressed is some(side) and side != question.my_side {
+    <p class="alert danger">"Your last press, {format.side(side)}, wasn't saved."</p>
   }
   if question.my_rulings.has(:answer) and question.answer is none {
     <AnswerForm question={question} on.save={}/>
   }
+}
+
+// The last side that was pressed, while the server has yet to reply.
+fn side_on_its_way(question: ShownQuestion) -> Side? {
+  Server.playing.choose.pending_for(question.number)?.side
 }
 
 view AwaitedLine(question: ShownQuestion) {
@@ -32,13 +51,21 @@ view AwaitedLine(question: ShownQuestion) {
   <p class="due">"The line is due by " <time>{locale.date_time(question.line_due_at)}</time> "."</p>
 }
 
-view OpenLine(question: ShownQuestion, line: Figure) {
+view OpenLine(question: ShownQuestion, line: Figure, edit pressed: Side?) {
   var is_moving = false
+  live decision = calls.deciding_on(line)
+
+  // This doesn't await its call, since a button takes no presses while it waits. A tab's calls are
+  // saved in the order that it made them.
+  fn press(side: Side) {
+    @pressed = side
+    Server.playing.choose(question.number, @decision.seen, side)
+  }
 
   <div class="sides">
-    <SideButton question={question} line={line} side={:under}/>
+    <SideButton question={question} side={:under} on.press={press(:under)}/>
     <div class="middle"><LineFigure question={question} line={line}/></div>
-    <SideButton question={question} line={line} side={:over}/>
+    <SideButton question={question} side={:over} on.press={press(:over)}/>
   </div>
   if question.is_set_in_my_place {
     <p class="alert">
@@ -53,7 +80,9 @@ view OpenLine(question: ShownQuestion, line: Figure) {
     if question.my_moves.has(:move_line) and not @is_moving {
       <button class="small" on.click={@is_moving = true}>"Move the line"</button>
     }
-    if question.my_side is some(side) {
+    if side_on_its_way(question) is some(side) {
+      <p>"Saving your choice of {side.name}…"</p>
+    } else if question.my_side is some(side) {
       <p class="secret">
         <Icon name={icons.eye_off}/>"You chose {side.name}. Only you can see that."
       </p>
@@ -61,14 +90,12 @@ view OpenLine(question: ShownQuestion, line: Figure) {
   </footer>
 }
 
-view SideButton(question: ShownQuestion, line: Figure, side: Side) {
-  live decision = calls.deciding_on(line)
-
+view SideButton(question: ShownQuestion, side: Side, on.press) {
   <button
     class="side {side.name}"
-    aria-pressed={question.my_side == side}
+    aria-pressed={(side_on_its_way(question) else question.my_side) == side}
     disabled={not question.my_moves.has(:choose)}
-    on.click={await Server.playing.choose(question.number, @decision.seen, side)}
+    on.click={on.press()}
   >
     <Icon name={if side is :over { icons.arrow_up } else { icons.arrow_down }}/>
     {format.side(side)}

@@ -21,7 +21,7 @@ view QuestionScreen(number: Int) at "/questions/{number}" in Shell {
   </hgroup>
   <div class="with-aside">
     <div>
-      <div class="card stack"><PlayPanel question={@question}/></div>
+      <div class="card stack"><PlayPanel key={number} question={@question}/></div>
       if @me.is_quizmaster { <QuizmasterDesk question={@question}/> }
     </div>
     <aside><Timeline question={@question} happenings={@happenings}/></aside>
