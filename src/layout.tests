@@ -4,9 +4,11 @@ import test_tabs { BrowserTab, css }
 import server/scenarios { TestClient }
 import ./account { UserName }
 import ./main { play }
-import ./office { Office, book, choose, office, on, post, set_line }
+import ./office { Office, book, choose, office, on, post, set_line, terms }
 import ./people { id_of }
+import ./quizmaster { Terms }
 import ./roster
+import ./state { Unit, Wording }
 
 with scenarios
 
@@ -82,5 +84,23 @@ test "every screen fits the window, with the longest names that are allowed" wit
     }
 
     expect misfits.join(", ") == ""
+  })
+}
+
+// ## Typing a line or an answer
+
+fn post_with_unit(quizmaster: TestClient, unit: Unit) -> Int {
+  wording = Wording { title: "How many?", unit }
+  quizmaster.send(Server.quizmaster.post(Terms { ..terms(wording.title), wording }))
+}
+
+test "a long unit leaves room for the number that's being typed" with test_tabs {
+  play(() => {
+    Office { quinn, ann, .. } = office()
+    _ = post_with_unit(quinn, "members who made a withdrawal")
+    tab = ann.open_tab("/")
+    tab.resize(1_280, 800)
+    tab.type("Your line", "125000")
+    expect not tab.overflows_horizontally("Your line")
   })
 }
