@@ -4,7 +4,7 @@ import test_tabs { BrowserTab, css }
 import server/scenarios { TestClient }
 import ./account { UserName }
 import ./main { play }
-import ./office { Office, book, choose, office, on, post, set_line, terms }
+import ./office { Office, book, choose, close, look, office, on, post, set_line, terms }
 import ./people { id_of }
 import ./quizmaster { Terms }
 import ./roster
@@ -102,5 +102,73 @@ test "a long unit leaves room for the number that's being typed" with test_tabs 
     tab.resize(1_280, 800)
     tab.type("Your line", "125000")
     expect not tab.overflows_horizontally("Your line")
+  })
+}
+
+// There's none, a short one, many words, the widest letter, and letters that are wider still.
+const units: List<Unit> = [
+  "",
+  "lunches",
+  "members who made a withdrawal",
+  "W".repeat(30),
+  "\u{1F4B7}".repeat(30),
+]
+
+// At 900 the aside has just moved beside the question.
+const form_widths = [320, 480, 800, 900, 1_280]
+
+// Types the longest figure in that field, and returns the widths at which it or the unit is cut.
+fn unreadable_at(tab: BrowserTab, field: Str, unit: Str) -> List<Int> {
+  tab.type(field, "-999,999,999,999.999")
+  var misfits = List<Int>()
+  for width in form_widths {
+    tab.resize(width, 800)
+    if tab.overflows_horizontally(css("html, dialog, form, form *"))
+        or not is_in_window(tab, field, width) {
+      misfits.push(width)
+    }
+
+    if unit.is_empty() { continue }
+    label = css("form span", text: unit)
+    if not is_in_window(tab, label, width)
+        or tab.bounding_box(label).overlaps(tab.bounding_box(field)) {
+      misfits.push(width)
+    }
+  }
+
+  misfits
+}
+
+test "any figure and any unit can be read whole, wherever a line or an answer is typed"
+    with test_tabs {
+  set_time_limit(4m)
+  play(() => {
+    Office { quinn, ann, .. } = office()
+    unit = units[each(0..units.size)]
+    _ = post_with_unit(quinn, unit)
+    anns_tab = ann.open_tab("/")
+    expect unreadable_at(anns_tab, "Your line", unit) == []
+    anns_tab.click("Set the line")
+    anns_tab.click("How many?")
+    anns_tab.click("Move the line")
+    expect unreadable_at(anns_tab, "New line", unit) == []
+    anns_tab.close()
+
+    close(quinn, 1)
+    tab = quinn.open_tab("/")
+    expect unreadable_at(tab, "The answer", unit) == []
+    tab.click("Settle")
+    tab.visit("/questions/1")
+    tab.click("Correct the answer")
+    expect unreadable_at(tab, "The answer", unit) == []
+    expect look(ann, 1).line == -999_999_999_999.999 and look(ann, 1).answer == look(ann, 1).line
+
+    for screen in ["/", "/questions/1/again", "/results", "/players/{id_of(quinn, "ann")}"] {
+      tab.visit(screen)
+      for width in [320, 800, 1_280] {
+        tab.resize(width, 800)
+        expect not tab.overflows_horizontally(css("html"))
+      }
+    }
   })
 }
