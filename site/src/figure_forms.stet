@@ -25,7 +25,7 @@ pub view SetLineForm(question: ShownQuestion) {
   </form>
 }
 
-pub view MoveLineForm(number: Int, line: Figure, on.close) {
+pub view MoveLineForm(number: Int, line: Figure, unit: Str, on.close) {
   var draft = Draft.of(line)
 
   <form
@@ -37,7 +37,7 @@ pub view MoveLineForm(number: Int, line: Figure, on.close) {
       await on.close()
     }
   >
-    <div><input aria-label="New line" value={edit @draft} required autofocus/></div>
+    <FigureField label="New line" unit={unit} value={edit @draft} autofocus/>
     <button class="primary">"Move it"</button>
     <button type="button" on.click={on.close()}>"Cancel"</button>
   </form>
@@ -59,11 +59,12 @@ pub view AnswerForm(question: ShownQuestion, on.save) {
   </form>
 }
 
-view FigureField(label: Str, unit: Str) {
+// If what's typed is refused, Stet puts the reason after the label.
+view FigureField(label: Str, unit: Str, ...input) {
   <fieldset name="value">
-    <div class="input">
-      <input name="value" aria-label={label} placeholder={label} autocomplete="off" required/>
-      <span>{unit}</span>
-    </div>
+    <label class="input">
+      <input name="value" aria-label={label} placeholder={label} autocomplete="off" required .../>
+      if not unit.is_blank() { <span>{unit}</span> }
+    </label>
   </fieldset>
 }

@@ -73,7 +73,7 @@ view OpenLine(question: ShownQuestion, line: Figure, edit pressed: Side?) {
     </p>
   }
   if @is_moving {
-    <MoveLineForm number={question.number} line={line} on.close={@is_moving = false}/>
+    <MoveLineForm number={question.number} line={line} unit={question.wording.unit} on.close={@is_moving = false}/>
   }
   <footer>
     <p class="choosers">{who_has_chosen(question)}</p>
