@@ -1,7 +1,7 @@
 // These measure the page, so they run in Chromium.
 import calls { Edit }
 import test_tabs { BrowserTab, css }
-import server/scenarios { TestClient }
+import server/scenarios { TestClient, anonymous, becomes_true, checkpoint, last_as_reply }
 import ./account { UserName }
 import ./main { play }
 import ./office { Office, book, choose, close, look, office, on, post, set_line, terms }
@@ -168,6 +168,39 @@ test "any figure and any unit can be read whole, wherever a line or an answer is
       for width in [320, 800, 1_280] {
         tab.resize(width, 800)
         expect not tab.overflows_horizontally(css("html"))
+      }
+    }
+  })
+}
+
+// ## Addresses
+
+fn sign_up(name: UserName, email: Str) {
+  since = checkpoint()
+  _ = anonymous().post_call(Server.account.join(name, email, "a-password", none))
+  expect becomes_true(20s, () => not since.outgoing_calls("MAIL {email}").is_empty())
+  code = copy last_as_reply(since.outgoing_calls("MAIL {email}")).body.lines()[0]
+  expect anonymous().post_call(Server.account.join(name, email, "a-password", code)).status() == 200
+}
+
+test "a quizmaster can tell two look-alike addresses apart before letting either in"
+    with test_tabs {
+  play(() => {
+    quinn = office().quinn
+    emails: List<Text> = [
+      "alexandra.fenwick@northern-pensions.example",
+      "alexandra.fenwick@northern-pensions.evil.example",
+      "{"w".repeat(60)}@{"w".repeat(31)}.example",
+    ]
+
+    for email in emails { sign_up("Alexandra Fenwick", email) }
+    tab = quinn.open_tab("/people")
+    for width in [320, 800, 1_280, 1_920] {
+      tab.resize(width, 1_200)
+      for email in emails {
+        cell = css("td", text: email)
+        expect is_in_window(tab, cell, width) and not tab.overflows_horizontally(cell)
+        expect is_in_window(tab, "Let in {email}", width)
       }
     }
   })
