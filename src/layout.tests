@@ -2,10 +2,10 @@
 import calls { Edit }
 import test_tabs { BrowserTab, css }
 import server/scenarios { TestClient, anonymous, becomes_true, checkpoint, last_as_reply }
-import ./account { UserName }
+import ./account { UserName, signed_in }
 import ./main { play }
 import ./office { Office, book, choose, close, look, office, on, post, set_line, terms }
-import ./people { id_of }
+import ./people { id_of, invited }
 import ./quizmaster { Terms }
 import ./roster
 import ./state { Unit, Wording }
@@ -203,5 +203,48 @@ test "a quizmaster can tell two look-alike addresses apart before letting either
         expect is_in_window(tab, "Let in {email}", width)
       }
     }
+  })
+}
+
+// An address has up to 254 bytes, of which 64 come before the @.
+fn longest_address(letter: Str) -> Text {
+  "{letter.repeat(64)}@{"w".repeat(63)}.{"w".repeat(63)}.{"w".repeat(53)}.example"
+}
+
+// A cell that's cut off overflows, and so does a table that has to be scrolled.
+const people_parts = "html, main, main :has(table), td, td *"
+
+test "nothing on People is cut off, whatever the names, addresses and statuses" with test_tabs {
+  set_time_limit(4m)
+  play(() => {
+    (admin, name) = (signed_in("admin"), longest_names[each(0..longest_names.size)])
+    (_, (ann, _)) = (invited("mo", :admin), invited("ann"))
+    book(ann)
+    sign_up(name, longest_address("m"))
+    admin.send(Server.people.invite(name, longest_address("w"), :quizmaster))
+    invitee = admin.send(Server.people.list()).filter(it => it.is_invited)[0].id
+    _ = admin.send(Server.people.set_disabled(invitee, true))
+
+    tab = admin.open_tab("/people")
+    var misfits = List<Int>()
+    for width in widths[..] + [641, 1_920] {
+      tab.resize(width, 2_000)
+      expect tab.is_visible(longest_address("m")) and tab.is_visible(longest_address("w"))
+      buttons = ["Let in {longest_address("m")}", "Bring back ann@example.com"]
+      if tab.overflows_horizontally(css(people_parts))
+          or not buttons.all(it => is_in_window(tab, it, width)) {
+        misfits.push(width)
+      }
+    }
+
+    expect misfits == []
+
+    // Nor is an address whose invitation has been withdrawn.
+    tab.click("More for mo@example.com")
+    tab.click("Disable account")
+    tab.resize(320, 800)
+    expect tab.has_text(css(".toast"), longest_address("w"))
+      and is_in_window(tab, css(".toast"), 320)
+    expect not tab.overflows_horizontally(css(".toast, .toast *"))
   })
 }
