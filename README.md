@@ -81,7 +81,7 @@ Two kinds of edit could still give a side away and compile. One is to src/state.
 - That the last side pressed is the one that's saved, or the screen says that it wasn't. Random presses are tried with late, lost and repeated requests, outages and a close.
 - That screens show who is away, show a lapse as of its due time, and stop offering to move a line that's due. They follow the job, so they can be a moment behind.
 - That a question which was saved before there were due times has until its close for a line. That nobody is away in data from before time away, and that a turn's hour counts from the upgrade. That questions which were already waiting go by their due times, with one mail and a new hour if the setter's changes. These tests start on those releases' data, in src/golden/.
-- That the screens fit windows from 320 to 1,280 pixels wide with the longest names, and that the longest figure and unit can be read whole wherever a line or an answer is typed. These are measured in Chromium.
+- That the screens fit windows from 320 to 1,280 pixels wide with the longest names, and that the longest figure and unit can be read whole wherever a line or an answer is typed. That People cuts off no address, up to 1,920 pixels. These are measured in Chromium.
 - What happens in races, lost replies, crashes and restarts.
 - The other figures, such as wins, hit rates, rivals and the spreadsheet, and the mail and all of the page. They're read back and compared with answers that were worked out by hand.
 

@@ -36,6 +36,9 @@ aside .card { display: grid; gap: 0.875rem }
 /* These may have a name in them that's longer than a line. */
 main :is(p, dd) { overflow-wrap: anywhere }
 
+/* A toast may list many addresses, each longer than a line. */
+.toast { max-height: 60dvh; align-items: safe center; overflow-y: auto; overflow-wrap: anywhere }
+
 .alert { max-width: none }
 .stats { margin-bottom: 2rem }
 .form-card { max-width: 32rem }

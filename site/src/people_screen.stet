@@ -60,10 +60,10 @@ view PeopleScreen() at "/people" in Shell {
     .map(person => PersonRow { name: person.name, email: person.email, status: status_of(person) })
 
   live columns = [
-    data_table.column("name", "Name"),
-    data_table.column("email", "Email"),
-    data_table.column("status", "Status"),
-    data_table.actions_column("Actions", width: 250),
+    data_table.column("name", "Name", width: 150, cell_class: "wraps"),
+    data_table.column("email", "Email", cell_class: "wraps"),
+    data_table.column("status", "Status", width: 140, cell_class: "wraps"),
+    data_table.actions_column("Actions", width: 240),
   ]
   live table = data_table.table(@rows, row => row.email, @columns, is_paged: false)
   var is_inviting = false
