@@ -1,8 +1,9 @@
 import test_tabs { css }
 import server/scenarios { TestClient }
 import ./main { play }
-import ./office { choose, close, office, post, set_line }
+import ./office { Office, answer, call_off, choose, close, office, post, set_line }
 import ./people { id_of }
+import ./results
 
 with scenarios
 
@@ -24,5 +25,30 @@ test "the first screen tells each person what's waiting for them" with test_tabs
     league.quinn.send(Server.roster.set_playing(id_of(league.quinn, "bo"), false))
     expect to_do(league.quinn) == ["You have 1 answer to give."]
     expect to_do(league.bo) == ["You're sitting out. Ask a quizmaster when you want to play again."]
+  })
+}
+
+// The numbers of the cards under "Latest results".
+pub fn latest_results(person: TestClient) -> List<Text> {
+  person.open_tab("/").texts(css("h2 ~ article .eyebrow > :nth-child(2)"))
+}
+
+test "the latest results are those that were answered or corrected last" with test_tabs {
+  play(() => {
+    league = office()
+    Office { quinn, ann, bo, cy } = league
+    set_line(ann, post(quinn), 100)
+    close(quinn, 1)
+    for setter in [bo, cy] { _ = league.play_question(setter) }
+    expect latest_results(ann) == ["No. 3", "No. 2"]
+    answer(quinn, 1, 120)
+    expect latest_results(ann) == ["No. 1", "No. 3"]
+    answer(quinn, 2, 80)
+    expect latest_results(ann) == ["No. 2", "No. 1"]
+
+    // The Results table still goes by when they closed.
+    expect ann.send(Server.results.list(none)).map(it => it.number) == [3, 2, 1]
+    call_off(quinn, 2)
+    expect latest_results(ann) == ["No. 1", "No. 3"]
   })
 }

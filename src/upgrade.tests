@@ -1,10 +1,12 @@
 // Starts this release on data folders that earlier ones saved in scenes.
+import test_tabs
 import server/scenarios { checkpoint, kill, start, wait, write_file }
 import ./account { signed_in }
 import ./invitations { accepts, pending }
 import ./main { play_before_start }
 import ./office { asked_for, mails_to, look, set_line, turn_order, wait_until, who_is_away }
 import ./people { id_of }
+import ./questions { latest_results }
 import ./roster
 
 with scenarios
@@ -111,5 +113,13 @@ test "an admin's invitation outlasts the upgrade, until an admin is disabled" {
     }
 
     expect accepts(maxs_code) == not is_mo_disabled
+  })
+}
+
+test "answers from before the upgrade are in the latest results by when they were given"
+    with test_tabs {
+  play_before_start(() => {
+    upgrade(before_withdrawals, "10:00")
+    expect latest_results(signed_in("ann")) == ["No. 1", "No. 3"]
   })
 }
