@@ -1,6 +1,6 @@
 // Plays random leagues on the server and on a plain model of the brief. After each step they have
-// to agree on whether it was allowed, on the turn order and on what a question shows. At the end,
-// they have to agree on each season's standings.
+// to agree on whether it was allowed, on the turn order, on the latest results and on what a
+// question shows. At the end, they have to agree on each season's standings.
 import calls { Edit }
 import random
 import server/scenarios { TestClient, kill, start, wait }
@@ -109,6 +109,7 @@ data Model {
   yet_to_set: List<Int> = [0, 1, 2, 3],
   queue: List<Int> = [],
   games: List<Game> = [Game { closes: 10, due: 5 }],
+  answered: List<Int> = [],  // The games whose answers were given or corrected, newest first.
   season: Int = 1,
   now: Int = 0,
   due_times_given: Int = 0,
@@ -221,7 +222,10 @@ fn Model.apply(edit self, action: Action) {
       @games[at].due_order = @due_times_given
     }
     :close => @games[at].is_closed = true
-    :answer => @games[at].answer = value
+    :answer => if @games[at].answer != value {
+      @games[at].answer = value
+      @answered = [at] + @answered.filter(other => other != at)
+    }
     :call_off => (@games[at].is_closed, @games[at].is_off) = (true, true)
     :toggle_playing => @people[player].is_sitting_out = not @people[player].is_sitting_out
     :toggle_role => {
@@ -370,6 +374,12 @@ fn expect_waiting(viewer: TestClient, model: Model) {
   }
 }
 
+fn expect_latest(viewer: TestClient, model: Model) {
+  settled = model.answered.filter(at => model.games[at].phase() is :settled)
+  expect viewer.send(Server.questions.latest()).map(it => it.number - 1)
+    == settled[..min(2, settled.size)]
+}
+
 // A timeline is in order, and agrees with its question on when play stopped.
 fn expect_timeline(viewer: TestClient, number: Int) {
   closes_at = look(viewer, number).closes_at
@@ -473,6 +483,7 @@ test "the server agrees with a plain model of the game" with scenarios {
 
       expect turn_order(league.quinn) == model.order().map(it => names[it])
       expect_waiting(league.quinn, model)
+      expect_latest(league.quinn, model)
       away = List.filled_by(model.people.size, i => i).filter(it => model.is_away(it))
       expect who_is_away(league.quinn).map(it => it.0) == away.map(it => names[it])
       viewer = rng.below(model.people.size)
