@@ -26,6 +26,7 @@ pub view PlayPanel(question: ShownQuestion) {
     (:choosing, some(line)) => <OpenLine question={question} line={line} pressed={edit @pressed}/>
     else => <Outcome question={question}/>
   }
+
   // The page's own notice gives the reason, but can't always tell whether it was saved.
   if @has_reply and @pressed is some(side) and side != question.my_side {
     <p class="alert danger">"Your last press, {format.side(side)}, wasn't saved."</p>
@@ -73,7 +74,12 @@ view OpenLine(question: ShownQuestion, line: Figure, edit pressed: Side?) {
     </p>
   }
   if @is_moving {
-    <MoveLineForm number={question.number} line={line} unit={question.wording.unit} on.close={@is_moving = false}/>
+    <MoveLineForm
+      number={question.number}
+      line={line}
+      unit={question.wording.unit}
+      on.close={@is_moving = false}
+    />
   }
   <footer>
     <p class="choosers">{who_has_chosen(question)}</p>
