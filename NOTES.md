@@ -82,6 +82,7 @@ The brief and the tickets are silent on these. Each has the answer that the app 
 - A side shows as pressed at once, and the card says that it's saving until the server answers. A press isn't saved if it arrives after the close or after the line has moved, or if the server is out of reach for 30 seconds. The card then names it, and a notice says why.
 - Closing early or calling off shows the choices at once. The closing time can be moved until it comes.
 - A result can be corrected or called off in any season, and the points follow. Calling off is final. Both show in its timeline.
+- "Latest results" shows the two settled questions whose answers were given or corrected most recently, newest first, in any season and from any release. Giving the same answer again isn't a correction.
 - A line or an answer may be negative, has up to three decimal places, and is under a trillion.
 - A question counts toward the season that it was posted in. The turn order carries on across seasons, and a season can't end before it has had a question.
 - Players who are level share a rank. Someone who has no result for setting or for choosing isn't ranked there.

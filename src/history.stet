@@ -10,6 +10,13 @@ pub fn record(edit db: State, tx: Tx, number: Int, event: Event) {
   db.history.insert((number, place), Happening { at: tx.now, by: tx.user_id, event })
 }
 
+// When a settled question's answer was last given or corrected.
+pub fn answered_at(db: State, number: Int) -> Moment {
+  timeline = db.history.all().under(number).values()
+  timeline.last_where(it => it.event is :answered(_) | :corrected(_))?.at
+    else panic("every answer is recorded")
+}
+
 // `name` is none for what the clock did, except that a missed turn names its player.
 pub data ShownHappening { at: Moment, name: Text?, event: Event }
 

@@ -154,7 +154,7 @@ pub fn hidden_from_latest_questions(edit db: State, user: User, secret: Secret) 
   before = outcome(() => questions.latest(user, was))
   after = outcome(() => questions.latest(user, db))
   if outcome(() => access.viewer(was, user)) is :replied(viewer) {
-    proof lemmas.numbers_agree(was, db, viewer)
+    proof lemmas.latest_numbers_agree(was, db, viewer)
     prove every n: Int {
       if questions.show(was, viewer, n) returns x and questions.show(db, viewer, n) returns y {
         identical(x, y)

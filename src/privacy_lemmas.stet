@@ -65,9 +65,16 @@ proof fn ledgers_agree(a: State, b: State, viewer: Viewer, x: Settlement, y: Set
   }
 }
 
-pub proof fn numbers_agree(a: State, b: State, viewer: Viewer) {
+pub proof fn latest_numbers_agree(a: State, b: State, viewer: Viewer) {
   require look_alike(a, b, viewer.id)
-  claim identical(settlement.numbers(a, viewer), settlement.numbers(b, viewer))
+  claim if questions.latest_numbers(a, viewer) returns x
+      and questions.latest_numbers(b, viewer) returns y {
+    identical(x, y)
+  }
+
+  prove identical(settlement.numbers(a, viewer), settlement.numbers(b, viewer))
+
+  unfold questions.latest_numbers
 }
 
 proof fn refusals_agree(

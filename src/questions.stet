@@ -1,6 +1,7 @@
 // The questions, as the league sees them.
 import server/backend { User }
 import ./access { Move, Ruling, Viewer }
+import ./history
 import ./owed
 import ./roster { Player }
 import ./settlement { Settlement }
@@ -42,7 +43,7 @@ export query in_play(user: User, db: State) -> List<ShownQuestion> {
 
 const latest_count = 2
 
-// The settled questions that closed most recently.
+// The settled questions whose answers were given or corrected most recently, newest first.
 export query latest(user: User, db: State) -> List<ShownQuestion> {
   claim succeeds == access.may_look(db, user)
   claim if succeeds {
@@ -50,8 +51,14 @@ export query latest(user: User, db: State) -> List<ShownQuestion> {
   }
 
   viewer = access.viewer(db, user)
-  numbers = settlement.numbers(db, viewer)
-  numbers.reversed()[..min(latest_count, numbers.size)].map(number => show(db, viewer, number))
+  latest_numbers(db, viewer).map(number => show(db, viewer, number))
+}
+
+pub fn latest_numbers(db: State, viewer: Viewer) -> List<Int> {
+  claim succeeds and every number in result { owed.answered(db).has(number) }
+
+  numbers = settlement.numbers(db, viewer).sorted_by(number => history.answered_at(db, number))
+  numbers.reversed()[..min(latest_count, numbers.size)]
 }
 
 export query one(user: User, db: State, number: Int) -> ShownQuestion {

@@ -1,8 +1,10 @@
+import calls { Seen }
 import test_tabs { css }
 import server/scenarios { TestClient }
 import ./main { play }
 import ./office { Office, answer, call_off, choose, close, office, post, set_line }
 import ./people { id_of }
+import ./quizmaster
 import ./results
 
 with scenarios
@@ -50,5 +52,25 @@ test "the latest results are those that were answered or corrected last" with te
     expect ann.send(Server.results.list(none)).map(it => it.number) == [3, 2, 1]
     call_off(quinn, 2)
     expect latest_results(ann) == ["No. 1", "No. 3"]
+  })
+}
+
+test "answers that come one straight after another keep their order" {
+  play(() => {
+    Office { quinn, ann, bo, cy } = office()
+    for i, setter in [ann, bo, cy] {
+      set_line(setter, post(quinn), 100)
+      close(quinn, i + 1)
+    }
+
+    for number in [3, 2, 1] {
+      quinn.send(Server.quizmaster.answer(number, Seen.of(none), 120))
+    }
+
+    expect ann.send(Server.questions.latest()).map(it => it.number) == [1, 2]
+
+    // Giving the same answer again corrects nothing.
+    answer(quinn, 3, 120)
+    expect ann.send(Server.questions.latest()).map(it => it.number) == [1, 2]
   })
 }
