@@ -1,9 +1,7 @@
 # Notes
 
 ## Open questions
-The brief and the tickets are silent on these. Each has the answer that the app gives today.
-
-- **Are two lines due "at the same time" if the screens show the same minute?** Only if they're due at the same instant. Halfway from a posting can fall within a minute, so of two that both show 13:00, the newer may be due seconds sooner, and then goes first. The alternative is to compare whole minutes, but a question could then lapse behind one that's due seconds later.
+There are none.
 
 ## Rules that must always hold
 
@@ -20,7 +18,7 @@ The brief and the tickets are silent on these. Each has the answer that the app 
 10. An answer is only given once the question has closed, and never by someone who played that question. Nor do they close it, move its closing time or call it off.
 11. A quizmaster or a disabled member never holds a playing seat.
 12. A question that lapses uses up nobody's turn, and moves no points.
-13. A line only goes on the waiting question that's due soonest, so a setter can't pick their question. Of two that are due at the same time, the older goes first.
+13. A line only goes on the waiting question that's due soonest, so a setter can't pick their question. They may still pass one by going away, at the cost of their choice on it (rule 16). Of two that are due at the same time, the older goes first.
 14. A question never lapses while it's waiting behind one that's due later.
 
 ### Time away
@@ -53,6 +51,7 @@ The brief and the tickets are silent on these. Each has the answer that the app 
 - Who has chosen is no secret, and only their side is. Not choosing moves no point.
 - A quizmaster doesn't play. Once they're demoted and let in, they can play any open question, even one that they posted or worded.
 - Those who have never set go in the order that they joined or were first invited to play.
+- Two lines are due at the same time only at the same instant. Of two that both show 13:00, the newer may be due seconds sooner, and then goes first.
 - Posting a question or moving a closing time can change which question goes first. The same player is still next, and is mailed about the question that's now theirs. Their hour before a missed turn starts again whenever their question changes.
 - The next setter's line on any other waiting question is refused, even from a screen that was opened earlier. The refusal gives the number of the question that goes first.
 - The first screen lists the waiting questions in the order that they'll get their lines. Each card names the player who is expected to set it in that order.

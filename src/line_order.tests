@@ -5,7 +5,7 @@ import test_tabs { css }
 import server/scenarios { becomes_true, checkpoint, move_clock, wait }
 import ./main { play }
 import ./office {
-  Office, asked_for, book, call_off, choose, come_back, look, mails_to, minute_of, move_close,
+  Day, Office, asked_for, book, call_off, choose, come_back, look, mails_to, minute_of, move_close,
   office, on, post_closing, set_line, terms, turn_order, wait_until, who_is_away,
 }
 import ./playing
@@ -128,6 +128,19 @@ test "the rules say which question goes first" with test_tabs {
     tab = office().ann.open_tab("/rules")
     expect tab.has_text(css(".steps"), "on the waiting question whose line is due soonest")
     expect tab.has_text(css(".steps"), "due at the same time, the older goes first.")
+    expect tab.has_text(css(".steps"), "You may still pass one by going away")
+  })
+}
+
+test "a setter can pass a question by going away, at the cost of their choice on it" {
+  play(() => {
+    Office { quinn, ann, bo, .. } = office()
+    for day in [Day.wednesday, Day.friday] { _ = post_closing(quinn, on(day, "12:00")) }
+    book(ann)
+    set_line(bo, 1, 500)
+    come_back(ann)
+    set_line(ann, 2, 500)
+    expect choose(ann, 1, :over) fails e and e.message.contains("set in your place")
   })
 }
 

@@ -16,7 +16,7 @@ view RulesScreen() at "/rules" in Shell {
         "It's due halfway from the posting to the close, or 24 hours before the close if that's later. A question that has no line by then lapses, and uses up nobody's turn."
       </Step>
       <Step title="The most pressing question goes first">
-        "The next line goes on the waiting question whose line is due soonest, so you can't pick your question. Of two that are due at the same time, the older goes first. If a new question or a new closing time changes yours, you're mailed, and you're still next."
+        "The next line goes on the waiting question whose line is due soonest, so you can't pick your question. You may still pass one by going away until someone else has set it, at the cost of your choice on it. Of two that are due at the same time, the older goes first. If a new question or a new closing time changes yours, you're mailed, and you're still next."
       </Step>
       <Step title="Everyone else chooses over or under">
         "Nobody sees your side until the question closes, and you can change it until then. If you don't choose, you neither win nor lose."
