@@ -1,6 +1,6 @@
 import calls { Seen }
 import test_tabs { css }
-import server/scenarios { TestClient }
+import server/scenarios { TestClient, move_clock }
 import ./main { play }
 import ./office { Office, answer, call_off, choose, close, office, post, set_line }
 import ./people { id_of }
@@ -55,7 +55,7 @@ test "the latest results are those that were answered or corrected last" with te
   })
 }
 
-test "answers that come one straight after another keep their order" {
+test "answers keep their order, though the clock stands still or is set back between them" {
   play(() => {
     Office { quinn, ann, bo, cy } = office()
     for i, setter in [ann, bo, cy] {
@@ -63,7 +63,9 @@ test "answers that come one straight after another keep their order" {
       close(quinn, i + 1)
     }
 
+    step_back = each(0s, 30s, 1h)
     for number in [3, 2, 1] {
+      move_clock(-step_back)
       quinn.send(Server.quizmaster.answer(number, Seen.of(none), 120))
     }
 
