@@ -77,7 +77,7 @@ Two kinds of edit could still give a side away and compile. One is to src/state.
 - That no other route gives away a hidden choice, that nobody else sees a booking before it starts, that someone who hasn't been let in learns nothing, and that players don't learn email addresses. Each scene is played with two different secrets, and every route's replies are compared.
 - That disabling or demoting an admin withdraws the right invitations and says which, and that neither an old link nor a password reset then gets anyone in. Random histories of invitations and roles are compared with a plain model.
 - That the first screen lists every question in play, with the waiting ones in order and their expected setters, and that a refused line names the question that goes first.
-- That "Latest results" has the two questions that were answered or corrected last. That goes by the times in their timelines, so setting the server's clock back can misplace one.
+- That "Latest results" has the two questions that were answered or corrected last. Answers that an earlier release saved go by the times in their timelines.
 - That an open question shows you your own side, that an invited player is playing once they accept, and what a timeline shows.
 - That the last side pressed is the one that's saved, or the screen says that it wasn't. Random presses are tried with late, lost and repeated requests, outages and a close.
 - That screens show who is away, show a lapse as of its due time, and stop offering to move a line that's due. They follow the job, so they can be a moment behind.
@@ -92,7 +92,7 @@ Whoever can read the server's files can read the hidden choices and bookings. St
 - src/ is the server. Start with state.stet (the data), rules.stet, access.stet (who may see and do what), turns.stet and scoring.stet. time_away.stet and missed_turns.stet have the two ways of going away, and deadlines.stet has what the clock does. owed.stet and privacy.stet, with its lemmas, are only there for proofs. The tests are beside the code, and share office.tests.
 - site/ is the page, which starts in site/src/app.stet. It uses Stet's look, data tables, dialogs, menus, tabs and toasts. The chart is plain SVG, since there's no part for charts. The season and the role are plain selects, since their few options need neither markup nor a combobox's search.
 - proofs/ has the proofs that took a long search, as `stet prove` saved them.
-- saved/ records the layout of the saved data. Run `stet accept` after changing it. An earlier release won't start on data that has due times, time away, a timed turn or the order of lines, so back up before you upgrade.
+- saved/ records the layout of the saved data. Run `stet accept` after changing it. An earlier release won't start on data that has due times, time away, a timed turn or the order of lines or answers, so back up before you upgrade.
 
 ## Putting it online
 Stet's pages are experimental.

@@ -57,7 +57,10 @@ export query latest(user: User, db: State) -> List<ShownQuestion> {
 pub fn latest_numbers(db: State, viewer: Viewer) -> List<Int> {
   claim succeeds and every number in result { owed.answered(db).has(number) }
 
-  numbers = settlement.numbers(db, viewer).sorted_by(number => history.answered_at(db, number))
+  numbers = settlement.numbers(db, viewer).sorted_by(number => {
+    (access.question(db, viewer, number).answer_order, history.answered_at(db, number))
+  })
+
   numbers.reversed()[..min(latest_count, numbers.size)]
 }
 

@@ -4,7 +4,7 @@ import server/scenarios { checkpoint, kill, start, wait, write_file }
 import ./account { signed_in }
 import ./invitations { accepts, pending }
 import ./main { play_before_start }
-import ./office { asked_for, mails_to, look, set_line, turn_order, wait_until, who_is_away }
+import ./office { answer, asked_for, mails_to, look, set_line, turn_order, wait_until, who_is_away }
 import ./people { id_of }
 import ./questions { latest_results }
 import ./roster
@@ -121,5 +121,9 @@ test "answers from before the upgrade are in the latest results by when they wer
   play_before_start(() => {
     upgrade(before_withdrawals, "10:00")
     expect latest_results(signed_in("ann")) == ["No. 1", "No. 3"]
+
+    // A scene's calls get the same keys each time, so Quinn's would be taken for a saved one.
+    answer(signed_in("ada"), 2, 80)
+    expect latest_results(signed_in("ann")) == ["No. 2", "No. 1"]
   })
 }
