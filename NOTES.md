@@ -94,4 +94,4 @@ There are none.
 - Anyone can change the name that the league sees, and two people may go by one name.
 - Wherever a line or an answer is typed, the whole number and the whole unit can be read, in windows from 320 to 1,280 pixels wide. A unit that doesn't fit beside the number goes below it.
 - People shows every address and name whole, in windows from 320 to 1,920 pixels wide.
-- No name or unit makes a screen scroll sideways. The header cuts one short where it must.
+- No name or unit makes a screen scroll sideways. The header cuts a name short where it must.

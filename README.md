@@ -13,7 +13,7 @@ It's written in Stet, and needs Node 22.15 or later for these.
 
 Open http://127.0.0.1:8081 and sign in as that admin, who is also a quizmaster. Invite two or more players on the People screen, and post a question. `stet run` prints the mail that it would send, with each invitation's link. People can also create their own accounts, and then wait for a quizmaster to let them in. Admins give out roles, and can demote or disable each other.
 
-Demoting or disabling an admin withdraws every pending invitation to be an admin or a quizmaster. Invitations to play stand, and so do accounts that have already accepted. So after removing an admin, look through People for any that they gave to themselves. If an earlier release removed one, look at the pending invitations too, since an upgrade withdraws none.
+Demoting or disabling an admin withdraws every pending invitation to be an admin or a quizmaster. Invitations to play stand, and so do accounts that have already accepted. So after removing an admin, look through People for any other account of theirs. If an earlier release removed one, look at the pending invitations too, since an upgrade withdraws none.
 
 ## What's proved, and what's only tested
 The proofs are about what the server saves and replies, and not about the page or the mail. They take the library's word for who is signed in and what's stored, and say nothing of a call that panics.

@@ -90,8 +90,8 @@ pub data Question {
   is_line_fixed: Bool = false,  // The job sets this when a line comes due, so that screens follow.
   stage: Stage = :open,
 
-  // Answers and corrections are counted from 1 too, since the clock can stand still or go back. Those
-  // that an earlier release saved have 0, and go by the times in their timelines.
+  // Answers and corrections are counted from 1 too, since the clock can stand still or go back.
+  // Those that an earlier release saved have 0, and go by the times in their timelines.
   answer_order: Int = 0,
 }
 
