@@ -1,8 +1,5 @@
 # Notes
 
-## Open questions
-There are none.
-
 ## Rules that must always hold
 
 ### The game
@@ -47,51 +44,58 @@ There are none.
 | An admin | What a quizmaster sees | What a quizmaster does, and gives out roles |
 
 ## Other rules that you'd notice
-- "Everyone" means those who are playing at that moment. The turns go on without anyone who is away, is sitting out or has yet to accept. A newcomer, or someone whom the turns have passed, sets before anyone else sets again, and makes up no turns. They can still choose on the lines that were set before they joined, or while they were sitting out.
-- Who has chosen is no secret, and only their side is. Not choosing moves no point.
-- A quizmaster doesn't play. Once they're demoted and let in, they can play any open question, even one that they posted or worded.
-- Those who have never set go in the order that they joined or were first invited to play.
-- Two lines are due at the same time only at the same instant. Of two that both show 13:00, the newer may be due seconds sooner, and then goes first.
-- Posting a question or moving a closing time can change which question goes first. The same player is still next, and is mailed about the question that's now theirs. Their hour before a missed turn starts again whenever their question changes.
-- The next setter's line on any other waiting question is refused, even from a screen that was opened earlier. The refusal gives the number of the question that goes first.
-- The first screen lists the waiting questions in the order that they'll get their lines. Each card names the player who is expected to set it in that order.
-- Questions that an earlier release left waiting follow that order from the upgrade. If that changes the setter's question, they're mailed, and their hour starts then.
-- A line is due halfway from the posting to the closing time, or 24 hours before the closing time if that's later. Choosing goes on until the close.
-- Moving the closing time works the due time out afresh, with that moment in place of the posting. Rewording doesn't move it. A line that was due can then move again, so long as nobody has chosen.
-- A question that was saved before there were due times has its line due at its closing time, unless that's moved.
-- A question that has no line when that's due lapses at once, and stops holding up later ones. It's shown as having closed at its due time. The same player is still next, unless they're marked away for it.
-- While a question needs its line, its card, its screen and the mail to its setter say when that's due. Whoever has the turn is mailed again if that moves, but a setter who has already set the line isn't.
-- Mail gives times in UTC, and screens in the device's zone.
-- A player has one booking at most. It starts now or later, and a start within the last minute counts as now. Its return time is optional, and has to be in the future and after the start.
-- Someone who is away on a booking and moves its start to later is playing until then.
-- A player may go away and come back as often as they like. Each time that passes the turn, it mails the next setter and starts the hour again. So someone who does it in the last hour isn't marked, though they're still next.
-- "I'm back", or a quizmaster's "Bring back", ends the time away that has begun, and keeps a booking that hasn't. Cancelling a booking that has begun is the same as coming back.
-- A start or a return that falls while the server is down takes effect once it's up.
-- The turn order lists who is away and until when, apart from those who are sitting out. Someone who is away stays in the standings.
-- Sitting someone out, disabling them or making them a quizmaster cancels their booking and their time away. They then need letting in.
-- The hour before a missed turn counts in the minutes that screens show. So a question that's posted at 09:00:20 to close at 11:00 marks its setter, who had ten seconds short of an hour.
-- A setter is marked away even if the server was down for part of their hour, so long as it was up when the question lapsed.
-- A player who is marked away for a missed turn has no return time, is mailed why and how to come back, and is named in the question's timeline. A later booking is kept, and they're playing again at its return time. Cancelling it before it starts leaves them away.
-- In data that an earlier release saved, nobody starts away, and a turn's hour counts from the upgrade.
-- While a line that was set in your place is open, its card and its screen say why you can't choose.
-- When a line is first set, each player who may choose on it then is mailed the question, the line as it stands, the closing time and a link. That isn't sent once the question has closed, or to a disabled account. Each player can turn it off, which doesn't stop mail about their own turn.
+
+### Turns
+- "Everyone" means those who are playing at that moment, and not anyone who is away, is sitting out or has yet to accept. A newcomer, or someone whom the turns have passed, sets before anyone sets again, and makes up no turns. They can still choose on lines that were set before they joined, or while they were sitting out.
+- Those who have never set go in the order that they joined or were first invited to play. As a known exception, an invitee loses that place if their role is changed and changed back.
 - A turn is used up when the line is set, even if the question is later called off.
+- A new question, a new closing time or a lapse can change which question goes first. The same player is still next, unless they're marked away. Their line on any other question is refused, with the number of the one that goes first.
+- The first screen lists the waiting questions in the order that they'll get their lines, each with its expected setter and its due time.
+
+### Lines and choices
+- A line is due halfway from the posting to the closing time, or 24 hours before the close if that's later. Due times are compared to the instant, so of two that both show 13:00, the newer may go first.
+- Moving the closing time works the due time out afresh from that moment, so a line that was due can move again if nobody has chosen. Rewording doesn't move it.
+- A question that has no line when that's due lapses at once, and is shown as having closed then.
 - A line can't be moved once its question's timeline has 200 entries, so that one player can't fill the server.
-- A chooser can change sides until the close, but can't withdraw.
-- A side shows as pressed at once, and the card says that it's saving until the server answers. A press isn't saved if it arrives after the close or after the line has moved, or if the server is out of reach for 30 seconds. The card then names it, and a notice says why.
-- Closing early or calling off shows the choices at once. The closing time can be moved until it comes.
-- A result can be corrected or called off in any season, and the points follow. Calling off is final. Both show in its timeline.
-- "Latest results" shows the two settled questions whose answers were given or corrected most recently, newest first, in any season and from any release. Giving the same answer again isn't a correction.
 - A line or an answer may be negative, has up to three decimal places, and is under a trillion.
+- A chooser can change sides until the close, but can't withdraw. Who has chosen is no secret, and not choosing moves no point. Closing early or calling off shows the sides at once.
+- A side shows as pressed at once, and as saving until the server answers. A press isn't saved if it arrives after the close or after the line has moved, or if the server is out of reach for 30 seconds. A notice then says why. The card names the press too, unless it has meanwhile moved to "Latest results" or left the screen.
+
+### Going away and missing a turn
+- A player has one booking at most. It starts now or later, and a start within the last minute counts as now. Its return time is optional, and has to be in the future and after the start. A start or a return that falls while the server is down takes effect once it's up.
+- "I'm back", or a quizmaster's "Bring back", ends the time away that has begun, and keeps a booking that hasn't. Cancelling a booking that has begun ends it too, and so does moving its start to later.
+- The turn order lists who is away and until when, apart from those who are sitting out. While a line that was set in your place is open, its card and its screen say why you can't choose.
+- The hour of rule 20 starts again whenever the turn passes, or its question or due time changes. Nothing limits going away and coming back, so a player who does it in each last hour is never marked, though they're still next. An outage within the hour is no excuse.
+- A player who is marked away has no return time, and is named in the question's timeline. A later booking is kept, and they're playing again at its return time. Cancelling it before it starts leaves them away.
+
+### Mail
+- Whoever has the turn is mailed their question and its due time, whenever the turn passes to them or either of those changes. A setter who has already set the line isn't mailed again.
+- When a line is first set, each player who may choose on it then is mailed the question, the line as it stands, the closing time and a link. That isn't sent once the question has closed. It's the only mail that a player can turn off.
+- A player who is marked away is mailed why, and how to come back.
+- No mail about the game goes to a disabled account. Mail gives times in UTC, and screens in the device's zone.
+
+### Results and standings
+- A result can be corrected or called off in any season, and the points follow. Calling off is final. Both show in the question's timeline.
+- "Latest results" shows the two settled questions whose answers were given or corrected last, newest first, in any season. Giving the same answer again isn't a correction.
+- The Results table goes by the questions' numbers, highest first. The spreadsheet and the chart go in the order that the questions closed, and a player's page in the reverse of that.
 - A question counts toward the season that it was posted in. The turn order carries on across seasons, and a season can't end before it has had a question.
-- Players who are level share a rank. Someone who has no result for setting or for choosing isn't ranked there.
-- A hit rate leaves out exact hits.
-- A player who is disabled or made a quizmaster is sat out, and keeps their place in the standings.
-- An invitee isn't shown to the league until they accept. They start playing then if their role is player, whatever they were first invited as.
-- Disabling or demoting an admin withdraws every pending invitation to be an admin or a quizmaster, whoever sent it, even one that has expired or is disabled. Whoever did it is told which went, until they dismiss that, and can invite them again. Enabling or promoting the admin brings none back.
-- That goes for an admin who is already disabled too. Disabling or demoting an invitee or a quizmaster withdraws nothing, and nor does an upgrade.
+- Players who are level share a rank. Someone who has no result for setting or for choosing isn't ranked there. A hit rate leaves out exact hits.
+
+### People and invitations
+- Sitting a player out cancels their booking and their time away, and they then need letting in. Disabling them or making them a quizmaster sits them out. Their points stay in the standings.
+- A quizmaster who is demoted and let in can play any open question, even one that they posted or worded.
+- An invitee starts playing when they accept, if their role is then player. Until then they aren't shown to the league. As a known exception, a player who has an invitee's id can open that invitee's page.
 - People shows the role that each invitation is for, even while its invitee is disabled.
+- The invitations of rule 21 are withdrawn whoever sent them, even if they've expired or are disabled, and even if the admin was already disabled. An admin who has yet to accept doesn't count. Whoever did it is told which went, until they dismiss that, and can invite them again. Enabling or promoting the admin brings none back.
 - Anyone can change the name that the league sees, and two people may go by one name.
+
+### Screens
 - Wherever a line or an answer is typed, the whole number and the whole unit can be read, in windows from 320 to 1,280 pixels wide. A unit that doesn't fit beside the number goes below it.
 - People shows every address and name whole, in windows from 320 to 1,920 pixels wide.
 - No name or unit makes a screen scroll sideways. The header cuts a name short where it must.
+
+### After an upgrade
+- A question from before due times has its line due at its closing time, unless that's moved.
+- A turn from before time away has its hour counted from the upgrade.
+- Questions from before the order of lines follow rule 13 from the upgrade. If that changes the setter's question, they're mailed, and their hour starts then.
+- Answers from before the order of answers go in "Latest results" by the times in their timelines, behind any that are given since.
