@@ -6,41 +6,17 @@ import server/scenarios { TestClient, anonymous, checkpoint, wait }
 import ./account { mailed_code, signed_in }
 import ./main { play }
 import ./office { mails_to, office, turn_order }
-import ./people { Withdrawn, id_of, invited }
+import ./people { Withdrawn, accepts, id_of, invited, pending, send_invitation }
 import ./reset
 import ./roles { Role }
 
 with scenarios
 
-// Returns the code in their link.
-fn invite(sender: TestClient, name: Str, role: Role) -> Text {
-  since = checkpoint()
-  sender.send(Server.people.invite(name, "{name}@example.com", role))
-  mailed_code(name, since)
-}
-
-// Returns false if the link is refused.
-pub fn accepts(code: Str) -> Bool {
-  anonymous().send(Server.reset.set_password(code, "a-password")) catch error {
-    expect error.kind is :invalid
-    return false
-  }
-
-  true
-}
-
-pub fn pending(viewer: TestClient) -> List<(Text, Role)> {
-  viewer.send(Server.people.list())
-    .filter(it => it.is_invited)
-    .map(it => (it.name, it.role))
-    .sorted_by(it => it.0)
-}
-
 test "disabling an admin withdraws the invitations to be an admin or a quizmaster" with test_tabs {
   play(() => {
     (_, (ada, _), (mo, _)) = (office(), invited("ada", :admin), invited("mo", :admin))
-    (max_code, di_code) = (invite(mo, "max", :admin), invite(mo, "di", :player))
-    ed_code = invite(mo, "ed", :player)
+    (max_code, di_code) = (send_invitation(mo, "max", :admin), send_invitation(mo, "di", :player))
+    ed_code = send_invitation(mo, "ed", :player)
     _ = mo.send(Server.people.set_role(id_of(mo, "ed"), :quizmaster))
     tab = ada.open_tab("/people")
     tab.click("More for mo@example.com")
@@ -74,7 +50,8 @@ test "demoting an admin withdraws them too, whoever sent them, and they can be s
     with test_tabs {
   play(() => {
     (_, (ada, _), _) = (office(), invited("ada", :admin), invited("mo", :admin))
-    (max_code, old_code) = (invite(ada, "max", :admin), invite(ada, "ed", :quizmaster))
+    (max_code, old_code) =
+      (send_invitation(ada, "max", :admin), send_invitation(ada, "ed", :quizmaster))
     tab = ada.open_tab("/people")
     for (name, change) in [("max", "Make quizmaster"), ("quinn", "Disable account")] {
       tab.click("More for {name}@example.com")
@@ -88,7 +65,7 @@ test "demoting an admin withdraws them too, whoever sent them, and they can be s
     expect pending(ada).is_empty() and not accepts(max_code)
     expect tab.has_text(css(".toast"), "2 invitations were withdrawn")
 
-    new_code = invite(ada, "ed", :quizmaster)
+    new_code = send_invitation(ada, "ed", :quizmaster)
     expect not accepts(old_code) and accepts(new_code)
     me = signed_in("ed").send(Server.account.me())
     expect me.is_quizmaster and not me.is_admin
@@ -98,8 +75,12 @@ test "demoting an admin withdraws them too, whoever sent them, and they can be s
 test "People shows the role that each invitation is for" with test_tabs {
   play(() => {
     admin = signed_in("admin")
-    _ = (invite(admin, "di", :player), invite(admin, "ed", :player), invite(admin, "max", :admin))
-    _ = invite(admin, "zoe", :admin)
+    _ = (
+      send_invitation(admin, "di", :player),
+      send_invitation(admin, "ed", :player),
+      send_invitation(admin, "max", :admin),
+    )
+    _ = send_invitation(admin, "zoe", :admin)
     _ = admin.send(Server.people.set_role(id_of(admin, "ed"), :quizmaster))
     _ = admin.send(Server.people.set_disabled(id_of(admin, "zoe"), true))
     expect admin.open_tab("/people").texts(css("td:has(.badge)")) == [
@@ -138,7 +119,7 @@ data Grant { role: Role, link: Text? = none, is_accepted: Bool = false, is_disab
 data Model { grants: Map<Text, Grant> = Map(), links: List<Text> = [] }
 
 fn Model.invite(edit self, sender: TestClient, name: Str, role: Role) {
-  link = invite(sender, name, role)
+  link = send_invitation(sender, name, role)
   @links.push(link)
   @grants[name] = Grant { role, link }
 }

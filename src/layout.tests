@@ -1,8 +1,8 @@
 // These measure the page, so they run in Chromium.
 import calls { Edit }
 import test_tabs { BrowserTab, css }
-import server/scenarios { TestClient, anonymous, becomes_true, checkpoint, last_as_reply }
-import ./account { UserName, signed_in }
+import server/scenarios { TestClient }
+import ./account { UserName, joined_at, signed_in }
 import ./main { play }
 import ./office { Office, book, choose, close, look, office, on, post, set_line, terms }
 import ./people { id_of, invited }
@@ -175,14 +175,6 @@ test "any figure and any unit can be read whole, wherever a line or an answer is
 
 // ## Addresses
 
-fn sign_up(name: UserName, email: Str) {
-  since = checkpoint()
-  _ = anonymous().post_call(Server.account.join(name, email, "a-password", none))
-  expect becomes_true(20s, () => not since.outgoing_calls("MAIL {email}").is_empty())
-  code = copy last_as_reply(since.outgoing_calls("MAIL {email}")).body.lines()[0]
-  expect anonymous().post_call(Server.account.join(name, email, "a-password", code)).status() == 200
-}
-
 test "a quizmaster can tell two look-alike addresses apart before letting either in"
     with test_tabs {
   play(() => {
@@ -193,7 +185,7 @@ test "a quizmaster can tell two look-alike addresses apart before letting either
       "{"w".repeat(60)}@{"w".repeat(31)}.example",
     ]
 
-    for email in emails { sign_up("Alexandra Fenwick", email) }
+    for email in emails { _ = joined_at(email, "Alexandra Fenwick") }
     tab = quinn.open_tab("/people")
     for width in [320, 800, 1_280, 1_920] {
       tab.resize(width, 1_200)
@@ -220,7 +212,7 @@ test "nothing on People is cut off, whatever the names, addresses and statuses" 
     (admin, name) = (signed_in("admin"), longest_names[each(0..longest_names.size)])
     (_, (ann, _)) = (invited("mo", :admin), invited("ann"))
     book(ann)
-    sign_up(name, longest_address("m"))
+    _ = joined_at(longest_address("m"), name)
     admin.send(Server.people.invite(name, longest_address("w"), :quizmaster))
     invitee = admin.send(Server.people.list()).filter(it => it.is_invited)[0].id
     _ = admin.send(Server.people.set_disabled(invitee, true))

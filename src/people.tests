@@ -6,12 +6,35 @@ import ./people
 import ./reset
 import ./roles { Role }
 
-// Returns someone whom the admin has invited, and their account's id.
+// Returns someone who has accepted the admin's invitation, and their account's id.
 pub fn invited(name: Str, role: Role = :player) -> (TestClient, Text) {
-  (admin, since) = (signed_in("admin"), checkpoint())
-  admin.send(Server.people.invite(name, "{name}@example.com", role))
-  anonymous().send(Server.reset.set_password(mailed_code(name, since), "a-password"))
+  admin = signed_in("admin")
+  expect accepts(send_invitation(admin, name, role))
   (signed_in(name), id_of(admin, name))
+}
+
+// Returns the code in their link.
+pub fn send_invitation(sender: TestClient, name: Str, role: Role) -> Text {
+  since = checkpoint()
+  sender.send(Server.people.invite(name, "{name}@example.com", role))
+  mailed_code(name, since)
+}
+
+// Returns false if the link is refused.
+pub fn accepts(code: Str) -> Bool {
+  anonymous().send(Server.reset.set_password(code, "a-password")) catch error {
+    expect error.kind is :invalid
+    return false
+  }
+
+  true
+}
+
+pub fn pending(viewer: TestClient) -> List<(Text, Role)> {
+  viewer.send(Server.people.list())
+    .filter(it => it.is_invited)
+    .map(it => (it.name, it.role))
+    .sorted_by(it => it.0)
 }
 
 pub fn id_of(staff: TestClient, name: Str) -> Text {
@@ -28,7 +51,7 @@ test "an admin invites a quizmaster, demotes them, and disables them" with scena
     office.type("Their email", "ann@example.com")
     office.type("Their role", "quizmaster")
     office.click("Send invitation")
-    anonymous().send(Server.reset.set_password(mailed_code("ann", since), "a-password"))
+    expect accepts(mailed_code("ann", since))
 
     ann = signed_in("ann")
     expect ann.send(Server.people.list()).size == 2

@@ -1,11 +1,10 @@
 import tasks
 import test_tabs { css }
-import server/scenarios { TestClient, anonymous, becomes_true, checkpoint }
-import ./account { joined, mailed_code, signed_in }
+import server/scenarios { TestClient, anonymous, becomes_true }
+import ./account { joined, signed_in }
 import ./main { play }
 import ./office { turn_order }
-import ./people { id_of, invited }
-import ./reset
+import ./people { accepts, id_of, invited, send_invitation }
 import ./roles { Role }
 
 with scenarios
@@ -85,21 +84,20 @@ test "inviting someone who already plays is refused, and leaves them playing" {
 
 test "an invited player who is promoted before they accept doesn't start playing" {
   play(() => {
-    (admin, since) = (signed_in("admin"), checkpoint())
-    admin.send(Server.people.invite("ann", "ann@example.com", :player))
-    code = mailed_code("ann", since)
+    admin = signed_in("admin")
+    code = send_invitation(admin, "ann", :player)
     _ = admin.send(Server.people.set_role(id_of(admin, "ann"), :quizmaster))
-    anonymous().send(Server.reset.set_password(code, "a-password"))
+    expect accepts(code)
     expect turn_order(signed_in("ann")).is_empty()
   })
 }
 
 test "someone who is invited as a quizmaster, and then made a player, plays once they accept" {
   play(() => {
-    (admin, since) = (signed_in("admin"), checkpoint())
-    admin.send(Server.people.invite("ann", "ann@example.com", :quizmaster))
+    admin = signed_in("admin")
+    code = send_invitation(admin, "ann", :quizmaster)
     _ = admin.send(Server.people.set_role(id_of(admin, "ann"), :player))
-    anonymous().send(Server.reset.set_password(mailed_code("ann", since), "a-password"))
+    expect accepts(code)
     expect turn_order(admin) == ["ann"]
   })
 }
@@ -124,11 +122,12 @@ const invitee_changes: List<InviteeChange> = [
 test "whatever happens to an invitation, a player is in the league from when they accept" {
   play(() => {
     admin = signed_in("admin")
-    var role = each(Role.player, Role.quizmaster), code = invite_ann(admin, role)
+    var role = each(Role.player, Role.quizmaster), code = send_invitation(admin, "ann", role)
     id = id_of(admin, "ann")
     for _ in 0..2 {
       match invitee_changes[each(0..invitee_changes.size)] {
-        :invite_again(new_role) => (role, code) = (new_role, invite_ann(admin, new_role))
+        :invite_again(new_role) =>
+          (role, code) = (new_role, send_invitation(admin, "ann", new_role))
         :set_role(new_role) => {
           _ = admin.send(Server.people.set_role(id, new_role))
           role = new_role
@@ -137,14 +136,14 @@ test "whatever happens to an invitation, a player is in the league from when the
           _ = admin.send(Server.people.set_disabled(id, true))
           expect_roster(admin, playing: 0)
           _ = admin.send(Server.people.set_disabled(id, false))
-          code = invite_ann(admin, role)
+          code = send_invitation(admin, "ann", role)
         }
       }
 
       expect_roster(admin, playing: 0)
     }
 
-    anonymous().send(Server.reset.set_password(code, "a-password"))
+    expect accepts(code)
     expect_roster(admin, playing: if role is :player { 1 } else { 0 })
   })
 }
@@ -152,18 +151,11 @@ test "whatever happens to an invitation, a player is in the league from when the
 test "someone whose invitation is sent again keeps their place for a first turn" {
   play(() => {
     admin = signed_in("admin")
-    _ = invite_ann(admin, :player)
+    _ = send_invitation(admin, "ann", :player)
     _ = invited("bo")
-    anonymous().send(Server.reset.set_password(invite_ann(admin, :player), "a-password"))
+    expect accepts(send_invitation(admin, "ann", :player))
     expect turn_order(admin) == ["ann", "bo"]
   })
-}
-
-// Returns the code in her link.
-fn invite_ann(admin: TestClient, role: Role) -> Text {
-  since = checkpoint()
-  admin.send(Server.people.invite("ann", "ann@example.com", role))
-  mailed_code("ann", since)
 }
 
 fn expect_roster(viewer: TestClient, playing: Int) {

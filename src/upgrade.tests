@@ -2,10 +2,9 @@
 import test_tabs
 import server/scenarios { checkpoint, kill, start, wait, write_file }
 import ./account { signed_in }
-import ./invitations { accepts, pending }
 import ./main { play_before_start }
 import ./office { answer, asked_for, mails_to, look, set_line, turn_order, wait_until, who_is_away }
-import ./people { id_of }
+import ./people { accepts, id_of, pending }
 import ./questions { latest_results }
 import ./roster
 
