@@ -1,12 +1,12 @@
 import calls { Edit, Seen }
 import server/access_test { Customer }
-import server/scenarios { anonymous }
+import server/scenarios { TestClient, anonymous }
 import server/two_worlds
 import ./account { joined, signed_in }
 import ./main { play }
-import ./office { Office, answer, choose, close, look, office, on, post, set_line, terms }
+import ./office { Office, answer, choose, close, move_close, office, on, post, set_line }
 import ./people { id_of, invited }
-import ./quizmaster { Terms }
+import ./quizmaster
 import ./playing
 import ./seasons
 import ./time_away { Times }
@@ -63,6 +63,13 @@ test "nobody else can tell that a player has booked time away, until it starts" 
 // These two close the question, which is meant to show the choices.
 const closing: [Str] = ["POST /_calls/quizmaster/close", "POST /_calls/quizmaster/call_off"]
 
+// When a scene ends, the outsiders try every write, with inputs that two_worlds makes up. It can't
+// make up an edit that matches a question's saved terms, so without this example it would leave
+// `revise` untested.
+fn show_how_to_revise(quinn: TestClient, number: Int) {
+  move_close(quinn, number, Clock.now() + 48h)
+}
+
 test "nobody else can tell which side a player has chosen, not even an admin" with scenarios {
   set_time_limit(5m)
   two_worlds.run(play, except: closing, worlds => {
@@ -76,9 +83,7 @@ test "nobody else can tell which side a player has chosen, not even an admin" wi
       () => bo.post_call(Server.playing.choose(1, Seen.of(100), :under)),
     )
 
-    shown = look(quinn, 1)
-    seen = Terms { wording: shown.wording, closes_at: shown.closes_at }
-    _ = quinn.send(Server.quizmaster.revise(1, Edit.of(seen, terms("Lunches?", 48h))))
+    show_how_to_revise(quinn, 1)
   })
 }
 
@@ -105,9 +110,7 @@ test "a side stays hidden in a league that has results, seasons and other open q
 
     close(quinn, 2)
     answer(quinn, 2, 80)
-    shown = look(quinn, 3)
-    seen = Terms { wording: shown.wording, closes_at: shown.closes_at }
-    _ = quinn.send(Server.quizmaster.revise(3, Edit.of(seen, terms("Lunches?", 48h))))
+    show_how_to_revise(quinn, 3)
   })
 }
 
@@ -127,9 +130,7 @@ test "a side stays hidden from those who know the same player's last one" with s
       () => cy.post_call(Server.playing.choose(2, Seen.of(100), :under)),
     )
 
-    shown = look(quinn, 2)
-    seen = Terms { wording: shown.wording, closes_at: shown.closes_at }
-    _ = quinn.send(Server.quizmaster.revise(2, Edit.of(seen, terms("Lunches?", 48h))))
+    show_how_to_revise(quinn, 2)
   })
 }
 

@@ -1,9 +1,7 @@
-import calls { Edit }
 import test_tabs { css }
 import server/scenarios { becomes_true, kill, start, wait }
 import ./main { play }
-import ./office { choose, look, office, post, set_line, terms, turn_order }
-import ./quizmaster { Terms }
+import ./office { choose, look, move_close, office, post, set_line, turn_order }
 
 with scenarios
 
@@ -26,13 +24,11 @@ test "a question whose time passed while the server was down closes, and can't b
   play(() => {
     league = office()
     set_line(league.ann, post(league.quinn, closes_in: 1h), 100)
-    shown = look(league.quinn, 1)
     kill()
     wait(2h)
     start([])
     expect choose(league.bo, 1, :over) fails e and e.message == "This question has closed."
-    seen = Terms { wording: shown.wording, closes_at: shown.closes_at }
-    expect league.quinn.send(Server.quizmaster.revise(1, Edit.of(seen, terms("Lunches?")))) fails e
+    expect move_close(league.quinn, 1, Clock.now() + 24h) fails e
       and e.message == "This question has closed."
     expect becomes_true(5s, () => look(league.bo, 1).phase is :awaiting_answer)
   })

@@ -2,8 +2,7 @@ import calls { Edit }
 import test_tabs { css }
 import server/scenarios { kill, start, wait }
 import ./main { play }
-import ./office { answer, call_off, choose, close, look, office, post, set_line, terms }
-import ./quizmaster { Terms }
+import ./office { answer, call_off, choose, close, look, office, post, revise, set_line }
 import ./playing
 import ./state { Figure }
 
@@ -12,10 +11,7 @@ with scenarios
 test "a question's timeline has every change to it, and no choice" with test_tabs {
   play(() => {
     league = office()
-    shown = look(league.quinn, post(league.quinn, closes_in: 1h))
-    seen = Terms { wording: shown.wording, closes_at: shown.closes_at }
-    reworded = Terms { ..seen, wording: terms("Dinners?").wording }
-    _ = league.quinn.send(Server.quizmaster.revise(1, Edit.of(seen, reworded)))
+    revise(league.quinn, post(league.quinn, closes_in: 1h), title: "Dinners?")
     set_line(league.ann, 1, 100)
     _ = league.ann.send(Server.playing.move_line(1, Edit.of(100, 110.5)))
     choose(league.bo, 1, :over)

@@ -9,13 +9,12 @@ import ./account { signed_in }
 import ./history
 import ./main { play }
 import ./office {
-  answer, book, call_off, cancel_booking, choose, close, come_back, look, post, set_line,
-  turn_order, who_is_away,
+  answer, book, call_off, cancel_booking, choose, close, come_back, look, move_close, post,
+  set_line, turn_order, who_is_away,
 }
 import ./people { invited }
 import ./playing
 import ./questions { ShownQuestion }
-import ./quizmaster { Terms }
 import ./roster
 import ./seasons
 import ./standings { Placing }
@@ -310,12 +309,7 @@ fn League.send(edit self, action: Action, model: Model) {
       _ = client.send(Server.playing.move_line(number, change))
     }
     :choose(side) => choose(client, number, side)
-    :reschedule => {
-      shown = look(ruler, number)
-      seen = Terms { wording: shown.wording, closes_at: shown.closes_at }
-      change = Edit.of(seen, Terms { ..seen, closes_at: Clock.now() + time_left(value) })
-      _ = ruler.send(Server.quizmaster.revise(number, change))
-    }
+    :reschedule => move_close(ruler, number, Clock.now() + time_left(value))
     :close => close(ruler, number)
     :answer => answer(ruler, number, figure)
     :call_off => call_off(ruler, number)

@@ -24,6 +24,13 @@ pub fn office() -> Office {
   }
 }
 
+// Ann has set a line of 100 on question 1.
+pub fn office_with_line() -> Office {
+  league = office()
+  set_line(league.ann, post(league.quinn), 100)
+  league
+}
+
 pub fn terms(title: Title, closes_in: Duration = 24h) -> Terms {
   Terms { wording: Wording { title, unit: "lunches" }, closes_at: Clock.now() + closes_in }
 }
@@ -78,10 +85,20 @@ pub fn post_closing(quizmaster: TestClient, closes_at: Moment) -> Int {
   quizmaster.send(Server.quizmaster.post(Terms { ..terms("Lunches?"), closes_at }))
 }
 
-pub fn move_close(quizmaster: TestClient, number: Int, closes_at: Moment) {
+// Edits a question from an up-to-date screen. What isn't given stays as it is.
+pub fn revise(quizmaster: TestClient, number: Int, title: Title? = none, closes_at: Moment? = none) {
   shown = look(quizmaster, number)
   seen = Terms { wording: shown.wording, closes_at: shown.closes_at }
-  _ = quizmaster.send(Server.quizmaster.revise(number, Edit.of(seen, Terms { ..seen, closes_at })))
+  revised = Terms {
+    wording: Wording { ..seen.wording, title: title else seen.wording.title },
+    closes_at: closes_at else seen.closes_at,
+  }
+
+  _ = quizmaster.send(Server.quizmaster.revise(number, Edit.of(seen, revised)))
+}
+
+pub fn move_close(quizmaster: TestClient, number: Int, closes_at: Moment) {
+  revise(quizmaster, number, closes_at: closes_at)
 }
 
 pub fn points(viewer: TestClient) -> List<(Text, Int)> {

@@ -2,17 +2,10 @@ import tasks
 import test_tabs { css }
 import server/scenarios { becomes_true, kill, start, wait }
 import ./main { play }
-import ./office { Office, choose, look, office, post, set_line }
+import ./office { choose, look, office_with_line, post }
 import ./quizmaster
 
 with scenarios
-
-// Ann has set a line of 100 on question 1.
-fn office_with_line() -> Office {
-  league = office()
-  set_line(league.ann, post(league.quinn), 100)
-  league
-}
 
 test "a player chooses and changes sides, and the others only see that they've chosen"
     with test_tabs {

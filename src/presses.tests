@@ -5,7 +5,9 @@ import test_server { NetworkMode }
 import test_tabs { BrowserTab, css }
 import server/scenarios { wait }
 import ./main { play }
-import ./office { Office, answer, choose, close, look, office, points, post, set_line }
+import ./office {
+  Office, answer, choose, close, look, office, office_with_line, points, post, set_line,
+}
 import ./playing
 import ./state { Side }
 
@@ -17,8 +19,7 @@ fn says_chose(tab: BrowserTab, side: Str) -> Bool {
 
 test "a change of mind is saved on a slow connection, and after being offline" {
   play(() => {
-    Office { quinn, ann, bo, cy } = office()
-    set_line(ann, post(quinn), 100)
+    Office { quinn, bo, cy, .. } = office_with_line()
     (bos_tab, cys_tab) = (bo.open_tab("/"), cy.open_tab("/"))
     for side in ["Over", "Under", "Over"] {
       bos_tab.set_network(:late_request(2s), optional: true)
@@ -41,8 +42,7 @@ test "a change of mind is saved on a slow connection, and after being offline" {
 
 test "a press that arrives after the close is refused, and the screen says so" {
   play(() => {
-    Office { quinn, ann, bo, .. } = office()
-    set_line(ann, post(quinn), 100)
+    Office { quinn, bo, .. } = office_with_line()
     choose(bo, 1, :under)
     tab = bo.open_tab(each("/", "/questions/1"))
     tab.set_network(:offline)
@@ -57,8 +57,7 @@ test "a press that arrives after the close is refused, and the screen says so" {
 
 test "a press that never arrives is said not to be saved, though the page can't cancel it" {
   play(() => {
-    Office { quinn, ann, bo, .. } = office()
-    set_line(ann, post(quinn), 100)
+    Office { bo, .. } = office_with_line()
     choose(bo, 1, :under)
     tab = bo.open_tab("/")
     tab.set_network(:lost_request(test_server.every_time))
@@ -70,8 +69,7 @@ test "a press that never arrives is said not to be saved, though the page can't 
 
 test "presses that arrive after the line has moved are refused, and the next one is saved" {
   play(() => {
-    Office { quinn, ann, bo, .. } = office()
-    set_line(ann, post(quinn), 100)
+    Office { ann, bo, .. } = office_with_line()
     tab = bo.open_tab("/")
     tab.set_network(:offline)
     for side in ["Over", "Under", "Over"] { tab.click(side) }
@@ -89,8 +87,7 @@ test "presses that arrive after the line has moved are refused, and the next one
 
 test "once a player has chosen on a line that moved, their change of mind isn't stopped" {
   play(() => {
-    Office { quinn, ann, bo, .. } = office()
-    set_line(ann, post(quinn), 100)
+    Office { ann, bo, .. } = office_with_line()
     tab = bo.open_tab("/")
     _ = ann.send(Server.playing.move_line(1, Edit.of(100, 900)))
     wait(5s)
@@ -101,9 +98,7 @@ test "once a player has chosen on a line that moved, their change of mind isn't 
 
 test "a press from before a reload doesn't overtake one from after it" {
   play(() => {
-    Office { quinn, ann, bo, .. } = office()
-    set_line(ann, post(quinn), 100)
-    tab = bo.open_tab("/")
+    tab = office_with_line().bo.open_tab("/")
     tab.set_network(:late_request(each(1s, 25s)))
     tab.click("Over")
     tab.reload()
@@ -115,8 +110,7 @@ test "a press from before a reload doesn't overtake one from after it" {
 
 test "changing sides on another device isn't taken for a press that wasn't saved" {
   play(() => {
-    Office { quinn, ann, bo, .. } = office()
-    set_line(ann, post(quinn), 100)
+    Office { bo, .. } = office_with_line()
     tab = bo.open_tab("/")
     tab.click("Over")
     choose(bo, 1, :under)
@@ -184,8 +178,7 @@ const long_pauses = [0s, 1s, 20s, 70s]
 test "through outages and a close, the last press is saved or the screen says that it wasn't" {
   set_time_limit(2m)
   play(() => {
-    Office { quinn, ann, bo, .. } = office()
-    set_line(ann, post(quinn), 100)
+    Office { quinn, bo, .. } = office_with_line()
     var rng = random.new(each(1..=60)), side = Side.over
     tab = bo.open_tab("/")
     for _ in 0..5 {

@@ -3,9 +3,8 @@ import tasks
 import test_tabs { css }
 import server/scenarios { becomes_true }
 import ./main { play }
-import ./office { look, office, post, set_line, terms, turn_order }
+import ./office { look, move_close, office, post, revise, set_line, turn_order }
 import ./people { id_of, invited }
-import ./quizmaster { Terms }
 import ./playing
 import ./roster
 import ./history
@@ -83,26 +82,24 @@ test "nobody sets a line on a wording that they haven't seen, and then it's fixe
   play(() => {
     league = office()
     seen = look(league.ann, post(league.quinn))
-    lunches = Terms { wording: seen.wording, closes_at: seen.closes_at }
-    dinners = league.quinn.send(Server.quizmaster.revise(1, Edit.of(lunches, terms("Dinners?"))))
+    revise(league.quinn, 1, title: "Dinners?")
     expect league.ann.send(Server.playing.set_line(1, Seen.of(seen.wording), 10)) fails e
       and e.message == "The question has been reworded. Read it again."
 
     set_line(league.ann, 1, 10)
-    expect league.quinn.send(Server.quizmaster.revise(1, Edit.of(dinners, lunches))) fails e
+    expect revise(league.quinn, 1, title: "Lunches?") fails e
       and e.message.contains("only the closing time can change")
-    _ = league.quinn.send(Server.quizmaster.revise(1, Edit.of(dinners, terms("Dinners?", 48h))))
+    move_close(league.quinn, 1, Clock.now() + 48h)
   })
 }
 
 test "a line is stopped once if the question was reworded while it was typed" with test_tabs {
   play(() => {
     league = office()
-    seen = look(league.ann, post(league.quinn))
+    _ = post(league.quinn)
     tab = league.ann.open_tab("/")
     tab.type("Your line", "10")
-    lunches = Terms { wording: seen.wording, closes_at: seen.closes_at }
-    _ = league.quinn.send(Server.quizmaster.revise(1, Edit.of(lunches, terms("Dinners?"))))
+    revise(league.quinn, 1, title: "Dinners?")
     expect becomes_true(5s, () => tab.is_visible("Dinners?"))
     tab.click("Set the line")
     expect tab.has_text(css("form"), "this has changed") and look(league.ann, 1).line is none
