@@ -101,8 +101,8 @@ pub fn move_close(quizmaster: TestClient, number: Int, closes_at: Moment) {
   revise(quizmaster, number, closes_at: closes_at)
 }
 
-pub fn points(viewer: TestClient) -> List<(Text, Int)> {
-  viewer.send(Server.standings.list(none))
+pub fn points(viewer: TestClient, season: Int? = none) -> List<(Text, Int)> {
+  viewer.send(Server.standings.list(season))
     .map(row => (row.player.name, row.combined.record.points))
     .sorted()
 }
@@ -175,6 +175,11 @@ pub fn office_with_results() -> Office {
   call_off(quinn, league.play_question(ann, over: [bo], title: "Buns?"))
   _ = invited("ed")
   league
+}
+
+// The numbers of the cards under "Latest results".
+pub fn latest_results(person: TestClient) -> List<Text> {
+  person.open_tab("/").texts(css("h2 ~ article .eyebrow > :nth-child(2)"))
 }
 
 // A table's rows, with a space between the cells. Avatars' initials are left out.

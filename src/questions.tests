@@ -2,10 +2,13 @@ import calls { Seen }
 import test_tabs { css }
 import server/scenarios { TestClient, move_clock }
 import ./main { play }
-import ./office { Office, answer, call_off, choose, close, office, post, set_line }
+import ./office {
+  Office, answer, call_off, choose, close, latest_results, office, points, post, set_line,
+}
 import ./people { id_of }
 import ./quizmaster
 import ./results
+import ./seasons
 
 with scenarios
 
@@ -30,9 +33,27 @@ test "the first screen tells each person what's waiting for them" with test_tabs
   })
 }
 
-// The numbers of the cards under "Latest results".
-pub fn latest_results(person: TestClient) -> List<Text> {
-  person.open_tab("/").texts(css("h2 ~ article .eyebrow > :nth-child(2)"))
+test "the first screen has the two latest results" with test_tabs {
+  play(() => {
+    league = office()
+    _ = league.play_question(league.ann, title: "First?")
+    _ = league.play_question(league.bo, title: "Second?")
+    _ = league.play_question(league.cy, title: "Third?")
+    expect league.bo.open_tab("/").texts(css("article h3")) == ["Third?", "Second?"]
+  })
+}
+
+test "the latest results show their answers, and don't go by when they were posted" with test_tabs {
+  play(() => {
+    league = office()
+    set_line(league.ann, post(league.quinn, "Slow?"), 100)
+    _ = league.play_question(league.bo, title: "Quick?")
+    close(league.quinn, 1)
+    answer(league.quinn, 1, 999_999_999_999.999)
+    tab = league.bo.open_tab("/")
+    expect tab.texts(css("article h3")) == ["Slow?", "Quick?"]
+    expect tab.texts(css(".verdict strong")) == ["999,999,999,999.999 lunches", "120 lunches"]
+  })
 }
 
 test "the latest results are those that were answered or corrected last" with test_tabs {
@@ -48,7 +69,7 @@ test "the latest results are those that were answered or corrected last" with te
     answer(quinn, 2, 80)
     expect latest_results(ann) == ["No. 2", "No. 1"]
 
-    // The Results table still goes by when they closed.
+    // The Results table goes by their numbers.
     expect ann.send(Server.results.list(none)).map(it => it.number) == [3, 2, 1]
     call_off(quinn, 2)
     expect latest_results(ann) == ["No. 1", "No. 3"]
@@ -74,5 +95,20 @@ test "answers keep their order, though the clock stands still or is set back bet
     // Giving the same answer again corrects nothing.
     answer(quinn, 3, 120)
     expect ann.send(Server.questions.latest()).map(it => it.number) == [1, 2]
+  })
+}
+
+test "a correction in an earlier season is the latest result, and moves only that season's points"
+    with test_tabs {
+  play(() => {
+    league = office()
+    Office { quinn, ann, bo, cy } = league
+    _ = league.play_question(ann, over: [bo])
+    quinn.send(Server.seasons.start_next(2))
+    _ = league.play_question(bo, over: [cy])
+    answer(quinn, 1, 80)
+    expect latest_results(ann) == ["No. 1", "No. 2"]
+    expect points(ann, season: 1) == [("ann", 1), ("bo", -1), ("cy", 0)]
+    expect points(ann, season: 2) == [("ann", 0), ("bo", -1), ("cy", 1)]
   })
 }

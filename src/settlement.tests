@@ -2,9 +2,13 @@ import calls { Seen }
 import test_tabs { BrowserTab, css }
 import server/scenarios
 import ./main { play }
-import ./office { answer, call_off, choose, close, look, office, post, set_line }
-import ./people { invited }
+import ./office {
+  Office, answer, call_off, choose, close, latest_results, look, office, post, set_line,
+}
+import ./people { id_of, invited }
 import ./quizmaster
+import ./results
+import ./standings
 
 with scenarios
 
@@ -48,16 +52,6 @@ test "an exact hit moves no points, and nor does a question that's then called o
   })
 }
 
-test "the first screen has the two latest results" with test_tabs {
-  play(() => {
-    league = office()
-    _ = league.play_question(league.ann, title: "First?")
-    _ = league.play_question(league.bo, title: "Second?")
-    _ = league.play_question(league.cy, title: "Third?")
-    expect league.bo.open_tab("/").texts(css("article h3")) == ["Third?", "Second?"]
-  })
-}
-
 test "an answer is refused before the close, from a player, and over one that wasn't seen" {
   play(() => {
     league = office()
@@ -73,16 +67,28 @@ test "an answer is refused before the close, from a player, and over one that wa
   })
 }
 
-test "the latest result is the one that closed last, and not the one that was posted last"
+test "the spreadsheet, the chart and a player's page go by when the questions closed"
     with test_tabs {
   play(() => {
     league = office()
-    set_line(league.ann, post(league.quinn, "Slow?"), 100)
-    _ = league.play_question(league.bo, title: "Quick?")
-    close(league.quinn, 1)
-    answer(league.quinn, 1, 999_999_999_999.999)
-    tab = league.bo.open_tab("/")
-    expect tab.texts(css("article h3")) == ["Slow?", "Quick?"]
-    expect tab.texts(css(".verdict strong")) == ["999,999,999,999.999 lunches", "120 lunches"]
+    Office { quinn, ann, bo, cy } = league
+    set_line(ann, post(quinn, "First?"), 100)
+    choose(cy, 1, :over)
+    _ = league.play_question(bo, under: [cy], title: "Second?")
+    close(quinn, 1)
+    answer(quinn, 1, 120)
+    answer(quinn, 2, 130)
+
+    rows = cy.send(Server.results.spreadsheet(none)).replace("\"", "").lines()[1..]
+    expect rows.map(row => Text(row.split(',').list()[1])) == ["2", "2", "1", "1"]
+    expect cy.send(Server.standings.race(none)).first_where(it => it.player.name == "cy")?.totals
+      == [0, -1, 0]
+    tab = cy.open_tab("/players/{id_of(quinn, "cy")}")
+    expect tab.texts(css(".plays .name")) == ["First?", "Second?"]
+
+    // These two have orders of their own.
+    tab.click("Results")
+    expect tab.texts(css(".results .name")) == ["Second?", "First?"]
+    expect latest_results(cy) == ["No. 2", "No. 1"]
   })
 }

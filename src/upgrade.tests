@@ -3,9 +3,10 @@ import test_tabs
 import server/scenarios { checkpoint, kill, start, wait, write_file }
 import ./account { signed_in }
 import ./main { play_before_start }
-import ./office { answer, asked_for, mails_to, look, set_line, turn_order, wait_until, who_is_away }
+import ./office {
+  answer, asked_for, latest_results, look, mails_to, set_line, turn_order, wait_until, who_is_away,
+}
 import ./people { accepts, id_of, pending }
-import ./questions { latest_results }
 import ./roster
 
 with scenarios
