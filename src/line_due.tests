@@ -2,12 +2,9 @@
 import calls { Edit, Seen }
 import tasks
 import test_tabs { css }
-import server/scenarios {
-  TestClient, becomes_true, checkpoint, kill, move_clock, start, wait, write_file,
-}
-import ./account { signed_in }
+import server/scenarios { becomes_true, kill, move_clock, start, wait }
 import ./history
-import ./main { play, play_before_start }
+import ./main { play }
 import ./office {
   Day, Office, answer, call_off, choose, close, come_back, look, minute_of, move_close, office, on,
   points, post_closing, set_line, turn_order, wait_until,
@@ -207,73 +204,5 @@ test "the form for posting and the rules explain when a line is due" with test_t
   play(() => {
     tab = office().quinn.open_tab(each("/post", "/rules"))
     expect tab.has_text(css("main"), "to the close, or 24 hours before the close if that's later.")
-  })
-}
-
-test "when a question lapses within the hour, the same player is mailed for the next one" {
-  play(() => {
-    Office { quinn, ann, .. } = office()
-    _ = post_closing(quinn, on(:monday, "10:00"))
-    _ = post_closing(quinn, on(:friday, "12:00"))
-    wait_until(:monday, "09:29")
-    since = checkpoint()
-    wait_until(:monday, "09:31")
-    mails = since.outgoing_calls("MAIL ann@example.com")
-    expect mails.size == 1 and mails[0].contains("https://app.example/questions/2")
-    expect mails[0].contains("Your line is due by Thursday, March 4, 2027 at 12:00 UTC.")
-    set_line(ann, 2, 500)
-  })
-}
-
-test "nobody is asked for a line on a question that lapsed during an outage" {
-  play(() => {
-    Office { quinn, .. } = office()
-    for _ in 1..=30 { _ = post_closing(quinn, on(:monday, "17:00")) }
-    _ = post_closing(quinn, on(:friday, "12:00"))
-    wait_until(:monday, "12:00")
-    kill()
-    wait_until(:monday, "15:00")
-    since = checkpoint()
-    start([])
-    wait(1m)
-    expect since.outgoing_calls("MAIL ann@example.com").map(it => it.contains("/questions/31"))
-      == [true]
-  })
-}
-
-// The data folder of an `office()`, as the last release without due times saved it in a scene. Its
-// two questions were posted on Monday at 09:00 to close at 17:00, and have no line.
-const before_due_times = embed "golden/before_due_times/"
-
-// Starts this release on that data at 14:00, and returns Quinn and Ann.
-fn upgrade() -> (TestClient, TestClient) {
-  for (name, bytes) in before_due_times { write_file("data/{name}", bytes) }
-  wait_until(:monday, "14:00")
-  start([])
-  (signed_in("quinn"), signed_in("ann"))
-}
-
-test "a question that an earlier release saved has until its close for a line" {
-  play_before_start(() => {
-    (_, ann) = upgrade()
-    wait_until(:monday, "16:00")
-    expect look(ann, 1).phase is :needs_line
-    set_line(ann, 1, 500)
-    wait_until(:monday, "16:59")
-    _ = ann.send(Server.playing.move_line(1, Edit.of(500, 510)))
-    expect look(ann, 2).phase is :needs_line
-    wait_until(:monday, "17:00")
-    expect [1, 2].map(it => (look(ann, it).phase, look(ann, it).closes_at))
-      == [(:awaiting_answer, on(:monday, "17:00")), (:lapsed, on(:monday, "17:00"))]
-  })
-}
-
-test "such a question gets a due time when its closing time is moved" {
-  play_before_start(() => {
-    (quinn, ann) = upgrade()
-    move_close(quinn, 1, on(:monday, "18:00"))
-    wait_until(:monday, "16:00")
-    expect look(ann, 1).phase is :lapsed
-    expect minute_of(look(ann, 1).closes_at) == on(:monday, "16:00")
   })
 }

@@ -1,4 +1,4 @@
-import server/scenarios { Checkpoint, checkpoint, last_as_reply, set_peer, wait }
+import server/scenarios { Checkpoint, checkpoint, kill, last_as_reply, set_peer, start, wait }
 import ./main { play }
 import ./office {
   Office, choose, look, mails_to, move_close, office, on, post, post_closing, set_line, turn_order,
@@ -73,5 +73,36 @@ test "a due time that moves again before its mail has gone is only mailed once" 
     set_peer("smtp", :ok)
     wait(10m)
     expect mails_to("ann", since).map(it => it.contains("March 4, 2027 at 17:00 UTC")) == [true]
+  })
+}
+
+test "when a question lapses within the hour, the same player is mailed for the next one" {
+  play(() => {
+    Office { quinn, ann, .. } = office()
+    _ = post_closing(quinn, on(:monday, "10:00"))
+    _ = post_closing(quinn, on(:friday, "12:00"))
+    wait_until(:monday, "09:29")
+    since = checkpoint()
+    wait_until(:monday, "09:31")
+    mails = since.outgoing_calls("MAIL ann@example.com")
+    expect mails.size == 1 and mails[0].contains("https://app.example/questions/2")
+    expect mails[0].contains("Your line is due by Thursday, March 4, 2027 at 12:00 UTC.")
+    set_line(ann, 2, 500)
+  })
+}
+
+test "nobody is asked for a line on a question that lapsed during an outage" {
+  play(() => {
+    Office { quinn, .. } = office()
+    for _ in 1..=30 { _ = post_closing(quinn, on(:monday, "17:00")) }
+    _ = post_closing(quinn, on(:friday, "12:00"))
+    wait_until(:monday, "12:00")
+    kill()
+    wait_until(:monday, "15:00")
+    since = checkpoint()
+    start([])
+    wait(1m)
+    expect since.outgoing_calls("MAIL ann@example.com").map(it => it.contains("/questions/31"))
+      == [true]
   })
 }
