@@ -91,6 +91,16 @@ test "nobody joins without the code that was mailed to their address" with scena
   })
 }
 
+test "the code to join comes from the sender's bare address" with scenarios {
+  play(() => {
+    since = checkpoint()
+    _ = joined("ann")
+    [mail] = since.outgoing_calls("MAIL ann@example.com") else panic("she gets one mail")
+    expect mail.header("subject") == "Your code to join Set the Line"
+    expect mail.header("from") == "app@example.com"
+  })
+}
+
 test "a player changes the name that the league sees" with scenarios, test_tabs {
   play(() => {
     tab = invited("ann").0.open_tab("/account")

@@ -2,7 +2,10 @@ import calls { Edit }
 import test_tabs { css }
 import server/scenarios { kill, start, wait }
 import ./main { play }
-import ./office { answer, call_off, choose, close, look, office, post, revise, set_line }
+import ./office {
+  answer, call_off, choose, close, look, move_close, office, on, plain, post, post_closing, revise,
+  set_line, wait_until,
+}
 import ./playing
 import ./state { Figure }
 
@@ -30,6 +33,20 @@ test "a question's timeline has every change to it, and no choice" with test_tab
       "quinn corrected the answer to 120",
       "quinn called it off",
     ]
+  })
+}
+
+test "a timeline says where the close was moved to, and when choosing closes" with test_tabs {
+  play(() => {
+    league = office()
+    _ = post_closing(league.quinn, on(:friday, "12:00"))
+    wait_until(:monday, "10:00")
+    move_close(league.quinn, 1, on(:wednesday, "17:00"))
+    tab = league.ann.open_tab("/questions/1")
+    expect plain(tab.texts(css(".timeline p")))
+      == ["quinn posted it", "quinn moved the close to Mar 3, 2027, 5:00 PM", "Choosing closes"]
+    expect plain(tab.texts(css(".timeline time"))).last() == "Mar 3, 2027, 5:00 PM"
+    expect look(league.ann, 1).line_due_at == on(:tuesday, "17:00")
   })
 }
 

@@ -1,4 +1,4 @@
-// What happens to pending invitations when an admin is disabled or demoted.
+// Withdrawing invitations, by hand or by disabling or demoting an admin.
 import random
 import tasks
 import test_tabs { css }
@@ -69,6 +69,20 @@ test "demoting an admin withdraws them too, whoever sent them, and they can be s
     expect not accepts(old_code) and accepts(new_code)
     me = signed_in("ed").send(Server.account.me())
     expect me.is_quizmaster and not me.is_admin
+  })
+}
+
+test "a withdrawn invitation lets nobody in, and keeps no place for a first turn" with test_tabs {
+  play(() => {
+    quinn = office().quinn
+    old_code = send_invitation(quinn, "di", :player)
+    tab = quinn.open_tab("/people")
+    tab.click("More for di@example.com")
+    tab.click("Withdraw invitation")
+    expect not tab.is_visible("di@example.com") and not accepts(old_code)
+
+    for name in ["ed", "di"] { expect accepts(send_invitation(quinn, name, :player)) }
+    expect turn_order(quinn) == ["ann", "bo", "cy", "ed", "di"]
   })
 }
 

@@ -4,11 +4,10 @@ import test_tabs { BrowserTab, css }
 import server/scenarios { TestClient }
 import ./account { UserName, joined_at, signed_in }
 import ./main { play }
-import ./office { Office, book, choose, close, look, office, on, post, set_line, terms }
+import ./office { Office, book, choose, close, look, office, on, post, post_with_unit, set_line }
 import ./people { id_of, invited }
-import ./quizmaster { Terms }
 import ./roster
-import ./state { Unit, Wording }
+import ./state { Unit }
 
 with scenarios
 
@@ -88,11 +87,6 @@ test "every screen fits the window, with the longest names that are allowed" wit
 }
 
 // ## Typing a line or an answer
-
-fn post_with_unit(quizmaster: TestClient, unit: Unit) -> Int {
-  wording = Wording { title: "How many?", unit }
-  quizmaster.send(Server.quizmaster.post(Terms { ..terms(wording.title), wording }))
-}
 
 test "a long unit leaves room for the number that's being typed" with test_tabs {
   play(() => {

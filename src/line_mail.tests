@@ -4,7 +4,8 @@ import server/scenarios { Checkpoint, checkpoint, kill, set_peer, start, wait }
 import ./account { joined }
 import ./main { play }
 import ./office {
-  Office, book, call_off, close, come_back, mails_to, office, on, post, post_closing, set_line,
+  Office, book, call_off, close, come_back, mails_to, office, on, post, post_closing,
+  post_with_unit, set_line,
 }
 import ./people { invited }
 import ./playing
@@ -39,6 +40,20 @@ test "only those who may choose when a line is set are mailed it" {
       "Choose over or under by Friday, March 5, 2027 at 17:00 UTC:",
       "https://app.example/questions/1",
     ]
+  })
+}
+
+test "a line that has no unit is mailed by itself, to everyone but its setter" {
+  play(() => {
+    (Office { quinn, ann, .. }, since) = (office(), checkpoint())
+    set_line(ann, post_with_unit(quinn, ""), -1250.5)
+    expect told_of_a_line(since) == ["bo", "cy"]
+    for name in ["bo", "cy"] {
+      [mail] = mails_to(name, since) else panic("they get one mail")
+      expect mail.body.lines().has("The line is -1250.5.")
+      expect mail.header("subject") == "There's a line to choose on"
+      expect mail.header("from") == "Set the Line <app@example.com>"
+    }
   })
 }
 

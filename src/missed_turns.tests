@@ -1,9 +1,10 @@
 import test_tabs { css }
-import server/scenarios { TestClient, checkpoint, kill, move_clock, start, wait }
+import server/scenarios { TestClient, checkpoint, kill, move_clock, set_peer, start, wait }
+import ./line_mail
 import ./main { play }
 import ./office {
-  Day, Office, book, cancel_booking, choose, come_back, look, mails_to, move_close, office, on,
-  points, post_closing, set_line, turn_order, wait_until, who_is_away,
+  Day, Office, asked_for, book, cancel_booking, choose, come_back, look, mails_to, move_close,
+  office, on, points, post_closing, set_line, turn_order, wait_until, who_is_away,
 }
 import ./people { id_of }
 import ./roster
@@ -158,5 +159,54 @@ test "a league in which nobody answers runs out of players, and starts again whe
     expect away_names(quinn) == ["ann", "bo", "cy"] and look(quinn, 4).phase is :lapsed
     come_back(bo)
     set_line(bo, 5, 500)
+  })
+}
+
+test "the mail about a missed turn outlasts an outage and a crash, and can't be turned off" {
+  play(() => {
+    (Office { quinn, ann, .. }, since) = (office(), checkpoint())
+    ann.send(Server.line_mail.set_wanted(false))
+    _ = post_closing(quinn, on(:monday, "17:00"))
+    expect asked_for("ann", since) == [1]
+    wait_until(:monday, "12:50")
+    set_peer("smtp", :down)
+    wait_until(:monday, "13:05")
+    kill()
+
+    later = checkpoint()
+    set_peer("smtp", :ok)
+    start([])
+    wait(1h)
+    expect away_names(quinn) == ["ann"]
+    [mail] = mails_to("ann", later) else panic("she gets one mail")
+    expect mail.header("subject") == "You missed your turn, and are marked away"
+    expect mail.body.lines() == [
+      "Lunches?",
+      "",
+      "It was your turn to set that line by Monday, March 1, 2027 at 13:00 UTC. The question lapsed, so you've been marked away, and the turns go on without you.",
+      "",
+      "You keep your place. To play again, press \"I'm back\":",
+      "https://app.example/",
+    ]
+  })
+}
+
+test "while everyone is away nobody has the turn, and whoever comes back gets their own hour"
+    with test_tabs {
+  play(() => {
+    (Office { quinn, ann, bo, cy }, since) = (office(), checkpoint())
+    for player in [ann, bo, cy] { book(player) }
+    _ = post_closing(quinn, on(:monday, "17:00"))
+    tab = quinn.open_tab("/")
+    expect tab.is_visible("Nobody is playing, so there's nobody to set the line.")
+    expect tab.has_text(css(".turn-order"), "Nobody is playing now.")
+    tab.close()
+
+    wait_until(:monday, "12:30")
+    expect ["ann", "bo", "cy"].all(name => mails_to(name, since).is_empty())
+    come_back(cy)
+    wait_until(:monday, "13:00")
+    expect asked_for("cy", since) == [1]
+    expect look(quinn, 1).phase is :lapsed and turn_order(quinn) == ["cy"]
   })
 }

@@ -7,7 +7,7 @@ import ./people { invited }
 import ./playing
 import ./questions { ShownQuestion }
 import ./quizmaster { Terms }
-import ./state { Figure, Side, Title, Wording }
+import ./state { Figure, Side, Title, Unit, Wording }
 import ./roster
 import ./standings
 import ./time_away { Times }
@@ -37,6 +37,11 @@ pub fn terms(title: Title, closes_in: Duration = 24h) -> Terms {
 
 pub fn post(quizmaster: TestClient, title: Title = "Lunches?", closes_in: Duration = 24h) -> Int {
   quizmaster.send(Server.quizmaster.post(terms(title, closes_in)))
+}
+
+pub fn post_with_unit(quizmaster: TestClient, unit: Unit) -> Int {
+  wording = Wording { title: "How many?", unit }
+  quizmaster.send(Server.quizmaster.post(Terms { ..terms(wording.title), wording }))
 }
 
 pub fn look(viewer: TestClient, number: Int) -> ShownQuestion {
@@ -86,7 +91,12 @@ pub fn post_closing(quizmaster: TestClient, closes_at: Moment) -> Int {
 }
 
 // Edits a question from an up-to-date screen. What isn't given stays as it is.
-pub fn revise(quizmaster: TestClient, number: Int, title: Title? = none, closes_at: Moment? = none) {
+pub fn revise(
+  quizmaster: TestClient,
+  number: Int,
+  title: Title? = none,
+  closes_at: Moment? = none,
+) {
   shown = look(quizmaster, number)
   seen = Terms { wording: shown.wording, closes_at: shown.closes_at }
   revised = Terms {
@@ -187,3 +197,6 @@ pub fn table_rows(tab: BrowserTab, within: Str, width: Int) -> List<Text> {
   cells = tab.texts(css("{within} td:not(:has(.name)), {within} td .name"))
   cells.chunks(width).map(row => row.join(" "))
 }
+
+// Browsers put a narrow space before AM and PM.
+pub fn plain(texts: [Text]) -> List<Text> { texts.map(text => text.replace("\u{202f}", " ")) }

@@ -55,6 +55,24 @@ test "a press that arrives after the close is refused, and the screen says so" {
   })
 }
 
+test "a card that has moved to the latest results doesn't name a press that came too late" {
+  play(() => {
+    Office { quinn, bo, .. } = office_with_line()
+    choose(bo, 1, :under)
+    tab = bo.open_tab("/")
+    tab.set_network(:offline)
+    tab.click("Over")
+    close(quinn, 1)
+    answer(quinn, 1, 120)
+    tab.set_network(:ok)
+    wait(1m)
+    expect tab.has_text(css("#notices"), "This question has closed.")
+    expect tab.texts(css("h2 ~ article .camp.under .name")) == ["bo"]
+    expect not tab.has_text(css("main"), "Your last press")
+    expect points(quinn) == [("ann", 1), ("bo", -1), ("cy", 0)]
+  })
+}
+
 test "a press that never arrives is said not to be saved, though the page can't cancel it" {
   play(() => {
     Office { bo, .. } = office_with_line()

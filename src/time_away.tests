@@ -4,7 +4,7 @@ import server/scenarios { becomes_true, checkpoint, kill, move_clock, start, wai
 import ./account { joined, signed_in }
 import ./main { play }
 import ./office {
-  Office, answer, book, cancel_booking, choose, close, come_back, look, mails_to, office, on,
+  Office, answer, book, cancel_booking, choose, close, come_back, look, mails_to, office, on, plain,
   points, post, post_closing, set_line, turn_order, wait_until, who_is_away,
 }
 import ./people { id_of, invited }
@@ -235,9 +235,6 @@ test "someone who comes back or books just as they're sat out ends up sitting ou
     })
   })
 }
-
-// Browsers put a narrow space before AM and PM.
-fn plain(texts: [Text]) -> List<Text> { texts.map(text => text.replace("\u{202f}", " ")) }
 
 test "a player books, changes and cancels time away on their account screen" with test_tabs {
   play(() => {
