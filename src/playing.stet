@@ -35,7 +35,7 @@ export mutation set_line(
   var question = access.question_to_play(db, access.viewer(db, user), number, :set_line, tx.now)
   seen.check_unchanged(question.wording, message: "The question has been reworded. Read it again.")
   question.line = Line { setter: user.id, value }
-  question.turn = turns.next_turn(db)
+  question.line_order = db.next_count(it => it.line_order)
   question.set_in_place_of = turns.passed_over(db, user.id, tx.now)
   db.questions.put(number, question)
   history.record(edit db, tx, number, :line_set(value))

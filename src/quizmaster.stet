@@ -92,7 +92,7 @@ export mutation answer(
   question = access.question_to_run(db, tx, number, :answer)
   seen.check_unchanged(question.answer(), message: "Someone else has just given an answer.")
   if question.answer() == value { return }
-  answer_order = next_answer_order(db)
+  answer_order = db.next_count(it => it.answer_order)
   db.questions.put(number, Question { ..question, stage: :answered(value), answer_order })
   event: Event = if question.answer() is none { :answered(value) } else { :corrected(value) }
   history.record(edit db, tx, number, event)
@@ -111,12 +111,6 @@ export mutation call_off(
   closes_at = earlier(tx.now, question.closes_at)
   db.questions.put(number, Question { ..question, stage: :called_off(reason), closes_at })
   history.record(edit db, tx, number, :called_off)
-}
-
-fn next_answer_order(db: State) -> Int {
-  var latest = 0
-  for row in db.questions.all() { latest = max(latest, row.read(it => it.answer_order)) }
-  latest + 1
 }
 
 fn earlier(a: Moment, b: Moment) -> Moment {

@@ -6,7 +6,7 @@
 import server/saved_state { Tx }
 import ./roles { Role }
 import ./state { Booking, full_timeline, Question, Stage, State, TimeAway }
-import ./turns
+import ./turns { LinePlace }
 
 fn is_quizmaster(tx: Tx) -> Bool { tx.role >= Role.quizmaster.rank() }
 
@@ -318,20 +318,20 @@ fn is_most_pressing(db: State, number: Int, tx: Tx) -> Bool {
   true
 }
 
-// The rules below go by these turns, to tell who set a line last.
-pub fn lines_take_the_latest_turn(before: State, after: State) -> Bool {
+// The rules below go by these counts, to tell who set a line last.
+pub fn lines_are_counted_in_order(before: State, after: State) -> Bool {
   after.questions.all_changes(before.questions, (_, was, now) => {
     question = now else return true
-    if gains_line(was, now) { return is_latest_turn(before, question.turn) }
-    question.turn == (was?.turn else 0)
+    if gains_line(was, now) { return is_after_every_line(before, question.line_order) }
+    question.line_order == (was?.line_order else 0)
   })
 }
 
-fn is_latest_turn(db: State, turn: Int) -> Bool {
-  claim result == turns.is_latest_turn(db, turn)
+fn is_after_every_line(db: State, order: Int) -> Bool {
+  claim result == turns.is_after_every_line(db, order)
 
   for row in db.questions.all() {
-    if row.read(question => question.turn >= turn) { return false }
+    if row.read(question => question.line_order >= order) { return false }
   }
 
   true
@@ -347,9 +347,9 @@ pub fn nobody_sets_twice(before: State, after: State, tx: Tx) -> Bool {
 fn others_have_set_since(db: State, id: Str, tx: Tx) -> Bool {
   claim if turns.is_next(db, id, tx.now) { result }
 
-  own_turn = last_turn(db, id) else return true
+  own = last_line(db, id) else return true
   players(db, tx)
-    .all(other => other == id or (last_turn(db, other) is some(turn) and turn > own_turn))
+    .all(other => other == id or (last_line(db, other) is some(others) and is_earlier(own, others)))
 }
 
 fn players(db: State, tx: Tx) -> List<Text> {
@@ -358,19 +358,22 @@ fn players(db: State, tx: Tx) -> List<Text> {
   seated(db).filter(id => not is_away(db.time_away.get(id), tx))
 }
 
-// The turn and the number of the last question that they set.
-fn last_turn(db: State, id: Str) -> (Int, Int)? {
-  claim turns.is_last_turn(db, id, result)
+fn last_line(db: State, id: Str) -> LinePlace? {
+  claim turns.is_last_line(db, id, result)
 
-  var last: (Int, Int)? = none
+  var last: LinePlace? = none
   for row in db.questions.all() {
     if not row.read(question => question.line?.setter == id) { continue }
-    turn = (row.read(question => question.turn), row.key())
-    if last is some(later) and later > turn { continue }
-    last = turn
+    place = LinePlace { order: row.read(question => question.line_order), number: row.key() }
+    if last is some(later) and is_earlier(place, later) { continue }
+    last = place
   }
 
   last
+}
+
+fn is_earlier(place: LinePlace, other: LinePlace) -> Bool {
+  (place.order, place.number) < (other.order, other.number)
 }
 
 pub fn lines_are_in_turn(before: State, after: State, tx: Tx) -> Bool {
@@ -384,7 +387,7 @@ fn is_first_in_line(db: State, id: Str, tx: Tx) -> Bool {
 
   own = db.seats.get(id) else return false
   own.status == :playing and players(db, tx).all(other => {
-    last_turn(db, other) is not none
+    last_line(db, other) is not none
       or (db.seats.get(other) is some(seat) and own.since <= seat.since)
   })
 }
@@ -417,11 +420,11 @@ fn is_ahead(db: State, id: Str, setter: Str) -> Bool {
 
   own = db.seats.get(id) else return false
   setters = db.seats.get(setter) else return false
-  match (last_turn(db, id), last_turn(db, setter)) {
+  match (last_line(db, id), last_line(db, setter)) {
     (none, none) => own.since < setters.since or (own.since == setters.since and id < setter)
     (none, some(_)) => true
     (some(_), none) => false
-    (some(own_turn), some(setters_turn)) => own_turn < setters_turn
+    (some(own_line), some(setters_line)) => is_earlier(own_line, setters_line)
   }
 }
 

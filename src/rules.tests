@@ -7,7 +7,7 @@ import ./state { database, Happening, HeldTurn, Line, Seat, Side, Status, Wordin
 
 const start = Moment.epoch()
 
-// As an earlier release saved it, so its line is due at its closing time.
+// This is as it was saved before due times, so its line is due at its closing time.
 const lunches = Question {
   season: 1,
   wording: Wording { title: "Lunches?" },
@@ -214,7 +214,7 @@ fn stand_in(edit db: State, setter: Str, set_in_place_of: List<Text>) {
   db.questions.put(2, Question {
     ..lunches,
     line: Line { setter, value: 100 },
-    turn: 2,
+    line_order: 2,
     set_in_place_of,
   })
 }
@@ -255,8 +255,8 @@ test "only a quizmaster can post or edit a question" {
 }
 
 fn set_line(edit db: State, setter: Str, number: Int = 1) {
-  turn = db.questions.all().values().count(it => it.line is not none) + 1
-  db.questions.put(number, Question { ..lunches, line: Line { setter, value: 100 }, turn })
+  line_order = db.questions.all().values().count(it => it.line is not none) + 1
+  db.questions.put(number, Question { ..lunches, line: Line { setter, value: 100 }, line_order })
 }
 
 // Ann has set the line on question 1, and questions 2 and 3 have none.
@@ -269,7 +269,7 @@ fn with_line() -> State {
 
 fn move_line(edit db: State, setter: Str = "ann") {
   change(edit db, it => {
-    if it.line is none { it.turn = 1 }
+    if it.line is none { it.line_order = 1 }
     it.line = Line { setter, value: 101 }
   })
 }
@@ -304,7 +304,7 @@ test "a newer question that's due sooner goes first, even if it closes later" {
   expect broken_rule(before, "bo", db => db.questions.put(3, Question {
     ..pressing,
     line: Line { setter: "bo", value: 100 },
-    turn: 2,
+    line_order: 2,
   })) is none
 }
 
@@ -349,7 +349,7 @@ test "who has waited longest goes by when lines were set, and not by their quest
     == "nobody sets twice before everyone has set once"
 }
 
-test "lines that an earlier release saved go by their numbers, and before any that are set now" {
+test "lines from before the order of lines go by their numbers, and before any that are set now" {
   var before = league()
   for (setter, number) in [("cy", 2), ("bo", 3)] {
     before.questions.put(number, Question { ..lunches, line: Line { setter, value: 100 } })
@@ -368,11 +368,11 @@ test "a new line counts as set after all the others, and keeps that place" {
   rule = "a new line counts as set after all the others, and keeps that place"
   expect broken_rule(with_line(), "bo", db => {
     set_line(edit db, "bo", 2)
-    _ = db.questions.update(2, it => { it.turn = each(0, 1) })
+    _ = db.questions.update(2, it => { it.line_order = each(0, 1) })
   }) == rule
 
   expect broken_rule(with_line(), each("ann", "quinn"), db => change(edit db, it => {
-    it.turn = each(0, 2)
+    it.line_order = each(0, 2)
   })) == rule
 }
 

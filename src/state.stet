@@ -80,20 +80,22 @@ pub data Question {
   season: Int,
   wording: Wording,
   closes_at: Moment,
-  line_due: Moment? = none,  // An earlier release saved none, which stands for the closing time.
+  line_due: Moment? = none,  // In data from before due times it's none, for the closing time.
   line: Line? = none,
 
-  // Lines are counted from 1 in the order that they're set. An earlier release saved none of that,
-  // and set its lines in the order of their questions. So lines go by `(turn, number)`.
-  turn: Int = 0,
+  // Lines are counted from 1 in the order that they're set. Those from before the order of lines
+  // have 0, and were set in the order of their questions. So compare lines by turns.LinePlace.
+  line_order: Int = 0,
   set_in_place_of: List<Text> = [],  // They were away, and can never choose on this line.
   is_line_fixed: Bool = false,  // The job sets this when a line comes due, so that screens follow.
   stage: Stage = :open,
 
   // Answers and corrections are counted from 1 too, since the clock can stand still or go back.
-  // Those that an earlier release saved have 0, and go by the times in their timelines.
+  // Those from before the order of answers have 0, and go by the times in their timelines.
   answer_order: Int = 0,
 }
+
+pub Question is store.Row { line_order as "turn" }
 
 // When the line is due, for a closing time that's given at `now`.
 pub fn line_due_for(closes_at: Moment, now: Moment) -> Moment {
@@ -142,7 +144,7 @@ pub data QuestionIndexes {
   phase: store.Index<Text>,
 
   // These end with the question's number, since a proof doesn't know how an index orders its ties.
-  setter_and_turn: store.Index<(Text, Int, Int)>,
+  setter_and_order: store.Index<(Text, Int, Int)>,
   awaited_line: store.Index<(Moment, Int)>,
   deadline: store.Due,
 }
@@ -150,7 +152,10 @@ pub data QuestionIndexes {
 pub QuestionIndexes is store.Indexes<Int, Question> {
   fn add_keys(edit self, number: Int, question: Question) {
     @phase.add(question.phase().name)
-    if question.line is some(line) { @setter_and_turn.add((line.setter, question.turn, number)) }
+    if question.line is some(line) {
+      @setter_and_order.add((line.setter, question.line_order, number))
+    }
+
     if question.phase() is :needs_line { @awaited_line.add((question.line_due_at(), number)) }
     if question.stage is :open {
       @deadline.add(
@@ -210,6 +215,17 @@ pub State is store.Tables
 // The numbers of the questions in that phase, oldest first.
 pub fn State.numbers_in(self, phase: Phase) -> List<Int> {
   @questions.all_with_key(it => it.phase, phase.name).keys()
+}
+
+// The next count for a `line_order` or an `answer_order`, which is above every question's.
+pub fn State.next_count(self, count_of: fn(Question) -> Int) -> Int {
+  claim every number: Int {
+    if @questions.row(number) is some(question) { count_of(question) < result }
+  }
+
+  var highest = 0
+  for row in @questions.all() { highest = max(highest, row.read(count_of)) }
+  highest + 1
 }
 
 pub fn State.has_played(self, id: Str, number: Int) -> Bool {
@@ -446,11 +462,11 @@ pub State is saved_state.Stored {
     )
     proved require lapses_are_final
 
-    lines_take_the_latest_turn = tx.keeps_rule(
+    lines_are_counted_in_order = tx.keeps_rule(
       "a new line counts as set after all the others, and keeps that place",
-      rules.lines_take_the_latest_turn(before, after),
+      rules.lines_are_counted_in_order(before, after),
     )
-    proved require lines_take_the_latest_turn
+    proved require lines_are_counted_in_order
 
     nobody_sets_twice = tx.keeps_rule(
       "nobody sets twice before everyone has set once",

@@ -3,39 +3,36 @@
 // question that never gets one doesn't skip anybody.
 import ./state { Seat, State }
 
-// `last_set` is the turn and the number of the last question that they set. Lower is longer ago.
-data Contender { id: Text, has_set: Bool, last_set: (Int, Int), joined: Moment }
+// Where a line comes among all that have been set, by its question's `line_order` and number. Lower
+// is longer ago.
+pub data LinePlace { order: Int, number: Int }
 
-// The lowest goes first.
-fn Contender.place(self) -> (Bool, (Int, Int), Moment, Text) { (@has_set, @last_set, @joined, @id) }
+LinePlace is Ordered
+
+// `last_line` is none if they've never set one.
+data Contender { id: Text, last_line: LinePlace?, joined: Moment }
+
+fn Contender.goes_before(self, other: Contender) -> Bool {
+  match (@last_line, other.last_line) {
+    (some(own), some(others)) => own < others
+    (none, none) => (@joined, @id) < (other.joined, other.id)
+    else => @last_line is none
+  }
+}
 
 fn contender(db: State, id: Str, seat: Seat) -> Contender {
   claim result.id == id
   claim if db.seats.row(id) == seat { describes(result, db) }
 
-  last_set = last_turn(db, id)
-  Contender {
-    id,
-    has_set: last_set is not none,
-    last_set: last_set else (0, 0),
-    joined: seat.since,
-  }
+  Contender { id, last_line: last_line(db, id), joined: seat.since }
 }
 
-fn last_turn(db: State, id: Str) -> (Int, Int)? {
-  claim is_last_turn(db, id, result)
+fn last_line(db: State, id: Str) -> LinePlace? {
+  claim is_last_line(db, id, result)
 
-  number = try db.questions.all_by(it => it.setter_and_turn).under(id).keys().last()
-  (db.questions.read(number, it => it.turn) else panic("an indexed question is there"), number)
-}
-
-// The turn that a line takes if it's set now.
-pub fn next_turn(db: State) -> Int {
-  claim is_latest_turn(db, result)
-
-  var latest = 0
-  for row in db.questions.all() { latest = max(latest, row.read(it => it.turn)) }
-  latest + 1
+  number = try db.questions.all_by(it => it.setter_and_order).under(id).keys().last()
+  order = db.questions.read(number, it => it.line_order) else panic("an indexed question is there")
+  LinePlace { order, number }
 }
 
 fn ranked(contenders: List<Contender>) -> List<Contender> {
@@ -43,10 +40,14 @@ fn ranked(contenders: List<Contender>) -> List<Contender> {
 
   // Nobody sets again while someone else has never had a turn, or has waited longer.
   claim every other in contenders {
-    if result[0].has_set { other.has_set and result[0].last_set <= other.last_set }
+    if result[0].last_line is some(first) {
+      other.last_line is some(others) and not is_earlier(others, first)
+    }
   }
 
-  contenders.sorted_by(it => it.place())
+  var queue = contenders
+  queue.sort_with((a, b) => a.goes_before(b))
+  queue
 }
 
 // The ids of those who are playing, starting with the next to set. Given the time, this goes by
@@ -104,7 +105,7 @@ fn goes_first(db: State, id: Str, other: Str) -> Bool {
   claim result == is_ahead(db, id, other)
 
   (some(seat), some(others_seat)) = (db.seats.get(id), db.seats.get(other)) else return false
-  contender(db, id, seat).place() < contender(db, other, others_seat).place()
+  contender(db, id, seat).goes_before(contender(db, other, others_seat))
 }
 
 // The numbers of the questions that need a line, in the order that they'll get one.
@@ -146,21 +147,29 @@ pub spec fn set_by(db: State, number: Int, id: Str) -> Bool {
   db.questions.row(number)?.line?.setter == id
 }
 
-// When that question's line was set, compared with the others. Higher is later.
-spec fn turn_of(db: State, number: Int) -> (Int, Int) {
-  (db.questions.row(number)?.turn else 0, number)
+spec fn place_of(db: State, number: Int) -> LinePlace {
+  LinePlace { order: db.questions.row(number)?.line_order else 0, number }
 }
 
-pub spec fn is_last_turn(db: State, id: Str, turn: (Int, Int)?) -> Bool {
-  (if turn is some(last) { set_by(db, last.1, id) and turn_of(db, last.1) == last })
+// This doesn't use LinePlace's own `<`, as the code does.
+spec fn is_earlier(place: LinePlace, other: LinePlace) -> Bool {
+  place.order < other.order or (place.order == other.order and place.number < other.number)
+}
+
+pub spec fn is_last_line(db: State, id: Str, place: LinePlace?) -> Bool {
+  (if place is some(last) {
+    set_by(db, last.number, id) and place_of(db, last.number) == last
+  })
     and every number: Int {
-      if set_by(db, number, id) { turn is some(last) and turn_of(db, number) <= last }
+      if set_by(db, number, id) {
+        place is some(last) and not is_earlier(last, place_of(db, number))
+      }
     }
 }
 
-pub spec fn is_latest_turn(db: State, turn: Int) -> Bool {
+pub spec fn is_after_every_line(db: State, order: Int) -> Bool {
   every number: Int {
-    if db.questions.row(number) is some(question) { question.turn < turn }
+    if db.questions.row(number) is some(question) { question.line_order < order }
   }
 }
 
@@ -203,7 +212,7 @@ pub spec fn is_ahead(db: State, id: Str, other: Str) -> Bool {
   others_seat = db.seats.row(other) else return false
   has_waited_longer = any later: Int {
     set_by(db, later, other) and every number: Int {
-      if set_by(db, number, id) { turn_of(db, number) < turn_of(db, later) }
+      if set_by(db, number, id) { is_earlier(place_of(db, number), place_of(db, later)) }
     }
   }
 
@@ -219,7 +228,7 @@ spec fn may_go_before(db: State, first: Str, other: Str) -> Bool {
   has_set_since = every number: Int {
     if set_by(db, number, first) {
       any later: Int {
-        turn_of(db, later) > turn_of(db, number) and set_by(db, later, other)
+        is_earlier(place_of(db, number), place_of(db, later)) and set_by(db, later, other)
       }
     }
   }
@@ -231,14 +240,11 @@ spec fn may_go_before(db: State, first: Str, other: Str) -> Bool {
 }
 
 spec fn describes(it: Contender, db: State) -> Bool {
-  db.seats.row(it.id)?.since == it.joined
-    and is_last_turn(db, it.id, if it.has_set { some(it.last_set) } else { none })
-    and (it.has_set or it.last_set == (0, 0))
+  db.seats.row(it.id)?.since == it.joined and is_last_line(db, it.id, it.last_line)
 }
 
 proof fn sorts_fairly(db: State, first: Contender, other: Contender) {
   require describes(first, db) and describes(other, db)
-  require (first.has_set, first.last_set, first.joined)
-    <= (other.has_set, other.last_set, other.joined)
+  require not other.goes_before(first)
   claim may_go_before(db, first.id, other.id)
 }
