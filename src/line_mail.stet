@@ -3,9 +3,8 @@ import json { Json }
 import server/backend { User }
 import server/jobs
 import server/saved_state { Tx }
-import ./mail_settings { Mailer }
-import ./player_mail
-import ./state { database, Figure, Phase, State }
+import ./player_mail { Letter }
+import ./state { Figure, Phase, State }
 import ./turns
 
 // This is only a setting of their own account, so they needn't have been let in.
@@ -46,16 +45,11 @@ fn queue(db: State, edit tx: Tx, number: Int, setter: Str) {
   }
 }
 
-// This runs until the server stops. account_mail.stet logs what's wrong with the settings.
-pub fn send_queued() {
-  (mailer, site_url) = (mail_settings.mailer(), mail_settings.site_url()) catch _ { return }
-  LineMails {}.run_calls(database, :one_peer, job => send(mailer, site_url, job.value))
-}
+pub fn send_queued() { player_mail.send_queued(LineMails {}, write) }
 
-fn send(mailer: Mailer, site_url: Href, new_line: NewLine) {
-  db = database.state()
-  question = db.questions.get(new_line.number) else panic("no question is deleted")
-  if not question.is_open_at(Clock.now()) or not is_wanted_by(db, new_line.chooser) { return }
+fn write(db: State, new_line: NewLine, site_url: Href) -> Letter? {
+  question = player_mail.question(db, new_line.number)
+  if not question.is_open_at(Clock.now()) or not is_wanted_by(db, new_line.chooser) { return none }
 
   line = question.line else panic("a line is never taken back")
   amount = "{plainly(line.value)} {question.wording.unit.trim()}"
@@ -63,7 +57,7 @@ fn send(mailer: Mailer, site_url: Href, new_line: NewLine) {
   text = "{question.wording.title}\n\nThe line is {amount.trim()}.\n"
     + "Choose over or under by {player_mail.in_utc(question.closes_at)}:\n{link}\n\n"
     + "You can turn these mails off on your account screen.\n"
-  player_mail.send(mailer, new_line.chooser, "There's a line to choose on", text)
+  Letter { to: new_line.chooser, subject: "There's a line to choose on", text }
 }
 
 // A Figure prints all three places, and "500.000" could be read as half a million.

@@ -5,8 +5,7 @@ import server/jobs
 import server/rules
 import server/saved_state { Tx }
 import ./history
-import ./mail_settings { Mailer }
-import ./player_mail
+import ./player_mail { Letter }
 import ./state { database, HeldTurn, State, TimeAway }
 import ./turns
 
@@ -112,18 +111,14 @@ MissedTurnMails is jobs.Queue {
   Value = MissedTurn
 }
 
-// This runs until the server stops. account_mail.stet logs what's wrong with the settings.
-pub fn send_queued() {
-  (mailer, site_url) = (mail_settings.mailer(), mail_settings.site_url()) catch _ { return }
-  MissedTurnMails {}.run_calls(database, :one_peer, job => send(mailer, site_url, job.value))
-}
+pub fn send_queued() { player_mail.send_queued(MissedTurnMails {}, write) }
 
-fn send(mailer: Mailer, site_url: Href, missed: MissedTurn) {
-  question = database.state().questions.get(missed.number) else panic("no question is deleted")
+fn write(db: State, missed: MissedTurn, site_url: Href) -> Letter? {
+  question = player_mail.question(db, missed.number)
   link: Href = "{site_url}/"
   text = "{question.wording.title}\n\n"
     + "It was your turn to set that line by {player_mail.in_utc(question.line_due_at())}. "
     + "The question lapsed, so you've been marked away, and the turns go on without you.\n\n"
     + "You keep your place. To play again, press \"I'm back\":\n{link}\n"
-  player_mail.send(mailer, missed.player, "You missed your turn, and are marked away", text)
+  Letter { to: missed.player, subject: "You missed your turn, and are marked away", text }
 }

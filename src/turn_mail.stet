@@ -2,9 +2,8 @@
 import json { Json }
 import server/jobs
 import server/saved_state { Tx }
-import ./mail_settings { Mailer }
-import ./player_mail
-import ./state { database, State }
+import ./player_mail { Letter }
+import ./state { State }
 import ./turns
 
 // `due` is none in a job that an earlier release queued.
@@ -38,25 +37,21 @@ pub fn queue_if_turn_passed(before: State, after: State, edit tx: Tx) {
   if announced_turn(before) != turn { TurnMails {}.add(edit tx, turn.setter, turn) }
 }
 
-// This runs until the server stops. account_mail.stet logs what's wrong with the settings.
-pub fn send_queued() {
-  (mailer, site_url) = (mail_settings.mailer(), mail_settings.site_url()) catch _ { return }
-  TurnMails {}.run_calls(database, :one_peer, job => send(mailer, site_url, job.value))
-}
+pub fn send_queued() { player_mail.send_queued(TurnMails {}, write) }
 
-fn send(mailer: Mailer, site_url: Href, turn: Turn) {
+fn write(db: State, turn: Turn, site_url: Href) -> Letter? {
   // After an outage, the jobs may have yet to save what has lapsed, or who is away.
-  (db, now) = (database.state(), Clock.now())
-  current = turn_on(db, turns.next_question(db, now)) else return
-  if turns.next_setter(db, now) != turn.setter { return }
+  now = Clock.now()
+  current = try turn_on(db, turns.next_question(db, now))
+  if turns.next_setter(db, now) != turn.setter { return none }
 
   // It may have passed again while this was waiting.
-  if current != Turn { ..turn, due: turn.due else current.due } { return }
+  if current != Turn { ..turn, due: turn.due else current.due } { return none }
 
-  question = db.questions.get(turn.number) else panic("no question is deleted")
+  question = player_mail.question(db, turn.number)
   link: Href = "{site_url}/questions/{turn.number}"
   text = "{question.wording.title}\n\n"
     + "Your line is due by {player_mail.in_utc(question.line_due_at())}.\n"
     + "The others can choose once you've set the line:\n{link}\n"
-  player_mail.send(mailer, turn.setter, "It's your turn to set the line", text)
+  Letter { to: turn.setter, subject: "It's your turn to set the line", text }
 }
