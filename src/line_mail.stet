@@ -4,7 +4,7 @@ import server/backend { User }
 import server/jobs
 import server/saved_state { Tx }
 import ./player_mail { Letter }
-import ./state { Figure, Phase, State }
+import ./state { Figure, State }
 import ./turns
 
 // This is only a setting of their own account, so they needn't have been let in.
@@ -25,20 +25,8 @@ LineMails is jobs.Queue {
   Value = NewLine
 }
 
-// This runs after every change, and few of them open a line.
-pub fn queue_if_line_set(before: State, after: State, edit tx: Tx) {
-  if open_lines(after) <= open_lines(before) { return }
-  for number in before.numbers_in(:needs_line) {
-    if after.questions.get(number)?.line is some(line) {
-      queue(after, edit tx, number, line.setter)
-    }
-  }
-}
-
-fn open_lines(db: State) -> Int { db.questions.count_by(it => it.phase, Phase.choosing.name) }
-
-// Anyone whose place the line is in is away, so they're left out.
-fn queue(db: State, edit tx: Tx, number: Int, setter: Str) {
+// Call this as the line is first set. Anyone whose place it's in is away, so they're left out.
+pub fn queue(db: State, edit tx: Tx, number: Int, setter: Str) {
   choosers = turns.order(db, tx.now).filter(id => id != setter and is_wanted_by(db, id))
   for chooser in choosers {
     LineMails {}.add(edit tx, chooser, NewLine { chooser, number })

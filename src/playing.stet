@@ -4,6 +4,7 @@ import server/backend { Tx, User }
 import server/private_rows { Private }
 import ./access
 import ./history
+import ./line_mail
 import ./roles { Role }
 import ./state { Figure, Line, Side, State, Wording }
 import ./turns
@@ -39,6 +40,7 @@ export mutation set_line(
   question.set_in_place_of = turns.passed_over(db, user.id, tx.now)
   db.questions.put(number, question)
   history.record(edit db, tx, number, :line_set(value))
+  line_mail.queue(db, edit tx, number, user.id)
 }
 
 export mutation move_line(

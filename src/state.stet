@@ -4,7 +4,6 @@ import server/members
 import server/private_rows { Private, Reader }
 import server/saved_state
 import server/store
-import ./line_mail
 import ./missed_turns
 import ./roles { Role }
 import ./rules
@@ -311,7 +310,6 @@ pub State is saved_state.Stored {
   fn add_to_change(before: State, edit after: State, edit tx: saved_state.Tx) {
     after.held_turn = missed_turns.held_turn(before, after, tx.now)
     turn_mail.queue_if_turn_passed(before, after, edit tx)
-    line_mail.queue_if_line_set(before, after, edit tx)
   }
 
   // This runs after every change, whichever mutation, job or sign-up made it. If a rule is broken,
