@@ -6,7 +6,7 @@ import ./account_mail
 import ./deadlines
 import ./history
 import ./line_mail
-import ./missed_turns
+import ./missed_turn_mail
 import ./people
 import ./playing
 import ./profiles
@@ -20,6 +20,7 @@ import ./standings
 import ./state { database }
 import ./time_away
 import ./turn_mail
+import ./turn_timing
 
 // To keep one user from filling the server, add `calls_per_tenant` (`stet doc OVERLOAD`).
 pub fn config() -> http.Config {
@@ -48,8 +49,8 @@ pub fn add(edit router: backend.Router) {
   up_since = Clock.now()
   router.background(() => deadlines.enforce_when_due(up_since))
   router.background(() => deadlines.follow_bookings(up_since))
-  router.background(() => missed_turns.start_timing())
-  router.background(() => missed_turns.send_queued())
+  router.background(() => turn_timing.start_timing())
+  router.background(() => missed_turn_mail.send_queued())
   router.background(() => line_mail.send_queued())
   router.background(() => turn_mail.send_queued())
   router.background(() => account_mail.send_codes(database))

@@ -4,10 +4,10 @@ import server/members
 import server/private_rows { Private, Reader }
 import server/saved_state
 import server/store
-import ./missed_turns
 import ./roles { Role }
 import ./rules
 import ./turn_mail
+import ./turn_timing
 
 // A form shows the message that follows each `where`.
 pub type UserName = Text
@@ -243,6 +243,10 @@ pub fn State.is_away(self, id: Str, now: Moment? = none) -> Bool {
   @time_away_at(id, now) is some(time_away) and time_away is not :booked(_)
 }
 
+pub fn State.has_booked_before(self, id: Str, time: Moment) -> Bool {
+  @time_away.get(id)?.booking() is some(booking) and booking.starts_at < time
+}
+
 pub fn State.set_time_away(edit self, id: Str, time_away: TimeAway?) {
   if time_away is some(it) { @time_away.put(id, it) } else { @time_away.remove(id) }
 }
@@ -308,7 +312,7 @@ pub State is saved_state.Stored {
   staff_role = Role.quizmaster.rank()  // The lowest rank for an export that takes `Staff`.
 
   fn add_to_change(before: State, edit after: State, edit tx: saved_state.Tx) {
-    after.held_turn = missed_turns.held_turn(before, after, tx.now)
+    after.held_turn = turn_timing.held_turn(before, after, tx.now)
     turn_mail.queue_if_turn_passed(before, after, edit tx)
   }
 
