@@ -20,7 +20,7 @@ import ./standings
 import ./state { database }
 import ./time_away
 import ./turn_mail
-import ./turn_timing
+import ./upgrade
 
 // To keep one user from filling the server, add `calls_per_tenant` (`stet doc OVERLOAD`).
 pub fn config() -> http.Config {
@@ -49,7 +49,7 @@ pub fn add(edit router: backend.Router) {
   up_since = Clock.now()
   router.background(() => deadlines.enforce_when_due(up_since))
   router.background(() => deadlines.follow_bookings(up_since))
-  router.background(() => turn_timing.start_timing())
+  router.background(() => upgrade.move_and_time_turn())
   router.background(() => missed_turn_mail.send_queued())
   router.background(() => line_mail.send_queued())
   router.background(() => turn_mail.send_queued())

@@ -185,8 +185,13 @@ pub data Happening { at: Moment, by: Text, event: Event }
 // setter could otherwise fill the store.
 pub const full_timeline = 200
 
-// `setter` has had the turn on question `number`, with that due time, from `since`.
+// `setter` is to set the line of question `number` by `due`, and has been from `since`.
 pub data HeldTurn { setter: Text, number: Int, due: Moment, since: Moment }
+
+// A new setter, question or due time makes a new turn.
+pub fn HeldTurn.is_same_as(self, other: HeldTurn) -> Bool {
+  @setter == other.setter and @number == other.number and @due == other.due
+}
 
 pub type State {
   // By user id. Show these to others, and not email addresses.

@@ -6,7 +6,6 @@ import ./office {
 }
 import ./people { id_of }
 import ./roster
-import ./state { Question, Seat, Wording }
 
 with scenarios
 
@@ -30,20 +29,6 @@ test "a player is mailed once when their turn comes, however it comes" {
     text = last_as_reply(since.outgoing_calls("MAIL cy@example.com")).body
     expect text.contains("Salads?") and text.contains("https://app.example/questions/2")
   })
-}
-
-test "in data that has no saved turn, the setter was told about the oldest question" {
-  var db = state.empty()
-  db.seats.put("ann", Seat { status: :playing, since: on(:monday, "09:00") })
-  for i, closes_at in [on(:friday, "12:00"), on(:monday, "17:00")] {
-    db.questions.put(i + 1, Question {
-      season: 1,
-      wording: Wording { title: "Lunches?" },
-      closes_at,
-    })
-  }
-
-  expect announced_turn(db) == Turn { setter: "ann", number: 1, due: on(:friday, "12:00") }
 }
 
 test "a setter is mailed again when their due time moves" {

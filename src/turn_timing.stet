@@ -1,6 +1,5 @@
 // Keeps the record of who has the turn, and since when. The turn's mail and missed turns go by it.
-import server/rules
-import ./state { database, HeldTurn, State }
+import ./state { State, HeldTurn }
 import ./turns
 
 // Many kinds of change can pass the turn or move its due time, so this runs after all of them.
@@ -26,34 +25,18 @@ pub fn held_turn(before: State, after: State, now: Moment) -> HeldTurn? {
   }
 
   number = try turns.next_question(after, time_to_go_by(before, now))
-  setter = try turns.next_setter(after)
-  fresh = HeldTurn {
-    setter,
-    number,
-    due: (try after.questions.get(number)).line_due_at(),
-    since: now,
-  }
-
+  fresh = try turns.turn_on(after, number, since: now)
   earlier = before.held_turn else return fresh
 
   // After an outage, one change can take someone away and bring them back.
-  has_been_away = after.time_away.get(setter) != before.time_away.get(setter)
-    and before.has_booked_before(setter, now)
-  is_unbroken = HeldTurn { ..earlier, since: now } == fresh and not has_been_away
-  if is_unbroken { earlier } else { fresh }
+  has_been_away = after.time_away.get(fresh.setter) != before.time_away.get(fresh.setter)
+    and before.has_booked_before(fresh.setter, now)
+  if earlier.is_same_as(fresh) and not has_been_away { earlier } else { fresh }
 }
 
-// A turn that has run out waits for the job to save its lapse, so that it can be marked. No other
-// passes to a question that has lapsed, such as one that was behind it until an upgrade.
+// A question can have lapsed without the job's having saved that, as when someone comes back to an
+// empty league after an outage. Going by the clock keeps the turn from passing to it. But a turn
+// that has itself run out has to stay until the job can mark it, so that goes by what's saved.
 fn time_to_go_by(db: State, now: Moment) -> Moment? {
   if db.held_turn is some(turn) and turn.due <= now { none } else { now }
-}
-
-// An earlier release didn't time the turn, or gave it on the oldest question. Any change puts that
-// right, so this makes an empty one.
-pub fn start_timing() {
-  db = database.state()
-  if held_turn(db, db, Clock.now()) != db.held_turn {
-    database.change(rules.no_caller(), (_, _) => {})
-  }
 }

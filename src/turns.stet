@@ -1,7 +1,7 @@
 // Whose turn it is. The next line is set by whoever has gone longest without setting one, on the
 // waiting question whose line is due soonest. A turn is only used up when the line is set, so a
 // question that never gets one doesn't skip anybody.
-import ./state { Seat, State }
+import ./state { Seat, State, HeldTurn }
 
 // Where a line comes among all that have been set, by its question's `line_order` and number. Lower
 // is longer ago.
@@ -128,6 +128,12 @@ pub fn next_question(db: State, now: Moment? = none) -> Int? {
   numbers = waiting(db)
   time = now else return numbers.first()
   numbers.first_where(number => db.questions.get(number)?.is_open_at(time) == true)
+}
+
+// The turn that the next setter would begin on this question, or none if nobody is playing.
+pub fn turn_on(db: State, number: Int, since: Moment) -> HeldTurn? {
+  setter = try next_setter(db)
+  HeldTurn { setter, number, due: (try db.questions.get(number)).line_due_at(), since }
 }
 
 // Who will set this question's line, unless the players or the waiting questions change first.

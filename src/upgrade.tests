@@ -11,6 +11,7 @@ import ./office {
 import ./people { accepts, id_of, pending }
 import ./playing
 import ./roster
+import ./state { Question, Seat, Wording }
 
 with scenarios
 
@@ -87,6 +88,22 @@ test "a turn's hour counts from the upgrade, though nobody uses the app" {
     expect look(quinn, 2).phase is :lapsed
     expect turn_order(quinn)[0] == if upgraded_at == "12:00" { "cy" } else { "bo" }
   })
+}
+
+test "in data that has no saved turn, the setter was told about the oldest question" {
+  var db = state.empty()
+  db.seats.put("ann", Seat { status: :playing, since: on(:monday, "09:00") })
+  for i, closes_at in [on(:friday, "12:00"), on(:monday, "17:00")] {
+    db.questions.put(i + 1, Question {
+      season: 1,
+      wording: Wording { title: "Lunches?" },
+      closes_at,
+    })
+  }
+
+  now = on(:monday, "10:00")
+  expect unsaved_turn(db, now)
+    == HeldTurn { setter: "ann", number: 1, due: on(:friday, "12:00"), since: now }
 }
 
 // ## Before the order of lines
