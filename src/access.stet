@@ -19,7 +19,7 @@ pub fn viewer(db: State, user: User) -> Viewer {
   claim succeeds == (user.role >= Role.quizmaster.rank() or db.seats.has(user.id))
   claim if succeeds { result.id == user.id }
 
-  is_quizmaster = user.role >= Role.quizmaster.rank()
+  is_quizmaster = roles.is_quizmaster(user.role)
   if not is_quizmaster and not db.seats.has(user.id) {
     fail calls.forbidden("Your account is ready. Now ask a quizmaster to let you into the league.")
       .with_code("waiting")
@@ -169,7 +169,7 @@ pub fn question_to_play(
 
 // Returns why they can't book time away or come back from it, or none if they can.
 pub fn booking_refusal(db: State, user: User) -> Str? {
-  if user.role >= Role.quizmaster.rank() { return does_not_play }
+  if roles.is_quizmaster(user.role) { return does_not_play }
   if db.seats.get(user.id)?.status != :playing { is_sitting_out } else { none }
 }
 
@@ -222,10 +222,12 @@ pub fn question_to_run(db: State, tx: Tx, number: Int, ruling: Ruling) -> Questi
 
   // It may have lapsed without the job's having saved that yet.
   if found.phase() is :needs_line and not found.is_open_at(tx.now) { found.stage = :closed }
-  caller = Viewer { id: tx.user_id, is_quizmaster: tx.role >= Role.quizmaster.rank() }
+  caller = Viewer { id: tx.user_id, is_quizmaster: roles.is_quizmaster(tx.role) }
   if ruling_refusal(db, caller, number, found, ruling) is some(reason) {
     fail calls.forbidden(reason)
   }
 
+  // Nor can its closing time move once that has come, though the job has yet to close it.
+  if ruling is :revise and not found.is_open_at(tx.now) { fail calls.forbidden(has_closed) }
   found
 }

@@ -1,7 +1,6 @@
 // Joining, signing in, and a user's own account.
 import calls { Edit }
 import server/backend { Password, Session, User }
-import ../share/joining { anyone_may_join }
 import ./account_mail
 import ./line_mail
 import ./roles { Role }
@@ -17,7 +16,7 @@ export query me(user: User, db: State) -> Me {
   Me {
     id: user.id,
     name: name_of(db, user.id),
-    is_quizmaster: user.role >= Role.quizmaster.rank(),
+    is_quizmaster: roles.is_quizmaster(user.role),
     is_admin: user.role >= Role.admin.rank(),
     wants_line_mail: line_mail.is_wanted_by(db, user.id),
   }
@@ -42,7 +41,6 @@ export mutation join(
 ) by anyone {
   safe to repeat
 
-  if not anyone_may_join { fail calls.forbidden("You need an invitation to join.") }
   account_mail.check_can_send()
   backend.sign_up_with_code(edit session, email, password, code, database, (draft, user) => {
     draft.state.names.insert(user.id, name)

@@ -1,5 +1,5 @@
 import test_tabs { css }
-import server/scenarios { becomes_true, kill, start, wait }
+import server/scenarios { becomes_true, kill, move_clock, start, wait }
 import ./main { play }
 import ./office { choose, look, move_close, office, post, set_line, turn_order }
 
@@ -31,6 +31,18 @@ test "a question whose time passed while the server was down closes, and can't b
     expect move_close(league.quinn, 1, Clock.now() + 24h) fails e
       and e.message == "This question has closed."
     expect becomes_true(5s, () => look(league.bo, 1).phase is :awaiting_answer)
+  })
+}
+
+test "a question can't be extended once its time has come, before the job has saved that" {
+  play(() => {
+    league = office()
+    set_line(league.ann, post(league.quinn, closes_in: 1h), 100)
+    wait(45m)
+    move_clock(1h)
+    expect look(league.bo, 1).phase is :choosing  // The job really is late.
+    expect move_close(league.quinn, 1, Clock.now() + 24h) fails e
+      and e.message == "This question has closed."
   })
 }
 

@@ -138,7 +138,7 @@ fn withdraw_staff_invitations(staff: Staff, edit db: State, edit tx: Tx) -> List
     db.seats.row(id) is none or db.seats.row(id) == (old db).seats.row(id)
   }
 
-  invitees = tx.members.list().items.filter(it => it.invited and it.role >= Role.quizmaster.rank())
+  invitees = tx.members.list().items.filter(it => it.invited and roles.is_quizmaster(it.role))
   withdrawn = invitees.map(member => Withdrawn {
     name: account.name_of(db, member.id),
     email: member.name,

@@ -29,7 +29,6 @@ export mutation revise(
   change: Edit<Terms>,
 ) -> Terms {
   var question = access.question_to_run(db, tx, number, :revise)
-  if not question.is_open_at(tx.now) { fail calls.forbidden("This question has closed.") }
   terms = change.over(Terms { wording: question.wording, closes_at: question.closes_at })
   check_is_future(terms.closes_at, tx.now)
   if question.line is not none and terms.wording != question.wording {
@@ -64,7 +63,7 @@ export mutation close(_: Staff, edit db: State, edit tx: Tx, number: Int) {
   claim if succeeds { db.questions.row(number)?.stage == :closed }
 
   question = access.question_to_run(db, tx, number, :close)
-  closes_at = earlier(tx.now, question.closes_at)
+  closes_at = min(tx.now, question.closes_at)
   db.questions.put(number, Question { ..question, stage: :closed, closes_at })
   history.record(edit db, tx, number, :closed)
 }
@@ -108,13 +107,9 @@ export mutation call_off(
 ) {
   question = access.question_to_run(db, tx, number, :call_off)
   seen.check_unchanged(question.phase(), message: "The question has moved on. Look at it again.")
-  closes_at = earlier(tx.now, question.closes_at)
+  closes_at = min(tx.now, question.closes_at)
   db.questions.put(number, Question { ..question, stage: :called_off(reason), closes_at })
   history.record(edit db, tx, number, :called_off)
-}
-
-fn earlier(a: Moment, b: Moment) -> Moment {
-  if a < b { a } else { b }
 }
 
 fn check_is_future(closes_at: Moment, now: Moment) {

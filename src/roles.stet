@@ -15,6 +15,9 @@ pub fn with_rank(rank: Int) -> Role {
   Role.all.filter(role => role.rank() <= rank).max_by(role => role.rank()) else :player
 }
 
+// An admin is a quizmaster too.
+pub fn is_quizmaster(rank: Int) -> Bool { rank >= Role.quizmaster.rank() }
+
 pub fn check_at_least(rank: Int, least: Role) {
   if rank < least.rank() { fail calls.forbidden("You aren't allowed to do that.") }
 }
