@@ -40,31 +40,6 @@ test "the line can't move once anyone has chosen, even from a form that's alread
   })
 }
 
-test "a choice that's overtaken by a move of the line isn't saved" with test_tabs {
-  play(() => {
-    league = office_with_line()
-    tab = league.bo.open_tab("/")
-    tab.set_network(:late_request(2s))
-    tab.click("Over")
-    _ = league.ann.send(Server.playing.move_line(1, Edit.of(100, 900)))
-    expect becomes_true(9s, () => tab.has_text(css("body"), "The line has moved."))
-    expect look(league.bo, 1).my_side is none
-  })
-}
-
-test "a press is stopped once if the line has moved on the chooser's screen" with test_tabs {
-  play(() => {
-    league = office_with_line()
-    tab = league.bo.open_tab("/")
-    _ = league.ann.send(Server.playing.move_line(1, Edit.of(100, 900)))
-    expect becomes_true(5s, () => tab.texts(css(".line strong")) == ["900"])
-    tab.click("Over")
-    expect tab.has_text(css("body"), "this has changed") and look(league.bo, 1).my_side is none
-    tab.click("Over")
-    expect look(league.bo, 1).my_side == :over
-  })
-}
-
 test "when a move and two choices race, either the move wins or both choices do" {
   play(() => {
     league = office_with_line()

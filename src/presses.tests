@@ -3,7 +3,7 @@ import calls { Edit }
 import random
 import test_server { NetworkMode }
 import test_tabs { BrowserTab, css }
-import server/scenarios { wait }
+import server/scenarios { becomes_true, wait }
 import ./main { play }
 import ./office {
   Office, answer, choose, close, look, office, office_with_line, points, post, set_line,
@@ -82,6 +82,31 @@ test "a press that never arrives is said not to be saved, though the page can't 
     tab.click("Over")
     wait(2m)
     expect says_chose(tab, "under") and tab.has_text(css("body"), "wasn't saved")
+  })
+}
+
+test "a choice that's overtaken by a move of the line isn't saved" {
+  play(() => {
+    league = office_with_line()
+    tab = league.bo.open_tab("/")
+    tab.set_network(:late_request(2s))
+    tab.click("Over")
+    _ = league.ann.send(Server.playing.move_line(1, Edit.of(100, 900)))
+    expect becomes_true(9s, () => tab.has_text(css("body"), "The line has moved."))
+    expect look(league.bo, 1).my_side is none
+  })
+}
+
+test "a press is stopped once if the line has moved on the chooser's screen" {
+  play(() => {
+    league = office_with_line()
+    tab = league.bo.open_tab("/")
+    _ = league.ann.send(Server.playing.move_line(1, Edit.of(100, 900)))
+    expect becomes_true(5s, () => tab.texts(css(".line strong")) == ["900"])
+    tab.click("Over")
+    expect tab.has_text(css("body"), "this has changed") and look(league.bo, 1).my_side is none
+    tab.click("Over")
+    expect look(league.bo, 1).my_side == :over
   })
 }
 

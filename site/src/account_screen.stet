@@ -4,7 +4,7 @@ import widgets/toasts
 import ../../src/account { UserName }
 import ../../src/line_mail
 import ../../src/time_away
-import ./layout { Field, Shell }
+import ./layout { Field, only_record, Shell }
 import ./time_away_form { TimeAwayForm }
 
 view AccountScreen() at "/account" in Shell {
@@ -53,7 +53,7 @@ view NameForm(name: UserName) {
   <form
     class="card form-card"
     edits={edit @draft}
-    key={1}
+    key={only_record}
     on.submit={
       await Server.account.rename(form)
       toasts.show("Your name has been changed.", kind: :success)

@@ -74,6 +74,10 @@ pub view Brand() {
   <a class="brand" href="/"><Icon name={icons.separator_horizontal}/>"Set the Line"</a>
 }
 
+// A form that edits a draft has to have a `key`, so that it starts afresh for another record. This
+// is the key of one that never shows another.
+pub const only_record = 1
+
 // An input and its label. If what's typed is refused, Stet puts the reason after the label, inside
 // the div.
 pub view Field(label: Str, ...input) {<div><label>{label} <input .../></label></div>}

@@ -43,9 +43,10 @@ table to_be(role: Role) -> Str {
   :admin      => "to be an admin"
 }
 
+fn invitation_of(person: Person) -> Text { "{Place.invited.label} {to_be(person.role)}" }
+
 fn status_of(person: Person) -> Text {
-  label = place_of(person).label
-  if place_of(person) is :invited { "{label} {to_be(person.role)}" } else { label }
+  if place_of(person) is :invited { invitation_of(person) } else { place_of(person).label }
 }
 
 data PersonRow { name: Text, email: Text, status: Text }
@@ -109,7 +110,7 @@ view StatusBadges(person: Person) {
   <div class="badges">
     <span class="badge {place_of(person).tone}">{status_of(person)}</span>
     if person.is_disabled and person.is_invited {
-      <span class="badge">"Invited {to_be(person.role)}"</span>
+      <span class="badge">{invitation_of(person)}</span>
     }
   </div>
 }

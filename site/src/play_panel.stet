@@ -10,35 +10,45 @@ import ./format
 import ./outcome { Outcome }
 import ./question_parts { LineFigure }
 
+// What has become of the last press of a side.
+type Press = none_made | saving(Side) | saved | not_saved(Side)
+
+// A press is saving until the server replies. The page's own notice then gives the reason for a
+// failure, but can't always tell whether the side was saved. So this goes by the saved side.
+fn press_on(question: ShownQuestion, last_pressed: Side?) -> Press {
+  if Server.playing.choose.pending_for(question.number) is some(call) { return :saving(call.side) }
+  side = last_pressed else return :none_made
+  if side == question.my_side { :saved } else { :not_saved(side) }
+}
+
 pub view PlayPanel(question: ShownQuestion) {
-  // The last side that was pressed here, until it's known to be saved.
-  var pressed: Side? = none
-  live has_reply = side_on_its_way(question) is none
+  // This is kept here, since the buttons go when the question closes.
+  var last_pressed: Side? = none
+  live press = press_on(question, @last_pressed)
 
+  // Otherwise a later change of sides on another device would look like a press that wasn't saved.
   task forget_once_saved {
-    run while @has_reply and @pressed is not none and @pressed == question.my_side
+    run while @press is :saved
 
-    @pressed = none
+    @last_pressed = none
   }
 
   match (question.phase, question.line) {
     (:needs_line, _) => <AwaitedLine question={question}/>
-    (:choosing, some(line)) => <OpenLine question={question} line={line} pressed={edit @pressed}/>
+    (:choosing, some(line)) => <OpenLine
+      question={question}
+      line={line}
+      press={@press}
+      on.press={@last_pressed = value}
+    />
     else => <Outcome question={question}/>
   }
-
-  // The page's own notice gives the reason, but can't always tell whether it was saved.
-  if @has_reply and @pressed is some(side) and side != question.my_side {
+  if @press is :not_saved(side) {
     <p class="alert danger">"Your last press, {format.side(side)}, wasn't saved."</p>
   }
   if question.my_rulings.has(:answer) and question.answer is none {
     <AnswerForm question={question} on.save={}/>
   }
-}
-
-// The last side that was pressed, while the server has yet to reply.
-fn side_on_its_way(question: ShownQuestion) -> Side? {
-  Server.playing.choose.pending_for(question.number)?.side
 }
 
 view AwaitedLine(question: ShownQuestion) {
@@ -52,21 +62,22 @@ view AwaitedLine(question: ShownQuestion) {
   <p class="due">"The line is due by " <time>{locale.date_time(question.line_due_at)}</time> "."</p>
 }
 
-view OpenLine(question: ShownQuestion, line: Figure, edit pressed: Side?) {
+view OpenLine(question: ShownQuestion, line: Figure, press: Press, on.press: Side) {
   var is_moving = false
   live decision = calls.deciding_on(line)
+  live shown_side = if press is :saving(side) { some(side) } else { question.my_side }
 
   // This doesn't await its call, since a button takes no presses while it waits. A tab's calls are
   // saved in the order that it made them.
-  fn press(side: Side) {
-    @pressed = side
+  fn choose(side: Side) {
+    on.press(side)
     Server.playing.choose(question.number, @decision.seen, side)
   }
 
   <div class="sides">
-    <SideButton question={question} side={:under} on.press={press(:under)}/>
+    <SideButton question={question} side={:under} shown={@shown_side} on.press={choose(:under)}/>
     <div class="middle"><LineFigure question={question} line={line}/></div>
-    <SideButton question={question} side={:over} on.press={press(:over)}/>
+    <SideButton question={question} side={:over} shown={@shown_side} on.press={choose(:over)}/>
   </div>
   if question.is_set_in_my_place {
     <p class="alert">
@@ -86,7 +97,7 @@ view OpenLine(question: ShownQuestion, line: Figure, edit pressed: Side?) {
     if question.my_moves.has(:move_line) and not @is_moving {
       <button class="small" on.click={@is_moving = true}>"Move the line"</button>
     }
-    if side_on_its_way(question) is some(side) {
+    if press is :saving(side) {
       <p>"Saving your choice of {side.name}…"</p>
     } else if question.my_side is some(side) {
       <p class="secret">
@@ -96,10 +107,10 @@ view OpenLine(question: ShownQuestion, line: Figure, edit pressed: Side?) {
   </footer>
 }
 
-view SideButton(question: ShownQuestion, side: Side, on.press) {
+view SideButton(question: ShownQuestion, side: Side, shown: Side?, on.press) {
   <button
     class="side {side.name}"
-    aria-pressed={(side_on_its_way(question) else question.my_side) == side}
+    aria-pressed={shown == side}
     disabled={not question.my_moves.has(:choose)}
     on.click={on.press()}
   >

@@ -5,7 +5,7 @@ import ../../src/account
 import ../../src/questions
 import ../../src/quizmaster { Terms }
 import ../../src/state { Wording }
-import ./layout { Field, Shell }
+import ./layout { Field, only_record, Shell }
 
 const when_due = "halfway from now to the close, or 24 hours before the close if that's later"
 
@@ -36,7 +36,7 @@ view NewQuestion(like: Wording?) {
   <form
     class="card form-card"
     edits={edit @draft}
-    key={1}
+    key={only_record}
     on.submit={
       number = await Server.quizmaster.post(form)
       router.push("/questions/{number}")

@@ -5,7 +5,7 @@ import locale
 import widgets/toasts
 import ../../src/time_away { MyTimeAway }
 import ./format
-import ./layout { Field }
+import ./layout { Field, only_record }
 
 pub view TimeAwayForm(mine: MyTimeAway) {
   var draft = Draft.of(mine.times)
@@ -16,7 +16,7 @@ pub view TimeAwayForm(mine: MyTimeAway) {
     class="card form-card"
     aria-label="Time away"
     edits={edit @draft}
-    key={1}
+    key={only_record}
     on.submit={
       await Server.time_away.book(form)
       toasts.show("Your time away has been saved.", kind: :success)
