@@ -47,10 +47,10 @@
 
 ### Turns
 - "Everyone" means those who are playing at that moment, and not anyone who is away, is sitting out or has yet to accept. A newcomer, or someone whom the turns have passed, sets before anyone sets again, and makes up no turns. They can still choose on lines that were set before they joined, or while they were sitting out.
-- Those who have never set go in the order that they joined or were first invited to play. As a known exception, an invitee loses that place if their role is changed and changed back.
+- Those who have never set go in the order that they joined or were first invited to play. A change of an invitee's role is a known exception (see README.md).
 - A turn is used up when the line is set, even if the question is later called off.
 - A new question, a new closing time or a lapse can change which question goes first. The same player is still next, unless they're marked away. Their line on any other question is refused, with the number of the one that goes first.
-- The first screen lists the waiting questions in the order that they'll get their lines, each with its expected setter and its due time.
+- The first screen lists the waiting questions in the order that they'll get their lines, each with its expected setter. Each one's card and screen say when its line is due.
 
 ### Lines and choices
 - A line is due halfway from the posting to the closing time, or 24 hours before the close if that's later. Due times are compared to the instant, so of two that both show 13:00, the newer may go first.
@@ -64,14 +64,15 @@
 ### Going away and missing a turn
 - A player has one booking at most. It starts now or later, and a start within the last minute counts as now. Its return time is optional, and has to be in the future and after the start. A start or a return that falls while the server is down takes effect once it's up.
 - "I'm back", or a quizmaster's "Bring back", ends the time away that has begun, and keeps a booking that hasn't. Cancelling a booking that has begun ends it too, and so does moving its start to later.
-- The turn order lists who is away and until when, apart from those who are sitting out. While a line that was set in your place is open, its card and its screen say why you can't choose.
-- The hour of rule 20 starts again whenever the turn passes, or its question or due time changes. Nothing limits going away and coming back, so a player who does it in each last hour is never marked, though they're still next. An outage within the hour is no excuse.
+- The turn order lists who is away and until when, apart from those who are sitting out, and they stay in the standings. While a line that was set in your place is open, its card and its screen say why you can't choose.
+- The hour of rule 20 starts again whenever the turn passes, or its question or due time changes. Nothing limits going away and coming back, so a player who does it in each last hour stays next and is never marked, and the next player is mailed each time. An outage within the hour is no excuse.
 - A player who is marked away has no return time, and is named in the question's timeline. A later booking is kept, and they're playing again at its return time. Cancelling it before it starts leaves them away.
 
 ### Mail
 - Whoever has the turn is mailed their question and its due time, whenever the turn passes to them or either of those changes. A setter who has already set the line isn't mailed again.
 - When a line is first set, each player who may choose on it then is mailed the question, the line as it stands, the closing time and a link. That isn't sent once the question has closed. It's the only mail that a player can turn off.
 - A player who is marked away is mailed why, and how to come back.
+- A relay that's down can lose or repeat one of these, which is a known exception (see README.md).
 - No mail about the game goes to a disabled account. Mail gives times in UTC, and screens in the device's zone.
 
 ### Results and standings
@@ -84,7 +85,7 @@
 ### People and invitations
 - Sitting a player out cancels their booking and their time away, and they then need letting in. Disabling them or making them a quizmaster sits them out. Their points stay in the standings.
 - A quizmaster who is demoted and let in can play any open question, even one that they posted or worded.
-- An invitee starts playing when they accept, if their role is then player. Until then they aren't shown to the league. As a known exception, a player who has an invitee's id can open that invitee's page.
+- An invitee starts playing when they accept, if their role is then player. Until then they aren't shown to the league. The invitee's own page, and invitations from the first release, are known exceptions (see README.md).
 - People shows the role that each invitation is for, even while its invitee is disabled.
 - The invitations of rule 21 are withdrawn whoever sent them, even if they've expired or are disabled, and even if the admin was already disabled. An admin who has yet to accept doesn't count. Whoever did it is told which went, until they dismiss that, and can invite them again. Enabling or promoting the admin brings none back.
 - Anyone can change the name that the league sees, and two people may go by one name.
