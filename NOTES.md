@@ -64,7 +64,7 @@
 ### Going away and missing a turn
 - A player has one booking at most. It starts now or later, and a start within the last minute counts as now. Its return time is optional, and has to be in the future and after the start. A start or a return that falls while the server is down takes effect once it's up.
 - "I'm back", or a quizmaster's "Bring back", ends the time away that has begun, and keeps a booking that hasn't. Cancelling a booking that has begun ends it too, and so does moving its start to later.
-- The turn order lists who is away and until when, apart from those who are sitting out, and they stay in the standings. While a line that was set in your place is open, its card and its screen say why you can't choose.
+- Those who are away stay in the standings. The turn order lists them and their return times, separately from those who are sitting out. While a line that was set in your place is open, its card and its screen say why you can't choose.
 - The hour of rule 20 starts again whenever the turn passes, or its question or due time changes. Nothing limits going away and coming back, so a player who does it in each last hour stays next and is never marked, and the next player is mailed each time. An outage within the hour is no excuse.
 - A player who is marked away has no return time, and is named in the question's timeline. A later booking is kept, and they're playing again at its return time. Cancelling it before it starts leaves them away.
 

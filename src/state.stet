@@ -185,7 +185,7 @@ pub data Happening { at: Moment, by: Text, event: Event }
 // setter could otherwise fill the store.
 pub const full_timeline = 200
 
-// `setter` is to set the line of question `number` by `due`, and has been from `since`.
+// `setter` has had the turn on question `number`, with that due time, from `since`.
 pub data HeldTurn { setter: Text, number: Int, due: Moment, since: Moment }
 
 // A new setter, question or due time makes a new turn.

@@ -3,7 +3,7 @@ import json { Json }
 import server/jobs
 import server/saved_state { Tx }
 import ./player_mail { Letter }
-import ./state { State, HeldTurn }
+import ./state { HeldTurn, State }
 import ./turns
 import ./upgrade
 

@@ -1,5 +1,5 @@
 // Keeps the record of who has the turn, and since when. The turn's mail and missed turns go by it.
-import ./state { State, HeldTurn }
+import ./state { HeldTurn, State }
 import ./turns
 
 // Many kinds of change can pass the turn or move its due time, so this runs after all of them.

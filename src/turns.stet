@@ -1,7 +1,7 @@
 // Whose turn it is. The next line is set by whoever has gone longest without setting one, on the
 // waiting question whose line is due soonest. A turn is only used up when the line is set, so a
 // question that never gets one doesn't skip anybody.
-import ./state { Seat, State, HeldTurn }
+import ./state { HeldTurn, Seat, State }
 
 // Where a line comes among all that have been set, by its question's `line_order` and number. Lower
 // is longer ago.
